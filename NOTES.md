@@ -1,0 +1,36 @@
+# Notes
+
+## Open questions
+- **Is boarding at the closing minute in time?** The brief says "before it closes", so no. A lift that closes at 16:30 has to be boarded by 16:29, after its queue. Someone who is still queuing at 16:30 counts as stranded, even though many resorts would let them on.
+- **Do attendants' reports last overnight?** A wait and an early closing end at midnight. A stop stays until someone reports the lift running, which is the safer guess.
+- **Do lifts have opening times?** The brief gives none, so a lift counts as open from midnight. Nothing can close after midnight.
+
+## Rules that always hold
+Routes
+- A route reaches every lift before it closes, counting the reported waits. It starts every run before that closes, too.
+- A route never uses a stopped lift, or a lift or a run that the controller has closed.
+- A route never uses a run that's harder than the visitor asked for.
+- The departure that's shown is the last one that works, and "no way home" means that there is none.
+
+Who may do what
+- Anyone may see the lifts and plan a way home, with or without an account.
+- Only a controller can change the areas, the lifts and the runs, or say who attends a lift.
+- Attendants update only their own lifts. A controller can report for any lift.
+- Only a controller can close or reopen a lift or a run. Nothing that an attendant reports reopens it, or puts off a closing that the controller has ordered.
+- Only a controller sees the cut-off board, the log and the list of people.
+- Nobody else, not even a controller, can see or change where a visitor is staying.
+- The log says who really did each thing, and its lines are never edited.
+
+The resort
+- Every lift and run joins two different areas that exist.
+
+## Other rules
+- All times are Swiss, on a 24-hour clock, whatever the device's own zone or clock says.
+- A gondola, a cable car or a funicular can be marked as carrying people both ways. It then has one wait and one closing time for both.
+- An early closing has to be before the usual time, and can't be in the past. If there are several closing times, the earliest counts.
+- "Running", "Reopen" and any change to an early closing are refused if someone has changed that since the screen showed it. "Stopped" is never refused for that.
+- Of the routes that work for a departure, the one that gets home first is shown.
+- An area is "about to be cut off" from a village in the last hour before its last departure.
+- An area can't be removed while a lift or a run uses it.
+- An attendant who is given another role loses their lifts.
+- The sample resort can only be loaded while there are no areas.
