@@ -1,0 +1,52 @@
+// The resort's areas, which a controller lists.
+import calls { Edit, Seen }
+import unicode
+import server/backend { Staff, Tx }
+import ../share/resort { Area }
+import ./state { State }
+
+pub data ListedArea { key id: Text, area: Area }
+
+// The highest come first, as they do on a map.
+pub fn from_the_top(db: State) -> List<ListedArea> {
+  db.areas.all()
+    .map(row => ListedArea { id: row.key(), area: row.value() })
+    .sorted_by(it => (-it.area.altitude, it.area.name[..]))
+}
+
+export query list(_: Staff, db: State) -> List<ListedArea> { from_the_top(db) }
+
+// allow(mass-assignment): a controller sets all of an area.
+export mutation add(_: Staff, edit db: State, edit tx: Tx, area: Area) -> Text {
+  id = tx.new_id()
+  _ = save(edit db, id, area)
+  id
+}
+
+// allow(mass-assignment): a controller sets all of an area.
+export mutation update(_: Staff, edit db: State, id: Text, change: Edit<Area>) -> Area {
+  saved = db.areas.get(id) else fail calls.not_found("That area has been removed.")
+  save(edit db, id, change.over(saved))
+}
+
+// allow(mass-assignment): what was seen is only compared.
+export mutation remove(_: Staff, edit db: State, seen: Seen<ListedArea>) {
+  id = seen.value.id
+  area = db.areas.get(id) else return
+  seen.check_unchanged(ListedArea { id, area })
+  db.areas.remove(id)
+}
+
+// Visitors choose an area by its name, so no two may have names that look the same.
+fn save(edit db: State, id: Str, area: Area) -> Area {
+  name_key = unicode.name_key(area.name)
+  for row in db.areas.all() {
+    other = row.value()
+    if row.key() != id and unicode.name_key(other.name) == name_key {
+      fail calls.invalid("There's already an area called {other.name}.", field: "name")
+    }
+  }
+
+  db.areas.put(id, area)
+  area
+}

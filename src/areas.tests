@@ -1,0 +1,56 @@
+import test_tabs { css }
+import server/scenarios
+import ./account { signed_in }
+import ./main { play }
+
+with scenarios
+
+const peak = Area { name: "Peak", altitude: 2_900, is_village: false }
+
+test "a controller adds, edits and removes areas, which are listed from the top" with test_tabs {
+  play(() => {
+    tab = signed_in("controller").open_tab("/resort")
+    for (name, altitude) in [("Dorf", "1200"), ("Peak", "2900")] {
+      tab.click("Add an area")
+      tab.type("Name", name)
+      tab.type("Altitude in metres", altitude)
+      tab.click("Save")
+    }
+
+    tab.click("Edit Dorf")
+    tab.click("People stay here")
+    tab.click("Save")
+    expect tab.texts(css(".areas li > div")) == ["Peak 2,900 m", "Dorf Village, 1,200 m"]
+
+    tab.click("Edit Peak")
+    tab.click("Remove")
+    tab.click("Remove it")
+    expect tab.texts(css(".areas li > div")) == ["Dorf Village, 1,200 m"]
+  })
+}
+
+test "a name that's taken is explained, and what was typed stays" with test_tabs {
+  play(() => {
+    controller = signed_in("controller")
+    _ = controller.send(Server.areas.add(peak))
+    tab = controller.open_tab("/resort")
+    tab.click("Add an area")
+    tab.type("Name", " PEAK")
+    tab.type("Altitude in metres", "2000")
+    tab.click("Save")
+    expect tab.has_text(css("dialog"), "There's already an area called Peak.")
+    expect tab.value("Altitude in metres") == "2000"
+  })
+}
+
+test "an area isn't edited or removed from a screen that's out of date" {
+  play(() => {
+    controller = signed_in("controller")
+    id = controller.send(Server.areas.add(peak))
+    _ = controller.send(Server.areas.update(id, Edit.of(peak, Area { ..peak, name: "Horn" })))
+    late_edit = Server.areas.update(id, Edit.of(peak, Area { ..peak, name: "Grat" }))
+    expect controller.send(late_edit) fails e and e.code == "changed_elsewhere"
+    late_removal = Server.areas.remove(Seen.of(ListedArea { id, area: peak }))
+    expect controller.send(late_removal) fails e and e.code == "changed_elsewhere"
+  })
+}
