@@ -1,5 +1,6 @@
 // What a resort is made of. A form shows the message that follows each `where`.
 import json { Json }
+import time { TimeOfDay }
 
 pub type Name = Text
   where not it.is_blank() and it.char_count() <= 40, "Enter a name of up to 40 characters."
@@ -15,3 +16,40 @@ pub data Area { name: Name, altitude: Altitude, position: MapPosition = 50, is_v
 
 // All of an area is public, and a controller sets all of it.
 pub Area is Json
+
+// `difficulty` is 0 for a lift.
+pub table Kind | title: Str  | difficulty: Int | can_be_two_way: Bool {
+  chairlift    | "Chairlift" | 0               | false
+  drag_lift    | "Drag lift" | 0               | false
+  gondola      | "Gondola"   | 0               | true
+  cable_car    | "Cable car" | 0               | true
+  funicular    | "Funicular" | 0               | true
+  blue_run     | "Blue run"  | 1               | false
+  red_run      | "Red run"   | 2               | false
+  black_run    | "Black run" | 3               | false
+}
+
+pub fn Kind.is_lift(self) -> Bool { @difficulty == 0 }
+
+pub type TravelMinutes = Int where 1 <= it <= 240, "Enter from 1 to 240 minutes."
+
+// Midnight would be read as the start of the day, and so as always closed.
+pub type ClosingTime = TimeOfDay
+  where it.hour > 0 or it.minute > 0, "Enter a time from 00:01 to 23:59."
+
+// A lift or a run, from one area to another. Nobody can get on at `closes` or after it.
+pub data Link {
+  name: Name,
+  kind: Kind,
+  from_id: Text,
+  to_id: Text,
+  minutes: TravelMinutes,
+  closes: ClosingTime,
+  is_two_way: Bool = false,
+}
+  where from_id != to_id, "Choose two different areas.",
+    not is_two_way or kind.can_be_two_way,
+    "Only a gondola, a cable car or a funicular goes both ways."
+
+// The same goes for a link as for an area.
+pub Link is Json

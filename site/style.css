@@ -6,6 +6,17 @@
 .account { display: flex; align-items: center; gap: 0.4rem; color: inherit; text-decoration: none }
 .account span { max-width: 9rem; overflow: hidden; text-overflow: ellipsis; white-space: nowrap }
 footer > .apart { margin-inline-end: auto }
+.pair { display: grid; grid-template-columns: 1fr 1fr; gap: 1rem; align-items: start }
+.areas { display: grid; grid-template-columns: repeat(auto-fill, minmax(15rem, 1fr)); gap: 0.5rem }
+.areas > li { padding: 0.5rem 0.75rem; border: 1px solid var(--border); border-radius: var(--radius) }
+
+/* Runs have the colors of their signposts. */
+.kind-blue_run { --kind: light-dark(#1668dc, #5aa2ff) }
+.kind-red_run { --kind: light-dark(#d52b1e, #ff6b5e) }
+.kind-black_run { --kind: light-dark(#14181f, #c3c9d4) }
+.kind-mark { display: inline-grid; flex: none; place-items: center; width: 1.75rem; height: 1.75rem; border-radius: 0.4rem; color: var(--background); background: var(--kind, var(--muted-foreground)) }
+.kind-mark.run { border-radius: 50% }
+.named { display: inline-flex; align-items: center; gap: 0.6rem; font-weight: 550 }
 
 .sign-in { width: 100%; max-width: 24rem; margin-inline: auto }
 .signed-out { visibility: hidden }

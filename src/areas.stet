@@ -14,6 +14,10 @@ pub fn from_the_top(db: State) -> List<ListedArea> {
     .sorted_by(it => (-it.area.altitude, it.area.name[..]))
 }
 
+pub fn name_of(db: State, id: Str) -> Text {
+  db.areas.get(id)?.name else panic("every lift and run joins areas that exist")
+}
+
 export query list(_: Staff, db: State) -> List<ListedArea> { from_the_top(db) }
 
 // allow(mass-assignment): a controller sets all of an area.
@@ -34,6 +38,12 @@ export mutation remove(_: Staff, edit db: State, seen: Seen<ListedArea>) {
   id = seen.value.id
   area = db.areas.get(id) else return
   seen.check_unchanged(ListedArea { id, area })
+  uses = db.links.count_by(it => it.area, id)
+  if uses > 0 {
+    users = uses.with_noun("lift or run", "lifts or runs")
+    fail calls.invalid("{area.name} still has {users}. Move or remove those first.")
+  }
+
   db.areas.remove(id)
 }
 

@@ -1,4 +1,4 @@
-import test_tabs { css }
+import test_tabs { css, role }
 import server/scenarios
 import ./account { signed_in }
 import ./main { play }
@@ -12,7 +12,7 @@ test "a controller adds, edits and removes areas, which are listed from the top"
     tab = signed_in("controller").open_tab("/resort")
     for (name, altitude) in [("Dorf", "1200"), ("Peak", "2900")] {
       tab.click("Add an area")
-      tab.type("Name", name)
+      tab.type(role(:field, "Name"), name)
       tab.type("Altitude in metres", altitude)
       tab.click("Save")
     }
@@ -35,7 +35,7 @@ test "a name that's taken is explained, and what was typed stays" with test_tabs
     _ = controller.send(Server.areas.add(peak))
     tab = controller.open_tab("/resort")
     tab.click("Add an area")
-    tab.type("Name", " PEAK")
+    tab.type(role(:field, "Name"), " PEAK")
     tab.type("Altitude in metres", "2000")
     tab.click("Save")
     expect tab.has_text(css("dialog"), "There's already an area called Peak.")

@@ -2,15 +2,25 @@
 import server/members
 import server/saved_state
 import server/store
-import ../share/resort { Area }
+import ../share/resort { Area, Link }
 import ./roles { Role }
 
 pub type UserName = Text
   where not it.is_blank() and it.char_count() <= 100, "Enter a name of up to 100 characters."
 
+pub data LinkIndexes { area: store.Index<Text> }
+
+pub LinkIndexes is store.Indexes<Text, Link> {
+  fn add_keys(edit self, _id: Text, link: Link) {
+    @area.add(link.from_id)
+    @area.add(link.to_id)
+  }
+}
+
 pub type State {
-  pub names: store.Table<Text, UserName> = store.Table(),  // by user id
-  pub areas: store.Table<Text, Area> = store.Table(),      // by id
+  pub names: store.Table<Text, UserName> = store.Table(),                           // by user id
+  pub areas: store.Table<Text, Area> = store.Table(),                               // by id
+  pub links: store.Table<Text, Link, store.InMemory, LinkIndexes> = store.Table(),  // by id
 }
 
 pub State is store.Tables
@@ -34,15 +44,30 @@ pub State is saved_state.Stored {
   // This runs after every change, and nothing is saved if a rule is broken. Each `proved require`
   // has `stet prove` show that no mutation can break its rule.
   fn rules(before: State, after: State, edit tx: saved_state.Tx) {
-    State { names, areas } = after
+    State { names, areas, links } = after
     is_controller = tx.role >= Role.controller.rank()
 
     only_own_name = names.all_changes(before.names, (user_id, _, _) => user_id == tx.user_id)
     tx.guard_rule("only a controller can set someone else's name", only_own_name or is_controller)
 
     same_resort = areas.all_changes(before.areas, (_, _, _) => false)
+      and links.all_changes(before.links, (_, _, _) => false)
     kept_resort =
       tx.keeps_rule("only a controller can change the resort", same_resort or is_controller)
     proved require kept_resort
+  }
+
+  // This also runs after every change, and a release tests it on the rows that it starts with.
+  fn invariants(before: State, after: State, edit checks: saved_state.Checks) {
+    State { areas, links, .. } = after
+
+    ends_exist = links.all_new_values(before.links, link => link.from_id, id => areas.has(id))
+      and links.all_new_values(before.links, link => link.to_id, id => areas.has(id))
+      and areas.all_changes(before.areas, (id, _, _) => {
+        areas.has(id) or links.count_by(it => it.area, id) == 0
+      })
+
+    kept_ends = checks.keeps_rule("every lift and run joins areas that exist", ends_exist)
+    proved require kept_ends
   }
 }

@@ -1,11 +1,17 @@
 // These tests break each rule on purpose. The mutations never do, so nothing else would notice if
 // one were weakened.
+import ../share/clock { at }
 
 fn area_called(name: Str) -> Area { Area { name, altitude: 2_000, is_village: false } }
 
+fn lift_between(from_id: Str, to_id: Str) -> Link {
+  Link { name: "Chair", kind: :chairlift, from_id, to_id, minutes: 5, closes: at("16:00") }
+}
+
 fn sample_state() -> State {
   var sample = State {}
-  for id in ["top", "foot"] { sample.areas.insert(id, area_called(id)) }
+  for id in ["top", "foot", "unused"] { sample.areas.insert(id, area_called(id)) }
+  sample.links.insert("chair", lift_between("foot", "top"))
   sample
 }
 
@@ -30,4 +36,13 @@ test "only a controller can set someone else's name" {
 
 test "only a controller can change the resort" {
   expect needs_controller(db => db.areas.put(each("top", "new"), area_called("Peak")))
+  expect needs_controller(db => db.areas.remove("unused"))
+  expect needs_controller(db => db.links.put(each("chair", "new"), lift_between("top", "foot")))
+  expect needs_controller(db => db.links.remove("chair"))
+}
+
+test "every lift and run joins areas that exist" {
+  expect not is_allowed("ann", :controller, db => db.areas.remove(each("top", "foot")))
+  expect not is_allowed("ann", :controller, db => db.links.put("new", lift_between("top", "moon")))
+  expect not is_allowed("ann", :controller, db => db.links.put("new", lift_between("moon", "top")))
 }

@@ -3,13 +3,17 @@ import icons { Icon }
 import ../../src/areas { ListedArea }
 import ./area_dialog { AreaDialog }
 import ./layout { Wide }
+import ./link_table { LinkTable }
+import ../../src/links
 
 view ResortScreen() at "/resort" in Wide {
   live all_areas = await Server.areas.list()
+  live all_links = await Server.links.list()
 
   <title>"Resort"</title>
   <h1>"Resort"</h1>
   <AreaList all_areas={@all_areas}/>
+  <LinkTable all_links={@all_links} all_areas={@all_areas}/>
 }
 
 view AreaList(all_areas: List<ListedArea>) {

@@ -1,0 +1,10 @@
+// Times of day at the resort. Routes are worked out in whole minutes since midnight.
+import time { TimeOfDay }
+
+// Seconds are dropped, which can only make a closing time earlier.
+pub fn minute_of(of_day: TimeOfDay) -> Int { of_day.hour * 60 + of_day.minute }
+
+// A time after midnight wraps round, as a clock does.
+pub fn text(minute: Int) -> Text {
+  "{(minute / 60 % 24).zero_pad(2)}:{(minute % 60).zero_pad(2)}"
+}

@@ -1,0 +1,81 @@
+import test_tabs { css, role }
+import server/scenarios { TestClient }
+import ../share/clock { at }
+import ../share/resort { Area }
+import ./account { signed_in }
+import ./areas { ListedArea }
+import ./main { play }
+
+with scenarios
+
+const dorf = Area { name: "Dorf", altitude: 1_200, is_village: true }
+
+// Adds two areas, and returns a lift from the lower to the higher, which isn't added.
+fn lift_to_add(controller: TestClient) -> Link {
+  from_id = controller.send(Server.areas.add(dorf))
+  to_id =
+    controller.send(Server.areas.add(Area { name: "Peak", altitude: 2_900, is_village: false }))
+  Link { name: "Peak chair", kind: :chairlift, from_id, to_id, minutes: 9, closes: at("16:00") }
+}
+
+test "a controller adds, edits and removes a lift" with test_tabs {
+  play(() => {
+    controller = signed_in("controller")
+    _ = lift_to_add(controller)
+    tab = controller.open_tab("/resort")
+    tab.click("Add a lift or run")
+    tab.type(role(:field, "Name"), "Peakbahn")
+    tab.type(role(:field, "Kind"), "Gondola")
+    tab.type(role(:field, "From"), "Dorf")
+    tab.type(role(:field, "To"), "Dorf")
+    tab.type("Travel time in minutes", "12")
+    tab.type("Closes at", "16:30")
+    tab.click("It carries people both ways")
+    tab.click("Save")
+    expect tab.has_text(css("dialog"), "Choose two different areas.")
+    tab.type(role(:field, "To"), "Peak")
+    tab.click("Save")
+    expect tab.texts(css("tbody tr")) == ["Peakbahn Gondola Dorf Peak and back 12 16:30"]
+
+    tab.click("Edit Peakbahn")
+    tab.type(role(:field, "Kind"), "Chairlift")
+    tab.click("Save")
+    expect tab.texts(css("tbody tr")) == ["Peakbahn Chairlift Dorf Peak 12 16:30"]
+
+    tab.click("Edit Peakbahn")
+    tab.click("Remove")
+    tab.click("Remove it")
+    expect controller.send(Server.links.list()).is_empty()
+  })
+}
+
+test "a link that makes no sense is refused, with the reason" {
+  play(() => {
+    controller = signed_in("controller")
+    lift = lift_to_add(controller)
+    id = controller.send(Server.links.add(lift))
+    expect controller.send(Server.links.add(Link { ..lift, name: "peak CHAIR" })) fails e
+      and e.message == "There's already a lift or run called Peak chair."
+    expect controller.send(Server.links.add(Link { ..lift, name: "Up", kind: :red_run })) fails e
+      and e.message == "A run can't go uphill, and Peak is above Dorf."
+    expect controller.send(Server.links.add(Link { ..lift, name: "Lost", to_id: "moon" })) fails e
+      and e.message == "Choose an area."
+
+    run = Link { ..lift, kind: :red_run, from_id: lift.to_id, to_id: lift.from_id }
+    expect controller.send(Server.links.update(id, Edit.of(lift, run))) fails e
+      and e.message == "A lift can't become a run, or a run a lift."
+  })
+}
+
+test "an area can't be removed while a lift uses it" {
+  play(() => {
+    controller = signed_in("controller")
+    link = lift_to_add(controller)
+    id = controller.send(Server.links.add(link))
+    removing = Server.areas.remove(Seen.of(ListedArea { id: link.from_id, area: dorf }))
+    expect controller.send(removing) fails e
+      and e.message.starts_with("Dorf still has 1 lift or run.")
+    controller.send(Server.links.remove(Seen.of(SavedLink { id, link })))
+    controller.send(removing)
+  })
+}
