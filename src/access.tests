@@ -30,7 +30,7 @@ test "only a controller can tell what someone's email address is" with scenarios
   })
 }
 
-const only_for_controllers = "/_calls/people/* /_calls/areas/* /_calls/links/*"
+const only_for_controllers = "/_calls/people/* /_calls/areas/* /_calls/links/* /_calls/sample/*"
 
 // This is called for each of two users, on one server.
 fn set_up_users(name: Str) -> Customer {

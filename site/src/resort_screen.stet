@@ -5,13 +5,19 @@ import ./area_dialog { AreaDialog }
 import ./layout { Wide }
 import ./link_table { LinkTable }
 import ../../src/links
+import ../../src/sample
 
 view ResortScreen() at "/resort" in Wide {
   live all_areas = await Server.areas.list()
   live all_links = await Server.links.list()
 
   <title>"Resort"</title>
-  <h1>"Resort"</h1>
+  <header>
+    <hgroup><h1>"Resort"</h1><p>"The areas, and the lifts and runs that link them"</p></hgroup>
+    if @all_areas.is_empty() {
+      <button class="primary" on.click={await Server.sample.load()}>"Load a sample resort"</button>
+    }
+  </header>
   <AreaList all_areas={@all_areas}/>
   <LinkTable all_links={@all_links} all_areas={@all_areas}/>
 }

@@ -1,0 +1,35 @@
+import test_tabs { css }
+import server/scenarios { TestClient }
+import ./account { signed_in }
+import ./links
+import ./main { play }
+
+// Loads the sample resort, and returns its controller.
+pub fn open_resort() -> TestClient {
+  controller = signed_in("controller")
+  controller.send(Server.sample.load())
+  controller
+}
+
+test "a controller can load the sample, but not over a resort that's there"
+    with scenarios, test_tabs {
+  play(() => {
+    controller = signed_in("controller")
+    tab = controller.open_tab("/resort")
+    tab.click("Load a sample resort")
+    expect tab.count(css(".areas li")) == 11 and tab.count(css("tbody tr")) == 21
+    expect not tab.is_visible("Load a sample resort")
+    expect controller.send(Server.sample.load()) fails e and e.message.contains("has no areas")
+  })
+}
+
+test "the sample passes the checks that a controller's own links get" with scenarios {
+  play(() => {
+    controller = open_resort()
+    for listed in controller.send(Server.links.list()) {
+      saved = listed.saved
+      saving = Server.links.update(saved.id, calls.Edit.of(saved.link, saved.link))
+      expect controller.send(saving) == saved.link
+    }
+  })
+}
