@@ -2,13 +2,15 @@
 
 @palette { color: #1560a8; gray: cool }
 
-.brand svg { color: #d52b1e }
+.brand svg { color: white; background: #d52b1e }
 .account { display: flex; align-items: center; gap: 0.4rem; color: inherit; text-decoration: none }
 .account span { max-width: 9rem; overflow: hidden; text-overflow: ellipsis; white-space: nowrap }
 footer > .apart { margin-inline-end: auto }
 .pair { display: grid; grid-template-columns: 1fr 1fr; gap: 1rem; align-items: start }
 .areas { display: grid; grid-template-columns: repeat(auto-fill, minmax(15rem, 1fr)); gap: 0.5rem }
 .areas > li { padding: 0.5rem 0.75rem; border: 1px solid var(--border); border-radius: var(--radius) }
+.people > li { flex-wrap: wrap }
+.people > li > .lift-picker { flex: 1 0 100%; padding-inline-start: 2.75rem }
 
 /* Runs have the colors of their signposts. */
 .kind-blue_run { --kind: light-dark(#1668dc, #5aa2ff) }

@@ -30,7 +30,9 @@ test "only a controller can tell what someone's email address is" with scenarios
   })
 }
 
-const only_for_controllers = "/_calls/people/* /_calls/areas/* /_calls/links/* /_calls/sample/*"
+const only_for_controllers = """
+  /_calls/people/* /_calls/areas/* /_calls/links/* /_calls/sample/* /_calls/postings/*
+  """
 
 // This is called for each of two users, on one server.
 fn set_up_users(name: Str) -> Customer {

@@ -4,6 +4,7 @@ import unicode
 import server/backend { Staff, Tx }
 import ../share/resort { Link }
 import ./areas
+import ./postings
 import ./state { State }
 
 pub data SavedLink { key id: Text, link: Link }
@@ -47,6 +48,7 @@ export mutation remove(_: Staff, edit db: State, seen: Seen<SavedLink>) {
   link = db.links.get(id) else return
   seen.check_unchanged(SavedLink { id, link })
   db.links.remove(id)
+  postings.remove_all_at(edit db, id)
 }
 
 fn save(edit db: State, id: Str, link: Link) -> Link {

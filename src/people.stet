@@ -8,6 +8,7 @@ import server/members
 import server/password_reset
 import ./account { UserName }
 import ./account_mail
+import ./postings
 import ./roles { Role }
 import ./state { database, State }
 
@@ -58,7 +59,7 @@ data Invitation { name: UserName, email: Text, role: Role }
 Invitation is backend.Change {
   fn save(self, staff: Staff, edit db: State, edit tx: Tx) {
     member = password_reset.invite(edit tx, @email, members.as_staff(staff), database)
-    members.set_role(edit tx, member.id, @role.rank(), members.as_staff(staff), database)
+    give_role(staff, edit db, edit tx, member.id, @role)
     db.names.put(member.id, @name)
   }
 }
@@ -67,10 +68,16 @@ Invitation is backend.Change {
 export mutation withdraw(staff: Staff, edit db: State, edit tx: Tx, id: Text) {
   members.withdraw_invitation(edit tx, id, members.as_staff(staff), database)
   db.names.remove(id)
+  postings.remove_all_of(edit db, id)
 }
 
-export mutation set_role(staff: Staff, edit _db: State, edit tx: Tx, id: Text, role: Role) {
+export mutation set_role(staff: Staff, edit db: State, edit tx: Tx, id: Text, role: Role) {
+  give_role(staff, edit db, edit tx, id, role)
+}
+
+fn give_role(staff: Staff, edit db: State, edit tx: Tx, id: Str, role: Role) {
   members.set_role(edit tx, id, role.rank(), members.as_staff(staff), database)
+  if role is not :attendant { postings.remove_all_of(edit db, id) }
 }
 
 // For someone who has left. They're signed out and can't sign in, and their rows stay.

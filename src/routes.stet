@@ -6,6 +6,7 @@ import ./account_mail
 import ./areas
 import ./links
 import ./people
+import ./postings
 import ./reset
 import ./sample
 import ./state { database }
@@ -23,6 +24,7 @@ pub fn add(edit router: backend.Router) {
   areas.add_routes(edit router)
   links.add_routes(edit router)
   people.add_routes(edit router)
+  postings.add_routes(edit router)
   reset.add_routes(edit router)
   sample.add_routes(edit router)
   backend.add_sign_out(edit router, database)

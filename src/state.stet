@@ -21,6 +21,9 @@ pub type State {
   pub names: store.Table<Text, UserName> = store.Table(),                           // by user id
   pub areas: store.Table<Text, Area> = store.Table(),                               // by id
   pub links: store.Table<Text, Link, store.InMemory, LinkIndexes> = store.Table(),  // by id
+
+  // Who attends which lift, by the lift's id and theirs. Only the key matters.
+  pub postings: store.Table<(Text, Text), Bool> = store.Table(),
 }
 
 pub State is store.Tables
@@ -44,7 +47,7 @@ pub State is saved_state.Stored {
   // This runs after every change, and nothing is saved if a rule is broken. Each `proved require`
   // has `stet prove` show that no mutation can break its rule.
   fn rules(before: State, after: State, edit tx: saved_state.Tx) {
-    State { names, areas, links } = after
+    State { names, areas, links, postings } = after
     is_controller = tx.role >= Role.controller.rank()
 
     only_own_name = names.all_changes(before.names, (user_id, _, _) => user_id == tx.user_id)
@@ -55,6 +58,11 @@ pub State is saved_state.Stored {
     kept_resort =
       tx.keeps_rule("only a controller can change the resort", same_resort or is_controller)
     proved require kept_resort
+
+    same_postings = postings.all_changes(before.postings, (_, _, _) => false)
+    kept_postings =
+      tx.keeps_rule("only a controller says who attends a lift", same_postings or is_controller)
+    proved require kept_postings
   }
 
   // This also runs after every change, and a release tests it on the rows that it starts with.

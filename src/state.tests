@@ -8,10 +8,12 @@ fn lift_between(from_id: Str, to_id: Str) -> Link {
   Link { name: "Chair", kind: :chairlift, from_id, to_id, minutes: 5, closes: at("16:00") }
 }
 
+// Ann attends the chair.
 fn sample_state() -> State {
   var sample = State {}
   for id in ["top", "foot", "unused"] { sample.areas.insert(id, area_called(id)) }
   sample.links.insert("chair", lift_between("foot", "top"))
+  sample.postings.insert(("chair", "ann"), true)
   sample
 }
 
@@ -45,4 +47,9 @@ test "every lift and run joins areas that exist" {
   expect not is_allowed("ann", :controller, db => db.areas.remove(each("top", "foot")))
   expect not is_allowed("ann", :controller, db => db.links.put("new", lift_between("top", "moon")))
   expect not is_allowed("ann", :controller, db => db.links.put("new", lift_between("moon", "top")))
+}
+
+test "only a controller says who attends a lift" {
+  expect needs_controller(db => db.postings.put(("other", "ann"), true))
+  expect needs_controller(db => db.postings.remove(("chair", "ann")))
 }

@@ -3,23 +3,35 @@ import avatar { Avatar }
 import icons { Icon }
 import widgets/menus
 import ../../src/people { Person }
+import ../../src/postings { StaffedLift }
 import ../../src/roles { Role }
 import ./layout { Field, Wide }
+import ./lift_picker { LiftPicker }
 
 view PeopleScreen() at "/people" in Wide {
   live everyone = await Server.people.list()
+  live lifts = await Server.postings.list()
+  live active_ids = @everyone.filter(it => not it.is_disabled).map(it => copy it.id)
+  live unstaffed = @lifts.filter(lift => not lift.attendant_ids.any(id => @active_ids.has(id)))
 
   <title>"People"</title>
   <h1>"People"</h1>
+  if not @unstaffed.is_empty() {
+    <p class="alert warning unstaffed">
+      "Nobody attends {@unstaffed.map(lift => copy lift.name).join(", ")}."
+    </p>
+  }
   <div class="columns">
-    <ul class="list wide">
-      for person in @everyone.sorted_by(it => -Int(it.role)) { <PersonRow person={person}/> }
+    <ul class="list wide people">
+      for person in @everyone.sorted_by(it => -Int(it.role)) {
+        <PersonRow person={person} lifts={@lifts}/>
+      }
     </ul>
     <div><InviteForm/></div>
   </div>
 }
 
-view PersonRow(person: Person) {
+view PersonRow(person: Person, lifts: List<StaffedLift>) {
   <li tabindex="-1">
     <Avatar name={person.name}/>
     <div>{person.name} <small>{person.email}</small></div>
@@ -27,6 +39,7 @@ view PersonRow(person: Person) {
     if person.is_disabled { <span class="badge danger">"Disabled"</span> }
     <span class="badge">{person.role.title}</span>
     if person.may_change { <PersonMenu person={person}/> }
+    if person.role is :attendant { <LiftPicker attendant={person} lifts={lifts}/> }
   </li>
 }
 
