@@ -7,6 +7,7 @@ import ./people_screen
 import ./reset_screens
 import ./resort_screen
 import ./sign_in { SignInForm }
+import ./status_screen
 
 const config = site.Config {}
 

@@ -20,6 +20,7 @@ pub view Layout(children: view()) {
     <header>
       <a class="brand" href="/"><Icon name={icons.mountain_snow}/>"Last Lift Home"</a>
       <nav aria-label="Screens">
+        <NavLink to="lifts"><Icon name={icons.cable_car}/>"Lifts"</NavLink>
         if @profile?.role == :controller {
           <NavLink to="resort"><Icon name={icons.map}/>"Resort"</NavLink>
           <NavLink to="people"><Icon name={icons.users}/>"People"</NavLink>

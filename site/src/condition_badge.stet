@@ -1,0 +1,11 @@
+// A lift's or a run's condition, in a word or two.
+import ../../share/status { LinkStatus }
+
+pub view ConditionBadge(status: LinkStatus, minute: Int) {
+  live condition = status.condition(minute)
+  live is_open_run = @condition is :running and not status.link.kind.is_lift()
+
+  <span class="badge {@condition.tone}">
+    if @is_open_run { "Open" } else { {@condition.title} }
+  </span>
+}

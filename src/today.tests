@@ -1,0 +1,47 @@
+import test_tabs { BrowserTab, css, open_blank_tab, open_tab }
+import server/scenarios { wait }
+import ../share/clock { at }
+import ./main { play }
+import ./sample { open_resort }
+
+with scenarios
+
+// Lets time pass until the resort's clock next shows this time.
+pub fn wait_until(written: Str) {
+  ms_to_go = at(written).ms_since_midnight() - at_resort(Clock.now()).time.ms_since_midnight()
+  wait(Duration.from_ms(ms_to_go.floor_mod(24h.ms()) + 500))
+}
+
+pub fn board_row(tab: BrowserTab, name: Str) -> Text {
+  tab.texts(css(".board tbody tr", showing: name)).join(" | ")
+}
+
+test "the resort's clock follows Swiss summer time" {
+  expect "{at_resort(time.parse("2027-03-27T14:00:00Z") else never).time}".starts_with("15:00")
+  expect "{at_resort(time.parse("2027-03-28T14:00:00Z") else never).time}".starts_with("16:00")
+}
+
+test "anyone sees the board, in Swiss time, and a lift closes as they watch" with test_tabs {
+  play(() => {
+    _ = open_resort()
+    wait_until("15:29")
+    tab = open_blank_tab()
+    tab.set_time_zone("America/Denver")
+    tab.visit("/lifts")
+    expect tab.texts(css(".clock time")) == ["15:29"]
+    expect board_row(tab, "Firnbahn") == "Firnbahn Running Mittelgrat ↔ Firnspitz 7 min 15:30"
+    expect board_row(tab, "Seeweg") == "Seeweg Open Mittelgrat → Seeboden 7 min 16:30"
+    expect tab.texts(css(".board header p")) == ["9 of 10 open", "11 of 11 open"]
+
+    tab.set_network(:offline)
+    wait(62s)
+    expect board_row(tab, "Firnbahn").starts_with("Firnbahn Closed for the day")
+    expect tab.texts(css(".board header p")) == ["8 of 10 open", "11 of 11 open"]
+  })
+}
+
+test "the board of a new server says that it's empty" with test_tabs {
+  play(() => {
+    expect open_tab("/lifts").has_text(css("main"), "None have been listed yet.")
+  })
+}
