@@ -1,19 +1,51 @@
 // How each lift and run is doing today. Times are in minutes since midnight.
+import json { Json }
 import ./clock
 import ./resort { Link }
 
-pub data LinkStatus { key id: Text, link: Link, from: Text, to: Text }
+pub type WaitMinutes = Int where 0 <= it <= 180, "Enter a wait from 0 to 180 minutes."
+
+pub table Reason | title: Str {
+  unstated       | "No reason given"
+  wind           | "Wind"
+  visibility     | "Poor visibility"
+  fault          | "Technical fault"
+  avalanche_risk | "Avalanche risk"
+}
+
+// Why something isn't running. Each new report of it has a new `revision`.
+pub data Halt { reason: Reason, since: Moment, revision: Text }
+
+// All of a halt is public.
+pub Halt is Json
+
+pub data LinkStatus {
+  key id: Text,
+  link: Link,
+  from: Text,
+  to: Text,
+  stop: Halt? = none,
+  wait: WaitMinutes = 0,
+  wait_reported: Moment? = none,
+  reported_close: Int? = none,  // an early closing that an attendant has reported
+}
 
 pub fn LinkStatus.way(self) -> Text { "{@from} {if @link.is_two_way { "↔" } else { "→" }} {@to}" }
 
+pub fn LinkStatus.usual_close(self) -> Int { clock.minute_of(@link.closes) }
+
 // The first minute at which nobody can get on.
-pub fn LinkStatus.closes(self) -> Int { clock.minute_of(@link.closes) }
+pub fn LinkStatus.closes(self) -> Int { min(@usual_close(), @reported_close else @usual_close()) }
 
 pub table Condition | title: Str           | tone: Literal | is_open: Bool {
+  stopped           | "Stopped"            | "danger"      | false
+  closing_early     | "Closing early"      | "warning"     | true
   running           | "Running"            | "success"     | true
   finished          | "Closed for the day" | "muted"       | false
 }
 
 pub fn LinkStatus.condition(self, minute: Int) -> Condition {
-  if minute >= @closes() { :finished } else { :running }
+  if @stop is not none { return :stopped }
+  if minute >= @closes() { return :finished }
+  if @closes() < @usual_close() { :closing_early } else { :running }
 }

@@ -1,9 +1,14 @@
 import server/access_test { Customer }
-import server/scenarios { anonymous }
+import server/scenarios { TestClient, anonymous }
 import server/two_worlds
+import ../share/clock { at }
+import ../share/resort { Area, Link }
 import ./account { joined, signed_in }
+import ./gates { every_report }
 import ./main { play }
 import ./people { invited }
+import ./postings { attendant_of }
+import ./areas
 
 // This fails if a user can see or change what's another's, or use what's only for controllers. It
 // finds each export by itself.
@@ -35,17 +40,31 @@ const only_for_controllers = """
   /_calls/people/* /_calls/areas/* /_calls/links/* /_calls/sample/* /_calls/postings/*
   """
 
-// This is called for each of two users, on one server.
+// This is called for each of two attendants, on one server. Each has a lift of their own.
 fn set_up_users(name: Str) -> Customer {
-  (user, signed_out, controller) = (joined(name), joined("old-{name}"), signed_in("controller"))
+  (controller, signed_out) = (signed_in("controller"), joined("old-{name}"))
   expect signed_out.post("/_calls/sign_out", "").status() == 204
-  ((attendant, _), (leaver, leaver_id)) =
-    (invited("gate-{name}", :attendant), invited("left-{name}", :controller))
+  (leaver, leaver_id) = invited("left-{name}", :controller)
+
+  lift_id = add_lift(controller, name)
+  attendant = attendant_of(name, [lift_id])
+  for report in every_report(lift_id) { attendant.send(report) }
   Customer {
-    people: [user],
+    people: [attendant],
     staff: [copy controller],
     staff_only: [only_for_controllers],
-    refused: [(signed_out, "/_calls/account/profile"), (attendant, only_for_controllers)],
+    refused: [
+      (signed_out, "/_calls/account/profile"),
+      (joined("guest-{name}"), "{only_for_controllers} /_calls/gates/* except /_calls/gates/mine"),
+    ],
     leavers: [(leaver, controller.new_call(Server.people.set_disabled(leaver_id, true)))],
   }
+}
+
+fn add_lift(controller: TestClient, name: Str) -> Text {
+  village = Area { name: "{name} village", altitude: 1_000, is_village: true }
+  from_id = controller.send(Server.areas.add(village))
+  to_id = controller.send(Server.areas.add(Area { ..village, name: "{name} hamlet" }))
+  lift = Link { name, kind: :gondola, from_id, to_id, minutes: 5, closes: at("23:00") }
+  controller.send(Server.links.add(lift))
 }

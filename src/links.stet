@@ -48,6 +48,7 @@ export mutation remove(_: Staff, edit db: State, seen: Seen<SavedLink>) {
   link = db.links.get(id) else return
   seen.check_unchanged(SavedLink { id, link })
   db.links.remove(id)
+  db.reports.remove(id)
   postings.remove_all_at(edit db, id)
 }
 

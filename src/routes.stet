@@ -4,6 +4,7 @@ import server/http
 import ./account
 import ./account_mail
 import ./areas
+import ./gates
 import ./links
 import ./people
 import ./postings
@@ -23,6 +24,7 @@ pub fn config() -> http.Config {
 pub fn add(edit router: backend.Router) {
   account.add_routes(edit router)
   areas.add_routes(edit router)
+  gates.add_routes(edit router)
   links.add_routes(edit router)
   people.add_routes(edit router)
   postings.add_routes(edit router)

@@ -1,8 +1,10 @@
 // What the server saves, and the rules that every change has to follow.
+import time { Date }
 import server/members
 import server/saved_state
 import server/store
 import ../share/resort { Area, Link }
+import ../share/status { Halt, WaitMinutes }
 import ./roles { Role }
 
 pub type UserName = Text
@@ -17,6 +19,13 @@ pub LinkIndexes is store.Indexes<Text, Link> {
   }
 }
 
+// These two count only on their day, which is the date in Switzerland.
+pub data Wait { minutes: WaitMinutes, day: Date, reported: Moment }
+pub data EarlyClose { minute: Int, day: Date }
+
+// What a lift's attendants have said of it.
+pub data Report { stop: Halt? = none, wait: Wait? = none, early_close: EarlyClose? = none }
+
 pub type State {
   pub names: store.Table<Text, UserName> = store.Table(),                           // by user id
   pub areas: store.Table<Text, Area> = store.Table(),                               // by id
@@ -24,9 +33,12 @@ pub type State {
 
   // Who attends which lift, by the lift's id and theirs. Only the key matters.
   pub postings: store.Table<(Text, Text), Bool> = store.Table(),
+  pub reports: store.Table<Text, Report> = store.Table(),  // by the lift's id
 }
 
 pub State is store.Tables
+
+pub fn State.report(self, lift_id: Str) -> Report { @reports.get(lift_id) else Report {} }
 
 pub const database = saved_state.Database<State>.new()
 
@@ -47,7 +59,7 @@ pub State is saved_state.Stored {
   // This runs after every change, and nothing is saved if a rule is broken. Each `proved require`
   // has `stet prove` show that no mutation can break its rule.
   fn rules(before: State, after: State, edit tx: saved_state.Tx) {
-    State { names, areas, links, postings } = after
+    State { names, areas, links, postings, reports } = after
     is_controller = tx.role >= Role.controller.rank()
 
     only_own_name = names.all_changes(before.names, (user_id, _, _) => user_id == tx.user_id)
@@ -63,6 +75,14 @@ pub State is saved_state.Stored {
     kept_postings =
       tx.keeps_rule("only a controller says who attends a lift", same_postings or is_controller)
     proved require kept_postings
+
+    only_own_lifts = reports.all_changes(before.reports, (lift_id, _, _) => {
+      tx.role >= Role.attendant.rank() and before.postings.has((lift_id, tx.user_id))
+    })
+
+    kept_own_lifts =
+      tx.keeps_rule("attendants update only their own lifts", only_own_lifts or is_controller)
+    proved require kept_own_lifts
   }
 
   // This also runs after every change, and a release tests it on the rows that it starts with.

@@ -8,12 +8,15 @@ fn lift_between(from_id: Str, to_id: Str) -> Link {
   Link { name: "Chair", kind: :chairlift, from_id, to_id, minutes: 5, closes: at("16:00") }
 }
 
-// Ann attends the chair.
+const halt = Halt { reason: :wind, since: Moment.epoch(), revision: "1" }
+
+// Ann attends the chair, which is stopped.
 fn sample_state() -> State {
   var sample = State {}
   for id in ["top", "foot", "unused"] { sample.areas.insert(id, area_called(id)) }
   sample.links.insert("chair", lift_between("foot", "top"))
   sample.postings.insert(("chair", "ann"), true)
+  sample.reports.insert("chair", Report { stop: halt })
   sample
 }
 
@@ -52,4 +55,12 @@ test "every lift and run joins areas that exist" {
 test "only a controller says who attends a lift" {
   expect needs_controller(db => db.postings.put(("other", "ann"), true))
   expect needs_controller(db => db.postings.remove(("chair", "ann")))
+}
+
+test "attendants update only their own lifts" {
+  expect is_allowed("ann", :attendant, db => db.reports.remove("chair"))
+  expect is_allowed("bo", :controller, db => db.reports.remove("chair"))
+  expect not is_allowed("ann", :visitor, db => db.reports.remove("chair"))
+  expect not is_allowed("bo", :attendant, db => db.reports.put("chair", Report {}))
+  expect not is_allowed("ann", :attendant, db => db.reports.put("other", Report {}))
 }

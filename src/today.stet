@@ -1,11 +1,12 @@
 // The resort as it is today, which anyone may see.
-import time { TimeOfDay }
+import time { Date, TimeOfDay }
 import tzdata
 import zone { LocalTime, Zone }
 import server/backend { Now }
 import ../share/resort { Link }
 import ../share/status { LinkStatus }
 import ./areas
+import ./early_closing
 import ./state { State }
 
 const swiss_time: Zone = tzdata.load("Europe/Zurich") else panic("the zone is built in")
@@ -16,10 +17,34 @@ pub fn at_resort(now: Moment) -> LocalTime { swiss_time.to_local(now) }
 // asks again after a save, and not every two seconds.
 export query time_of_day(_db: State, now: Now) -> TimeOfDay by anyone { at_resort(now).time }
 
-export query statuses(db: State) -> List<LinkStatus> by anyone {
-  db.links.all().map(row => status_of(db, row.key(), row.value()))
+export query statuses(db: State, now: Now) -> List<LinkStatus> by anyone { all_statuses(db, now) }
+
+pub fn all_statuses(db: State, now: Moment) -> List<LinkStatus> {
+  day = at_resort(now).date
+  db.links.all().map(row => status_of(db, row.key(), row.value(), day))
 }
 
-fn status_of(db: State, id: Text, link: Link) -> LinkStatus {
-  LinkStatus { id, link, from: areas.name_of(db, link.from_id), to: areas.name_of(db, link.to_id) }
+fn status_of(db: State, id: Text, link: Link, day: Date) -> LinkStatus {
+  // A stop counts whichever day it was reported on, and today's wait and early closing count.
+  claim result.link == link
+  claim if db.reports.row(id) is some(saved) {
+    result.stop == saved.stop
+      and (if saved.wait is some(queue) and queue.day == day { result.wait == queue.minutes })
+      and (if saved.early_close is some(early) and early.day == day {
+        result.reported_close == early.minute
+      })
+  }
+
+  report = db.report(id)
+  wait = if report.wait?.day == day { report.wait } else { none }
+  LinkStatus {
+    id,
+    link,
+    from: areas.name_of(db, link.from_id),
+    to: areas.name_of(db, link.to_id),
+    stop: report.stop,
+    wait: wait?.minutes else 0,
+    wait_reported: wait?.reported,
+    reported_close: early_closing.minute_on(report.early_close, day),
+  }
 }

@@ -1,5 +1,5 @@
 import test_tabs { BrowserTab, css, open_blank_tab, open_tab }
-import server/scenarios { wait }
+import server/scenarios { anonymous, wait }
 import ../share/clock { at }
 import ./main { play }
 import ./sample { open_resort }
@@ -10,6 +10,11 @@ with scenarios
 pub fn wait_until(written: Str) {
   ms_to_go = at(written).ms_since_midnight() - at_resort(Clock.now()).time.ms_since_midnight()
   wait(Duration.from_ms(ms_to_go.floor_mod(24h.ms()) + 500))
+}
+
+pub fn status_now(id: Str) -> LinkStatus {
+  copy (anonymous().send(Server.today.statuses()).first_where(it => it.id == id)
+    else panic("not listed"))
 }
 
 pub fn board_row(tab: BrowserTab, name: Str) -> Text {

@@ -54,8 +54,7 @@ view Board(title: Str, statuses: List<LinkStatus>, minute: Int) {
     column("closes", "Closes", width: 120),
   ]
   live rows = statuses.map(it => row_for(it, minute))
-  live table =
-    data_table.table(@rows, row => row.id, @columns, default_sort: "name")
+  live table = data_table.table(@rows, row => row.id, @columns, default_sort: "name")
 
   <section class="board" aria-label={title}>
     <header><h2>{title}</h2><p class="muted">"{@open_count} of {statuses.size} open"</p></header>

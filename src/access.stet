@@ -1,0 +1,27 @@
+// Who may do what. Exports that take `Staff` are for controllers, and those that say `by anyone`
+// are public. The rest ask here, and don't test the user themselves.
+import calls
+import server/backend { Tx }
+import ../share/resort { Link }
+import ./links
+import ./roles
+import ./state { State }
+
+pub fn may_report(db: State, user_id: Str, rank: Int, lift_id: Str) -> Bool {
+  match roles.with_rank(rank) {
+    :controller => true
+    :attendant => db.postings.has((lift_id, user_id))
+    :visitor => false
+  }
+}
+
+// Returns the lift, if whoever is making this change may report for it.
+pub fn lift_to_report(db: State, tx: Tx, id: Str) -> Link {
+  lift = links.find(db, id)
+  if not may_report(db, tx.user_id, tx.role, id) {
+    fail calls.forbidden("That isn't one of your lifts. The controller can give it to you.")
+  }
+
+  if not lift.kind.is_lift() { fail calls.invalid("{lift.name} is a run, and has no gate.") }
+  lift
+}

@@ -1,0 +1,39 @@
+// Closing a lift or a run before its usual time, for one day.
+import calls { Seen }
+import time { Date, TimeOfDay }
+import ../share/clock
+import ../share/resort { Link }
+import ./state { EarlyClose }
+import ./today
+
+// The minute of an early closing, unless it was for another day.
+pub fn minute_on(early_close: EarlyClose?, day: Date) -> Int? {
+  saved = try early_close
+  if saved.day == day { saved.minute } else { none }
+}
+
+// Returns what to save in place of `saved`, or fails with the reason why `closes` won't do.
+pub fn replace(
+  saved: EarlyClose?,
+  seen: Seen<Int?>,
+  closes: TimeOfDay?,
+  link: Link,
+  now: Moment,
+) -> EarlyClose? {
+  local = today.at_resort(now)
+  seen.check_unchanged(
+    minute_on(saved, local.date),
+    message: "Someone has just changed when {link.name} closes. Check it, and try again.",
+  )
+
+  (minute, usual) = (clock.minute_of(try closes), clock.minute_of(link.closes))
+  if minute < clock.minute_of(local.time) {
+    fail calls.invalid("{clock.text(minute)} has already passed.", field: "closes")
+  }
+
+  if minute >= usual {
+    fail calls.invalid("Choose a time before the usual {clock.text(usual)}.", field: "closes")
+  }
+
+  EarlyClose { day: local.date, minute }
+}

@@ -1,0 +1,56 @@
+// What attendants report from their gates. Each mutation changes just one part of a lift's report,
+// so entering a wait can't restart a lift that a colleague has stopped.
+import calls { Seen }
+import time { TimeOfDay }
+import server/backend { Now, Tx, User }
+import ../share/status { Halt, LinkStatus, Reason, WaitMinutes }
+import ./access
+import ./early_closing
+import ./state { Report, State, Wait }
+import ./today
+
+export query mine(user: User, db: State, now: Now) -> List<LinkStatus> {
+  today.all_statuses(db, now)
+    .filter(it => it.link.kind.is_lift() and access.may_report(db, user.id, user.role, it.id))
+    .sorted_by(it => it.link.name[..])
+}
+
+// This takes no `Seen`, since it's safe to believe a stop however old the screen is.
+export mutation report_stopped(edit db: State, edit tx: Tx, id: Text, reason: Reason) {
+  _ = access.lift_to_report(db, tx, id)
+  report = db.report(id)
+  stop = Halt { reason, since: report.stop?.since else tx.now, revision: tx.new_id() }
+  db.reports.put(id, Report { ..report, stop })
+}
+
+// `seen` is the revision of the stop that has ended, so this can't clear a newer one.
+export mutation report_running(edit db: State, edit tx: Tx, id: Text, seen: Seen<Text>) {
+  lift = access.lift_to_report(db, tx, id)
+  report = db.report(id)
+  stop = report.stop else return
+  seen.check_unchanged(
+    stop.revision,
+    message: "{lift.name} has been reported stopped again. Check that it's running, and press again.",
+  )
+  db.reports.put(id, Report { ..report, stop: none })
+}
+
+export mutation report_wait(edit db: State, edit tx: Tx, id: Text, minutes: WaitMinutes) {
+  _ = access.lift_to_report(db, tx, id)
+  wait = Wait { minutes, day: today.at_resort(tx.now).date, reported: tx.now }
+  db.reports.put(id, Report { ..db.report(id), wait })
+}
+
+// With no time, the lift goes back to its usual hours.
+export mutation report_early_close(
+  edit db: State,
+  edit tx: Tx,
+  id: Text,
+  seen: Seen<Int?>,
+  closes: TimeOfDay?,
+) {
+  lift = access.lift_to_report(db, tx, id)
+  report = db.report(id)
+  early_close = early_closing.replace(report.early_close, seen, closes, lift, tx.now)
+  db.reports.put(id, Report { ..report, early_close })
+}

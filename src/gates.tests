@@ -1,0 +1,118 @@
+import calls { ExportCall }
+import server/scenarios { TestClient, anonymous, kill, start }
+import ../share/clock { at }
+import ./account { joined }
+import ./main { play }
+import ./people { invited }
+import ./postings { attendant_of }
+import ./sample { open_resort }
+import ./today { status_now, wait_until }
+
+with scenarios
+
+// Ends the stop that the board shows now.
+pub fn restart(id: Str) -> ExportCall<()> {
+  Server.gates.report_running(id, Seen.of(status_now(id).stop?.revision else ""))
+}
+
+// Replaces the early closing that the board shows now.
+pub fn close_early(id: Str, written: Str?) -> ExportCall<()> {
+  Server.gates.report_early_close(id, Seen.of(status_now(id).reported_close), written.map(at))
+}
+
+pub fn every_report(id: Str) -> List<ExportCall<()>> {
+  [
+    Server.gates.report_wait(id, 10),
+    close_early(id, "15:00"),
+    restart(id),
+    Server.gates.report_stopped(id, :wind),
+  ]
+}
+
+fn lift_names(client: TestClient) -> List<Text> {
+  client.send(Server.gates.mine()).map(it => copy it.link.name)
+}
+
+test "an attendant reports for their own lifts, and nobody else but a controller can" {
+  play(() => {
+    controller = open_resort()
+    (ann, bo, cy) =
+      (attendant_of("ann", ["seelift"]), attendant_of("bo", ["eislift"]), joined("cy"))
+    expect lift_names(ann) == ["Seelift"] and lift_names(cy).is_empty()
+    expect lift_names(controller).size == 10
+
+    before = status_now("seelift")
+    for report in every_report("seelift") {
+      expect bo.send(report) fails e and e.message.starts_with("That isn't one of your lifts.")
+      expect cy.send(report) fails e and e.kind is :forbidden
+      expect anonymous().send(report) fails e and e.kind is :signed_out
+    }
+
+    expect status_now("seelift") == before
+    for report in every_report("seelift") { ann.send(report) }
+    for report in every_report("eislift") { controller.send(report) }
+    for id in ["seelift", "eislift"] {
+      after = status_now(id)
+      expect after.wait == 10 and after.closes() == 15 * 60 and after.stop?.reason == :wind
+    }
+  })
+}
+
+test "an attendant who is taken off a lift can no longer report for it" {
+  play(() => {
+    (controller, (ann, ann_id)) = (open_resort(), invited("ann", :attendant))
+    controller.send(Server.postings.add("seelift", ann_id))
+    ann.send(Server.gates.report_wait("seelift", 5))
+    controller.send(Server.postings.remove("seelift", ann_id))
+    expect ann.send(Server.gates.report_wait("seelift", 0)) fails e and e.kind is :forbidden
+  })
+}
+
+test "a late report of running doesn't clear a newer stop, and nor does a wait" {
+  play(() => {
+    _ = open_resort()
+    (ann, bo) = (attendant_of("ann", ["seelift"]), attendant_of("bo", ["seelift"]))
+    ann.send(Server.gates.report_stopped("seelift", :wind))
+    late = restart("seelift")
+    bo.send(Server.gates.report_stopped("seelift", :wind))
+    expect ann.send(late) fails e and e.message.contains("has been reported stopped again")
+    ann.send(Server.gates.report_wait("seelift", 0))
+    expect status_now("seelift").stop is not none
+    ann.send(restart("seelift"))
+    expect status_now("seelift").stop is none
+  })
+}
+
+test "an early closing is between now and the usual time, and isn't replaced unseen" {
+  play(() => {
+    controller = open_resort()
+    wait_until("14:00")
+    expect controller.send(close_early("seelift", "13:59")) fails e
+      and e.message == "13:59 has already passed."
+    expect controller.send(close_early("seelift", "15:45")) fails e
+      and e.message == "Choose a time before the usual 15:45."
+
+    late = close_early("seelift", "15:44")
+    controller.send(close_early("seelift", "14:00"))
+    expect controller.send(late) fails e and e.message.contains("Someone has just changed")
+    expect status_now("seelift").closes() == 14 * 60
+    controller.send(close_early("seelift", none))
+    expect status_now("seelift").closes() == 15 * 60 + 45
+  })
+}
+
+test "reports survive a restart, and only a stop lasts past Swiss midnight" {
+  play(() => {
+    controller = open_resort()
+    for report in every_report("seelift") { controller.send(report) }
+    kill()
+    start([])
+    wait_until("23:59")
+    expect status_now("seelift").wait == 10 and status_now("seelift").reported_close == 15 * 60
+
+    wait_until("00:00")
+    next_day = status_now("seelift")
+    expect next_day.wait == 0 and next_day.wait_reported is none and next_day.reported_close is none
+    expect next_day.stop is not none
+  })
+}
