@@ -12,6 +12,8 @@ footer > .apart { margin-inline-end: auto }
 .areas > li { padding: 0.5rem 0.75rem; border: 1px solid var(--border); border-radius: var(--radius) }
 .people > li { flex-wrap: wrap }
 .people > li > .lift-picker { flex: 1 0 100%; padding-inline-start: 2.75rem }
+.long-wait { font-weight: 650; color: var(--warning) }
+.reason, del { color: var(--muted-foreground) }
 
 /* Runs have the colors of their signposts. */
 .kind-blue_run { --kind: light-dark(#1668dc, #5aa2ff) }

@@ -1,12 +1,13 @@
 import calls { ExportCall }
-import server/scenarios { TestClient, anonymous, kill, start }
+import test_tabs { css, in_row, open_tab }
+import server/scenarios { TestClient, anonymous, becomes_true, kill, start, wait }
 import ../share/clock { at }
-import ./account { joined }
+import ./account { joined, sign_in_by_form }
 import ./main { play }
 import ./people { invited }
 import ./postings { attendant_of }
 import ./sample { open_resort }
-import ./today { status_now, wait_until }
+import ./today { board_row, status_now, wait_until }
 
 with scenarios
 
@@ -114,5 +115,62 @@ test "reports survive a restart, and only a stop lasts past Swiss midnight" {
     next_day = status_now("seelift")
     expect next_day.wait == 0 and next_day.wait_reported is none and next_day.reported_close is none
     expect next_day.stop is not none
+  })
+}
+
+// ## Through the page
+
+test "an attendant signs in to their gate, and a visitor's board follows their reports"
+    with test_tabs {
+  play(() => {
+    _ = (open_resort(), attendant_of("ann", ["seelift"]))
+    (gate, board) = (open_tab("/sign-in"), open_tab("/lifts", browser: "phone"))
+    sign_in_by_form(gate, "ann", "a-password")
+    expect gate.texts(css(".gate h2")) == ["Seelift"]
+
+    gate.click("Wait of 15 min")
+    gate.type("Closing early today at", "15:10")
+    gate.click("Close early")
+    early = "Seelift Closing early Seeboden → Gamshorn 15 min 7 min 15:45 15:10"
+    expect becomes_true(5s, () => board_row(board, "Seelift") == early)
+    expect gate.texts(css(".gate h3 strong")) == ["15 min", "15:10"]
+
+    gate.click("Report stopped")
+    gate.click("Wind")
+    expect becomes_true(5s, () => board_row(board, "Seelift").starts_with("Seelift Stopped Wind"))
+
+    gate.click("Report running")
+    gate.click("Cancel the closing at 15:10")
+    gate.type("Another wait, in minutes", "37")
+    gate.click("Set wait")
+    usual = "Seelift Running Seeboden → Gamshorn 37 min 7 min 15:45"
+    expect becomes_true(5s, () => board_row(board, "Seelift") == usual)
+  })
+}
+
+test "an attendant's mistakes are explained at the gate where they were made" with test_tabs {
+  play(() => {
+    _ = open_resort()
+    gate = attendant_of("ann", ["seelift", "eislift"]).open_tab("/gates")
+    gate.type(in_row("Seelift", "Another wait, in minutes"), "500")
+    gate.click(in_row("Seelift", "Set wait"))
+    expect gate.has_text(css(".gate", showing: "Seelift"), "Enter a wait from 0 to 180 minutes.")
+    gate.type(in_row("Eislift", "Closing early today at"), "03:00")
+    gate.click(in_row("Eislift", "Close early"))
+    expect gate.has_text(css(".gate", showing: "Eislift"), "03:00 has already passed.")
+  })
+}
+
+test "a report of running whose reply is lost doesn't clear the next stop" with test_tabs {
+  play(() => {
+    controller = open_resort()
+    controller.send(Server.gates.report_stopped("seelift", :wind))
+    gate = attendant_of("ann", ["seelift"]).open_tab("/gates")
+    gate.set_network(each(:lost_reply(1), :late_request(5s), :repeat(5s)))
+    gate.click("Report running")
+    controller.send(Server.gates.report_stopped("seelift", :fault))
+    wait(45s)
+    expect status_now("seelift").stop?.reason == :fault
+    expect gate.is_visible("Report running")
   })
 }

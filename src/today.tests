@@ -34,7 +34,7 @@ test "anyone sees the board, in Swiss time, and a lift closes as they watch" wit
     tab.set_time_zone("America/Denver")
     tab.visit("/lifts")
     expect tab.texts(css(".clock time")) == ["15:29"]
-    expect board_row(tab, "Firnbahn") == "Firnbahn Running Mittelgrat ↔ Firnspitz 7 min 15:30"
+    expect board_row(tab, "Firnbahn") == "Firnbahn Running Mittelgrat ↔ Firnspitz – 7 min 15:30"
     expect board_row(tab, "Seeweg") == "Seeweg Open Mittelgrat → Seeboden 7 min 16:30"
     expect tab.texts(css(".board header p")) == ["9 of 10 open", "11 of 11 open"]
 

@@ -8,4 +8,7 @@ pub view ConditionBadge(status: LinkStatus, minute: Int) {
   <span class="badge {@condition.tone}">
     if @is_open_run { "Open" } else { {@condition.title} }
   </span>
+  if status.stop is some(stop) and stop.reason is not :unstated {
+    <small class="reason">" {stop.reason.title}"</small>
+  }
 }

@@ -9,6 +9,7 @@ import ./sign_in { SignInAgain }
 // Goes around every screen.
 pub view Layout(children: view()) {
   live profile = await Server.account.profile_if_any()
+  live role = @profile?.role else :visitor
 
   task live { await Server.follow_changes() }
 
@@ -21,7 +22,10 @@ pub view Layout(children: view()) {
       <a class="brand" href="/"><Icon name={icons.mountain_snow}/>"Last Lift Home"</a>
       <nav aria-label="Screens">
         <NavLink to="lifts"><Icon name={icons.cable_car}/>"Lifts"</NavLink>
-        if @profile?.role == :controller {
+        if @role is not :visitor {
+          <NavLink to="gates"><Icon name={icons.radio}/>"Gates"</NavLink>
+        }
+        if @role is :controller {
           <NavLink to="resort"><Icon name={icons.map}/>"Resort"</NavLink>
           <NavLink to="people"><Icon name={icons.users}/>"People"</NavLink>
         }

@@ -11,7 +11,7 @@ view SignInScreen() at "/sign-in" in Narrow {
   task go_on {
     run while @profile is not none
 
-    router.replace("/")
+    router.replace(if @profile?.role == :attendant { "/gates" } else { "/" })
   }
 
   <title>"Sign in"</title>

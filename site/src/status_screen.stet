@@ -29,7 +29,15 @@ view StatusScreen() at "/lifts" in Wide {
 }
 
 // These are what the columns sort by.
-data BoardRow { id: Text, name: Text, way: Text, condition: Int, minutes: Int, closes: Int }
+data BoardRow {
+  id: Text,
+  name: Text,
+  way: Text,
+  condition: Int,
+  wait: Int,
+  minutes: Int,
+  closes: Int,
+}
 
 BoardRow is fields.Fields
 
@@ -39,6 +47,7 @@ fn row_for(status: LinkStatus, minute: Int) -> BoardRow {
     name: status.link.name,
     way: status.way(),
     condition: Int(status.condition(minute)),
+    wait: status.wait,
     minutes: status.link.minutes,
     closes: status.closes(),
   }
@@ -50,6 +59,7 @@ view Board(title: Str, statuses: List<LinkStatus>, minute: Int) {
     column("name", "Name", width: 220),
     column("condition", "Status", cell_class: "card-top start"),
     column("way", "Between", width: 280),
+    column("wait", "Wait", hidden: not statuses.any(it => it.link.kind.is_lift()), width: 100),
     column("minutes", "Takes", width: 100),
     column("closes", "Closes", width: 120),
   ]
@@ -69,12 +79,24 @@ view Board(title: Str, statuses: List<LinkStatus>, minute: Int) {
   </section>
 }
 
+const long_wait = 15
+
 view BoardCell(status: LinkStatus, field: Str, minute: Int) {
   match field {
     "name" => <LinkName kind={status.link.kind} name={status.link.name}/>
     "condition" => <ConditionBadge status={status} minute={minute}/>
     "way" => "{status.way()}"
+    "wait" => if status.wait_reported is not none and status.condition(minute).is_open {
+      <span class.long-wait={status.wait >= long_wait}>"{status.wait} min"</span>
+    } else {
+      "–"
+    }
     "minutes" => "{status.link.minutes} min"
-    else => "{clock.text(status.closes())}"
+    else => {
+      if status.closes() < status.usual_close() {
+        <del>{clock.text(status.usual_close())}</del> " "
+      }
+      "{clock.text(status.closes())}"
+    }
   }
 }

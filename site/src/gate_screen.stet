@@ -1,0 +1,140 @@
+// An attendant's lifts, with buttons that are big enough for gloves.
+import calls
+import icons { Icon }
+import widgets/relative_time { RelativeTime }
+import ../../share/clock
+import ../../share/status { Halt, LinkStatus, Reason }
+import ../../src/gates
+import ../../src/today
+import ./condition_badge { ConditionBadge }
+import ./kind_mark { KindMark }
+import ./layout { Field, Wide }
+import ./resort_clock { ClockFace, resort_clock }
+
+view GateScreen() at "/gates" in Wide {
+  live sent_time = await Server.today.time_of_day()
+  live lifts = await Server.gates.mine()
+  live now = resort_clock(@sent_time)
+
+  <title>"Your gates"</title>
+  <header><h1>"Your gates"</h1><ClockFace minute={@now.minute}/></header>
+  if @lifts.is_empty() {
+    <p class="empty">
+      "You have no lifts yet. They'll appear here when the controller gives you some."
+    </p>
+  }
+  <div class="gates">
+    for lift in @lifts { <Gate lift={lift} minute={@now.minute}/> }
+  </div>
+}
+
+view Gate(lift: LinkStatus, minute: Int) {
+  <article class="card stack gate" aria-label={lift.link.name}>
+    <header>
+      <KindMark kind={lift.link.kind}/>
+      <hgroup><h2>{lift.link.name}</h2><p>{lift.way()}</p></hgroup>
+      <ConditionBadge status={lift} minute={minute}/>
+    </header>
+    if lift.stop is some(stop) {
+      <Stopped lift={lift} stop={stop}/>
+    } else {
+      <button class="danger large" on.click={await Server.gates.report_stopped(lift.id, :unstated)}>
+        <Icon name={icons.octagon_pause}/>
+        "Report stopped"
+      </button>
+    }
+    <WaitReport lift={lift}/>
+    <ClosingReport lift={lift}/>
+  </article>
+}
+
+view Stopped(lift: LinkStatus, stop: Halt) {
+  live decision = calls.deciding_on(stop.revision)
+
+  <button
+    class="primary large"
+    on.click={await Server.gates.report_running(lift.id, @decision.seen)}
+  >
+    <Icon name={icons.play}/>
+    "Report running"
+  </button>
+  <div class="gate-part">
+    <h3>"Stopped " <RelativeTime at={stop.since} is_past={true}/> ". Why?"</h3>
+    <div class="choices">
+      for reason in Reason.all.filter(it => it is not :unstated) key reason {
+        <button
+          aria-pressed={stop.reason == reason}
+          on.click={await Server.gates.report_stopped(lift.id, reason)}
+        >
+          {reason.title}
+        </button>
+      }
+    </div>
+  </div>
+}
+
+const usual_waits = [0, 2, 5, 10, 15, 20]
+
+view WaitReport(lift: LinkStatus) {
+  <div class="gate-part">
+    <h3>
+      "Wait " <strong>"{lift.wait} min"</strong>
+      <small>
+        if lift.wait_reported is some(reported) {
+          "reported " <RelativeTime at={reported} is_past={true}/>
+        } else {
+          "not reported today"
+        }
+      </small>
+    </h3>
+    <div class="choices waits">
+      for minutes in usual_waits {
+        <button
+          aria-label="Wait of {minutes} min"
+          aria-pressed={lift.wait_reported is not none and lift.wait == minutes}
+          on.click={await Server.gates.report_wait(lift.id, minutes)}
+        >
+          "{minutes}"
+        </button>
+      }
+    </div>
+    <form
+      class="row"
+      on.submit={
+        await Server.gates.report_wait(lift.id, form)
+        form.reset()
+      }
+    >
+      <Field label="Another wait, in minutes" name="minutes" inputmode="numeric" required/>
+      <button>"Set wait"</button>
+    </form>
+  </div>
+}
+
+view ClosingReport(lift: LinkStatus) {
+  live decision = calls.deciding_on(lift.reported_close)
+
+  <div class="gate-part">
+    <h3>
+      "Closes " <strong>{clock.text(lift.closes())}</strong>
+      if lift.closes() < lift.usual_close() {
+        <small>"usually {clock.text(lift.usual_close())}"</small>
+      }
+    </h3>
+    <form
+      class="row"
+      on.submit={
+        await Server.gates.report_early_close(lift.id, @decision.seen, form)
+        form.reset()
+      }
+    >
+      <Field label="Closing early today at" name="closes" type="time" required/>
+      <button>"Close early"</button>
+    </form>
+    if lift.reported_close is some(reported) {
+      <button on.click={await Server.gates.report_early_close(lift.id, @decision.seen, none)}>
+        "Cancel the closing at {clock.text(reported)}"
+      </button>
+    }
+  </div>
+}
