@@ -24,10 +24,12 @@ pub data LinkStatus {
   link: Link,
   from: Text,
   to: Text,
-  stop: Halt? = none,
+  closure: Halt? = none,  // by a controller
+  stop: Halt? = none,     // from the gate
   wait: WaitMinutes = 0,
   wait_reported: Moment? = none,
   reported_close: Int? = none,  // an early closing that an attendant has reported
+  ordered_close: Int? = none,   // and one that a controller has ordered
 }
 
 pub fn LinkStatus.way(self) -> Text { "{@from} {if @link.is_two_way { "↔" } else { "→" }} {@to}" }
@@ -35,9 +37,13 @@ pub fn LinkStatus.way(self) -> Text { "{@from} {if @link.is_two_way { "↔" } el
 pub fn LinkStatus.usual_close(self) -> Int { clock.minute_of(@link.closes) }
 
 // The first minute at which nobody can get on.
-pub fn LinkStatus.closes(self) -> Int { min(@usual_close(), @reported_close else @usual_close()) }
+pub fn LinkStatus.closes(self) -> Int {
+  usual = @usual_close()
+  min(usual, min(@reported_close else usual, @ordered_close else usual))
+}
 
 pub table Condition | title: Str           | tone: Literal | is_open: Bool {
+  closed            | "Closed"             | "danger"      | false
   stopped           | "Stopped"            | "danger"      | false
   closing_early     | "Closing early"      | "warning"     | true
   running           | "Running"            | "success"     | true
@@ -45,6 +51,7 @@ pub table Condition | title: Str           | tone: Literal | is_open: Bool {
 }
 
 pub fn LinkStatus.condition(self, minute: Int) -> Condition {
+  if @closure is not none { return :closed }
   if @stop is not none { return :stopped }
   if minute >= @closes() { return :finished }
   if @closes() < @usual_close() { :closing_early } else { :running }

@@ -7,6 +7,8 @@
 .account span { max-width: 9rem; overflow: hidden; text-overflow: ellipsis; white-space: nowrap }
 footer > .apart { margin-inline-end: auto }
 .clock { display: flex; align-items: center; gap: 0.4rem; font-size: 1.25rem; font-weight: 600; font-variant-numeric: tabular-nums }
+.inline-form { align-items: end }
+.inline-form > div:first-child { flex: 1 }
 .pair { display: grid; grid-template-columns: 1fr 1fr; gap: 1rem; align-items: start }
 .areas { display: grid; grid-template-columns: repeat(auto-fill, minmax(15rem, 1fr)); gap: 0.5rem }
 .areas > li { padding: 0.5rem 0.75rem; border: 1px solid var(--border); border-radius: var(--radius) }

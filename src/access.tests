@@ -38,6 +38,7 @@ test "only a controller can tell what someone's email address is" with scenarios
 
 const only_for_controllers = """
   /_calls/people/* /_calls/areas/* /_calls/links/* /_calls/sample/* /_calls/postings/*
+  /_calls/orders/*
   """
 
 // This is called for each of two attendants, on one server. Each has a lift of their own.

@@ -3,6 +3,7 @@
 import calls { Seen }
 import time { TimeOfDay }
 import server/backend { Now, Tx, User }
+import ../share/clock
 import ../share/status { Halt, LinkStatus, Reason, WaitMinutes }
 import ./access
 import ./early_closing
@@ -26,6 +27,10 @@ export mutation report_stopped(edit db: State, edit tx: Tx, id: Text, reason: Re
 // `seen` is the revision of the stop that has ended, so this can't clear a newer one.
 export mutation report_running(edit db: State, edit tx: Tx, id: Text, seen: Seen<Text>) {
   lift = access.lift_to_report(db, tx, id)
+  if db.order(id).closure is not none {
+    fail calls.forbidden("The controller has closed {lift.name}, and has to reopen it first.")
+  }
+
   report = db.report(id)
   stop = report.stop else return
   seen.check_unchanged(
@@ -52,5 +57,12 @@ export mutation report_early_close(
   lift = access.lift_to_report(db, tx, id)
   report = db.report(id)
   early_close = early_closing.replace(report.early_close, seen, closes, lift, tx.now)
+  if early_close is some(wanted)
+      and early_closing.minute_on(db.order(id).early_close, wanted.day) is some(ordered)
+      and wanted.minute > ordered {
+    reason = "The controller is closing it at {clock.text(ordered)}, so choose an earlier time."
+    fail calls.invalid(reason, field: "closes")
+  }
+
   db.reports.put(id, Report { ..report, early_close })
 }

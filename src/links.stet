@@ -49,6 +49,7 @@ export mutation remove(_: Staff, edit db: State, seen: Seen<SavedLink>) {
   seen.check_unchanged(SavedLink { id, link })
   db.links.remove(id)
   db.reports.remove(id)
+  db.orders.remove(id)
   postings.remove_all_at(edit db, id)
 }
 

@@ -6,6 +6,7 @@ import ./account_mail
 import ./areas
 import ./gates
 import ./links
+import ./orders
 import ./people
 import ./postings
 import ./reset
@@ -26,6 +27,7 @@ pub fn add(edit router: backend.Router) {
   areas.add_routes(edit router)
   gates.add_routes(edit router)
   links.add_routes(edit router)
+  orders.add_routes(edit router)
   people.add_routes(edit router)
   postings.add_routes(edit router)
   reset.add_routes(edit router)

@@ -26,6 +26,9 @@ pub data EarlyClose { minute: Int, day: Date }
 // What a lift's attendants have said of it.
 pub data Report { stop: Halt? = none, wait: Wait? = none, early_close: EarlyClose? = none }
 
+// What a controller has ordered for a lift or a run.
+pub data Order { closure: Halt? = none, early_close: EarlyClose? = none }
+
 pub type State {
   pub names: store.Table<Text, UserName> = store.Table(),                           // by user id
   pub areas: store.Table<Text, Area> = store.Table(),                               // by id
@@ -34,11 +37,13 @@ pub type State {
   // Who attends which lift, by the lift's id and theirs. Only the key matters.
   pub postings: store.Table<(Text, Text), Bool> = store.Table(),
   pub reports: store.Table<Text, Report> = store.Table(),  // by the lift's id
+  pub orders: store.Table<Text, Order> = store.Table(),    // by the lift's or the run's id
 }
 
 pub State is store.Tables
 
 pub fn State.report(self, lift_id: Str) -> Report { @reports.get(lift_id) else Report {} }
+pub fn State.order(self, link_id: Str) -> Order { @orders.get(link_id) else Order {} }
 
 pub const database = saved_state.Database<State>.new()
 
@@ -59,7 +64,7 @@ pub State is saved_state.Stored {
   // This runs after every change, and nothing is saved if a rule is broken. Each `proved require`
   // has `stet prove` show that no mutation can break its rule.
   fn rules(before: State, after: State, edit tx: saved_state.Tx) {
-    State { names, areas, links, postings, reports } = after
+    State { names, areas, links, postings, reports, orders } = after
     is_controller = tx.role >= Role.controller.rank()
 
     only_own_name = names.all_changes(before.names, (user_id, _, _) => user_id == tx.user_id)
@@ -83,6 +88,11 @@ pub State is saved_state.Stored {
     kept_own_lifts =
       tx.keeps_rule("attendants update only their own lifts", only_own_lifts or is_controller)
     proved require kept_own_lifts
+
+    same_orders = orders.all_changes(before.orders, (_, _, _) => false)
+    kept_orders =
+      tx.keeps_rule("only a controller can close or reopen anything", same_orders or is_controller)
+    proved require kept_orders
   }
 
   // This also runs after every change, and a release tests it on the rows that it starts with.

@@ -10,13 +10,14 @@ fn lift_between(from_id: Str, to_id: Str) -> Link {
 
 const halt = Halt { reason: :wind, since: Moment.epoch(), revision: "1" }
 
-// Ann attends the chair, which is stopped.
+// Ann attends the chair, which is stopped and closed.
 fn sample_state() -> State {
   var sample = State {}
   for id in ["top", "foot", "unused"] { sample.areas.insert(id, area_called(id)) }
   sample.links.insert("chair", lift_between("foot", "top"))
   sample.postings.insert(("chair", "ann"), true)
   sample.reports.insert("chair", Report { stop: halt })
+  sample.orders.insert("chair", Order { closure: halt })
   sample
 }
 
@@ -63,4 +64,10 @@ test "attendants update only their own lifts" {
   expect not is_allowed("ann", :visitor, db => db.reports.remove("chair"))
   expect not is_allowed("bo", :attendant, db => db.reports.put("chair", Report {}))
   expect not is_allowed("ann", :attendant, db => db.reports.put("other", Report {}))
+}
+
+test "only a controller can close or reopen anything" {
+  expect needs_controller(db => db.orders.remove("chair"))
+  expect needs_controller(db => db.orders.put("chair", Order {}))
+  expect needs_controller(db => db.orders.put("other", Order { closure: halt }))
 }

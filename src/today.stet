@@ -25,26 +25,31 @@ pub fn all_statuses(db: State, now: Moment) -> List<LinkStatus> {
 }
 
 fn status_of(db: State, id: Text, link: Link, day: Date) -> LinkStatus {
-  // A stop counts whichever day it was reported on, and today's wait and early closing count.
+  // Nothing that's saved is left out. A stop or a closure counts whichever day it began on.
   claim result.link == link
   claim if db.reports.row(id) is some(saved) {
     result.stop == saved.stop
       and (if saved.wait is some(queue) and queue.day == day { result.wait == queue.minutes })
-      and (if saved.early_close is some(early) and early.day == day {
-        result.reported_close == early.minute
-      })
+      and (if saved.early_close?.day == day { result.reported_close == saved.early_close?.minute })
   }
 
-  report = db.report(id)
+  claim if db.orders.row(id) is some(saved) {
+    result.closure == saved.closure
+      and (if saved.early_close?.day == day { result.ordered_close == saved.early_close?.minute })
+  }
+
+  (report, order) = (db.report(id), db.order(id))
   wait = if report.wait?.day == day { report.wait } else { none }
   LinkStatus {
     id,
     link,
     from: areas.name_of(db, link.from_id),
     to: areas.name_of(db, link.to_id),
+    closure: order.closure,
     stop: report.stop,
     wait: wait?.minutes else 0,
     wait_reported: wait?.reported,
     reported_close: early_closing.minute_on(report.early_close, day),
+    ordered_close: early_closing.minute_on(order.early_close, day),
   }
 }

@@ -8,7 +8,7 @@ pub view ConditionBadge(status: LinkStatus, minute: Int) {
   <span class="badge {@condition.tone}">
     if @is_open_run { "Open" } else { {@condition.title} }
   </span>
-  if status.stop is some(stop) and stop.reason is not :unstated {
-    <small class="reason">" {stop.reason.title}"</small>
+  if (status.closure else status.stop) is some(halt) and halt.reason is not :unstated {
+    <small class="reason">" {halt.reason.title}"</small>
   }
 }

@@ -11,8 +11,6 @@ button, .gate :global(input) { min-height: 2.75rem }
 .gate-part h3 { font-size: 1rem; font-weight: 500 }
 .gate-part h3 strong { font-size: 1.3rem; font-variant-numeric: tabular-nums }
 .gate-part h3 small { margin-inline-start: 0.5rem; color: var(--muted-foreground); font-weight: 400 }
-.gate-part form { align-items: end }
-.gate-part form > :global(div) { flex: 1 }
 
 .choices { display: grid; grid-template-columns: 1fr 1fr; gap: 0.4rem }
 .choices.waits { grid-template-columns: repeat(6, 1fr) }

@@ -35,6 +35,13 @@ view Gate(lift: LinkStatus, minute: Int) {
       <hgroup><h2>{lift.link.name}</h2><p>{lift.way()}</p></hgroup>
       <ConditionBadge status={lift} minute={minute}/>
     </header>
+    if lift.closure is some(closure) {
+      <p class="alert danger">
+        "The controller has closed this lift"
+        if closure.reason is not :unstated { " ({closure.reason.title.lower_ascii()})" }
+        ". Only the controller can reopen it."
+      </p>
+    }
     if lift.stop is some(stop) {
       <Stopped lift={lift} stop={stop}/>
     } else {
@@ -51,13 +58,15 @@ view Gate(lift: LinkStatus, minute: Int) {
 view Stopped(lift: LinkStatus, stop: Halt) {
   live decision = calls.deciding_on(stop.revision)
 
-  <button
-    class="primary large"
-    on.click={await Server.gates.report_running(lift.id, @decision.seen)}
-  >
-    <Icon name={icons.play}/>
-    "Report running"
-  </button>
+  if lift.closure is none {
+    <button
+      class="primary large"
+      on.click={await Server.gates.report_running(lift.id, @decision.seen)}
+    >
+      <Icon name={icons.play}/>
+      "Report running"
+    </button>
+  }
   <div class="gate-part">
     <h3>"Stopped " <RelativeTime at={stop.since} is_past={true}/> ". Why?"</h3>
     <div class="choices">
@@ -99,7 +108,7 @@ view WaitReport(lift: LinkStatus) {
       }
     </div>
     <form
-      class="row"
+      class="row inline-form"
       on.submit={
         await Server.gates.report_wait(lift.id, form)
         form.reset()
@@ -121,8 +130,11 @@ view ClosingReport(lift: LinkStatus) {
         <small>"usually {clock.text(lift.usual_close())}"</small>
       }
     </h3>
+    if lift.ordered_close is some(ordered) {
+      <p class="muted">"The controller has ordered it closed by {clock.text(ordered)}."</p>
+    }
     <form
-      class="row"
+      class="row inline-form"
       on.submit={
         await Server.gates.report_early_close(lift.id, @decision.seen, form)
         form.reset()

@@ -1,31 +1,33 @@
 // The board of lifts and runs, which anyone may see.
 import fields
+import icons { Icon }
 import extra/data_table { column }
 import ../../share/clock
 import ../../share/status { LinkStatus }
+import ../../src/account
 import ../../src/today
 import ./condition_badge { ConditionBadge }
 import ./kind_mark { LinkName }
 import ./layout { Wide }
+import ./order_dialog { OrderDialog }
 import ./resort_clock { ClockFace, resort_clock }
 
 view StatusScreen() at "/lifts" in Wide {
   live sent_time = await Server.today.time_of_day()
   live statuses = await Server.today.statuses()
+  live profile = await Server.account.profile_if_any()
   live now = resort_clock(@sent_time)
 
   <title>"Lifts and runs"</title>
   <header><h1>"Lifts and runs"</h1><ClockFace minute={@now.minute}/></header>
-  <Board
-    title="Lifts"
-    statuses={@statuses.filter(it => it.link.kind.is_lift())}
-    minute={@now.minute}
-  />
-  <Board
-    title="Runs"
-    statuses={@statuses.filter(it => not it.link.kind.is_lift())}
-    minute={@now.minute}
-  />
+  for (title, has_lifts) in [("Lifts", true), ("Runs", false)] key title {
+    <Board
+      title={title}
+      statuses={@statuses.filter(it => it.link.kind.is_lift() == has_lifts)}
+      minute={@now.minute}
+      may_close={@profile?.role == :controller}
+    />
+  }
 }
 
 // These are what the columns sort by.
@@ -53,7 +55,8 @@ fn row_for(status: LinkStatus, minute: Int) -> BoardRow {
   }
 }
 
-view Board(title: Str, statuses: List<LinkStatus>, minute: Int) {
+view Board(title: Str, statuses: List<LinkStatus>, minute: Int, may_close: Bool) {
+  var ordering_id: Text? = none
   live open_count = statuses.count(it => it.condition(minute).is_open)
   live columns = [
     column("name", "Name", width: 220),
@@ -62,6 +65,7 @@ view Board(title: Str, statuses: List<LinkStatus>, minute: Int) {
     column("wait", "Wait", hidden: not statuses.any(it => it.link.kind.is_lift()), width: 100),
     column("minutes", "Takes", width: 100),
     column("closes", "Closes", width: 120),
+    data_table.Column { ..data_table.actions_column("Close or reopen"), hidden: not may_close },
   ]
   live rows = statuses.map(it => row_for(it, minute))
   live table = data_table.table(@rows, row => row.id, @columns, default_sort: "name")
@@ -70,12 +74,24 @@ view Board(title: Str, statuses: List<LinkStatus>, minute: Int) {
     <header><h2>{title}</h2><p class="muted">"{@open_count} of {statuses.size} open"</p></header>
     <data_table.Table table={@table} label={title} empty="None have been listed yet.">
       view cell(row, field) {
-        if statuses.first_where(it => it.id == row.id) is some(status) {
+        if field == "actions" {
+          <button
+            class="ghost icon"
+            aria-label="Close or reopen {row.name}"
+            title="Close or reopen"
+            on.click={@ordering_id = row.id}
+          >
+            <Icon name={icons.lock}/>
+          </button>
+        } else if statuses.first_where(it => it.id == row.id) is some(status) {
           <BoardCell status={status} field={field} minute={minute}/>
         }
       }
     </data_table.Table>
     if @table.page_count > 1 { <data_table.Footer table={@table} label={title}/> }
+    if statuses.first_where(it => it.id == @ordering_id) is some(status) {
+      <OrderDialog status={status} key={status.id} on.close={@ordering_id = none}/>
+    }
   </section>
 }
 

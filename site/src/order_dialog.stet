@@ -1,0 +1,98 @@
+// Where a controller closes or reopens one lift or run.
+import calls
+import icons { Icon }
+import widgets/dialog
+import widgets/relative_time { RelativeTime }
+import ../../share/clock
+import ../../share/status { Halt, LinkStatus, Reason }
+import ../../src/orders
+import ./layout { Field }
+
+pub view OrderDialog(status: LinkStatus, on.close) {
+  <dialog.Dialog aria-label={status.link.name} on.close={on.close()}>
+    <div class="stack">
+      <header class="row">
+        <hgroup><h2>{status.link.name}</h2><p>{status.way()}</p></hgroup>
+        <button class="ghost icon end" aria-label="Done" on.click={on.close()}>
+          <Icon name={icons.x}/>
+        </button>
+      </header>
+      if status.closure is some(closure) {
+        <Reopen status={status} closure={closure} on.done={on.close()}/>
+      } else {
+        <CloseNow status={status} on.done={on.close()}/>
+      }
+      <hr/>
+      <CloseEarly status={status} on.done={on.close()}/>
+    </div>
+  </dialog.Dialog>
+}
+
+view CloseNow(status: LinkStatus, on.done) {
+  <form
+    class="row inline-form"
+    on.submit={
+      await Server.orders.close(status.id, form)
+      await on.done()
+    }
+  >
+    <div>
+      <label>
+        "Reason"
+        <select name="reason">
+          for reason in Reason.all { <option value={reason.name}>{reason.title}</option> }
+        </select>
+      </label>
+    </div>
+    <button class="danger">"Close now"</button>
+  </form>
+}
+
+view Reopen(status: LinkStatus, closure: Halt, on.done) {
+  live decision = calls.deciding_on(closure.revision)
+
+  <p>
+    "Closed " <RelativeTime at={closure.since} is_past={true}/> ". {closure.reason.title}."
+    if status.stop is not none { " It will stay stopped until its gate reports it running." }
+  </p>
+  <button
+    class="primary"
+    on.click={
+      await Server.orders.reopen(status.id, @decision.seen)
+      await on.done()
+    }
+  >
+    "Reopen"
+  </button>
+}
+
+view CloseEarly(status: LinkStatus, on.done) {
+  live decision = calls.deciding_on(status.ordered_close)
+
+  <form
+    class="row inline-form"
+    on.submit={
+      await Server.orders.close_early(status.id, @decision.seen, form)
+      await on.done()
+    }
+  >
+    <Field label="Close early today at" name="closes" type="time" required/>
+    <button>"Close early"</button>
+  </form>
+  <p class="muted">
+    "It usually closes at {clock.text(status.usual_close())}."
+    if status.reported_close is some(reported) {
+      " Its gate has reported that it will close at {clock.text(reported)}."
+    }
+  </p>
+  if status.ordered_close is some(ordered) {
+    <button
+      on.click={
+        await Server.orders.close_early(status.id, @decision.seen, none)
+        await on.done()
+      }
+    >
+      "Cancel the closing at {clock.text(ordered)}"
+    </button>
+  }
+}

@@ -1,0 +1,42 @@
+// A controller's orders to close a lift or a run. They're saved apart from attendants' reports,
+// which therefore can't undo them.
+import calls { Seen }
+import time { TimeOfDay }
+import server/backend { Staff, Tx }
+import ../share/status { Halt, Reason }
+import ./early_closing
+import ./links
+import ./state { Order, State }
+
+export mutation close(_: Staff, edit db: State, edit tx: Tx, id: Text, reason: Reason) {
+  _ = links.find(db, id)
+  order = db.order(id)
+  closure = Halt { reason, since: order.closure?.since else tx.now, revision: tx.new_id() }
+  db.orders.put(id, Order { ..order, closure })
+}
+
+// `seen` is the closure's revision. A lift that's also stopped stays stopped.
+export mutation reopen(_: Staff, edit db: State, id: Text, seen: Seen<Text>) {
+  link = links.find(db, id)
+  order = db.order(id)
+  closure = order.closure else return
+  seen.check_unchanged(
+    closure.revision,
+    message: "{link.name} has been closed again since you looked. Check why before you reopen it.",
+  )
+  db.orders.put(id, Order { ..order, closure: none })
+}
+
+// With no time, this withdraws the order.
+export mutation close_early(
+  _: Staff,
+  edit db: State,
+  edit tx: Tx,
+  id: Text,
+  seen: Seen<Int?>,
+  closes: TimeOfDay?,
+) {
+  (link, order) = (links.find(db, id), db.order(id))
+  early_close = early_closing.replace(order.early_close, seen, closes, link, tx.now)
+  db.orders.put(id, Order { ..order, early_close })
+}
