@@ -1,0 +1,190 @@
+// Finds the last departure from each area, and the quickest route. Times are in minutes since
+// midnight, and areas are known by their ids.
+import ../share/resort { TravelMinutes }
+import ../share/status { WaitMinutes }
+
+// One way of using a lift or a run that's open.
+pub data Hop {
+  link_id: Text,
+  from: Text,
+  to: Text,
+  wait: WaitMinutes,
+  minutes: TravelMinutes,
+  closes: Int,
+}
+
+pub data Departure { leave_by: Int, route: List<Hop> }
+
+// Every ride that begins today is over long before this.
+pub const any_time = 48 * 60
+
+// Follows a skier who sets off at `leave`. They have to get through each queue before that lift
+// closes, and be home by `home_by`.
+pub spec fn works(
+  hops: [Hop],
+  route: [Hop],
+  from: Str,
+  leave: Int,
+  home: Str,
+  home_by: Int,
+) -> Bool {
+  hop = route.first() else return from == home and leave <= home_by
+  hops.has(hop)
+    and hop.from == from
+    and leave + hop.wait < hop.closes
+    and works(hops, route[1..], hop.to, leave + hop.wait + hop.minutes, home, home_by)
+}
+
+// Works back from home, and goes round again until no departure can be made any later. An area
+// that has no way home is left out.
+pub fn last_departures(hops: [Hop], home: Str, home_by: Int = any_time) -> Map<Text, Departure> {
+  claim all_work(hops, result, home, home_by)
+  claim every route: List<Hop> {
+    every area: Text {
+      every leave: Size {
+        is_not_later(hops, result, route, area, leave, home, home_by)
+      }
+    }
+  }
+
+  var best = Map<Text, Departure>()
+  best[home] = Departure { leave_by: home_by, route: [] }
+  loop {
+    invariant all_work(hops, best, home, home_by) and allows(best, home, home_by)
+
+    var has_changed = false
+    for done, hop in hops {
+      invariant all_work(hops, best, home, home_by) and allows(best, home, home_by)
+      invariant has_changed or every i in 0..done { is_settled(best, hops[i]) }
+
+      onward = best.get(hop.to) else continue
+      leave_by = min(hop.closes - 1, onward.leave_by - hop.minutes) - hop.wait
+      if leave_by < 0 or (best.get(hop.from) is some(known) and known.leave_by >= leave_by) {
+        continue
+      }
+
+      proof earlier_works(
+        hops,
+        onward.route,
+        hop.to,
+        onward.leave_by,
+        leave_by + hop.wait + hop.minutes,
+        home,
+        home_by,
+        home_by,
+      )
+      route = [hop] + onward.route
+      prove route[1..] == onward.route
+      prove works(hops, route, hop.from, leave_by, home, home_by)
+      best[hop.from] = Departure { leave_by, route }
+      has_changed = true
+    }
+
+    if not has_changed { break }
+  }
+
+  prove every route: List<Hop> {
+    every area: Text {
+      every leave: Size { is_not_later(hops, best, route, area, leave, home, home_by) }
+    }
+  } by {
+    settled_is_last(hops, best, route, area, leave, home, home_by)
+  }
+
+  best
+}
+
+// A last departure's own route may be a detour for someone who leaves earlier. So this keeps asking
+// for one that's home a minute sooner, until there's none.
+pub fn quickest_route(hops: [Hop], from: Str, leave: Size, home: Str) -> List<Hop>? {
+  claim if result is some(route) {
+    works(hops, route, from, leave, home, any_time)
+  } else {
+    every route: List<Hop> { not works(hops, route, from, leave, home, any_time) }
+  }
+
+  var quickest: List<Hop>? = none, home_by = any_time
+  loop {
+    invariant home_by <= any_time
+    invariant if quickest is some(route) {
+      works(hops, route, from, leave, home, any_time)
+    } else {
+      home_by == any_time
+    }
+
+    departures = last_departures(hops, home, home_by)
+    found = departures.get(from) else return quickest
+    if found.leave_by < leave { return quickest }
+    proof earlier_works(hops, found.route, from, found.leave_by, leave, home, home_by, any_time)
+    quickest = found.route
+    home_by = min(home_by, leave + found.route.sum(hop => hop.wait + hop.minutes)) - 1
+  }
+}
+
+// ## The proofs
+
+spec fn all_work(hops: [Hop], best: Map<Text, Departure>, home: Str, home_by: Int) -> Bool {
+  every area, found in best {
+    works(hops, found.route, area, found.leave_by, home, home_by)
+  }
+}
+
+spec fn allows(best: Map<Text, Departure>, area: Str, leave: Int) -> Bool {
+  best.get(area) is some(found) and leave <= found.leave_by
+}
+
+spec fn is_not_later(
+  hops: [Hop],
+  best: Map<Text, Departure>,
+  route: [Hop],
+  area: Str,
+  leave: Int,
+  home: Str,
+  home_by: Int,
+) -> Bool {
+  if works(hops, route, area, leave, home, home_by) { allows(best, area, leave) } else { true }
+}
+
+// Nothing is gained by trying this hop again.
+spec fn is_settled(best: Map<Text, Departure>, hop: Hop) -> Bool {
+  onward = best.get(hop.to) else return true
+  leave_by = min(hop.closes - 1, onward.leave_by - hop.minutes) - hop.wait
+  leave_by < 0 or allows(best, hop.from, leave_by)
+}
+
+// A route still works for someone who leaves earlier, or who may be home later.
+proof fn earlier_works(
+  hops: [Hop],
+  route: [Hop],
+  from: Str,
+  leave: Int,
+  earlier: Int,
+  home: Str,
+  home_by: Int,
+  later: Int,
+) {
+  require works(hops, route, from, leave, home, home_by) and earlier <= leave and home_by <= later
+  claim works(hops, route, from, earlier, home, later)
+
+  if route.first() is some(hop) {
+    taken = hop.wait + hop.minutes
+    earlier_works(hops, route[1..], hop.to, leave + taken, earlier + taken, home, home_by, later)
+  }
+}
+
+proof fn settled_is_last(
+  hops: [Hop],
+  best: Map<Text, Departure>,
+  route: [Hop],
+  area: Str,
+  leave: Int,
+  home: Str,
+  home_by: Int,
+) {
+  require leave >= 0 and allows(best, home, home_by) and every hop in hops { is_settled(best, hop) }
+  claim is_not_later(hops, best, route, area, leave, home, home_by)
+
+  if route.first() is some(hop) {
+    settled_is_last(hops, best, route[1..], hop.to, leave + hop.wait + hop.minutes, home, home_by)
+  }
+}
