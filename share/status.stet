@@ -38,6 +38,14 @@ pub fn LinkStatus.usual_close(self) -> Int { clock.minute_of(@link.closes) }
 
 // The first minute at which nobody can get on.
 pub fn LinkStatus.closes(self) -> Int {
+  // It's open exactly when none of its three closing times has come.
+  claim every minute: Int {
+    (minute < result)
+      == (minute < @link.closes.hour * 60 + @link.closes.minute
+        and (if @reported_close is some(reported) { minute < reported })
+        and (if @ordered_close is some(ordered) { minute < ordered }))
+  }
+
   usual = @usual_close()
   min(usual, min(@reported_close else usual, @ordered_close else usual))
 }

@@ -1,0 +1,14 @@
+// A way home, with its times in minutes since midnight.
+
+// `hardest` is a run's `difficulty`.
+pub table Ability | title: Str   | hardest: Int {
+  lifts_only      | "Lifts only" | 0
+  blue            | "Blue"       | 1
+  red             | "Red"        | 2
+  black           | "Black"      | 3
+}
+
+// One lift or run. The skier joins its queue at `reaches`, and gets on at `boards`.
+pub data Leg { link_id: Text, from_id: Text, to_id: Text, reaches: Int, boards: Int, arrives: Int }
+
+pub data Journey { leaves: Int, arrives: Int, legs: List<Leg> }
