@@ -16,6 +16,16 @@ footer > .apart { margin-inline-end: auto }
 .people > li > .lift-picker { flex: 1 0 100%; padding-inline-start: 2.75rem }
 .long-wait { font-weight: 650; color: var(--warning) }
 .reason, del { color: var(--muted-foreground) }
+.ability { display: grid; gap: 0.35rem; font-weight: 500 }
+.ability > .segmented { display: flex }
+.ability button { flex: 1; min-height: 2.25rem; white-space: nowrap }
+.dot { width: 0.65rem; height: 0.65rem; border-radius: 50%; background: var(--kind) }
+
+/* How near a last departure is, wherever one is shown. */
+.is-fine { --urgency: var(--success); --urgency-soft: var(--card) }
+.is-soon { --urgency: var(--warning); --urgency-soft: var(--warning-soft) }
+.is-urgent { --urgency: var(--destructive); --urgency-soft: var(--destructive-soft) }
+.is-cut_off { --urgency: var(--muted-foreground); --urgency-soft: var(--secondary) }
 
 /* Runs have the colors of their signposts. */
 .kind-blue_run { --kind: light-dark(#1668dc, #5aa2ff) }

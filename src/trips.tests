@@ -1,5 +1,6 @@
 // The answers here were worked out by hand, from the tables in sample.stet.
-import server/scenarios { anonymous }
+import test_tabs { BrowserTab, css, open_tab, role }
+import server/scenarios { anonymous, becomes_true, move_clock, wait }
 import ./gates { close_early }
 import ./main { play }
 import ./orders
@@ -84,5 +85,111 @@ test "an unknown area, or a home that isn't a village, counts as no choice" {
     _ = open_resort()
     expect plan_for("sunnegg", each("moon", "gamshorn")).home is none
     expect plan_for("moon", "tschuggen").from is none
+  })
+}
+
+// ## Through the page
+
+fn answer(tab: BrowserTab) -> Text { tab.texts(css(".answer")).join("") }
+
+test "a visitor chooses their places, and sees the last departure and its route" with test_tabs {
+  play(() => {
+    open_resort().send(Server.gates.report_wait("seelift", 10))
+    wait_until("14:12")
+    tab = open_tab("/")
+    tab.type("I'm at", "Firnspitz")
+    tab.type("I'm staying in", "Arvenried")
+    expect answer(tab)
+      == "Leave Firnspitz by 15:20 1 h 08 min left In Arvenried at 16:11, with no time to spare on the way."
+    expect tab.texts(css(".route li")) == [
+      "15:20 Firnbahn to Mittelgrat Cable car, 7 min Closes 15:30",
+      "15:27 Seeweg to Seeboden Blue run, 7 min Closes 16:30",
+      "15:34 Seelift to Gamshorn Chairlift, 10 min wait + 7 min Closes 15:45",
+      "15:51 Panorama to Arvenalp Blue run, 11 min Closes 16:30",
+      "16:02 Arvenbahn to Arvenried Gondola, 9 min Closes 16:45",
+      "16:11 Arvenried",
+    ]
+    expect tab.texts(css(".route .warning")) == ["Closes 15:45"]
+
+    tab.click(role(:tab, "Leave now"))
+    expect tab.texts(css(".route time")) == ["14:12", "14:19", "14:26", "14:43", "14:54", "15:03"]
+    wait(62s)
+    expect tab.texts(css(".route time"))[0] == "14:13"
+
+    tab.click("Lifts")
+    tab.click("Way home")
+    expect answer(tab).starts_with("Leave Firnspitz by 15:20 1 h 07 min left")
+  })
+}
+
+test "every area's last departure is listed, earliest first" with test_tabs {
+  play(() => {
+    _ = open_resort()
+    wait_until("15:18")
+    tab = open_tab("/?home=arvenried")
+    expect tab.texts(css(".departures li")) == [
+      "Tschuggen 15:08 Cut off",
+      "Gletschersee 15:18 Leave now",
+      "Sunnegg 15:22 4 min left",
+      "Murmelegg 15:28 10 min left",
+      "Firnspitz 15:29 11 min left",
+      "Sankt Luzi 15:29 11 min left",
+      "Mittelgrat 15:37 19 min left",
+      "Seeboden 15:44 26 min left",
+      "Gamshorn 16:29 1 h 11 min left",
+      "Arvenalp 16:59 1 h 41 min left",
+    ]
+
+    tab.click(css(".departures button", showing: "Gletschersee"))
+    tab.click("Red")
+    expect answer(tab) == "No way to Arvenried The last departure from Gletschersee was at 15:14."
+    expect tab.texts(css(".fallbacks li")) == [
+      "Arvenried by a black run Leave by 15:18",
+      "Sankt Luzi by a black run Leave by 15:59",
+      "Tschuggen by a black run Leave by 15:59",
+    ]
+    tab.click(role(:link, "Sankt Luzi"))
+    expect answer(tab).starts_with("Leave Gletschersee by 15:59")
+  })
+}
+
+test "an open page hears of a stop, and takes the route away" with test_tabs {
+  play(() => {
+    controller = open_resort()
+    tab = open_tab("/?from=seeboden&home=arvenried")
+    expect answer(tab).starts_with("Leave Seeboden by 15:44")
+    controller.send(Server.gates.report_stopped("seelift", :wind))
+    stranded = "No way to Arvenried Nothing that's open leads there from Seeboden."
+    expect becomes_true(5s, () => answer(tab) == stranded)
+    expect tab.count(css(".route")) == 0
+  })
+}
+
+test "with no signal the page still counts down, and it starts afresh the next day" with test_tabs {
+  play(() => {
+    _ = open_resort()
+    wait_until("15:42")
+    tab = open_tab("/?from=seeboden&home=arvenried")
+    tab.set_network(:offline)
+    wait(122s)
+    expect answer(tab).starts_with("Leave Seeboden by 15:44 Leave now")
+    wait(1m)
+    expect answer(tab) == "No way to Arvenried The last departure from Seeboden was at 15:44."
+
+    // Only the server's clock moves, so this also shows that the device's isn't trusted.
+    tab.set_network(:ok)
+    move_clock(8h + 30m)
+    expect becomes_true(2m, () => answer(tab).starts_with("Leave Seeboden by 15:44 15 h"))
+  })
+}
+
+test "the first screen explains itself with no resort, no choices, or no way to go" with test_tabs {
+  play(() => {
+    tab = open_tab("/")
+    expect tab.is_visible("The resort's controller hasn't listed its villages yet.")
+    _ = open_resort()
+    expect becomes_true(5s, () => answer(tab).starts_with("Choose where you are"))
+    tab.visit("/?from=tschuggen&home=tschuggen")
+    expect answer(tab) == "You're already in Tschuggen."
   })
 }

@@ -9,10 +9,9 @@ import ./reset_screens
 import ./resort_screen
 import ./sign_in { SignInForm }
 import ./status_screen
+import ./trip_screen
 
 const config = site.Config {}
-
-view Home() at "/" in Narrow { <h1>"Last Lift Home"</h1> }
 
 // This takes a screen's place if there's no such address, or if a query that the screen awaits is
 // refused.

@@ -5,6 +5,7 @@ import widgets/dialog
 import widgets/toasts
 import ../../src/account
 import ./sign_in { SignInAgain }
+import ./trip_screen
 
 // Goes around every screen.
 pub view Layout(children: view()) {
@@ -21,6 +22,13 @@ pub view Layout(children: view()) {
     <header>
       <a class="brand" href="/"><Icon name={icons.mountain_snow}/>"Last Lift Home"</a>
       <nav aria-label="Screens">
+        <a
+          href={trip_screen.last_address}
+          aria-current={if router.segments().is_empty() { "page" }}
+        >
+          <Icon name={icons.signpost}/>
+          "Way home"
+        </a>
         <NavLink to="lifts"><Icon name={icons.cable_car}/>"Lifts"</NavLink>
         if @role is not :visitor {
           <NavLink to="gates"><Icon name={icons.radio}/>"Gates"</NavLink>

@@ -1,0 +1,91 @@
+// The first screen, where a visitor finds their last way home. Their choices are in the address,
+// so a sign at a lift can link to it, and a visitor can send it to a friend.
+import ../../share/clock
+import ../../share/journey { Ability }
+import ../../share/urgency
+import ../../src/today
+import ../../src/trips { Plan }
+import ./ability_picker { AbilityPicker }
+import ./answer { Answer }
+import ./layout { Wide }
+import ./resort_clock { ClockFace, resort_clock }
+
+// The link back to this screen keeps the choices that were last made on it.
+pub var last_address: Href = "/"
+
+view TripScreen(
+  edit from: Text = "",
+  edit home: Text = "",
+  edit runs: Ability = :black,
+) at "/" in Wide {
+  live sent_time = await Server.today.time_of_day()
+  live plan = await Server.trips.plan(@from, @home, @runs)
+  live now = resort_clock(@sent_time)
+
+  task remember {
+    restart on @from, @home, @runs
+
+    @last_address = "/?from={@from}&home={@home}&runs={@runs.name}"
+  }
+
+  <header><h1>"Your last way home"</h1><ClockFace minute={@now.minute}/></header>
+  if not @plan.all_areas.any(it => it.area.is_village) {
+    <p class="empty">"The resort's controller hasn't listed its villages yet."</p>
+  } else {
+    <div class="trip">
+      <div class="stack">
+        <div class="pair">
+          <label>
+            "I'm at"
+            <select value={edit @from}>
+              <option value="">"Choose…"</option>
+              for listed in @plan.all_areas.sorted_by(it => it.area.name[..]) {
+                <option value={listed.id}>{listed.area.name}</option>
+              }
+            </select>
+          </label>
+          <label>
+            "I'm staying in"
+            <select value={edit @home}>
+              <option value="">"Choose…"</option>
+              for listed in @plan.all_areas
+                  .filter(it => it.area.is_village)
+                  .sorted_by(it => it.area.name[..]) {
+                <option value={listed.id}>{listed.area.name}</option>
+              }
+            </select>
+          </label>
+        </div>
+        <AbilityPicker ability={@runs} on.pick={@runs = value}/>
+        <Answer plan={@plan} minute={@now.minute}/>
+      </div>
+      <div class="stack">
+        <Departures plan={@plan} minute={@now.minute} on.pick={@from = value}/>
+      </div>
+    </div>
+  }
+}
+
+// The earliest come first.
+view Departures(plan: Plan, minute: Int, on.pick: Text) {
+  home = plan.home else return
+  others = plan.all_areas.filter(it => it.id != home.id)
+
+  <h2>"Last departures for {home.area.name}"</h2>
+  <ul class="departures">
+    for listed in others.sorted_by(it => plan.leave_by.get(it.id) else -1) {
+      leave_by = plan.leave_by.get(listed.id)
+      <li>
+        <button
+          class="plain is-{urgency.of(leave_by, minute).name}"
+          aria-pressed={plan.from?.id == listed.id}
+          on.click={on.pick(listed.id)}
+        >
+          <span>"{listed.area.name} "</span>
+          <strong>"{leave_by.map(clock.text) else "–"} "</strong>
+          <small>{urgency.time_left(leave_by, minute)}</small>
+        </button>
+      </li>
+    }
+  </ul>
+}
