@@ -193,3 +193,20 @@ test "the first screen explains itself with no resort, no choices, or no way to 
     expect answer(tab) == "You're already in Tschuggen."
   })
 }
+
+test "the map shows each departure, the route and what's shut, and picks a place" with test_tabs {
+  play(() => {
+    open_resort().send(Server.gates.report_stopped("seelift", :wind))
+    tab = open_tab("/?home=arvenried")
+    expect tab.texts(css(".map .area:not(.is-cut_off)"))
+      == ["Gamshorn 16:29", "Arvenalp 16:59", "Arvenried Home"]
+    expect tab.count(css(".map .area.is-cut_off"), showing: "No way") == 8
+    expect tab.name_of(css(".map .shut")) == "Seelift: Stopped"
+
+    tab.click("Gamshorn on the map, 16:29")
+    expect answer(tab).starts_with("Leave Gamshorn by 16:29")
+    expect tab.count(css(".map .on-route")) == 2
+    expect tab.name_of(css(".map .on-route.kind-blue_run")) == "Panorama: Running"
+    expect tab.name_of(css(".map .on-route.kind-gondola")) == "Arvenbahn: Running"
+  })
+}

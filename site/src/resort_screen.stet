@@ -1,15 +1,20 @@
 // Where a controller describes the resort.
 import icons { Icon }
+import ../../share/resort { Area }
+import ../../share/status { LinkStatus }
 import ../../src/areas { ListedArea }
+import ../../src/links
+import ../../src/sample
+import ../../src/today
 import ./area_dialog { AreaDialog }
 import ./layout { Wide }
 import ./link_table { LinkTable }
-import ../../src/links
-import ../../src/sample
+import ./resort_map { ResortMap }
 
 view ResortScreen() at "/resort" in Wide {
   live all_areas = await Server.areas.list()
   live all_links = await Server.links.list()
+  live statuses = await Server.today.statuses()
 
   <title>"Resort"</title>
   <header>
@@ -18,12 +23,13 @@ view ResortScreen() at "/resort" in Wide {
       <button class="primary" on.click={await Server.sample.load()}>"Load a sample resort"</button>
     }
   </header>
-  <AreaList all_areas={@all_areas}/>
+  <AreaList all_areas={@all_areas} statuses={@statuses}/>
   <LinkTable all_links={@all_links} all_areas={@all_areas}/>
 }
 
-view AreaList(all_areas: List<ListedArea>) {
+view AreaList(all_areas: List<ListedArea>, statuses: List<LinkStatus>) {
   var is_adding = false
+  var editing_id: Text? = none
 
   <section>
     <header>
@@ -32,33 +38,44 @@ view AreaList(all_areas: List<ListedArea>) {
     </header>
     if all_areas.is_empty() {
       <p class="empty">"Begin with the villages, and the places where lifts and runs meet."</p>
+    } else {
+      <div class="columns">
+        <ul class="list areas">
+          for listed in all_areas {
+            <AreaRow area={listed.area} on.edit={@editing_id = listed.id}/>
+          }
+        </ul>
+        <div>
+          // This is the morning's map, before anything has closed for the day.
+          <ResortMap
+            all_areas={all_areas}
+            statuses={statuses}
+            minute={0}
+            on.pick={@editing_id = value}
+          />
+        </div>
+      </div>
     }
-    <ul class="list areas">
-      for listed in all_areas { <AreaRow listed={listed}/> }
-    </ul>
     if @is_adding {
       <AreaDialog listed={none} on.close={@is_adding = false}/>
+    }
+    if all_areas.first_where(it => it.id == @editing_id) is some(listed) {
+      <AreaDialog listed={listed} on.close={@editing_id = none}/>
     }
   </section>
 }
 
-view AreaRow(listed: ListedArea) {
-  live area = listed.area
-  var is_editing = false
-
+view AreaRow(area: Area, on.edit) {
   <li>
-    <Icon name={if @area.is_village { icons.house } else { icons.mountain }}/>
+    <Icon name={if area.is_village { icons.house } else { icons.mountain }}/>
     <div>
-      "{@area.name} "
+      "{area.name} "
       <small>
-        if @area.is_village { "Village, " } "{@area.altitude.with_commas()} m"
+        if area.is_village { "Village, " } "{area.altitude.with_commas()} m"
       </small>
     </div>
-    <button class="ghost icon" aria-label="Edit {@area.name}" on.click={@is_editing = true}>
+    <button class="ghost icon" aria-label="Edit {area.name}" on.click={on.edit()}>
       <Icon name={icons.pencil}/>
     </button>
-    if @is_editing {
-      <AreaDialog listed={listed} on.close={@is_editing = false}/>
-    }
   </li>
 }

@@ -9,6 +9,8 @@ import ./ability_picker { AbilityPicker }
 import ./answer { Answer }
 import ./layout { Wide }
 import ./resort_clock { ClockFace, resort_clock }
+import ./resort_map { ResortMap }
+import ./route
 
 // The link back to this screen keeps the choices that were last made on it.
 pub var last_address: Href = "/"
@@ -60,6 +62,18 @@ view TripScreen(
         <Answer plan={@plan} minute={@now.minute}/>
       </div>
       <div class="stack">
+        <ResortMap
+          all_areas={@plan.all_areas}
+          statuses={@plan.statuses}
+          minute={@now.minute}
+          from_id={@plan.from?.id}
+          home_id={@plan.home?.id}
+          leave_by={@plan.leave_by}
+          route_ids={
+            route.shown_journey(@plan, @now.minute)?.legs.map(leg => copy leg.link_id) else []
+          }
+          on.pick={@from = value}
+        />
         <Departures plan={@plan} minute={@now.minute} on.pick={@from = value}/>
       </div>
     </div>
