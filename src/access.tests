@@ -39,7 +39,7 @@ test "only a controller can tell what someone's email address is" with scenarios
 
 const only_for_controllers = """
   /_calls/people/* /_calls/areas/* /_calls/links/* /_calls/sample/* /_calls/postings/*
-  /_calls/orders/*
+  /_calls/orders/* /_calls/cut_offs/*
   """
 
 // This is called for each of two attendants, on one server. Each has a lift of their own.

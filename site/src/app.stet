@@ -3,6 +3,7 @@ import calls { CallError }
 import site
 import ./layout { Narrow }
 import ./account_screen
+import ./cut_off_screen
 import ./gate_screen
 import ./people_screen
 import ./reset_screens

@@ -34,6 +34,7 @@ pub view Layout(children: view()) {
           <NavLink to="gates"><Icon name={icons.radio}/>"Gates"</NavLink>
         }
         if @role is :controller {
+          <NavLink to="cut-offs"><Icon name={icons.hourglass}/>"Cut-offs"</NavLink>
           <NavLink to="resort"><Icon name={icons.map}/>"Resort"</NavLink>
           <NavLink to="people"><Icon name={icons.users}/>"People"</NavLink>
         }

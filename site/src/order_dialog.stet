@@ -5,6 +5,7 @@ import widgets/dialog
 import widgets/relative_time { RelativeTime }
 import ../../share/clock
 import ../../share/status { Halt, LinkStatus, Reason }
+import ../../src/cut_offs
 import ../../src/orders
 import ./layout { Field }
 
@@ -20,12 +21,32 @@ pub view OrderDialog(status: LinkStatus, on.close) {
       if status.closure is some(closure) {
         <Reopen status={status} closure={closure} on.done={on.close()}/>
       } else {
+        <Losses link_id={status.id}/>
         <CloseNow status={status} on.done={on.close()}/>
       }
       <hr/>
       <CloseEarly status={status} on.done={on.close()}/>
     </div>
   </dialog.Dialog>
+}
+
+view Losses(link_id: Text) {
+  live found = Server.cut_offs.if_closed(link_id)
+
+  losses = @found else return
+
+  if losses.is_empty() {
+    <p class="muted">"Closing it now would cut nobody off who can ski any run."</p>
+  } else {
+    <div class="alert warning losses">
+      <strong>"Closing it now would cut these areas off"</strong>
+      <ul>
+        for loss in losses {
+          <li><b>"From {loss.village}: "</b> {loss.area_names.join(", ")}</li>
+        }
+      </ul>
+    </div>
+  }
 }
 
 view CloseNow(status: LinkStatus, on.done) {

@@ -11,7 +11,11 @@ view SignInScreen() at "/sign-in" in Narrow {
   task go_on {
     run while @profile is not none
 
-    router.replace(if @profile?.role == :attendant { "/gates" } else { "/" })
+    match @profile?.role else :visitor {
+      :visitor => router.replace("/")
+      :attendant => router.replace("/gates")
+      :controller => router.replace("/cut-offs")
+    }
   }
 
   <title>"Sign in"</title>

@@ -1,0 +1,91 @@
+// The controller's view of which areas are about to be cut off from each village.
+import icons { Icon }
+import ../../share/clock
+import ../../share/journey { Ability }
+import ../../share/urgency
+import ../../src/cut_offs { CutOff, VillageCutOffs }
+import ../../src/today
+import ./ability_picker { AbilityPicker }
+import ./layout { Wide }
+import ./resort_clock { ClockFace, resort_clock }
+
+view CutOffScreen(edit runs: Ability = :black) at "/cut-offs" in Wide {
+  live sent_time = await Server.today.time_of_day()
+  live villages = await Server.cut_offs.board(@runs)
+  live now = resort_clock(@sent_time)
+
+  <title>"Cut-offs"</title>
+  <header>
+    <hgroup><h1>"Cut-offs"</h1><p>"The last departure from each area to each village"</p></hgroup>
+    <ClockFace minute={@now.minute}/>
+  </header>
+  if @villages.is_empty() {
+    <p class="empty">
+      <span>"There are no villages yet. " <a href="/resort">"Describe the resort"</a></span>
+    </p>
+  } else {
+    <div class="picker"><AbilityPicker ability={@runs} on.pick={@runs = value}/></div>
+  }
+  <div class="villages">
+    for village in @villages {
+      <Village village={village} ability={@runs} minute={@now.minute}/>
+    }
+  </div>
+}
+
+view Village(village: VillageCutOffs, ability: Ability, minute: Int) {
+  live ending = village.cut_offs.filter(it => urgency.of(it.leave_by, minute).is_about_to_end)
+  live ended = village.cut_offs.filter(it => urgency.of(it.leave_by, minute) is :cut_off)
+  live later = village.cut_offs.filter(it => urgency.of(it.leave_by, minute) is :fine)
+
+  <article class="card village" aria-label={village.name}>
+    <h2><Icon name={icons.house}/>"To {village.name}"</h2>
+    if not @ended.is_empty() {
+      <h3 class="danger">"Cut off"</h3>
+      <ul class="ended">
+        for cut_off in @ended {
+          <li class="badge danger">
+            {cut_off.name}
+            if cut_off.leave_by is some(leave_by) { " after {clock.text(leave_by)}" }
+          </li>
+        }
+      </ul>
+    }
+    <h3>"Within the hour"</h3>
+    if @ending.is_empty() { <p class="muted">"Nothing is about to be cut off."</p> }
+    <ul class="ending">
+      for cut_off in @ending {
+        <CutOffRow cut_off={cut_off} village_id={village.id} ability={ability} minute={minute}/>
+      }
+    </ul>
+    if not @later.is_empty() { <h3>"Later"</h3> }
+    <ul class="later">
+      for cut_off in @later {
+        <CutOffRow cut_off={cut_off} village_id={village.id} ability={ability} minute={minute}/>
+      }
+    </ul>
+  </article>
+}
+
+view CutOffRow(cut_off: CutOff, village_id: Str, ability: Ability, minute: Int) {
+  leave_by = cut_off.leave_by else return
+  nearness = urgency.of(leave_by, minute)
+
+  <li>
+    <a
+      class="cut-off is-{nearness.name}"
+      href="/?from={cut_off.area_id}&home={village_id}&runs={ability.name}"
+    >
+      <time>"{clock.text(leave_by)} "</time>
+      <div>
+        <strong>"{cut_off.name} "</strong>
+        if cut_off.bottleneck is some(bottleneck) {
+          <small>"{bottleneck.name} closes {clock.text(bottleneck.closes)} "</small>
+        }
+      </div>
+      if nearness.is_about_to_end {
+        <span class="left">{urgency.time_left(leave_by, minute)}</span>
+      }
+    </a>
+  </li>
+}

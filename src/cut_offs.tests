@@ -1,0 +1,69 @@
+// The answers here were worked out by hand, from the tables in sample.stet.
+import test_tabs { BrowserTab, css }
+import server/scenarios { becomes_true, wait }
+import ./gates
+import ./main { play }
+import ./postings { attendant_of }
+import ./sample { open_resort }
+import ./today { wait_until }
+
+with scenarios
+
+fn listed(tab: BrowserTab, village: Str, group: Str) -> List<Text> {
+  tab.texts(css("[aria-label='{village}'] .{group} li"))
+}
+
+test "a controller sees what's cut off, what's about to be and why, and what's later"
+    with test_tabs {
+  play(() => {
+    controller = open_resort()
+    wait_until("15:22")
+    tab = controller.open_tab("/cut-offs")
+    expect tab.texts(css(".village h2")) == ["To Arvenried", "To Sankt Luzi", "To Tschuggen"]
+    expect listed(tab, "Arvenried", "ended")
+      == ["Tschuggen after 15:08", "Gletschersee after 15:18"]
+    expect listed(tab, "Arvenried", "ending") == [
+      "15:22 Sunnegg Seelift closes 15:45 Leave now",
+      "15:28 Murmelegg Seelift closes 15:45 6 min left",
+      "15:29 Firnspitz Firnbahn closes 15:30 7 min left",
+      "15:29 Sankt Luzi Seelift closes 15:45 7 min left",
+      "15:37 Mittelgrat Seelift closes 15:45 15 min left",
+      "15:44 Seeboden Seelift closes 15:45 22 min left",
+    ]
+    expect listed(tab, "Arvenried", "later")
+      == ["16:29 Gamshorn Panorama closes 16:30", "16:59 Arvenalp Arvenpiste closes 17:00"]
+
+    wait(62s)
+    expect listed(tab, "Arvenried", "ended").last() == "Sunnegg after 15:22"
+
+    tab.click("Blue")
+    expect listed(tab, "Arvenried", "later").last() == "16:44 Arvenalp Arvenbahn closes 16:45"
+    tab.click(css("[aria-label='Arvenried'] a", showing: "Arvenalp"))
+    expect tab.texts(css(".answer"))[0].starts_with("Leave Arvenalp by 16:44")
+  })
+}
+
+test "the board follows an attendant's reports, but an attendant can't open it" with test_tabs {
+  play(() => {
+    (tab, ann) = (open_resort().open_tab("/cut-offs"), attendant_of("ann", ["sunnelift"]))
+    expect tab.count(css(".ending li, .ended li")) == 0
+    ann.send(Server.gates.report_stopped("sunnelift", :wind))
+    expect becomes_true(5s, () => listed(tab, "Tschuggen", "ended").size == 9)
+    expect listed(tab, "Tschuggen", "later") == ["16:44 Sunnegg Kanonenrohr closes 16:45"]
+    expect ann.send(Server.cut_offs.board(:black)) fails e and e.kind is :forbidden
+    expect not ann.open_tab("/").is_visible("Cut-offs")
+  })
+}
+
+test "before closing something, a controller is told whom that would strand" with test_tabs {
+  play(() => {
+    controller = open_resort()
+    wait_until("15:30")
+    tab = controller.open_tab("/lifts")
+    tab.click("Close or reopen Seelift")
+    expect tab.texts(css(".losses li")) == ["From Arvenried: Mittelgrat, Seeboden"]
+    tab.click("Done")
+    tab.click("Close or reopen Arvenpiste")
+    expect tab.is_visible("Closing it now would cut nobody off who can ski any run.")
+  })
+}
