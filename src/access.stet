@@ -1,11 +1,12 @@
 // Who may do what. Exports that take `Staff` are for controllers, and those that say `by anyone`
 // are public. The rest ask here, and don't test the user themselves.
 import calls
-import server/backend { Tx }
+import server/backend { Tx, User }
+import server/private_rows
 import ../share/resort { Link }
 import ./links
 import ./roles
-import ./state { State }
+import ./state { State, Stay }
 
 pub fn may_report(db: State, user_id: Str, rank: Int, lift_id: Str) -> Bool {
   match roles.with_rank(rank) {
@@ -24,4 +25,11 @@ pub fn lift_to_report(db: State, tx: Tx, id: Str) -> Link {
 
   if not lift.kind.is_lift() { fail calls.invalid("{lift.name} is a run, and has no gate.") }
   lift
+}
+
+pub fn own_stay(db: State, user: User) -> Stay? {
+  claim if result is not none { db.stays.row(user.id)?.owner == user.id }
+
+  stored = try db.stays.get(user.id)
+  copy (try stored.read(private_rows.read_as(user.id)))
 }

@@ -8,6 +8,8 @@ import ./gates { every_report }
 import ./main { play }
 import ./people { invited }
 import ./postings { attendant_of }
+import ./sample { open_resort }
+import ./stays
 import ./areas
 
 // This fails if a user can see or change what's another's, or use what's only for controllers. It
@@ -19,6 +21,7 @@ test "each route keeps users apart" with scenarios {
     :shared("/_calls/reset/*"),
     :shared("/_calls/today/*"),
     :shared("/_calls/trips/plan"),
+    :shared_input("/_calls/stays/remember", "village_id"),
   ])
 }
 
@@ -37,6 +40,19 @@ test "only a controller can tell what someone's email address is" with scenarios
   })
 }
 
+test "not even a controller can tell where a visitor is staying" with scenarios {
+  set_time_limit(5m)
+  two_worlds.run(play, worlds => {
+    (controller, ann, bo) = (open_resort(), joined("ann"), joined("bo"))
+    _ = worlds.secretly_either(
+      owner: ann,
+      outsiders: [controller, bo, anonymous()],
+      () => ann.post_call(Server.stays.remember("arvenried", :blue)),
+      () => ann.post_call(Server.stays.remember("tschuggen", :red)),
+    )
+  })
+}
+
 const only_for_controllers = """
   /_calls/people/* /_calls/areas/* /_calls/links/* /_calls/sample/* /_calls/postings/*
   /_calls/orders/* /_calls/cut_offs/*
@@ -48,9 +64,10 @@ fn set_up_users(name: Str) -> Customer {
   expect signed_out.post("/_calls/sign_out", "").status() == 204
   (leaver, leaver_id) = invited("left-{name}", :controller)
 
-  lift_id = add_lift(controller, name)
+  (village_id, lift_id) = add_village_and_lift(controller, name)
   attendant = attendant_of(name, [lift_id])
   for report in every_report(lift_id) { attendant.send(report) }
+  attendant.send(Server.stays.remember(village_id, :red))
   Customer {
     people: [attendant],
     staff: [copy controller],
@@ -63,10 +80,10 @@ fn set_up_users(name: Str) -> Customer {
   }
 }
 
-fn add_lift(controller: TestClient, name: Str) -> Text {
+fn add_village_and_lift(controller: TestClient, name: Str) -> (Text, Text) {
   village = Area { name: "{name} village", altitude: 1_000, is_village: true }
   from_id = controller.send(Server.areas.add(village))
   to_id = controller.send(Server.areas.add(Area { ..village, name: "{name} hamlet" }))
   lift = Link { name, kind: :gondola, from_id, to_id, minutes: 5, closes: at("23:00") }
-  controller.send(Server.links.add(lift))
+  (from_id, controller.send(Server.links.add(lift)))
 }

@@ -13,6 +13,7 @@ import ./postings
 import ./reset
 import ./sample
 import ./state { database }
+import ./stays
 import ./today
 import ./trips
 
@@ -35,6 +36,7 @@ pub fn add(edit router: backend.Router) {
   postings.add_routes(edit router)
   reset.add_routes(edit router)
   sample.add_routes(edit router)
+  stays.add_routes(edit router)
   today.add_routes(edit router)
   trips.add_routes(edit router)
   backend.add_sign_out(edit router, database)

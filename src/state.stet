@@ -1,8 +1,10 @@
 // What the server saves, and the rules that every change has to follow.
 import time { Date }
 import server/members
+import server/private_rows { Private }
 import server/saved_state
 import server/store
+import ../share/journey { Ability }
 import ../share/resort { Area, Link }
 import ../share/status { Halt, WaitMinutes }
 import ./roles { Role }
@@ -29,6 +31,8 @@ pub data Report { stop: Halt? = none, wait: Wait? = none, early_close: EarlyClos
 // What a controller has ordered for a lift or a run.
 pub data Order { closure: Halt? = none, early_close: EarlyClose? = none }
 
+pub data Stay { village_id: Text, ability: Ability }
+
 pub type State {
   pub names: store.Table<Text, UserName> = store.Table(),                           // by user id
   pub areas: store.Table<Text, Area> = store.Table(),                               // by id
@@ -36,8 +40,9 @@ pub type State {
 
   // Who attends which lift, by the lift's id and theirs. Only the key matters.
   pub postings: store.Table<(Text, Text), Bool> = store.Table(),
-  pub reports: store.Table<Text, Report> = store.Table(),  // by the lift's id
-  pub orders: store.Table<Text, Order> = store.Table(),    // by the lift's or the run's id
+  pub reports: store.Table<Text, Report> = store.Table(),       // by the lift's id
+  pub orders: store.Table<Text, Order> = store.Table(),         // by the lift's or the run's id
+  pub stays: store.Table<Text, Private<Stay>> = store.Table(),  // by user id
 }
 
 pub State is store.Tables
@@ -64,7 +69,7 @@ pub State is saved_state.Stored {
   // This runs after every change, and nothing is saved if a rule is broken. Each `proved require`
   // has `stet prove` show that no mutation can break its rule.
   fn rules(before: State, after: State, edit tx: saved_state.Tx) {
-    State { names, areas, links, postings, reports, orders } = after
+    State { names, areas, links, postings, reports, orders, stays } = after
     is_controller = tx.role >= Role.controller.rank()
 
     only_own_name = names.all_changes(before.names, (user_id, _, _) => user_id == tx.user_id)
@@ -93,6 +98,10 @@ pub State is saved_state.Stored {
     kept_orders =
       tx.keeps_rule("only a controller can close or reopen anything", same_orders or is_controller)
     proved require kept_orders
+
+    only_own_stay = stays.all_changes(before.stays, (user_id, _, _) => user_id == tx.user_id)
+      and stays.all_new_values(before.stays, stay => stay.owner, owner => owner == tx.user_id)
+    tx.guard_rule("only a visitor can change where they're staying", only_own_stay)
   }
 
   // This also runs after every change, and a release tests it on the rows that it starts with.

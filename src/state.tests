@@ -71,3 +71,14 @@ test "only a controller can close or reopen anything" {
   expect needs_controller(db => db.orders.put("chair", Order {}))
   expect needs_controller(db => db.orders.put("other", Order { closure: halt }))
 }
+
+test "only a visitor can change where they're staying" {
+  stay = Stay { village_id: "foot", ability: :blue }
+  expect is_allowed("ann", :visitor, db => db.stays.put("ann", Private("ann", stay)))
+  expect not is_allowed("ann", :visitor, db => db.stays.put("ann", Private("bo", stay)))
+  expect not is_allowed(
+    "bo",
+    :controller,
+    db => db.stays.put("ann", Private(each("ann", "bo"), stay)),
+  )
+}

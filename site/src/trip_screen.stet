@@ -3,6 +3,8 @@
 import ../../share/clock
 import ../../share/journey { Ability }
 import ../../share/urgency
+import ../../src/account
+import ../../src/stays { Stay }
 import ../../src/today
 import ../../src/trips { Plan }
 import ./ability_picker { AbilityPicker }
@@ -22,9 +24,18 @@ view TripScreen(
 ) at "/" in Wide {
   live sent_time = await Server.today.time_of_day()
   live plan = await Server.trips.plan(@from, @home, @runs)
+  live profile = await Server.account.profile_if_any()
+  live saved = await Server.stays.mine()
   live now = resort_clock(@sent_time)
 
-  task remember {
+  task start_from_saved_stay {
+    run while @home.is_empty() and @saved is not none
+
+    stay = copy (@saved else return)
+    (@home, @runs) = (stay.village_id, stay.ability)
+  }
+
+  task keep_address {
     restart on @from, @home, @runs
 
     @last_address = "/?from={@from}&home={@home}&runs={@runs.name}"
@@ -60,6 +71,13 @@ view TripScreen(
         </div>
         <AbilityPicker ability={@runs} on.pick={@runs = value}/>
         <Answer plan={@plan} minute={@now.minute}/>
+        if @plan.home is some(village) {
+          <RememberStay
+            chosen={Stay { village_id: village.id, ability: @runs }}
+            saved={@saved}
+            is_signed_in={@profile is not none}
+          />
+        }
       </div>
       <div class="stack">
         <ResortMap
@@ -78,6 +96,21 @@ view TripScreen(
       </div>
     </div>
   }
+}
+
+view RememberStay(chosen: Stay, saved: Stay?, is_signed_in: Bool) {
+  <p class="muted">
+    if not is_signed_in {
+      <a href="/sign-in">"Sign in"</a> " to have your village and runs remembered."
+    } else if saved == chosen {
+      "Your village and runs are remembered. "
+      <button class="link" on.click={await Server.stays.forget()}>"Forget them"</button>
+    } else {
+      <button on.click={await Server.stays.remember(chosen.village_id, chosen.ability)}>
+        "Remember my village and runs"
+      </button>
+    }
+  </p>
 }
 
 // The earliest come first.

@@ -1,0 +1,28 @@
+// Where a visitor is staying, which their account remembers for them alone.
+import calls
+import server/backend { User }
+import server/private_rows { Private }
+import ../share/journey { Ability }
+import ./access
+import ./state { State }
+
+pub data Stay { village_id: Text, ability: Ability }
+
+// A stay is none if its village has since been removed.
+export query mine(user: User?, db: State) -> Stay? by anyone {
+  saved = try access.own_stay(db, try user)
+  if not is_village(db, saved.village_id) { return none }
+  Stay { village_id: saved.village_id, ability: saved.ability }
+}
+
+export mutation remember(user: User, edit db: State, village_id: Text, ability: Ability) {
+  if not is_village(db, village_id) {
+    fail calls.invalid("That isn't one of the resort's villages.")
+  }
+
+  db.stays.put(user.id, Private(user.id, state.Stay { village_id, ability }))
+}
+
+export mutation forget(user: User, edit db: State) { db.stays.remove(user.id) }
+
+fn is_village(db: State, id: Str) -> Bool { db.areas.get(id)?.is_village == true }

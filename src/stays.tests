@@ -1,0 +1,37 @@
+import test_tabs { css }
+import server/scenarios { anonymous }
+import ./account { joined }
+import ./main { play }
+import ./sample { open_resort }
+
+with scenarios
+
+test "a visitor's village and runs follow them to another device, until they're forgotten"
+    with test_tabs {
+  play(() => {
+    (_, ann) = (open_resort(), joined("ann"))
+    laptop = ann.open_tab("/")
+    laptop.type("I'm staying in", "Tschuggen")
+    laptop.click("Blue")
+    laptop.click("Remember my village and runs")
+
+    // This is the link on a sign at the top of a lift.
+    phone = ann.open_tab("/?from=sunnegg", browser: "phone")
+    expect phone.texts(css(".answer"))[0].starts_with("Leave Sunnegg by 16:29")
+    phone.click("Forget them")
+    expect ann.send(Server.stays.mine()) is none
+  })
+}
+
+test "each visitor has their own stay, and it has to be in a village" {
+  play(() => {
+    (controller, ann) = (open_resort(), joined("ann"))
+    expect ann.send(Server.stays.remember("gamshorn", :red)) fails e
+      and e.message == "That isn't one of the resort's villages."
+    ann.send(Server.stays.remember("arvenried", :red))
+    controller.send(Server.stays.forget())
+    expect ann.send(Server.stays.mine()) == Stay { village_id: "arvenried", ability: :red }
+    expect controller.send(Server.stays.mine()) is none
+    expect anonymous().send(Server.stays.mine()) is none
+  })
+}
