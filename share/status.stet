@@ -13,6 +13,11 @@ pub table Reason | title: Str {
   avalanche_risk | "Avalanche risk"
 }
 
+// Gives "Stopped (wind)", or just "Stopped".
+pub fn Reason.added_to(self, words: Str) -> Text {
+  if self is :unstated { words } else { "{words} ({@title.lower_ascii()})" }
+}
+
 // Why something isn't running. Each new report of it has a new `revision`.
 pub data Halt { reason: Reason, since: Moment, revision: Text }
 

@@ -55,7 +55,7 @@ test "not even a controller can tell where a visitor is staying" with scenarios 
 
 const only_for_controllers = """
   /_calls/people/* /_calls/areas/* /_calls/links/* /_calls/sample/* /_calls/postings/*
-  /_calls/orders/* /_calls/cut_offs/*
+  /_calls/orders/* /_calls/cut_offs/* /_calls/log/*
   """
 
 // This is called for each of two attendants, on one server. Each has a lift of their own.

@@ -37,3 +37,9 @@ pub fn replace(
 
   EarlyClose { day: local.date, minute }
 }
+
+// A line for the log.
+pub fn describe(early_close: EarlyClose?, words: Str) -> Text {
+  saved = early_close else return "Early closing cancelled"
+  "{words} at {clock.text(saved.minute)}"
+}

@@ -7,6 +7,7 @@ import ../share/clock
 import ../share/status { Halt, LinkStatus, Reason, WaitMinutes }
 import ./access
 import ./early_closing
+import ./log
 import ./state { Report, State, Wait }
 import ./today
 
@@ -18,10 +19,11 @@ export query mine(user: User, db: State, now: Now) -> List<LinkStatus> {
 
 // This takes no `Seen`, since it's safe to believe a stop however old the screen is.
 export mutation report_stopped(edit db: State, edit tx: Tx, id: Text, reason: Reason) {
-  _ = access.lift_to_report(db, tx, id)
+  lift = access.lift_to_report(db, tx, id)
   report = db.report(id)
   stop = Halt { reason, since: report.stop?.since else tx.now, revision: tx.new_id() }
   db.reports.put(id, Report { ..report, stop })
+  log.record(edit db, edit tx, lift, reason.added_to("Stopped"))
 }
 
 // `seen` is the revision of the stop that has ended, so this can't clear a newer one.
@@ -38,12 +40,14 @@ export mutation report_running(edit db: State, edit tx: Tx, id: Text, seen: Seen
     message: "{lift.name} has been reported stopped again. Check that it's running, and press again.",
   )
   db.reports.put(id, Report { ..report, stop: none })
+  log.record(edit db, edit tx, lift, "Running")
 }
 
 export mutation report_wait(edit db: State, edit tx: Tx, id: Text, minutes: WaitMinutes) {
-  _ = access.lift_to_report(db, tx, id)
+  lift = access.lift_to_report(db, tx, id)
   wait = Wait { minutes, day: today.at_resort(tx.now).date, reported: tx.now }
   db.reports.put(id, Report { ..db.report(id), wait })
+  log.record(edit db, edit tx, lift, "Wait of {minutes} min")
 }
 
 // With no time, the lift goes back to its usual hours.
@@ -65,4 +69,5 @@ export mutation report_early_close(
   }
 
   db.reports.put(id, Report { ..report, early_close })
+  log.record(edit db, edit tx, lift, early_closing.describe(early_close, "Closing early"))
 }

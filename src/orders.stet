@@ -6,17 +6,19 @@ import server/backend { Staff, Tx }
 import ../share/status { Halt, Reason }
 import ./early_closing
 import ./links
+import ./log
 import ./state { Order, State }
 
 export mutation close(_: Staff, edit db: State, edit tx: Tx, id: Text, reason: Reason) {
-  _ = links.find(db, id)
+  link = links.find(db, id)
   order = db.order(id)
   closure = Halt { reason, since: order.closure?.since else tx.now, revision: tx.new_id() }
   db.orders.put(id, Order { ..order, closure })
+  log.record(edit db, edit tx, link, reason.added_to("Closed"))
 }
 
 // `seen` is the closure's revision. A lift that's also stopped stays stopped.
-export mutation reopen(_: Staff, edit db: State, id: Text, seen: Seen<Text>) {
+export mutation reopen(_: Staff, edit db: State, edit tx: Tx, id: Text, seen: Seen<Text>) {
   link = links.find(db, id)
   order = db.order(id)
   closure = order.closure else return
@@ -25,6 +27,7 @@ export mutation reopen(_: Staff, edit db: State, id: Text, seen: Seen<Text>) {
     message: "{link.name} has been closed again since you looked. Check why before you reopen it.",
   )
   db.orders.put(id, Order { ..order, closure: none })
+  log.record(edit db, edit tx, link, "Reopened")
 }
 
 // With no time, this withdraws the order.
@@ -39,4 +42,5 @@ export mutation close_early(
   (link, order) = (links.find(db, id), db.order(id))
   early_close = early_closing.replace(order.early_close, seen, closes, link, tx.now)
   db.orders.put(id, Order { ..order, early_close })
+  log.record(edit db, edit tx, link, early_closing.describe(early_close, "Ordered to close"))
 }

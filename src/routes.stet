@@ -7,6 +7,7 @@ import ./areas
 import ./cut_offs
 import ./gates
 import ./links
+import ./log
 import ./orders
 import ./people
 import ./postings
@@ -31,6 +32,7 @@ pub fn add(edit router: backend.Router) {
   cut_offs.add_routes(edit router)
   gates.add_routes(edit router)
   links.add_routes(edit router)
+  log.add_routes(edit router)
   orders.add_routes(edit router)
   people.add_routes(edit router)
   postings.add_routes(edit router)

@@ -33,6 +33,10 @@ pub data Order { closure: Halt? = none, early_close: EarlyClose? = none }
 
 pub data Stay { village_id: Text, ability: Ability }
 
+pub data LogEntry { at: Moment, user_id: Text, link_name: Text, what: Text }
+
+pub const log_keeps = 7 * 24h
+
 pub type State {
   pub names: store.Table<Text, UserName> = store.Table(),                           // by user id
   pub areas: store.Table<Text, Area> = store.Table(),                               // by id
@@ -43,6 +47,7 @@ pub type State {
   pub reports: store.Table<Text, Report> = store.Table(),       // by the lift's id
   pub orders: store.Table<Text, Order> = store.Table(),         // by the lift's or the run's id
   pub stays: store.Table<Text, Private<Stay>> = store.Table(),  // by user id
+  pub log: store.Table<Text, LogEntry> = store.Table(),         // by id, so the oldest is first
 }
 
 pub State is store.Tables
@@ -69,7 +74,7 @@ pub State is saved_state.Stored {
   // This runs after every change, and nothing is saved if a rule is broken. Each `proved require`
   // has `stet prove` show that no mutation can break its rule.
   fn rules(before: State, after: State, edit tx: saved_state.Tx) {
-    State { names, areas, links, postings, reports, orders, stays } = after
+    State { names, areas, links, postings, reports, orders, stays, log } = after
     is_controller = tx.role >= Role.controller.rank()
 
     only_own_name = names.all_changes(before.names, (user_id, _, _) => user_id == tx.user_id)
@@ -102,6 +107,16 @@ pub State is saved_state.Stored {
     only_own_stay = stays.all_changes(before.stays, (user_id, _, _) => user_id == tx.user_id)
       and stays.all_new_values(before.stays, stay => stay.owner, owner => owner == tx.user_id)
     tx.guard_rule("only a visitor can change where they're staying", only_own_stay)
+
+    is_honest = log.all_changes(
+      before.log,
+      (_, old_entry, new_entry) => match (old_entry, new_entry) {
+        (none, some(added)) => added.user_id == tx.user_id and added.at == tx.now
+        (some(dropped), none) => dropped.at + log_keeps <= tx.now
+        else => false
+      },
+    )
+    tx.guard_rule("the log says who did each thing, and keeps it unedited for a week", is_honest)
   }
 
   // This also runs after every change, and a release tests it on the rows that it starts with.

@@ -10,6 +10,10 @@ fn lift_between(from_id: Str, to_id: Str) -> Link {
 
 const halt = Halt { reason: :wind, since: Moment.epoch(), revision: "1" }
 
+fn entry_by(user_id: Str) -> LogEntry {
+  LogEntry { at: Moment.epoch(), user_id, link_name: "Chair", what: "Running" }
+}
+
 // Ann attends the chair, which is stopped and closed.
 fn sample_state() -> State {
   var sample = State {}
@@ -18,6 +22,7 @@ fn sample_state() -> State {
   sample.postings.insert(("chair", "ann"), true)
   sample.reports.insert("chair", Report { stop: halt })
   sample.orders.insert("chair", Order { closure: halt })
+  sample.log.insert("1", entry_by("ann"))
   sample
 }
 
@@ -81,4 +86,11 @@ test "only a visitor can change where they're staying" {
     :controller,
     db => db.stays.put("ann", Private(each("ann", "bo"), stay)),
   )
+}
+
+test "the log says who did each thing, and keeps it unedited for a week" {
+  expect is_allowed("bo", :controller, db => db.log.put("2", entry_by("bo")))
+  expect not is_allowed("bo", :controller, db => db.log.put("2", entry_by("ann")))
+  expect not is_allowed("bo", :controller, db => db.log.put("1", entry_by("bo")))
+  expect not is_allowed("bo", :controller, db => db.log.remove("1"))
 }

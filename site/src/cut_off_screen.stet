@@ -4,14 +4,17 @@ import ../../share/clock
 import ../../share/journey { Ability }
 import ../../share/urgency
 import ../../src/cut_offs { CutOff, VillageCutOffs }
+import ../../src/log
 import ../../src/today
 import ./ability_picker { AbilityPicker }
 import ./layout { Wide }
+import ./log_table { LogTable }
 import ./resort_clock { ClockFace, resort_clock }
 
 view CutOffScreen(edit runs: Ability = :black) at "/cut-offs" in Wide {
   live sent_time = await Server.today.time_of_day()
   live villages = await Server.cut_offs.board(@runs)
+  live lines = await Server.log.latest()
   live now = resort_clock(@sent_time)
 
   <title>"Cut-offs"</title>
@@ -31,6 +34,7 @@ view CutOffScreen(edit runs: Ability = :black) at "/cut-offs" in Wide {
       <Village village={village} ability={@runs} minute={@now.minute}/>
     }
   </div>
+  <LogTable lines={@lines}/>
 }
 
 view Village(village: VillageCutOffs, ability: Ability, minute: Int) {

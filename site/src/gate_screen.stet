@@ -37,9 +37,7 @@ view Gate(lift: LinkStatus, minute: Int) {
     </header>
     if lift.closure is some(closure) {
       <p class="alert danger">
-        "The controller has closed this lift"
-        if closure.reason is not :unstated { " ({closure.reason.title.lower_ascii()})" }
-        ". Only the controller can reopen it."
+        "{closure.reason.added_to("Closed by the controller")}. Only the controller can reopen it."
       </p>
     }
     if lift.stop is some(stop) {

@@ -1,0 +1,43 @@
+// Who reported or ordered what, for the controller to read.
+import server/backend { Staff, Tx }
+import ../share/clock
+import ../share/resort { Link }
+import ./account
+import ./state { LogEntry, State, log_keeps }
+import ./today
+
+// Adds a line in the name of whoever is making this change, and drops those that are too old.
+pub fn record(edit db: State, edit tx: Tx, link: Link, what: Str) {
+  for id in db.log.all().limit(dropped_at_once).keys() {
+    if db.log.get(id) is some(entry) and entry.at + log_keeps <= tx.now { db.log.remove(id) }
+  }
+
+  db.log.insert(tx.new_id(), LogEntry {
+    at: tx.now,
+    user_id: tx.user_id,
+    link_name: link.name,
+    what,
+  })
+}
+
+// Any number over one catches up in time, and a small one keeps each report quick.
+const dropped_at_once = 20
+
+// `when` is a date and a time in Switzerland.
+pub data Line { key id: Text, when: Text, link_name: Text, what: Text, who: Text }
+
+const lines_shown = 200
+
+export query latest(_: Staff, db: State) -> List<Line> {
+  db.log.all().reversed().limit(lines_shown).map(row => {
+    entry = row.value()
+    local = today.at_resort(entry.at)
+    Line {
+      id: row.key(),
+      when: "{local.date} {clock.text(clock.minute_of(local.time))}",
+      link_name: entry.link_name,
+      what: entry.what,
+      who: account.name_of(db, entry.user_id),
+    }
+  })
+}
