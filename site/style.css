@@ -7,15 +7,21 @@
 .account span { max-width: 9rem; overflow: hidden; text-overflow: ellipsis; white-space: nowrap }
 footer > .apart { margin-inline-end: auto }
 .clock { display: flex; align-items: center; gap: 0.4rem; font-size: 1.25rem; font-weight: 600; font-variant-numeric: tabular-nums }
-.inline-form { align-items: end }
-.inline-form > div:first-child { flex: 1 }
+
+/* One field, with its button beside it and any notice below. */
+.inline-form { display: grid; grid-template-columns: minmax(0, 1fr) auto; align-items: start; gap: 0.5rem }
+.inline-form > * { margin: 0 }
+.inline-form > button { margin-top: 1.625rem }
+.inline-form > button ~ * { grid-column: 1 / -1 }
+
 .map-frame { overflow: hidden; border-radius: calc(var(--radius) * 1.5) }
 .map-frame .zoomable-buttons { inset: 0.5rem 0.5rem auto auto } /* The villages are along the bottom. */
 .losses { display: block }
 .pair { display: grid; grid-template-columns: 1fr 1fr; gap: 1rem; align-items: start }
 .areas { display: grid; grid-template-columns: repeat(auto-fill, minmax(14rem, 1fr)); align-content: start; gap: 0.5rem }
 .areas > li { padding: 0.5rem 0.75rem; border: 1px solid var(--border); border-radius: var(--radius) }
-.people > li { flex-wrap: wrap }
+.people > li { flex-wrap: wrap; align-items: center; gap: 0.5rem 0.75rem }
+.unstaffed { max-width: none; margin-block: 1rem }
 .people > li > .lift-picker { flex: 1 0 100%; padding-inline-start: 2.75rem }
 .long-wait { font-weight: 650; color: var(--warning) }
 .reason, del { color: var(--muted-foreground) }

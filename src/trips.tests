@@ -200,7 +200,7 @@ test "the map shows each departure, the route and what's shut, and picks a place
     tab = open_tab("/?home=arvenried")
     expect tab.texts(css(".map .area:not(.is-cut_off)"))
       == ["Gamshorn 16:29", "Arvenalp 16:59", "Arvenried Home"]
-    expect tab.count(css(".map .area.is-cut_off"), showing: "No way") == 8
+    expect tab.count(css(".map .area.is-cut_off"), showing: "Cut off") == 8
     expect tab.name_of(css(".map .shut")) == "Seelift: Stopped"
 
     tab.click("Gamshorn on the map, 16:29")

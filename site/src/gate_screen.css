@@ -1,4 +1,6 @@
 .gates { display: grid; grid-template-columns: repeat(auto-fill, minmax(min(100%, 21rem), 1fr)); gap: 1rem; align-items: start }
+.gate { display: grid; gap: 1rem }
+.gate > * { margin: 0 }
 .gate > header { display: flex; flex-wrap: wrap; align-items: center; gap: 0.25rem 0.75rem }
 .gate hgroup { flex: 1 }
 .gate header :global(.reason) { display: none }

@@ -29,7 +29,7 @@ view GateScreen() at "/gates" in Wide {
 }
 
 view Gate(lift: LinkStatus, minute: Int) {
-  <article class="card stack gate" aria-label={lift.link.name}>
+  <article class="card gate" aria-label={lift.link.name}>
     <header>
       <KindMark kind={lift.link.kind}/>
       <hgroup><h2>{lift.link.name}</h2><p>{lift.way()}</p></hgroup>
@@ -106,7 +106,7 @@ view WaitReport(lift: LinkStatus) {
       }
     </div>
     <form
-      class="row inline-form"
+      class="inline-form"
       on.submit={
         await Server.gates.report_wait(lift.id, form)
         form.reset()
@@ -132,7 +132,7 @@ view ClosingReport(lift: LinkStatus) {
       <p class="muted">"The controller has ordered it closed by {clock.text(ordered)}."</p>
     }
     <form
-      class="row inline-form"
+      class="inline-form"
       on.submit={
         await Server.gates.report_early_close(lift.id, @decision.seen, form)
         form.reset()

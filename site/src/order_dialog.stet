@@ -51,7 +51,7 @@ view Losses(link_id: Text) {
 
 view CloseNow(status: LinkStatus, on.done) {
   <form
-    class="row inline-form"
+    class="inline-form"
     on.submit={
       await Server.orders.close(status.id, form)
       await on.done()
@@ -91,7 +91,7 @@ view CloseEarly(status: LinkStatus, on.done) {
   live decision = calls.deciding_on(status.ordered_close)
 
   <form
-    class="row inline-form"
+    class="inline-form"
     on.submit={
       await Server.orders.close_early(status.id, @decision.seen, form)
       await on.done()

@@ -19,7 +19,6 @@
 .area text { fill: var(--foreground); font-size: 13.5px; font-weight: 600; text-anchor: middle }
 .area .detail { fill: var(--urgency, var(--muted-foreground)); font-variant-numeric: tabular-nums }
 .area.is-plain .detail { font-weight: 400 }
-.area.is-cut_off .detail { text-decoration: line-through }
 .area.here rect { stroke: var(--primary); stroke-width: 4 }
 .area.home rect { fill: #10294a; stroke: white }
 .area.home text { fill: white }

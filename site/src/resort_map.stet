@@ -1,8 +1,9 @@
 // The piste map, with each area's last departure and the route that's chosen.
 import extra/zoomable { Zoomable }
 import ../../share/clock
+import ../../share/resort { Area }
 import ../../share/status { LinkStatus }
-import ../../share/urgency
+import ../../share/urgency { Urgency }
 import ../../src/areas { ListedArea }
 import ./map_layout { Point, Track, height, width }
 
@@ -47,13 +48,11 @@ pub view ResortMap(
       for listed in all_areas {
         at = @points.get(listed.id) else continue
         time = leave_by.get(listed.id)
-        has_time = home_id is not none and home_id != listed.id
+        tone = if home_id is none or home_id == listed.id { none } else { some(urgency.of(time, minute)) }
         <AreaSign
           name={listed.area.name}
-          detail={
-            if has_time { time.map(clock.text) else "No way" } else { "{listed.area.altitude} m" }
-          }
-          tone={if has_time { urgency.of(time, minute) } else { none }}
+          detail={if home_id == listed.id { "Home" } else { detail_for(listed.area, time, tone) }}
+          tone={tone}
           is_here={from_id == listed.id}
           is_home={home_id == listed.id}
           at={at}
@@ -62,6 +61,11 @@ pub view ResortMap(
       }
     </svg>
   </Zoomable>
+}
+
+fn detail_for(area: Area, leave_by: Int?, tone: Urgency?) -> Text {
+  if tone is none { return "{area.altitude.with_commas()} m" }
+  if leave_by is some(last) and tone != Urgency.cut_off { clock.text(last) } else { "Cut off" }
 }
 
 // Its peak is a little above the area, and its right-hand face is in shadow.
@@ -90,7 +94,7 @@ view LinkLine(status: LinkStatus, track: Track, minute: Int, is_on_route: Bool) 
       <path class="glow" d="M{from.x} {from.y} Q{pull.x} {pull.y} {to.x} {to.y}"/>
     }
     <path class="line" d="M{from.x} {from.y} Q{pull.x} {pull.y} {to.x} {to.y}"/>
-    <g transform="translate({middle.x} {middle.y}) rotate({degrees})">
+    <g transform="translate({middle.x} {middle.y}) rotate({if condition.is_open { degrees } else { 0.0 }})">
       if status.link.kind.is_lift() {
         <rect x="-10" y="-8" width="20" height="16" rx="3"/>
       } else {
@@ -110,7 +114,7 @@ view LinkLine(status: LinkStatus, track: Track, minute: Int, is_on_route: Bool) 
 view AreaSign(
   name: Str,
   detail: Str,
-  tone: urgency.Urgency?,
+  tone: Urgency?,
   is_here: Bool,
   is_home: Bool,
   at: Point,
@@ -138,8 +142,6 @@ view AreaSign(
   >
     <rect x={-half_width} y="-21" width={2.0 * half_width} height="42" rx="8"/>
     <text y="-4">"{name} "</text>
-    <text y="13" class="detail">
-      if is_home { "Home" } else { {detail} }
-    </text>
+    <text y="13" class="detail">{detail}</text>
   </g>
 }

@@ -3,7 +3,7 @@ import fields
 import icons { Icon }
 import extra/data_table { column }
 import ../../share/clock
-import ../../share/status { LinkStatus }
+import ../../share/status { Condition, LinkStatus }
 import ../../src/account
 import ../../src/today
 import ./condition_badge { ConditionBadge }
@@ -35,7 +35,7 @@ data BoardRow {
   id: Text,
   name: Text,
   way: Text,
-  condition: Int,
+  condition: Condition,
   wait: Int,
   minutes: Int,
   closes: Int,
@@ -48,7 +48,7 @@ fn row_for(status: LinkStatus, minute: Int) -> BoardRow {
     id: status.id,
     name: status.link.name,
     way: status.way(),
-    condition: Int(status.condition(minute)),
+    condition: status.condition(minute),
     wait: status.wait,
     minutes: status.link.minutes,
     closes: status.closes(),
@@ -57,13 +57,14 @@ fn row_for(status: LinkStatus, minute: Int) -> BoardRow {
 
 view Board(title: Str, statuses: List<LinkStatus>, minute: Int, may_close: Bool) {
   var ordering_id: Text? = none
+  live has_lifts = statuses.any(it => it.link.kind.is_lift())
   live open_count = statuses.count(it => it.condition(minute).is_open)
   live columns = [
-    column("name", "Name", width: 220),
-    column("condition", "Status", cell_class: "card-top start"),
-    column("way", "Between", width: 280),
-    column("wait", "Wait", hidden: not statuses.any(it => it.link.kind.is_lift()), width: 100),
-    column("minutes", "Takes", width: 100),
+    column("name", "Name"),
+    column("condition", "Status", width: 180, cell_class: "card-top"),
+    column("way", "Between", width: if @has_lifts { 280 } else { 380 }, cell_class: "wide-only"),
+    column("wait", "Wait", hidden: not @has_lifts, width: 100),
+    column("minutes", "Takes", width: 100, cell_class: "wide-only"),
     column("closes", "Closes", width: 120),
     data_table.Column { ..data_table.actions_column("Close or reopen"), hidden: not may_close },
   ]

@@ -4,6 +4,7 @@ import ../../share/clock
 import ../../share/journey { Ability }
 import ../../share/urgency
 import ../../src/account
+import ../../src/areas { ListedArea }
 import ../../src/stays { Stay }
 import ../../src/today
 import ../../src/trips { Plan }
@@ -27,6 +28,7 @@ view TripScreen(
   live profile = await Server.account.profile_if_any()
   live saved = await Server.stays.mine()
   live now = resort_clock(@sent_time)
+  live villages = @plan.all_areas.filter(it => it.area.is_village)
 
   task start_from_saved_stay {
     run while @home.is_empty() and @saved is not none
@@ -42,32 +44,14 @@ view TripScreen(
   }
 
   <header><h1>"Your last way home"</h1><ClockFace minute={@now.minute}/></header>
-  if not @plan.all_areas.any(it => it.area.is_village) {
+  if @villages.is_empty() {
     <p class="empty">"The resort's controller hasn't listed its villages yet."</p>
   } else {
     <div class="trip">
       <div class="stack">
         <div class="pair">
-          <label>
-            "I'm at"
-            <select value={edit @from}>
-              <option value="">"Choose…"</option>
-              for listed in @plan.all_areas.sorted_by(it => it.area.name[..]) {
-                <option value={listed.id}>{listed.area.name}</option>
-              }
-            </select>
-          </label>
-          <label>
-            "I'm staying in"
-            <select value={edit @home}>
-              <option value="">"Choose…"</option>
-              for listed in @plan.all_areas
-                  .filter(it => it.area.is_village)
-                  .sorted_by(it => it.area.name[..]) {
-                <option value={listed.id}>{listed.area.name}</option>
-              }
-            </select>
-          </label>
+          <PlaceSelect label="I'm at" chosen={edit @from} places={@plan.all_areas}/>
+          <PlaceSelect label="I'm staying in" chosen={edit @home} places={@villages}/>
         </div>
         <AbilityPicker ability={@runs} on.pick={@runs = value}/>
         <Answer plan={@plan} minute={@now.minute}/>
@@ -96,6 +80,18 @@ view TripScreen(
       </div>
     </div>
   }
+}
+
+view PlaceSelect(label: Str, edit chosen: Text, places: List<ListedArea>) {
+  <label>
+    {label}
+    <select value={edit @chosen}>
+      <option value="">"Choose…"</option>
+      for listed in places.sorted_by(it => it.area.name[..]) {
+        <option value={listed.id}>{listed.area.name}</option>
+      }
+    </select>
+  </label>
 }
 
 view RememberStay(chosen: Stay, saved: Stay?, is_signed_in: Bool) {
