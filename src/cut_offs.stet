@@ -20,10 +20,12 @@ pub data CutOff { key area_id: Text, name: Text, leave_by: Int?, bottleneck: Bot
 // The earliest come first.
 pub data VillageCutOffs { key id: Text, name: Text, cut_offs: List<CutOff> }
 
-export query board(_: Staff, db: State, now: Now, ability: Ability) -> List<VillageCutOffs> {
+pub data Board { ability: Ability, villages: List<VillageCutOffs> }
+
+export query board(_: Staff, db: State, now: Now, ability: Ability) -> Board {
   (all_areas, statuses) = (areas.from_the_top(db), today.all_statuses(db, now))
   hops = journeys.open_hops(statuses, ability)
-  villages(all_areas).map(village => {
+  listed = villages(all_areas).map(village => {
     departures = search.last_departures(hops, village.id)
     cut_offs = all_areas
       .filter(it => it.id != village.id)
@@ -31,6 +33,8 @@ export query board(_: Staff, db: State, now: Now, ability: Ability) -> List<Vill
       .sorted_by(it => it.leave_by else -1)
     VillageCutOffs { id: village.id, name: village.area.name, cut_offs }
   })
+
+  Board { ability, villages: listed }
 }
 
 fn villages(all_areas: [ListedArea]) -> List<ListedArea> {

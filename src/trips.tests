@@ -210,3 +210,19 @@ test "the map shows each departure, the route and what's shut, and picks a place
     expect tab.name_of(css(".map .on-route.kind-gondola")) == "Arvenbahn: Running"
   })
 }
+
+test "with no signal, a black run's time is never shown as if it were for blue" with test_tabs {
+  play(() => {
+    _ = open_resort()
+    tab = open_tab("/?from=sunnegg&home=tschuggen")
+    tab.set_network(:offline)
+    tab.click("Blue")
+    wait(3s)
+    expect tab.texts(css(".ability [aria-pressed=true], .figure")) == ["Black", "16:44"]
+    expect tab.has_text(css("body"), "This page couldn't be brought up to date.")
+
+    tab.set_network(:ok)
+    wait(1m)
+    expect tab.texts(css(".ability [aria-pressed=true], .figure")) == ["Blue", "16:29"]
+  })
+}

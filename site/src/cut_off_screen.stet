@@ -13,7 +13,7 @@ import ./resort_clock { ClockFace, resort_clock }
 
 view CutOffScreen(edit runs: Ability = :black) at "/cut-offs" in Wide {
   live sent_time = await Server.today.time_of_day()
-  live villages = await Server.cut_offs.board(@runs)
+  live board = await Server.cut_offs.board(@runs)
   live lines = await Server.log.latest()
   live now = resort_clock(@sent_time)
 
@@ -22,16 +22,16 @@ view CutOffScreen(edit runs: Ability = :black) at "/cut-offs" in Wide {
     <hgroup><h1>"Cut-offs"</h1><p>"The last departure from each area to each village"</p></hgroup>
     <ClockFace minute={@now.minute}/>
   </header>
-  if @villages.is_empty() {
+  if @board.villages.is_empty() {
     <p class="empty">
       <span>"There are no villages yet. " <a href="/resort">"Describe the resort"</a></span>
     </p>
   } else {
-    <div class="picker"><AbilityPicker ability={@runs} on.pick={@runs = value}/></div>
+    <div class="picker"><AbilityPicker ability={@board.ability} on.pick={@runs = value}/></div>
   }
   <div class="villages">
-    for village in @villages {
-      <Village village={village} ability={@runs} minute={@now.minute}/>
+    for village in @board.villages {
+      <Village village={village} ability={@board.ability} minute={@now.minute}/>
     }
   </div>
   <LogTable lines={@lines}/>

@@ -53,11 +53,11 @@ view TripScreen(
           <PlaceSelect label="I'm at" chosen={edit @from} places={@plan.all_areas}/>
           <PlaceSelect label="I'm staying in" chosen={edit @home} places={@villages}/>
         </div>
-        <AbilityPicker ability={@runs} on.pick={@runs = value}/>
+        <AbilityPicker ability={@plan.ability} on.pick={@runs = value}/>
         <Answer plan={@plan} minute={@now.minute}/>
         if @plan.home is some(village) {
           <RememberStay
-            chosen={Stay { village_id: village.id, ability: @runs }}
+            chosen={Stay { village_id: village.id, ability: @plan.ability }}
             saved={@saved}
             is_signed_in={@profile is not none}
           />
