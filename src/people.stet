@@ -3,6 +3,7 @@
 //
 // Nothing here sets a password or an address, since whoever can do that can sign in as anyone, and
 // read what's private to them. People choose their own passwords, by a link that's mailed to them.
+import text_search
 import server/backend { After, Staff, Tx }
 import server/members
 import server/password_reset
@@ -34,16 +35,32 @@ pub data Person {
   may_change: Bool,
 }
 
-export query list(staff: Staff) -> List<Person> {
-  database.members().list().items.map(member => Person {
-    id: member.id,
-    name: account.name_of(database.state(), member.id),
-    email: member.name,
-    role: roles.with_rank(member.role),
-    is_invited: member.invited,
-    is_disabled: member.disabled,
-    may_change: member.id != staff.id,
-  })
+const most_found = 50
+
+// A resort has thousands of visitors, so they're only listed by a search, or while they're invited.
+export query list(staff: Staff, search: Text) -> List<Person> {
+  var people = List<Person>()
+  for member in database.members().list().items {
+    role = roles.with_rank(member.role)
+    if search.is_blank() and role is :visitor and not member.invited { continue }
+    name = account.name_of(database.state(), member.id)
+    if not search.is_blank() {
+      if people.size == most_found { break }
+      if not text_search.contains("{name} {member.name}", search.trim()) { continue }
+    }
+
+    people.push(Person {
+      id: member.id,
+      name,
+      email: member.name,
+      role,
+      is_invited: member.invited,
+      is_disabled: member.disabled,
+      may_change: member.id != staff.id,
+    })
+  }
+
+  people
 }
 
 // Adds a member, and mails them a link. Until they've used it, inviting them again sends a new one.

@@ -1,5 +1,5 @@
-import test_tabs { open_tab }
-import server/scenarios { TestClient, anonymous, checkpoint }
+import test_tabs { css, open_tab }
+import server/scenarios { TestClient, anonymous, becomes_true, checkpoint }
 import ./account { mailed_code, signed_in }
 import ./main { play }
 import ./people
@@ -15,8 +15,8 @@ pub fn invited(name: Str, role: Role = :visitor) -> (TestClient, Text) {
 }
 
 fn id_of(controller: TestClient, name: Str) -> Text {
-  everyone = controller.send(Server.people.list())
-  copy (everyone.first_where(it => it.email == "{name}@example.com") else panic("not listed")).id
+  found = controller.send(Server.people.list("{name}@example.com"))
+  copy (found.first_where(it => it.email == "{name}@example.com") else panic("not listed")).id
 }
 
 test "a controller invites another, demotes them, and disables them" with scenarios, test_tabs {
@@ -30,13 +30,16 @@ test "a controller invites another, demotes them, and disables them" with scenar
     anonymous().send(Server.reset.set_password(mailed_code("ann", since), "a-password"))
 
     ann = signed_in("ann")
-    expect ann.send(Server.people.list()).size == 2
+    expect ann.send(Server.people.list("")).size == 2
     office.click("Change ann@example.com")
     office.click("Make visitor")
-    expect ann.send(Server.people.list()) fails e and e.kind is :forbidden
+    expect ann.send(Server.people.list("")) fails e and e.kind is :forbidden
+    expect office.count(css(".people > li")) == 1
+    office.type("Find anyone", "ANN")
+    expect becomes_true(5s, () => office.is_visible("Change ann@example.com"))
     office.click("Change ann@example.com")
     office.click("Disable")
-    expect ann.send(Server.people.list()) fails e and e.kind is :signed_out
+    expect ann.send(Server.people.list("")) fails e and e.kind is :signed_out
   })
 }
 
@@ -54,7 +57,7 @@ test "a controller can disable another, even the first, but not themselves" with
   play(() => {
     ((ann, ann_id), first) = (invited("ann", :controller), signed_in("controller"))
     ann.send(Server.people.set_disabled(id_of(ann, "controller"), true))
-    expect first.send(Server.people.list()) fails e and e.kind is :signed_out
+    expect first.send(Server.people.list("")) fails e and e.kind is :signed_out
     expect ann.send(Server.people.set_disabled(ann_id, true)) fails e and e.kind is :forbidden
   })
 }

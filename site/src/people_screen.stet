@@ -8,10 +8,11 @@ import ../../src/roles { Role }
 import ./layout { Field, Wide }
 import ./lift_picker { LiftPicker }
 
-view PeopleScreen() at "/people" in Wide {
-  live everyone = await Server.people.list()
+view PeopleScreen(edit search: Text = "") at "/people" in Wide {
+  live team = await Server.people.list("")
+  live found = await Server.people.list(@search)
   live lifts = await Server.postings.list()
-  live active_ids = @everyone.filter(it => not it.is_disabled).map(it => copy it.id)
+  live active_ids = @team.filter(it => not it.is_disabled).map(it => copy it.id)
   live unstaffed = @lifts.filter(lift => not lift.attendant_ids.any(id => @active_ids.has(id)))
 
   <title>"People"</title>
@@ -22,11 +23,15 @@ view PeopleScreen() at "/people" in Wide {
     </p>
   }
   <div class="columns">
-    <ul class="list wide people">
-      for person in @everyone.sorted_by(it => -Int(it.role)) {
-        <PersonRow person={person} lifts={@lifts}/>
-      }
-    </ul>
+    <div class="stack wide">
+      <input type="search" aria-label="Find anyone" placeholder="Find a visitor or a colleague, by name or email" value={edit @search}/>
+      if @found.is_empty() { <p class="empty">"Nobody matches that."</p> }
+      <ul class="list people">
+        for person in @found.sorted_by(it => -Int(it.role)) {
+          <PersonRow person={person} lifts={@lifts}/>
+        }
+      </ul>
+    </div>
     <div><InviteForm/></div>
   </div>
 }
