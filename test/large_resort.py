@@ -1,0 +1,71 @@
+#!/usr/bin/env python3
+"""Gives the built server a resort of 120 areas and 238 links, which is larger than a real one.
+
+Its areas are in one long chain, listed in the order that makes the search go round most often.
+"""
+import http.cookiejar
+import json
+import os
+import subprocess
+import time
+import urllib.request
+
+AREAS = 120
+LAST_START = 16 * 60 + 59
+browser = urllib.request.build_opener(
+    urllib.request.ProxyHandler({}), urllib.request.HTTPCookieProcessor(http.cookiejar.CookieJar())
+)
+
+
+def call(name, **arguments):
+    request = urllib.request.Request(
+        f"{os.environ['URL']}/_calls/{name}",
+        json.dumps(arguments).encode(),
+        {"content-type": "application/json"},
+    )
+    return json.load(browser.open(request, timeout=30))
+
+
+def timed_call(name, **arguments):
+    began = time.monotonic()
+    result = call(name, **arguments)
+    print(f"{name}: {(time.monotonic() - began) * 1000:.0f} ms")
+    return result
+
+
+def add_link(name, kind, from_id, to_id):
+    link = dict(name=name, kind=kind, from_id=from_id, to_id=to_id, minutes=2, closes="17:00")
+    call("links/add", link=link)
+
+
+def build_resort():
+    ids = []
+    for number in range(AREAS):
+        area = dict(name=f"Area {number}", altitude=1000 + number, is_village=number % 10 == 0)
+        ids.append(call("areas/add", area=area))
+    for number in reversed(range(1, AREAS)):
+        add_link(f"Run {number}", "blue_run", ids[number], ids[number - 1])
+        add_link(f"Lift {number}", "chairlift", ids[number - 1], ids[number])
+    return ids
+
+
+def check_routes(ids):
+    trip = dict(from_id=ids[-1], home_id=ids[0])
+    last = timed_call("trips/plan", **trip, ability="black")["last"]
+    assert last["leaves"] == LAST_START - 2 * (AREAS - 2), last["leaves"]
+    assert len(last["legs"]) == AREAS - 1
+
+    # Someone who is stranded costs the most, since every village is then tried.
+    assert timed_call("trips/plan", **trip, ability="lifts_only").get("last") is None
+    assert len(timed_call("cut_offs/board", ability="black")["villages"]) == AREAS // 10
+
+
+settings = dict(os.environ, ADMIN_EMAIL="controller@example.com", ADMIN_PASSWORD="a-password")
+server = subprocess.Popen([os.environ["PROGRAM"]], env=settings, stdout=subprocess.PIPE)
+try:
+    assert server.stdout.readline().startswith(b"ready")
+    call("account/sign_in", email="controller@example.com", password="a-password")
+    check_routes(build_resort())
+finally:
+    server.terminate()
+    server.wait()
