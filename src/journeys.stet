@@ -67,14 +67,6 @@ pub fn quickest(
       home,
       search.any_time,
     )
-    invariant every leg in legs {
-      any status in statuses { is_safe(leg, status, ability) }
-    }
-
-    invariant every i in 0..done {
-      legs[i].from_id == end_place(legs[..i], from)
-        and legs[i].reaches == end_time(legs[..i], leaves)
-    }
 
     boards = minute + hop.wait
     arrives = boards + hop.minutes

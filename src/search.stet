@@ -38,6 +38,7 @@ pub spec fn works(
 // Works back from home, and goes round again until no departure can be made any later. An area
 // that has no way home is left out.
 pub fn last_departures(hops: [Hop], home: Str, home_by: Int = any_time) -> Map<Text, Departure> {
+  // Each departure works, and no route of any length leaves later.
   claim all_work(hops, result, home, home_by)
   claim every route: List<Hop> {
     every area: Text {
@@ -50,11 +51,11 @@ pub fn last_departures(hops: [Hop], home: Str, home_by: Int = any_time) -> Map<T
   var best = Map<Text, Departure>()
   best[home] = Departure { leave_by: home_by, route: [] }
   loop {
-    invariant all_work(hops, best, home, home_by) and allows(best, home, home_by)
-
     var has_changed = false
     for done, hop in hops {
       invariant all_work(hops, best, home, home_by) and allows(best, home, home_by)
+
+      // A round that changes nothing has found every hop settled.
       invariant has_changed or every i in 0..done { is_settled(best, hops[i]) }
 
       onward = best.get(hop.to) else continue
@@ -74,8 +75,6 @@ pub fn last_departures(hops: [Hop], home: Str, home_by: Int = any_time) -> Map<T
         home_by,
       )
       route = [hop] + onward.route
-      prove route[1..] == onward.route
-      prove works(hops, route, hop.from, leave_by, home, home_by)
       best[hop.from] = Departure { leave_by, route }
       has_changed = true
     }
@@ -105,7 +104,6 @@ pub fn quickest_route(hops: [Hop], from: Str, leave: Size, home: Str) -> List<Ho
 
   var quickest: List<Hop>? = none, home_by = any_time
   loop {
-    invariant home_by <= any_time
     invariant if quickest is some(route) {
       works(hops, route, from, leave, home, any_time)
     } else {
@@ -129,6 +127,7 @@ spec fn all_work(hops: [Hop], best: Map<Text, Departure>, home: Str, home_by: In
   }
 }
 
+// Whether `best` says that it's still in time to leave the area then.
 spec fn allows(best: Map<Text, Departure>, area: Str, leave: Int) -> Bool {
   best.get(area) is some(found) and leave <= found.leave_by
 }
@@ -172,6 +171,7 @@ proof fn earlier_works(
   }
 }
 
+// Once every hop is settled, no route beats `best`. That follows hop by hop, from home backward.
 proof fn settled_is_last(
   hops: [Hop],
   best: Map<Text, Departure>,

@@ -24,7 +24,12 @@ view PeopleScreen(edit search: Text = "") at "/people" in Wide {
   }
   <div class="columns">
     <div class="stack wide">
-      <input type="search" aria-label="Find anyone" placeholder="Find a visitor or a colleague, by name or email" value={edit @search}/>
+      <input
+        type="search"
+        aria-label="Find anyone"
+        placeholder="Find a visitor or a colleague, by name or email"
+        value={edit @search}
+      />
       if @found.is_empty() { <p class="empty">"Nobody matches that."</p> }
       <ul class="list people">
         for person in @found.sorted_by(it => -Int(it.role)) {

@@ -48,7 +48,11 @@ pub view ResortMap(
       for listed in all_areas {
         at = @points.get(listed.id) else continue
         time = leave_by.get(listed.id)
-        tone = if home_id is none or home_id == listed.id { none } else { some(urgency.of(time, minute)) }
+        tone = if home_id is none or home_id == listed.id {
+          none
+        } else {
+          some(urgency.of(time, minute))
+        }
         <AreaSign
           name={listed.area.name}
           detail={if home_id == listed.id { "Home" } else { detail_for(listed.area, time, tone) }}
