@@ -54,6 +54,13 @@ pub fn quickest(
   // It takes them from where they are to their village, with no gap in place or in time.
   claim if result is some(found) { found.leaves == leaves and is_unbroken(found, from, home) }
 
+  // They're only told that there's no way if there's none.
+  claim if result is none {
+    every route: List<Hop> {
+      not search.works(open_hops(statuses, ability), route, from, leaves, home, search.any_time)
+    }
+  }
+
   hops = open_hops(statuses, ability)
   route = try search.quickest_route(hops, from, leaves, home)
   var legs = List<Leg>(), minute: Int = leaves
