@@ -4,7 +4,12 @@ import ../share/clock { at }
 import ../share/resort { Area }
 import ./account { signed_in }
 import ./areas { ListedArea }
+import ./gates
 import ./main { play }
+import ./orders
+import ./postings { attendant_of }
+import ./sample { open_resort }
+import ./today { status_now }
 
 with scenarios
 
@@ -77,5 +82,45 @@ test "an area can't be removed while a lift uses it" {
       and e.message.starts_with("Dorf still has 1 lift or run.")
     controller.send(Server.links.remove(Seen.of(SavedLink { id, link })))
     controller.send(removing)
+  })
+}
+
+test "a lift's attendants, reports and orders go with it" {
+  play(() => {
+    (controller, ann) = (open_resort(), attendant_of("ann", ["seelift"]))
+    ann.send(Server.gates.report_stopped("seelift", :wind))
+    controller.send(Server.orders.close("seelift", :wind))
+    for listed in controller.send(Server.links.list()) {
+      controller.send(Server.links.remove(Seen.of(listed.saved)))
+    }
+
+    expect ann.send(Server.gates.report_wait("seelift", 5)) fails e
+      and e.message == "That lift or run has been removed."
+
+    // The sample comes back with the same ids, so it would pick up anything that was left.
+    for listed in controller.send(Server.areas.list()) {
+      controller.send(Server.areas.remove(Seen.of(listed)))
+    }
+
+    _ = open_resort()
+    expect status_now("seelift").condition(10 * 60) is :running
+    expect ann.send(Server.gates.mine()).is_empty()
+  })
+}
+
+test "a lift isn't edited or removed from a screen that's out of date" {
+  play(() => {
+    controller = signed_in("controller")
+    link = lift_to_add(controller)
+    id = controller.send(Server.links.add(link))
+    _ = controller.send(Server.links.update(id, Edit.of(link, Link {
+      ..link,
+      closes: at("15:00"),
+    })))
+
+    late_edit = Server.links.update(id, Edit.of(link, Link { ..link, minutes: 10 }))
+    expect controller.send(late_edit) fails e and e.code == "changed_elsewhere"
+    late_removal = Server.links.remove(Seen.of(SavedLink { id, link }))
+    expect controller.send(late_removal) fails e and e.code == "changed_elsewhere"
   })
 }

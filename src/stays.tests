@@ -1,6 +1,8 @@
 import test_tabs { css }
 import server/scenarios { anonymous }
+import ../share/resort { Area }
 import ./account { joined }
+import ./areas
 import ./main { play }
 import ./sample { open_resort }
 
@@ -33,5 +35,17 @@ test "each visitor has their own stay, and it has to be in a village" {
     expect ann.send(Server.stays.mine()) == Stay { village_id: "arvenried", ability: :red }
     expect controller.send(Server.stays.mine()) is none
     expect anonymous().send(Server.stays.mine()) is none
+  })
+}
+
+test "a stay in a place that's no longer a village isn't offered" {
+  play(() => {
+    (controller, ann) = (open_resort(), joined("ann"))
+    ann.send(Server.stays.remember("arvenried", :red))
+    listed = controller.send(Server.areas.list())
+    village = copy (listed.first_where(it => it.id == "arvenried") else never).area
+    change = calls.Edit.of(village, Area { ..village, is_village: false })
+    _ = controller.send(Server.areas.update("arvenried", change))
+    expect ann.send(Server.stays.mine()) is none
   })
 }

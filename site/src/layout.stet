@@ -2,7 +2,6 @@
 import icons { Icon }
 import router
 import widgets/dialog
-import widgets/toasts
 import ../../src/account
 import ./sign_in { SignInAgain }
 import ./trip_screen
@@ -52,7 +51,6 @@ pub view Layout(children: view()) {
     children()
   </div>
   <dialog.ConfirmDialog/>
-  <toasts.ToastList/>
 
   // The last title wins, and the screen's may be private.
   if Server.session_ended { <title>"Sign in again"</title> }
