@@ -67,3 +67,12 @@ test "before closing something, a controller is told whom that would strand" wit
     expect tab.is_visible("Closing it now would cut nobody off who can ski any run.")
   })
 }
+
+test "the lift that decides a departure is found even if there's a queue for it" with test_tabs {
+  play(() => {
+    controller = open_resort()
+    controller.send(Server.gates.report_wait("seelift", 10))
+    later = listed(controller.open_tab("/cut-offs"), "Arvenried", "later")
+    expect later.has("15:20 Firnspitz Seelift closes 15:45")
+  })
+}

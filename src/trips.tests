@@ -226,3 +226,16 @@ test "with no signal, a black run's time is never shown as if it were for blue" 
     expect tab.texts(css(".ability [aria-pressed=true], .figure")) == ["Blue", "16:29"]
   })
 }
+
+test "with no signal, a timetable for leaving now is taken away once it's old" with test_tabs {
+  play(() => {
+    _ = open_resort()
+    tab = open_tab("/?from=sunnegg&home=tschuggen")
+    tab.click(role(:tab, "Leave now"))
+    expect tab.texts(css(".route time")) == ["10:00", "10:13"]
+    tab.set_network(:offline)
+    wait(125s)
+    expect tab.count(css(".route")) == 0
+    expect tab.has_text(role(:tabpanel), "This needs a connection.")
+  })
+}
