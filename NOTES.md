@@ -19,18 +19,23 @@ Who may do what
 - Only a controller can close or reopen a lift or a run. Nothing that an attendant reports reopens it, or puts off a closing that the controller has ordered.
 - Only a controller sees the cut-off board, the log and the list of people.
 - Nobody else, not even a controller, can see or change where a visitor is staying.
-- The log says who really did each thing, and its lines are never edited.
+- The log says who really made each report and order. Its lines are never edited, and are kept for at least a week.
 
 The resort
 - Every lift and run joins two different areas that exist.
 
 ## Other rules
-- All times are Swiss, on a 24-hour clock, whatever the device's own zone or clock says.
+- Departures, closing times and the countdown are in Swiss time, whatever the device's own zone or clock says. With no signal, the countdown goes on, and the page says that it's out of date.
+- Unless a visitor chooses otherwise, a route may use a run of any color.
+- A lift with no wait reported today counts as having none.
 - A gondola, a cable car or a funicular can be marked as carrying people both ways. It then has one wait and one closing time for both.
-- An early closing has to be before the usual time, and can't be in the past. If there are several closing times, the earliest counts.
+- An early closing has to be before the usual time, and can't be in the past. An attendant's can't be later than the controller's. If there are several closing times, the earliest counts.
+- A closed lift can be reported stopped, but not running. If it's stopped, it stays so when it's reopened.
 - "Running", "Reopen" and any change to an early closing are refused if someone has changed that since the screen showed it. "Stopped" is never refused for that.
 - Of the routes that work for a departure, the one that gets home first is shown.
 - An area is "about to be cut off" from a village in the last hour before its last departure.
-- An area can't be removed while a lift or a run uses it.
+- An area can't be removed while a lift or a run uses it. Removing a lift removes its reports and its attendants' postings.
+- No two areas have the same name, and nor do two lifts or runs. A run can't be saved going uphill, and a lift can't be turned into a run or back.
+- The controller sees the log's latest 200 lines, and finds visitors' accounts by a search.
 - An attendant who is given another role loses their lifts.
 - The sample resort can only be loaded while there are no areas.
