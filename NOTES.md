@@ -23,6 +23,7 @@ Who may do what
 
 The resort
 - Every lift and run joins two different areas that exist.
+- No change leaves a run going uphill, whether it's to the run or to an area's altitude. A run may be level.
 
 ## Other rules
 - Departures, closing times and the countdown are in Swiss time, whatever the device's own zone or clock says. With no signal, the countdown goes on, and the page says that it's out of date.
@@ -35,7 +36,8 @@ The resort
 - Of the routes that work for a departure, the one that gets home first is shown.
 - An area is "about to be cut off" from a village in the last hour before its last departure.
 - An area can't be removed while a lift or a run uses it. Removing a lift removes its reports and its attendants' postings.
-- No two areas have the same name, and nor do two lifts or runs. A run can't be saved going uphill, and a lift can't be turned into a run or back.
+- No two areas have the same name, and nor do two lifts or runs. A lift can't be turned into a run or back.
+- An uphill run that's already in the saved data doesn't stop the server, and routes use it until a controller mends it.
 - The controller sees the log's latest 200 lines, and finds visitors' accounts by a search.
 - An attendant who is given another role loses their lifts.
 - The sample resort can only be loaded while there are no areas.

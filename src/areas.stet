@@ -47,16 +47,25 @@ export mutation remove(_: Staff, edit db: State, seen: Seen<ListedArea>) {
   db.areas.remove(id)
 }
 
+pub fn save(edit db: State, id: Str, area: Area) -> Area {
+  check_name_is_free(db, id, area.name)
+  has_moved = db.areas.get(id)?.altitude != area.altitude
+  db.areas.put(id, area)
+  if has_moved and db.uphill_run_at(id) is some(run) {
+    reason = "A run can't go uphill, and {run.name} would. Change or remove it first."
+    fail calls.invalid(reason, field: "altitude")
+  }
+
+  area
+}
+
 // Visitors choose an area by its name, so no two may have names that look the same.
-fn save(edit db: State, id: Str, area: Area) -> Area {
-  name_key = unicode.name_key(area.name)
+fn check_name_is_free(db: State, id: Str, name: Str) {
+  name_key = unicode.name_key(name)
   for row in db.areas.all() {
     other = row.value()
     if row.key() != id and unicode.name_key(other.name) == name_key {
       fail calls.invalid("There's already an area called {other.name}.", field: "name")
     }
   }
-
-  db.areas.put(id, area)
-  area
 }

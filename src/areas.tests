@@ -1,7 +1,9 @@
 import test_tabs { css, role }
-import server/scenarios
+import server/scenarios { TestClient }
+import ../share/resort { Altitude }
 import ./account { signed_in }
 import ./main { play }
+import ./sample { open_resort }
 
 with scenarios
 
@@ -52,5 +54,28 @@ test "an area isn't edited or removed from a screen that's out of date" {
     expect controller.send(late_edit) fails e and e.code == "changed_elsewhere"
     late_removal = Server.areas.remove(Seen.of(ListedArea { id, area: peak }))
     expect controller.send(late_removal) fails e and e.code == "changed_elsewhere"
+  })
+}
+
+fn set_altitude(controller: TestClient, id: Str, altitude: Altitude) {
+  listed = controller.send(Server.areas.list())
+  area = copy (listed.first_where(it => it.id == id) else never).area
+  _ = controller.send(Server.areas.update(id, Edit.of(area, Area { ..area, altitude })))
+}
+
+// Seeboden is reached from Mittelgrat, at 2,480 m, and left for Sankt Luzi, at 1,320 m.
+test "an area can't be moved so that a run to it or from it goes uphill" {
+  play(() => {
+    controller = open_resort()
+    expect set_altitude(controller, "seeboden", 4_000) fails e
+      and e.message == "A run can't go uphill, and Gamsweg would. Change or remove it first."
+    expect set_altitude(controller, "seeboden", 2_481) fails e and e.message.contains("Seeweg")
+    expect set_altitude(controller, "seeboden", 1_319) fails e and e.message.contains("Waldweg")
+
+    // A run may be level, and a lift may go down.
+    set_altitude(controller, "seeboden", 2_480)
+    set_altitude(controller, "seeboden", 1_320)
+    set_altitude(controller, "gletschersee", 3_120)
+    set_altitude(controller, "sankt_luzi", 0)
   })
 }

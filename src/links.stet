@@ -53,12 +53,10 @@ export mutation remove(_: Staff, edit db: State, seen: Seen<SavedLink>) {
   postings.remove_all_at(edit db, id)
 }
 
-fn save(edit db: State, id: Str, link: Link) -> Link {
+pub fn save(edit db: State, id: Str, link: Link) -> Link {
   from = db.areas.get(link.from_id) else fail calls.invalid("Choose an area.", field: "from_id")
   to = db.areas.get(link.to_id) else fail calls.invalid("Choose an area.", field: "to_id")
-
-  // A run with its ends swapped would send people home by a way that isn't there.
-  if not link.kind.is_lift() and to.altitude > from.altitude {
+  if db.goes_uphill(link) {
     fail calls.invalid("A run can't go uphill, and {to.name} is above {from.name}.", field: "to_id")
   }
 

@@ -3,6 +3,8 @@ import calls
 import time { TimeOfDay }
 import server/backend { Staff }
 import ../share/resort { Altitude, Area, Kind, Link, MapPosition, TravelMinutes }
+import ./areas
+import ./links
 import ./state { State }
 
 table Place    | title: Str     | altitude: Altitude | position: MapPosition | is_village: Bool {
@@ -50,15 +52,8 @@ export mutation load(_: Staff, edit db: State) {
     fail calls.invalid("The sample can only be loaded while the resort has no areas.")
   }
 
-  for place in Place.all { db.areas.put(place.name, place.area()) }
-  for way in Way.all {
-    link = way.link()
-    if not (db.areas.has(link.from_id) and db.areas.has(link.to_id)) {
-      panic("every place was added")
-    }
-
-    db.links.put(way.name, link)
-  }
+  for place in Place.all { _ = areas.save(edit db, place.name, place.area()) }
+  for way in Way.all { _ = links.save(edit db, way.name, way.link()) }
 }
 
 fn Place.area(self) -> Area {

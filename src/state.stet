@@ -55,6 +55,41 @@ pub State is store.Tables
 pub fn State.report(self, lift_id: Str) -> Report { @reports.get(lift_id) else Report {} }
 pub fn State.order(self, link_id: Str) -> Order { @orders.get(link_id) else Order {} }
 
+// A run that does would send people home by a way that isn't there. A lift may go either way.
+pub fn State.goes_uphill(self, link: Link) -> Bool {
+  from = @areas.get(link.from_id) else return false
+  to = @areas.get(link.to_id) else return false
+  not link.kind.is_lift() and to.altitude > from.altitude
+}
+
+// The first run that starts or ends at this area, and goes uphill.
+pub fn State.uphill_run_at(self, area_id: Str) -> Link? {
+  claim (result is none) == every id: Text {
+    if @links.row(id) is some(link) and (link.from_id == area_id or link.to_id == area_id) {
+      not @goes_uphill(link)
+    }
+  }
+
+  for link in @links.all().values() {
+    if (link.from_id == area_id or link.to_id == area_id) and @goes_uphill(link) { return link }
+  }
+
+  none
+}
+
+spec fn State.has_no_uphill_run(self) -> Bool {
+  every id: Text {
+    if @links.row(id) is some(link)
+        and not link.kind.is_lift()
+        and @areas.row(link.from_id) is some(from)
+        and @areas.row(link.to_id) is some(to) {
+      to.altitude <= from.altitude
+    }
+  }
+}
+
+pub proof fn new_resort_has_no_uphill_run() { claim State {}.has_no_uphill_run() }
+
 pub const database = saved_state.Database<State>.new()
 
 // Users sign in with an email address that they've shown is theirs. Their session is in a cookie.
@@ -85,6 +120,23 @@ pub State is saved_state.Stored {
     kept_resort =
       tx.keeps_rule("only a controller can change the resort", same_resort or is_controller)
     proved require kept_resort
+
+    // This isn't an invariant, since an earlier release could save such a run. The server still
+    // has to start then, so that a controller can mend it.
+    none_uphill = links.all_new_values(
+      before.links,
+      link => copy link,
+      link => not after.goes_uphill(link),
+    )
+      and areas.all_changes(before.areas, (id, old_area, new_area) => {
+        old_area?.altitude == new_area?.altitude or after.uphill_run_at(id) is none
+      })
+
+    kept_downhill = tx.keeps_rule("no change leaves a run going uphill", none_uphill)
+    proved require kept_downhill
+    if not tx.skips_proof {
+      proved require if before.has_no_uphill_run() { after.has_no_uphill_run() }
+    }
 
     same_postings = postings.all_changes(before.postings, (_, _, _) => false)
     kept_postings =

@@ -8,6 +8,10 @@ fn lift_between(from_id: Str, to_id: Str) -> Link {
   Link { name: "Chair", kind: :chairlift, from_id, to_id, minutes: 5, closes: at("16:00") }
 }
 
+fn run_between(from_id: Str, to_id: Str) -> Link {
+  Link { ..lift_between(from_id, to_id), name: "Piste", kind: :red_run }
+}
+
 const halt = Halt { reason: :wind, since: Moment.epoch(), revision: "1" }
 
 fn entry_by(user_id: Str) -> LogEntry {
@@ -19,6 +23,7 @@ fn sample_state() -> State {
   var sample = State {}
   for id in ["top", "foot", "unused"] { sample.areas.insert(id, area_called(id)) }
   sample.links.insert("chair", lift_between("foot", "top"))
+  sample.links.insert("piste", run_between("top", "foot"))
   sample.postings.insert(("chair", "ann"), true)
   sample.reports.insert("chair", Report { stop: halt })
   sample.orders.insert("chair", Order { closure: halt })
@@ -28,8 +33,16 @@ fn sample_state() -> State {
 
 // Returns whether the rules let someone make this edit.
 fn is_allowed(user_id: Str, role: Role, make_edit: fn(edit State)) -> Bool {
-  before = sample_state()
-  var after = copy before, tx = saved_state.fake_tx(user_id, Moment.epoch(), role.rank())
+  passes_rules(sample_state(), saved_state.fake_tx(user_id, Moment.epoch(), role.rank()), make_edit)
+}
+
+// The same for a controller, starting from other rows.
+fn is_allowed_from(before: State, make_edit: fn(edit State)) -> Bool {
+  passes_rules(before, saved_state.fake_tx("bo", Moment.epoch(), Role.controller.rank()), make_edit)
+}
+
+fn passes_rules(before: State, take tx: saved_state.Tx, make_edit: fn(edit State)) -> Bool {
+  var after = copy before
   make_edit(edit after)
   saved_state.run_rules(before, after, edit tx)
   tx.broken_rule is none
@@ -56,6 +69,34 @@ test "every lift and run joins areas that exist" {
   expect not is_allowed("ann", :controller, db => db.areas.remove(each("top", "foot")))
   expect not is_allowed("ann", :controller, db => db.links.put("new", lift_between("top", "moon")))
   expect not is_allowed("ann", :controller, db => db.links.put("new", lift_between("moon", "top")))
+}
+
+fn set_altitude(edit db: State, id: Str, altitude: resort.Altitude) {
+  db.areas.put(id, Area { ..area_called(id), altitude })
+}
+
+test "no change leaves a run going uphill" {
+  expect is_allowed("ann", :controller, db => set_altitude(edit db, "top", 2_001))
+  expect not is_allowed("ann", :controller, db => set_altitude(edit db, "top", 1_999))
+  expect not is_allowed("ann", :controller, db => set_altitude(edit db, "foot", 2_001))
+
+  // Here it's the run that changes, and not an altitude.
+  var before = sample_state()
+  set_altitude(edit before, "unused", 2_001)
+  expect is_allowed_from(before, db => db.links.put("new", lift_between("top", "unused")))
+  expect not is_allowed_from(
+    before,
+    db => db.links.put(each("new", "piste"), run_between("top", "unused")),
+  )
+}
+
+test "an uphill run that an earlier release saved can be mended, and holds nothing else up" {
+  var before = sample_state()
+  set_altitude(edit before, "foot", 4_000)
+  expect is_allowed_from(before, db => set_altitude(edit db, "foot", 1_000))
+  expect is_allowed_from(before, db => db.links.remove("piste"))
+  expect is_allowed_from(before, db => db.areas.put("top", area_called("Peak")))
+  expect is_allowed_from(before, db => db.orders.put("piste", Order { closure: halt }))
 }
 
 test "only a controller says who attends a lift" {
