@@ -2,7 +2,11 @@
 import time { TimeOfDay }
 
 // Seconds are dropped, which can only make a closing time earlier.
-pub fn minute_of(of_day: TimeOfDay) -> Int { of_day.hour * 60 + of_day.minute }
+pub fn minute_of(of_day: TimeOfDay) -> Int {
+  claim result * 60_000 <= of_day.ms_since_midnight() < (result + 1) * 60_000
+
+  of_day.hour * 60 + of_day.minute
+}
 
 // A time after midnight wraps round, as a clock does.
 pub fn text(minute: Int) -> Text {

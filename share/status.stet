@@ -64,6 +64,12 @@ pub table Condition | title: Str           | tone: Literal | is_open: Bool {
 }
 
 pub fn LinkStatus.condition(self, minute: Int) -> Condition {
+  // The board never calls something open that a route couldn't use, or the other way round.
+  claim result.is_open == (@closure is none and @stop is none and minute < @closes())
+
+  // Nothing that an attendant reports hides a controller's closure.
+  claim (result is :closed) == (@closure is not none)
+
   if @closure is not none { return :closed }
   if @stop is not none { return :stopped }
   if minute >= @closes() { return :finished }

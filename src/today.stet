@@ -7,7 +7,7 @@ import ../share/resort { Link }
 import ../share/status { LinkStatus }
 import ./areas
 import ./early_closing
-import ./state { State }
+import ./state { EarlyClose, State, Wait }
 
 const swiss_time: Zone = tzdata.load("Europe/Zurich") else panic("the zone is built in")
 
@@ -17,26 +17,26 @@ pub fn at_resort(now: Moment) -> LocalTime { swiss_time.to_local(now) }
 // asks again after a save, and not every two seconds.
 export query time_of_day(_db: State, now: Now) -> TimeOfDay by anyone { at_resort(now).time }
 
-export query statuses(db: State, now: Now) -> List<LinkStatus> by anyone { all_statuses(db, now) }
+export query statuses(db: State, now: Now) -> List<LinkStatus> by anyone {
+  claim succeeds and is_resort_at(result, db, now)
+
+  all_statuses(db, now)
+}
 
 pub fn all_statuses(db: State, now: Moment) -> List<LinkStatus> {
+  claim is_resort_at(result, db, now)
+
+  // So nothing that's saved is missing from it.
+  claim every id: Text {
+    db.links.row(id) is none or any status in result { status.id == id }
+  }
+
   day = at_resort(now).date
-  db.links.all().map(row => status_of(db, row.key(), row.value(), day))
+  db.links.all().to_list().map(((id, link)) => status_of(db, id, link, day))
 }
 
 fn status_of(db: State, id: Text, link: Link, day: Date) -> LinkStatus {
-  // Nothing that's saved is left out. A stop or a closure counts whichever day it began on.
-  claim result.link == link
-  claim if db.reports.row(id) is some(saved) {
-    result.stop == saved.stop
-      and (if saved.wait is some(queue) and queue.day == day { result.wait == queue.minutes })
-      and (if saved.early_close?.day == day { result.reported_close == saved.early_close?.minute })
-  }
-
-  claim if db.orders.row(id) is some(saved) {
-    result.closure == saved.closure
-      and (if saved.early_close?.day == day { result.ordered_close == saved.early_close?.minute })
-  }
+  claim is_status_of(result, db, id, link, day)
 
   (report, order) = (db.report(id), db.order(id))
   wait = if report.wait?.day == day { report.wait } else { none }
@@ -52,4 +52,41 @@ fn status_of(db: State, id: Text, link: Link, day: Date) -> LinkStatus {
     reported_close: early_closing.minute_on(report.early_close, day),
     ordered_close: early_closing.minute_on(order.early_close, day),
   }
+}
+
+// ## What the claims mean
+
+// There's one status for each lift and run, and no others.
+pub spec fn is_resort_at(statuses: [LinkStatus], db: State, now: Moment) -> Bool {
+  saved = db.links.entries()
+  statuses.size == saved.size and every i in 0..saved.size {
+    is_status_of(statuses[i], db, saved[i].0, saved[i].1, at_resort(now).date)
+  }
+}
+
+// It says all that's saved, and nothing that isn't. A stop or a closure counts whichever day it
+// began on, but a wait or an early closing only counts on its own day.
+spec fn is_status_of(status: LinkStatus, db: State, id: Str, link: Link, day: Date) -> Bool {
+  (report, order) = (db.reports.row(id), db.orders.row(id))
+  status.id == id
+    and status.link == link
+    and status.from == db.areas.row(link.from_id)?.name
+    and status.to == db.areas.row(link.to_id)?.name
+    and status.stop == report?.stop
+    and status.closure == order?.closure
+    and is_wait_on(day, report?.wait, status)
+    and is_closing_on(day, report?.early_close, status.reported_close)
+    and is_closing_on(day, order?.early_close, status.ordered_close)
+}
+
+spec fn is_wait_on(day: Date, saved: Wait?, status: LinkStatus) -> Bool {
+  if saved is some(queue) and queue.day == day {
+    status.wait == queue.minutes and status.wait_reported == queue.reported
+  } else {
+    status.wait == 0 and status.wait_reported is none
+  }
+}
+
+spec fn is_closing_on(day: Date, saved: EarlyClose?, shown: Int?) -> Bool {
+  if saved is some(early) and early.day == day { shown == early.minute } else { shown is none }
 }
