@@ -35,6 +35,8 @@ pub spec fn works(
     and works(hops, route[1..], hop.to, leave + hop.wait + hop.minutes, home, home_by)
 }
 
+pub spec fn total_minutes(route: [Hop]) -> Int { route.sum(hop => hop.wait + hop.minutes) }
+
 // Works back from home, and goes round again until no departure can be made any later. An area
 // that has no way home is left out.
 pub fn last_departures(hops: [Hop], home: Str, home_by: Int = any_time) -> Map<Text, Departure> {
@@ -102,10 +104,19 @@ pub fn quickest_route(hops: [Hop], from: Str, leave: Size, home: Str) -> List<Ho
     every route: List<Hop> { not works(hops, route, from, leave, home, any_time) }
   }
 
+  // No route is home even a minute sooner.
+  claim if result is some(route) {
+    every other: List<Hop> {
+      not works(hops, other, from, leave, home, leave + total_minutes(route) - 1)
+    }
+  }
+
   var quickest: List<Hop>? = none, home_by = any_time
   loop {
     invariant if quickest is some(route) {
       works(hops, route, from, leave, home, any_time)
+        and home_by == leave + total_minutes(route) - 1
+        and home_by <= any_time
     } else {
       home_by == any_time
     }
@@ -114,6 +125,7 @@ pub fn quickest_route(hops: [Hop], from: Str, leave: Size, home: Str) -> List<Ho
     found = departures.get(from) else return quickest
     if found.leave_by < leave { return quickest }
     proof earlier_works(hops, found.route, from, found.leave_by, leave, home, home_by, any_time)
+    proof is_home_in_time(hops, found.route, from, found.leave_by, home, home_by)
     quickest = found.route
     home_by = min(home_by, leave + found.route.sum(hop => hop.wait + hop.minutes)) - 1
   }
@@ -168,6 +180,22 @@ proof fn earlier_works(
   if route.first() is some(hop) {
     taken = hop.wait + hop.minutes
     earlier_works(hops, route[1..], hop.to, leave + taken, earlier + taken, home, home_by, later)
+  }
+}
+
+proof fn is_home_in_time(
+  hops: [Hop],
+  route: [Hop],
+  from: Str,
+  leave: Int,
+  home: Str,
+  home_by: Int,
+) {
+  require works(hops, route, from, leave, home, home_by)
+  claim leave + total_minutes(route) <= home_by
+
+  if route.first() is some(hop) {
+    is_home_in_time(hops, route[1..], hop.to, leave + hop.wait + hop.minutes, home, home_by)
   }
 }
 
