@@ -1,7 +1,11 @@
 // Turns today's statuses into hops for the search, and its routes into timetables.
 import ../share/journey { Ability, Journey, Leg }
 import ../share/status { LinkStatus }
-import ./search { Hop }
+import ./search { Departure, Hop, total_minutes }
+import ./way_home {
+  can_get_home, end_place, end_time, is_best_way, is_hop_of, is_last_departure, is_open, is_safe,
+  is_unbroken, leads_home,
+}
 
 // Every way of using a lift or a run that's open, and not too hard.
 pub fn open_hops(statuses: [LinkStatus], ability: Ability) -> List<Hop> {
@@ -36,6 +40,53 @@ pub fn open_hops(statuses: [LinkStatus], ability: Ability) -> List<Hop> {
   hops
 }
 
+// By area. One that has had no way home today is left out.
+pub fn last_departures(
+  statuses: [LinkStatus],
+  ability: Ability,
+  home: Str,
+) -> Map<Text, Departure> {
+  claim every from: Text {
+    from == home or is_last_departure(result.get(from)?.leave_by, statuses, ability, from, home)
+  }
+
+  hops = open_hops(statuses, ability)
+  departures = search.last_departures(hops, home)
+  prove are_open_hops(hops, statuses, ability)
+  prove every from: Text {
+    if from != home {
+      is_last_departure(departures.get(from)?.leave_by, statuses, ability, from, home)
+    }
+  } by {
+    prove every leave: Size {
+      every route: List<Hop> {
+        if leads_home(statuses, ability, route, from, leave, home) {
+          departures.get(from) is some(found) and leave <= found.leave_by
+        }
+      }
+    } by {
+      same_routes(hops, statuses, ability, route, from, leave, home, search.any_time)
+      prove search.is_not_later(hops, departures, route, from, leave, home, search.any_time)
+    }
+
+    if departures.get(from) is some(found) {
+      same_routes(hops, statuses, ability, found.route, from, found.leave_by, home, search.any_time)
+      prove every leave: Size {
+        if leave <= found.leave_by {
+          leads_home(statuses, ability, found.route, from, leave, home)
+        }
+      } by {
+        search.earlier_works(
+          hops, found.route, from, found.leave_by, leave, home, search.any_time, search.any_time,
+        )
+        same_routes(hops, statuses, ability, found.route, from, leave, home, search.any_time)
+      }
+    }
+  }
+
+  departures
+}
+
 // The quickest way home for someone who sets off at `leaves`, if there is one.
 pub fn quickest(
   statuses: [LinkStatus],
@@ -54,18 +105,45 @@ pub fn quickest(
   // It takes them from where they are to their village, with no gap in place or in time.
   claim if result is some(found) { found.leaves == leaves and is_unbroken(found, from, home) }
 
-  // They're only told that there's no way if there's none.
-  claim if result is none {
-    every route: List<Hop> {
-      not search.works(open_hops(statuses, ability), route, from, leaves, home, search.any_time)
-    }
+  // No route is home sooner, and they're only told that there's no way if there's none.
+  claim if from != home or leaves <= search.any_time {
+    is_best_way(result, statuses, ability, from, leaves, home)
   }
 
   hops = open_hops(statuses, ability)
+  prove are_open_hops(hops, statuses, ability)
+  prove every other: List<Hop> {
+    if leads_home(statuses, ability, other, from, leaves, home)
+        and (from != home or leaves <= search.any_time) {
+      search.works(hops, other, from, leaves, home, search.any_time)
+    }
+  } by {
+    same_routes(hops, statuses, ability, other, from, leaves, home, search.any_time)
+  }
+
   route = try search.quickest_route(hops, from, leaves, home)
+  proof same_routes(hops, statuses, ability, route, from, leaves, home, search.any_time)
+  prove every other: List<Hop> {
+    if leads_home(statuses, ability, other, from, leaves, home) {
+      total_minutes(route) <= total_minutes(other)
+    }
+  } by {
+    same_routes(
+      hops,
+      statuses,
+      ability,
+      other,
+      from,
+      leaves,
+      home,
+      leaves + total_minutes(route) - 1,
+    )
+  }
+
   var legs = List<Leg>(), minute: Int = leaves
   for done, hop in route {
     invariant legs.size == done and end_time(legs, leaves) == minute
+    invariant minute == leaves + total_minutes(route[..done])
     invariant search.works(
       hops,
       route[done..],
@@ -92,49 +170,42 @@ pub fn quickest(
   Journey { leaves, arrives: minute, legs }
 }
 
-// ## What the claims mean
+// ## The proofs
 
-spec fn is_hop_of(status: LinkStatus, ability: Ability, hop: Hop) -> Bool {
-  is_usable(status, ability, hop.from, hop.to)
-    and hop.link_id == status.id
-    and hop.wait == status.wait
-    and hop.minutes == status.link.minutes
-    and hop.closes == status.closes()
+// The search's rule and the visitor's agree, since every route is over before `any_time`.
+proof fn same_routes(
+  hops: [Hop],
+  statuses: [LinkStatus],
+  ability: Ability,
+  route: [Hop],
+  from: Str,
+  leave: Int,
+  home: Str,
+  home_by: Int,
+) {
+  require are_open_hops(hops, statuses, ability)
+
+  spec is_way = leads_home(statuses, ability, route, from, leave, home)
+  claim search.works(hops, route, from, leave, home, home_by)
+    == (is_way and leave + total_minutes(route) <= home_by)
+  claim if is_way and route.size > 0 {
+    leave < 24 * 60 and leave + total_minutes(route) <= search.any_time
+  }
+
+  if route.first() is some(hop) {
+    same_routes(
+      hops,
+      statuses,
+      ability,
+      route[1..],
+      hop.to,
+      leave + hop.wait + hop.minutes,
+      home,
+      home_by,
+    )
+  }
 }
 
-spec fn is_usable(status: LinkStatus, ability: Ability, from: Str, to: Str) -> Bool {
-  link = status.link
-  status.stop is none
-    and status.closure is none
-    and link.kind.difficulty <= ability.hardest
-    and ((from == link.from_id and to == link.to_id)
-      or (link.is_two_way and from == link.to_id and to == link.from_id))
+spec fn are_open_hops(hops: [Hop], statuses: [LinkStatus], ability: Ability) -> Bool {
+  every hop: Hop { hops.has(hop) == is_open(statuses, ability, hop) }
 }
-
-spec fn is_safe(leg: Leg, status: LinkStatus, ability: Ability) -> Bool {
-  leg.link_id == status.id
-    and is_usable(status, ability, leg.from_id, leg.to_id)
-    and leg.boards == leg.reaches + status.wait
-    and leg.arrives == leg.boards + status.link.minutes
-    and leg.boards < status.link.closes.hour * 60 + status.link.closes.minute
-    and (status.reported_close is none
-      or (status.reported_close is some(reported) and leg.boards < reported))
-    and (status.ordered_close is none
-      or (status.ordered_close is some(ordered) and leg.boards < ordered))
-}
-
-spec fn is_unbroken(found: Journey, from: Str, home: Str) -> Bool {
-  legs = found.legs
-  end_place(legs, from) == home
-    and end_time(legs, found.leaves) == found.arrives
-    and every i in 0..legs.size {
-      legs[i].from_id == end_place(legs[..i], from)
-        and legs[i].reaches == end_time(legs[..i], found.leaves)
-    }
-}
-
-spec fn end_place(legs: [Leg], start: Str) -> Str {
-  if legs.is_empty() { start } else { legs[legs.size - 1].to_id }
-}
-
-spec fn end_time(legs: [Leg], start: Int) -> Int { legs.last()?.arrives else start }

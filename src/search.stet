@@ -42,6 +42,7 @@ pub spec fn total_minutes(route: [Hop]) -> Int { route.sum(hop => hop.wait + hop
 pub fn last_departures(hops: [Hop], home: Str, home_by: Int = any_time) -> Map<Text, Departure> {
   // Each departure works, and no route of any length leaves later.
   claim all_work(hops, result, home, home_by)
+  claim every area, found in result { area == home or found.leave_by >= 0 }
   claim every route: List<Hop> {
     every area: Text {
       every leave: Size {
@@ -144,7 +145,7 @@ spec fn allows(best: Map<Text, Departure>, area: Str, leave: Int) -> Bool {
   best.get(area) is some(found) and leave <= found.leave_by
 }
 
-spec fn is_not_later(
+pub spec fn is_not_later(
   hops: [Hop],
   best: Map<Text, Departure>,
   route: [Hop],
@@ -164,7 +165,7 @@ spec fn is_settled(best: Map<Text, Departure>, hop: Hop) -> Bool {
 }
 
 // A route still works for someone who leaves earlier, or who may be home later.
-proof fn earlier_works(
+pub proof fn earlier_works(
   hops: [Hop],
   route: [Hop],
   from: Str,

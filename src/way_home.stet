@@ -1,0 +1,118 @@
+// What the claims about routes mean, in terms of the lifts' statuses. None of this is ever run, and
+// none of it depends on how the search works.
+import ../share/journey { Ability, Journey, Leg }
+import ../share/status { LinkStatus }
+import ./search { Hop, total_minutes }
+
+// Follows a skier who sets off at `leave`. Each hop has to be open and easy enough, and they have
+// to get through its queue before it closes.
+pub spec fn leads_home(
+  statuses: [LinkStatus],
+  ability: Ability,
+  route: [Hop],
+  from: Str,
+  leave: Int,
+  home: Str,
+) -> Bool {
+  hop = route.first() else return from == home
+  is_open(statuses, ability, hop)
+    and hop.from == from
+    and leave + hop.wait < hop.closes
+    and leads_home(statuses, ability, route[1..], hop.to, leave + hop.wait + hop.minutes, home)
+}
+
+pub spec fn can_get_home(
+  statuses: [LinkStatus],
+  ability: Ability,
+  from: Str,
+  leave: Int,
+  home: Str,
+) -> Bool {
+  any route: List<Hop> { leads_home(statuses, ability, route, from, leave, home) }
+}
+
+// Whoever leaves by then can get home, and nobody who leaves later can. With none, nobody can.
+pub spec fn is_last_departure(
+  leave_by: Int?,
+  statuses: [LinkStatus],
+  ability: Ability,
+  from: Str,
+  home: Str,
+) -> Bool {
+  (if leave_by is some(last) { 0 <= last < 24 * 60 }) and every leave: Size {
+    can_get_home(statuses, ability, from, leave, home) == (leave_by is some(last) and leave <= last)
+  }
+}
+
+// It's a timetable that works for someone who sets off at `leaves`, and no route is home sooner.
+// With none, they can't get home.
+pub spec fn is_best_way(
+  found: Journey?,
+  statuses: [LinkStatus],
+  ability: Ability,
+  from: Str,
+  leaves: Int,
+  home: Str,
+) -> Bool {
+  way = found else return not can_get_home(statuses, ability, from, leaves, home)
+  way.leaves == leaves
+    and can_get_home(statuses, ability, from, leaves, home)
+    and is_unbroken(way, from, home)
+    and (every leg in way.legs {
+      any status in statuses { is_safe(leg, status, ability) }
+    })
+    and every route: List<Hop> {
+      if leads_home(statuses, ability, route, from, leaves, home) {
+        way.arrives <= leaves + total_minutes(route)
+      }
+    }
+}
+
+pub spec fn is_open(statuses: [LinkStatus], ability: Ability, hop: Hop) -> Bool {
+  any status in statuses { is_hop_of(status, ability, hop) }
+}
+
+pub spec fn is_hop_of(status: LinkStatus, ability: Ability, hop: Hop) -> Bool {
+  is_usable(status, ability, hop.from, hop.to)
+    and hop.link_id == status.id
+    and hop.wait == status.wait
+    and hop.minutes == status.link.minutes
+    and hop.closes == status.closes()
+}
+
+spec fn is_usable(status: LinkStatus, ability: Ability, from: Str, to: Str) -> Bool {
+  link = status.link
+  status.stop is none
+    and status.closure is none
+    and link.kind.difficulty <= ability.hardest
+    and ((from == link.from_id and to == link.to_id)
+      or (link.is_two_way and from == link.to_id and to == link.from_id))
+}
+
+pub spec fn is_safe(leg: Leg, status: LinkStatus, ability: Ability) -> Bool {
+  leg.link_id == status.id
+    and is_usable(status, ability, leg.from_id, leg.to_id)
+    and leg.boards == leg.reaches + status.wait
+    and leg.arrives == leg.boards + status.link.minutes
+    and leg.boards < status.link.closes.hour * 60 + status.link.closes.minute
+    and (status.reported_close is none
+      or (status.reported_close is some(reported) and leg.boards < reported))
+    and (status.ordered_close is none
+      or (status.ordered_close is some(ordered) and leg.boards < ordered))
+}
+
+pub spec fn is_unbroken(found: Journey, from: Str, home: Str) -> Bool {
+  legs = found.legs
+  end_place(legs, from) == home
+    and end_time(legs, found.leaves) == found.arrives
+    and every i in 0..legs.size {
+      legs[i].from_id == end_place(legs[..i], from)
+        and legs[i].reaches == end_time(legs[..i], found.leaves)
+    }
+}
+
+pub spec fn end_place(legs: [Leg], start: Str) -> Str {
+  if legs.is_empty() { start } else { legs[legs.size - 1].to_id }
+}
+
+pub spec fn end_time(legs: [Leg], start: Int) -> Int { legs.last()?.arrives else start }
