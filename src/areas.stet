@@ -9,9 +9,18 @@ pub data ListedArea { key id: Text, area: Area }
 
 // The highest come first, as they do on a map.
 pub fn from_the_top(db: State) -> List<ListedArea> {
+  claim lists_every_area(result, db)
+
   db.areas.all()
-    .map(row => ListedArea { id: row.key(), area: row.value() })
+    .to_list()
+    .map(((id, area)) => ListedArea { id, area })
     .sorted_by(it => (-it.area.altitude, it.area.name[..]))
+}
+
+pub spec fn lists_every_area(all_areas: [ListedArea], db: State) -> Bool {
+  (every listed in all_areas { db.areas.row(listed.id) == listed.area }) and every id: Text {
+    db.areas.row(id) is none or any listed in all_areas { listed.id == id }
+  }
 }
 
 pub fn name_of(db: State, id: Str) -> Text {

@@ -2,12 +2,13 @@
 import server/backend { Now }
 import ../share/clock
 import ../share/journey { Ability, Journey }
+import ../share/resort { Area }
 import ../share/status { LinkStatus }
 import ./areas { ListedArea }
 import ./journeys
-import ./search
 import ./state { State }
 import ./today
+import ./way_home { can_get_home, is_best_way, is_last_departure }
 
 // The resort comes with the routes, so that a page never has one without the other.
 pub data Plan {
@@ -33,6 +34,22 @@ export query plan(
   home_id: Text,
   ability: Ability,
 ) -> Plan by anyone {
+  // It's about the resort as it is now, and the choices that were sent.
+  claim succeeds
+    and today.is_resort_at(result.statuses, db, now)
+    and areas.lists_every_area(result.all_areas, db)
+    and result.ability == ability
+  claim succeeds and is_choice(result.from, from_id, db.areas.row(from_id))
+  claim succeeds
+    and if db.areas.row(home_id)?.is_village == true {
+      is_choice(result.home, home_id, db.areas.row(home_id))
+    } else {
+      result.home is none
+    }
+
+  claim succeeds and result.has_right_times()
+  claim succeeds and result.has_right_journeys(clock.minute_of(today.at_resort(now).time))
+
   all_areas = areas.from_the_top(db)
   var made = Plan {
     from: all_areas.first_where(it => it.id == from_id).map(it => copy it),
@@ -83,10 +100,43 @@ pub fn last_departures(
   ability: Ability,
   village_id: Str,
 ) -> Map<Text, Int> {
+  claim not result.has(village_id)
+  claim every from: Text {
+    from == village_id or is_last_departure(result.get(from), statuses, ability, from, village_id)
+  }
+
   var times = Map<Text, Int>()
-  for area_id, found in search.last_departures(journeys.open_hops(statuses, ability), village_id) {
+  for area_id, found in journeys.last_departures(statuses, ability, village_id) {
     if area_id != village_id { times[area_id] = found.leave_by }
   }
 
   times
+}
+
+// ## What the claims mean
+
+spec fn is_choice(chosen: ListedArea?, id: Str, saved: Area?) -> Bool {
+  chosen?.area == saved and (if chosen is some(listed) { listed.id == id })
+}
+
+// The time for each other area, in the list and on the map, is the last one that works from there.
+spec fn Plan.has_right_times(self) -> Bool {
+  home = @home else return @leave_by.is_empty()
+  every from: Text {
+    from == home.id or is_last_departure(@leave_by.get(from), @statuses, @ability, from, home.id)
+  }
+}
+
+// `last` leaves at the last minute that works, and `from_now` at this one. Each is none only if
+// there's no such way, or if there's no trip to make.
+spec fn Plan.has_right_journeys(self, minute: Int) -> Bool {
+  if @from is some(from) and @home is some(home) and from.id != home.id {
+    is_last_departure(@last?.leaves, @statuses, @ability, from.id, home.id)
+      and (if @last is some(last) {
+        is_best_way(last, @statuses, @ability, from.id, last.leaves, home.id)
+      })
+      and is_best_way(@from_now, @statuses, @ability, from.id, minute, home.id)
+  } else {
+    @last is none and @from_now is none
+  }
 }
