@@ -49,6 +49,7 @@ export query plan(
 
   claim succeeds and result.has_right_times()
   claim succeeds and result.has_right_journeys(clock.minute_of(today.at_resort(now).time))
+  claim succeeds and result.has_right_fallbacks(clock.minute_of(today.at_resort(now).time))
 
   all_areas = areas.from_the_top(db)
   var made = Plan {
@@ -77,21 +78,43 @@ fn Plan.find_ways(edit self, minute: Size) {
   if from_id != home_id and @from_now is none { @fallbacks = @find_fallbacks(from_id, minute) }
 }
 
-// For each village, the easiest runs that still lead there.
-fn Plan.find_fallbacks(self, from_id: Str, minute: Int) -> List<Fallback> {
+fn Plan.find_fallbacks(self, from_id: Str, minute: Size) -> List<Fallback> {
+  claim @are_fallbacks(result, from_id, minute)
+
   var fallbacks = List<Fallback>()
-  for village in @all_areas {
-    if not village.area.is_village or village.id == from_id { continue }
-    for ability in Ability.all {
-      if ability.hardest < @ability.hardest { continue }
-      leave_by = last_departures(@statuses, ability, village.id).get(from_id) else continue
-      if leave_by < minute { continue }
-      fallbacks.push(Fallback { village, ability, leave_by })
-      break
+  for done, village in @all_areas {
+    invariant every offer in fallbacks { @is_fallback(offer, from_id, minute) }
+    invariant every i in 0..done {
+      @is_offered_if_in_reach(@all_areas[i], fallbacks, from_id, minute)
     }
+
+    if not village.area.is_village or village.id == from_id { continue }
+    if @easiest_way_to(village, from_id, minute) is some(offer) { fallbacks.push(offer) }
   }
 
   fallbacks.sorted_by(it => (it.village.id != @home?.id, -it.leave_by))
+}
+
+// The easiest runs that still lead there, from those that were asked for upward.
+fn Plan.easiest_way_to(self, village: ListedArea, from_id: Str, minute: Size) -> Fallback? {
+  proved require village.id != from_id
+  claim if result is some(offer) {
+    offer.village == village and @is_easiest_way(offer, from_id, minute)
+  } else {
+    every ability: Ability { not @can_reach(village.id, ability, from_id, minute) }
+  }
+
+  for done, ability in Ability.all {
+    invariant every easier: Ability {
+      if easier.hardest < done { not @can_reach(village.id, easier, from_id, minute) }
+    }
+
+    if ability.hardest < @ability.hardest { continue }
+    leave_by = last_departures(@statuses, ability, village.id).get(from_id) else continue
+    if leave_by >= minute { return Fallback { village, ability, leave_by } }
+  }
+
+  none
 }
 
 // By area, leaving out the village itself.
@@ -139,4 +162,57 @@ spec fn Plan.has_right_journeys(self, minute: Int) -> Bool {
   } else {
     @last is none and @from_now is none
   }
+}
+
+// Only someone who is stranded is offered anything else.
+spec fn Plan.has_right_fallbacks(self, minute: Int) -> Bool {
+  if @from is some(from) and @home is some(home) and from.id != home.id and @from_now is none {
+    @are_fallbacks(@fallbacks, from.id, minute)
+  } else {
+    @fallbacks.is_empty()
+  }
+}
+
+// Each offer works, and every other village that can still be reached has one.
+spec fn Plan.are_fallbacks(self, offers: [Fallback], from_id: Str, minute: Int) -> Bool {
+  (every offer in offers { @is_fallback(offer, from_id, minute) })
+    and every village in @all_areas { @is_offered_if_in_reach(village, offers, from_id, minute) }
+}
+
+spec fn Plan.is_fallback(self, offer: Fallback, from_id: Str, minute: Int) -> Bool {
+  @all_areas.has(offer.village)
+    and offer.village.area.is_village
+    and @is_easiest_way(offer, from_id, minute)
+}
+
+spec fn Plan.is_easiest_way(self, offer: Fallback, from_id: Str, minute: Int) -> Bool {
+  is_last_departure(offer.leave_by, @statuses, offer.ability, from_id, offer.village.id)
+    and @can_reach(offer.village.id, offer.ability, from_id, minute)
+    and every easier: Ability {
+      if easier.hardest < offer.ability.hardest {
+        not @can_reach(offer.village.id, easier, from_id, minute)
+      }
+    }
+}
+
+spec fn Plan.is_offered_if_in_reach(
+  self,
+  village: ListedArea,
+  offers: [Fallback],
+  from_id: Str,
+  minute: Int,
+) -> Bool {
+  every ability: Ability {
+    if village.area.is_village
+        and village.id != from_id
+        and @can_reach(village.id, ability, from_id, minute) {
+      any offer in offers { offer.village.id == village.id }
+    }
+  }
+}
+
+// That's by the runs that were asked for, or by harder ones.
+spec fn Plan.can_reach(self, village_id: Str, ability: Ability, from_id: Str, minute: Int) -> Bool {
+  ability.hardest >= @ability.hardest
+    and can_get_home(@statuses, ability, from_id, minute, village_id)
 }
