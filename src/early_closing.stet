@@ -20,6 +20,9 @@ pub fn replace(
   link: Link,
   now: Moment,
 ) -> EarlyClose? {
+  claim succeeds == may_replace(saved, seen.value, closes, link, now)
+  claim if succeeds { result == asked_for(closes, now) }
+
   local = today.at_resort(now)
   seen.check_unchanged(
     minute_on(saved, local.date),
@@ -42,4 +45,28 @@ pub fn replace(
 pub fn describe(early_close: EarlyClose?, words: Str) -> Text {
   saved = early_close else return "Early closing cancelled"
   "{words} at {clock.text(saved.minute)}"
+}
+
+// ## What the claims mean
+
+// It's for today, in Switzerland.
+pub spec fn asked_for(closes: TimeOfDay?, now: Moment) -> EarlyClose? {
+  at = try closes
+  EarlyClose { day: today.at_resort(now).date, minute: clock.minute_of(at) }
+}
+
+// The sender has seen today's early closing, if there is one, and any new one is from this minute
+// on and before the usual time.
+pub spec fn may_replace(
+  saved: EarlyClose?,
+  seen: Int?,
+  closes: TimeOfDay?,
+  link: Link,
+  now: Moment,
+) -> Bool {
+  local = today.at_resort(now)
+  seen == (if saved?.day == local.date { saved?.minute } else { none })
+    and if closes is some(at) {
+      clock.minute_of(local.time) <= clock.minute_of(at) < clock.minute_of(link.closes)
+    }
 }

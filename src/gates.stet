@@ -8,7 +8,8 @@ import ../share/status { Halt, LinkStatus, Reason, WaitMinutes }
 import ./access
 import ./early_closing
 import ./log
-import ./state { Report, State, Wait }
+import ./roles { Role }
+import ./state { EarlyClose, Report, State, Wait }
 import ./today
 
 export query mine(user: User, db: State, now: Now) -> List<LinkStatus> {
@@ -19,6 +20,12 @@ export query mine(user: User, db: State, now: Now) -> List<LinkStatus> {
 
 // This takes no `Seen`, since it's safe to believe a stop however old the screen is.
 export mutation report_stopped(edit db: State, edit tx: Tx, id: Text, reason: Reason) {
+  claim succeeds == is_at_gate(old db, old tx, id)
+  claim if succeeds {
+    db.report(id).stop?.reason == reason
+      and only_sets(db, old db, id, Report { ..old db.report(id), stop: db.report(id).stop })
+  }
+
   lift = access.lift_to_report(db, tx, id)
   report = db.report(id)
   stop = Halt { reason, since: report.stop?.since else tx.now, revision: tx.new_id() }
@@ -28,6 +35,13 @@ export mutation report_stopped(edit db: State, edit tx: Tx, id: Text, reason: Re
 
 // `seen` is the revision of the stop that has ended, so this can't clear a newer one.
 export mutation report_running(edit db: State, edit tx: Tx, id: Text, seen: Seen<Text>) {
+  spec is_current = if old db.report(id).stop is some(halt) { halt.revision == seen.value }
+  claim succeeds
+    == (is_at_gate(old db, old tx, id) and old db.order(id).closure is none and is_current)
+  claim if succeeds {
+    only_sets(db, old db, id, Report { ..old db.report(id), stop: none })
+  }
+
   lift = access.lift_to_report(db, tx, id)
   if db.order(id).closure is not none {
     fail calls.forbidden("The controller has closed {lift.name}, and has to reopen it first.")
@@ -44,6 +58,12 @@ export mutation report_running(edit db: State, edit tx: Tx, id: Text, seen: Seen
 }
 
 export mutation report_wait(edit db: State, edit tx: Tx, id: Text, minutes: WaitMinutes) {
+  spec queue = Wait { minutes, day: today.at_resort(old tx.now).date, reported: old tx.now }
+  claim succeeds == is_at_gate(old db, old tx, id)
+  claim if succeeds {
+    only_sets(db, old db, id, Report { ..old db.report(id), wait: queue })
+  }
+
   lift = access.lift_to_report(db, tx, id)
   wait = Wait { minutes, day: today.at_resort(tx.now).date, reported: tx.now }
   db.reports.put(id, Report { ..db.report(id), wait })
@@ -58,6 +78,22 @@ export mutation report_early_close(
   seen: Seen<Int?>,
   closes: TimeOfDay?,
 ) {
+  spec asked = early_closing.asked_for(closes, old tx.now)
+  claim succeeds
+    == (is_at_gate(old db, old tx, id)
+      and old db.links.row(id) is some(link)
+      and early_closing.may_replace(
+        old db.report(id).early_close,
+        seen.value,
+        closes,
+        link,
+        old tx.now,
+      )
+      and not puts_off(asked, old db.order(id).early_close))
+  claim if succeeds {
+    only_sets(db, old db, id, Report { ..old db.report(id), early_close: asked })
+  }
+
   lift = access.lift_to_report(db, tx, id)
   report = db.report(id)
   early_close = early_closing.replace(report.early_close, seen, closes, lift, tx.now)
@@ -70,4 +106,29 @@ export mutation report_early_close(
 
   db.reports.put(id, Report { ..report, early_close })
   log.record(edit db, edit tx, lift, early_closing.describe(early_close, "Closing early"))
+}
+
+// ## What the claims mean
+
+// It's a lift, and the report comes from one of its attendants or from a controller.
+spec fn is_at_gate(db: State, tx: Tx, id: Str) -> Bool {
+  db.links.row(id)?.kind.difficulty == 0
+    and (tx.role >= Role.controller.rank()
+      or (tx.role >= Role.attendant.rank() and db.postings.row((id, tx.user_id)) is not none))
+}
+
+// The lift has this report now, and nothing else has changed but the log.
+spec fn only_sets(db: State, before: State, id: Str, report: Report) -> Bool {
+  db.report(id) == report
+    and (every other: Text {
+      other == id or db.reports.row(other) == before.reports.row(other)
+    })
+    and identical(db, State { ..before, reports: db.reports, log: db.log })
+}
+
+spec fn puts_off(asked: EarlyClose?, order: EarlyClose?) -> Bool {
+  asked is some(later)
+    and order is some(ordered)
+    and later.day == ordered.day
+    and later.minute > ordered.minute
 }

@@ -10,6 +10,12 @@ import ./log
 import ./state { Order, State }
 
 export mutation close(_: Staff, edit db: State, edit tx: Tx, id: Text, reason: Reason) {
+  claim succeeds == (old db.links.row(id) is not none)
+  claim if succeeds {
+    db.order(id).closure?.reason == reason
+      and only_sets(db, old db, id, Order { ..old db.order(id), closure: db.order(id).closure })
+  }
+
   link = links.find(db, id)
   order = db.order(id)
   closure = Halt { reason, since: order.closure?.since else tx.now, revision: tx.new_id() }
@@ -19,6 +25,12 @@ export mutation close(_: Staff, edit db: State, edit tx: Tx, id: Text, reason: R
 
 // `seen` is the closure's revision. A lift that's also stopped stays stopped.
 export mutation reopen(_: Staff, edit db: State, edit tx: Tx, id: Text, seen: Seen<Text>) {
+  spec is_current = if old db.order(id).closure is some(halt) { halt.revision == seen.value }
+  claim succeeds == (old db.links.row(id) is not none and is_current)
+  claim if succeeds {
+    only_sets(db, old db, id, Order { ..old db.order(id), closure: none })
+  }
+
   link = links.find(db, id)
   order = db.order(id)
   closure = order.closure else return
@@ -39,8 +51,33 @@ export mutation close_early(
   seen: Seen<Int?>,
   closes: TimeOfDay?,
 ) {
+  spec asked = early_closing.asked_for(closes, old tx.now)
+  claim succeeds
+    == (old db.links.row(id) is some(saved)
+      and early_closing.may_replace(
+        old db.order(id).early_close,
+        seen.value,
+        closes,
+        saved,
+        old tx.now,
+      ))
+  claim if succeeds {
+    only_sets(db, old db, id, Order { ..old db.order(id), early_close: asked })
+  }
+
   (link, order) = (links.find(db, id), db.order(id))
   early_close = early_closing.replace(order.early_close, seen, closes, link, tx.now)
   db.orders.put(id, Order { ..order, early_close })
   log.record(edit db, edit tx, link, early_closing.describe(early_close, "Ordered to close"))
+}
+
+// ## What the claims mean
+
+// The lift or run has this order now, and nothing else has changed but the log.
+spec fn only_sets(db: State, before: State, id: Str, order: Order) -> Bool {
+  db.order(id) == order
+    and (every other: Text {
+      other == id or db.orders.row(other) == before.orders.row(other)
+    })
+    and identical(db, State { ..before, orders: db.orders, log: db.log })
 }
