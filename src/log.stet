@@ -8,16 +8,19 @@ import ./today
 
 // Adds a line in the name of whoever is making this change, and drops those that are too old.
 pub fn record(edit db: State, edit tx: Tx, link: Link, what: Str) {
+  spec line = LogEntry { at: old tx.now, user_id: old tx.user_id, link_name: link.name, what }
+  claim any id: Text { (old db).log.row(id) is none and db.log.row(id) == line }
+
+  line_id = tx.new_id()
+  db.log.insert(line_id, LogEntry { at: tx.now, user_id: tx.user_id, link_name: link.name, what })
+
   for id in db.log.all().limit(dropped_at_once).keys() {
+    invariant db.log.row(line_id) == line
+
     if db.log.get(id) is some(entry) and entry.at + log_keeps <= tx.now { db.log.remove(id) }
   }
 
-  db.log.insert(tx.new_id(), LogEntry {
-    at: tx.now,
-    user_id: tx.user_id,
-    link_name: link.name,
-    what,
-  })
+  prove db.log.row(line_id) is not none and (old db).log.row(line_id) is none
 }
 
 // Any number over one catches up in time, and a small one keeps each report quick.

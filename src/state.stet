@@ -158,7 +158,8 @@ pub State is saved_state.Stored {
 
     only_own_stay = stays.all_changes(before.stays, (user_id, _, _) => user_id == tx.user_id)
       and stays.all_new_values(before.stays, stay => stay.owner, owner => owner == tx.user_id)
-    tx.guard_rule("only a visitor can change where they're staying", only_own_stay)
+    kept_stays = tx.keeps_rule("only a visitor can change where they're staying", only_own_stay)
+    proved require kept_stays
 
     is_honest = log.all_changes(
       before.log,
@@ -168,7 +169,15 @@ pub State is saved_state.Stored {
         else => false
       },
     )
-    tx.guard_rule("the log says who did each thing, and keeps it unedited for a week", is_honest)
+    kept_log =
+      tx.keeps_rule("the log says who did each thing, and keeps it unedited for a week", is_honest)
+    proved require kept_log
+
+    // Reports and orders also go when their lift or run is removed, which isn't logged.
+    needs_no_line = reports.all_changes(before.reports, (id, _, _) => not links.has(id))
+      and orders.all_changes(before.orders, (id, _, _) => not links.has(id))
+    has_new_line = not log.all_changes(before.log, (_, old_entry, _) => old_entry is not none)
+    tx.guard_rule("every report and order is logged", needs_no_line or has_new_line)
   }
 
   // This also runs after every change, and a release tests it on the rows that it starts with.

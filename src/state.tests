@@ -31,14 +31,17 @@ fn sample_state() -> State {
   sample
 }
 
-// Returns whether the rules let someone make this edit.
+// Returns whether the rules let someone make this edit, if they log it.
 fn is_allowed(user_id: Str, role: Role, make_edit: fn(edit State)) -> Bool {
-  passes_rules(sample_state(), saved_state.fake_tx(user_id, Moment.epoch(), role.rank()), make_edit)
+  passes_rules(sample_state(), saved_state.fake_tx(user_id, Moment.epoch(), role.rank()), db => {
+    make_edit(edit db)
+    db.log.insert("last", entry_by(user_id))
+  })
 }
 
-// The same for a controller, starting from other rows.
-fn is_allowed_from(before: State, make_edit: fn(edit State)) -> Bool {
-  passes_rules(before, saved_state.fake_tx("bo", Moment.epoch(), Role.controller.rank()), make_edit)
+// The same for a controller who logs nothing, starting from these rows.
+fn is_allowed_from(before: State, make_edit: fn(edit State), now: Moment = Moment.epoch()) -> Bool {
+  passes_rules(before, saved_state.fake_tx("bo", now, Role.controller.rank()), make_edit)
 }
 
 fn passes_rules(before: State, take tx: saved_state.Tx, make_edit: fn(edit State)) -> Bool {
@@ -96,7 +99,10 @@ test "an uphill run that an earlier release saved can be mended, and holds nothi
   expect is_allowed_from(before, db => set_altitude(edit db, "foot", 1_000))
   expect is_allowed_from(before, db => db.links.remove("piste"))
   expect is_allowed_from(before, db => db.areas.put("top", area_called("Peak")))
-  expect is_allowed_from(before, db => db.orders.put("piste", Order { closure: halt }))
+  expect is_allowed_from(before, db => {
+    db.orders.put("piste", Order { closure: halt })
+    db.log.put("2", entry_by("bo"))
+  })
 }
 
 test "only a controller says who attends a lift" {
@@ -122,6 +128,10 @@ test "only a visitor can change where they're staying" {
   stay = Stay { village_id: "foot", ability: :blue }
   expect is_allowed("ann", :visitor, db => db.stays.put("ann", Private("ann", stay)))
   expect not is_allowed("ann", :visitor, db => db.stays.put("ann", Private("bo", stay)))
+
+  var before = sample_state()
+  before.stays.put("ann", Private("ann", stay))
+  expect not is_allowed_from(before, db => db.stays.remove("ann"))
   expect not is_allowed(
     "bo",
     :controller,
@@ -134,4 +144,20 @@ test "the log says who did each thing, and keeps it unedited for a week" {
   expect not is_allowed("bo", :controller, db => db.log.put("2", entry_by("ann")))
   expect not is_allowed("bo", :controller, db => db.log.put("1", entry_by("bo")))
   expect not is_allowed("bo", :controller, db => db.log.remove("1"))
+
+  (before, week_later) = (sample_state(), Moment.epoch() + 168h)
+  expect not is_allowed_from(before, db => db.log.remove("1"), now: week_later - 1ms)
+  expect is_allowed_from(before, db => db.log.remove("1"), now: week_later)
+  expect not is_allowed_from(before, db => db.log.put("2", entry_by("bo")), now: week_later)
+}
+
+test "every report and order is logged" {
+  before = sample_state()
+  expect not is_allowed_from(before, db => db.reports.put("chair", Report {}))
+  expect not is_allowed_from(before, db => db.orders.remove("chair"))
+  expect is_allowed_from(before, db => {
+    db.links.remove("chair")
+    db.reports.remove("chair")
+    db.orders.remove("chair")
+  })
 }

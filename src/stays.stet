@@ -1,6 +1,6 @@
 // Where a visitor is staying, which their account remembers for them alone.
 import calls
-import server/backend { User }
+import server/backend { Tx, User }
 import server/private_rows { Private }
 import ../share/journey { Ability }
 import ./access
@@ -15,14 +15,14 @@ export query mine(user: User?, db: State) -> Stay? by anyone {
   Stay { village_id: saved.village_id, ability: saved.ability }
 }
 
-export mutation remember(user: User, edit db: State, village_id: Text, ability: Ability) {
+export mutation remember(edit db: State, edit tx: Tx, village_id: Text, ability: Ability) {
   if not is_village(db, village_id) {
     fail calls.invalid("That isn't one of the resort's villages.")
   }
 
-  db.stays.put(user.id, Private(user.id, state.Stay { village_id, ability }))
+  db.stays.put(tx.user_id, Private(tx.user_id, state.Stay { village_id, ability }))
 }
 
-export mutation forget(user: User, edit db: State) { db.stays.remove(user.id) }
+export mutation forget(edit db: State, edit tx: Tx) { db.stays.remove(tx.user_id) }
 
 fn is_village(db: State, id: Str) -> Bool { db.areas.get(id)?.is_village == true }
