@@ -1,16 +1,22 @@
+import calls { Edit, Seen }
 import server/access_test { Customer }
 import server/scenarios { TestClient, anonymous }
 import server/two_worlds
 import ../share/clock { at }
+import ../share/journey { Ability }
 import ../share/resort { Area, Link }
 import ./account { joined, signed_in }
+import ./areas
 import ./gates { every_report }
+import ./links { SavedLink }
 import ./main { play }
 import ./people { invited }
 import ./postings { attendant_of }
 import ./sample { open_resort }
 import ./stays
-import ./areas
+import ./today { status_now }
+import ./trips
+import ./orders
 
 // This fails if a user can see or change what's another's, or use what's only for controllers. It
 // finds each export by itself.
@@ -25,18 +31,31 @@ test "each route keeps users apart" with scenarios {
   ])
 }
 
-// This plays a scene twice, changing only a secret, and fails if any route then sends an outsider
-// something different.
+// These play a scene twice, changing only a secret, and fail if any route then sends an outsider
+// something different. two_worlds makes up most calls itself, and the scenes send the others.
 test "only a controller can tell what someone's email address is" with scenarios {
   set_time_limit(5m)
   two_worlds.run(play, worlds => {
-    (controller, (bo, _)) = (signed_in("controller"), invited("bo", :attendant))
+    controller = signed_in("controller")
+    (village_id, lift_id) = add_village_and_lift(controller, "bo")
+    (bo, cy) = (attendant_of("bo", [lift_id]), joined("cy"))
     _ = worlds.secretly_either(
       owner: controller,
-      outsiders: [bo, anonymous()],
+      outsiders: [bo, cy, anonymous()],
       () => controller.post_call(Server.people.invite("Ann", "ann@example.com", :visitor)),
       () => controller.post_call(Server.people.invite("Ann", "amy@example.com", :visitor)),
     )
+
+    ann_id = invitee_id(controller)
+    for (outsider, status) in [(copy bo, 403), (copy cy, 403), (anonymous(), 401)] {
+      expect outsider.post_call(Server.people.withdraw(ann_id)).status() == status
+      expect outsider.post_call(Server.sample.load()).status() == status
+      _ = outsider.send(Server.trips.plan(status_now(lift_id).link.to_id, village_id, :black))
+    }
+
+    expect try_lift_changes(anonymous(), lift_id) == [401, 401, 401, 401, 401]
+    expect try_lift_changes(cy, lift_id) == [403, 403, 403, 403, 403]
+    expect try_lift_changes(bo, lift_id) == [200, 403, 403, 403, 403]
   })
 }
 
@@ -50,7 +69,41 @@ test "not even a controller can tell where a visitor is staying" with scenarios 
       () => ann.post_call(Server.stays.remember("arvenried", :blue)),
       () => ann.post_call(Server.stays.remember("tschuggen", :red)),
     )
+
+    for outsider in [copy controller, copy bo, anonymous()] {
+      for (home_id, ability) in [("arvenried", Ability.blue), ("tschuggen", Ability.red)] {
+        _ = outsider.send(Server.trips.plan("mittelgrat", home_id, ability))
+      }
+    }
+
+    // This is the lift to the village where she's staying in the first world.
+    expect try_lift_changes(anonymous(), "arvenbahn") == [401, 401, 401, 401, 401]
+    expect try_lift_changes(bo, "arvenbahn") == [403, 403, 403, 403, 403]
+    expect try_lift_changes(controller, "arvenbahn") == [200, 200, 200, 200, 200]
+
+    // Cy chooses a password by a mailed link and is given a lift, and Di's invitation is withdrawn.
+    _ = attendant_of("cy", ["seelift"])
+    controller.send(Server.people.invite("Di", "di@example.com", :visitor))
+    controller.send(Server.people.withdraw(invitee_id(controller)))
   })
+}
+
+fn invitee_id(controller: TestClient) -> Text {
+  copy (controller.send(Server.people.list("")).first_where(it => it.is_invited) else never).id
+}
+
+// Closes a lift early in both ways, adds another beside it, edits it and removes it. These calls
+// take several inputs that have to agree. Returns each reply's status.
+fn try_lift_changes(client: TestClient, id: Str) -> List<Int> {
+  link = status_now(id).link
+  slower = Link { ..link, minutes: 30 }
+  [
+    client.post_call(Server.gates.report_early_close(id, Seen.of(none), at("15:00"))),
+    client.post_call(Server.orders.close_early(id, Seen.of(none), at("14:00"))),
+    client.post_call(Server.links.add(Link { ..link, name: "Another" })),
+    client.post_call(Server.links.update(id, Edit.of(link, slower))),
+    client.post_call(Server.links.remove(Seen.of(SavedLink { id, link: slower }))),
+  ].map(reply => reply.status())
 }
 
 const only_for_controllers = """
