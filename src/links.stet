@@ -50,7 +50,7 @@ export mutation remove(_: Staff, edit db: State, seen: Seen<SavedLink>) {
   db.links.remove(id)
   db.reports.remove(id)
   db.orders.remove(id)
-  postings.remove_all_at(edit db, id)
+  postings.remove_all_at(edit db.postings, id)
 }
 
 pub fn save(edit db: State, id: Str, link: Link) -> Link {

@@ -1,5 +1,6 @@
 // Who reported or ordered what, for the controller to read.
 import server/backend { Staff, Tx }
+import server/store
 import ../share/clock
 import ../share/resort { Link }
 import ./account
@@ -7,20 +8,20 @@ import ./state { LogEntry, State, log_keeps }
 import ./today
 
 // Adds a line in the name of whoever is making this change, and drops those that are too old.
-pub fn record(edit db: State, edit tx: Tx, link: Link, what: Str) {
+pub fn record(edit lines: store.Table<Text, LogEntry>, edit tx: Tx, link: Link, what: Str) {
   spec line = LogEntry { at: old tx.now, user_id: old tx.user_id, link_name: link.name, what }
-  claim any id: Text { (old db).log.row(id) is none and db.log.row(id) == line }
+  claim any id: Text { (old lines).row(id) is none and lines.row(id) == line }
 
   line_id = tx.new_id()
-  db.log.insert(line_id, LogEntry { at: tx.now, user_id: tx.user_id, link_name: link.name, what })
+  lines.insert(line_id, LogEntry { at: tx.now, user_id: tx.user_id, link_name: link.name, what })
 
-  for id in db.log.all().limit(dropped_at_once).keys() {
-    invariant db.log.row(line_id) == line
+  for id in lines.all().limit(dropped_at_once).keys() {
+    invariant lines.row(line_id) == line
 
-    if db.log.get(id) is some(entry) and entry.at + log_keeps <= tx.now { db.log.remove(id) }
+    if lines.get(id) is some(entry) and entry.at + log_keeps <= tx.now { lines.remove(id) }
   }
 
-  prove db.log.row(line_id) is not none and (old db).log.row(line_id) is none
+  prove lines.row(line_id) is not none and (old lines).row(line_id) is none
 }
 
 // Any number over one catches up in time, and a small one keeps each report quick.

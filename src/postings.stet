@@ -1,6 +1,7 @@
 // Who attends which lift. A lift can have several attendants, and an attendant several lifts.
 import calls
 import server/backend { Staff, Tx }
+import server/store
 import ./links
 import ./roles
 import ./state { State }
@@ -36,8 +37,8 @@ export mutation remove(_: Staff, edit db: State, lift_id: Text, user_id: Text) {
   db.postings.remove((lift_id, user_id))
 }
 
-pub fn remove_all_at(edit db: State, lift_id: Str) {
-  for posting in db.postings.all().under(lift_id).keys() { db.postings.remove(posting) }
+pub fn remove_all_at(edit postings: store.Table<(Text, Text), Bool>, lift_id: Str) {
+  for posting in postings.all().under(lift_id).keys() { postings.remove(posting) }
 }
 
 pub fn remove_all_of(edit db: State, user_id: Str) {
