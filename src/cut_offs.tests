@@ -6,6 +6,7 @@ import ./main { play }
 import ./postings { attendant_of }
 import ./sample { open_resort }
 import ./today { wait_until }
+import ./way_home { Way, moment_at, resort_of }
 
 with scenarios
 
@@ -75,4 +76,25 @@ test "the lift that decides a departure is found even if there's a queue for it"
     later = listed(controller.open_tab("/cut-offs"), "Arvenried", "later")
     expect later.has("15:20 Firnspitz Seelift closes 15:45")
   })
+}
+
+test "the earliest are listed first, and each time names a lift or run that closes after it" (
+  ways: List<Way>,
+  ability: Ability,
+) {
+  db = resort_of(ways)
+  (all_areas, statuses) = (areas.from_the_top(db), today.all_statuses(db, moment_at(0)))
+  for village in villages(all_areas) {
+    rows = cut_offs_from(village, all_areas, statuses, ability).cut_offs
+    times = rows.map(row => row.leave_by else -1)
+    expect times.size == 3 and times == times.sorted()
+    for row in rows {
+      expect (row.bottleneck is none) == (row.leave_by is none)
+      if row.bottleneck is some(named) and row.leave_by is some(leave_by) {
+        status = statuses.first_where(it => it.link.name == named.name) else never
+        expect leave_by < named.closes and named.closes == status.closes()
+        expect status.stop is none and status.closure is none
+      }
+    }
+  }
 }

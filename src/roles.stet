@@ -18,3 +18,9 @@ pub fn with_rank(rank: Int) -> Role {
   if rank >= Role.controller.rank() { return :controller }
   if rank >= Role.attendant.rank() { :attendant } else { :visitor }
 }
+
+// The rules compare ranks, so they'd let the wrong people in if these were out of order.
+pub proof fn ranks_are_in_order(role: Role) {
+  claim Role.visitor.rank() < Role.attendant.rank() < Role.controller.rank()
+  claim with_rank(role.rank()) == role
+}

@@ -21,9 +21,20 @@ pub fn board_row(tab: BrowserTab, name: Str) -> Text {
   tab.texts(css(".board tbody tr", showing: name)).join(" | ")
 }
 
-test "the resort's clock follows Swiss summer time" {
-  expect "{at_resort(time.parse("2027-03-27T14:00:00Z") else never).time}".starts_with("15:00")
-  expect "{at_resort(time.parse("2027-03-28T14:00:00Z") else never).time}".starts_with("16:00")
+fn swiss_clock(utc: Str) -> Text {
+  local = at_resort(time.parse(utc) else never)
+  "{local.date} {clock.text(clock.minute_of(local.time))}"
+}
+
+// The claims take the resort's date and time from `at_resort` too, so only these check it.
+test "the resort's clock follows Swiss summer time, and its day ends at Swiss midnight" {
+  expect swiss_clock("2027-03-27T14:00:00Z") == "2027-03-27 15:00"
+  expect swiss_clock("2027-03-28T14:00:00Z") == "2027-03-28 16:00"
+  expect swiss_clock("2027-10-30T14:00:00Z") == "2027-10-30 16:00"
+  expect swiss_clock("2027-10-31T14:00:00Z") == "2027-10-31 15:00"
+  expect swiss_clock("2027-12-31T22:59:59Z") == "2027-12-31 23:59"
+  expect swiss_clock("2027-12-31T23:00:00Z") == "2028-01-01 00:00"
+  expect swiss_clock("2090-07-01T22:00:00Z") == "2090-07-02 00:00"
 }
 
 test "anyone sees the board, in Swiss time, and a lift closes as they watch" with test_tabs {

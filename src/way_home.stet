@@ -1,6 +1,7 @@
 // What the claims about routes mean, in terms of the lifts' statuses. None of this is ever run, and
 // none of it depends on how the search works.
 import ../share/journey { Ability, Journey, Leg }
+import ../share/resort { Kind }
 import ../share/status { LinkStatus }
 import ./search { Hop, total_minutes }
 
@@ -66,6 +67,16 @@ pub spec fn is_best_way(
         way.arrives <= leaves + total_minutes(route)
       }
     }
+}
+
+// The code and the claims both compare these two numbers, so this says in words what comes of that.
+pub proof fn abilities_allow_their_colors(ability: Ability, kind: Kind) {
+  claim (kind.difficulty <= ability.hardest) == match kind {
+    :chairlift | :drag_lift | :gondola | :cable_car | :funicular => true
+    :blue_run => ability is not :lifts_only
+    :red_run => ability is :red | :black
+    :black_run => ability is :black
+  }
 }
 
 pub spec fn is_open(statuses: [LinkStatus], ability: Ability, hop: Hop) -> Bool {

@@ -1,0 +1,146 @@
+// Compares plans for generated resorts with a plain model that reads the rules afresh. It shares
+// nothing with the claims, so it would notice if they and the code had the same mistake.
+import time { Date, TimeOfDay }
+import ../share/resort { Area, Link }
+import ../share/status { Halt }
+import ./state { EarlyClose, Order, Report, State, Wait }
+import ./trips
+
+// With so few areas and times, these resorts are full of loops, ties and near misses.
+pub type Place = dorf | bad | alp | grat
+type Small = Int where 1 <= it <= 5
+type Past = Int where 0 <= it <= 20  // minutes past 15:00
+type Day = yesterday | today | tomorrow
+type Trouble = stopped | closed | queue(Small, Day) | reported(Past, Day) | ordered(Past, Day)
+type Means = chairlift | gondola | blue_run | red_run | black_run
+
+pub data Way {
+  from: Place,
+  to: Place,
+  means: Means,
+  minutes: Small,
+  closes: Past,
+  trouble: Trouble?,
+} where from != to
+
+const three_pm = 15 * 60
+
+// That's on 10 February 2027, when Switzerland is an hour ahead of UTC.
+pub fn moment_at(past: Int) -> Moment {
+  (time.parse("2027-02-10T14:00:59Z") else never) + 1m * past
+}
+
+fn Day.date(self) -> Date {
+  Date.parse("2027-02-{(9 + Int(self)).zero_pad(2)}") else never
+}
+
+pub fn resort_of(ways: [Way]) -> State {
+  var db = State {}
+  for place in Place.all {
+    db.areas.put(place.name, Area {
+      name: place.name,
+      altitude: 0,
+      is_village: place is :dorf | :bad,
+    })
+  }
+
+  halt = Halt { reason: :wind, since: Moment.epoch(), revision: "" }
+  for i, way in ways {
+    id = "{i}"
+    db.links.put(id, Link {
+      name: id,
+      kind: Kind.from_name(way.means.name) else never,
+      from_id: way.from.name,
+      to_id: way.to.name,
+      minutes: way.minutes,
+      closes: TimeOfDay.of(15, way.closes, 0) else never,
+      is_two_way: way.means is :gondola,
+    })
+
+    match way.trouble else continue {
+      :stopped => db.reports.put(id, Report { stop: halt })
+      :closed => db.orders.put(id, Order { closure: halt })
+      :queue(minutes, day) => db.reports.put(id, Report {
+        wait: Wait { minutes, day: day.date(), reported: Moment.epoch() },
+      })
+      :reported(past, day) => db.reports.put(id, Report {
+        early_close: EarlyClose { minute: three_pm + past, day: day.date() },
+      })
+      :ordered(past, day) => db.orders.put(id, Order {
+        early_close: EarlyClose { minute: three_pm + past, day: day.date() },
+      })
+    }
+  }
+
+  db
+}
+
+// When someone who reaches it then gets off, unless they can't get on.
+fn Way.ride(self, reaches: Int, ability: Ability) -> Int? {
+  is_too_hard = match @means {
+    :chairlift | :gondola => false
+    :blue_run => ability is :lifts_only
+    :red_run => ability is :lifts_only | :blue
+    :black_run => ability is not :black
+  }
+
+  var boards = reaches, closes: Int = @closes
+  match @trouble {
+    some(:stopped | :closed) => return none
+    some(:queue(minutes, :today)) => boards += minutes
+    some(:reported(early, :today) | :ordered(early, :today)) => closes = min(closes, early)
+    else => {}
+  }
+
+  if is_too_hard or boards >= closes { none } else { boards + @minutes }
+}
+
+// Goes forward a minute at a time, and notes where a skier could be standing.
+fn first_arrival(ways: [Way], ability: Ability, from: Place, leave: Int, home: Place) -> Int? {
+  var standing = Set.of([(from, leave)])
+  for minute in leave..=25 {
+    if standing.has((home, minute)) { return minute }
+    for way in ways {
+      arrives = way.ride(minute, ability) else continue
+      if standing.has((way.from, minute)) { standing.add((way.to, arrives)) }
+      if way.means is :gondola and standing.has((way.to, minute)) {
+        standing.add((way.from, arrives))
+      }
+    }
+  }
+
+  none
+}
+
+// Three hops take at most half an hour, so nothing is gained by leaving before 14:25.
+fn last_departure(ways: [Way], ability: Ability, from: Place, home: Place) -> Int? {
+  for leave in reverse -35..20 {
+    if first_arrival(ways, ability, from, leave, home) is not none { return three_pm + leave }
+  }
+
+  none
+}
+
+test "a plan has the model's last departure, its arrival and its other villages" (
+  ways: List<Way>,
+  ability: Ability,
+  past: Past,
+) {
+  db = resort_of(ways)
+  for from in [Place.bad, :alp, :grat] {
+    plan = trips.plan(db, moment_at(past), from.name, "dorf", ability)
+    last = last_departure(ways, ability, from, :dorf)
+    expect plan.last?.leaves == last and plan.leave_by.get(from.name) == last
+
+    arrival = first_arrival(ways, ability, from, past, :dorf)
+    expect plan.from_now?.arrives == arrival.map(it => three_pm + it)
+
+    in_reach = [Place.dorf, :bad].filter(village => {
+      arrival is none
+        and village != from
+        and first_arrival(ways, :black, from, past, village) is not none
+    })
+
+    expect plan.fallbacks.map(it => copy it.village.id) == in_reach.map(it => Text(it.name))
+  }
+}
