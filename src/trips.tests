@@ -239,3 +239,41 @@ test "with no signal, a timetable for leaving now is taken away once it's old" w
     expect tab.has_text(role(:tabpanel), "This needs a connection.")
   })
 }
+
+test "a timetable shows an early closing, and stays until its last minute is over" with test_tabs {
+  play(() => {
+    open_resort().send(close_early("seelift", "15:00"))
+    wait_until("14:59")
+    tab = open_tab("/?from=seeboden&home=arvenried")
+    expect tab.texts(css(".route li"))[0]
+      == "14:59 Seelift to Gamshorn Chairlift, 7 min Closes 15:00"
+    expect tab.count(css(".map .on-route")) == 3
+
+    wait(62s)
+    expect tab.count(css(".route, .map .on-route")) == 0
+  })
+}
+
+test "with no signal, another village stops being offered once it's too late" with test_tabs {
+  play(() => {
+    _ = open_resort()
+    wait_until("15:18")
+    tab = open_tab("/?from=gletschersee&home=arvenried&runs=red")
+    expect tab.texts(css(".fallbacks a")) == ["Arvenried", "Sankt Luzi", "Tschuggen"]
+    tab.set_network(:offline)
+    wait(62s)
+    expect tab.texts(css(".fallbacks a")) == ["Sankt Luzi", "Tschuggen"]
+  })
+}
+
+test "with no signal, yesterday's departure doesn't come back at midnight" with test_tabs {
+  play(() => {
+    _ = open_resort()
+    wait_until("23:59")
+    tab = open_tab("/?from=seeboden&home=arvenried")
+    tab.set_network(:offline)
+    wait(2m)
+    expect tab.texts(css(".clock time")) == ["00:01"]
+    expect answer(tab) == "No way to Arvenried The last departure from Seeboden was at 15:44."
+  })
+}
