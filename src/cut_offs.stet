@@ -113,11 +113,15 @@ export query if_closed(_: Staff, db: State, now: Now, id: Text) -> List<Loss> {
   minute = clock.minute_of(today.at_resort(now).time)
   all_villages = villages(all_areas)
   losses = all_villages.map(village => loss_for(village, all_areas, statuses, id, minute))
+
+  // These steps lead from the list of areas back to their saved rows.
   prove every i, village in all_villages {
     is_loss_for(losses[i], village.id, db, statuses, id, minute)
   }
 
   shown = losses.filter(loss => not loss.area_names.is_empty())
+
+  // A village that loses an area isn't filtered out.
   prove every i, village in all_villages {
     every listed in all_areas {
       if would_be_cut_off(statuses, id, listed.id, minute, village.id) {

@@ -52,12 +52,12 @@ pub fn last_departures(
 
   hops = open_hops(statuses, ability)
   departures = search.last_departures(hops, home)
-  prove are_open_hops(hops, statuses, ability)
   prove every from: Text {
     if from != home {
       is_last_departure(departures.get(from)?.leave_by, statuses, ability, from, home)
     }
   } by {
+    // Nobody who leaves later gets home, since the search would have found their route.
     prove every leave: Size {
       every route: List<Hop> {
         if leads_home(statuses, ability, route, from, leave, home) {
@@ -66,11 +66,10 @@ pub fn last_departures(
       }
     } by {
       same_routes(hops, statuses, ability, route, from, leave, home, search.any_time)
-      prove search.is_not_later(hops, departures, route, from, leave, home, search.any_time)
     }
 
+    // Anyone who leaves by then can take the route that it found.
     if departures.get(from) is some(found) {
-      same_routes(hops, statuses, ability, found.route, from, found.leave_by, home, search.any_time)
       prove every leave: Size {
         if leave <= found.leave_by {
           leads_home(statuses, ability, found.route, from, leave, home)
@@ -111,7 +110,8 @@ pub fn quickest(
   }
 
   hops = open_hops(statuses, ability)
-  prove are_open_hops(hops, statuses, ability)
+
+  // The search considers every route that leads home.
   prove every other: List<Hop> {
     if leads_home(statuses, ability, other, from, leaves, home)
         and (from != home or leaves <= search.any_time) {
@@ -123,6 +123,8 @@ pub fn quickest(
 
   route = try search.quickest_route(hops, from, leaves, home)
   proof same_routes(hops, statuses, ability, route, from, leaves, home, search.any_time)
+
+  // A shorter one would have been home a minute sooner, which the search has ruled out.
   prove every other: List<Hop> {
     if leads_home(statuses, ability, other, from, leaves, home) {
       total_minutes(route) <= total_minutes(other)

@@ -145,7 +145,7 @@ spec fn allows(best: Map<Text, Departure>, area: Str, leave: Int) -> Bool {
   best.get(area) is some(found) and leave <= found.leave_by
 }
 
-pub spec fn is_not_later(
+spec fn is_not_later(
   hops: [Hop],
   best: Map<Text, Departure>,
   route: [Hop],

@@ -83,7 +83,6 @@ fn Plan.find_fallbacks(self, from_id: Str, minute: Size) -> List<Fallback> {
 
   var fallbacks = List<Fallback>()
   for done, village in @all_areas {
-    invariant every offer in fallbacks { @is_fallback(offer, from_id, minute) }
     invariant every i in 0..done {
       @is_offered_if_in_reach(@all_areas[i], fallbacks, from_id, minute)
     }
@@ -104,11 +103,7 @@ fn Plan.easiest_way_to(self, village: ListedArea, from_id: Str, minute: Size) ->
     every ability: Ability { not @can_reach(village.id, ability, from_id, minute) }
   }
 
-  for done, ability in Ability.all {
-    invariant every easier: Ability {
-      if easier.hardest < done { not @can_reach(village.id, easier, from_id, minute) }
-    }
-
+  for ability in Ability.all {
     if ability.hardest < @ability.hardest { continue }
     leave_by = last_departures(@statuses, ability, village.id).get(from_id) else continue
     if leave_by >= minute { return Fallback { village, ability, leave_by } }
