@@ -22,27 +22,49 @@ Open http://127.0.0.1:8081, sign in with those details, and press **Load a sampl
 Start reading at src/state.stet, which has the saved data and its rules. src/today.stet turns that into each lift's status, src/search.stet and src/journeys.stet find the routes, and site/src/ has the screens.
 
 ## What's proved
-About routes, for any resort:
-- A timetable gets through each queue before that lift closes, whether that's at its usual time or early. It never uses anything that's stopped, closed or harder than was asked for, and it leads from the visitor's area to their village with no gaps.
-- No route leaves later than the last departure that the search finds, and it only finds no way if there's none.
-- A lift's status, which routes are made from, includes its saved stop and closure, and the wait and the early closings for the day that it's asked about.
+About the server's answers, for any saved resort at any time. src/way_home.stet says what it means for a route to work.
+- **Statuses.** Every lift and run is listed, with just its saved stop and closure, and just today's wait and early closings. Nothing is left out, made up or kept from another day.
+- **Last departures.** The time that a visitor is given for their area, village and runs is the last one that works: whoever leaves by then can get home, and nobody who leaves later can. There's no time only if there's no way. The same goes for their list of the other areas, and for the cut-off board, which has every area for every village.
+- **Timetables.** One gets through each queue before that lift closes, whether that's at its usual time or early. It never uses anything that's stopped, closed or harder than was asked for, and it leads from the visitor's area to their village with no gaps. No route that leaves then is home sooner. There's one for leaving now exactly when that still works.
+- **A stranded visitor** is offered just the villages that they can still reach, each with its last departure. An offer only uses harder runs than they asked for if it has to.
+- **The warning before a closure** names just the areas that can reach a village now, by any runs, and couldn't without that lift or run.
+
+About reports and orders:
+- A report is accepted exactly when it's from one of that lift's attendants or a controller, and it's valid and not stale. An order is accepted exactly when it's valid and not stale.
+- Each is saved as it was sent, and changes nothing else but the log. So entering a wait can't clear a stop, or touch another lift.
 
 About every change to the saved data:
 - An attendant changes only the reports of their own lifts.
 - Only a controller can close or reopen anything, change the resort, or say who attends a lift.
 - Every lift and run joins areas that exist.
+- No change makes a run go uphill. One that an earlier release saved can still be there.
+- Nobody changes another's stay.
+- A new line of the log has its real sender and time. No line is edited, or dropped within a week.
 
-The compiler also checks that only one function can look at where a visitor is staying.
+About where a visitor is staying:
+- Neither that, nor whether they've said, makes any difference to the reply or the refusal that someone else gets, or to what that person's call saves. This covers the exports that are listed in src/privacy.stet. It leaves out loading the sample, and those for joining, signing in, passwords and people.
+- The compiler also checks that only one function can open a saved stay.
+
+### Where the proofs stop
+- They end at what an export returns, and say nothing of the page, of a call that panics, or of how long a call takes.
+- They take Stet's word for how its store keeps rows, and for who sent a request and what their role is.
+- They take "today" and "now" from the same function as the code does. That it gives Swiss time is only tested.
+
+## What's checked as it runs
+Every change is checked for these, and isn't saved if it fails:
+- A change to a lift's report or order adds a line to the log.
+- Only a controller sets someone else's name.
 
 ## What's only tested
-- The step from a request to those routes and back: today's date and time in Switzerland, passing on the visitor's choices, and picking the search's answer for their area.
-- That the route is the quickest one. It's compared with a plain minute-by-minute model, as the last departure is.
-- That a report or an order is saved as it was sent, that a stale one is refused, and that waits and early closings end at midnight.
-- The other places that a stranded visitor can reach, the cut-off board, and the warning before a closure.
-- That only controllers see that board, the log and the people, and that nobody can find out where another visitor is staying.
-- Everything on the page, including the countdown and the map.
+- Everything on the page, including the countdown, the map, and which areas it calls "about to be cut off".
+- The date and time in Switzerland.
+- Which lift the cut-off board names as deciding a departure, the order of each list, and the wording of the log's lines.
+- That a controller's valid areas, lifts, runs and postings are accepted, that names are unique, and that a lift's reports, orders and postings go with it.
+- Accounts and roles, and that only controllers see the cut-off board, the log and the people.
+- That only a controller can tell someone's email address, and that the exports which the proof leaves out don't give away a stay. Each secret is played in two ways, and every route is tried for a difference. Mail isn't compared.
+- That nothing is lost when several people act at once, or when the server restarts.
 
-That nobody changes another's stay, or forges a line of the log, is checked on every change.
+Plans for generated resorts are also compared with a plain minute-by-minute model, which shares nothing with the claims.
 
 ## Stet's parts
 The page uses the starter's look, data_table, zoomable, icons, avatar, dialog, tabs, menus, relative_time and MultiSelect. It leaves these out:
