@@ -30,7 +30,7 @@ About the server's answers, for any saved resort at any time. src/way_home.stet 
 - **The warning before a closure** names just the areas that can reach a village now, by any runs, and couldn't without that lift or run.
 
 About reports and orders:
-- A report is accepted exactly when it's from one of that lift's attendants or a controller, and it's valid and not stale. An order is accepted exactly when it's valid and not stale.
+- A report is accepted exactly when it's from one of that lift's attendants or a controller, and it's valid and not stale. A controller's order is accepted exactly when it's valid and not stale.
 - Each is saved as it was sent, and changes nothing else but the log. So entering a wait can't clear a stop, or touch another lift.
 
 About every change to the saved data:
