@@ -277,3 +277,16 @@ test "with no signal, yesterday's departure doesn't come back at midnight" with 
     expect answer(tab) == "No way to Arvenried The last departure from Seeboden was at 15:44."
   })
 }
+
+test "with no signal, Back doesn't bring back a departure that has gone" with test_tabs {
+  play(() => {
+    _ = open_resort()
+    wait_until("15:42")
+    tab = open_tab("/?from=seeboden&home=arvenried")
+    tab.click("Lifts")
+    tab.set_network(:offline)
+    wait(245s)
+    tab.back()
+    expect answer(tab) == "No way to Arvenried The last departure from Seeboden was at 15:44."
+  })
+}
