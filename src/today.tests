@@ -1,4 +1,4 @@
-import test_tabs { BrowserTab, css, open_blank_tab, open_tab }
+import test_tabs { BrowserTab, css, open_blank_tab, open_tab, role }
 import server/scenarios { anonymous, wait }
 import ../share/clock { at }
 import ./main { play }
@@ -59,5 +59,38 @@ test "anyone sees the board, in Swiss time, and a lift closes as they watch" wit
 test "the board of a new server says that it's empty" with test_tabs {
   play(() => {
     expect open_tab("/lifts").has_text(css("main"), "None have been listed yet.")
+  })
+}
+
+// Checks it at once, and again half a minute later.
+fn check_clock(tab: BrowserTab) {
+  for pause in [0s, 30s] {
+    wait(pause)
+    expect tab.texts(css(".clock time"))
+      == [clock.text(clock.minute_of(at_resort(Clock.now()).time))]
+  }
+}
+
+test "however a screen is reached, and whatever the signal, its clock shows Swiss time"
+    with test_tabs {
+  set_time_limit(2m)
+  play(() => {
+    controller = open_resort()
+    wait_until(each("15:42", "23:58"))
+    wait(5s)  // so that no check falls just as the minute changes
+    tab = controller.open_tab("/?from=seeboden&home=arvenried")
+    links = ["Lifts", "Gates", "Cut-offs", "Way home"]
+    for link in links {
+      tab.click(role(:link, link))
+      check_clock(tab)
+    }
+
+    tab.set_network(each(:ok, :offline))
+    for is_back in [true, false] {
+      for _ in links {
+        if is_back { tab.back() } else { tab.forward() }
+        check_clock(tab)
+      }
+    }
   })
 }
