@@ -35,7 +35,6 @@ pub type Query =
   | profile
   | profile_if_any
   | own_stay
-  | time_of_day
   | statuses
   | plan(from_id: Text, home_id: Text, ability: Ability)
   | gates
@@ -55,7 +54,6 @@ pub fn asking(worlds: Worlds, user: User?, staff: Staff, now: Now, query: Query)
     :profile => worlds.read_alike(it => account.profile(user else never, it))
     :profile_if_any => worlds.read_alike(it => account.profile_if_any(user, it))
     :own_stay => worlds.read_alike(it => stays.mine(user, it))
-    :time_of_day => worlds.read_alike(it => today.time_of_day(it, now))
     :statuses => worlds.read_alike(it => today.statuses(it, now))
     :plan(from_id, home_id, ability) =>
       worlds.read_alike(it => trips.plan(it, now, from_id, home_id, ability))

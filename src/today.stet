@@ -13,9 +13,14 @@ const swiss_time: Zone = tzdata.load("Europe/Zurich") else panic("the zone is bu
 
 pub fn at_resort(now: Moment) -> LocalTime { swiss_time.to_local(now) }
 
-// Pages count on from this, and don't trust the device's clock. It takes `_db` so that a page
-// asks again after a save, and not every two seconds.
-export query time_of_day(_db: State, now: Now) -> TimeOfDay by anyone { at_resort(now).time }
+// `at` lets a page tell which of two is the later, even across midnight.
+pub data ResortTime { at: Moment, of_day: TimeOfDay }
+
+// Pages count on from this, and don't trust the device's clock. One that has a signal is sent it
+// every two seconds.
+export query resort_time(now: Now) -> ResortTime by anyone {
+  ResortTime { at: now, of_day: at_resort(now).time }
+}
 
 export query statuses(db: State, now: Now) -> List<LinkStatus> by anyone {
   claim succeeds and is_resort_at(result, db, now)

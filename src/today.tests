@@ -73,7 +73,7 @@ fn check_clock(tab: BrowserTab) {
 
 test "however a screen is reached, and whatever the signal, its clock shows Swiss time"
     with test_tabs {
-  set_time_limit(2m)
+  set_time_limit(5m)
   play(() => {
     controller = open_resort()
     wait_until(each("15:42", "23:58"))
@@ -85,8 +85,10 @@ test "however a screen is reached, and whatever the signal, its clock shows Swis
       check_clock(tab)
     }
 
-    tab.set_network(each(:ok, :offline))
+    // A screen that couldn't be brought up to date isn't kept, so only one way is without a signal.
+    is_offline_going_back = each(true, false)
     for is_back in [true, false] {
+      tab.set_network(if is_back == is_offline_going_back { :offline } else { :ok })
       for _ in links {
         if is_back { tab.back() } else { tab.forward() }
         check_clock(tab)

@@ -12,7 +12,7 @@ import ./log_table { LogTable }
 import ./resort_clock { ClockFace, resort_clock }
 
 view CutOffScreen(edit runs: Ability = :black) at "/cut-offs" in Wide {
-  live sent_time = await Server.today.time_of_day()
+  live sent_time = await Server.today.resort_time()
   live board = await Server.cut_offs.board(@runs)
   live lines = await Server.log.latest()
   live now = resort_clock(@sent_time)

@@ -12,7 +12,7 @@ import ./layout { Field, Wide }
 import ./resort_clock { ClockFace, resort_clock }
 
 view GateScreen() at "/gates" in Wide {
-  live sent_time = await Server.today.time_of_day()
+  live sent_time = await Server.today.resort_time()
   live lifts = await Server.gates.mine()
   live now = resort_clock(@sent_time)
 

@@ -1,23 +1,32 @@
 // The time at the resort, which keeps going while the server is out of reach.
 import icons { Icon }
-import time { TimeOfDay }
 import ../../share/clock
+import ../../src/today { ResortTime }
+import ./server_clock { DeviceTime, ServerClock }
 
-// Counts on from the time that the server last sent. It doesn't wrap round at midnight, so that
-// yesterday's departures can't look as if they were still to come.
-pub helper resort_clock(sent: TimeOfDay) {
-  var ms_since_midnight = sent.ms_since_midnight()
+// The screens share this, since Back and Forward bring a screen back with an old time.
+var page_clock = ServerClock()
+
+// Counts from the midnight before the time that the server sent. It doesn't wrap round at the next
+// one, so that yesterday's departures can't look as if they were still to come.
+pub helper resort_clock(sent: ResortTime) {
+  var ms_since_midnight = sent.of_day.ms_since_midnight()
   pub live minute = @ms_since_midnight / 60_000
+
+  fn catch_up() {
+    device = DeviceTime { wall: Clock.now(), monotonic: Clock.monotonic() }
+    age = @page_clock.age_of(sent.at, device)
+    @ms_since_midnight = sent.of_day.ms_since_midnight() + age.ms()
+  }
 
   task tick {
     restart on sent
 
-    received = Clock.now()
-    @ms_since_midnight = sent.ms_since_midnight()
+    catch_up()
     loop {
       await sleep(1s)
       last_minute = @minute
-      @ms_since_midnight = sent.ms_since_midnight() + max(0, (Clock.now() - received).ms())
+      catch_up()
 
       // What the server says depends on the time too, and not just on what's been saved.
       if @minute != last_minute { Server.refresh() }

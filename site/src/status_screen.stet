@@ -13,7 +13,7 @@ import ./order_dialog { OrderDialog }
 import ./resort_clock { ClockFace, resort_clock }
 
 view StatusScreen() at "/lifts" in Wide {
-  live sent_time = await Server.today.time_of_day()
+  live sent_time = await Server.today.resort_time()
   live statuses = await Server.today.statuses()
   live profile = await Server.account.profile_if_any()
   live now = resort_clock(@sent_time)

@@ -23,7 +23,7 @@ view TripScreen(
   edit home: Text = "",
   edit runs: Ability = :black,
 ) at "/" in Wide {
-  live sent_time = await Server.today.time_of_day()
+  live sent_time = await Server.today.resort_time()
   live plan = await Server.trips.plan(@from, @home, @runs)
   live profile = await Server.account.profile_if_any()
   live saved = await Server.stays.mine()
