@@ -174,3 +174,19 @@ test "a report of running whose reply is lost doesn't clear the next stop" with 
     expect gate.is_visible("Report running")
   })
 }
+
+test "a tap that was meant to report a stop doesn't clear a colleague's" with test_tabs {
+  play(() => {
+    _ = open_resort()
+    (ann, bo) = (attendant_of("ann", ["seelift"]), attendant_of("bo", ["seelift"]))
+    gate = ann.open_tab("/gates")
+    aimed_at = gate.bounding_box("Report stopped")
+
+    // Both of its stations see the lift stop, and Bo is a moment quicker.
+    bo.send(Server.gates.report_stopped("seelift", :fault))
+    expect becomes_true(5s, () => gate.is_visible("Report running"))
+    if gate.bounding_box("Report running").overlaps(aimed_at) { gate.tap("Report running") }
+    wait(2s)
+    expect status_now("seelift").stop is not none
+  })
+}
