@@ -1,6 +1,6 @@
 import calls { ExportCall }
 import tasks
-import test_tabs { css }
+import test_tabs { css, role }
 import server/scenarios { becomes_true, wait }
 import ../share/clock { at }
 import ./gates { restart }
@@ -146,5 +146,32 @@ test "a press of running that's overtaken by a closure is refused, with the reas
       css("body"),
       "The controller has closed Seelift, and has to reopen it first.",
     )
+  })
+}
+
+// A colleague's change can put any button under a finger that's already on its way down.
+test "no single tap on any button reopens a lift, or puts off its closing" with test_tabs {
+  set_time_limit(5m)
+  play(() => {
+    (controller, ann) = (open_resort(), attendant_of("ann", ["seelift"]))
+    ann.send(Server.gates.report_stopped("seelift", :fault))
+    ann.send(gates.close_early("seelift", "14:00"))
+    controller.send(order_early_close("seelift", "15:00"))
+    (client, is_at_gate) = each((copy ann, true), (copy controller, true), (copy controller, false))
+    if not is_at_gate { controller.send(Server.orders.close("seelift", :wind)) }
+
+    tab = client.open_tab(if is_at_gate { "/gates" } else { "/lifts" })
+    if not is_at_gate { tab.click("Close or reopen Seelift") }
+    buttons = "[aria-label='Seelift'] button:not(.icon)"
+    (labels, before) = (tab.texts(css(buttons)), status_now("seelift"))
+    expect labels.size >= 3
+    for label in labels {
+      tab.tap(css(buttons, text: label))
+      wait(1s)
+      after = status_now("seelift")
+      expect (after.stop is not none, after.closure, after.reported_close, after.ordered_close)
+        == (true, before.closure, before.reported_close, before.ordered_close)
+      if tab.is_visible(role(:button, "Cancel")) { tab.click("Cancel") }
+    }
   })
 }
