@@ -33,6 +33,7 @@ The resort
 - An early closing has to be before the usual time, and can't be in the past. An attendant's can't be later than the controller's. If there are several closing times, the earliest counts.
 - A closed lift can be reported stopped, but not running. If it's stopped, it stays so when it's reopened.
 - "Running", "Reopen" and any change to an early closing are refused if someone has changed that since the screen showed it. "Stopped" is never refused for that.
+- "Running", "Reopen" and cancelling an early closing each ask first, so that one stray tap can't do them.
 - Of the routes that work for a departure, the one that gets home first is shown.
 - An area is "about to be cut off" from a village in the last hour before its last departure.
 - An area can't be removed while a lift or a run uses it. Removing a lift removes its reports and its attendants' postings.

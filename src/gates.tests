@@ -140,7 +140,9 @@ test "an attendant signs in to their gate, and a visitor's board follows their r
     expect becomes_true(5s, () => board_row(board, "Seelift").starts_with("Seelift Stopped Wind"))
 
     gate.click("Report running")
+    gate.click("It's running")
     gate.click("Cancel the closing at 15:10")
+    gate.click("Keep it open")
     gate.type("Another wait, in minutes", "37")
     gate.click("Set wait")
     usual = "Seelift Running Seeboden → Gamshorn 37 min 7 min 15:45"
@@ -168,6 +170,7 @@ test "a report of running whose reply is lost doesn't clear the next stop" with 
     gate = attendant_of("ann", ["seelift"]).open_tab("/gates")
     gate.set_network(each(:lost_reply(1), :late_request(5s), :repeat(5s)))
     gate.click("Report running")
+    gate.click("It's running")
     controller.send(Server.gates.report_stopped("seelift", :fault))
     wait(45s)
     expect status_now("seelift").stop?.reason == :fault
@@ -188,5 +191,19 @@ test "a tap that was meant to report a stop doesn't clear a colleague's" with te
     if gate.bounding_box("Report running").overlaps(aimed_at) { gate.tap("Report running") }
     wait(2s)
     expect status_now("seelift").stop is not none
+  })
+}
+
+test "a stop that's reported while the question is open isn't cleared by its answer"
+    with test_tabs {
+  play(() => {
+    controller = open_resort()
+    controller.send(Server.gates.report_stopped("seelift", :wind))
+    gate = attendant_of("ann", ["seelift"]).open_tab("/gates")
+    gate.click("Report running")
+    controller.send(Server.gates.report_stopped("seelift", :fault))
+    wait(3s)
+    gate.click("It's running")
+    expect status_now("seelift").stop?.reason == :fault
   })
 }

@@ -113,6 +113,7 @@ test "a controller closes and reopens a lift, and its gate is told" with test_ta
 
     office.click("Close or reopen Seelift")
     office.click("Reopen")
+    office.click("Reopen it")
     expect becomes_true(5s, () => gate.is_visible("Report running"))
     gate.visit("/lifts")
     expect not gate.is_visible("Close or reopen Seelift")
@@ -129,6 +130,7 @@ test "a controller closes a run early, and changes their mind" with test_tabs {
       == "Seeweg Closing early Mittelgrat → Seeboden 7 min 16:30 14:00"
     office.click("Close or reopen Seeweg")
     office.click("Cancel the closing at 14:00")
+    office.click("Keep it open")
     expect board_row(office, "Seeweg") == "Seeweg Open Mittelgrat → Seeboden 7 min 16:30"
   })
 }
@@ -140,6 +142,7 @@ test "a press of running that's overtaken by a closure is refused, with the reas
     gate = attendant_of("ann", ["seelift"]).open_tab("/gates")
     gate.set_network(:late_request(2s))
     gate.click("Report running")
+    gate.click("It's running")
     controller.send(Server.orders.close("seelift", :wind))
     wait(5s)
     expect gate.has_text(

@@ -9,6 +9,7 @@ import ../../src/today
 import ./condition_badge { ConditionBadge }
 import ./kind_mark { KindMark }
 import ./layout { Field, Wide }
+import ./reopening
 import ./resort_clock { ClockFace, resort_clock }
 
 view GateScreen() at "/gates" in Wide {
@@ -59,7 +60,11 @@ view Stopped(lift: LinkStatus, stop: Halt) {
   if lift.closure is none {
     <button
       class="primary large"
-      on.click={await Server.gates.report_running(lift.id, @decision.seen)}
+      on.click={
+        if await reopening.confirm_running(lift) {
+          await Server.gates.report_running(lift.id, @decision.seen)
+        }
+      }
     >
       <Icon name={icons.play}/>
       "Report running"
@@ -142,7 +147,13 @@ view ClosingReport(lift: LinkStatus) {
       <button>"Close early"</button>
     </form>
     if lift.reported_close is some(reported) {
-      <button on.click={await Server.gates.report_early_close(lift.id, @decision.seen, none)}>
+      <button
+        on.click={
+          if await reopening.confirm_staying_open(lift, reported) {
+            await Server.gates.report_early_close(lift.id, @decision.seen, none)
+          }
+        }
+      >
         "Cancel the closing at {clock.text(reported)}"
       </button>
     }

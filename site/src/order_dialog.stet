@@ -8,6 +8,7 @@ import ../../share/status { Halt, LinkStatus, Reason }
 import ../../src/cut_offs
 import ../../src/orders
 import ./layout { Field }
+import ./reopening
 
 pub view OrderDialog(status: LinkStatus, on.close) {
   <dialog.Dialog aria-label={status.link.name} on.close={on.close()}>
@@ -79,8 +80,10 @@ view Reopen(status: LinkStatus, closure: Halt, on.done) {
   <button
     class="primary"
     on.click={
-      await Server.orders.reopen(status.id, @decision.seen)
-      await on.done()
+      if await reopening.confirm_reopening(status) {
+        await Server.orders.reopen(status.id, @decision.seen)
+        await on.done()
+      }
     }
   >
     "Reopen"
@@ -109,8 +112,10 @@ view CloseEarly(status: LinkStatus, on.done) {
   if status.ordered_close is some(ordered) {
     <button
       on.click={
-        await Server.orders.close_early(status.id, @decision.seen, none)
-        await on.done()
+        if await reopening.confirm_staying_open(status, ordered) {
+          await Server.orders.close_early(status.id, @decision.seen, none)
+          await on.done()
+        }
       }
     >
       "Cancel the closing at {clock.text(ordered)}"
