@@ -1,6 +1,6 @@
 import calls { ExportCall }
 import tasks
-import test_tabs { css, role }
+import test_tabs { css, in_row, role }
 import server/scenarios { becomes_true, wait }
 import ../share/clock { at }
 import ./gates { restart }
@@ -176,5 +176,17 @@ test "no single tap on any button reopens a lift, or puts off its closing" with 
         == (true, before.closure, before.reported_close, before.ordered_close)
       if tab.is_visible(role(:button, "Cancel")) { tab.click("Cancel") }
     }
+  })
+}
+
+test "an attendant can't reopen a lift that the controller closed early from the gates' screen"
+    with test_tabs {
+  play(() => {
+    (office, ann) = (open_resort().open_tab("/gates"), attendant_of("ann", ["seelift"]))
+    office.type(in_row("Seelift", "Closing early today at"), "10:01")
+    office.click(in_row("Seelift", "Close early"))
+    wait(2m)
+    ann.send(gates.close_early("seelift", none))
+    expect status_now("seelift").condition(10 * 60 + 2) is :finished
   })
 }
