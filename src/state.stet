@@ -156,6 +156,15 @@ pub State is saved_state.Stored {
       tx.keeps_rule("only a controller can close or reopen anything", same_orders or is_controller)
     proved require kept_orders
 
+    // An attendant can cancel a closing that's in a report, whoever put it there.
+    reports_no_closing =
+      reports.all_new_values(before.reports, report => report.early_close, early => early is none)
+    kept_closings = tx.keeps_rule(
+      "a controller's early closing isn't saved where an attendant could undo it",
+      reports_no_closing or not is_controller,
+    )
+    proved require kept_closings
+
     only_own_stay = stays.all_changes(before.stays, (user_id, _, _) => user_id == tx.user_id)
       and stays.all_new_values(before.stays, stay => stay.owner, owner => owner == tx.user_id)
     kept_stays = tx.keeps_rule("only a visitor can change where they're staying", only_own_stay)

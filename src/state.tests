@@ -124,6 +124,20 @@ test "only a controller can close or reopen anything" {
   expect needs_controller(db => db.orders.put("other", Order { closure: halt }))
 }
 
+test "a controller's early closing isn't saved where an attendant could undo it" {
+  early_close = EarlyClose { minute: 900, day: time.date(Moment.epoch()) }
+  expect is_allowed("ann", :attendant, db => db.reports.put("chair", Report { early_close }))
+  expect not is_allowed("bo", :controller, db => db.reports.put("chair", Report { early_close }))
+
+  // A controller can still cancel an attendant's, or report something else beside it.
+  var before = sample_state()
+  before.reports.put("chair", Report { early_close })
+  expect is_allowed_from(before, db => {
+    db.reports.put("chair", each(Report {}, Report { early_close, stop: halt }))
+    db.log.put("2", entry_by("bo"))
+  })
+}
+
 test "only a visitor can change where they're staying" {
   stay = Stay { village_id: "foot", ability: :blue }
   expect is_allowed("ann", :visitor, db => db.stays.put("ann", Private("ann", stay)))
