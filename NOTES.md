@@ -15,7 +15,7 @@ Routes
 Who may do what
 - Anyone may see the lifts and plan a way home, with or without an account.
 - Only a controller can change the areas, the lifts and the runs, or say who attends a lift.
-- Attendants update only their own lifts. A controller can report for any lift.
+- Attendants update only their own lifts. A controller can report for any lift, but their early closing is always an order, whichever screen it's from.
 - Only a controller can close or reopen a lift or a run. Nothing that an attendant reports reopens it, or puts off a closing that the controller has ordered.
 - Only a controller sees the cut-off board, the log and the list of people.
 - Nobody else, not even a controller, can see or change where a visitor is staying.

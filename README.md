@@ -30,12 +30,13 @@ About the server's answers, for any saved resort at any time. src/way_home.stet 
 - **The warning before a closure** names just the areas that can reach a village now, by any runs, and couldn't without that lift or run.
 
 About reports and orders:
-- A report is accepted exactly when it's from one of that lift's attendants or a controller, and it's valid and not stale. A controller's order is accepted exactly when it's valid and not stale.
+- A report is accepted exactly when it's from one of that lift's attendants or a controller, and it's valid and not stale, except that a controller can't report an early closing. A controller's order is accepted exactly when it's valid and not stale.
 - Each is saved as it was sent, and changes nothing else but the log. So entering a wait can't clear a stop, or touch another lift.
 
 About every change to the saved data:
 - An attendant changes only the reports of their own lifts.
 - Only a controller can close or reopen anything, change the resort, or say who attends a lift.
+- A controller's early closing is never saved as a report, which an attendant could cancel.
 - Every lift and run joins areas that exist.
 - No change makes a run go uphill. One that an earlier release saved can still be there.
 - Nobody changes another's stay.

@@ -27,6 +27,13 @@ pub fn lift_to_report(db: State, tx: Tx, id: Str) -> Link {
   lift
 }
 
+// An attendant can cancel a reported closing, so a controller has to order theirs.
+pub fn check_may_report_closing(tx: Tx) {
+  if roles.with_rank(tx.role) is :controller {
+    fail calls.invalid("A controller's early closing has to be an order. Close it under Lifts.")
+  }
+}
+
 pub fn own_stay(db: State, user: User) -> Stay? {
   claim if result is not none { db.stays.row(user.id)?.owner == user.id }
 

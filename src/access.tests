@@ -79,12 +79,33 @@ test "not even a controller can tell where a visitor is staying" with scenarios 
     // This is the lift to the village where she's staying in the first world.
     expect try_lift_changes(anonymous(), "arvenbahn") == [401, 401, 401, 401, 401]
     expect try_lift_changes(bo, "arvenbahn") == [403, 403, 403, 403, 403]
-    expect try_lift_changes(controller, "arvenbahn") == [200, 200, 200, 200, 200]
+    controller.send(Server.gates.report_early_close("arvenbahn", Seen.of(none), none))
+    expect try_lift_changes(controller, "arvenbahn") == [400, 200, 200, 200, 200]
 
     // Cy chooses a password by a mailed link and is given a lift, and Di's invitation is withdrawn.
     _ = attendant_of("cy", ["seelift"])
     controller.send(Server.people.invite("Di", "di@example.com", :visitor))
     controller.send(Server.people.withdraw(invitee_id(controller)))
+  })
+}
+
+// The test above would be too large with a fourth outsider.
+test "nor can the attendant of the lift to their village" with scenarios {
+  set_time_limit(5m)
+  two_worlds.run(play, worlds => {
+    (_, ann, bo) = (open_resort(), joined("ann"), attendant_of("bo", ["arvenbahn"]))
+    _ = worlds.secretly_either(
+      owner: ann,
+      outsiders: [bo],
+      () => ann.post_call(Server.stays.remember("arvenried", :blue)),
+      () => ann.post_call(Server.stays.remember("tschuggen", :red)),
+    )
+
+    for (home_id, ability) in [("arvenried", Ability.blue), ("tschuggen", Ability.red)] {
+      _ = bo.send(Server.trips.plan("mittelgrat", home_id, ability))
+    }
+
+    expect try_lift_changes(bo, "arvenbahn") == [200, 403, 403, 403, 403]
   })
 }
 

@@ -70,7 +70,7 @@ export mutation report_wait(edit db: State, edit tx: Tx, id: Text, minutes: Wait
   log.record(edit db.log, edit tx, lift, "Wait of {minutes} min")
 }
 
-// With no time, the lift goes back to its usual hours.
+// With no time, the lift goes back to its usual hours, which is all that a controller can do here.
 export mutation report_early_close(
   edit db: State,
   edit tx: Tx,
@@ -81,6 +81,7 @@ export mutation report_early_close(
   spec asked = early_closing.asked_for(closes, old tx.now)
   claim succeeds
     == (is_at_gate(old db, old tx, id)
+      and (closes is none or old tx.role < Role.controller.rank())
       and old db.links.row(id) is some(link)
       and early_closing.may_replace(
         old db.report(id).early_close,
@@ -95,6 +96,7 @@ export mutation report_early_close(
   }
 
   lift = access.lift_to_report(db, tx, id)
+  if closes is not none { access.check_may_report_closing(tx) }
   report = db.report(id)
   early_close = early_closing.replace(report.early_close, seen, closes, lift, tx.now)
   if early_close is some(wanted)

@@ -51,7 +51,14 @@ test "an attendant reports for their own lifts, and nobody else but a controller
 
     expect status_now("seelift") == before
     for report in every_report("seelift") { ann.send(report) }
-    for report in every_report("eislift") { controller.send(report) }
+    controller.send(Server.gates.report_wait("eislift", 10))
+    controller.send(restart("eislift"))
+    controller.send(Server.gates.report_stopped("eislift", :wind))
+    expect controller.send(close_early("eislift", "15:00")) fails e
+      and e.message.contains("has to be an order")
+    bo.send(close_early("eislift", "14:00"))
+    controller.send(close_early("eislift", none))
+    bo.send(close_early("eislift", "15:00"))
     for id in ["seelift", "eislift"] {
       after = status_now(id)
       expect after.wait == 10 and after.closes() == 15 * 60 and after.stop?.reason == :wind
@@ -86,26 +93,26 @@ test "a late report of running doesn't clear a newer stop, and nor does a wait" 
 
 test "an early closing is between now and the usual time, and isn't replaced unseen" {
   play(() => {
-    controller = open_resort()
+    (_, ann) = (open_resort(), attendant_of("ann", ["seelift"]))
     wait_until("14:00")
-    expect controller.send(close_early("seelift", "13:59")) fails e
+    expect ann.send(close_early("seelift", "13:59")) fails e
       and e.message == "13:59 has already passed."
-    expect controller.send(close_early("seelift", "15:45")) fails e
+    expect ann.send(close_early("seelift", "15:45")) fails e
       and e.message == "Choose a time before the usual 15:45."
 
     late = close_early("seelift", "15:44")
-    controller.send(close_early("seelift", "14:00"))
-    expect controller.send(late) fails e and e.message.contains("Someone has just changed")
+    ann.send(close_early("seelift", "14:00"))
+    expect ann.send(late) fails e and e.message.contains("Someone has just changed")
     expect status_now("seelift").closes() == 14 * 60
-    controller.send(close_early("seelift", none))
+    ann.send(close_early("seelift", none))
     expect status_now("seelift").closes() == 15 * 60 + 45
   })
 }
 
 test "reports survive a restart, and only a stop lasts past Swiss midnight" {
   play(() => {
-    controller = open_resort()
-    for report in every_report("seelift") { controller.send(report) }
+    (_, ann) = (open_resort(), attendant_of("ann", ["seelift"]))
+    for report in every_report("seelift") { ann.send(report) }
     kill()
     start([])
     wait_until("23:59")

@@ -188,5 +188,9 @@ test "an attendant can't reopen a lift that the controller closed early from the
     wait(2m)
     ann.send(gates.close_early("seelift", none))
     expect status_now("seelift").condition(10 * 60 + 2) is :finished
+
+    office.click("Cancel the order to close at 10:01")
+    office.click("Keep it open")
+    expect status_now("seelift").condition(10 * 60 + 2) is :running
   })
 }

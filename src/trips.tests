@@ -4,6 +4,7 @@ import server/scenarios { anonymous, becomes_true, move_clock, wait }
 import ./gates { close_early }
 import ./main { play }
 import ./orders
+import ./postings { attendant_of }
 import ./sample { open_resort }
 import ./today { wait_until }
 
@@ -35,7 +36,7 @@ test "the last departure counts each wait on the way, and an early closing furth
       == "15:27 seeweg, 15:34 seelift, 15:51 panorama, 16:02 arvenbahn, 16:11"
 
     controller.send(Server.gates.report_wait("arvenbahn", 5))
-    controller.send(close_early("seelift", "15:00"))
+    attendant_of("ann", ["seelift"]).send(close_early("seelift", "15:00"))
     expect last_way("mittelgrat", "arvenried")
       == "14:42 seeweg, 14:49 seelift, 15:06 panorama, 15:17 arvenpiste, 15:29"
   })
@@ -242,7 +243,8 @@ test "with no signal, a timetable for leaving now is taken away once it's old" w
 
 test "a timetable shows an early closing, and stays until its last minute is over" with test_tabs {
   play(() => {
-    open_resort().send(close_early("seelift", "15:00"))
+    _ = open_resort()
+    attendant_of("ann", ["seelift"]).send(close_early("seelift", "15:00"))
     wait_until("14:59")
     tab = open_tab("/?from=seeboden&home=arvenried")
     expect tab.texts(css(".route li"))[0]

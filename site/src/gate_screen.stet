@@ -4,7 +4,9 @@ import icons { Icon }
 import widgets/relative_time { RelativeTime }
 import ../../share/clock
 import ../../share/status { Halt, LinkStatus, Reason }
+import ../../src/account
 import ../../src/gates
+import ../../src/orders
 import ../../src/today
 import ./condition_badge { ConditionBadge }
 import ./kind_mark { KindMark }
@@ -15,6 +17,7 @@ import ./resort_clock { ClockFace, resort_clock }
 view GateScreen() at "/gates" in Wide {
   live sent_time = await Server.today.resort_time()
   live lifts = await Server.gates.mine()
+  live profile = await Server.account.profile()
   live now = resort_clock(@sent_time)
 
   <title>"Your gates"</title>
@@ -25,11 +28,13 @@ view GateScreen() at "/gates" in Wide {
     </p>
   }
   <div class="gates">
-    for lift in @lifts { <Gate lift={lift} minute={@now.minute}/> }
+    for lift in @lifts {
+      <Gate lift={lift} minute={@now.minute} gives_orders={@profile.role is :controller}/>
+    }
   </div>
 }
 
-view Gate(lift: LinkStatus, minute: Int) {
+view Gate(lift: LinkStatus, minute: Int, gives_orders: Bool) {
   <article class="card gate" aria-label={lift.link.name}>
     <header>
       <KindMark kind={lift.link.kind}/>
@@ -50,7 +55,7 @@ view Gate(lift: LinkStatus, minute: Int) {
       </button>
     }
     <WaitReport lift={lift}/>
-    <ClosingReport lift={lift}/>
+    <EarlyClosing lift={lift} gives_orders={gives_orders}/>
   </article>
 }
 
@@ -123,8 +128,10 @@ view WaitReport(lift: LinkStatus) {
   </div>
 }
 
-view ClosingReport(lift: LinkStatus) {
-  live decision = calls.deciding_on(lift.reported_close)
+// A controller's is an order, so that an attendant can't cancel it.
+view EarlyClosing(lift: LinkStatus, gives_orders: Bool) {
+  live report_decision = calls.deciding_on(lift.reported_close)
+  live order_decision = calls.deciding_on(lift.ordered_close)
 
   <div class="gate-part">
     <h3>
@@ -139,7 +146,12 @@ view ClosingReport(lift: LinkStatus) {
     <form
       class="inline-form"
       on.submit={
-        await Server.gates.report_early_close(lift.id, @decision.seen, form)
+        if gives_orders {
+          await Server.orders.close_early(lift.id, @order_decision.seen, form)
+        } else {
+          await Server.gates.report_early_close(lift.id, @report_decision.seen, form)
+        }
+
         form.reset()
       }
     >
@@ -150,11 +162,22 @@ view ClosingReport(lift: LinkStatus) {
       <button
         on.click={
           if await reopening.confirm_staying_open(lift, reported) {
-            await Server.gates.report_early_close(lift.id, @decision.seen, none)
+            await Server.gates.report_early_close(lift.id, @report_decision.seen, none)
           }
         }
       >
         "Cancel the closing at {clock.text(reported)}"
+      </button>
+    }
+    if gives_orders and lift.ordered_close is some(ordered) {
+      <button
+        on.click={
+          if await reopening.confirm_staying_open(lift, ordered) {
+            await Server.orders.close_early(lift.id, @order_decision.seen, none)
+          }
+        }
+      >
+        "Cancel the order to close at {clock.text(ordered)}"
       </button>
     }
   </div>
