@@ -49,3 +49,14 @@ test "a stay in a place that's no longer a village isn't offered" {
     expect ann.send(Server.stays.mine()) is none
   })
 }
+
+test "a remembered stay doesn't send a visitor down a black run when they asked for blue"
+    with test_tabs {
+  play(() => {
+    (_, ann) = (open_resort(), joined("ann"))
+    (remembered, link) = each((Ability.black, "runs=blue"), (Ability.blue, "home=tschuggen"))
+    ann.send(Server.stays.remember("tschuggen", remembered))
+    tab = ann.open_tab("/?from=sunnegg&{link}")
+    expect tab.texts(css(".route strong")) == ["Tschuggenbahn", "Tschuggen"]
+  })
+}
