@@ -1,4 +1,4 @@
-import test_tabs { css }
+import test_tabs { BrowserTab, css }
 import server/scenarios { anonymous }
 import ../share/resort { Area }
 import ./account { joined }
@@ -59,4 +59,34 @@ test "a remembered stay doesn't send a visitor down a black run when they asked 
     tab = ann.open_tab("/?from=sunnegg&{link}")
     expect tab.texts(css(".route strong")) == ["Tschuggenbahn", "Tschuggen"]
   })
+}
+
+test "the village and the runs each come from the address, or else from what's remembered"
+    with test_tabs {
+  set_time_limit(2m)
+  play(() => {
+    (_, ann) = (open_resort(), joined("ann"))
+    remembered = each(none, some(Ability.blue), some(Ability.black))
+    if remembered is some(ability) { ann.send(Server.stays.remember("tschuggen", ability)) }
+    tab = ann.open_tab("/")
+    for home in [none, some("arvenried")] {
+      for runs in [none, some(Ability.lifts_only), some(Ability.black)] {
+        choices = [home.map(it => "&home={it}"), runs.map(it => "&runs={it.name}")]
+        tab.visit("/?from=sunnegg{choices.filter_map(it => copy it).join("")}")
+        village = home else if remembered is none { "" } else { "tschuggen" }
+        ability = runs else remembered else Ability.black
+        check_choices(tab, village, ability)
+
+        // The link back to the screen changes neither.
+        tab.click("Lifts")
+        tab.click("Way home")
+        check_choices(tab, village, ability)
+      }
+    }
+  })
+}
+
+fn check_choices(tab: BrowserTab, village_id: Str, ability: Ability) {
+  expect tab.value("I'm staying in") == village_id
+  expect tab.texts(css(".ability [aria-pressed=true]")) == [ability.title]
 }
