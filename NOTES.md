@@ -27,7 +27,7 @@ The resort
 
 ## Other rules
 - Departures, closing times and the countdown are in Swiss time, whatever the device's own zone or clock says. With no signal, the countdown goes on, and the page says that it's out of date.
-- Unless a visitor chooses otherwise, a route may use a run of any color.
+- The village and the runs each come from the page's address if they're there, and otherwise from the visitor's remembered stay. With neither, a route may use a run of any color.
 - A lift with no wait reported today counts as having none.
 - A gondola, a cable car or a funicular can be marked as carrying people both ways. It then has one wait and one closing time for both.
 - An early closing has to be before the usual time, and can't be in the past. An attendant's can't be later than the controller's. If there are several closing times, the earliest counts.

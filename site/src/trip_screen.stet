@@ -21,26 +21,31 @@ pub var last_address: Href = "/"
 view TripScreen(
   edit from: Text = "",
   edit home: Text = "",
-  edit runs: Ability = :black,
+  edit runs: Ability? = none,
 ) at "/" in Wide {
   live sent_time = await Server.today.resort_time()
-  live plan = await Server.trips.plan(@from, @home, @runs)
+  live plan = await Server.trips.plan(@from, @home, @runs else :black)
   live profile = await Server.account.profile_if_any()
   live saved = await Server.stays.mine()
   live now = resort_clock(@sent_time)
   live villages = @plan.all_areas.filter(it => it.area.is_village)
 
+  // It fills in only what the address leaves out.
   task start_from_saved_stay {
-    run while @home.is_empty() and @saved is not none
+    run while (@home.is_empty() or @runs is none) and @saved is not none
 
     stay = copy (@saved else return)
-    (@home, @runs) = (stay.village_id, stay.ability)
+    if @home.is_empty() { @home = stay.village_id }
+    if @runs is none { @runs = stay.ability }
   }
 
   task keep_address {
     restart on @from, @home, @runs
 
-    @last_address = "/?from={@from}&home={@home}&runs={@runs.name}"
+    @last_address = match @runs {
+      some(ability) => "/?from={@from}&home={@home}&runs={ability.name}"
+      none => "/?from={@from}&home={@home}"
+    }
   }
 
   <header><h1>"Your last way home"</h1><ClockFace minute={@now.minute}/></header>
