@@ -3,7 +3,12 @@
 ## Open questions
 - **Is boarding at the closing minute in time?** The brief says "before it closes", so no. A lift that closes at 16:30 has to be boarded by 16:29, after its queue. Someone who is still queuing at 16:30 counts as stranded, even though many resorts would let them on.
 - **Do attendants' reports last overnight?** A wait and an early closing end at midnight. A stop stays until someone reports the lift running, which is the safer guess.
-- **Do lifts have opening times?** The brief gives none, so a lift counts as open from midnight. Nothing can close after midnight.
+- **Do lifts have opening times?** The brief gives none, so a lift counts as open from midnight. So someone who is still out at 00:30 is given a route by lifts that aren't running yet, and not the advice to call 112. Nothing can close after midnight, and a closing time of 00:30 means shut for the rest of the day. The alternative is an opening time for each lift.
+- **Should the warning before a closure count weaker skiers?** It assumes that everyone can ski black runs, and says so. In the sample, closing the Tschuggenbahn leaves no other way to Tschuggen than a black run, and no area is named. Closing early gives no warning at all. The alternative is a list for each color, for both kinds of closing.
+- **May an attendant restart a lift that a controller has reported stopped?** Yes, since a controller may just be passing on a radio call. To keep a lift shut, they close it under Lifts. The alternative is to treat a controller's stop as a closure, as their early closing is an order.
+- **Should routes use an uphill run that an earlier release saved?** They do, until a controller mends it, and nothing points it out. It comes from a changed altitude, which is likelier to be wrong than the run. The alternative is to treat it as closed.
+- **Should a route outlast a change of screen with no signal?** It stays while its screen is open. But a link or a reload then shows an error, and Back only brings the route back for about five minutes. The alternative is to keep the last plan on the device.
+- **How much of the log does a controller need?** A week is kept, but only the latest 200 lines can be read, which may be an hour's waits at a large resort. The alternative is paging.
 
 ## Rules that always hold
 Routes
@@ -38,7 +43,6 @@ The resort
 - An area is "about to be cut off" from a village in the last hour before its last departure.
 - An area can't be removed while a lift or a run uses it. Removing a lift removes its reports and its attendants' postings.
 - No two areas have the same name, and nor do two lifts or runs. A lift can't be turned into a run or back.
-- An uphill run that's already in the saved data doesn't stop the server, and routes use it until a controller mends it.
 - The controller sees the log's latest 200 lines, and finds visitors' accounts by a search.
 - An attendant who is given another role loses their lifts.
 - The sample resort can only be loaded while there are no areas.

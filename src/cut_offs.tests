@@ -1,5 +1,5 @@
 // The answers here were worked out by hand, from the tables in sample.stet.
-import test_tabs { BrowserTab, css }
+import test_tabs { BrowserTab, css, role }
 import server/scenarios { becomes_true, wait }
 import ./gates
 import ./main { play }
@@ -65,7 +65,8 @@ test "before closing something, a controller is told whom that would strand" wit
     expect tab.texts(css(".losses li")) == ["From Arvenried: Mittelgrat, Seeboden"]
     tab.click("Done")
     tab.click("Close or reopen Arvenpiste")
-    expect tab.is_visible("Closing it now would cut nobody off who can ski any run.")
+    expect tab.is_visible("Closing it now would cut nobody off who can ski black runs.")
+    expect tab.has_text(role(:dialog), "People who need easier runs aren't counted")
   })
 }
 

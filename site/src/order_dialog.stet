@@ -37,7 +37,7 @@ view Losses(link_id: Text) {
   losses = @found else return
 
   if losses.is_empty() {
-    <p class="muted">"Closing it now would cut nobody off who can ski any run."</p>
+    <p class="muted">"Closing it now would cut nobody off who can ski black runs."</p>
   } else {
     <div class="alert warning losses">
       <strong>"Closing it now would cut these areas off"</strong>
@@ -48,6 +48,7 @@ view Losses(link_id: Text) {
       </ul>
     </div>
   }
+  <p class="muted">"People who need easier runs aren't counted, and may lose their way home."</p>
 }
 
 view CloseNow(status: LinkStatus, on.done) {
