@@ -24,7 +24,7 @@ Who may do what
 - Only a controller can close or reopen a lift or a run. Nothing that an attendant reports reopens it, or puts off a closing that the controller has ordered.
 - Only a controller sees the cut-off board, the log and the list of people.
 - Nobody else, not even a controller, can see or change where a visitor is staying.
-- Every report and order adds a line to the log, which says who really made it. The log's lines are never edited, and are kept for at least a week.
+- Every report and order adds a line to the log, which says who really made it, except a "Running" or a "Reopen" that finds nothing to end. The log's lines are never edited, and are kept for at least a week.
 
 The resort
 - Every lift and run joins two different areas that exist.

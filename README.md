@@ -32,6 +32,7 @@ About the server's answers, for any saved resort at any time. src/way_home.stet 
 About reports and orders:
 - A report is accepted exactly when it's from one of that lift's attendants or a controller, and it's valid and not stale, except that a controller can't report an early closing. A controller's order is accepted exactly when it's valid and not stale.
 - Each is saved as it was sent, and changes nothing else but the log. So entering a wait can't clear a stop, or touch another lift.
+- Each adds a line to the log that names that lift or run, and its sender. Only a "Running" or a "Reopen" that finds nothing to end may add none.
 
 About every change to the saved data:
 - An attendant changes only the reports of their own lifts.
@@ -53,7 +54,7 @@ About where a visitor is staying:
 
 ## What's checked as it runs
 Every change is checked for these, and isn't saved if it fails:
-- A change to a lift's report or order adds a line to the log.
+- A change to a lift's report or order adds a line to the log. This also covers exports that are added later, which the proof above doesn't.
 - Only a controller sets someone else's name.
 
 ## What's only tested

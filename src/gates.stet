@@ -26,6 +26,8 @@ export mutation report_stopped(edit db: State, edit tx: Tx, id: Text, reason: Re
       and only_sets(db, old db, id, Report { ..old db.report(id), stop: db.report(id).stop })
   }
 
+  claim if succeeds { log.has_new_line(db, old db, old tx, id) }
+
   lift = access.lift_to_report(db, tx, id)
   report = db.report(id)
   stop = Halt { reason, since: report.stop?.since else tx.now, revision: tx.new_id() }
@@ -40,6 +42,10 @@ export mutation report_running(edit db: State, edit tx: Tx, id: Text, seen: Seen
     == (is_at_gate(old db, old tx, id) and old db.order(id).closure is none and is_current)
   claim if succeeds {
     only_sets(db, old db, id, Report { ..old db.report(id), stop: none })
+  }
+
+  claim if succeeds and old db.report(id).stop is not none {
+    log.has_new_line(db, old db, old tx, id)
   }
 
   lift = access.lift_to_report(db, tx, id)
@@ -63,6 +69,8 @@ export mutation report_wait(edit db: State, edit tx: Tx, id: Text, minutes: Wait
   claim if succeeds {
     only_sets(db, old db, id, Report { ..old db.report(id), wait: queue })
   }
+
+  claim if succeeds { log.has_new_line(db, old db, old tx, id) }
 
   lift = access.lift_to_report(db, tx, id)
   wait = Wait { minutes, day: today.at_resort(tx.now).date, reported: tx.now }
@@ -94,6 +102,8 @@ export mutation report_early_close(
   claim if succeeds {
     only_sets(db, old db, id, Report { ..old db.report(id), early_close: asked })
   }
+
+  claim if succeeds { log.has_new_line(db, old db, old tx, id) }
 
   lift = access.lift_to_report(db, tx, id)
   if closes is not none { access.check_may_report_closing(tx) }

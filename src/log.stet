@@ -24,6 +24,16 @@ pub fn record(edit lines: store.Table<Text, LogEntry>, edit tx: Tx, link: Link, 
   prove lines.row(line_id) is not none and (old lines).row(line_id) is none
 }
 
+// The log has a new line about this lift or run, in the name of whoever sent the change.
+pub spec fn has_new_line(db: State, before: State, tx: Tx, link_id: Str) -> Bool {
+  any id: Text {
+    before.log.row(id) is none
+      and db.log.row(id) is some(line)
+      and line.link_name == before.links.row(link_id)?.name
+      and line.user_id == tx.user_id
+  }
+}
+
 // Any number over one catches up in time, and a small one keeps each report quick.
 const dropped_at_once = 20
 

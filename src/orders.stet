@@ -16,6 +16,8 @@ export mutation close(_: Staff, edit db: State, edit tx: Tx, id: Text, reason: R
       and only_sets(db, old db, id, Order { ..old db.order(id), closure: db.order(id).closure })
   }
 
+  claim if succeeds { log.has_new_line(db, old db, old tx, id) }
+
   link = links.find(db, id)
   order = db.order(id)
   closure = Halt { reason, since: order.closure?.since else tx.now, revision: tx.new_id() }
@@ -29,6 +31,10 @@ export mutation reopen(_: Staff, edit db: State, edit tx: Tx, id: Text, seen: Se
   claim succeeds == (old db.links.row(id) is not none and is_current)
   claim if succeeds {
     only_sets(db, old db, id, Order { ..old db.order(id), closure: none })
+  }
+
+  claim if succeeds and old db.order(id).closure is not none {
+    log.has_new_line(db, old db, old tx, id)
   }
 
   link = links.find(db, id)
@@ -64,6 +70,8 @@ export mutation close_early(
   claim if succeeds {
     only_sets(db, old db, id, Order { ..old db.order(id), early_close: asked })
   }
+
+  claim if succeeds { log.has_new_line(db, old db, old tx, id) }
 
   (link, order) = (links.find(db, id), db.order(id))
   early_close = early_closing.replace(order.early_close, seen, closes, link, tx.now)
