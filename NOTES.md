@@ -31,7 +31,7 @@ The resort
 - No change leaves a run going uphill, whether it's to the run or to an area's altitude. A run may be level.
 
 ## Other rules
-- Departures, closing times and the countdown are in Swiss time, whatever the device's own zone or clock says. With no signal, the countdown goes on, and the page says that it's out of date.
+- Departures, closing times and the countdown are in Swiss time, whatever the device's own zone or clock says. With no signal, the countdown goes on, and the page says that it's out of date. An open page's clock never goes back, so if the server's is put back, the page is ahead until that catches up or it's reloaded.
 - The village and the runs each come from the page's address if they're there, and otherwise from the visitor's remembered stay. With neither, a route may use a run of any color.
 - A lift with no wait reported today counts as having none.
 - A gondola, a cable car or a funicular can be marked as carrying people both ways. It then has one wait and one closing time for both.

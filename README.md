@@ -60,6 +60,7 @@ Every change is checked for these, and isn't saved if it fails:
 ## What's only tested
 - Everything on the page, including the countdown, the map, and which areas it calls "about to be cut off".
 - The date and time in Switzerland.
+- That each new stop or closure makes an earlier "Running" or "Reopen" stale. The proofs only show that one is refused if its revision isn't the saved one.
 - Which lift the cut-off board names as deciding a departure, the order of each list, and the wording of the log's lines.
 - That a controller's valid areas, lifts, runs and postings are accepted, that names are unique, and that a lift's reports, orders and postings go with it.
 - Accounts and roles, and that only controllers see the cut-off board, the log and the people.
