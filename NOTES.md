@@ -4,7 +4,7 @@
 - **Is boarding at the closing minute in time?** The brief says "before it closes", so no. A lift that closes at 16:30 has to be boarded by 16:29, after its queue. Someone who is still queuing at 16:30 counts as stranded, even though many resorts would let them on.
 - **Do attendants' reports last overnight?** A wait and an early closing end at midnight. A stop stays until someone reports the lift running, which is the safer guess.
 - **Do lifts have opening times?** The brief gives none, so a lift counts as open from midnight. So someone who is still out at 00:30 is given a route by lifts that aren't running yet, and not the advice to call 112. Nothing can close after midnight, and a closing time of 00:30 means shut for the rest of the day. The alternative is an opening time for each lift.
-- **Should the warning before a closure count weaker skiers?** It assumes that everyone can ski black runs, and says so. In the sample, closing the Tschuggenbahn leaves no other way to Tschuggen than a black run, and no area is named. Closing early gives no warning at all. The alternative is a list for each color, for both kinds of closing.
+- **Should the warning before a closure count weaker skiers?** It assumes that everyone can ski black runs, and says so. In the sample, closing the Tschuggenbahn leaves no other way to Tschuggen than a black run, and no area is named as cut off from it. Closing early gives no warning at all. The alternative is a list for each color, for both kinds of closing.
 - **May an attendant restart a lift that a controller has reported stopped?** Yes, since a controller may just be passing on a radio call. To keep a lift shut, they close it under Lifts. The alternative is to treat a controller's stop as a closure, as their early closing is an order.
 - **Should routes use an uphill run that an earlier release saved?** They do, until a controller mends it, and nothing points it out. It comes from a changed altitude, which is likelier to be wrong than the run. The alternative is to treat it as closed.
 - **Should a route outlast a change of screen with no signal?** It stays while its screen is open. But a link or a reload then shows an error, and Back only brings the route back for about five minutes. The alternative is to keep the last plan on the device.
