@@ -1,14 +1,8 @@
 # Notes
 
 ## Open questions
-- **Is boarding at the closing minute in time?** The brief says "before it closes", so no. A lift that closes at 16:30 has to be boarded by 16:29, after its queue. Someone who is still queuing at 16:30 counts as stranded, even though many resorts would let them on.
-- **Do attendants' reports last overnight?** A wait and an early closing end at midnight. A stop stays until someone reports the lift running, which is the safer guess.
 - **Do lifts have opening times?** The brief gives none, so a lift counts as open from midnight. So someone who is still out at 00:30 is given a route by lifts that aren't running yet, and not the advice to call 112. Nothing can close after midnight, and a closing time of 00:30 means shut for the rest of the day. The alternative is an opening time for each lift.
 - **Should the warning before a closure count weaker skiers?** It assumes that everyone can ski black runs, and says so. In the sample, closing the Tschuggenbahn leaves no other way to Tschuggen than a black run, and no area is named as cut off from it. Closing early gives no warning at all. The alternative is a list for each color, for both kinds of closing.
-- **May an attendant restart a lift that a controller has reported stopped?** Yes, since a controller may just be passing on a radio call. To keep a lift shut, they close it under Lifts. The alternative is to treat a controller's stop as a closure, as their early closing is an order.
-- **Should routes use an uphill run that an earlier release saved?** They do, until a controller mends it, and nothing points it out. It comes from a changed altitude, which is likelier to be wrong than the run. The alternative is to treat it as closed.
-- **Should a route outlast a change of screen with no signal?** It stays while its screen is open. But a link or a reload then shows an error, and Back only brings the route back for about five minutes. The alternative is to keep the last plan on the device.
-- **How much of the log does a controller need?** A week is kept, but only the latest 200 lines can be read, which may be an hour's waits at a large resort. The alternative is paging.
 
 ## Rules that always hold
 Routes
@@ -33,9 +27,12 @@ The resort
 ## Other rules
 - Departures, closing times and the countdown are in Swiss time, whatever the device's own zone or clock says. With no signal, the countdown goes on, and the page says that it's out of date. An open page's clock never goes back, so if the server's is put back, the page is ahead until that catches up or it's reloaded.
 - The village and the runs each come from the page's address if they're there, and otherwise from the visitor's remembered stay. With neither, a route may use a run of any color.
+- Boarding at the closing minute is too late. A lift that closes at 16:30 has to be boarded by 16:29, after its queue.
+- A wait and an early closing end at midnight. A stop lasts until someone reports the lift running.
 - A lift with no wait reported today counts as having none.
 - A gondola, a cable car or a funicular can be marked as carrying people both ways. It then has one wait and one closing time for both.
 - An early closing has to be before the usual time, and can't be in the past. An attendant's can't be later than the controller's. If there are several closing times, the earliest counts.
+- An attendant may restart a lift that a controller only reported stopped. To keep it shut, a controller closes it under Lifts.
 - A closed lift can be reported stopped, but not running. If it's stopped, it stays so when it's reopened.
 - "Running", "Reopen" and any change to an early closing are refused if someone has changed that since the screen showed it. "Stopped" is never refused for that.
 - "Running", "Reopen" and cancelling an early closing each ask first, so that one stray tap can't do them.
@@ -43,6 +40,6 @@ The resort
 - An area is "about to be cut off" from a village in the last hour before its last departure.
 - An area can't be removed while a lift or a run uses it. Removing a lift removes its reports and its attendants' postings.
 - No two areas have the same name, and nor do two lifts or runs. A lift can't be turned into a run or back.
-- The controller sees the log's latest 200 lines, and finds visitors' accounts by a search.
+- The controller finds visitors' accounts by a search.
 - An attendant who is given another role loses their lifts.
 - The sample resort can only be loaded while there are no areas.

@@ -8,6 +8,11 @@ A ski resort's lift status page, which works out the latest time to leave each a
 
 Every open page follows the others' changes. NOTES.md has the rules, and the open questions.
 
+## Limits
+- An uphill run that an earlier release saved is used in routes until a controller mends it, and nothing points it out.
+- With no signal, a route stays while its screen is open, but a change of screen or a reload may lose it.
+- The log shows its latest 200 lines, though a week's are kept.
+
 ## Starting it
 It needs Node 22.15 or later.
 
