@@ -292,3 +292,17 @@ test "with no signal, Back doesn't bring back a departure that has gone" with te
     expect answer(tab) == "No way to Arvenried The last departure from Seeboden was at 15:44."
   })
 }
+
+test "at night a visitor is told when the resort opens, and isn't sent to a lift" with test_tabs {
+  play(() => {
+    _ = open_resort()
+    wait_until(each("00:30", "08:29"))
+    tab = open_tab("/?from=seeboden&home=arvenried&runs=red")
+    expect not tab.screen().contains("Leave now") and not tab.screen().contains("min left")
+    expect tab.has_text(css("main"), "The resort opens at 08:30")
+    expect tab.count(css("a[href='tel:112']")) == 1
+    expect answer(tab).starts_with("Leave Seeboden by 15:44 In Arvenried at 16:11")
+    expect tab.texts(css(".route time")) == ["15:44", "15:51", "16:02", "16:11"]
+    expect open_tab("/lifts").texts(css(".board header p")) == ["0 of 10 open", "0 of 11 open"]
+  })
+}
