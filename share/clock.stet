@@ -1,7 +1,7 @@
 // Times of day at the resort. Routes are worked out in whole minutes since midnight.
 import time { TimeOfDay }
 
-// Seconds are dropped, which can only make a closing time earlier.
+// Seconds are dropped, as they are wherever a time is shown.
 pub fn minute_of(of_day: TimeOfDay) -> Int {
   claim result * 60_000 <= of_day.ms_since_midnight() < (result + 1) * 60_000
 

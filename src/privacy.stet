@@ -16,6 +16,7 @@ import ./cut_offs
 import ./gates
 import ./links { SavedLink }
 import ./log
+import ./opening
 import ./orders
 import ./postings
 import ./state { State, Stay }
@@ -38,6 +39,7 @@ pub type Query =
   | statuses
   | plan(from_id: Text, home_id: Text, ability: Ability)
   | gates
+  | opening
   | areas
   | links
   | postings
@@ -58,6 +60,7 @@ pub fn asking(worlds: Worlds, user: User?, staff: Staff, now: Now, query: Query)
     :plan(from_id, home_id, ability) =>
       worlds.read_alike(it => trips.plan(it, now, from_id, home_id, ability))
     :gates => worlds.read_alike(it => gates.mine(user else never, it, now))
+    :opening => worlds.read_alike(it => opening.get(staff, it))
     :areas => worlds.read_alike(it => areas.list(staff, it))
     :links => worlds.read_alike(it => links.list(staff, it))
     :postings => worlds.read_alike(it => postings.list(staff, it))
@@ -69,6 +72,13 @@ pub fn asking(worlds: Worlds, user: User?, staff: Staff, now: Now, query: Query)
 
 // ## Mutations
 // One proof for all of these takes too long, so each has its own.
+
+pub fn setting_opening(worlds: Worlds, sent: Tx, staff: Staff, change: Edit<TimeOfDay>) -> Kept
+    fails nothing {
+  claim result
+
+  worlds.write_alike(sent, (db, _) => opening.set(staff, edit db, change))
+}
 
 pub fn adding_area(worlds: Worlds, sent: Tx, staff: Staff, area: Area) -> Kept fails nothing {
   claim result

@@ -8,6 +8,7 @@ import ./cut_offs
 import ./gates
 import ./links
 import ./log
+import ./opening
 import ./orders
 import ./people
 import ./postings
@@ -33,6 +34,7 @@ pub fn add(edit router: backend.Router) {
   gates.add_routes(edit router)
   links.add_routes(edit router)
   log.add_routes(edit router)
+  opening.add_routes(edit router)
   orders.add_routes(edit router)
   people.add_routes(edit router)
   postings.add_routes(edit router)

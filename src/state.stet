@@ -1,9 +1,10 @@
 // What the server saves, and the rules that every change has to follow.
-import time { Date }
+import time { Date, TimeOfDay }
 import server/members
 import server/private_rows { Private }
 import server/saved_state
 import server/store
+import ../share/clock
 import ../share/journey { Ability }
 import ../share/resort { Area, Link }
 import ../share/status { Halt, WaitMinutes }
@@ -37,7 +38,11 @@ pub data LogEntry { at: Moment, user_id: Text, link_name: Text, what: Text }
 
 pub const log_keeps = 7 * 24h
 
+const default_opening: TimeOfDay = TimeOfDay.of(8, 30, 0) else panic("that's a time")
+
 pub type State {
+  pub opening: TimeOfDay = default_opening,  // of every lift and run, every day
+
   pub names: store.Table<Text, UserName> = store.Table(),                           // by user id
   pub areas: store.Table<Text, Area> = store.Table(),                               // by id
   pub links: store.Table<Text, Link, store.InMemory, LinkIndexes> = store.Table(),  // by id
@@ -51,6 +56,9 @@ pub type State {
 }
 
 pub State is store.Tables
+
+// The first minute at which anyone can set off.
+pub fn State.opens(self) -> Size { clock.minute_of(@opening) }
 
 pub fn State.report(self, lift_id: Str) -> Report { @reports.get(lift_id) else Report {} }
 pub fn State.order(self, link_id: Str) -> Order { @orders.get(link_id) else Order {} }
@@ -109,13 +117,14 @@ pub State is saved_state.Stored {
   // This runs after every change, and nothing is saved if a rule is broken. Each `proved require`
   // has `stet prove` show that no mutation can break its rule.
   fn rules(before: State, after: State, edit tx: saved_state.Tx) {
-    State { names, areas, links, postings, reports, orders, stays, log } = after
+    State { opening, names, areas, links, postings, reports, orders, stays, log } = after
     is_controller = tx.role >= Role.controller.rank()
 
     only_own_name = names.all_changes(before.names, (user_id, _, _) => user_id == tx.user_id)
     tx.guard_rule("only a controller can set someone else's name", only_own_name or is_controller)
 
-    same_resort = areas.all_changes(before.areas, (_, _, _) => false)
+    same_resort = opening == before.opening
+      and areas.all_changes(before.areas, (_, _, _) => false)
       and links.all_changes(before.links, (_, _, _) => false)
     kept_resort =
       tx.keeps_rule("only a controller can change the resort", same_resort or is_controller)

@@ -66,6 +66,7 @@ test "only a controller can change the resort" {
   expect needs_controller(db => db.areas.remove("unused"))
   expect needs_controller(db => db.links.put(each("chair", "new"), lift_between("top", "foot")))
   expect needs_controller(db => db.links.remove("chair"))
+  expect needs_controller(db => { db.opening = at("09:00") })
 }
 
 test "every lift and run joins areas that exist" {

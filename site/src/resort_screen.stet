@@ -1,13 +1,17 @@
 // Where a controller describes the resort.
+import editing { Draft }
 import icons { Icon }
+import time { TimeOfDay }
+import ../../share/clock
 import ../../share/resort { Area }
 import ../../share/status { LinkStatus }
 import ../../src/areas { ListedArea }
 import ../../src/links
+import ../../src/opening
 import ../../src/sample
 import ../../src/today
 import ./area_dialog { AreaDialog }
-import ./layout { Wide }
+import ./layout { Field, Wide }
 import ./link_table { LinkTable }
 import ./resort_map { ResortMap }
 
@@ -15,6 +19,7 @@ view ResortScreen() at "/resort" in Wide {
   live all_areas = await Server.areas.list()
   live all_links = await Server.links.list()
   live statuses = await Server.today.statuses()
+  live opening_time = await Server.opening.get()
 
   <title>"Resort"</title>
   <header>
@@ -23,8 +28,31 @@ view ResortScreen() at "/resort" in Wide {
       <button class="primary" on.click={await Server.sample.load()}>"Load a sample resort"</button>
     }
   </header>
+  <Opening saved={@opening_time}/>
   <AreaList all_areas={@all_areas} statuses={@statuses}/>
   <LinkTable all_links={@all_links} all_areas={@all_areas}/>
+}
+
+view Opening(saved: TimeOfDay) {
+  var draft = Draft.of(saved)
+
+  <section class="opening">
+    <header>
+      <hgroup>
+        <h2>"Opens at {clock.text(clock.minute_of(saved))}"</h2>
+        <p>"That goes for every lift and run. A new time counts at once, so today too."</p>
+      </hgroup>
+    </header>
+    <form
+      class="inline-form"
+      edits={edit @draft}
+      key={1}
+      on.submit={await Server.opening.set(form)}
+    >
+      <Field label="Opens every day at" type="time" value={edit @draft} required/>
+      <button>"Set opening"</button>
+    </form>
+  </section>
 }
 
 view AreaList(all_areas: List<ListedArea>, statuses: List<LinkStatus>) {

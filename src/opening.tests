@@ -1,0 +1,43 @@
+import calls { ExportCall }
+import test_tabs { css }
+import server/scenarios { anonymous, kill, start }
+import ../share/clock { at }
+import ./account { joined }
+import ./main { play }
+import ./postings { attendant_of }
+import ./sample { open_resort }
+
+with scenarios
+
+// Changes it from 08:30.
+pub fn open_at(written: Str) -> ExportCall<TimeOfDay> {
+  Server.opening.set(Edit.of(at("08:30"), at(written)))
+}
+
+test "only a controller sets the opening, and not from a screen that's out of date" {
+  play(() => {
+    (controller, ann) = (open_resort(), attendant_of("ann", ["arvenbahn"]))
+    expect ann.send(open_at("09:00")) fails e and e.kind is :forbidden
+    expect joined("cy").send(open_at("09:00")) fails e and e.kind is :forbidden
+    expect anonymous().send(open_at("09:00")) fails e and e.kind is :signed_out
+    expect controller.send(Server.opening.get()) == at("08:30")
+
+    _ = controller.send(open_at("09:00"))
+    expect controller.send(open_at("07:00")) fails e and e.code == "changed_elsewhere"
+    expect controller.send(Server.opening.get()) == at("09:00")
+  })
+}
+
+test "a controller sets the opening under Resort, and it survives a restart" with test_tabs {
+  play(() => {
+    office = open_resort().open_tab("/resort")
+    expect office.value("Opens every day at") == "08:30"
+    office.type("Opens every day at", "09:00")
+    office.click("Set opening")
+    kill()
+    start([])
+    office.reload()
+    expect office.value("Opens every day at") == "09:00"
+    expect office.texts(css(".opening h2")) == ["Opens at 09:00"]
+  })
+}
