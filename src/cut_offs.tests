@@ -6,7 +6,7 @@ import ./main { play }
 import ./postings { attendant_of }
 import ./sample { open_resort }
 import ./today { wait_until }
-import ./way_home { Way, moment_at, resort_of }
+import ./way_home { Opens, Way, moment_at, resort_of }
 
 with scenarios
 
@@ -81,9 +81,10 @@ test "the lift that decides a departure is found even if there's a queue for it"
 
 test "the earliest are listed first, and each time names a lift or run that closes after it" (
   ways: List<Way>,
+  opens: Opens,
   ability: Ability,
 ) {
-  db = resort_of(ways)
+  db = resort_of(ways, opens)
   (all_areas, statuses) = (areas.from_the_top(db), today.all_statuses(db, moment_at(0)))
   for village in villages(all_areas) {
     rows = cut_offs_from(village, all_areas, statuses, ability).cut_offs

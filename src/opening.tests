@@ -6,6 +6,7 @@ import ./account { joined }
 import ./main { play }
 import ./postings { attendant_of }
 import ./sample { open_resort }
+import ./today { wait_until }
 
 with scenarios
 
@@ -39,5 +40,38 @@ test "a controller sets the opening under Resort, and it survives a restart" wit
     office.reload()
     expect office.value("Opens every day at") == "09:00"
     expect office.texts(css(".opening h2")) == ["Opens at 09:00"]
+  })
+}
+
+test "from midnight until the opening, and only then, every screen says that it's shut"
+    with test_tabs {
+  set_time_limit(5m)
+  play(() => {
+    controller = open_resort()
+    _ = controller.send(open_at("09:10"))
+    (written, is_shut) = each(("00:00", true), ("09:09", true), ("09:10", false), ("23:59", false))
+    wait_until(written)
+
+    tab = controller.open_tab("/")
+    for address in [
+      Text("/"),
+      "/?home=arvenried",
+      "/?from=arvenried&home=arvenried",
+      "/?from=seeboden&home=arvenried",
+      "/?from=seeboden&home=arvenried&runs=lifts_only",
+    ] {
+      tab.visit(address)
+      shown = tab.screen()
+      expect shown.contains("The resort opens at 09:10") == is_shut
+      if is_shut {
+        expect tab.count(css("a[href='tel:112']")) == 1
+        expect not shown.contains("Leave now") and not shown.contains("min left")
+      }
+    }
+
+    for (address, links) in [("/lifts", 21), ("/gates", 10)] {
+      tab.visit(address)
+      expect tab.count(css(".badge", text: "Opens at 09:10")) == if is_shut { links } else { 0 }
+    }
   })
 }

@@ -47,6 +47,9 @@ export query plan(
       result.home is none
     }
 
+  // Nobody is sent to a lift before the resort has opened.
+  claim succeeds and result.starts_nothing_before(db.opening.hour * 60 + db.opening.minute)
+
   claim succeeds and result.has_right_times()
   claim succeeds and result.has_right_journeys(clock.minute_of(today.at_resort(now).time))
   claim succeeds and result.has_right_fallbacks(clock.minute_of(today.at_resort(now).time))
@@ -135,6 +138,13 @@ pub fn last_departures(
 
 spec fn is_choice(chosen: ListedArea?, id: Str, saved: Area?) -> Bool {
   chosen?.area == saved and (if chosen is some(listed) { listed.id == id })
+}
+
+spec fn Plan.starts_nothing_before(self, minute: Int) -> Bool {
+  (if @last is some(way) { minute <= way.leaves })
+    and (if @from_now is some(way) { minute <= way.leaves })
+    and (every _, leave_by in @leave_by { minute <= leave_by })
+    and every offer in @fallbacks { minute <= offer.leave_by }
 }
 
 // The time for each other area, in the list and on the map, is the last one that works from there.

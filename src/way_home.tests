@@ -9,7 +9,8 @@ import ./trips
 // With so few areas and times, these resorts are full of loops, ties and near misses.
 pub type Place = dorf | bad | alp | grat
 type Small = Int where 1 <= it <= 5
-type Past = Int where 0 <= it <= 20  // minutes past 15:00
+type Past = Int where 0 <= it <= 20         // minutes past 15:00
+pub type Opens = Int where -35 <= it <= 20  // the same, for the opening
 type Day = yesterday | today | tomorrow
 type Trouble = stopped | closed | queue(Small, Day) | reported(Past, Day) | ordered(Past, Day)
 type Means = chairlift | gondola | blue_run | red_run | black_run
@@ -34,8 +35,8 @@ fn Day.date(self) -> Date {
   Date.parse("2027-02-{(9 + Int(self)).zero_pad(2)}") else never
 }
 
-pub fn resort_of(ways: [Way]) -> State {
-  var db = State {}
+pub fn resort_of(ways: [Way], opens: Opens) -> State {
+  var db = State { opening: TimeOfDay.of(15, 0, 0)?.plus(1m * opens) else never }
   for place in Place.all {
     db.areas.put(place.name, Area {
       name: place.name,
@@ -112,9 +113,8 @@ fn first_arrival(ways: [Way], ability: Ability, from: Place, leave: Int, home: P
   none
 }
 
-// Three hops take at most half an hour, so nothing is gained by leaving before 14:25.
-fn last_departure(ways: [Way], ability: Ability, from: Place, home: Place) -> Int? {
-  for leave in reverse -35..20 {
+fn last_departure(ways: [Way], opens: Opens, ability: Ability, from: Place, home: Place) -> Int? {
+  for leave in reverse opens..20 {
     if first_arrival(ways, ability, from, leave, home) is not none { return three_pm + leave }
   }
 
@@ -123,22 +123,26 @@ fn last_departure(ways: [Way], ability: Ability, from: Place, home: Place) -> In
 
 test "a plan has the model's last departure, its arrival and its other villages" (
   ways: List<Way>,
+  opens: Opens,
   ability: Ability,
   past: Past,
 ) {
-  db = resort_of(ways)
+  db = resort_of(ways, opens)
   for from in [Place.bad, :alp, :grat] {
     plan = trips.plan(db, moment_at(past), from.name, "dorf", ability)
-    last = last_departure(ways, ability, from, :dorf)
+    last = last_departure(ways, opens, ability, from, :dorf)
     expect plan.last?.leaves == last and plan.leave_by.get(from.name) == last
 
-    arrival = first_arrival(ways, ability, from, past, :dorf)
-    expect plan.from_now?.arrives == arrival.map(it => three_pm + it)
+    // Nobody can leave before the opening, but they're offered what they could reach from then.
+    leave = max(past, opens)
+    arrival = first_arrival(ways, ability, from, leave, :dorf)
+    expect plan.from_now?.arrives
+      == if past < opens { none } else { arrival.map(it => three_pm + it) }
 
     in_reach = [Place.dorf, :bad].filter(village => {
       arrival is none
         and village != from
-        and first_arrival(ways, :black, from, past, village) is not none
+        and first_arrival(ways, :black, from, leave, village) is not none
     })
 
     expect plan.fallbacks.map(it => copy it.village.id) == in_reach.map(it => Text(it.name))
