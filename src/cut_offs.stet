@@ -15,7 +15,7 @@ import ./way_home { can_get_home, is_last_departure }
 // The lift or run whose closing time decides a last departure.
 pub data Bottleneck { name: Text, closes: Int }
 
-// Both optionals are none if the area has had no way to the village today.
+// Both optionals are none if the area has no way to the village today.
 pub data CutOff { key area_id: Text, name: Text, leave_by: Int?, bottleneck: Bottleneck? }
 
 // The earliest come first.
@@ -28,11 +28,12 @@ export query board(_: Staff, db: State, now: Now, ability: Ability) -> Board {
   claim succeeds and lists_every_village(result, db)
   claim succeeds and every village in result.villages {
     lists_every_other_area(village, db)
-      and has_right_times(village, today.all_statuses(db, now), ability)
+      and has_right_times(village, today.all_statuses(db, now), db.opens(), ability)
   }
 
   (all_areas, statuses) = (areas.from_the_top(db), today.all_statuses(db, now))
-  listed = villages(all_areas).map(village => cut_offs_from(village, all_areas, statuses, ability))
+  listed = villages(all_areas)
+    .map(village => cut_offs_from(village, all_areas, statuses, db.opens(), ability))
   Board { ability, villages: listed }
 }
 
@@ -40,10 +41,11 @@ fn cut_offs_from(
   village: ListedArea,
   all_areas: [ListedArea],
   statuses: [LinkStatus],
+  opens: Size,
   ability: Ability,
 ) -> VillageCutOffs {
   claim result.id == village.id and result.name == village.area.name
-  claim has_right_times(result, statuses, ability)
+  claim has_right_times(result, statuses, opens, ability)
   claim every row in result.cut_offs {
     row.area_id != village.id
       and any listed in all_areas { listed.id == row.area_id and listed.area.name == row.name }
@@ -53,7 +55,7 @@ fn cut_offs_from(
     listed.id == village.id or any row in result.cut_offs { row.area_id == listed.id }
   }
 
-  departures = journeys.last_departures(statuses, ability, village.id)
+  departures = journeys.last_departures(statuses, opens, ability, village.id)
   cut_offs = all_areas
     .filter(it => it.id != village.id)
     .map(it => cut_off_for(it, departures, statuses))
@@ -106,11 +108,11 @@ pub data Loss { key village: Text, area_names: List<Text> }
 
 // What closing a lift or a run now would do, even to people who can ski anything.
 export query if_closed(_: Staff, db: State, now: Now, id: Text) -> List<Loss> {
-  spec minute_now = clock.minute_of(today.at_resort(now).time)
+  spec minute_now = max(clock.minute_of(today.at_resort(now).time), db.opens())
   claim succeeds and are_losses(result, db, today.all_statuses(db, now), id, minute_now)
 
   (all_areas, statuses) = (areas.from_the_top(db), today.all_statuses(db, now))
-  minute = clock.minute_of(today.at_resort(now).time)
+  minute = max(clock.minute_of(today.at_resort(now).time), db.opens())
   all_villages = villages(all_areas)
   losses = all_villages.map(village => loss_for(village, all_areas, statuses, id, minute))
 
@@ -162,8 +164,8 @@ fn loss_for(
     }
   }
 
-  with_it = trips.last_departures(statuses, :black, village.id)
-  without_it = trips.last_departures(statuses.filter(it => it.id != id), :black, village.id)
+  with_it = trips.last_departures(statuses, minute, :black, village.id)
+  without_it = trips.last_departures(statuses.filter(it => it.id != id), minute, :black, village.id)
   lost = all_areas.filter(it => {
     urgency.of(with_it.get(it.id), minute) is not :cut_off
       and urgency.of(without_it.get(it.id), minute) is :cut_off
@@ -198,9 +200,14 @@ spec fn lists_every_other_area(village: VillageCutOffs, db: State) -> Bool {
     }
 }
 
-spec fn has_right_times(village: VillageCutOffs, statuses: [LinkStatus], ability: Ability) -> Bool {
+spec fn has_right_times(
+  village: VillageCutOffs,
+  statuses: [LinkStatus],
+  opens: Int,
+  ability: Ability,
+) -> Bool {
   every row in village.cut_offs {
-    is_last_departure(row.leave_by, statuses, ability, row.area_id, village.id)
+    is_last_departure(row.leave_by, statuses, opens, ability, row.area_id, village.id)
   }
 }
 
@@ -257,6 +264,13 @@ spec fn would_be_cut_off(
   home: Str,
 ) -> Bool {
   from != home
-    and can_get_home(statuses, :black, from, minute, home)
-    and not can_get_home(statuses.filter(it => it.id != link_id), :black, from, minute, home)
+    and can_get_home(statuses, minute, :black, from, minute, home)
+    and not can_get_home(
+      statuses.filter(it => it.id != link_id),
+      minute,
+      :black,
+      from,
+      minute,
+      home,
+    )
 }

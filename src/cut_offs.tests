@@ -87,14 +87,14 @@ test "the earliest are listed first, and each time names a lift or run that clos
   db = resort_of(ways, opens)
   (all_areas, statuses) = (areas.from_the_top(db), today.all_statuses(db, moment_at(0)))
   for village in villages(all_areas) {
-    rows = cut_offs_from(village, all_areas, statuses, ability).cut_offs
+    rows = cut_offs_from(village, all_areas, statuses, db.opens(), ability).cut_offs
     times = rows.map(row => row.leave_by else -1)
     expect times.size == 3 and times == times.sorted()
     for row in rows {
       expect (row.bottleneck is none) == (row.leave_by is none)
       if row.bottleneck is some(named) and row.leave_by is some(leave_by) {
         status = statuses.first_where(it => it.link.name == named.name) else never
-        expect leave_by < named.closes and named.closes == status.closes()
+        expect db.opens() <= leave_by < named.closes and named.closes == status.closes()
         expect status.stop is none and status.closure is none
       }
     }

@@ -40,27 +40,29 @@ pub fn open_hops(statuses: [LinkStatus], ability: Ability) -> List<Hop> {
   hops
 }
 
-// By area. One that has had no way home today is left out.
+// By area. One that has no way home today, from the opening on, is left out.
 pub fn last_departures(
   statuses: [LinkStatus],
+  opens: Size,
   ability: Ability,
   home: Str,
 ) -> Map<Text, Departure> {
   claim every from: Text {
-    from == home or is_last_departure(result.get(from)?.leave_by, statuses, ability, from, home)
+    from == home or is_last_departure(result.get(from)?.leave_by, statuses, opens, ability, from, home)
   }
 
   hops = open_hops(statuses, ability)
-  departures = search.last_departures(hops, home)
+  var departures = search.last_departures(hops, home)
+  departures.retain((_, found) => found.leave_by >= opens)
   prove every from: Text {
     if from != home {
-      is_last_departure(departures.get(from)?.leave_by, statuses, ability, from, home)
+      is_last_departure(departures.get(from)?.leave_by, statuses, opens, ability, from, home)
     }
   } by {
     // Nobody who leaves later gets home, since the search would have found their route.
     prove every leave: Size {
       every route: List<Hop> {
-        if leads_home(statuses, ability, route, from, leave, home) {
+        if opens <= leave and leads_home(statuses, ability, route, from, leave, home) {
           departures.get(from) is some(found) and leave <= found.leave_by
         }
       }
@@ -89,6 +91,7 @@ pub fn last_departures(
 // The quickest way home for someone who sets off at `leaves`, if there is one.
 pub fn quickest(
   statuses: [LinkStatus],
+  opens: Size,
   ability: Ability,
   from: Str,
   leaves: Size,
@@ -106,9 +109,10 @@ pub fn quickest(
 
   // No route is home sooner, and they're only told that there's no way if there's none.
   claim if from != home or leaves <= search.any_time {
-    is_best_way(result, statuses, ability, from, leaves, home)
+    is_best_way(result, statuses, opens, ability, from, leaves, home)
   }
 
+  if leaves < opens { return none }
   hops = open_hops(statuses, ability)
 
   // The search considers every route that leads home.

@@ -16,7 +16,7 @@ fn reopening(id: Str) -> ExportCall<()> {
   Server.orders.reopen(id, Seen.of(status_now(id).closure?.revision else ""))
 }
 
-fn order_early_close(id: Str, written: Str?) -> ExportCall<()> {
+pub fn order_early_close(id: Str, written: Str?) -> ExportCall<()> {
   Server.orders.close_early(id, Seen.of(status_now(id).ordered_close), written.map(at))
 }
 

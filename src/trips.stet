@@ -14,12 +14,13 @@ import ./way_home { can_get_home, is_best_way, is_last_departure }
 pub data Plan {
   all_areas: List<ListedArea>,
   statuses: List<LinkStatus>,
+  opens: Size,
   ability: Ability,
   from: ListedArea?,
   home: ListedArea?,
-  leave_by: Map<Text, Int> = Map(),  // by area, for each that has had a way home today
+  leave_by: Map<Text, Int> = Map(),  // by area, for each that has a way home today
   last: Journey? = none,
-  from_now: Journey? = none,
+  from_now: Journey? = none,       // none before the opening
   fallbacks: List<Fallback> = [],  // only for someone who can't get home
 }
 
@@ -38,6 +39,7 @@ export query plan(
   claim succeeds
     and today.is_resort_at(result.statuses, db, now)
     and areas.lists_every_area(result.all_areas, db)
+    and result.opens == db.opening.hour * 60 + db.opening.minute
     and result.ability == ability
   claim succeeds and is_choice(result.from, from_id, db.areas.row(from_id))
   claim succeeds
@@ -60,6 +62,7 @@ export query plan(
     home: all_areas.first_where(it => it.id == home_id and it.area.is_village).map(it => copy it),
     all_areas,
     statuses: today.all_statuses(db, now),
+    opens: db.opens(),
     ability,
   }
 
@@ -69,19 +72,22 @@ export query plan(
 
 fn Plan.find_ways(edit self, minute: Size) {
   home_id = copy (@home else return).id
-  @leave_by = last_departures(@statuses, @ability, home_id)
+  @leave_by = last_departures(@statuses, @opens, @ability, home_id)
 
   from_id = copy (@from else return).id
   leave_by = @leave_by.get(from_id)
   if leave_by is some(last) {
-    @last = journeys.quickest(@statuses, @ability, from_id, last, home_id)
-    @from_now = journeys.quickest(@statuses, @ability, from_id, minute, home_id)
+    @last = journeys.quickest(@statuses, @opens, @ability, from_id, last, home_id)
+    @from_now = journeys.quickest(@statuses, @opens, @ability, from_id, minute, home_id)
   }
 
-  if from_id != home_id and @from_now is none { @fallbacks = @find_fallbacks(from_id, minute) }
+  earliest = max(minute, @opens)
+  is_stranded = from_id != home_id and not (leave_by is some(last) and earliest <= last)
+  if is_stranded { @fallbacks = @find_fallbacks(from_id, earliest) }
 }
 
 fn Plan.find_fallbacks(self, from_id: Str, minute: Size) -> List<Fallback> {
+  proved require @opens <= minute
   claim @are_fallbacks(result, from_id, minute)
 
   var fallbacks = List<Fallback>()
@@ -99,7 +105,7 @@ fn Plan.find_fallbacks(self, from_id: Str, minute: Size) -> List<Fallback> {
 
 // The easiest runs that still lead there, from those that were asked for upward.
 fn Plan.easiest_way_to(self, village: ListedArea, from_id: Str, minute: Size) -> Fallback? {
-  proved require village.id != from_id
+  proved require village.id != from_id and @opens <= minute
   claim if result is some(offer) {
     offer.village == village and @is_easiest_way(offer, from_id, minute)
   } else {
@@ -108,7 +114,7 @@ fn Plan.easiest_way_to(self, village: ListedArea, from_id: Str, minute: Size) ->
 
   for ability in Ability.all {
     if ability.hardest < @ability.hardest { continue }
-    leave_by = last_departures(@statuses, ability, village.id).get(from_id) else continue
+    leave_by = last_departures(@statuses, @opens, ability, village.id).get(from_id) else continue
     if leave_by >= minute { return Fallback { village, ability, leave_by } }
   }
 
@@ -118,16 +124,18 @@ fn Plan.easiest_way_to(self, village: ListedArea, from_id: Str, minute: Size) ->
 // By area, leaving out the village itself.
 pub fn last_departures(
   statuses: [LinkStatus],
+  opens: Size,
   ability: Ability,
   village_id: Str,
 ) -> Map<Text, Int> {
   claim not result.has(village_id)
   claim every from: Text {
-    from == village_id or is_last_departure(result.get(from), statuses, ability, from, village_id)
+    from == village_id
+      or is_last_departure(result.get(from), statuses, opens, ability, from, village_id)
   }
 
   var times = Map<Text, Int>()
-  for area_id, found in journeys.last_departures(statuses, ability, village_id) {
+  for area_id, found in journeys.last_departures(statuses, opens, ability, village_id) {
     if area_id != village_id { times[area_id] = found.leave_by }
   }
 
@@ -151,7 +159,8 @@ spec fn Plan.starts_nothing_before(self, minute: Int) -> Bool {
 spec fn Plan.has_right_times(self) -> Bool {
   home = @home else return @leave_by.is_empty()
   every from: Text {
-    from == home.id or is_last_departure(@leave_by.get(from), @statuses, @ability, from, home.id)
+    from == home.id
+      or is_last_departure(@leave_by.get(from), @statuses, @opens, @ability, from, home.id)
   }
 }
 
@@ -159,20 +168,25 @@ spec fn Plan.has_right_times(self) -> Bool {
 // there's no such way, or if there's no trip to make.
 spec fn Plan.has_right_journeys(self, minute: Int) -> Bool {
   if @from is some(from) and @home is some(home) and from.id != home.id {
-    is_last_departure(@last?.leaves, @statuses, @ability, from.id, home.id)
+    is_last_departure(@last?.leaves, @statuses, @opens, @ability, from.id, home.id)
       and (if @last is some(last) {
-        is_best_way(last, @statuses, @ability, from.id, last.leaves, home.id)
+        is_best_way(last, @statuses, @opens, @ability, from.id, last.leaves, home.id)
       })
-      and is_best_way(@from_now, @statuses, @ability, from.id, minute, home.id)
+      and is_best_way(@from_now, @statuses, @opens, @ability, from.id, minute, home.id)
   } else {
     @last is none and @from_now is none
   }
 }
 
-// Only someone who is stranded is offered anything else.
+// Only someone who is stranded is offered anything else. Before the opening, that's judged as if
+// they left at the opening.
 spec fn Plan.has_right_fallbacks(self, minute: Int) -> Bool {
-  if @from is some(from) and @home is some(home) and from.id != home.id and @from_now is none {
-    @are_fallbacks(@fallbacks, from.id, minute)
+  leave = max(minute, @opens)
+  if @from is some(from)
+      and @home is some(home)
+      and from.id != home.id
+      and not can_get_home(@statuses, @opens, @ability, from.id, leave, home.id) {
+    @are_fallbacks(@fallbacks, from.id, leave)
   } else {
     @fallbacks.is_empty()
   }
@@ -191,7 +205,7 @@ spec fn Plan.is_fallback(self, offer: Fallback, from_id: Str, minute: Int) -> Bo
 }
 
 spec fn Plan.is_easiest_way(self, offer: Fallback, from_id: Str, minute: Int) -> Bool {
-  is_last_departure(offer.leave_by, @statuses, offer.ability, from_id, offer.village.id)
+  is_last_departure(offer.leave_by, @statuses, @opens, offer.ability, from_id, offer.village.id)
     and @can_reach(offer.village.id, offer.ability, from_id, minute)
     and every easier: Ability {
       if easier.hardest < offer.ability.hardest {
@@ -219,5 +233,5 @@ spec fn Plan.is_offered_if_in_reach(
 // That's by the runs that were asked for, or by harder ones.
 spec fn Plan.can_reach(self, village_id: Str, ability: Ability, from_id: Str, minute: Int) -> Bool {
   ability.hardest >= @ability.hardest
-    and can_get_home(@statuses, ability, from_id, minute, village_id)
+    and can_get_home(@statuses, @opens, ability, from_id, minute, village_id)
 }

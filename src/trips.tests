@@ -1,9 +1,10 @@
 // The answers here were worked out by hand, from the tables in sample.stet.
 import test_tabs { BrowserTab, css, open_tab, role }
 import server/scenarios { anonymous, becomes_true, move_clock, wait }
+import ./cut_offs
 import ./gates { close_early }
 import ./main { play }
-import ./orders
+import ./orders { order_early_close }
 import ./postings { attendant_of }
 import ./sample { open_resort }
 import ./today { wait_until }
@@ -77,6 +78,29 @@ test "someone who is too late is told what's still possible" {
     expect late.from_now is none
     expect late.fallbacks.map(it => "{it.village.id} {it.ability.name} {clock.text(it.leave_by)}")
       == ["tschuggen black 16:44"]
+  })
+}
+
+test "the opening minute is in time, and an area that had to be left before it has no way" {
+  play(() => {
+    controller = open_resort()
+    wait_until("07:00")
+    controller.send(order_early_close("seelift", "08:30"))
+    for ability in Ability.all {
+      expect last_way("seeboden", "arvenried", ability) == "none"
+      expect not plan_for("", "arvenried", ability).leave_by.has("seeboden")
+      rows = controller.send(Server.cut_offs.board(ability)).villages[0].cut_offs
+      expect (rows.first_where(it => it.name == "Seeboden") else never).leave_by is none
+    }
+
+    offers = plan_for("seeboden", "arvenried", :red).fallbacks
+    expect offers.map(it => "{it.village.id} {it.ability.name} {clock.text(it.leave_by)}")
+      == ["sankt_luzi red 16:44", "tschuggen red 16:00"]
+
+    controller.send(order_early_close("seelift", "08:31"))
+    early = plan_for("seeboden", "arvenried", :red)
+    expect timetable(early.last) == "08:30 seelift, 08:37 panorama, 08:48 arvenbahn, 08:57"
+    expect early.from_now is none and early.fallbacks.is_empty()
   })
 }
 

@@ -22,26 +22,32 @@ pub spec fn leads_home(
     and leads_home(statuses, ability, route[1..], hop.to, leave + hop.wait + hop.minutes, home)
 }
 
+// Nobody can set off before the resort opens, but the opening minute itself is in time.
 pub spec fn can_get_home(
   statuses: [LinkStatus],
+  opens: Int,
   ability: Ability,
   from: Str,
   leave: Int,
   home: Str,
 ) -> Bool {
-  any route: List<Hop> { leads_home(statuses, ability, route, from, leave, home) }
+  opens <= leave
+    and any route: List<Hop> { leads_home(statuses, ability, route, from, leave, home) }
 }
 
-// Whoever leaves by then can get home, and nobody who leaves later can. With none, nobody can.
+// Whoever leaves from the opening until then can get home, and nobody else can. With none, nobody
+// can.
 pub spec fn is_last_departure(
   leave_by: Int?,
   statuses: [LinkStatus],
+  opens: Int,
   ability: Ability,
   from: Str,
   home: Str,
 ) -> Bool {
-  (if leave_by is some(last) { 0 <= last < 24 * 60 }) and every leave: Size {
-    can_get_home(statuses, ability, from, leave, home) == (leave_by is some(last) and leave <= last)
+  (if leave_by is some(last) { opens <= last < 24 * 60 }) and every leave: Size {
+    can_get_home(statuses, opens, ability, from, leave, home)
+      == (leave_by is some(last) and opens <= leave <= last)
   }
 }
 
@@ -50,14 +56,15 @@ pub spec fn is_last_departure(
 pub spec fn is_best_way(
   found: Journey?,
   statuses: [LinkStatus],
+  opens: Int,
   ability: Ability,
   from: Str,
   leaves: Int,
   home: Str,
 ) -> Bool {
-  way = found else return not can_get_home(statuses, ability, from, leaves, home)
+  way = found else return not can_get_home(statuses, opens, ability, from, leaves, home)
   way.leaves == leaves
-    and can_get_home(statuses, ability, from, leaves, home)
+    and can_get_home(statuses, opens, ability, from, leaves, home)
     and is_unbroken(way, from, home)
     and (every leg in way.legs {
       any status in statuses { is_safe(leg, status, ability) }
