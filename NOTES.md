@@ -1,11 +1,11 @@
 # Notes
 
 ## Open questions
-- **Do lifts have opening times?** The brief gives none, so a lift counts as open from midnight. So someone who is still out at 00:30 is given a route by lifts that aren't running yet, and not the advice to call 112. Nothing can close after midnight, and a closing time of 00:30 means shut for the rest of the day. The alternative is an opening time for each lift.
 - **Should the warning before a closure count weaker skiers?** It assumes that everyone can ski black runs, and says so. In the sample, closing the Tschuggenbahn leaves no other way to Tschuggen than a black run, and no area is named as cut off from it. Closing early gives no warning at all. The alternative is a list for each color, for both kinds of closing.
 
 ## Rules that always hold
 Routes
+- No route starts before the resort opens. The opening minute itself is in time.
 - A route reaches every lift before it closes, counting the reported waits. It starts every run before that closes, too.
 - A route never uses a stopped lift, or a lift or a run that the controller has closed.
 - A route never uses a run that's harder than the visitor asked for.
@@ -13,7 +13,7 @@ Routes
 
 Who may do what
 - Anyone may see the lifts and plan a way home, with or without an account.
-- Only a controller can change the areas, the lifts and the runs, or say who attends a lift.
+- Only a controller can change the opening time, the areas, the lifts and the runs, or say who attends a lift.
 - Attendants update only their own lifts. A controller can report for any lift, but their early closing is always an order, whichever screen it's from.
 - Only a controller can close or reopen a lift or a run. Nothing that an attendant reports reopens it, or puts off a closing that the controller has ordered.
 - Only a controller sees the cut-off board, the log and the list of people.
@@ -27,6 +27,9 @@ The resort
 ## Other rules
 - Departures, closing times and the countdown are in Swiss time, whatever the device's own zone or clock says. With no signal, the countdown goes on, and the page says that it's out of date. An open page's clock never goes back, so if the server's is put back, the page is ahead until that catches up or it's reloaded.
 - The village and the runs each come from the page's address if they're there, and otherwise from the visitor's remembered stay. With neither, a route may use a run of any color.
+- The resort opens at 08:30 every day, until a controller changes that under Resort. A change counts at once, and isn't logged. An area whose last departure would be before the opening has no way today.
+- From midnight until the opening, the visitor's screen says when the resort opens, and advises calling 112. It has no "Leave now" and no countdown, but keeps the last departures and the timetable. Other villages are offered as if leaving at the opening.
+- Until the opening, lifts and runs show "Opens at 08:30" and don't count as open, unless they're stopped or closed. One that closes by the opening shows "Closed for the day", since it won't open.
 - Boarding at the closing minute is too late. A lift that closes at 16:30 has to be boarded by 16:29, after its queue.
 - A wait and an early closing end at midnight. A stop lasts until someone reports the lift running.
 - A lift with no wait reported today counts as having none.

@@ -9,6 +9,7 @@ A ski resort's lift status page, which works out the latest time to leave each a
 Every open page follows the others' changes. NOTES.md has the rules, and the open questions.
 
 ## Limits
+- The resort has one opening time, for every day. Lifts and runs have no opening times of their own.
 - An uphill run that an earlier release saved is used in routes until a controller mends it, and nothing points it out.
 - With no signal, a route stays while its screen is open, but a change of screen or a reload may lose it.
 - The log shows its latest 200 lines, though a week's are kept.
@@ -18,7 +19,7 @@ It needs Node 22.15 or later.
 
     ADMIN_EMAIL=you@example.com ADMIN_PASSWORD=a-long-password stet run --watch
 
-Open http://127.0.0.1:8081, sign in with those details, and press **Load a sample resort** under **Resort**. Invite attendants under **People**; `stet run` prints the mail that it would send. The sample's lifts all close by 17:00, Swiss time, so in the evening everywhere is cut off.
+Open http://127.0.0.1:8081, sign in with those details, and press **Load a sample resort** under **Resort**. Invite attendants under **People**; `stet run` prints the mail that it would send. The sample's lifts all close by 17:00, Swiss time, so in the evening everywhere is cut off. From midnight, the page says that the resort opens at 08:30.
 
     stet test --scripts    # runs the tests, and tries the built server
     stet prove             # proves the claims

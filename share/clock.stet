@@ -12,3 +12,8 @@ pub fn minute_of(of_day: TimeOfDay) -> Int {
 pub fn text(minute: Int) -> Text {
   "{(minute / 60 % 24).zero_pad(2)}:{(minute % 60).zero_pad(2)}"
 }
+
+// From midnight until the resort opens. A page that has no signal counts on past midnight.
+pub fn is_before_opening(minute: Int, opens: Int) -> Bool {
+  minute < opens or 24 * 60 <= minute < 24 * 60 + opens
+}

@@ -29,6 +29,7 @@ pub data LinkStatus {
   link: Link,
   from: Text,
   to: Text,
+  opens: Int,             // as the whole resort does
   closure: Halt? = none,  // by a controller
   stop: Halt? = none,     // from the gate
   wait: WaitMinutes = 0,
@@ -60,18 +61,31 @@ pub table Condition | title: Str           | tone: Literal | is_open: Bool {
   stopped           | "Stopped"            | "danger"      | false
   closing_early     | "Closing early"      | "warning"     | true
   running           | "Running"            | "success"     | true
+  not_open_yet      | "Opens"              | "muted"       | false
   finished          | "Closed for the day" | "muted"       | false
 }
 
 pub fn LinkStatus.condition(self, minute: Int) -> Condition {
   // The board never calls something open that a route couldn't use, or the other way round.
-  claim result.is_open == (@closure is none and @stop is none and minute < @closes())
+  claim result.is_open == (@closure is none and @stop is none and @opens <= minute < @closes())
 
   // Nothing that an attendant reports hides a controller's closure.
   claim (result is :closed) == (@closure is not none)
 
   if @closure is not none { return :closed }
   if @stop is not none { return :stopped }
-  if minute >= @closes() { return :finished }
+
+  // One that closes by the opening won't open at all.
+  if @closes() > @opens and clock.is_before_opening(minute, @opens) { return :not_open_yet }
+  if minute >= @closes() or @closes() <= @opens { return :finished }
   if @closes() < @usual_close() { :closing_early } else { :running }
+}
+
+pub fn LinkStatus.condition_text(self, minute: Int) -> Text {
+  condition = @condition(minute)
+  if condition is :not_open_yet {
+    "{condition.title} at {clock.text(@opens)}"
+  } else {
+    condition.title
+  }
 }

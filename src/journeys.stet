@@ -48,7 +48,8 @@ pub fn last_departures(
   home: Str,
 ) -> Map<Text, Departure> {
   claim every from: Text {
-    from == home or is_last_departure(result.get(from)?.leave_by, statuses, opens, ability, from, home)
+    from == home
+      or is_last_departure(result.get(from)?.leave_by, statuses, opens, ability, from, home)
   }
 
   hops = open_hops(statuses, ability)

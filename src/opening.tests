@@ -1,12 +1,12 @@
 import calls { ExportCall }
-import test_tabs { css }
+import test_tabs { css, open_tab }
 import server/scenarios { anonymous, kill, start }
 import ../share/clock { at }
 import ./account { joined }
 import ./main { play }
 import ./postings { attendant_of }
 import ./sample { open_resort }
-import ./today { wait_until }
+import ./today { board_row, wait_until }
 
 with scenarios
 
@@ -40,6 +40,11 @@ test "a controller sets the opening under Resort, and it survives a restart" wit
     office.reload()
     expect office.value("Opens every day at") == "09:00"
     expect office.texts(css(".opening h2")) == ["Opens at 09:00"]
+    expect office.count(css(".map .shut")) == 0
+
+    office.close()
+    wait_until("08:45")
+    expect board_row(open_tab("/lifts"), "Arvenbahn").starts_with("Arvenbahn Opens at 09:00")
   })
 }
 

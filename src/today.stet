@@ -50,6 +50,7 @@ fn status_of(db: State, id: Text, link: Link, day: Date) -> LinkStatus {
     link,
     from: areas.name_of(db, link.from_id),
     to: areas.name_of(db, link.to_id),
+    opens: db.opens(),
     closure: order.closure,
     stop: report.stop,
     wait: wait?.minutes else 0,
@@ -77,6 +78,7 @@ spec fn is_status_of(status: LinkStatus, db: State, id: Str, link: Link, day: Da
     and status.link == link
     and status.from == db.areas.row(link.from_id)?.name
     and status.to == db.areas.row(link.to_id)?.name
+    and status.opens == db.opening.hour * 60 + db.opening.minute
     and status.stop == report?.stop
     and status.closure == order?.closure
     and is_wait_on(day, report?.wait, status)

@@ -2,7 +2,10 @@ import test_tabs { BrowserTab, css, open_blank_tab, open_tab, role }
 import server/scenarios { anonymous, wait }
 import ../share/clock { at }
 import ./main { play }
+import ./orders { order_early_close }
+import ./postings { attendant_of }
 import ./sample { open_resort }
+import ./gates
 
 with scenarios
 
@@ -53,6 +56,27 @@ test "anyone sees the board, in Swiss time, and a lift closes as they watch" wit
     wait(62s)
     expect board_row(tab, "Firnbahn").starts_with("Firnbahn Closed for the day")
     expect tab.texts(css(".board header p")) == ["8 of 10 open", "11 of 11 open"]
+  })
+}
+
+test "before the opening, only what's going to open says so, and reports are taken" with test_tabs {
+  play(() => {
+    (controller, ann) = (open_resort(), attendant_of("ann", ["eislift"]))
+    wait_until("08:29")
+    ann.send(Server.gates.report_stopped("eislift", :wind))
+    controller.send(Server.orders.close("seeweg", :unstated))
+    controller.send(order_early_close("seelift", "08:30"))
+    controller.send(order_early_close("gratlift", "08:31"))
+    tab = open_tab("/lifts")
+    expect board_row(tab, "Eislift").starts_with("Eislift Stopped Wind")
+    expect board_row(tab, "Seeweg").starts_with("Seeweg Closed Mittelgrat")
+    expect board_row(tab, "Seelift").starts_with("Seelift Closed for the day")
+    expect board_row(tab, "Gratlift").starts_with("Gratlift Opens at 08:30")
+    expect board_row(tab, "Waldweg").starts_with("Waldweg Opens at 08:30")
+
+    tab.set_network(:offline)
+    wait(62s)
+    expect tab.texts(css(".board header p")) == ["8 of 10 open", "10 of 11 open"]
   })
 }
 

@@ -204,7 +204,8 @@ test "with no signal the page still counts down, and it starts afresh the next d
     // Only the server's clock moves, so this also shows that the device's isn't trusted.
     tab.set_network(:ok)
     move_clock(8h + 30m)
-    expect becomes_true(2m, () => answer(tab).starts_with("Leave Seeboden by 15:44 15 h"))
+    expect becomes_true(2m, () => answer(tab).starts_with("Leave Seeboden by 15:44 In Arvenried"))
+    expect tab.texts(css(".clock time")) == ["00:15"]
   })
 }
 
@@ -300,6 +301,7 @@ test "with no signal, yesterday's departure doesn't come back at midnight" with 
     tab.set_network(:offline)
     wait(2m)
     expect tab.texts(css(".clock time")) == ["00:01"]
+    expect tab.has_text(css(".opening-notice"), "The resort opens at 08:30.")
     expect answer(tab) == "No way to Arvenried The last departure from Seeboden was at 15:44."
   })
 }
@@ -328,5 +330,27 @@ test "at night a visitor is told when the resort opens, and isn't sent to a lift
     expect answer(tab).starts_with("Leave Seeboden by 15:44 In Arvenried at 16:11")
     expect tab.texts(css(".route time")) == ["15:44", "15:51", "16:02", "16:11"]
     expect open_tab("/lifts").texts(css(".board header p")) == ["0 of 10 open", "0 of 11 open"]
+  })
+}
+
+test "an open page gives up leaving now overnight, and offers it again at the opening"
+    with test_tabs {
+  play(() => {
+    _ = open_resort()
+    tab = open_tab("/?from=seeboden&home=arvenried&runs=red")
+    tab.click(role(:tab, "Leave now"))
+    move_clock(22h + 29m)
+    expect becomes_true(5s, () => tab.texts(css(".clock time")) == ["08:29"])
+    expect tab.texts(css(".opening-notice")) == [
+      "The resort opens at 08:30. Until then, every lift and run is shut. If you're stuck on the mountain, call 112.",
+    ]
+    expect tab.texts(css(".route time")) == ["15:44", "15:51", "16:02", "16:11"]
+    expect tab.texts(css(".departures li")).last() == "Arvenalp 16:59"
+
+    wait_until("08:30")
+    wait(3s)
+    expect tab.count(css(".opening-notice")) == 0
+    expect answer(tab).starts_with("Leave Seeboden by 15:44 7 h 14 min left")
+    expect tab.texts(css(".route time")) == ["08:30", "08:37", "08:48", "08:57"]
   })
 }

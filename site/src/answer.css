@@ -13,3 +13,6 @@
 .answer.quiet > :global(svg) { width: 1.75rem; height: 1.75rem; color: var(--primary-text) }
 
 h2 { font-size: 1rem }
+
+.opening-notice { display: block }
+.opening-notice strong { display: block; font-size: 1.25rem }

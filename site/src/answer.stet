@@ -16,7 +16,9 @@ pub view Answer(plan: Plan, minute: Int) {
       <div class="answer is-{urgency.of(last.leaves, minute).name}">
         <p>"Leave {from.area.name} by "</p>
         <p class="figure" aria-live="polite">"{clock.text(last.leaves)} "</p>
-        <p class="left">"{urgency.time_left(last.leaves, minute)} "</p>
+        if minute >= plan.opens {
+          <p class="left">"{urgency.time_left(last.leaves, minute)} "</p>
+        }
         <p>
           "In {home.area.name} at {clock.text(last.arrives)}, with no time to spare on the way."
         </p>
@@ -62,9 +64,20 @@ view Stranded(plan: Plan, from: ListedArea, home: ListedArea, minute: Int) {
       }
     </ul>
   }
-  <p class="muted">
-    "Don't take a closed run. Ask at the nearest lift station, and if you're stuck on the mountain, call "
-    <a href="tel:112">"112"</a>
-    "."
-  </p>
+  if not clock.is_before_opening(minute, plan.opens) {
+    <p class="muted">
+      "Don't take a closed run. Ask at the nearest lift station, and if " <CallForHelp/>
+    </p>
+  }
+}
+
+pub view OpeningNotice(opens: Int) {
+  <div class="alert warning opening-notice" role="status">
+    <strong>"The resort opens at {clock.text(opens)}. "</strong>
+    "Until then, every lift and run is shut. If " <CallForHelp/>
+  </div>
+}
+
+view CallForHelp() {
+  "you're stuck on the mountain, call " <a href="tel:112">"112"</a> "."
 }

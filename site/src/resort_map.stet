@@ -93,7 +93,7 @@ view LinkLine(status: LinkStatus, track: Track, minute: Int, is_on_route: Bool) 
     class.shut={not condition.is_open}
     class.on-route={is_on_route}
   >
-    <title>"{status.link.name}: {condition.title}"</title>
+    <title>"{status.link.name}: {status.condition_text(minute)}"</title>
     if is_on_route {
       <path class="glow" d="M{from.x} {from.y} Q{pull.x} {pull.y} {to.x} {to.y}"/>
     }

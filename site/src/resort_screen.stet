@@ -29,7 +29,7 @@ view ResortScreen() at "/resort" in Wide {
     }
   </header>
   <Opening saved={@opening_time}/>
-  <AreaList all_areas={@all_areas} statuses={@statuses}/>
+  <AreaList all_areas={@all_areas} statuses={@statuses} opens={clock.minute_of(@opening_time)}/>
   <LinkTable all_links={@all_links} all_areas={@all_areas}/>
 }
 
@@ -55,7 +55,7 @@ view Opening(saved: TimeOfDay) {
   </section>
 }
 
-view AreaList(all_areas: List<ListedArea>, statuses: List<LinkStatus>) {
+view AreaList(all_areas: List<ListedArea>, statuses: List<LinkStatus>, opens: Int) {
   var is_adding = false
   var editing_id: Text? = none
 
@@ -78,7 +78,7 @@ view AreaList(all_areas: List<ListedArea>, statuses: List<LinkStatus>) {
           <ResortMap
             all_areas={all_areas}
             statuses={statuses}
-            minute={0}
+            minute={opens}
             on.pick={@editing_id = value}
           />
         </div>

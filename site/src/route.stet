@@ -18,38 +18,45 @@ var timing = Timing.last
 pub fn shown_journey(plan: Plan, minute: Int) -> Journey? {
   last = try plan.last
   if minute > last.leaves { return none }
-  if @timing is :last { return last }
+  if @timing is :last or minute < plan.opens { return last }
   from_now = try plan.from_now
   if minute <= from_now.leaves + 1 { from_now } else { none }
 }
 
+// Nobody can leave now before the opening, so there's then nothing to choose.
 pub view Routes(plan: Plan, minute: Int) {
-  <tabs.Tabs
-    id="timing"
-    aria-label="When"
-    items={Timing.all}
-    selected={@timing}
-    on.select={@timing = value}
-  >
-    view label(tab) { {tab.title} }
-  </tabs.Tabs>
-  <tabs.Panel id="timing">
-    if shown_journey(plan, minute) is some(shown) {
-      <ol class="route">
-        for leg in shown.legs key leg.link_id {
-          status = plan.statuses.first_where(it => it.id == leg.link_id) else continue
-          <Step leg={leg} status={status}/>
-        }
-        <li>
-          <time>"{clock.text(shown.arrives)} "</time>
-          <span class="kind-mark arrival"><Icon name={icons.house}/></span>
-          <div><strong>{plan.home?.area.name else ""}</strong></div>
-        </li>
-      </ol>
-    } else {
-      <p class="empty">"This needs a connection. The last departure is still in the other tab."</p>
-    }
-  </tabs.Panel>
+  if minute < plan.opens {
+    <Timetable plan={plan} minute={minute}/>
+  } else {
+    <tabs.Tabs
+      id="timing"
+      aria-label="When"
+      items={Timing.all}
+      selected={@timing}
+      on.select={@timing = value}
+    >
+      view label(tab) { {tab.title} }
+    </tabs.Tabs>
+    <tabs.Panel id="timing"><Timetable plan={plan} minute={minute}/></tabs.Panel>
+  }
+}
+
+view Timetable(plan: Plan, minute: Int) {
+  if shown_journey(plan, minute) is some(shown) {
+    <ol class="route">
+      for leg in shown.legs key leg.link_id {
+        status = plan.statuses.first_where(it => it.id == leg.link_id) else continue
+        <Step leg={leg} status={status}/>
+      }
+      <li>
+        <time>"{clock.text(shown.arrives)} "</time>
+        <span class="kind-mark arrival"><Icon name={icons.house}/></span>
+        <div><strong>{plan.home?.area.name else ""}</strong></div>
+      </li>
+    </ol>
+  } else {
+    <p class="empty">"This needs a connection. The last departure is still in the other tab."</p>
+  }
 }
 
 // A step with this few minutes to spare, or fewer, is pointed out.

@@ -9,7 +9,7 @@ import ../../src/stays { Stay }
 import ../../src/today
 import ../../src/trips { Plan }
 import ./ability_picker { AbilityPicker }
-import ./answer { Answer }
+import ./answer { Answer, OpeningNotice }
 import ./layout { Wide }
 import ./resort_clock { ClockFace, resort_clock }
 import ./resort_map { ResortMap }
@@ -49,6 +49,7 @@ view TripScreen(
   }
 
   <header><h1>"Your last way home"</h1><ClockFace minute={@now.minute}/></header>
+  if clock.is_before_opening(@now.minute, @plan.opens) { <OpeningNotice opens={@plan.opens}/> }
   if @villages.is_empty() {
     <p class="empty">"The resort's controller hasn't listed its villages yet."</p>
   } else {
@@ -131,7 +132,9 @@ view Departures(plan: Plan, minute: Int, on.pick: Text) {
         >
           <span>"{listed.area.name} "</span>
           <strong>"{leave_by.map(clock.text) else "–"} "</strong>
-          <small>{urgency.time_left(leave_by, minute)}</small>
+          if leave_by is none or minute >= plan.opens {
+            <small>{urgency.time_left(leave_by, minute)}</small>
+          }
         </button>
       </li>
     }
