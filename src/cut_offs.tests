@@ -1,11 +1,12 @@
 // The answers here were worked out by hand, from the tables in sample.stet.
-import test_tabs { BrowserTab, css, role }
-import server/scenarios { becomes_true, wait }
+import test_tabs { BrowserTab, css, in_row, role }
+import server/scenarios { TestClient, becomes_true, wait }
 import ./gates
+import ./log
 import ./main { play }
 import ./postings { attendant_of }
 import ./sample { open_resort }
-import ./today { wait_until }
+import ./today { status_now, wait_until }
 import ./way_home { Opens, Way, moment_at, resort_of }
 
 with scenarios
@@ -67,6 +68,66 @@ test "before closing something, a controller is told whom that would strand" wit
     tab.click("Close or reopen Arvenpiste")
     expect tab.is_visible("Closing it now would cut nobody off who can ski black runs.")
     expect tab.has_text(role(:dialog), "People who need easier runs aren't counted")
+  })
+}
+
+fn warning(tab: BrowserTab, within: Str = "dialog") -> List<Text> {
+  tab.texts(css("{within} .losses h3, {within} .losses li"))
+}
+
+test "the warning names who would be cut off for each choice of runs" with test_tabs {
+  play(() => {
+    controller = open_resort()
+    wait_until("15:00")
+    tab = controller.open_tab("/lifts")
+    tab.click("Close or reopen Tschuggenbahn")
+    expect warning(tab) == [
+      "From Arvenried",
+      "For Blue, Red and Black: Tschuggen",
+      "From Sankt Luzi",
+      "For Blue, Red and Black: Tschuggen",
+      "From Tschuggen",
+      "For Lifts only, Blue and Red: Murmelegg, Sunnegg",
+      "For Blue and Red: Firnspitz, Gletschersee, Mittelgrat, Sankt Luzi, Seeboden",
+      "For Red: Arvenalp, Arvenried, Gamshorn",
+    ]
+  })
+}
+
+const question = "[role=alertdialog]"
+
+// The tab shows the gates, or that lift's dialog.
+fn enter_early_closing(tab: BrowserTab, name: Str, written: Str) {
+  if tab.address() == "/gates" {
+    tab.type(in_row(name, "Closing early today at"), written)
+    tab.click(in_row(name, "Close early"))
+  } else {
+    tab.type("Close early today at", written)
+    tab.click("Close early")
+  }
+}
+
+fn early_closing_tab(controller: TestClient, address: Str, name: Str) -> BrowserTab {
+  tab = controller.open_tab(address)
+  if address == "/lifts" { tab.click("Close or reopen {name}") }
+  tab
+}
+
+test "an early closing that would cut someone off asks first, from either screen" with test_tabs {
+  play(() => {
+    controller = open_resort()
+    wait_until("16:10")
+    tab = early_closing_tab(controller, each("/lifts", "/gates"), "Tschuggenbahn")
+    enter_early_closing(tab, "Tschuggenbahn", "16:16")
+    expect status_now("tschuggenbahn").ordered_close is none
+    expect warning(tab, question) == ["From Tschuggen", "For Lifts only, Blue and Red: Murmelegg"]
+    tab.click("Go back")
+    expect status_now("tschuggenbahn").ordered_close is none
+    expect controller.send(Server.log.latest()).is_empty()
+
+    enter_early_closing(tab, "Tschuggenbahn", "16:17")
+    expect tab.count(css(question)) == 0
+    expect status_now("tschuggenbahn").ordered_close == 16 * 60 + 17
   })
 }
 
