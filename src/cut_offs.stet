@@ -255,7 +255,7 @@ spec fn is_loss_for(
     }
 }
 
-// Someone who leaves now can get home, but not without that lift or run.
+// Someone who leaves now, whichever runs they ski, can get home, but not without that lift or run.
 spec fn would_be_cut_off(
   statuses: [LinkStatus],
   link_id: Str,
@@ -263,14 +263,15 @@ spec fn would_be_cut_off(
   minute: Int,
   home: Str,
 ) -> Bool {
-  from != home
-    and can_get_home(statuses, minute, :black, from, minute, home)
-    and not can_get_home(
-      statuses.filter(it => it.id != link_id),
-      minute,
-      :black,
-      from,
-      minute,
-      home,
-    )
+  from != home and any ability: Ability {
+    can_get_home(statuses, minute, ability, from, minute, home)
+      and not can_get_home(
+        statuses.filter(it => it.id != link_id),
+        minute,
+        ability,
+        from,
+        minute,
+        home,
+      )
+  }
 }

@@ -131,6 +131,63 @@ test "an early closing that would cut someone off asks first, from either screen
   })
 }
 
+// Each area, village and choice for which a visitor who leaves then is given a way.
+fn ways_home(visitor: TestClient, leave: Int) -> List<(Text, Text, Ability)> {
+  var found = List<(Text, Text, Ability)>()
+  for village_id in ["arvenried", "sankt_luzi", "tschuggen"] {
+    for ability in Ability.all {
+      plan = visitor.send(Server.trips.plan("", village_id, ability))
+      for from in plan.all_areas {
+        if plan.leave_by.get(from.id) is some(last) and leave <= last {
+          found.push((from.area.name, (plan.home else never).area.name, ability))
+        }
+      }
+    }
+  }
+
+  found
+}
+
+// The same for what a warning's lines name.
+fn named_in(lines: [Text]) -> List<(Text, Text, Ability)> {
+  var found = List<(Text, Text, Ability)>(), village = ""
+  for line in lines {
+    if line.strip_prefix("From ") is some(name) {
+      village = name
+      continue
+    }
+
+    (choices, some(names)) = line.cut_text(": ") else panic("not a warning's line")
+    for ability in Ability.all.filter(it => choices.contains(it.title)) {
+      for name in names.split_text(", ") { found.push((name, village, ability)) }
+    }
+  }
+
+  found
+}
+
+test "however a controller closes a lift, they're first told just what visitors then lose"
+    with test_tabs {
+  set_time_limit(5m)
+  play(() => {
+    controller = open_resort()
+    (written, leave, name, closes) =
+      each(("07:00", 8 * 60 + 30, "Seelift", "08:40"), ("15:20", 15 * 60 + 20, "Luzibahn", "15:30"))
+    wait_until(written)
+    (address, is_early) = each(("/lifts", false), ("/lifts", true), ("/gates", true))
+    before = ways_home(controller, leave)
+    tab = early_closing_tab(controller, address, name)
+    if is_early { enter_early_closing(tab, name, closes) }
+
+    named = named_in(warning(tab, if is_early { question } else { "dialog" }))
+    expect not named.is_empty() and ways_home(controller, leave) == before
+    tab.click(if is_early { "Close it at {closes}" } else { "Close now" })
+    after = ways_home(controller, leave)
+    lost = before.filter(it => not after.has(it))
+    expect named.size == lost.size and lost.all(it => named.has(it))
+  })
+}
+
 test "the lift that decides a departure is found even if there's a queue for it" with test_tabs {
   play(() => {
     controller = open_resort()
