@@ -17,7 +17,6 @@ footer > .apart { margin-inline-end: auto }
 .map-frame { overflow: hidden; border-radius: calc(var(--radius) * 1.5) }
 .map-frame .zoomable-buttons { inset: 0.5rem 0.5rem auto auto } /* The villages are along the bottom. */
 .opening form { max-width: 22rem }
-.losses { display: block }
 .pair { display: grid; grid-template-columns: 1fr 1fr; gap: 1rem; align-items: start }
 .areas { display: grid; grid-template-columns: repeat(auto-fill, minmax(14rem, 1fr)); align-content: start; gap: 0.5rem }
 .areas > li { padding: 0.5rem 0.75rem; border: 1px solid var(--border); border-radius: var(--radius) }

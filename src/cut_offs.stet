@@ -103,75 +103,87 @@ fn find_bottleneck(departure: Departure, statuses: [LinkStatus]) -> Bottleneck? 
   none
 }
 
-// The areas, by name, that can still reach a village and no longer would.
-pub data Loss { key village: Text, area_names: List<Text> }
+// Areas, by name, that would be cut off for the same choices of runs.
+pub data LostAreas { abilities: List<Ability>, area_names: List<Text> }
 
-// What closing a lift or a run now would do, even to people who can ski anything.
+// What a closing would cut off from one village. Those that lose the most choices come first.
+pub data Loss { key village: Text, groups: List<LostAreas> }
+
+// The lifts and runs before and after a closing, for someone who sets off at `leaves`.
+data Closing { before: List<LinkStatus>, after: List<LinkStatus>, opens: Size, leaves: Size }
+  where opens <= leaves
+
+// What closing a lift or a run now would do.
 export query if_closed(_: Staff, db: State, now: Now, id: Text) -> List<Loss> {
-  spec minute_now = max(clock.minute_of(today.at_resort(now).time), db.opens())
-  claim succeeds and are_losses(result, db, today.all_statuses(db, now), id, minute_now)
+  claim succeeds
+    and are_losses(result, db, now, today.all_statuses(db, now).filter(it => it.id != id))
 
-  (all_areas, statuses) = (areas.from_the_top(db), today.all_statuses(db, now))
-  minute = max(clock.minute_of(today.at_resort(now).time), db.opens())
-  all_villages = villages(all_areas)
-  losses = all_villages.map(village => loss_for(village, all_areas, statuses, id, minute))
-
-  // These steps lead from the list of areas back to their saved rows.
-  prove every i, village in all_villages {
-    is_loss_for(losses[i], village.id, db, statuses, id, minute)
-  }
-
-  shown = losses.filter(loss => not loss.area_names.is_empty())
-
-  // A village that loses an area isn't filtered out.
-  prove every i, village in all_villages {
-    every listed in all_areas {
-      if would_be_cut_off(statuses, id, listed.id, minute, village.id) {
-        losses[i].area_names.has(listed.area.name) and shown.has(losses[i])
-      }
-    }
-  }
-
-  prove every village_id: Text {
-    if is_village(db, village_id) {
-      any village in all_villages { village.id == village_id }
-    }
-  }
-
-  prove every village in all_villages {
-    every area_id: Text {
-      if db.areas.row(area_id) is not none
-          and would_be_cut_off(statuses, id, area_id, minute, village.id) {
-        any loss in shown { is_loss_for(loss, village.id, db, statuses, id, minute) }
-      }
-    }
-  }
-
-  shown
+  losses_if(db, now, today.all_statuses(db, now).filter(it => it.id != id))
 }
 
-fn loss_for(
-  village: ListedArea,
-  all_areas: [ListedArea],
-  statuses: [LinkStatus],
-  id: Str,
-  minute: Size,
-) -> Loss {
-  claim result.village == village.area.name
+fn losses_if(db: State, now: Moment, after: List<LinkStatus>) -> List<Loss> {
+  claim are_losses(result, db, now, after)
+
+  leaves = max(clock.minute_of(today.at_resort(now).time), db.opens())
+  closing = Closing { before: today.all_statuses(db, now), after, opens: db.opens(), leaves }
+  all_areas = areas.from_the_top(db)
+  villages(all_areas)
+    .map(village => loss_for(village, all_areas, closing))
+    .filter(loss => not loss.groups.is_empty())
+}
+
+fn loss_for(village: ListedArea, all_areas: [ListedArea], closing: Closing) -> Loss {
+  claim result.village == village.area.name and none_is_empty(result.groups)
   claim every name: Text {
-    result.area_names.has(name) == any listed in all_areas {
-      listed.area.name == name and would_be_cut_off(statuses, id, listed.id, minute, village.id)
+    every ability: Ability {
+      names(result.groups, name, ability) == any listed in all_areas {
+        listed.area.name == name and closing.cuts_off(listed.id, village.id, ability)
+      }
     }
   }
 
-  with_it = trips.last_departures(statuses, minute, :black, village.id)
-  without_it = trips.last_departures(statuses.filter(it => it.id != id), minute, :black, village.id)
-  lost = all_areas.filter(it => {
-    urgency.of(with_it.get(it.id), minute) is not :cut_off
-      and urgency.of(without_it.get(it.id), minute) is :cut_off
+  lost = Ability.all.flat_map(ability => {
+    closing.areas_cut_off(all_areas, village.id, ability).map(it => (Text(it.area.name), ability))
   })
 
-  Loss { village: village.area.name, area_names: lost.map(it => copy it.area.name) }
+  Loss { village: village.area.name, groups: grouped(lost) }
+}
+
+fn Closing.areas_cut_off(
+  self,
+  all_areas: [ListedArea],
+  village_id: Str,
+  ability: Ability,
+) -> List<ListedArea> {
+  claim every listed: ListedArea {
+    result.has(listed) == (all_areas.has(listed) and @cuts_off(listed.id, village_id, ability))
+  }
+
+  before = trips.last_departures(@before, @opens, ability, village_id)
+  after = trips.last_departures(@after, @opens, ability, village_id)
+  all_areas.filter(it => {
+    urgency.of(before.get(it.id), @leaves) is not :cut_off
+      and urgency.of(after.get(it.id), @leaves) is :cut_off
+  })
+}
+
+// Takes an area's name for each choice that it loses.
+fn grouped(lost: [(Text, Ability)]) -> List<LostAreas> {
+  claim none_is_empty(result)
+  claim every name: Text {
+    every ability: Ability { names(result, name, ability) == lost.has((name, ability)) }
+  }
+
+  var groups = List<LostAreas>()
+  for name in Set.of(lost.map(it => copy it.0).sorted()) {
+    abilities = Ability.all.filter(ability => lost.has((name, ability)))
+    match groups.find_where(it => it.abilities == abilities) {
+      some(i) => groups[i].area_names.push(name)
+      none => groups.push(LostAreas { abilities, area_names: [name] })
+    }
+  }
+
+  groups.sorted_by(it => -it.abilities.size)
 }
 
 // ## What the claims mean
@@ -211,67 +223,60 @@ spec fn has_right_times(
   }
 }
 
-// Each loss is right, and every village that would lose an area has one.
-spec fn are_losses(
-  losses: [Loss],
-  db: State,
-  statuses: [LinkStatus],
-  link_id: Str,
-  minute: Int,
-) -> Bool {
+// Each loss is right, and every village that would lose an area has one. Before the opening, that's
+// for someone who leaves at the opening.
+spec fn are_losses(losses: [Loss], db: State, now: Moment, after: [LinkStatus]) -> Bool {
+  opens = db.opening.hour * 60 + db.opening.minute
+  leaves = max(clock.minute_of(today.at_resort(now).time), opens)
+  closing = Closing { before: today.all_statuses(db, now), after, opens, leaves }
   (every loss in losses {
-    not loss.area_names.is_empty()
-      and any village_id: Text { is_loss_for(loss, village_id, db, statuses, link_id, minute) }
+    names_something(loss) and any village_id: Text { is_loss_for(loss, village_id, db, closing) }
   })
     and every village_id: Text {
       every area_id: Text {
-        if is_village(db, village_id)
-            and db.areas.row(area_id) is not none
-            and would_be_cut_off(statuses, link_id, area_id, minute, village_id) {
-          any loss in losses { is_loss_for(loss, village_id, db, statuses, link_id, minute) }
+        every ability: Ability {
+          if is_village(db, village_id)
+              and db.areas.row(area_id) is not none
+              and closing.cuts_off(area_id, village_id, ability) {
+            any loss in losses { is_loss_for(loss, village_id, db, closing) }
+          }
         }
       }
     }
 }
 
-// It names just the areas that would be cut off from that village.
-spec fn is_loss_for(
-  loss: Loss,
-  village_id: Str,
-  db: State,
-  statuses: [LinkStatus],
-  link_id: Str,
-  minute: Int,
-) -> Bool {
+// It names just the areas that would be cut off from that village, each for just those choices.
+spec fn is_loss_for(loss: Loss, village_id: Str, db: State, closing: Closing) -> Bool {
   opaque
 
   is_village(db, village_id)
     and db.areas.row(village_id)?.name == loss.village
     and every name: Text {
-      loss.area_names.has(name) == any area_id: Text {
-        db.areas.row(area_id)?.name == name
-          and would_be_cut_off(statuses, link_id, area_id, minute, village_id)
+      every ability: Ability {
+        names(loss.groups, name, ability) == any area_id: Text {
+          db.areas.row(area_id)?.name == name and closing.cuts_off(area_id, village_id, ability)
+        }
       }
     }
 }
 
-// Someone who leaves now, whichever runs they ski, can get home, but not without that lift or run.
-spec fn would_be_cut_off(
-  statuses: [LinkStatus],
-  link_id: Str,
-  from: Str,
-  minute: Int,
-  home: Str,
-) -> Bool {
-  from != home and any ability: Ability {
-    can_get_home(statuses, minute, ability, from, minute, home)
-      and not can_get_home(
-        statuses.filter(it => it.id != link_id),
-        minute,
-        ability,
-        from,
-        minute,
-        home,
-      )
+spec fn names_something(loss: Loss) -> Bool {
+  not loss.groups.is_empty() and none_is_empty(loss.groups)
+}
+
+spec fn none_is_empty(groups: [LostAreas]) -> Bool {
+  every group in groups {
+    not group.area_names.is_empty() and not group.abilities.is_empty()
   }
+}
+
+spec fn names(groups: [LostAreas], name: Str, ability: Ability) -> Bool {
+  any group in groups { group.area_names.has(name) and group.abilities.has(ability) }
+}
+
+// Someone who leaves then, with that choice of runs, can get home, but not after the closing.
+spec fn Closing.cuts_off(self, from: Str, home: Str, ability: Ability) -> Bool {
+  from != home
+    and can_get_home(@before, @opens, ability, from, @leaves, home)
+    and not can_get_home(@after, @opens, ability, from, @leaves, home)
 }

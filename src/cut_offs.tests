@@ -1,5 +1,5 @@
 // The answers here were worked out by hand, from the tables in sample.stet.
-import test_tabs { BrowserTab, css, in_row, role }
+import test_tabs { BrowserTab, css, in_row }
 import server/scenarios { TestClient, becomes_true, wait }
 import ./gates
 import ./log
@@ -63,11 +63,10 @@ test "before closing something, a controller is told whom that would strand" wit
     wait_until("15:30")
     tab = controller.open_tab("/lifts")
     tab.click("Close or reopen Seelift")
-    expect tab.texts(css(".losses li")) == ["From Arvenried: Mittelgrat, Seeboden"]
+    expect warning(tab) == ["From Arvenried", "For Blue, Red and Black: Mittelgrat, Seeboden"]
     tab.click("Done")
     tab.click("Close or reopen Arvenpiste")
-    expect tab.is_visible("Closing it now would cut nobody off who can ski black runs.")
-    expect tab.has_text(role(:dialog), "People who need easier runs aren't counted")
+    expect tab.is_visible("Closing it now would cut nobody off.")
   })
 }
 

@@ -8,6 +8,7 @@ import ../../share/status { Halt, LinkStatus, Reason }
 import ../../src/cut_offs
 import ../../src/orders
 import ./layout { Field }
+import ./losses { Losses }
 import ./reopening
 
 pub view OrderDialog(status: LinkStatus, on.close) {
@@ -22,7 +23,7 @@ pub view OrderDialog(status: LinkStatus, on.close) {
       if status.closure is some(closure) {
         <Reopen status={status} closure={closure} on.done={on.close()}/>
       } else {
-        <Losses link_id={status.id}/>
+        <IfClosedNow link_id={status.id}/>
         <CloseNow status={status} on.done={on.close()}/>
       }
       <hr/>
@@ -31,24 +32,10 @@ pub view OrderDialog(status: LinkStatus, on.close) {
   </dialog.Dialog>
 }
 
-view Losses(link_id: Text) {
+view IfClosedNow(link_id: Text) {
   live found = Server.cut_offs.if_closed(link_id)
 
-  losses = @found else return
-
-  if losses.is_empty() {
-    <p class="muted">"Closing it now would cut nobody off who can ski black runs."</p>
-  } else {
-    <div class="alert warning losses">
-      <strong>"Closing it now would cut these areas off"</strong>
-      <ul>
-        for loss in losses {
-          <li><b>"From {loss.village}: "</b> {loss.area_names.join(", ")}</li>
-        }
-      </ul>
-    </div>
-  }
-  <p class="muted">"People who need easier runs aren't counted, and may lose their way home."</p>
+  <Losses losses={@found} has_failed={@found.failure is not none} when="now"/>
 }
 
 view CloseNow(status: LinkStatus, on.done) {
