@@ -1,7 +1,6 @@
 # Notes
 
 ## Open questions
-- **Should the warning before a closure count weaker skiers?** It assumes that everyone can ski black runs, and says so. In the sample, closing the Tschuggenbahn leaves no other way to Tschuggen than a black run, and no area is named as cut off from it. Closing early gives no warning at all. The alternative is a list for each color, for both kinds of closing.
 
 ## Rules that always hold
 Routes
@@ -10,6 +9,7 @@ Routes
 - A route never uses a stopped lift, or a lift or a run that the controller has closed.
 - A route never uses a run that's harder than the visitor asked for.
 - The departure that's shown is the last one that works, and "no way home" means that there is none.
+- The warning before a closing names exactly the areas and choices of runs that it would cut off, whether it's now or early.
 
 Who may do what
 - Anyone may see the lifts and plan a way home, with or without an account.
@@ -39,6 +39,8 @@ The resort
 - A closed lift can be reported stopped, but not running. If it's stopped, it stays so when it's reopened.
 - "Running", "Reopen" and any change to an early closing are refused if someone has changed that since the screen showed it. "Stopped" is never refused for that.
 - "Running", "Reopen" and cancelling an early closing each ask first, so that one stray tap can't do them.
+- An area would be cut off from a village, for one of Lifts only, Blue, Red and Black, if someone who leaves now with that choice can get there, and couldn't after the closing. Before the opening, that counts from the opening. Within a village, the warning lists together the areas that lose the same choices.
+- A controller's early closing, from Lifts or from Gates, shows that warning before anything is saved, and they can go ahead or back out. If it cuts nobody off, it's saved with no question. If the page can't get the warning, it says so and asks. A warning never forbids a closing, and attendants get none.
 - Of the routes that work for a departure, the one that gets home first is shown.
 - An area is "about to be cut off" from a village in the last hour before its last departure.
 - An area can't be removed while a lift or a run uses it. Removing a lift removes its reports and its attendants' postings.

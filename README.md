@@ -4,7 +4,7 @@ A ski resort's lift status page, which works out the latest time to leave each a
 
 - **Visitors** choose where they are, where they're staying and the hardest run that they'll ski. They see the last departure with a countdown, its timetable and its route on a piste map, or else what they can still reach. They need no account, but one remembers their village.
 - **Attendants** report their own lifts as running, stopped or closing early, and enter the wait.
-- **Controllers** list the areas, lifts and runs, and say who attends what. They see which areas are about to be cut off from each village and which lift decides it, and before they close something they're told which areas that would cut off for people who can ski black runs. Controllers give out the roles, and can demote or disable each other.
+- **Controllers** list the areas, lifts and runs, set the opening time, and say who attends what. They see which areas are about to be cut off from each village and which lift decides it, and before they close something, now or early, they're told which areas that would cut off, and for which choices of runs. Controllers give out the roles, and can demote or disable each other.
 
 Every open page follows the others' changes. NOTES.md has the rules, and the open questions.
 

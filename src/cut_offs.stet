@@ -1,11 +1,14 @@
 // What a controller watches: when each area will be cut off from each village.
+import time { TimeOfDay }
 import server/backend { Now, Staff }
 import ../share/clock
 import ../share/journey { Ability }
 import ../share/status { LinkStatus }
 import ../share/urgency
 import ./areas { ListedArea }
+import ./early_closing
 import ./journeys
+import ./links
 import ./search { Departure }
 import ./state { State }
 import ./today
@@ -119,6 +122,34 @@ export query if_closed(_: Staff, db: State, now: Now, id: Text) -> List<Loss> {
     and are_losses(result, db, now, today.all_statuses(db, now).filter(it => it.id != id))
 
   losses_if(db, now, today.all_statuses(db, now).filter(it => it.id != id))
+}
+
+// What ordering it to close at this time would do. It refuses a time that the order would.
+export query if_closed_early(
+  _: Staff,
+  db: State,
+  now: Now,
+  id: Text,
+  closes: TimeOfDay,
+) -> List<Loss> {
+  claim succeeds
+    == (db.links.row(id) is some(link) and early_closing.may_replace(none, none, closes, link, now))
+  claim if succeeds {
+    are_losses(
+      result,
+      db,
+      now,
+      with_order(today.all_statuses(db, now), id, clock.minute_of(closes)),
+    )
+  }
+
+  minute = early_closing.checked_minute(closes, links.find(db, id), now)
+  losses_if(db, now, with_order(today.all_statuses(db, now), id, minute))
+}
+
+// A new order takes the place of the last, even if that was for an earlier time.
+fn with_order(statuses: [LinkStatus], id: Str, minute: Int) -> List<LinkStatus> {
+  statuses.map(it => if it.id == id { LinkStatus { ..it, ordered_close: minute } } else { copy it })
 }
 
 fn losses_if(db: State, now: Moment, after: List<LinkStatus>) -> List<Loss> {

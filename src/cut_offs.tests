@@ -4,10 +4,11 @@ import server/scenarios { TestClient, becomes_true, wait }
 import ./gates
 import ./log
 import ./main { play }
+import ./orders { order_early_close }
 import ./postings { attendant_of }
 import ./sample { open_resort }
 import ./today { status_now, wait_until }
-import ./way_home { Opens, Way, moment_at, resort_of }
+import ./way_home { Opens, Past, Way, moment_at, resort_of }
 
 with scenarios
 
@@ -120,13 +121,76 @@ test "an early closing that would cut someone off asks first, from either screen
     enter_early_closing(tab, "Tschuggenbahn", "16:16")
     expect status_now("tschuggenbahn").ordered_close is none
     expect warning(tab, question) == ["From Tschuggen", "For Lifts only, Blue and Red: Murmelegg"]
-    tab.click("Go back")
+    if each(true, false) { tab.click("Go back") } else { tab.press("escape") }
     expect status_now("tschuggenbahn").ordered_close is none
     expect controller.send(Server.log.latest()).is_empty()
 
     enter_early_closing(tab, "Tschuggenbahn", "16:17")
     expect tab.count(css(question)) == 0
     expect status_now("tschuggenbahn").ordered_close == 16 * 60 + 17
+  })
+}
+
+test "a time that won't do is refused at its field, with no warning first" with test_tabs {
+  play(() => {
+    tab = early_closing_tab(open_resort(), each("/lifts", "/gates"), "Seelift")
+    enter_early_closing(tab, "Seelift", "09:59")
+    expect tab.texts(css(".field-error")) == ["09:59 has already passed."]
+    expect tab.count(css(question)) == 0
+  })
+}
+
+test "an open warning keeps up with the time and with reports" with test_tabs {
+  play(() => {
+    controller = open_resort()
+    wait_until("16:10")
+    tab = early_closing_tab(controller, "/gates", "Tschuggenbahn")
+    enter_early_closing(tab, "Tschuggenbahn", "16:16")
+    controller.send(Server.gates.report_wait("tschuggenbahn", 6))
+    both: List<Text> = ["From Tschuggen", "For Lifts only, Blue and Red: Murmelegg, Sunnegg"]
+    expect becomes_true(5s, () => warning(tab, question).ends_with(both))
+
+    wait_until("16:15")
+    wait(3s)
+    expect warning(tab, question).last() == "For Lifts only, Blue and Red: Sunnegg"
+    wait(2m)
+    expect tab.has_text(css(question), "16:16 has already passed.")
+  })
+}
+
+test "going ahead doesn't put off a closing that was ordered while the warning was open"
+    with test_tabs {
+  play(() => {
+    controller = open_resort()
+    wait_until("16:10")
+    tab = early_closing_tab(controller, each("/lifts", "/gates"), "Tschuggenbahn")
+    enter_early_closing(tab, "Tschuggenbahn", "16:16")
+    controller.send(order_early_close("tschuggenbahn", "16:12"))
+    wait(each(0s, 3s))
+    tab.click("Close it at 16:16")
+    expect status_now("tschuggenbahn").ordered_close == 16 * 60 + 12
+  })
+}
+
+test "a controller who can't get the warning is told so, and can still close early" with test_tabs {
+  play(() => {
+    tab = early_closing_tab(open_resort(), "/gates", "Seelift")
+    tab.set_network(:offline)
+    enter_early_closing(tab, "Seelift", "10:30")
+    expect becomes_true(40s, () => tab.count(css(question), showing: "couldn't find out") == 1)
+    tab.set_network(:ok)
+    tab.click("Close it at 10:30")
+    expect becomes_true(10s, () => status_now("seelift").ordered_close == 10 * 60 + 30)
+  })
+}
+
+test "an attendant who closes early gets no warning, and can't ask for one" with test_tabs {
+  play(() => {
+    (_, ann) = (open_resort(), attendant_of("ann", ["seelift"]))
+    asking = Server.cut_offs.if_closed_early("seelift", clock.at("10:01"))
+    expect ann.send(asking) fails e and e.kind is :forbidden
+    enter_early_closing(ann.open_tab("/gates"), "Seelift", "10:01")
+    expect status_now("seelift").reported_close == 10 * 60 + 1
   })
 }
 
@@ -171,7 +235,7 @@ test "however a controller closes a lift, they're first told just what visitors 
   play(() => {
     controller = open_resort()
     (written, leave, name, closes) =
-      each(("07:00", 8 * 60 + 30, "Seelift", "08:40"), ("15:20", 15 * 60 + 20, "Luzibahn", "15:30"))
+      each(("07:00", 8 * 60 + 30, "Seelift", "08:40"), ("15:20", 15 * 60 + 20, "Luzibahn", "15:25"))
     wait_until(written)
     (address, is_early) = each(("/lifts", false), ("/lifts", true), ("/gates", true))
     before = ways_home(controller, leave)
@@ -215,5 +279,34 @@ test "the earliest are listed first, and each time names a lift or run that clos
         expect status.stop is none and status.closure is none
       }
     }
+  }
+}
+
+test "a warning names the model's areas and choices, with each set of choices once" (
+  ways: List<Way>,
+  opens: Opens,
+  past: Past,
+  closes: Past?,
+) {
+  (db, now) = (resort_of(ways, opens), moment_at(past))
+  statuses = today.all_statuses(db, now)
+  for i in 0..min(ways.size, 3) {
+    after = match closes {
+      some(early) => with_order(statuses, "{i}", 15 * 60 + early)
+      none => statuses.filter(it => it.id != "{i}")
+    }
+
+    var named = List<(Text, Text, Ability)>()
+    for loss in losses_if(db, now, after) {
+      expect Set.of(loss.groups.map(it => copy it.abilities)).size == loss.groups.size
+      for group in loss.groups {
+        for name in group.area_names {
+          for ability in group.abilities { named.push((loss.village, name, ability)) }
+        }
+      }
+    }
+
+    lost = way_home.cut_off_by(ways, i, closes, max(past, opens))
+    expect named.size == lost.size and lost.all(it => named.has(it))
   }
 }

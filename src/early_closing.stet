@@ -29,8 +29,13 @@ pub fn replace(
     message: "Someone has just changed when {link.name} closes. Check it, and try again.",
   )
 
-  (minute, usual) = (clock.minute_of(try closes), clock.minute_of(link.closes))
-  if minute < clock.minute_of(local.time) {
+  EarlyClose { day: local.date, minute: checked_minute(try closes, link, now) }
+}
+
+// Fails with the reason, if it's no time for an early closing.
+pub fn checked_minute(closes: TimeOfDay, link: Link, now: Moment) -> Int {
+  (minute, usual) = (clock.minute_of(closes), clock.minute_of(link.closes))
+  if minute < clock.minute_of(today.at_resort(now).time) {
     fail calls.invalid("{clock.text(minute)} has already passed.", field: "closes")
   }
 
@@ -38,7 +43,7 @@ pub fn replace(
     fail calls.invalid("Choose a time before the usual {clock.text(usual)}.", field: "closes")
   }
 
-  EarlyClose { day: local.date, minute }
+  minute
 }
 
 // A line for the log.

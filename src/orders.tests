@@ -185,6 +185,7 @@ test "an attendant can't reopen a lift that the controller closed early from the
     (office, ann) = (open_resort().open_tab("/gates"), attendant_of("ann", ["seelift"]))
     office.type(in_row("Seelift", "Closing early today at"), "10:01")
     office.click(in_row("Seelift", "Close early"))
+    office.click("Close it at 10:01")
     wait(2m)
     ann.send(gates.close_early("seelift", none))
     expect status_now("seelift").condition(10 * 60 + 2) is :finished

@@ -46,6 +46,7 @@ pub type Query =
   | log
   | board(Ability)
   | if_closed(Text)
+  | if_closed_early(id: Text, closes: TimeOfDay)
 
 pub fn asking(worlds: Worlds, user: User?, staff: Staff, now: Now, query: Query) -> Kept
     fails nothing {
@@ -67,6 +68,8 @@ pub fn asking(worlds: Worlds, user: User?, staff: Staff, now: Now, query: Query)
     :log => worlds.read_alike(it => log.latest(staff, it))
     :board(ability) => worlds.read_alike(it => cut_offs.board(staff, it, now, ability))
     :if_closed(id) => worlds.read_alike(it => cut_offs.if_closed(staff, it, now, id))
+    :if_closed_early(id, closes) =>
+      worlds.read_alike(it => cut_offs.if_closed_early(staff, it, now, id, closes))
   }
 }
 

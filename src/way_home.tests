@@ -9,7 +9,7 @@ import ./trips
 // With so few areas and times, these resorts are full of loops, ties and near misses.
 pub type Place = dorf | bad | alp | grat
 type Small = Int where 1 <= it <= 5
-type Past = Int where 0 <= it <= 20         // minutes past 15:00
+pub type Past = Int where 0 <= it <= 20     // minutes past 15:00
 pub type Opens = Int where -35 <= it <= 20  // the same, for the opening
 type Day = yesterday | today | tomorrow
 type Trouble = stopped | closed | queue(Small, Day) | reported(Past, Day) | ordered(Past, Day)
@@ -119,6 +119,35 @@ fn last_departure(ways: [Way], opens: Opens, ability: Ability, from: Place, home
   }
 
   none
+}
+
+// Each village, area and choice that closing one of the ways would cut off. With no time, it's now.
+pub fn cut_off_by(
+  ways: [Way],
+  closed: Int,
+  closes: Past?,
+  leave: Int,
+) -> List<(Text, Text, Ability)> {
+  var after = ways.map(it => copy it), lost = List<(Text, Text, Ability)>()
+  if closes is some(early) {
+    if after[closed].trouble is some(:ordered(_, _)) { after[closed].trouble = none }
+    after[closed].closes = min(ways[closed].closes, early)
+  } else {
+    after[closed].trouble = :closed
+  }
+
+  for village in [Place.dorf, :bad] {
+    for from in Place.all.filter(it => it != village) {
+      for ability in Ability.all {
+        if first_arrival(ways, ability, from, leave, village) is not none
+            and first_arrival(after, ability, from, leave, village) is none {
+          lost.push((village.name, from.name, ability))
+        }
+      }
+    }
+  }
+
+  lost
 }
 
 test "a plan has the model's last departure, its arrival and its other villages" (

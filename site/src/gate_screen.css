@@ -6,8 +6,8 @@
 .gate header :global(.reason) { display: none }
 
 /* These are pressed with gloves on. */
-button, .gate :global(input) { min-height: 2.75rem }
-.large { width: 100%; min-height: 3.5rem; font-size: 1.1rem }
+.gate :global(button), .gate :global(input) { min-height: 2.75rem }
+.gate .large { width: 100%; min-height: 3.5rem; font-size: 1.1rem }
 
 .gate-part { display: grid; gap: 0.6rem; padding-top: 0.9rem; border-top: 1px solid var(--border) }
 .gate-part h3 { font-size: 1rem; font-weight: 500 }

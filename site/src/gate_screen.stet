@@ -9,6 +9,7 @@ import ../../src/gates
 import ../../src/orders
 import ../../src/today
 import ./condition_badge { ConditionBadge }
+import ./early_order { EarlyOrderForm }
 import ./kind_mark { KindMark }
 import ./layout { Field, Wide }
 import ./reopening
@@ -143,21 +144,20 @@ view EarlyClosing(lift: LinkStatus, gives_orders: Bool) {
     if lift.ordered_close is some(ordered) {
       <p class="muted">"The controller has ordered it closed by {clock.text(ordered)}."</p>
     }
-    <form
-      class="inline-form"
-      on.submit={
-        if gives_orders {
-          await Server.orders.close_early(lift.id, @order_decision.seen, form)
-        } else {
+    if gives_orders {
+      <EarlyOrderForm status={lift} label="Closing early today at"/>
+    } else {
+      <form
+        class="inline-form"
+        on.submit={
           await Server.gates.report_early_close(lift.id, @report_decision.seen, form)
+          form.reset()
         }
-
-        form.reset()
-      }
-    >
-      <Field label="Closing early today at" name="closes" type="time" required/>
-      <button>"Close early"</button>
-    </form>
+      >
+        <Field label="Closing early today at" name="closes" type="time" required/>
+        <button>"Close early"</button>
+      </form>
+    }
     if lift.reported_close is some(reported) {
       <button
         on.click={

@@ -7,7 +7,7 @@ import ../../share/clock
 import ../../share/status { Halt, LinkStatus, Reason }
 import ../../src/cut_offs
 import ../../src/orders
-import ./layout { Field }
+import ./early_order { EarlyOrderForm }
 import ./losses { Losses }
 import ./reopening
 
@@ -81,16 +81,7 @@ view Reopen(status: LinkStatus, closure: Halt, on.done) {
 view CloseEarly(status: LinkStatus, on.done) {
   live decision = calls.deciding_on(status.ordered_close)
 
-  <form
-    class="inline-form"
-    on.submit={
-      await Server.orders.close_early(status.id, @decision.seen, form)
-      await on.done()
-    }
-  >
-    <Field label="Close early today at" name="closes" type="time" required/>
-    <button>"Close early"</button>
-  </form>
+  <EarlyOrderForm status={status} label="Close early today at" on.done={await on.done()}/>
   <p class="muted">
     "It usually closes at {clock.text(status.usual_close())}."
     if status.reported_close is some(reported) {
