@@ -178,6 +178,17 @@ test "every area's last departure is listed, earliest first" with test_tabs {
   })
 }
 
+test "someone who is offered harder runs isn't told that nothing leads home" with test_tabs {
+  play(() => {
+    open_resort().send(Server.gates.report_stopped("arvenbahn", :fault))
+    wait_until("15:00")
+    tab = open_tab("/?from=arvenalp&home=arvenried&runs=blue")
+    expect answer(tab)
+      == "No way to Arvenried Nothing that's open leads there from Arvenalp by lifts and blue runs."
+    expect tab.texts(css(".fallbacks li"))[0] == "Arvenried by a red run Leave by 16:59"
+  })
+}
+
 test "an open page hears of a stop, and takes the route away" with test_tabs {
   play(() => {
     controller = open_resort()
