@@ -189,6 +189,23 @@ test "someone who is offered harder runs isn't told that nothing leads home" wit
   })
 }
 
+test "whatever the page says of there being no way, it says which choice it means" with test_tabs {
+  play(() => {
+    open_resort().send(Server.gates.report_stopped("seelift", :fault))
+    wait_until("17:00")
+    (runs, by, last) = each(
+      ("lifts_only", " by lifts only", "16:29"),
+      ("blue", " by lifts and blue runs", "16:29"),
+      ("red", " by lifts and blue or red runs", "16:29"),
+      ("black", "", "16:44"),
+    )
+    tab = open_tab("/?from=seeboden&home=arvenried&runs={runs}")
+    expect answer(tab) == "No way to Arvenried Nothing that's open leads there from Seeboden{by}."
+    tab.visit("/?from=sunnegg&home=tschuggen&runs={runs}")
+    expect answer(tab) == "No way to Tschuggen The last departure from Sunnegg{by} was at {last}."
+  })
+}
+
 test "an open page hears of a stop, and takes the route away" with test_tabs {
   play(() => {
     controller = open_resort()
