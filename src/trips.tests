@@ -167,7 +167,8 @@ test "every area's last departure is listed, earliest first" with test_tabs {
 
     tab.click(css(".departures button", showing: "Gletschersee"))
     tab.click("Red")
-    expect answer(tab) == "No way to Arvenried The last departure from Gletschersee was at 15:14."
+    expect answer(tab)
+      == "No way to Arvenried The last departure from Gletschersee by lifts and blue or red runs was at 15:14."
     expect tab.texts(css(".fallbacks li")) == [
       "Arvenried by a black run Leave by 15:18",
       "Sankt Luzi by a black run Leave by 15:59",

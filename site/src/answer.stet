@@ -1,6 +1,7 @@
 // What a visitor came for: when to leave, or what to do if it's too late.
 import icons { Icon }
 import ../../share/clock
+import ../../share/journey { Ability }
 import ../../share/urgency
 import ../../src/areas { ListedArea }
 import ../../src/trips { Plan }
@@ -35,6 +36,14 @@ pub view Answer(plan: Plan, minute: Int) {
   }
 }
 
+// Harder runs may still lead home, so a sentence about there being no way has to say what it means.
+table by_means(ability: Ability) -> Str {
+  :lifts_only => " by lifts only"
+  :blue       => " by lifts and blue runs"
+  :red        => " by lifts and blue or red runs"
+  :black      => ""
+}
+
 view Stranded(plan: Plan, from: ListedArea, home: ListedArea, minute: Int) {
   live fallbacks = plan.fallbacks.filter(it => minute <= it.leave_by)
 
@@ -42,9 +51,9 @@ view Stranded(plan: Plan, from: ListedArea, home: ListedArea, minute: Int) {
     <p class="verdict">"No way to {home.area.name} "</p>
     <p>
       if plan.last is some(last) {
-        "The last departure from {from.area.name} was at {clock.text(last.leaves)}."
+        "The last departure from {from.area.name}{by_means(plan.ability)} was at {clock.text(last.leaves)}."
       } else {
-        "Nothing that's open leads there from {from.area.name}."
+        "Nothing that's open leads there from {from.area.name}{by_means(plan.ability)}."
       }
     </p>
   </div>
