@@ -1,6 +1,7 @@
 # Notes
 
 ## Open questions
+- **Before the opening, what should a lift show if it closes by then?** It shows "Closed for the day", since "Opens at 08:30" would be false of a lift that's ordered to close at 08:30. The alternative is to show "Opens at 08:30" until then, like the rest.
 
 ## Rules that always hold
 Routes
@@ -29,7 +30,7 @@ The resort
 - The village and the runs each come from the page's address if they're there, and otherwise from the visitor's remembered stay. With neither, a route may use a run of any color.
 - The resort opens at 08:30 every day, until a controller changes that under Resort. A change counts at once, and isn't logged. An area whose last departure would be before the opening has no way today.
 - From midnight until the opening, the visitor's screen says when the resort opens, and advises calling 112. It has no "Leave now" and no countdown, but keeps the last departures and the timetable. Other villages are offered as if leaving at the opening.
-- Until the opening, lifts and runs show "Opens at 08:30" and don't count as open, unless they're stopped or closed. One that closes by the opening shows "Closed for the day", since it won't open.
+- Until the opening, lifts and runs show "Opens at 08:30" and don't count as open, unless they're stopped or closed.
 - Boarding at the closing minute is too late. A lift that closes at 16:30 has to be boarded by 16:29, after its queue.
 - A wait and an early closing end at midnight. A stop lasts until someone reports the lift running.
 - A lift with no wait reported today counts as having none.

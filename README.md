@@ -29,11 +29,11 @@ Start reading at src/state.stet, which has the saved data and its rules. src/tod
 
 ## What's proved
 About the server's answers, for any saved resort at any time. src/way_home.stet says what it means for a route to work.
-- **Statuses.** Every lift and run is listed, with just its saved stop and closure, and just today's wait and early closings. Nothing is left out, made up or kept from another day.
-- **Last departures.** The time that a visitor is given for their area, village and runs is the last one that works: whoever leaves by then can get home, and nobody who leaves later can. There's no time only if there's no way. The same goes for their list of the other areas, and for the cut-off board, which has every area for every village.
-- **Timetables.** One gets through each queue before that lift closes, whether that's at its usual time or early. It never uses anything that's stopped, closed or harder than was asked for, and it leads from the visitor's area to their village with no gaps. No route that leaves then is home sooner. There's one for leaving now exactly when that still works.
-- **A stranded visitor** is offered just the villages that they can still reach, each with its last departure. An offer only uses harder runs than they asked for if it has to.
-- **The warning before a closure** names just the areas that can reach a village now, by any runs, and couldn't without that lift or run.
+- **Statuses.** Every lift and run is listed, with the resort's opening time, just its saved stop and closure, and just today's wait and early closings. Nothing is left out, made up or kept from another day.
+- **Last departures.** The time that a visitor is given for their area, village and runs is the last one that works: whoever leaves between the opening and then can get home, and nobody who leaves later can. It's never before the opening, and there's no time only if there's no way from the opening on. The same goes for their list of the other areas, and for the cut-off board, which has every area for every village.
+- **Timetables.** None starts before the resort opens. One gets through each queue before that lift closes, whether that's at its usual time or early. It never uses anything that's stopped, closed or harder than was asked for, and it leads from the visitor's area to their village with no gaps. No route that leaves then is home sooner. There's one for leaving now exactly when that works, so never before the opening.
+- **A stranded visitor** is offered just the villages that they can still reach, each with its last departure. Before the opening, that's as if they left at the opening. An offer only uses harder runs than they asked for if it has to.
+- **The warning before a closing,** now or early, names just the areas and choices of runs that can reach a village now, and couldn't without that lift or run, or with that time as its order. Before the opening, it counts from the opening. It's empty exactly when nobody would be cut off.
 
 About reports and orders:
 - A report is accepted exactly when it's from one of that lift's attendants or a controller, and it's valid and not stale, except that a controller can't report an early closing. A controller's order is accepted exactly when it's valid and not stale.
@@ -42,7 +42,7 @@ About reports and orders:
 
 About every change to the saved data:
 - An attendant changes only the reports of their own lifts.
-- Only a controller can close or reopen anything, change the resort, or say who attends a lift.
+- Only a controller can close or reopen anything, change the resort or its opening time, or say who attends a lift.
 - A controller's early closing is never saved as a report, which an attendant could cancel.
 - Every lift and run joins areas that exist.
 - No change makes a run go uphill. One that an earlier release saved can still be there.
@@ -64,16 +64,17 @@ Every change is checked for these, and isn't saved if it fails:
 - Only a controller sets someone else's name.
 
 ## What's only tested
-- Everything on the page, including the countdown, the map, and which areas it calls "about to be cut off".
+- Everything on the page, including the countdown, the notice before the opening, the question before an early closing, the map, and which areas it calls "about to be cut off".
 - The date and time in Switzerland.
 - That each new stop or closure makes an earlier "Running" or "Reopen" stale. The proofs only show that one is refused if its revision isn't the saved one.
+- That a closing, once it's saved, has the effect that its warning assumed, and that the warning lists each set of choices only once for a village.
 - Which lift the cut-off board names as deciding a departure, the order of each list, and the wording of the log's lines.
-- That a controller's valid areas, lifts, runs and postings are accepted, that names are unique, and that a lift's reports, orders and postings go with it.
+- That a controller's valid opening time, areas, lifts, runs and postings are accepted, that names are unique, and that a lift's reports, orders and postings go with it.
 - Accounts and roles, and that only controllers see the cut-off board, the log and the people.
 - That only a controller can tell someone's email address, and that the exports which the proof leaves out don't give away a stay. Each secret is played in two ways, and every route is tried for a difference. Mail isn't compared.
 - That nothing is lost when several people act at once, or when the server restarts.
 
-Plans for generated resorts are also compared with a plain minute-by-minute model, which shares nothing with the claims.
+Plans and warnings for generated resorts are also compared with a plain minute-by-minute model, which shares nothing with the claims.
 
 ## Stet's parts
 The page uses the starter's look, data_table, zoomable, icons, avatar, dialog, tabs, menus, relative_time and MultiSelect. It leaves these out:

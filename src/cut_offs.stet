@@ -158,9 +158,44 @@ fn losses_if(db: State, now: Moment, after: List<LinkStatus>) -> List<Loss> {
   leaves = max(clock.minute_of(today.at_resort(now).time), db.opens())
   closing = Closing { before: today.all_statuses(db, now), after, opens: db.opens(), leaves }
   all_areas = areas.from_the_top(db)
-  villages(all_areas)
-    .map(village => loss_for(village, all_areas, closing))
-    .filter(loss => not loss.groups.is_empty())
+  all_villages = villages(all_areas)
+  losses = all_villages.map(village => loss_for(village, all_areas, closing))
+
+  // These steps lead from the list of areas back to their saved rows.
+  prove every i, village in all_villages {
+    is_loss_for(losses[i], village.id, db, closing) and none_is_empty(losses[i].groups)
+  }
+
+  shown = losses.filter(loss => not loss.groups.is_empty())
+
+  // A village that loses an area isn't filtered out.
+  prove every i, village in all_villages {
+    every listed in all_areas {
+      every ability: Ability {
+        if closing.cuts_off(listed.id, village.id, ability) {
+          names(losses[i].groups, listed.area.name, ability) and shown.has(losses[i])
+        }
+      }
+    }
+  }
+
+  prove every village_id: Text {
+    if is_village(db, village_id) {
+      any village in all_villages { village.id == village_id }
+    }
+  }
+
+  prove every village in all_villages {
+    every area_id: Text {
+      every ability: Ability {
+        if db.areas.row(area_id) is not none and closing.cuts_off(area_id, village.id, ability) {
+          any loss in shown { is_loss_for(loss, village.id, db, closing) }
+        }
+      }
+    }
+  }
+
+  shown
 }
 
 fn loss_for(village: ListedArea, all_areas: [ListedArea], closing: Closing) -> Loss {
@@ -173,9 +208,12 @@ fn loss_for(village: ListedArea, all_areas: [ListedArea], closing: Closing) -> L
     }
   }
 
-  lost = Ability.all.flat_map(ability => {
-    closing.areas_cut_off(all_areas, village.id, ability).map(it => (Text(it.area.name), ability))
-  })
+  var lost = List<(Text, Ability)>()
+  for ability in Ability.all {
+    lost.append(
+      closing.areas_cut_off(all_areas, village.id, ability).map(it => (Text(it.area.name), ability))
+    )
+  }
 
   Loss { village: village.area.name, groups: grouped(lost) }
 }
@@ -206,7 +244,14 @@ fn grouped(lost: [(Text, Ability)]) -> List<LostAreas> {
   }
 
   var groups = List<LostAreas>()
-  for name in Set.of(lost.map(it => copy it.0).sorted()) {
+  area_names = Set.of(lost.map(it => copy it.0).sorted())
+  for name in area_names {
+    invariant none_is_empty(groups) and every other: Text {
+      every ability: Ability {
+        names(groups, other, ability) == (lost.has((other, ability)) and not _rest.has(other))
+      }
+    }
+
     abilities = Ability.all.filter(ability => lost.has((name, ability)))
     match groups.find_where(it => it.abilities == abilities) {
       some(i) => groups[i].area_names.push(name)
