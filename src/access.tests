@@ -8,8 +8,10 @@ import ../share/resort { Area, Link }
 import ./account { joined, signed_in }
 import ./areas
 import ./gates { every_report }
+import ./cut_offs
 import ./links { SavedLink }
 import ./main { play }
+import ./opening { open_at }
 import ./people { invited }
 import ./postings { attendant_of }
 import ./sample { open_resort }
@@ -50,6 +52,7 @@ test "only a controller can tell what someone's email address is" with scenarios
     for (outsider, status) in [(copy bo, 403), (copy cy, 403), (anonymous(), 401)] {
       expect outsider.post_call(Server.people.withdraw(ann_id)).status() == status
       expect outsider.post_call(Server.sample.load()).status() == status
+      expect try_opening_and_warning(outsider, lift_id) == [status, status]
       _ = outsider.send(Server.trips.plan(status_now(lift_id).link.to_id, village_id, :black))
     }
 
@@ -77,6 +80,9 @@ test "not even a controller can tell where a visitor is staying" with scenarios 
     }
 
     // This is the lift to the village where she's staying in the first world.
+    expect try_opening_and_warning(anonymous(), "arvenbahn") == [401, 401]
+    expect try_opening_and_warning(bo, "arvenbahn") == [403, 403]
+    expect try_opening_and_warning(controller, "arvenbahn") == [200, 200]
     expect try_lift_changes(anonymous(), "arvenbahn") == [401, 401, 401, 401, 401]
     expect try_lift_changes(bo, "arvenbahn") == [403, 403, 403, 403, 403]
     controller.send(Server.gates.report_early_close("arvenbahn", Seen.of(none), none))
@@ -105,6 +111,7 @@ test "nor can the attendant of the lift to their village" with scenarios {
       _ = bo.send(Server.trips.plan("mittelgrat", home_id, ability))
     }
 
+    expect try_opening_and_warning(bo, "arvenbahn") == [403, 403]
     expect try_lift_changes(bo, "arvenbahn") == [200, 403, 403, 403, 403]
   })
 }
@@ -125,6 +132,14 @@ fn try_lift_changes(client: TestClient, id: Str) -> List<Int> {
     client.post_call(Server.links.update(id, Edit.of(link, slower))),
     client.post_call(Server.links.remove(Seen.of(SavedLink { id, link: slower }))),
   ].map(reply => reply.status())
+}
+
+// Sets the opening, and asks what closing a lift early would do. Returns each reply's status.
+fn try_opening_and_warning(client: TestClient, id: Str) -> List<Int> {
+  [
+    client.post_call(open_at("09:00")).status(),
+    client.post_call(Server.cut_offs.if_closed_early(id, at("10:30"))).status(),
+  ]
 }
 
 const only_for_controllers = """

@@ -35,7 +35,7 @@ def timed_call(name, **arguments):
 
 def add_link(name, kind, from_id, to_id):
     link = dict(name=name, kind=kind, from_id=from_id, to_id=to_id, minutes=2, closes="17:00")
-    call("links/add", link=link)
+    return call("links/add", link=link)
 
 
 def build_resort():
@@ -60,12 +60,23 @@ def check_routes(ids):
     assert len(timed_call("cut_offs/board", ability="black")["villages"]) == AREAS // 10
 
 
+def check_warning(ids):
+    # This is the only way down to the new village. Late in the day, it has no users left to lose.
+    village = call("areas/add", area=dict(name="Valley", altitude=900, is_village=True))
+    run = add_link("Valley run", "red_run", ids[0], village)
+    for loss in timed_call("cut_offs/if_closed", id=run):
+        assert loss["village"] == "Valley", loss
+        assert [group["abilities"] for group in loss["groups"]] == [["red", "black"]], loss
+
+
 settings = dict(os.environ, ADMIN_EMAIL="controller@example.com", ADMIN_PASSWORD="a-password")
 server = subprocess.Popen([os.environ["PROGRAM"]], env=settings, stdout=subprocess.PIPE)
 try:
     assert server.stdout.readline().startswith(b"ready")
     call("account/sign_in", email="controller@example.com", password="a-password")
-    check_routes(build_resort())
+    area_ids = build_resort()
+    check_routes(area_ids)
+    check_warning(area_ids)
 finally:
     server.terminate()
     server.wait()
