@@ -28,7 +28,7 @@ The resort
 ## Other rules
 - Departures, closing times and the countdown are in Swiss time, whatever the device's own zone or clock says. With no signal, the countdown goes on, and the page says that it's out of date. An open page's clock never goes back, so if the server's is put back, the page is ahead until that catches up or it's reloaded.
 - The village and the runs each come from the page's address if they're there, and otherwise from the visitor's remembered stay. With neither, a route may use a run of any color.
-- The resort opens at 08:30 every day, until a controller changes that under Resort. A change counts at once, and isn't logged. An area whose last departure would be before the opening has no way today.
+- The resort opens at 08:30 every day, until a controller changes that under Resort. It's in whole minutes. A change counts at once, even if that shuts the resort again, and isn't logged. An area whose last departure would be before the opening has no way today.
 - From midnight until the opening, the visitor's screen says when the resort opens, and advises calling 112. It has no "Leave now" and no countdown, but keeps the last departures and the timetable. Other villages are offered as if leaving at the opening.
 - Until the opening, lifts and runs show "Opens at 08:30" and don't count as open, unless they're stopped or closed.
 - Boarding at the closing minute is too late. A lift that closes at 16:30 has to be boarded by 16:29, after its queue.

@@ -1,4 +1,5 @@
-// What a controller watches: when each area will be cut off from each village.
+// What a controller watches: when each area will be cut off from each village, and which areas a
+// closing would cut off.
 import time { TimeOfDay }
 import server/backend { Now, Staff }
 import ../share/clock
@@ -152,6 +153,7 @@ fn with_order(statuses: [LinkStatus], id: Str, minute: Int) -> List<LinkStatus> 
   statuses.map(it => if it.id == id { LinkStatus { ..it, ordered_close: minute } } else { copy it })
 }
 
+// `after` is today's statuses as the closing would leave them.
 fn losses_if(db: State, now: Moment, after: List<LinkStatus>) -> List<Loss> {
   claim are_losses(result, db, now, after)
 

@@ -1,11 +1,11 @@
 import test_tabs { BrowserTab, css, open_blank_tab, open_tab, role }
 import server/scenarios { anonymous, wait }
 import ../share/clock { at }
+import ./gates
 import ./main { play }
 import ./orders { order_early_close }
 import ./postings { attendant_of }
 import ./sample { open_resort }
-import ./gates
 
 with scenarios
 
