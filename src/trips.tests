@@ -266,6 +266,24 @@ test "the map shows each departure, the route and what's shut, and picks a place
   })
 }
 
+test "before the opening, the map crosses out only what won't open" with test_tabs {
+  play(() => {
+    controller = open_resort()
+    wait_until("07:00")
+    tab = open_tab("/?from=seeboden&home=arvenried")
+    expect tab.count(css(".map .on-route")) == 3 and tab.count(css(".map .shut")) == 0
+
+    controller.send(Server.gates.report_stopped("eislift", :wind))
+    controller.send(Server.orders.close("seeweg", :unstated))
+    controller.send(order_early_close("gratlift", "08:30"))
+    controller.send(order_early_close("gamslift", "08:31"))
+    tab.reload()
+    expect tab.count(css(".map .shut")) == 3
+    expect tab.name_of(css(".map .shut.kind-blue_run")) == "Seeweg: Closed"
+    expect tab.count(css(".map .shut.kind-drag_lift")) == 2
+  })
+}
+
 test "with no signal, a black run's time is never shown as if it were for blue" with test_tabs {
   play(() => {
     _ = open_resort()

@@ -86,11 +86,12 @@ view Mountain(at: Point) {
 
 view LinkLine(status: LinkStatus, track: Track, minute: Int, is_on_route: Bool) {
   condition = status.condition(minute)
+  is_shut = not condition.is_open and condition is not :not_open_yet
   Track { from, pull, to, middle, degrees } = track
 
   <g
     class="link kind-{status.link.kind.name}"
-    class.shut={not condition.is_open}
+    class.shut={is_shut}
     class.on-route={is_on_route}
   >
     <title>"{status.link.name}: {status.condition_text(minute)}"</title>
@@ -98,13 +99,13 @@ view LinkLine(status: LinkStatus, track: Track, minute: Int, is_on_route: Bool) 
       <path class="glow" d="M{from.x} {from.y} Q{pull.x} {pull.y} {to.x} {to.y}"/>
     }
     <path class="line" d="M{from.x} {from.y} Q{pull.x} {pull.y} {to.x} {to.y}"/>
-    <g transform="translate({middle.x} {middle.y}) rotate({if condition.is_open { degrees } else { 0.0 }})">
+    <g transform="translate({middle.x} {middle.y}) rotate({if is_shut { 0.0 } else { degrees }})">
       if status.link.kind.is_lift() {
         <rect x="-10" y="-8" width="20" height="16" rx="3"/>
       } else {
         <circle r="9"/>
       }
-      if not condition.is_open {
+      if is_shut {
         <path class="sign" d="M-3.5 -3.5 L3.5 3.5 M-3.5 3.5 L3.5 -3.5"/>
       } else if status.link.is_two_way {
         <path class="sign" d="M2.5 -3.5 L6 0 L2.5 3.5 M-2.5 -3.5 L-6 0 L-2.5 3.5"/>
