@@ -104,6 +104,7 @@ test "a controller closes and reopens a lift, and its gate is told" with test_ta
     (office, ann) = (open_resort().open_tab("/lifts"), attendant_of("ann", ["seelift"]))
     ann.send(Server.gates.report_stopped("seelift", :fault))
     gate = ann.open_tab("/gates")
+    expect office.texts("Close or reopen Seelift") == ["Close"]
     office.click("Close or reopen Seelift")
     office.type("Reason", "Avalanche risk")
     office.click("Close now")
@@ -111,6 +112,7 @@ test "a controller closes and reopens a lift, and its gate is told" with test_ta
     expect becomes_true(5s, () => gate.has_text(css(".gate"), "Only the controller can reopen it."))
     expect not gate.is_visible("Report running")
 
+    expect office.texts("Close or reopen Seelift") == ["Reopen"]
     office.click("Close or reopen Seelift")
     office.click("Reopen")
     office.click("Reopen it")
@@ -127,11 +129,11 @@ test "a controller closes a run early, and changes their mind" with test_tabs {
     office.type("Close early today at", "14:00")
     office.click("Close early")
     expect board_row(office, "Seeweg")
-      == "Seeweg Closing early Mittelgrat → Seeboden 7 min 16:30 14:00"
+      == "Seeweg Closing early Mittelgrat → Seeboden 7 min 16:30 14:00 Close"
     office.click("Close or reopen Seeweg")
     office.click("Cancel the closing at 14:00")
     office.click("Keep it open")
-    expect board_row(office, "Seeweg") == "Seeweg Open Mittelgrat → Seeboden 7 min 16:30"
+    expect board_row(office, "Seeweg") == "Seeweg Open Mittelgrat → Seeboden 7 min 16:30 Close"
   })
 }
 

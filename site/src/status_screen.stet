@@ -66,7 +66,10 @@ view Board(title: Str, statuses: List<LinkStatus>, minute: Int, may_close: Bool)
     column("wait", "Wait", hidden: not @has_lifts, width: 100),
     column("minutes", "Takes", width: 100, cell_class: "wide-only"),
     column("closes", "Closes", width: 120),
-    data_table.Column { ..data_table.actions_column("Close or reopen"), hidden: not may_close },
+    data_table.Column {
+      ..data_table.actions_column("Close or reopen", width: 130),
+      hidden: not may_close,
+    },
   ]
   live rows = statuses.map(it => row_for(it, minute))
   live table = data_table.table(@rows, row => row.id, @columns, default_sort: "name")
@@ -77,12 +80,12 @@ view Board(title: Str, statuses: List<LinkStatus>, minute: Int, may_close: Bool)
       view cell(row, field) {
         if field == "actions" {
           <button
-            class="ghost icon"
+            class="small"
             aria-label="Close or reopen {row.name}"
-            title="Close or reopen"
             on.click={@ordering_id = row.id}
           >
             <Icon name={icons.lock}/>
+            if row.condition is :closed { "Reopen" } else { "Close" }
           </button>
         } else if statuses.first_where(it => it.id == row.id) is some(status) {
           <BoardCell status={status} field={field} minute={minute}/>
