@@ -266,6 +266,21 @@ test "the map shows each departure, the route and what's shut, and picks a place
   })
 }
 
+test "on a phone, the map's names are as large as on a laptop, and none hides another"
+    with test_tabs {
+  play(() => {
+    _ = open_resort()
+    tab = open_tab("/?from=seeboden&home=arvenried")
+    on_laptop = tab.bounding_box(css(".map .home rect")).height
+    tab.resize(each(360, 390, 932), 800)
+    wait(1s)
+    signs = tab.bounding_boxes(css(".map .area rect"))
+    expect signs.size == 11 and signs.all(it => it.height >= 0.9 * on_laptop)
+    expect signs.all(sign => signs.count(it => it.overlaps(sign)) == 1)
+    expect not tab.overflows_horizontally(css("html"))
+  })
+}
+
 test "before the opening, the map crosses out only what won't open" with test_tabs {
   play(() => {
     controller = open_resort()

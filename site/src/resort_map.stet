@@ -1,11 +1,12 @@
 // The piste map, with each area's last departure and the route that's chosen.
+import browser
 import extra/zoomable { Zoomable }
 import ../../share/clock
 import ../../share/resort { Area }
 import ../../share/status { LinkStatus }
 import ../../share/urgency { Urgency }
 import ../../src/areas { ListedArea }
-import ./map_layout { Point, Track, height, width }
+import ./map_layout { Point, Track, height }
 
 // `leave_by` is for the village `home_id`, and `route_ids` are the links to pick out.
 pub view ResortMap(
@@ -18,13 +19,18 @@ pub view ResortMap(
   route_ids: List<Text> = [],
   on.pick: Text,
 ) {
-  live points = map_layout.place_areas(all_areas)
+  var width = map_layout.full_width
+  live points = map_layout.place_areas(all_areas, @width)
 
-  <Zoomable label="Piste map" most={4.0} class="map-frame">
+  fn fit_to(frame: HTMLElement) {
+    ResizeObserver(_ => @width = map_layout.width_for(F64(frame.client_width))).observe(frame)
+  }
+
+  <Zoomable label="Piste map" most={4.0} class="map-frame" on.mount={fit_to(element)}>
     <svg
       class="map"
       class.has-route={not route_ids.is_empty()}
-      viewBox="0 0 {width} {height}"
+      viewBox="0 0 {@width} {height}"
       role="group"
       aria-label="The resort's areas, lifts and runs"
     >
@@ -34,7 +40,7 @@ pub view ResortMap(
       }
       <path
         class="valley"
-        d="M0 {height - 78.0} Q200 {height - 40.0} 400 {height - 92.0} T{width} {height - 70.0} V{height} H0Z"
+        d="M0 {height - 78.0} Q{@width / 4.0} {height - 40.0} {@width / 2.0} {height - 92.0} T{@width} {height - 70.0} V{height} H0Z"
       />
       for status in statuses {
         track = map_layout.track(status, statuses, @points) else continue
@@ -60,6 +66,7 @@ pub view ResortMap(
           is_here={from_id == listed.id}
           is_home={home_id == listed.id}
           at={at}
+          map_width={@width}
           on.pick={on.pick(listed.id)}
         />
       }
@@ -87,7 +94,7 @@ view Mountain(at: Point) {
 view LinkLine(status: LinkStatus, track: Track, minute: Int, is_on_route: Bool) {
   condition = status.condition(minute)
   is_shut = not condition.is_open and condition is not :not_open_yet
-  Track { from, pull, to, middle, degrees } = track
+  Track { from, pull, to, mark, degrees } = track
 
   <g
     class="link kind-{status.link.kind.name}"
@@ -99,7 +106,7 @@ view LinkLine(status: LinkStatus, track: Track, minute: Int, is_on_route: Bool) 
       <path class="glow" d="M{from.x} {from.y} Q{pull.x} {pull.y} {to.x} {to.y}"/>
     }
     <path class="line" d="M{from.x} {from.y} Q{pull.x} {pull.y} {to.x} {to.y}"/>
-    <g transform="translate({middle.x} {middle.y}) rotate({if is_shut { 0.0 } else { degrees }})">
+    <g transform="translate({mark.x} {mark.y}) rotate({if is_shut { 0.0 } else { degrees }})">
       if status.link.kind.is_lift() {
         <rect x="-10" y="-8" width="20" height="16" rx="3"/>
       } else {
@@ -123,11 +130,12 @@ view AreaSign(
   is_here: Bool,
   is_home: Bool,
   at: Point,
+  map_width: F64,
   on.pick,
 ) {
   // A long name's sign is moved in, so that it stays on the map.
-  half_width = max(34.0, F64(name.char_count()) * 3.9 + 12.0)
-  x = at.x.clamp(half_width + 4.0, width - half_width - 4.0)
+  half_width = max(34.0, map_layout.name_width(name) / 2.0 + map_width / 64.0)
+  x = at.x.clamp(half_width + 4.0, map_width - half_width - 4.0)
 
   <g
     class="area is-{tone?.name else "plain"}"
