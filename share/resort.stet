@@ -53,3 +53,23 @@ pub data Link {
 
 // The same goes for a link as for an area.
 pub Link is Json
+
+pub const most_departures = 60
+
+// In minutes since midnight.
+pub type DepartureTime = Int where 0 <= it < 24 * 60
+
+// It goes one way between two villages, at the same times every day. The earliest is first.
+pub data Bus {
+  name: Name,
+  from_id: Text,
+  to_id: Text,
+  minutes: TravelMinutes,
+  departures: List<DepartureTime>,
+}
+  where from_id != to_id
+    and 1 <= departures.size <= most_departures
+    and departures.all(time => time + minutes < 24 * 60)
+
+// All of a bus is public.
+pub Bus is Json

@@ -24,7 +24,7 @@ pub spec fn lists_every_area(all_areas: [ListedArea], db: State) -> Bool {
 }
 
 pub fn name_of(db: State, id: Str) -> Text {
-  db.areas.get(id)?.name else panic("every lift and run joins areas that exist")
+  db.areas.get(id)?.name else panic("every lift, run and bus joins areas that exist")
 }
 
 export query list(_: Staff, db: State) -> List<ListedArea> { from_the_top(db) }
@@ -53,11 +53,13 @@ export mutation remove(_: Staff, edit db: State, seen: Seen<ListedArea>) {
     fail calls.invalid("{area.name} still has {users}. Move or remove those first.")
   }
 
+  check_has_no_bus(db, id, area.name)
   db.areas.remove(id)
 }
 
 pub fn save(edit db: State, id: Str, area: Area) -> Area {
   check_name_is_free(db, id, area.name)
+  if not area.is_village { check_has_no_bus(db, id, area.name) }
   has_moved = db.areas.get(id)?.altitude != area.altitude
   db.areas.put(id, area)
   if has_moved and db.uphill_run_at(id) is some(run) {
@@ -66,6 +68,16 @@ pub fn save(edit db: State, id: Str, area: Area) -> Area {
   }
 
   area
+}
+
+fn check_has_no_bus(db: State, id: Str, name: Str) {
+  uses = db.buses.count_by(it => it.village, id)
+  if uses > 0 {
+    users = uses.with_noun("bus", "buses")
+    fail calls.invalid(
+      "{name} has to stay a village while it has {users}. Move or remove those first."
+    )
+  }
 }
 
 // Visitors choose an area by its name, so no two may have names that look the same.

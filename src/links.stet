@@ -65,12 +65,20 @@ pub fn save(edit db: State, id: Str, link: Link) -> Link {
   link
 }
 
-fn check_name_is_free(db: State, id: Str, name: Str) {
+// Lifts, runs and buses are all named in a timetable and in the log.
+pub fn check_name_is_free(db: State, id: Str, name: Str) {
   name_key = unicode.name_key(name)
   for row in db.links.all() {
     other = row.value()
     if row.key() != id and unicode.name_key(other.name) == name_key {
       fail calls.invalid("There's already a lift or run called {other.name}.", field: "name")
+    }
+  }
+
+  for row in db.buses.all() {
+    other = row.value()
+    if row.key() != id and unicode.name_key(other.name) == name_key {
+      fail calls.invalid("There's already a bus called {other.name}.", field: "name")
     }
   }
 }

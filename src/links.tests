@@ -4,6 +4,7 @@ import ../share/clock { at }
 import ../share/resort { Area }
 import ./account { signed_in }
 import ./areas { ListedArea }
+import ./buses { remove_buses }
 import ./gates
 import ./main { play }
 import ./orders
@@ -98,6 +99,7 @@ test "a lift's attendants, reports and orders go with it" {
       and e.message == "That lift or run has been removed."
 
     // The sample comes back with the same ids, so it would pick up anything that was left.
+    remove_buses(controller)
     for listed in controller.send(Server.areas.list()) {
       controller.send(Server.areas.remove(Seen.of(listed)))
     }

@@ -12,6 +12,7 @@ import ../share/resort { Area, Link }
 import ../share/status { Reason, WaitMinutes }
 import ./account
 import ./areas { ListedArea }
+import ./buses { BusForm, SavedBus }
 import ./cut_offs
 import ./gates
 import ./links { SavedLink }
@@ -42,6 +43,7 @@ pub type Query =
   | opening
   | areas
   | links
+  | buses
   | postings
   | log
   | board(Ability)
@@ -64,6 +66,7 @@ pub fn asking(worlds: Worlds, user: User?, staff: Staff, now: Now, query: Query)
     :opening => worlds.read_alike(it => opening.get(staff, it))
     :areas => worlds.read_alike(it => areas.list(staff, it))
     :links => worlds.read_alike(it => links.list(staff, it))
+    :buses => worlds.read_alike(it => buses.list(staff, it))
     :postings => worlds.read_alike(it => postings.list(staff, it))
     :log => worlds.read_alike(it => log.latest(staff, it))
     :board(ability) => worlds.read_alike(it => cut_offs.board(staff, it, now, ability))
@@ -121,6 +124,26 @@ pub fn removing_link(worlds: Worlds, sent: Tx, staff: Staff, seen: Seen<SavedLin
   claim result
 
   worlds.write_alike(sent, (db, _) => links.remove(staff, edit db, seen))
+}
+
+pub fn adding_bus(worlds: Worlds, sent: Tx, staff: Staff, bus: BusForm) -> Kept fails nothing {
+  claim result
+
+  worlds.write_alike(sent, (db, tx) => buses.add(staff, edit db, edit tx, bus))
+}
+
+pub fn editing_bus(worlds: Worlds, sent: Tx, staff: Staff, id: Text, change: Edit<BusForm>) -> Kept
+    fails nothing {
+  claim result
+
+  worlds.write_alike(sent, (db, _) => buses.update(staff, edit db, id, change))
+}
+
+pub fn removing_bus(worlds: Worlds, sent: Tx, staff: Staff, seen: Seen<SavedBus>) -> Kept
+    fails nothing {
+  claim result
+
+  worlds.write_alike(sent, (db, _) => buses.remove(staff, edit db, seen))
 }
 
 pub fn posting(worlds: Worlds, sent: Tx, staff: Staff, id: Text, who: Text) -> Kept fails nothing {

@@ -4,6 +4,7 @@ import server/http
 import ./account
 import ./account_mail
 import ./areas
+import ./buses
 import ./cut_offs
 import ./gates
 import ./links
@@ -30,6 +31,7 @@ pub fn config() -> http.Config {
 pub fn add(edit router: backend.Router) {
   account.add_routes(edit router)
   areas.add_routes(edit router)
+  buses.add_routes(edit router)
   cut_offs.add_routes(edit router)
   gates.add_routes(edit router)
   links.add_routes(edit router)

@@ -4,6 +4,7 @@ import time { TimeOfDay }
 import server/backend { Staff }
 import ../share/resort { Altitude, Area, Kind, Link, MapPosition, TravelMinutes }
 import ./areas
+import ./buses { BusForm }
 import ./links
 import ./state { State }
 
@@ -46,6 +47,13 @@ table Way | title: Str | kind: Kind | from: Place | to: Place | minutes: TravelM
   kanonenrohr   | "Kanonenrohr"   | :black_run | :sunnegg      | :tschuggen    | 13 | "16:45"
 }
 
+table Line | title: Str | from: Place | to: Place   | minutes: TravelMinutes | departures: Str {
+  bus_1    | "Bus 1"    | :arvenried  | :sankt_luzi | 18                     | "12:00, 16:00, 17:15"
+  bus_2    | "Bus 2"    | :sankt_luzi | :arvenried  | 18                     | "12:30, 16:25, 17:00, 17:45"
+  bus_3    | "Bus 3"    | :sankt_luzi | :tschuggen  | 12                     | "12:25, 16:25, 17:36"
+  bus_4    | "Bus 4"    | :tschuggen  | :sankt_luzi | 12                     | "12:10, 16:05, 17:30"
+}
+
 // Each row's id is its name in the tables above.
 export mutation load(_: Staff, edit db: State) {
   if db.areas.size() > 0 {
@@ -54,6 +62,7 @@ export mutation load(_: Staff, edit db: State) {
 
   for place in Place.all { _ = areas.save(edit db, place.name, place.area()) }
   for way in Way.all { _ = links.save(edit db, way.name, way.link()) }
+  for line in Line.all { _ = buses.save(edit db, line.name, line.bus()) }
 }
 
 fn Place.area(self) -> Area {
@@ -69,5 +78,15 @@ fn Way.link(self) -> Link {
     minutes: @minutes,
     closes: TimeOfDay.parse(@closes) else panic("the table's times are valid"),
     is_two_way: @kind.can_be_two_way,
+  }
+}
+
+fn Line.bus(self) -> BusForm {
+  BusForm {
+    name: @title,
+    from_id: @from.name,
+    to_id: @to.name,
+    minutes: @minutes,
+    departures: @departures,
   }
 }

@@ -6,7 +6,7 @@ import server/saved_state
 import server/store
 import ../share/clock
 import ../share/journey { Ability }
-import ../share/resort { Area, Link }
+import ../share/resort { Area, Bus, Link }
 import ../share/status { Halt, WaitMinutes }
 import ./roles { Role }
 
@@ -19,6 +19,15 @@ pub LinkIndexes is store.Indexes<Text, Link> {
   fn add_keys(edit self, _id: Text, link: Link) {
     @area.add(link.from_id)
     @area.add(link.to_id)
+  }
+}
+
+pub data BusIndexes { village: store.Index<Text> }
+
+pub BusIndexes is store.Indexes<Text, Bus> {
+  fn add_keys(edit self, _id: Text, bus: Bus) {
+    @village.add(bus.from_id)
+    @village.add(bus.to_id)
   }
 }
 
@@ -46,6 +55,7 @@ pub type State {
   pub names: store.Table<Text, UserName> = store.Table(),                           // by user id
   pub areas: store.Table<Text, Area> = store.Table(),                               // by id
   pub links: store.Table<Text, Link, store.InMemory, LinkIndexes> = store.Table(),  // by id
+  pub buses: store.Table<Text, Bus, store.InMemory, BusIndexes> = store.Table(),    // by id
 
   // Who attends which lift, by the lift's id and theirs. Only the key matters.
   pub postings: store.Table<(Text, Text), Bool> = store.Table(),
@@ -59,6 +69,8 @@ pub State is store.Tables
 
 // The first minute at which anyone can set off.
 pub fn State.opens(self) -> Size { clock.minute_of(@opening) }
+
+pub fn State.is_village(self, id: Str) -> Bool { @areas.get(id)?.is_village == true }
 
 pub fn State.report(self, lift_id: Str) -> Report { @reports.get(lift_id) else Report {} }
 pub fn State.order(self, link_id: Str) -> Order { @orders.get(link_id) else Order {} }
@@ -117,7 +129,7 @@ pub State is saved_state.Stored {
   // This runs after every change, and nothing is saved if a rule is broken. Each `proved require`
   // has `stet prove` show that no mutation can break its rule.
   fn rules(before: State, after: State, edit tx: saved_state.Tx) {
-    State { opening, names, areas, links, postings, reports, orders, stays, log } = after
+    State { opening, names, areas, links, buses, postings, reports, orders, stays, log } = after
     is_controller = tx.role >= Role.controller.rank()
 
     only_own_name = names.all_changes(before.names, (user_id, _, _) => user_id == tx.user_id)
@@ -126,6 +138,7 @@ pub State is saved_state.Stored {
     same_resort = opening == before.opening
       and areas.all_changes(before.areas, (_, _, _) => false)
       and links.all_changes(before.links, (_, _, _) => false)
+      and buses.all_changes(before.buses, (_, _, _) => false)
     kept_resort =
       tx.keeps_rule("only a controller can change the resort", same_resort or is_controller)
     proved require kept_resort
@@ -200,7 +213,7 @@ pub State is saved_state.Stored {
 
   // This also runs after every change, and a release tests it on the rows that it starts with.
   fn invariants(before: State, after: State, edit checks: saved_state.Checks) {
-    State { areas, links, .. } = after
+    State { areas, links, buses, .. } = after
 
     ends_exist = links.all_new_values(before.links, link => link.from_id, id => areas.has(id))
       and links.all_new_values(before.links, link => link.to_id, id => areas.has(id))
@@ -210,5 +223,18 @@ pub State is saved_state.Stored {
 
     kept_ends = checks.keeps_rule("every lift and run joins areas that exist", ends_exist)
     proved require kept_ends
+
+    ends_are_villages = buses.all_new_values(
+      before.buses,
+      bus => bus.from_id,
+      id => after.is_village(id),
+    )
+      and buses.all_new_values(before.buses, bus => bus.to_id, id => after.is_village(id))
+      and areas.all_changes(before.areas, (id, _, _) => {
+        after.is_village(id) or buses.count_by(it => it.village, id) == 0
+      })
+
+    kept_villages = checks.keeps_rule("every bus joins two villages", ends_are_villages)
+    proved require kept_villages
   }
 }

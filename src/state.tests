@@ -12,6 +12,12 @@ fn run_between(from_id: Str, to_id: Str) -> Link {
   Link { ..lift_between(from_id, to_id), name: "Piste", kind: :red_run }
 }
 
+fn village_called(name: Str) -> Area { Area { ..area_called(name), is_village: true } }
+
+fn bus_between(from_id: Str, to_id: Str) -> Bus {
+  Bus { name: "Postauto", from_id, to_id, minutes: 10, departures: [600, 900] }
+}
+
 const halt = Halt { reason: :wind, since: Moment.epoch(), revision: "1" }
 
 fn entry_by(user_id: Str) -> LogEntry {
@@ -24,6 +30,8 @@ fn sample_state() -> State {
   for id in ["top", "foot", "unused"] { sample.areas.insert(id, area_called(id)) }
   sample.links.insert("chair", lift_between("foot", "top"))
   sample.links.insert("piste", run_between("top", "foot"))
+  for id in ["dorf", "bad"] { sample.areas.insert(id, village_called(id)) }
+  sample.buses.insert("post", bus_between("dorf", "bad"))
   sample.postings.insert(("chair", "ann"), true)
   sample.reports.insert("chair", Report { stop: halt })
   sample.orders.insert("chair", Order { closure: halt })
@@ -66,6 +74,8 @@ test "only a controller can change the resort" {
   expect needs_controller(db => db.areas.remove("unused"))
   expect needs_controller(db => db.links.put(each("chair", "new"), lift_between("top", "foot")))
   expect needs_controller(db => db.links.remove("chair"))
+  expect needs_controller(db => db.buses.put(each("post", "new"), bus_between("bad", "dorf")))
+  expect needs_controller(db => db.buses.remove("post"))
   expect needs_controller(db => { db.opening = at("09:00") })
 }
 
@@ -73,6 +83,15 @@ test "every lift and run joins areas that exist" {
   expect not is_allowed("ann", :controller, db => db.areas.remove(each("top", "foot")))
   expect not is_allowed("ann", :controller, db => db.links.put("new", lift_between("top", "moon")))
   expect not is_allowed("ann", :controller, db => db.links.put("new", lift_between("moon", "top")))
+}
+
+test "every bus joins two villages" {
+  (village, other) = each(("dorf", "top"), ("bad", "moon"))
+  expect is_allowed("ann", :controller, db => db.areas.put(village, village_called("Kurort")))
+  expect not is_allowed("ann", :controller, db => db.areas.put(village, area_called("Weiler")))
+  expect not is_allowed("ann", :controller, db => db.areas.remove(village))
+  expect not is_allowed("ann", :controller, db => db.buses.put("new", bus_between(village, other)))
+  expect not is_allowed("ann", :controller, db => db.buses.put("post", bus_between(other, village)))
 }
 
 fn set_altitude(edit db: State, id: Str, altitude: resort.Altitude) {

@@ -11,12 +11,12 @@ pub data Stay { village_id: Text, ability: Ability }
 // A stay is none if its village has since been removed.
 export query mine(user: User?, db: State) -> Stay? by anyone {
   saved = try access.own_stay(db, try user)
-  if not is_village(db, saved.village_id) { return none }
+  if not db.is_village(saved.village_id) { return none }
   Stay { village_id: saved.village_id, ability: saved.ability }
 }
 
 export mutation remember(edit db: State, edit tx: Tx, village_id: Text, ability: Ability) {
-  if not is_village(db, village_id) {
+  if not db.is_village(village_id) {
     fail calls.invalid("That isn't one of the resort's villages.")
   }
 
@@ -24,5 +24,3 @@ export mutation remember(edit db: State, edit tx: Tx, village_id: Text, ability:
 }
 
 export mutation forget(edit db: State, edit tx: Tx) { db.stays.remove(tx.user_id) }
-
-fn is_village(db: State, id: Str) -> Bool { db.areas.get(id)?.is_village == true }

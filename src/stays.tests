@@ -3,6 +3,7 @@ import server/scenarios { anonymous }
 import ../share/resort { Area }
 import ./account { joined }
 import ./areas
+import ./buses { remove_buses }
 import ./main { play }
 import ./sample { open_resort }
 
@@ -42,6 +43,7 @@ test "a stay in a place that's no longer a village isn't offered" {
   play(() => {
     (controller, ann) = (open_resort(), joined("ann"))
     ann.send(Server.stays.remember("arvenried", :red))
+    remove_buses(controller)
     listed = controller.send(Server.areas.list())
     village = copy (listed.first_where(it => it.id == "arvenried") else never).area
     change = calls.Edit.of(village, Area { ..village, is_village: false })

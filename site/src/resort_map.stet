@@ -96,11 +96,7 @@ view LinkLine(status: LinkStatus, track: Track, minute: Int, is_on_route: Bool) 
   is_shut = not condition.is_open and condition is not :not_open_yet
   Track { from, pull, to, mark, degrees } = track
 
-  <g
-    class="link kind-{status.link.kind.name}"
-    class.shut={is_shut}
-    class.on-route={is_on_route}
-  >
+  <g class="link kind-{status.link.kind.name}" class.shut={is_shut} class.on-route={is_on_route}>
     <title>"{status.link.name}: {status.condition_text(minute)}"</title>
     if is_on_route {
       <path class="glow" d="M{from.x} {from.y} Q{pull.x} {pull.y} {to.x} {to.y}"/>
