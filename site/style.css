@@ -23,6 +23,7 @@ footer > .apart { margin-inline-end: auto }
 .people > li { flex-wrap: wrap; align-items: center; gap: 0.5rem 0.75rem }
 .unstaffed { max-width: none; margin-block: 1rem }
 .people > li > .lift-picker { flex: 1 0 100%; padding-inline-start: 2.75rem }
+td.departure-times { grid-column: 1 / -1; white-space: normal }
 .long-wait { font-weight: 650; color: var(--warning) }
 .reason, del { color: var(--muted-foreground) }
 .ability { display: grid; gap: 0.35rem; font-weight: 500 }
@@ -40,6 +41,7 @@ footer > .apart { margin-inline-end: auto }
 .kind-blue_run { --kind: light-dark(#1668dc, #5aa2ff) }
 .kind-red_run { --kind: light-dark(#d52b1e, #ff6b5e) }
 .kind-black_run { --kind: light-dark(#14181f, #c3c9d4) }
+.kind-bus { --kind: light-dark(#7a3fb8, #c9a2f5) }
 .kind-mark { display: inline-grid; flex: none; place-items: center; width: 1.75rem; height: 1.75rem; border-radius: 0.4rem; color: var(--background); background: var(--kind, var(--muted-foreground)) }
 .kind-mark.run { border-radius: 50% }
 .named { display: inline-flex; align-items: center; gap: 0.6rem; font-weight: 550 }

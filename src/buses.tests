@@ -1,3 +1,4 @@
+import test_tabs { css, role }
 import server/scenarios { TestClient }
 import ../share/resort { Area, Link }
 import ./account { signed_in }
@@ -132,5 +133,38 @@ test "a bus isn't edited or removed from a screen that's out of date" {
     expect controller.send(late_edit) fails e and e.code == "changed_elsewhere"
     expect controller.send(Server.buses.remove(Seen.of(seen))) fails e
       and e.code == "changed_elsewhere"
+  })
+}
+
+test "a controller adds, edits and removes a bus under Resort" with test_tabs {
+  play(() => {
+    controller = open_resort()
+    remove_buses(controller)
+    tab = controller.open_tab("/resort")
+    tab.click("Add a bus")
+    expect tab.count(css("dialog option", text: "Gamshorn")) == 0
+    tab.type(role(:field, "Name"), "Postauto")
+    tab.type("Travel time in minutes", "25")
+    tab.type(role(:field, "From"), "Tschuggen")
+    tab.type(role(:field, "To"), "Tschuggen")
+    tab.type(role(:field, "Departures"), "17:00, 9:15, 17:00")
+    tab.click("Save")
+    expect tab.has_text(css("dialog"), "Choose two different villages.")
+    tab.type(role(:field, "To"), "Arvenried")
+    tab.click("Save")
+    expect tab.texts(css(".field-error")) == ["17:00 is there twice."]
+    tab.type(role(:field, "Departures"), "17:00, 9:15")
+    tab.click("Save")
+    expect tab.texts(css(".buses tbody tr")) == ["Postauto Tschuggen Arvenried 25 09:15, 17:00"]
+
+    tab.click("Edit Postauto")
+    tab.type(role(:field, "Departures"), "{tab.value(role(:field, "Departures"))} 12:00")
+    tab.click("Save")
+    expect tab.texts(css(".buses td.departure-times")) == ["09:15, 12:00, 17:00"]
+
+    tab.click("Edit Postauto")
+    tab.click("Remove")
+    tab.click("Remove it")
+    expect controller.send(Server.buses.list()).is_empty()
   })
 }

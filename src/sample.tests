@@ -17,7 +17,13 @@ test "a controller can load the sample, but not over a resort that's there"
     controller = signed_in("controller")
     tab = controller.open_tab("/resort")
     tab.click("Load a sample resort")
-    expect tab.count(css(".areas li")) == 11 and tab.count(css("tbody tr")) == 21
+    expect tab.count(css(".areas li")) == 11 and tab.count(css("tbody tr")) == 21 + 4
+    expect tab.texts(css(".buses tbody tr")) == [
+      "Bus 1 Arvenried Sankt Luzi 18 12:00, 16:00, 17:15",
+      "Bus 2 Sankt Luzi Arvenried 18 12:30, 16:25, 17:00, 17:45",
+      "Bus 3 Sankt Luzi Tschuggen 12 12:25, 16:25, 17:36",
+      "Bus 4 Tschuggen Sankt Luzi 12 12:10, 16:05, 17:30",
+    ]
     expect not tab.is_visible("Load a sample resort")
     expect controller.send(Server.sample.load()) fails e and e.message.contains("has no areas")
   })

@@ -1,4 +1,4 @@
-// The sign for a lift or a run, which is the same on every screen.
+// The sign for a lift, a run or a bus, which is the same on every screen.
 import icons { Icon }
 import ../../share/resort { Kind }
 
@@ -23,4 +23,12 @@ pub view KindMark(kind: Kind) {
 
 pub view LinkName(kind: Kind, name: Str) {
   <span class="named"><KindMark kind={kind}/>{name}</span>
+}
+
+pub view BusMark() {
+  <span class="kind-mark kind-bus" role="img" aria-label="Bus"><Icon name={icons.bus}/></span>
+}
+
+pub view BusName(name: Str) {
+  <span class="named"><BusMark/>{name}</span>
 }

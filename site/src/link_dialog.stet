@@ -93,7 +93,7 @@ view LinkFields(edit link: Draft<Link>, all_areas: List<ListedArea>) {
   }
 }
 
-view AreaSelect(label: Str, edit area_id: Draft<Text>, all_areas: List<ListedArea>) {
+pub view AreaSelect(label: Str, edit area_id: Draft<Text>, all_areas: List<ListedArea>) {
   <div>
     <label>
       {label}

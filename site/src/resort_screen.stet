@@ -6,11 +6,13 @@ import ../../share/clock
 import ../../share/resort { Area }
 import ../../share/status { LinkStatus }
 import ../../src/areas { ListedArea }
+import ../../src/buses
 import ../../src/links
 import ../../src/opening
 import ../../src/sample
 import ../../src/today
 import ./area_dialog { AreaDialog }
+import ./bus_table { BusTable }
 import ./layout { Field, Wide }
 import ./link_table { LinkTable }
 import ./resort_map { ResortMap }
@@ -18,12 +20,13 @@ import ./resort_map { ResortMap }
 view ResortScreen() at "/resort" in Wide {
   live all_areas = await Server.areas.list()
   live all_links = await Server.links.list()
+  live all_buses = await Server.buses.list()
   live statuses = await Server.today.statuses()
   live opening_time = await Server.opening.get()
 
   <title>"Resort"</title>
   <header>
-    <hgroup><h1>"Resort"</h1><p>"The areas, and the lifts and runs that link them"</p></hgroup>
+    <hgroup><h1>"Resort"</h1><p>"The areas, and the lifts, runs and buses that link them"</p></hgroup>
     if @all_areas.is_empty() {
       <button class="primary" on.click={await Server.sample.load()}>"Load a sample resort"</button>
     }
@@ -31,6 +34,7 @@ view ResortScreen() at "/resort" in Wide {
   <Opening saved={@opening_time}/>
   <AreaList all_areas={@all_areas} statuses={@statuses} opens={clock.minute_of(@opening_time)}/>
   <LinkTable all_links={@all_links} all_areas={@all_areas}/>
+  <BusTable all_buses={@all_buses} villages={@all_areas.filter(it => it.area.is_village)}/>
 }
 
 view Opening(saved: TimeOfDay) {
