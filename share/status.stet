@@ -1,7 +1,7 @@
-// How each lift and run is doing today. Times are in minutes since midnight.
+// How each lift, run and bus is doing today. Times are in minutes since midnight.
 import json { Json }
 import ./clock
-import ./resort { Link }
+import ./resort { Bus, DepartureTime, Link }
 
 pub type WaitMinutes = Int where 0 <= it <= 180, "Enter a wait from 0 to 180 minutes."
 
@@ -88,4 +88,14 @@ pub fn LinkStatus.condition_text(self, minute: Int) -> Text {
   } else {
     condition.title
   }
+}
+
+// One of today's departures that won't run. Each new cancellation of it has a new `revision`.
+pub data Cancelled { departs: DepartureTime, revision: Text }
+
+pub data BusStatus { key id: Text, bus: Bus, from: Text, to: Text, cancelled: List<Cancelled> }
+
+// Today's departures that aren't cancelled, whether or not they've left.
+pub fn BusStatus.running(self) -> List<DepartureTime> {
+  @bus.departures.filter(departs => not @cancelled.any(it => it.departs == departs))
 }

@@ -145,6 +145,7 @@ fn try_opening_and_warning(client: TestClient, id: Str) -> List<Int> {
 const only_for_controllers = """
   /_calls/people/* /_calls/areas/* /_calls/links/* /_calls/sample/* /_calls/postings/*
   /_calls/opening/* /_calls/orders/* /_calls/cut_offs/* /_calls/log/* /_calls/buses/*
+  /_calls/cancellations/*
   """
 
 // This is called for each of two attendants, on one server. Each has a lift of their own.

@@ -39,8 +39,20 @@ export mutation add(_: Staff, edit db: State, edit tx: Tx, bus: BusForm) -> Text
 }
 
 export mutation update(_: Staff, edit db: State, id: Text, change: Edit<BusForm>) -> BusForm {
+  // A cancellation survives an edit that keeps its departure's time.
+  claim if succeeds and db.buses.row(id) is some(edited) {
+    every departs in edited.departures {
+      db.cancellations.row((id, departs)) == old db.cancellations.row((id, departs))
+    }
+  }
+
   saved = find(db, id)
-  form_of(save(edit db, id, change.over(form_of(saved))))
+  bus = save(edit db, id, change.over(form_of(saved)))
+  for departs in saved.departures {
+    if not bus.departures.has(departs) { db.cancellations.remove((id, departs)) }
+  }
+
+  form_of(bus)
 }
 
 export mutation remove(_: Staff, edit db: State, seen: Seen<SavedBus>) {
@@ -48,6 +60,7 @@ export mutation remove(_: Staff, edit db: State, seen: Seen<SavedBus>) {
   bus = db.buses.get(id) else return
   seen.check_unchanged(SavedBus { id, bus: form_of(bus) })
   db.buses.remove(id)
+  for departs in bus.departures { db.cancellations.remove((id, departs)) }
 }
 
 pub fn save(edit db: State, id: Str, typed: BusForm) -> Bus {

@@ -32,7 +32,7 @@ export mutation report_stopped(edit db: State, edit tx: Tx, id: Text, reason: Re
   report = db.report(id)
   stop = Halt { reason, since: report.stop?.since else tx.now, revision: tx.new_id() }
   db.reports.put(id, Report { ..report, stop })
-  log.record(edit db.log, edit tx, lift, reason.added_to("Stopped"))
+  log.record(edit db.log, edit tx, lift.name, reason.added_to("Stopped"))
 }
 
 // `seen` is the revision of the stop that has ended, so this can't clear a newer one.
@@ -60,7 +60,7 @@ export mutation report_running(edit db: State, edit tx: Tx, id: Text, seen: Seen
     message: "{lift.name} has been reported stopped again. Check that it's running, and press again.",
   )
   db.reports.put(id, Report { ..report, stop: none })
-  log.record(edit db.log, edit tx, lift, "Running")
+  log.record(edit db.log, edit tx, lift.name, "Running")
 }
 
 export mutation report_wait(edit db: State, edit tx: Tx, id: Text, minutes: WaitMinutes) {
@@ -75,7 +75,7 @@ export mutation report_wait(edit db: State, edit tx: Tx, id: Text, minutes: Wait
   lift = access.lift_to_report(db, tx, id)
   wait = Wait { minutes, day: today.at_resort(tx.now).date, reported: tx.now }
   db.reports.put(id, Report { ..db.report(id), wait })
-  log.record(edit db.log, edit tx, lift, "Wait of {minutes} min")
+  log.record(edit db.log, edit tx, lift.name, "Wait of {minutes} min")
 }
 
 // With no time, the lift goes back to its usual hours, which is all that a controller can do here.
@@ -117,7 +117,7 @@ export mutation report_early_close(
   }
 
   db.reports.put(id, Report { ..report, early_close })
-  log.record(edit db.log, edit tx, lift, early_closing.describe(early_close, "Closing early"))
+  log.record(edit db.log, edit tx, lift.name, early_closing.describe(early_close, "Closing early"))
 }
 
 // ## What the claims mean

@@ -5,6 +5,7 @@ import ../share/resort { Area }
 import ./account { signed_in }
 import ./areas { ListedArea }
 import ./buses { remove_buses }
+import ./cancellations { cancelling }
 import ./gates
 import ./main { play }
 import ./orders
@@ -86,11 +87,12 @@ test "an area can't be removed while a lift uses it" {
   })
 }
 
-test "a lift's attendants, reports and orders go with it" {
+test "a lift's attendants, reports and orders go with it, as a bus's cancellations do" {
   play(() => {
     (controller, ann) = (open_resort(), attendant_of("ann", ["seelift"]))
     ann.send(Server.gates.report_stopped("seelift", :wind))
     controller.send(Server.orders.close("seelift", :wind))
+    controller.send(cancelling("bus_2", "17:45"))
     for listed in controller.send(Server.links.list()) {
       controller.send(Server.links.remove(Seen.of(listed.saved)))
     }
@@ -107,6 +109,7 @@ test "a lift's attendants, reports and orders go with it" {
     _ = open_resort()
     expect status_now("seelift").condition(10 * 60) is :running
     expect ann.send(Server.gates.mine()).is_empty()
+    expect ann.send(Server.today.buses()).all(it => it.cancelled.is_empty())
   })
 }
 

@@ -2,18 +2,18 @@
 import server/backend { Staff, Tx }
 import server/store
 import ../share/clock
-import ../share/resort { Link }
+import ../share/resort { Name }
 import ./account
 import ./state { LogEntry, State, log_keeps }
 import ./today
 
 // Adds a line in the name of whoever is making this change, and drops those that are too old.
-pub fn record(edit lines: store.Table<Text, LogEntry>, edit tx: Tx, link: Link, what: Str) {
-  spec line = LogEntry { at: old tx.now, user_id: old tx.user_id, link_name: link.name, what }
+pub fn record(edit lines: store.Table<Text, LogEntry>, edit tx: Tx, name: Name, what: Str) {
+  spec line = LogEntry { at: old tx.now, user_id: old tx.user_id, link_name: name, what }
   claim any id: Text { (old lines).row(id) is none and lines.row(id) == line }
 
   line_id = tx.new_id()
-  lines.insert(line_id, LogEntry { at: tx.now, user_id: tx.user_id, link_name: link.name, what })
+  lines.insert(line_id, LogEntry { at: tx.now, user_id: tx.user_id, link_name: name, what })
 
   for id in lines.all().limit(dropped_at_once).keys() {
     invariant lines.row(line_id) == line
@@ -26,10 +26,14 @@ pub fn record(edit lines: store.Table<Text, LogEntry>, edit tx: Tx, link: Link, 
 
 // The log has a new line about this lift or run, in the name of whoever sent the change.
 pub spec fn has_new_line(db: State, before: State, tx: Tx, link_id: Str) -> Bool {
+  before.links.row(link_id) is some(link) and has_new_line_about(db, before, tx, link.name)
+}
+
+pub spec fn has_new_line_about(db: State, before: State, tx: Tx, name: Str) -> Bool {
   any id: Text {
     before.log.row(id) is none
       and db.log.row(id) is some(line)
-      and line.link_name == before.links.row(link_id)?.name
+      and line.link_name == name
       and line.user_id == tx.user_id
   }
 }

@@ -22,7 +22,7 @@ export mutation close(_: Staff, edit db: State, edit tx: Tx, id: Text, reason: R
   order = db.order(id)
   closure = Halt { reason, since: order.closure?.since else tx.now, revision: tx.new_id() }
   db.orders.put(id, Order { ..order, closure })
-  log.record(edit db.log, edit tx, link, reason.added_to("Closed"))
+  log.record(edit db.log, edit tx, link.name, reason.added_to("Closed"))
 }
 
 // `seen` is the closure's revision. A lift that's also stopped stays stopped.
@@ -45,7 +45,7 @@ export mutation reopen(_: Staff, edit db: State, edit tx: Tx, id: Text, seen: Se
     message: "{link.name} has been closed again since you looked. Check why before you reopen it.",
   )
   db.orders.put(id, Order { ..order, closure: none })
-  log.record(edit db.log, edit tx, link, "Reopened")
+  log.record(edit db.log, edit tx, link.name, "Reopened")
 }
 
 // With no time, this withdraws the order.
@@ -76,7 +76,7 @@ export mutation close_early(
   (link, order) = (links.find(db, id), db.order(id))
   early_close = early_closing.replace(order.early_close, seen, closes, link, tx.now)
   db.orders.put(id, Order { ..order, early_close })
-  log.record(edit db.log, edit tx, link, early_closing.describe(early_close, "Ordered to close"))
+  log.record(edit db.log, edit tx, link.name, early_closing.describe(early_close, "Ordered to close"))
 }
 
 // ## What the claims mean

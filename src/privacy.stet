@@ -8,11 +8,12 @@ import time { TimeOfDay }
 import server/backend { Now, Staff, Tx, User }
 import server/private_rows { Private }
 import ../share/journey { Ability }
-import ../share/resort { Area, Link }
+import ../share/resort { Area, DepartureTime, Link }
 import ../share/status { Reason, WaitMinutes }
 import ./account
 import ./areas { ListedArea }
 import ./buses { BusForm, SavedBus }
+import ./cancellations
 import ./cut_offs
 import ./gates
 import ./links { SavedLink }
@@ -38,6 +39,7 @@ pub type Query =
   | profile_if_any
   | own_stay
   | statuses
+  | buses_today
   | plan(from_id: Text, home_id: Text, ability: Ability)
   | gates
   | opening
@@ -60,6 +62,7 @@ pub fn asking(worlds: Worlds, user: User?, staff: Staff, now: Now, query: Query)
     :profile_if_any => worlds.read_alike(it => account.profile_if_any(user, it))
     :own_stay => worlds.read_alike(it => stays.mine(user, it))
     :statuses => worlds.read_alike(it => today.statuses(it, now))
+    :buses_today => worlds.read_alike(it => today.buses(it, now))
     :plan(from_id, home_id, ability) =>
       worlds.read_alike(it => trips.plan(it, now, from_id, home_id, ability))
     :gates => worlds.read_alike(it => gates.mine(user else never, it, now))
@@ -215,6 +218,20 @@ pub fn ordering_early_close(
   claim result
 
   worlds.write_alike(sent, (db, tx) => orders.close_early(staff, edit db, edit tx, id, seen, at))
+}
+
+pub fn cancelling(worlds: Worlds, sent: Tx, staff: Staff, id: Text, at: DepartureTime) -> Kept
+    fails nothing {
+  claim result
+
+  worlds.write_alike(sent, (db, tx) => cancellations.cancel(staff, edit db, edit tx, id, at))
+}
+
+pub fn restoring(worlds: Worlds, sent: Tx, staff: Staff, id: Text, at: DepartureTime, seen: Seen<Text>) -> Kept
+    fails nothing {
+  claim result
+
+  worlds.write_alike(sent, (db, tx) => cancellations.restore(staff, edit db, edit tx, id, at, seen))
 }
 
 pub fn remembering(worlds: Worlds, sent: Tx, id: Text, ability: Ability) -> Kept fails nothing {

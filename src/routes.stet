@@ -5,6 +5,7 @@ import ./account
 import ./account_mail
 import ./areas
 import ./buses
+import ./cancellations
 import ./cut_offs
 import ./gates
 import ./links
@@ -32,6 +33,7 @@ pub fn add(edit router: backend.Router) {
   account.add_routes(edit router)
   areas.add_routes(edit router)
   buses.add_routes(edit router)
+  cancellations.add_routes(edit router)
   cut_offs.add_routes(edit router)
   gates.add_routes(edit router)
   links.add_routes(edit router)

@@ -41,6 +41,9 @@ pub data Report { stop: Halt? = none, wait: Wait? = none, early_close: EarlyClos
 // What a controller has ordered for a lift or a run.
 pub data Order { closure: Halt? = none, early_close: EarlyClose? = none }
 
+// It counts only on its day. Each new cancellation of a departure has a new `revision`.
+pub data Cancellation { day: Date, revision: Text }
+
 pub data Stay { village_id: Text, ability: Ability }
 
 pub data LogEntry { at: Moment, user_id: Text, link_name: Text, what: Text }
@@ -63,6 +66,9 @@ pub type State {
   pub orders: store.Table<Text, Order> = store.Table(),         // by the lift's or the run's id
   pub stays: store.Table<Text, Private<Stay>> = store.Table(),  // by user id
   pub log: store.Table<Text, LogEntry> = store.Table(),         // by id, so the oldest is first
+
+  // By the bus's id and the departure's time.
+  pub cancellations: store.Table<(Text, Int), Cancellation> = store.Table(),
 }
 
 pub State is store.Tables
@@ -129,7 +135,20 @@ pub State is saved_state.Stored {
   // This runs after every change, and nothing is saved if a rule is broken. Each `proved require`
   // has `stet prove` show that no mutation can break its rule.
   fn rules(before: State, after: State, edit tx: saved_state.Tx) {
-    State { opening, names, areas, links, buses, postings, reports, orders, stays, log } = after
+    State {
+      opening,
+      names,
+      areas,
+      links,
+      buses,
+      postings,
+      reports,
+      orders,
+      stays,
+      log,
+      cancellations,
+    } = after
+
     is_controller = tx.role >= Role.controller.rank()
 
     only_own_name = names.all_changes(before.names, (user_id, _, _) => user_id == tx.user_id)
@@ -178,6 +197,13 @@ pub State is saved_state.Stored {
       tx.keeps_rule("only a controller can close or reopen anything", same_orders or is_controller)
     proved require kept_orders
 
+    same_cancellations = cancellations.all_changes(before.cancellations, (_, _, _) => false)
+    kept_cancellations = tx.keeps_rule(
+      "only a controller can cancel or restore a departure",
+      same_cancellations or is_controller,
+    )
+    proved require kept_cancellations
+
     // An attendant can cancel a closing that's in a report, whoever put it there.
     reports_no_closing =
       reports.all_new_values(before.reports, report => report.early_close, early => early is none)
@@ -209,6 +235,13 @@ pub State is saved_state.Stored {
       and orders.all_changes(before.orders, (id, _, _) => not links.has(id))
     has_new_line = not log.all_changes(before.log, (_, old_entry, _) => old_entry is not none)
     tx.guard_rule("every report and order is logged", needs_no_line or has_new_line)
+
+    // So does a cancellation, when its departure is taken out of the timetable.
+    only_dropped = cancellations.all_changes(before.cancellations, ((id, departs), _, _) => {
+      not (buses.get(id) is some(bus) and bus.departures.any(it => it == departs))
+    })
+
+    tx.guard_rule("every cancellation and restoring is logged", only_dropped or has_new_line)
   }
 
   // This also runs after every change, and a release tests it on the rows that it starts with.

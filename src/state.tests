@@ -20,6 +20,8 @@ fn bus_between(from_id: Str, to_id: Str) -> Bus {
 
 const halt = Halt { reason: :wind, since: Moment.epoch(), revision: "1" }
 
+const cancellation = Cancellation { day: time.date(Moment.epoch()), revision: "1" }
+
 fn entry_by(user_id: Str) -> LogEntry {
   LogEntry { at: Moment.epoch(), user_id, link_name: "Chair", what: "Running" }
 }
@@ -32,6 +34,7 @@ fn sample_state() -> State {
   sample.links.insert("piste", run_between("top", "foot"))
   for id in ["dorf", "bad"] { sample.areas.insert(id, village_called(id)) }
   sample.buses.insert("post", bus_between("dorf", "bad"))
+  sample.cancellations.insert(("post", 900), cancellation)
   sample.postings.insert(("chair", "ann"), true)
   sample.reports.insert("chair", Report { stop: halt })
   sample.orders.insert("chair", Order { closure: halt })
@@ -144,6 +147,11 @@ test "only a controller can close or reopen anything" {
   expect needs_controller(db => db.orders.put("other", Order { closure: halt }))
 }
 
+test "only a controller can cancel or restore a departure" {
+  expect needs_controller(db => db.cancellations.put(("post", 600), cancellation))
+  expect needs_controller(db => db.cancellations.remove(("post", 900)))
+}
+
 test "a controller's early closing isn't saved where an attendant could undo it" {
   early_close = EarlyClose { minute: 900, day: time.date(Moment.epoch()) }
   expect is_allowed("ann", :attendant, db => db.reports.put("chair", Report { early_close }))
@@ -193,5 +201,15 @@ test "every report and order is logged" {
     db.links.remove("chair")
     db.reports.remove("chair")
     db.orders.remove("chair")
+  })
+}
+
+test "every cancellation and restoring is logged" {
+  before = sample_state()
+  expect not is_allowed_from(before, db => db.cancellations.put(("post", 600), cancellation))
+  expect not is_allowed_from(before, db => db.cancellations.remove(("post", 900)))
+  expect is_allowed_from(before, db => {
+    db.buses.put("post", Bus { ..bus_between("dorf", "bad"), departures: [600] })
+    db.cancellations.remove(("post", 900))
   })
 }

@@ -3,8 +3,8 @@ import time { Date, TimeOfDay }
 import tzdata
 import zone { LocalTime, Zone }
 import server/backend { Now }
-import ../share/resort { Link }
-import ../share/status { LinkStatus }
+import ../share/resort { Bus, DepartureTime, Link }
+import ../share/status { BusStatus, Cancelled, LinkStatus }
 import ./areas
 import ./early_closing
 import ./state { EarlyClose, State, Wait }
@@ -60,6 +60,35 @@ fn status_of(db: State, id: Text, link: Link, day: Date) -> LinkStatus {
   }
 }
 
+export query buses(db: State, now: Now) -> List<BusStatus> by anyone {
+  claim succeeds and are_buses_at(result, db, now)
+
+  all_buses(db, now)
+}
+
+pub fn all_buses(db: State, now: Moment) -> List<BusStatus> {
+  claim are_buses_at(result, db, now)
+
+  db.buses.all().to_list().map(((id, bus)) => bus_status_of(db, id, bus, now))
+}
+
+fn bus_status_of(db: State, id: Text, bus: Bus, now: Moment) -> BusStatus {
+  claim is_bus_status_of(result, db, id, bus, now)
+
+  day = at_resort(now).date
+  cancelled = bus.departures.filter_map(departs => {
+    saved = try db.cancellations.get((id, departs))
+    if saved.day == day { Cancelled { departs, revision: saved.revision } } else { none }
+  })
+  BusStatus {
+    id,
+    bus,
+    from: areas.name_of(db, bus.from_id),
+    to: areas.name_of(db, bus.to_id),
+    cancelled,
+  }
+}
+
 // ## What the claims mean
 
 // There's one status for each lift and run, and no others.
@@ -96,4 +125,27 @@ spec fn is_wait_on(day: Date, saved: Wait?, status: LinkStatus) -> Bool {
 
 spec fn is_closing_on(day: Date, saved: EarlyClose?, shown: Int?) -> Bool {
   if saved is some(early) and early.day == day { shown == early.minute } else { shown is none }
+}
+
+// There's one status for each bus, and no others.
+pub spec fn are_buses_at(statuses: [BusStatus], db: State, now: Moment) -> Bool {
+  saved = db.buses.entries()
+  statuses.size == saved.size and every i in 0..saved.size {
+    is_bus_status_of(statuses[i], db, saved[i].0, saved[i].1, now)
+  }
+}
+
+// It has the saved timetable, and just today's cancellations.
+spec fn is_bus_status_of(status: BusStatus, db: State, id: Str, bus: Bus, now: Moment) -> Bool {
+  status.id == id
+    and identical(status.bus, bus)
+    and status.from == db.areas.row(bus.from_id)?.name
+    and status.to == db.areas.row(bus.to_id)?.name
+    and every departs in bus.departures {
+      (any it in status.cancelled { it.departs == departs }) == is_cancelled(db, id, departs, now)
+    }
+}
+
+pub spec fn is_cancelled(db: State, id: Str, departs: DepartureTime, now: Moment) -> Bool {
+  db.cancellations.row((id, departs))?.day == at_resort(now).date
 }

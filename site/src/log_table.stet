@@ -10,7 +10,7 @@ LogRow is fields.Fields
 pub view LogTable(lines: List<Line>) {
   live columns = [
     column("line.when", "When"),
-    column("line.link_name", "Lift or run", filter: true),
+    column("line.link_name", "Lift, run or bus", filter: true),
     column("line.what", "What"),
     column("line.who", "Who", filter: true),
   ]

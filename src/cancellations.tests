@@ -1,0 +1,129 @@
+import calls { ExportCall }
+import tasks
+import server/scenarios { TestClient, anonymous, kill, start }
+import ../share/clock { at }
+import ../share/status { Cancelled }
+import ./buses { BusForm, edit_bus }
+import ./main { play }
+import ./postings { attendant_of }
+import ./sample { open_resort }
+import ./today { wait_until }
+
+with scenarios
+
+pub fn cancelling(id: Str, written: Str) -> ExportCall<()> {
+  Server.cancellations.cancel(id, clock.minute_of(at(written)))
+}
+
+// Ends the cancellation that Lifts shows now.
+fn restoring(id: Str, written: Str) -> ExportCall<()> {
+  departs = clock.minute_of(at(written))
+  revision = cancellations_of(id).first_where(it => it.departs == departs)?.revision else ""
+  Server.cancellations.restore(id, departs, Seen.of(revision))
+}
+
+fn cancellations_of(id: Str) -> List<Cancelled> {
+  copy (anonymous().send(Server.today.buses()).first_where(it => it.id == id) else never).cancelled
+}
+
+fn cancelled(id: Str) -> List<Text> { cancellations_of(id).map(it => clock.text(it.departs)) }
+
+fn logged(controller: TestClient) -> List<Text> {
+  controller.send(Server.log.latest()).map(it => "{it.link_name}: {it.what}, {it.who}")
+}
+
+test "a departure can be cancelled or restored until its minute has passed, and both are logged" {
+  play(() => {
+    controller = open_resort()
+    wait_until("12:00")
+    controller.send(cancelling("bus_1", "12:00"))
+    expect cancelled("bus_1") == ["12:00"]
+    controller.send(restoring("bus_1", "12:00"))
+    controller.send(restoring("bus_1", "12:00"))
+    controller.send(cancelling("bus_4", "12:10"))
+
+    wait_until("12:01")
+    expect controller.send(cancelling("bus_1", "12:00")) fails e
+      and e.message == "12:00 has already passed."
+    expect controller.send(cancelling("bus_1", "16:01")) fails e
+      and e.message == "Bus 1 has no departure at 16:01."
+    wait_until("12:11")
+    expect controller.send(restoring("bus_4", "12:10")) fails e and e.kind is :invalid
+    expect cancelled("bus_1").is_empty() and cancelled("bus_4") == ["12:10"]
+    expect logged(controller) == [
+      "Bus 4: Departure at 12:10 cancelled, Controller",
+      "Bus 1: Departure at 12:00 restored, Controller",
+      "Bus 1: Departure at 12:00 cancelled, Controller",
+    ]
+  })
+}
+
+test "an attendant can't cancel or restore a departure" {
+  play(() => {
+    (controller, ann) = (open_resort(), attendant_of("ann", ["luzibahn"]))
+    controller.send(cancelling("bus_2", "17:45"))
+    expect ann.send(cancelling("bus_2", "17:00")) fails e and e.kind is :forbidden
+    expect ann.send(restoring("bus_2", "17:45")) fails e and e.kind is :forbidden
+    expect cancelled("bus_2") == ["17:45"] and logged(controller).size == 1
+  })
+}
+
+test "a cancellation is for one bus, and lasts through a restart until Swiss midnight" {
+  play(() => {
+    open_resort().send(cancelling("bus_2", "16:25"))
+    kill()
+    start([])
+    wait_until("23:59")
+    expect cancelled("bus_2") == ["16:25"] and cancelled("bus_3").is_empty()
+    wait_until("00:00")
+    expect cancelled("bus_2").is_empty()
+  })
+}
+
+test "a cancellation survives an edit that keeps its time, and ends with one that drops it" {
+  play(() => {
+    controller = open_resort()
+    controller.send(cancelling("bus_2", "17:00"))
+    controller.send(cancelling("bus_2", "17:45"))
+    edit_bus(controller, "bus_2", it => BusForm {
+      ..it,
+      name: "Post",
+      minutes: 20,
+      departures: "17:45 9:00",
+    })
+
+    expect cancelled("bus_2") == ["17:45"]
+    edit_bus(controller, "bus_2", it => BusForm { ..it, departures: "17:00 17:45" })
+    expect cancelled("bus_2") == ["17:45"]
+  })
+}
+
+test "a late Restore doesn't undo a newer cancellation" {
+  play(() => {
+    controller = open_resort()
+    controller.send(cancelling("bus_2", "17:45"))
+    late = restoring("bus_2", "17:45")
+    controller.send(restoring("bus_2", "17:45"))
+    controller.send(cancelling("bus_2", "17:45"))
+    expect controller.send(late) fails e and e.message.contains("has been cancelled again")
+  })
+}
+
+test "when controllers cancel, restore and edit at once, nothing is lost" {
+  play(() => {
+    controller = open_resort()
+    controller.send(cancelling("bus_2", "12:30"))
+    acts = [cancelling("bus_2", "17:00"), cancelling("bus_2", "17:45"), restoring("bus_2", "12:30")]
+    simulate(only: [], () => {
+      _ = tasks.map_index(acts.size + 1, i => {
+        if i < acts.size {
+          controller.send(acts[i])
+        } else {
+          edit_bus(controller, "bus_2", it => BusForm { ..it, minutes: 20 })
+        }
+      })
+
+      expect cancelled("bus_2") == ["17:00", "17:45"] and logged(controller).size == 4
+    })
+  })
+}
