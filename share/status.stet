@@ -95,6 +95,8 @@ pub data Cancelled { departs: DepartureTime, revision: Text }
 
 pub data BusStatus { key id: Text, bus: Bus, from: Text, to: Text, cancelled: List<Cancelled> }
 
+pub fn BusStatus.way(self) -> Text { "{@from} → {@to}" }
+
 // Today's departures that aren't cancelled, whether or not they've left.
 pub fn BusStatus.running(self) -> List<DepartureTime> {
   @bus.departures.filter(departs => not @cancelled.any(it => it.departs == departs))

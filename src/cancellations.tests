@@ -1,6 +1,7 @@
 import calls { ExportCall }
 import tasks
-import server/scenarios { TestClient, anonymous, kill, start }
+import test_tabs { BrowserTab, css, open_tab }
+import server/scenarios { TestClient, anonymous, becomes_true, kill, start, wait }
 import ../share/clock { at }
 import ../share/status { Cancelled }
 import ./buses { BusForm, edit_bus }
@@ -125,5 +126,30 @@ test "when controllers cancel, restore and edit at once, nothing is lost" {
 
       expect cancelled("bus_2") == ["17:00", "17:45"] and logged(controller).size == 4
     })
+  })
+}
+
+// ## Through the page
+
+fn departures(tab: BrowserTab, name: Str) -> List<Text> {
+  tab.texts(css(".times[aria-label='{name}'] li"))
+}
+
+test "anyone sees today's departures under Lifts, with the next and the cancelled" with test_tabs {
+  play(() => {
+    controller = open_resort()
+    wait_until("16:25")
+    tab = open_tab("/lifts")
+    expect tab.texts(css(".buses tbody tr"))[0]
+      == "Bus 1 Arvenried → Sankt Luzi 18 min 12:00 16:00 17:15 Next"
+    expect departures(tab, "Bus 2") == ["12:30", "16:25 Next", "17:00", "17:45"]
+
+    controller.send(cancelling("bus_2", "17:00"))
+    controller.send(cancelling("bus_3", "17:36"))
+    expect becomes_true(5s, () => departures(tab, "Bus 3").last() == "17:36 Cancelled")
+    wait(1m)
+    expect departures(tab, "Bus 2") == ["12:30", "16:25", "17:00 Cancelled", "17:45 Next"]
+    expect departures(tab, "Bus 3") == ["12:25", "16:25", "17:36 Cancelled"]
+    expect tab.count(css(".times button")) == 0
   })
 }

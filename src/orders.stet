@@ -76,7 +76,12 @@ export mutation close_early(
   (link, order) = (links.find(db, id), db.order(id))
   early_close = early_closing.replace(order.early_close, seen, closes, link, tx.now)
   db.orders.put(id, Order { ..order, early_close })
-  log.record(edit db.log, edit tx, link.name, early_closing.describe(early_close, "Ordered to close"))
+  log.record(
+    edit db.log,
+    edit tx,
+    link.name,
+    early_closing.describe(early_close, "Ordered to close"),
+  )
 }
 
 // ## What the claims mean

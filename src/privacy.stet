@@ -227,8 +227,14 @@ pub fn cancelling(worlds: Worlds, sent: Tx, staff: Staff, id: Text, at: Departur
   worlds.write_alike(sent, (db, tx) => cancellations.cancel(staff, edit db, edit tx, id, at))
 }
 
-pub fn restoring(worlds: Worlds, sent: Tx, staff: Staff, id: Text, at: DepartureTime, seen: Seen<Text>) -> Kept
-    fails nothing {
+pub fn restoring(
+  worlds: Worlds,
+  sent: Tx,
+  staff: Staff,
+  id: Text,
+  at: DepartureTime,
+  seen: Seen<Text>,
+) -> Kept fails nothing {
   claim result
 
   worlds.write_alike(sent, (db, tx) => cancellations.restore(staff, edit db, edit tx, id, at, seen))

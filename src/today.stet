@@ -80,6 +80,7 @@ fn bus_status_of(db: State, id: Text, bus: Bus, now: Moment) -> BusStatus {
     saved = try db.cancellations.get((id, departs))
     if saved.day == day { Cancelled { departs, revision: saved.revision } } else { none }
   })
+
   BusStatus {
     id,
     bus,

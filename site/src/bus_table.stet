@@ -34,7 +34,8 @@ pub view BusTable(all_buses: List<ListedBus>, villages: List<ListedArea>) {
     column("departures", "Departures", sortable: false, cell_class: "departure-times"),
     data_table.actions_column("Edit"),
   ]
-  live table = data_table.table(all_buses.map(row_for), row => row.id, @columns, default_sort: "name")
+  live table =
+    data_table.table(all_buses.map(row_for), row => row.id, @columns, default_sort: "name")
 
   <section class="buses">
     <header>
@@ -64,7 +65,12 @@ pub view BusTable(all_buses: List<ListedBus>, villages: List<ListedArea>) {
       <NewBus villages={villages} on.close={@is_adding = false}/>
     }
     if all_buses.first_where(it => it.saved.id == @editing_id) is some(listed) {
-      <BusEditor saved={listed.saved} key={listed.saved.id} villages={villages} on.close={@editing_id = none}/>
+      <BusEditor
+        saved={listed.saved}
+        key={listed.saved.id}
+        villages={villages}
+        on.close={@editing_id = none}
+      />
     }
   </section>
 }

@@ -26,7 +26,9 @@ view ResortScreen() at "/resort" in Wide {
 
   <title>"Resort"</title>
   <header>
-    <hgroup><h1>"Resort"</h1><p>"The areas, and the lifts, runs and buses that link them"</p></hgroup>
+    <hgroup>
+      <h1>"Resort"</h1><p>"The areas, and the lifts, runs and buses that link them"</p>
+    </hgroup>
     if @all_areas.is_empty() {
       <button class="primary" on.click={await Server.sample.load()}>"Load a sample resort"</button>
     }

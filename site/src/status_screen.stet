@@ -1,4 +1,4 @@
-// The board of lifts and runs, which anyone may see.
+// The board of lifts, runs and buses, which anyone may see.
 import fields
 import icons { Icon }
 import extra/data_table { column }
@@ -6,6 +6,7 @@ import ../../share/clock
 import ../../share/status { Condition, LinkStatus }
 import ../../src/account
 import ../../src/today
+import ./bus_board { BusBoard }
 import ./condition_badge { ConditionBadge }
 import ./kind_mark { LinkName }
 import ./layout { Wide }
@@ -15,6 +16,7 @@ import ./resort_clock { ClockFace, resort_clock }
 view StatusScreen() at "/lifts" in Wide {
   live sent_time = await Server.today.resort_time()
   live statuses = await Server.today.statuses()
+  live buses = await Server.today.buses()
   live profile = await Server.account.profile_if_any()
   live now = resort_clock(@sent_time)
 
@@ -28,6 +30,7 @@ view StatusScreen() at "/lifts" in Wide {
       may_close={@profile?.role == :controller}
     />
   }
+  if not @buses.is_empty() { <BusBoard buses={@buses} minute={@now.minute}/> }
 }
 
 // These are what the columns sort by.
