@@ -8,6 +8,9 @@ pub table Ability | title: Str   | hardest: Int {
   black           | "Black"      | 3
 }
 
+// How long before a bus leaves a visitor has to be in its village.
+pub const minutes_before_bus = 3
+
 // One lift or run. The skier joins its queue at `reaches`, and gets on at `boards`.
 pub data Leg { link_id: Text, from_id: Text, to_id: Text, reaches: Int, boards: Int, arrives: Int }
 

@@ -95,13 +95,13 @@ fn cut_off_for(
 fn find_bottleneck(departure: Departure, statuses: [LinkStatus]) -> Bottleneck? {
   var minute = departure.leave_by
   for hop in departure.route {
-    minute += hop.wait
-    if minute == hop.closes - 1 {
+    boards = hop.boards(minute) else panic("the route works")
+    if hop.boarding is :queue(_, closes) and boards == closes - 1 {
       status = try statuses.first_where(it => it.id == hop.link_id)
-      return Bottleneck { name: status.link.name, closes: hop.closes }
+      return Bottleneck { name: status.link.name, closes }
     }
 
-    minute += hop.minutes
+    minute = boards + hop.minutes
   }
 
   none

@@ -1,10 +1,10 @@
 // Turns today's statuses into hops for the search, and its routes into timetables.
 import ../share/journey { Ability, Journey, Leg }
 import ../share/status { LinkStatus }
-import ./search { Departure, Hop, total_minutes }
+import ./search { Departure, Hop, arrival }
 import ./way_home {
-  can_get_home, end_place, end_time, is_best_way, is_hop_of, is_last_departure, is_open, is_safe,
-  is_unbroken, leads_home,
+  can_board, can_get_home, end_place, end_time, is_best_way, is_hop_of, is_last_departure, is_open,
+  is_safe, is_unbroken, leads_home,
 }
 
 // Every way of using a lift or a run that's open, and not too hard.
@@ -28,9 +28,8 @@ pub fn open_hops(statuses: [LinkStatus], ability: Ability) -> List<Hop> {
       link_id: status.id,
       from: link.from_id,
       to: link.to_id,
-      wait: status.wait,
       minutes: link.minutes,
-      closes: status.closes(),
+      boarding: :queue(status.wait, status.closes()),
     }
 
     if link.is_two_way { hops.push(Hop { ..hop, from: link.to_id, to: link.from_id }) }
@@ -62,20 +61,18 @@ pub fn last_departures(
   } by {
     // Nobody who leaves later gets home, since the search would have found their route.
     prove every leave: Size {
-      every route: List<Hop> {
-        if opens <= leave and leads_home(statuses, ability, route, from, leave, home) {
-          departures.get(from) is some(found) and leave <= found.leave_by
-        }
+      if can_get_home(statuses, opens, ability, from, leave, home) {
+        departures.get(from) is some(found) and leave <= found.leave_by
       }
     } by {
-      same_routes(hops, statuses, ability, route, from, leave, home, search.any_time)
+      searches_every_way(hops, statuses, ability, from, leave, home)
     }
 
     // Anyone who leaves by then can take the route that it found.
     if departures.get(from) is some(found) {
       prove every leave: Size {
         if leave <= found.leave_by {
-          leads_home(statuses, ability, found.route, from, leave, home)
+          leads_home(statuses, ability, found.route, from, leave, home, search.any_time)
         }
       } by {
         search.earlier_works(
@@ -116,41 +113,21 @@ pub fn quickest(
   if leaves < opens { return none }
   hops = open_hops(statuses, ability)
 
-  // The search considers every route that leads home.
-  prove every other: List<Hop> {
-    if leads_home(statuses, ability, other, from, leaves, home)
-        and (from != home or leaves <= search.any_time) {
-      search.works(hops, other, from, leaves, home, search.any_time)
-    }
-  } by {
-    same_routes(hops, statuses, ability, other, from, leaves, home, search.any_time)
-  }
-
+  proof searches_every_way(hops, statuses, ability, from, leaves, home)
   route = try search.quickest_route(hops, from, leaves, home)
   proof same_routes(hops, statuses, ability, route, from, leaves, home, search.any_time)
 
-  // A shorter one would have been home a minute sooner, which the search has ruled out.
+  // The search has ruled out being home a minute sooner.
   prove every other: List<Hop> {
-    if leads_home(statuses, ability, other, from, leaves, home) {
-      total_minutes(route) <= total_minutes(other)
-    }
+    not leads_home(statuses, ability, other, from, leaves, home, arrival(route, leaves) - 1)
   } by {
-    same_routes(
-      hops,
-      statuses,
-      ability,
-      other,
-      from,
-      leaves,
-      home,
-      leaves + total_minutes(route) - 1,
-    )
+    same_routes(hops, statuses, ability, other, from, leaves, home, arrival(route, leaves) - 1)
   }
 
   var legs = List<Leg>(), minute: Int = leaves
   for done, hop in route {
     invariant legs.size == done and end_time(legs, leaves) == minute
-    invariant minute == leaves + total_minutes(route[..done])
+    invariant arrival(route[done..], minute) == arrival(route, leaves)
     invariant search.works(
       hops,
       route[done..],
@@ -160,7 +137,7 @@ pub fn quickest(
       search.any_time,
     )
 
-    boards = minute + hop.wait
+    boards = hop.boards(minute) else panic("the route works")
     arrives = boards + hop.minutes
     legs.push(Leg {
       link_id: hop.link_id,
@@ -179,7 +156,7 @@ pub fn quickest(
 
 // ## The proofs
 
-// The search's rule and the visitor's agree, since every route is over before `any_time`.
+// The search's rule and the visitor's agree, since nothing is gained by letting a bus go.
 proof fn same_routes(
   hops: [Hop],
   statuses: [LinkStatus],
@@ -191,25 +168,41 @@ proof fn same_routes(
   home_by: Int,
 ) {
   require are_open_hops(hops, statuses, ability)
-
-  spec is_way = leads_home(statuses, ability, route, from, leave, home)
   claim search.works(hops, route, from, leave, home, home_by)
-    == (is_way and leave + total_minutes(route) <= home_by)
-  claim if is_way and route.size > 0 {
-    leave < 24 * 60 and leave + total_minutes(route) <= search.any_time
-  }
+    == leads_home(statuses, ability, route, from, leave, home, home_by)
 
-  if route.first() is some(hop) {
-    same_routes(
-      hops,
-      statuses,
-      ability,
-      route[1..],
-      hop.to,
-      leave + hop.wait + hop.minutes,
-      home,
-      home_by,
-    )
+  hop = route.first() else return
+  first = hop.boards(leave) else return
+  (rest, soonest) = (route[1..], first + hop.minutes)
+  same_routes(hops, statuses, ability, rest, hop.to, soonest, home, home_by)
+  prove every boards: Int {
+    if can_board(hop, leave, boards)
+        and leads_home(statuses, ability, rest, hop.to, boards + hop.minutes, home, home_by) {
+      search.works(hops, rest, hop.to, soonest, home, home_by)
+    }
+  } by {
+    same_routes(hops, statuses, ability, rest, hop.to, boards + hop.minutes, home, home_by)
+    search.earlier_works(hops, rest, hop.to, boards + hop.minutes, soonest, home, home_by, home_by)
+  }
+}
+
+// The search considers every route that leads home, since they're all over before `any_time`.
+proof fn searches_every_way(
+  hops: [Hop],
+  statuses: [LinkStatus],
+  ability: Ability,
+  from: Str,
+  leave: Int,
+  home: Str,
+) {
+  require are_open_hops(hops, statuses, ability)
+  claim every route: List<Hop> {
+    every home_by: Int {
+      if leads_home(statuses, ability, route, from, leave, home, home_by)
+          and (from != home or leave <= search.any_time) {
+        search.works(hops, route, from, leave, home, search.any_time)
+      }
+    }
   }
 }
 

@@ -1,16 +1,41 @@
 // Finds the last departure from each area, and the quickest route. Times are in minutes since
 // midnight, and areas are known by their ids.
-import ../share/resort { TravelMinutes }
+import ../share/journey { minutes_before_bus }
+import ../share/resort { DepartureTime, TravelMinutes }
 import ../share/status { WaitMinutes }
+import ./way_home { can_board }
 
-// One way of using a lift or a run that's open.
-pub data Hop {
-  link_id: Text,
-  from: Text,
-  to: Text,
-  wait: WaitMinutes,
-  minutes: TravelMinutes,
-  closes: Int,
+// A lift or a run is boarded after its queue, and a bus at one of its departures.
+pub type Boarding = queue(wait: WaitMinutes, closes: Int) | timetable(List<DepartureTime>)
+
+// One way of using a lift or a run that's open, or a bus.
+pub data Hop { link_id: Text, from: Text, to: Text, minutes: TravelMinutes, boarding: Boarding }
+
+// The soonest that someone who reaches it then can get on.
+pub fn Hop.boards(self, reaches: Int) -> Int? {
+  claim if result is some(first) { can_board(self, reaches, first) }
+  claim every other: Int {
+    if can_board(self, reaches, other) { result is some(first) and first <= other }
+  }
+
+  match @boarding {
+    :queue(wait, closes) => if reaches + wait < closes { reaches + wait } else { none }
+    :timetable(departures) => departures.filter(it => reaches <= it - minutes_before_bus).min()
+  }
+}
+
+// The last minute at which someone can reach it, and still get off by `off_by`.
+fn Hop.last_start(self, off_by: Int) -> Int? {
+  claim every reaches: Int {
+    (@boards(reaches) is some(first) and first + @minutes <= off_by)
+      == (result is some(last) and reaches <= last)
+  }
+
+  match @boarding {
+    :queue(wait, closes) => min(closes - 1, off_by - @minutes) - wait
+    :timetable(departures) =>
+      (try departures.filter(it => it + @minutes <= off_by).max()) - minutes_before_bus
+  }
 }
 
 pub data Departure { leave_by: Int, route: List<Hop> }
@@ -18,8 +43,8 @@ pub data Departure { leave_by: Int, route: List<Hop> }
 // Every ride that begins today is over long before this.
 pub const any_time = 48 * 60
 
-// Follows a skier who sets off at `leave`. They have to get through each queue before that lift
-// closes, and be home by `home_by`.
+// Follows a skier who sets off at `leave`, and gets on each hop as soon as they can. They have to
+// be home by `home_by`.
 pub spec fn works(
   hops: [Hop],
   route: [Hop],
@@ -29,13 +54,17 @@ pub spec fn works(
   home_by: Int,
 ) -> Bool {
   hop = route.first() else return from == home and leave <= home_by
+  boards = hop.boards(leave) else return false
   hops.has(hop)
     and hop.from == from
-    and leave + hop.wait < hop.closes
-    and works(hops, route[1..], hop.to, leave + hop.wait + hop.minutes, home, home_by)
+    and works(hops, route[1..], hop.to, boards + hop.minutes, home, home_by)
 }
 
-pub spec fn total_minutes(route: [Hop]) -> Int { route.sum(hop => hop.wait + hop.minutes) }
+// When that skier gets to the end of a route that works.
+pub spec fn arrival(route: [Hop], leave: Int) -> Int {
+  hop = route.first() else return leave
+  arrival(route[1..], (hop.boards(leave) else leave) + hop.minutes)
+}
 
 // Works back from home, and goes round again until no departure can be made any later. An area
 // that has no way home is left out.
@@ -62,7 +91,7 @@ pub fn last_departures(hops: [Hop], home: Str, home_by: Int = any_time) -> Map<T
       invariant has_changed or every i in 0..done { is_settled(best, hops[i]) }
 
       onward = best.get(hop.to) else continue
-      leave_by = min(hop.closes - 1, onward.leave_by - hop.minutes) - hop.wait
+      leave_by = hop.last_start(onward.leave_by) else continue
       if leave_by < 0 or (best.get(hop.from) is some(known) and known.leave_by >= leave_by) {
         continue
       }
@@ -72,7 +101,7 @@ pub fn last_departures(hops: [Hop], home: Str, home_by: Int = any_time) -> Map<T
         onward.route,
         hop.to,
         onward.leave_by,
-        leave_by + hop.wait + hop.minutes,
+        (hop.boards(leave_by) else never) + hop.minutes,
         home,
         home_by,
         home_by,
@@ -108,7 +137,7 @@ pub fn quickest_route(hops: [Hop], from: Str, leave: Size, home: Str) -> List<Ho
   // No route is home even a minute sooner.
   claim if result is some(route) {
     every other: List<Hop> {
-      not works(hops, other, from, leave, home, leave + total_minutes(route) - 1)
+      not works(hops, other, from, leave, home, arrival(route, leave) - 1)
     }
   }
 
@@ -116,7 +145,7 @@ pub fn quickest_route(hops: [Hop], from: Str, leave: Size, home: Str) -> List<Ho
   loop {
     invariant if quickest is some(route) {
       works(hops, route, from, leave, home, any_time)
-        and home_by == leave + total_minutes(route) - 1
+        and home_by == arrival(route, leave) - 1
         and home_by <= any_time
     } else {
       home_by == any_time
@@ -126,10 +155,24 @@ pub fn quickest_route(hops: [Hop], from: Str, leave: Size, home: Str) -> List<Ho
     found = departures.get(from) else return quickest
     if found.leave_by < leave { return quickest }
     proof earlier_works(hops, found.route, from, found.leave_by, leave, home, home_by, any_time)
-    proof is_home_in_time(hops, found.route, from, found.leave_by, home, home_by)
+    proof earlier_works(hops, found.route, from, found.leave_by, leave, home, home_by, home_by)
+    proof is_home_in_time(hops, found.route, from, leave, home, home_by)
     quickest = found.route
-    home_by = min(home_by, leave + found.route.sum(hop => hop.wait + hop.minutes)) - 1
+    home_by = follow(found.route, leave) - 1
   }
+}
+
+fn follow(route: [Hop], leave: Int) -> Int {
+  claim result == arrival(route, leave)
+
+  var minute = leave
+  for done, hop in route {
+    invariant arrival(route[done..], minute) == arrival(route, leave)
+
+    minute = (hop.boards(minute) else panic("the route works")) + hop.minutes
+  }
+
+  minute
 }
 
 // ## The proofs
@@ -160,7 +203,7 @@ spec fn is_not_later(
 // Nothing is gained by trying this hop again.
 spec fn is_settled(best: Map<Text, Departure>, hop: Hop) -> Bool {
   onward = best.get(hop.to) else return true
-  leave_by = min(hop.closes - 1, onward.leave_by - hop.minutes) - hop.wait
+  leave_by = hop.last_start(onward.leave_by) else return true
   leave_by < 0 or allows(best, hop.from, leave_by)
 }
 
@@ -178,9 +221,19 @@ pub proof fn earlier_works(
   require works(hops, route, from, leave, home, home_by) and earlier <= leave and home_by <= later
   claim works(hops, route, from, earlier, home, later)
 
-  if route.first() is some(hop) {
-    taken = hop.wait + hop.minutes
-    earlier_works(hops, route[1..], hop.to, leave + taken, earlier + taken, home, home_by, later)
+  if route.first() is some(hop)
+      and hop.boards(leave) is some(boards)
+      and hop.boards(earlier) is some(sooner) {
+    earlier_works(
+      hops,
+      route[1..],
+      hop.to,
+      boards + hop.minutes,
+      sooner + hop.minutes,
+      home,
+      home_by,
+      later,
+    )
   }
 }
 
@@ -193,10 +246,10 @@ proof fn is_home_in_time(
   home_by: Int,
 ) {
   require works(hops, route, from, leave, home, home_by)
-  claim leave + total_minutes(route) <= home_by
+  claim arrival(route, leave) <= home_by
 
-  if route.first() is some(hop) {
-    is_home_in_time(hops, route[1..], hop.to, leave + hop.wait + hop.minutes, home, home_by)
+  if route.first() is some(hop) and hop.boards(leave) is some(boards) {
+    is_home_in_time(hops, route[1..], hop.to, boards + hop.minutes, home, home_by)
   }
 }
 
@@ -213,7 +266,7 @@ proof fn settled_is_last(
   require leave >= 0 and allows(best, home, home_by) and every hop in hops { is_settled(best, hop) }
   claim is_not_later(hops, best, route, area, leave, home, home_by)
 
-  if route.first() is some(hop) {
-    settled_is_last(hops, best, route[1..], hop.to, leave + hop.wait + hop.minutes, home, home_by)
+  if route.first() is some(hop) and hop.boards(leave) is some(boards) {
+    settled_is_last(hops, best, route[1..], hop.to, boards + hop.minutes, home, home_by)
   }
 }

@@ -3,16 +3,26 @@ type Place = home | alp | grat | horn | see
 type Small = Int where 1 <= it <= 6
 type Closing = Int where 0 <= it <= 30
 
-data Way { from: Place, to: Place, wait: Small?, minutes: Small, closes: Closing }
+// One that has departures is a bus, and then its wait and its closing time mean nothing.
+data Way {
+  from: Place,
+  to: Place,
+  wait: Small?,
+  minutes: Small,
+  closes: Closing,
+  departures: List<Closing>? = none,
+}
 
 fn hop_for(way: Way) -> Hop {
   Hop {
     link_id: "",
     from: way.from.name,
     to: way.to.name,
-    wait: way.wait else 0,
     minutes: way.minutes,
-    closes: way.closes,
+    boarding: match way.departures {
+      some(times) => :timetable(times.map(it => DepartureTime(it)))
+      none => :queue(way.wait else 0, way.closes)
+    },
   }
 }
 
@@ -22,9 +32,14 @@ fn first_arrival(ways: [Way], from: Place, leave: Int) -> Int? {
   for minute in leave..50 {
     if standing.has((:home, minute)) { return minute }
     for way in ways {
-      boards = minute + (way.wait else 0)
-      if standing.has((way.from, minute)) and boards < way.closes {
-        standing.add((way.to, boards + way.minutes))
+      if not standing.has((way.from, minute)) { continue }
+      if way.departures is some(times) {
+        for departs in times {
+          if departs - minute >= 3 { standing.add((way.to, departs + way.minutes)) }
+        }
+      } else {
+        boards = minute + (way.wait else 0)
+        if boards < way.closes { standing.add((way.to, boards + way.minutes)) }
       }
     }
   }
@@ -46,8 +61,7 @@ test "the last departure is the last minute at which a skier gets home" (ways: L
 
 test "no skier is home before the quickest route" (ways: List<Way>, from: Place, leave: Small) {
   route = quickest_route(ways.map(hop_for), from.name, leave, "home")
-  expect route.map(it => leave + it.sum(hop => hop.wait + hop.minutes))
-    == first_arrival(ways, from, leave)
+  expect route.map(it => follow(it, leave)) == first_arrival(ways, from, leave)
 }
 
 test "a lift has to be boarded before the minute at which it closes, after its queue" {
@@ -55,6 +69,20 @@ test "a lift has to be boarded before the minute at which it closes, after its q
   expect last_departures([lift], "home").get("alp")?.leave_by == 14
   expect quickest_route([lift], "alp", 14, "home") is not none
   expect quickest_route([lift], "alp", 15, "home") is none
+}
+
+test "a bus has to be reached 3 minutes before it leaves, and the first that can be is taken" {
+  bus = hop_for(Way {
+    from: :alp,
+    to: :home,
+    wait: none,
+    minutes: 2,
+    closes: 0,
+    departures: [20, 10],
+  })
+
+  expect last_departures([bus], "home").get("alp")?.leave_by == 17
+  expect [0, 7, 8, 17, 18].map(reaches => bus.boards(reaches)) == [10, 10, 20, 20, none]
 }
 
 test "someone who is early isn't sent the long way that stays open later" {

@@ -3,10 +3,20 @@
 import ../share/journey { Ability, Journey, Leg }
 import ../share/resort { Kind }
 import ../share/status { LinkStatus }
-import ./search { Hop, total_minutes }
+import ./search { Boarding, Hop }
 
-// Follows a skier who sets off at `leave`. Each hop has to be open and easy enough, and they have
-// to get through its queue before it closes.
+// Someone who reaches a lift or a run has to get through its queue before it closes. They may wait
+// for any bus that leaves in 3 minutes or more.
+pub spec fn can_board(hop: Hop, reaches: Int, boards: Int) -> Bool {
+  match hop.boarding {
+    :queue(wait, closes) => boards == reaches + wait and boards < closes
+    :timetable(departures) => reaches + 3 <= boards
+      and any departs in departures { departs == boards }
+  }
+}
+
+// Follows a skier who sets off at `leave`, and has to be home by `home_by`. Each hop has to be open
+// and easy enough.
 pub spec fn leads_home(
   statuses: [LinkStatus],
   ability: Ability,
@@ -14,12 +24,13 @@ pub spec fn leads_home(
   from: Str,
   leave: Int,
   home: Str,
+  home_by: Int,
 ) -> Bool {
-  hop = route.first() else return from == home
-  is_open(statuses, ability, hop)
-    and hop.from == from
-    and leave + hop.wait < hop.closes
-    and leads_home(statuses, ability, route[1..], hop.to, leave + hop.wait + hop.minutes, home)
+  hop = route.first() else return from == home and leave <= home_by
+  is_open(statuses, ability, hop) and hop.from == from and any boards: Int {
+    can_board(hop, leave, boards)
+      and leads_home(statuses, ability, route[1..], hop.to, boards + hop.minutes, home, home_by)
+  }
 }
 
 // Nobody can set off before the resort opens, but the opening minute itself is in time.
@@ -31,8 +42,11 @@ pub spec fn can_get_home(
   leave: Int,
   home: Str,
 ) -> Bool {
-  opens <= leave
-    and any route: List<Hop> { leads_home(statuses, ability, route, from, leave, home) }
+  opens <= leave and any route: List<Hop> {
+    any home_by: Int {
+      leads_home(statuses, ability, route, from, leave, home, home_by)
+    }
+  }
 }
 
 // Whoever leaves from the opening until then can get home, and nobody else can. With none, nobody
@@ -70,9 +84,7 @@ pub spec fn is_best_way(
       any status in statuses { is_safe(leg, status, ability) }
     })
     and every route: List<Hop> {
-      if leads_home(statuses, ability, route, from, leaves, home) {
-        way.arrives <= leaves + total_minutes(route)
-      }
+      not leads_home(statuses, ability, route, from, leaves, home, way.arrives - 1)
     }
 }
 
@@ -93,9 +105,8 @@ pub spec fn is_open(statuses: [LinkStatus], ability: Ability, hop: Hop) -> Bool 
 pub spec fn is_hop_of(status: LinkStatus, ability: Ability, hop: Hop) -> Bool {
   is_usable(status, ability, hop.from, hop.to)
     and hop.link_id == status.id
-    and hop.wait == status.wait
     and hop.minutes == status.link.minutes
-    and hop.closes == status.closes()
+    and hop.boarding == Boarding.queue(status.wait, status.closes())
 }
 
 spec fn is_usable(status: LinkStatus, ability: Ability, from: Str, to: Str) -> Bool {
