@@ -11,7 +11,16 @@ pub table Ability | title: Str   | hardest: Int {
 // How long before a bus leaves a visitor has to be in its village.
 pub const minutes_before_bus = 3
 
-// One lift or run. The skier joins its queue at `reaches`, and gets on at `boards`.
-pub data Leg { link_id: Text, from_id: Text, to_id: Text, reaches: Int, boards: Int, arrives: Int }
+// One lift, run or bus. The skier is at its queue or its stop at `reaches`, and gets on at
+// `boards`.
+pub data Leg {
+  link_id: Text,
+  is_bus: Bool,
+  from_id: Text,
+  to_id: Text,
+  reaches: Int,
+  boards: Int,
+  arrives: Int,
+}
 
 pub data Journey { leaves: Int, arrives: Int, legs: List<Leg> }

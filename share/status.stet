@@ -99,5 +99,10 @@ pub fn BusStatus.way(self) -> Text { "{@from} → {@to}" }
 
 // Today's departures that aren't cancelled, whether or not they've left.
 pub fn BusStatus.running(self) -> List<DepartureTime> {
+  claim every departs: DepartureTime {
+    result.has(departs)
+      == (@bus.departures.has(departs) and every it in @cancelled { it.departs != departs })
+  }
+
   @bus.departures.filter(departs => not @cancelled.any(it => it.departs == departs))
 }

@@ -59,7 +59,7 @@ fn cut_offs_from(
     listed.id == village.id or any row in result.cut_offs { row.area_id == listed.id }
   }
 
-  departures = journeys.last_departures(statuses, opens, ability, village.id)
+  departures = journeys.last_departures(statuses, [], opens, ability, village.id)
   cut_offs = all_areas
     .filter(it => it.id != village.id)
     .map(it => cut_off_for(it, departures, statuses))
@@ -230,8 +230,8 @@ fn Closing.areas_cut_off(
     result.has(listed) == (all_areas.has(listed) and @cuts_off(listed.id, village_id, ability))
   }
 
-  before = trips.last_departures(@before, @opens, ability, village_id)
-  after = trips.last_departures(@after, @opens, ability, village_id)
+  before = trips.last_departures(@before, [], @opens, ability, village_id)
+  after = trips.last_departures(@after, [], @opens, ability, village_id)
   all_areas.filter(it => {
     urgency.of(before.get(it.id), @leaves) is not :cut_off
       and urgency.of(after.get(it.id), @leaves) is :cut_off
@@ -297,7 +297,7 @@ spec fn has_right_times(
   ability: Ability,
 ) -> Bool {
   every row in village.cut_offs {
-    is_last_departure(row.leave_by, statuses, opens, ability, row.area_id, village.id)
+    is_last_departure(row.leave_by, statuses, [], opens, ability, row.area_id, village.id)
   }
 }
 
@@ -355,6 +355,6 @@ spec fn names(groups: [LostAreas], name: Str, ability: Ability) -> Bool {
 // Someone who leaves then, with that choice of runs, can get home, but not after the closing.
 spec fn Closing.cuts_off(self, from: Str, home: Str, ability: Ability) -> Bool {
   from != home
-    and can_get_home(@before, @opens, ability, from, @leaves, home)
-    and not can_get_home(@after, @opens, ability, from, @leaves, home)
+    and can_get_home(@before, [], @opens, ability, from, @leaves, home)
+    and not can_get_home(@after, [], @opens, ability, from, @leaves, home)
 }

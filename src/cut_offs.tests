@@ -265,7 +265,7 @@ test "the earliest are listed first, and each time names a lift or run that clos
   opens: Opens,
   ability: Ability,
 ) {
-  db = resort_of(ways, opens)
+  db = resort_of(ways, [], opens)
   (all_areas, statuses) = (areas.from_the_top(db), today.all_statuses(db, moment_at(0)))
   for village in villages(all_areas) {
     rows = cut_offs_from(village, all_areas, statuses, db.opens(), ability).cut_offs
@@ -288,7 +288,7 @@ test "a warning names the model's areas and choices, with each set of choices on
   past: Past,
   closes: Past?,
 ) {
-  (db, now) = (resort_of(ways, opens), moment_at(past))
+  (db, now) = (resort_of(ways, [], opens), moment_at(past))
   statuses = today.all_statuses(db, now)
   for i in 0..min(ways.size, 3) {
     after = match closes {

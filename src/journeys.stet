@@ -1,14 +1,32 @@
 // Turns today's statuses into hops for the search, and its routes into timetables.
 import ../share/journey { Ability, Journey, Leg }
-import ../share/status { LinkStatus }
+import ../share/status { BusStatus, LinkStatus }
 import ./search { Departure, Hop, arrival }
 import ./way_home {
   can_board, can_get_home, end_place, end_time, is_best_way, is_hop_of, is_last_departure, is_open,
   is_safe, is_unbroken, leads_home,
 }
 
+fn open_hops(statuses: [LinkStatus], buses: [BusStatus], ability: Ability) -> List<Hop> {
+  claim are_open_hops(result, statuses, buses, ability)
+
+  var hops = link_hops(statuses, ability)
+  hops.append(buses.map(bus_hop))
+  hops
+}
+
+fn bus_hop(status: BusStatus) -> Hop {
+  Hop {
+    link_id: status.id,
+    from: status.bus.from_id,
+    to: status.bus.to_id,
+    minutes: status.bus.minutes,
+    boarding: :timetable(status.running()),
+  }
+}
+
 // Every way of using a lift or a run that's open, and not too hard.
-pub fn open_hops(statuses: [LinkStatus], ability: Ability) -> List<Hop> {
+fn link_hops(statuses: [LinkStatus], ability: Ability) -> List<Hop> {
   claim every hop in result {
     any status in statuses { is_hop_of(status, ability, hop) }
   }
@@ -42,43 +60,44 @@ pub fn open_hops(statuses: [LinkStatus], ability: Ability) -> List<Hop> {
 // By area. One that has no way home today, from the opening on, is left out.
 pub fn last_departures(
   statuses: [LinkStatus],
+  buses: [BusStatus],
   opens: Size,
   ability: Ability,
   home: Str,
 ) -> Map<Text, Departure> {
   claim every from: Text {
     from == home
-      or is_last_departure(result.get(from)?.leave_by, statuses, opens, ability, from, home)
+      or is_last_departure(result.get(from)?.leave_by, statuses, buses, opens, ability, from, home)
   }
 
-  hops = open_hops(statuses, ability)
+  hops = open_hops(statuses, buses, ability)
   var departures = search.last_departures(hops, home)
   departures.retain((_, found) => found.leave_by >= opens)
   prove every from: Text {
     if from != home {
-      is_last_departure(departures.get(from)?.leave_by, statuses, opens, ability, from, home)
+      is_last_departure(departures.get(from)?.leave_by, statuses, buses, opens, ability, from, home)
     }
   } by {
     // Nobody who leaves later gets home, since the search would have found their route.
     prove every leave: Size {
-      if can_get_home(statuses, opens, ability, from, leave, home) {
+      if can_get_home(statuses, buses, opens, ability, from, leave, home) {
         departures.get(from) is some(found) and leave <= found.leave_by
       }
     } by {
-      searches_every_way(hops, statuses, ability, from, leave, home)
+      searches_every_way(hops, statuses, buses, ability, from, leave, home)
     }
 
     // Anyone who leaves by then can take the route that it found.
     if departures.get(from) is some(found) {
       prove every leave: Size {
         if leave <= found.leave_by {
-          leads_home(statuses, ability, found.route, from, leave, home, search.any_time)
+          leads_home(statuses, buses, ability, found.route, from, leave, home, search.any_time)
         }
       } by {
         search.earlier_works(
           hops, found.route, from, found.leave_by, leave, home, search.any_time, search.any_time,
         )
-        same_routes(hops, statuses, ability, found.route, from, leave, home, search.any_time)
+        same_routes(hops, statuses, buses, ability, found.route, from, leave, home, search.any_time)
       }
     }
   }
@@ -89,17 +108,16 @@ pub fn last_departures(
 // The quickest way home for someone who sets off at `leaves`, if there is one.
 pub fn quickest(
   statuses: [LinkStatus],
+  buses: [BusStatus],
   opens: Size,
   ability: Ability,
   from: Str,
   leaves: Size,
   home: Str,
 ) -> Journey? {
-  // Nobody who follows it finds a lift shut, or a run that's too hard for them.
+  // Nobody who follows it finds a lift shut or a run too hard, or misses a bus.
   claim if result is some(found) {
-    every leg in found.legs {
-      any status in statuses { is_safe(leg, status, ability) }
-    }
+    every leg in found.legs { is_safe(leg, statuses, buses, ability) }
   }
 
   // It takes them from where they are to their village, with no gap in place or in time.
@@ -107,21 +125,31 @@ pub fn quickest(
 
   // No route is home sooner, and they're only told that there's no way if there's none.
   claim if from != home or leaves <= search.any_time {
-    is_best_way(result, statuses, opens, ability, from, leaves, home)
+    is_best_way(result, statuses, buses, opens, ability, from, leaves, home)
   }
 
   if leaves < opens { return none }
-  hops = open_hops(statuses, ability)
+  hops = open_hops(statuses, buses, ability)
 
-  proof searches_every_way(hops, statuses, ability, from, leaves, home)
+  proof searches_every_way(hops, statuses, buses, ability, from, leaves, home)
   route = try search.quickest_route(hops, from, leaves, home)
-  proof same_routes(hops, statuses, ability, route, from, leaves, home, search.any_time)
+  proof same_routes(hops, statuses, buses, ability, route, from, leaves, home, search.any_time)
 
   // The search has ruled out being home a minute sooner.
   prove every other: List<Hop> {
-    not leads_home(statuses, ability, other, from, leaves, home, arrival(route, leaves) - 1)
+    not leads_home(statuses, buses, ability, other, from, leaves, home, arrival(route, leaves) - 1)
   } by {
-    same_routes(hops, statuses, ability, other, from, leaves, home, arrival(route, leaves) - 1)
+    same_routes(
+      hops,
+      statuses,
+      buses,
+      ability,
+      other,
+      from,
+      leaves,
+      home,
+      arrival(route, leaves) - 1,
+    )
   }
 
   var legs = List<Leg>(), minute: Int = leaves
@@ -141,6 +169,7 @@ pub fn quickest(
     arrives = boards + hop.minutes
     legs.push(Leg {
       link_id: hop.link_id,
+      is_bus: hop.boarding is :timetable(_),
       from_id: hop.from,
       to_id: hop.to,
       reaches: minute,
@@ -160,6 +189,7 @@ pub fn quickest(
 proof fn same_routes(
   hops: [Hop],
   statuses: [LinkStatus],
+  buses: [BusStatus],
   ability: Ability,
   route: [Hop],
   from: Str,
@@ -167,21 +197,30 @@ proof fn same_routes(
   home: Str,
   home_by: Int,
 ) {
-  require are_open_hops(hops, statuses, ability)
+  require are_open_hops(hops, statuses, buses, ability)
   claim search.works(hops, route, from, leave, home, home_by)
-    == leads_home(statuses, ability, route, from, leave, home, home_by)
+    == leads_home(statuses, buses, ability, route, from, leave, home, home_by)
 
   hop = route.first() else return
   first = hop.boards(leave) else return
   (rest, soonest) = (route[1..], first + hop.minutes)
-  same_routes(hops, statuses, ability, rest, hop.to, soonest, home, home_by)
+  same_routes(hops, statuses, buses, ability, rest, hop.to, soonest, home, home_by)
   prove every boards: Int {
     if can_board(hop, leave, boards)
-        and leads_home(statuses, ability, rest, hop.to, boards + hop.minutes, home, home_by) {
+        and leads_home(
+          statuses,
+          buses,
+          ability,
+          rest,
+          hop.to,
+          boards + hop.minutes,
+          home,
+          home_by,
+        ) {
       search.works(hops, rest, hop.to, soonest, home, home_by)
     }
   } by {
-    same_routes(hops, statuses, ability, rest, hop.to, boards + hop.minutes, home, home_by)
+    same_routes(hops, statuses, buses, ability, rest, hop.to, boards + hop.minutes, home, home_by)
     search.earlier_works(hops, rest, hop.to, boards + hop.minutes, soonest, home, home_by, home_by)
   }
 }
@@ -190,15 +229,16 @@ proof fn same_routes(
 proof fn searches_every_way(
   hops: [Hop],
   statuses: [LinkStatus],
+  buses: [BusStatus],
   ability: Ability,
   from: Str,
   leave: Int,
   home: Str,
 ) {
-  require are_open_hops(hops, statuses, ability)
+  require are_open_hops(hops, statuses, buses, ability)
   claim every route: List<Hop> {
     every home_by: Int {
-      if leads_home(statuses, ability, route, from, leave, home, home_by)
+      if leads_home(statuses, buses, ability, route, from, leave, home, home_by)
           and (from != home or leave <= search.any_time) {
         search.works(hops, route, from, leave, home, search.any_time)
       }
@@ -206,6 +246,11 @@ proof fn searches_every_way(
   }
 }
 
-spec fn are_open_hops(hops: [Hop], statuses: [LinkStatus], ability: Ability) -> Bool {
-  every hop: Hop { hops.has(hop) == is_open(statuses, ability, hop) }
+spec fn are_open_hops(
+  hops: [Hop],
+  statuses: [LinkStatus],
+  buses: [BusStatus],
+  ability: Ability,
+) -> Bool {
+  every hop: Hop { hops.has(hop) == is_open(statuses, buses, ability, hop) }
 }

@@ -40,7 +40,7 @@ pub type Query =
   | own_stay
   | statuses
   | buses_today
-  | plan(from_id: Text, home_id: Text, ability: Ability)
+  | plan(from_id: Text, home_id: Text, ability: Ability, uses_buses: Bool)
   | gates
   | opening
   | areas
@@ -63,8 +63,8 @@ pub fn asking(worlds: Worlds, user: User?, staff: Staff, now: Now, query: Query)
     :own_stay => worlds.read_alike(it => stays.mine(user, it))
     :statuses => worlds.read_alike(it => today.statuses(it, now))
     :buses_today => worlds.read_alike(it => today.buses(it, now))
-    :plan(from_id, home_id, ability) =>
-      worlds.read_alike(it => trips.plan(it, now, from_id, home_id, ability))
+    :plan(from_id, home_id, ability, uses_buses) =>
+      worlds.read_alike(it => trips.plan(it, now, from_id, home_id, ability, uses_buses))
     :gates => worlds.read_alike(it => gates.mine(user else never, it, now))
     :opening => worlds.read_alike(it => opening.get(staff, it))
     :areas => worlds.read_alike(it => areas.list(staff, it))

@@ -3,7 +3,7 @@ import server/backend { Now }
 import ../share/clock
 import ../share/journey { Ability, Journey }
 import ../share/resort { Area }
-import ../share/status { LinkStatus }
+import ../share/status { BusStatus, LinkStatus }
 import ./areas { ListedArea }
 import ./journeys
 import ./state { State }
@@ -14,8 +14,10 @@ import ./way_home { can_get_home, is_best_way, is_last_departure }
 pub data Plan {
   all_areas: List<ListedArea>,
   statuses: List<LinkStatus>,
+  buses: List<BusStatus>,
   opens: Size,
   ability: Ability,
+  uses_buses: Bool,
   from: ListedArea?,
   home: ListedArea?,
   leave_by: Map<Text, Int> = Map(),  // by area, for each that has a way home today
@@ -34,13 +36,16 @@ export query plan(
   from_id: Text,
   home_id: Text,
   ability: Ability,
+  uses_buses: Bool = false,
 ) -> Plan by anyone {
   // It's about the resort as it is now, and the choices that were sent.
   claim succeeds
     and today.is_resort_at(result.statuses, db, now)
+    and today.are_buses_at(result.buses, db, now)
     and areas.lists_every_area(result.all_areas, db)
     and result.opens == db.opening.hour * 60 + db.opening.minute
     and result.ability == ability
+    and result.uses_buses == uses_buses
   claim succeeds and is_choice(result.from, from_id, db.areas.row(from_id))
   claim succeeds
     and if db.areas.row(home_id)?.is_village == true {
@@ -52,6 +57,9 @@ export query plan(
   // Nobody is sent to a lift before the resort has opened.
   claim succeeds and result.starts_nothing_before(db.opening.hour * 60 + db.opening.minute)
 
+  // Nobody is sent to a bus unless they asked for buses.
+  claim succeeds and (uses_buses or (takes_no_bus(result.last) and takes_no_bus(result.from_now)))
+
   claim succeeds and result.has_right_times()
   claim succeeds and result.has_right_journeys(clock.minute_of(today.at_resort(now).time))
   claim succeeds and result.has_right_fallbacks(clock.minute_of(today.at_resort(now).time))
@@ -62,23 +70,32 @@ export query plan(
     home: all_areas.first_where(it => it.id == home_id and it.area.is_village).map(it => copy it),
     all_areas,
     statuses: today.all_statuses(db, now),
+    buses: today.all_buses(db, now),
     opens: db.opens(),
     ability,
+    uses_buses,
   }
 
   made.find_ways(clock.minute_of(today.at_resort(now).time))
   made
 }
 
+fn Plan.usable_buses(self) -> [BusStatus] {
+  claim if @uses_buses { result == @buses } else { result.is_empty() }
+
+  if @uses_buses { @buses } else { [] }
+}
+
 fn Plan.find_ways(edit self, minute: Size) {
   home_id = copy (@home else return).id
-  @leave_by = last_departures(@statuses, @opens, @ability, home_id)
+  @leave_by = last_departures(@statuses, @usable_buses(), @opens, @ability, home_id)
 
   from_id = copy (@from else return).id
   leave_by = @leave_by.get(from_id)
   if leave_by is some(last) {
-    @last = journeys.quickest(@statuses, @opens, @ability, from_id, last, home_id)
-    @from_now = journeys.quickest(@statuses, @opens, @ability, from_id, minute, home_id)
+    @last = journeys.quickest(@statuses, @usable_buses(), @opens, @ability, from_id, last, home_id)
+    @from_now =
+      journeys.quickest(@statuses, @usable_buses(), @opens, @ability, from_id, minute, home_id)
   }
 
   earliest = max(minute, @opens)
@@ -114,7 +131,8 @@ fn Plan.easiest_way_to(self, village: ListedArea, from_id: Str, minute: Size) ->
 
   for ability in Ability.all {
     if ability.hardest < @ability.hardest { continue }
-    leave_by = last_departures(@statuses, @opens, ability, village.id).get(from_id) else continue
+    leave_by = last_departures(@statuses, @usable_buses(), @opens, ability, village.id).get(from_id)
+      else continue
     if leave_by >= minute { return Fallback { village, ability, leave_by } }
   }
 
@@ -124,6 +142,7 @@ fn Plan.easiest_way_to(self, village: ListedArea, from_id: Str, minute: Size) ->
 // By area, leaving out the village itself.
 pub fn last_departures(
   statuses: [LinkStatus],
+  buses: [BusStatus],
   opens: Size,
   ability: Ability,
   village_id: Str,
@@ -131,11 +150,11 @@ pub fn last_departures(
   claim not result.has(village_id)
   claim every from: Text {
     from == village_id
-      or is_last_departure(result.get(from), statuses, opens, ability, from, village_id)
+      or is_last_departure(result.get(from), statuses, buses, opens, ability, from, village_id)
   }
 
   var times = Map<Text, Int>()
-  for area_id, found in journeys.last_departures(statuses, opens, ability, village_id) {
+  for area_id, found in journeys.last_departures(statuses, buses, opens, ability, village_id) {
     if area_id != village_id { times[area_id] = found.leave_by }
   }
 
@@ -146,6 +165,12 @@ pub fn last_departures(
 
 spec fn is_choice(chosen: ListedArea?, id: Str, saved: Area?) -> Bool {
   chosen?.area == saved and (if chosen is some(listed) { listed.id == id })
+}
+
+spec fn takes_no_bus(found: Journey?) -> Bool {
+  if found is some(way) {
+    every leg in way.legs { not leg.is_bus }
+  }
 }
 
 spec fn Plan.starts_nothing_before(self, minute: Int) -> Bool {
@@ -160,7 +185,15 @@ spec fn Plan.has_right_times(self) -> Bool {
   home = @home else return @leave_by.is_empty()
   every from: Text {
     from == home.id
-      or is_last_departure(@leave_by.get(from), @statuses, @opens, @ability, from, home.id)
+      or is_last_departure(
+        @leave_by.get(from),
+        @statuses,
+        @usable_buses(),
+        @opens,
+        @ability,
+        from,
+        home.id,
+      )
   }
 }
 
@@ -168,11 +201,29 @@ spec fn Plan.has_right_times(self) -> Bool {
 // there's no such way, or if there's no trip to make.
 spec fn Plan.has_right_journeys(self, minute: Int) -> Bool {
   if @from is some(from) and @home is some(home) and from.id != home.id {
-    is_last_departure(@last?.leaves, @statuses, @opens, @ability, from.id, home.id)
+    is_last_departure(@last?.leaves, @statuses, @usable_buses(), @opens, @ability, from.id, home.id)
       and (if @last is some(last) {
-        is_best_way(last, @statuses, @opens, @ability, from.id, last.leaves, home.id)
+        is_best_way(
+          last,
+          @statuses,
+          @usable_buses(),
+          @opens,
+          @ability,
+          from.id,
+          last.leaves,
+          home.id,
+        )
       })
-      and is_best_way(@from_now, @statuses, @opens, @ability, from.id, minute, home.id)
+      and is_best_way(
+        @from_now,
+        @statuses,
+        @usable_buses(),
+        @opens,
+        @ability,
+        from.id,
+        minute,
+        home.id,
+      )
   } else {
     @last is none and @from_now is none
   }
@@ -185,7 +236,7 @@ spec fn Plan.has_right_fallbacks(self, minute: Int) -> Bool {
   if @from is some(from)
       and @home is some(home)
       and from.id != home.id
-      and not can_get_home(@statuses, @opens, @ability, from.id, leave, home.id) {
+      and not can_get_home(@statuses, @usable_buses(), @opens, @ability, from.id, leave, home.id) {
     @are_fallbacks(@fallbacks, from.id, leave)
   } else {
     @fallbacks.is_empty()
@@ -205,7 +256,15 @@ spec fn Plan.is_fallback(self, offer: Fallback, from_id: Str, minute: Int) -> Bo
 }
 
 spec fn Plan.is_easiest_way(self, offer: Fallback, from_id: Str, minute: Int) -> Bool {
-  is_last_departure(offer.leave_by, @statuses, @opens, offer.ability, from_id, offer.village.id)
+  is_last_departure(
+    offer.leave_by,
+    @statuses,
+    @usable_buses(),
+    @opens,
+    offer.ability,
+    from_id,
+    offer.village.id,
+  )
     and @can_reach(offer.village.id, offer.ability, from_id, minute)
     and every easier: Ability {
       if easier.hardest < offer.ability.hardest {
@@ -233,5 +292,5 @@ spec fn Plan.is_offered_if_in_reach(
 // That's by the runs that were asked for, or by harder ones.
 spec fn Plan.can_reach(self, village_id: Str, ability: Ability, from_id: Str, minute: Int) -> Bool {
   ability.hardest >= @ability.hardest
-    and can_get_home(@statuses, @opens, ability, from_id, minute, village_id)
+    and can_get_home(@statuses, @usable_buses(), @opens, ability, from_id, minute, village_id)
 }

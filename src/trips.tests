@@ -1,6 +1,8 @@
 // The answers here were worked out by hand, from the tables in sample.stet.
 import test_tabs { BrowserTab, css, open_tab, role }
-import server/scenarios { anonymous, becomes_true, move_clock, wait }
+import server/scenarios { anonymous, becomes_true, kill, move_clock, start, wait }
+import ./buses { BusForm, edit_bus }
+import ./cancellations { cancelling }
 import ./cut_offs
 import ./gates { close_early }
 import ./main { play }
@@ -110,6 +112,79 @@ test "an unknown area, or a home that isn't a village, counts as no choice" {
     _ = open_resort()
     expect plan_for("sunnegg", each("moon", "gamshorn")).home is none
     expect plan_for("moon", "tschuggen").from is none
+  })
+}
+
+// ## By bus
+
+fn plan_by_bus(from_id: Str, home_id: Str, ability: Ability) -> Plan {
+  anonymous().send(Server.trips.plan(from_id, home_id, ability, true))
+}
+
+test "a change of buses needs 3 minutes, and so does starting at the stop" {
+  play(() => {
+    controller = open_resort()
+    wait_until("17:27")
+    in_time = plan_by_bus("tschuggen", "arvenried", :lifts_only)
+    expect timetable(in_time.last) == "17:27 bus_4, 17:42 bus_2, 18:03"
+      and in_time.from_now == in_time.last
+    expect in_time.last?.legs.map(leg => clock.text(leg.boards)) == ["17:30", "17:45"]
+
+    wait_until("17:28")
+    late = plan_by_bus("tschuggen", "arvenried", :lifts_only)
+    expect late.from_now is none and late.fallbacks.is_empty()
+
+    edit_bus(controller, "bus_4", it => BusForm { ..it, minutes: 13 })
+    expect timetable(plan_by_bus("tschuggen", "arvenried", :lifts_only).last)
+      == "16:02 bus_4, 16:18 bus_2, 16:43"
+  })
+}
+
+test "a route mixes lifts, runs and buses, and the offers count buses too" {
+  play(() => {
+    controller = open_resort()
+    controller.send(Server.gates.report_stopped("seelift", :wind))
+    for departs in ["12:25", "16:25", "17:36"] { controller.send(cancelling("bus_3", departs)) }
+    expect timetable(plan_by_bus("arvenalp", "tschuggen", :lifts_only).last) == "none"
+    controller.send(Server.orders.close("gamslift", :wind))
+    expect timetable(plan_by_bus("arvenalp", "tschuggen", :blue).last)
+      == "11:48 arvenbahn, 11:57 bus_1, 12:18 luzibahn, 12:26 murmelweg, 12:34 sunnelift, 12:40 tschuggenbahn, 12:54"
+
+    wait_until("16:00")
+    offers = plan_by_bus("arvenalp", "tschuggen", :blue).fallbacks
+    expect offers.map(it => "{it.village.id} {it.ability.name} {clock.text(it.leave_by)}")
+      == ["sankt_luzi blue 16:44", "arvenried blue 16:44"]
+  })
+}
+
+test "no journey starts before the opening, even by bus" {
+  play(() => {
+    controller = open_resort()
+    wait_until("07:00")
+    controller.send(Server.orders.close("seelift", :wind))
+    (departs, last) = each(("8:32", "none"), ("8:33", "08:30 bus_2, 08:51"))
+    edit_bus(controller, "bus_2", it => BusForm { ..it, departures: "7:30 {departs}" })
+    early = plan_by_bus("sankt_luzi", "arvenried", :black)
+    expect timetable(early.last) == last and early.from_now is none
+  })
+}
+
+test "a route doesn't take a cancelled bus, even after a restart, until the next day" {
+  play(() => {
+    controller = open_resort()
+    wait_until("15:00")
+    controller.send(cancelling("bus_2", "17:45"))
+    kill()
+    start([])
+    expect timetable(plan_by_bus("seeboden", "arvenried", :red).last)
+      == "16:42 waldweg, 16:57 bus_2, 17:18"
+    controller.send(Server.gates.report_wait("luzibahn", 5))
+    expect timetable(plan_by_bus("mittelgrat", "arvenried", :lifts_only).last)
+      == "16:44 luzibahn, 16:57 bus_2, 17:18"
+
+    wait_until("09:00")
+    expect timetable(plan_by_bus("seeboden", "arvenried", :red).last)
+      == "16:44 waldweg, 16:59 bus_2, 18:03"
   })
 }
 

@@ -1,8 +1,8 @@
-// What the claims about routes mean, in terms of the lifts' statuses. None of this is ever run, and
-// none of it depends on how the search works.
+// What the claims about routes mean, in terms of the statuses of the lifts, and of the buses
+// that may be used. None of this is ever run, and none of it depends on how the search works.
 import ../share/journey { Ability, Journey, Leg }
 import ../share/resort { Kind }
-import ../share/status { LinkStatus }
+import ../share/status { BusStatus, LinkStatus }
 import ./search { Boarding, Hop }
 
 // Someone who reaches a lift or a run has to get through its queue before it closes. They may wait
@@ -19,6 +19,7 @@ pub spec fn can_board(hop: Hop, reaches: Int, boards: Int) -> Bool {
 // and easy enough.
 pub spec fn leads_home(
   statuses: [LinkStatus],
+  buses: [BusStatus],
   ability: Ability,
   route: [Hop],
   from: Str,
@@ -27,15 +28,25 @@ pub spec fn leads_home(
   home_by: Int,
 ) -> Bool {
   hop = route.first() else return from == home and leave <= home_by
-  is_open(statuses, ability, hop) and hop.from == from and any boards: Int {
+  is_open(statuses, buses, ability, hop) and hop.from == from and any boards: Int {
     can_board(hop, leave, boards)
-      and leads_home(statuses, ability, route[1..], hop.to, boards + hop.minutes, home, home_by)
+      and leads_home(
+        statuses,
+        buses,
+        ability,
+        route[1..],
+        hop.to,
+        boards + hop.minutes,
+        home,
+        home_by,
+      )
   }
 }
 
 // Nobody can set off before the resort opens, but the opening minute itself is in time.
 pub spec fn can_get_home(
   statuses: [LinkStatus],
+  buses: [BusStatus],
   opens: Int,
   ability: Ability,
   from: Str,
@@ -44,7 +55,7 @@ pub spec fn can_get_home(
 ) -> Bool {
   opens <= leave and any route: List<Hop> {
     any home_by: Int {
-      leads_home(statuses, ability, route, from, leave, home, home_by)
+      leads_home(statuses, buses, ability, route, from, leave, home, home_by)
     }
   }
 }
@@ -54,13 +65,14 @@ pub spec fn can_get_home(
 pub spec fn is_last_departure(
   leave_by: Int?,
   statuses: [LinkStatus],
+  buses: [BusStatus],
   opens: Int,
   ability: Ability,
   from: Str,
   home: Str,
 ) -> Bool {
   (if leave_by is some(last) { opens <= last < 24 * 60 }) and every leave: Size {
-    can_get_home(statuses, opens, ability, from, leave, home)
+    can_get_home(statuses, buses, opens, ability, from, leave, home)
       == (leave_by is some(last) and opens <= leave <= last)
   }
 }
@@ -70,21 +82,20 @@ pub spec fn is_last_departure(
 pub spec fn is_best_way(
   found: Journey?,
   statuses: [LinkStatus],
+  buses: [BusStatus],
   opens: Int,
   ability: Ability,
   from: Str,
   leaves: Int,
   home: Str,
 ) -> Bool {
-  way = found else return not can_get_home(statuses, opens, ability, from, leaves, home)
+  way = found else return not can_get_home(statuses, buses, opens, ability, from, leaves, home)
   way.leaves == leaves
-    and can_get_home(statuses, opens, ability, from, leaves, home)
+    and can_get_home(statuses, buses, opens, ability, from, leaves, home)
     and is_unbroken(way, from, home)
-    and (every leg in way.legs {
-      any status in statuses { is_safe(leg, status, ability) }
-    })
+    and (every leg in way.legs { is_safe(leg, statuses, buses, ability) })
     and every route: List<Hop> {
-      not leads_home(statuses, ability, route, from, leaves, home, way.arrives - 1)
+      not leads_home(statuses, buses, ability, route, from, leaves, home, way.arrives - 1)
     }
 }
 
@@ -98,8 +109,22 @@ pub proof fn abilities_allow_their_colors(ability: Ability, kind: Kind) {
   }
 }
 
-pub spec fn is_open(statuses: [LinkStatus], ability: Ability, hop: Hop) -> Bool {
-  any status in statuses { is_hop_of(status, ability, hop) }
+pub spec fn is_open(
+  statuses: [LinkStatus],
+  buses: [BusStatus],
+  ability: Ability,
+  hop: Hop,
+) -> Bool {
+  (any status in statuses { is_hop_of(status, ability, hop) })
+    or any status in buses { is_bus_hop_of(status, hop) }
+}
+
+pub spec fn is_bus_hop_of(status: BusStatus, hop: Hop) -> Bool {
+  hop.link_id == status.id
+    and hop.from == status.bus.from_id
+    and hop.to == status.bus.to_id
+    and hop.minutes == status.bus.minutes
+    and hop.boarding == Boarding.timetable(status.running())
 }
 
 pub spec fn is_hop_of(status: LinkStatus, ability: Ability, hop: Hop) -> Bool {
@@ -118,7 +143,31 @@ spec fn is_usable(status: LinkStatus, ability: Ability, from: Str, to: Str) -> B
       or (link.is_two_way and from == link.to_id and to == link.from_id))
 }
 
-pub spec fn is_safe(leg: Leg, status: LinkStatus, ability: Ability) -> Bool {
+pub spec fn is_safe(
+  leg: Leg,
+  statuses: [LinkStatus],
+  buses: [BusStatus],
+  ability: Ability,
+) -> Bool {
+  if leg.is_bus {
+    any status in buses { catches_bus(leg, status) }
+  } else {
+    any status in statuses { catches_link(leg, status, ability) }
+  }
+}
+
+// It's in the timetable and isn't cancelled, and they're in its village 3 minutes before it leaves.
+spec fn catches_bus(leg: Leg, status: BusStatus) -> Bool {
+  leg.link_id == status.id
+    and leg.from_id == status.bus.from_id
+    and leg.to_id == status.bus.to_id
+    and (any departs in status.bus.departures { departs == leg.boards })
+    and (every it in status.cancelled { it.departs != leg.boards })
+    and leg.boards - leg.reaches >= 3
+    and leg.arrives == leg.boards + status.bus.minutes
+}
+
+spec fn catches_link(leg: Leg, status: LinkStatus, ability: Ability) -> Bool {
   leg.link_id == status.id
     and is_usable(status, ability, leg.from_id, leg.to_id)
     and leg.boards == leg.reaches + status.wait

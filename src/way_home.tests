@@ -1,9 +1,9 @@
 // Compares plans for generated resorts with a plain model that reads the rules afresh. It shares
 // nothing with the claims, so it would notice if they and the code had the same mistake.
 import time { Date, TimeOfDay }
-import ../share/resort { Area, Link }
+import ../share/resort { Area, Bus, DepartureTime, Link }
 import ../share/status { Halt }
-import ./state { EarlyClose, Order, Report, State, Wait }
+import ./state { Cancellation, EarlyClose, Order, Report, State, Wait }
 import ./trips
 
 // With so few areas and times, these resorts are full of loops, ties and near misses.
@@ -24,6 +24,13 @@ pub data Way {
   trouble: Trouble?,
 } where from != to
 
+type Village = Place where it is not :grat
+
+// A bus. Each of its departures may have been cancelled, for one day.
+pub data Line { from: Village, to: Village, minutes: Small, departures: Map<Past, Day?> }
+  where from != to and not departures.is_empty()
+
+const villages: List<Place> = [:dorf, :bad, :alp]
 const three_pm = 15 * 60
 
 // That's on 10 February 2027, when Switzerland is an hour ahead of UTC.
@@ -35,13 +42,13 @@ fn Day.date(self) -> Date {
   Date.parse("2027-02-{(9 + Int(self)).zero_pad(2)}") else never
 }
 
-pub fn resort_of(ways: [Way], opens: Opens) -> State {
+pub fn resort_of(ways: [Way], lines: [Line], opens: Opens) -> State {
   var db = State { opening: TimeOfDay.of(15, 0, 0)?.plus(1m * opens) else never }
   for place in Place.all {
     db.areas.put(place.name, Area {
       name: place.name,
       altitude: 0,
-      is_village: place is :dorf | :bad,
+      is_village: villages.has(place),
     })
   }
 
@@ -73,6 +80,23 @@ pub fn resort_of(ways: [Way], opens: Opens) -> State {
     }
   }
 
+  for i, line in lines {
+    id = "bus {i}"
+    departures = line.departures.keys().map(past => DepartureTime(three_pm + past)).sorted()
+    db.buses.put(id, Bus {
+      name: id,
+      from_id: line.from.name,
+      to_id: line.to.name,
+      minutes: line.minutes,
+      departures,
+    })
+
+    for past, cancelled in line.departures {
+      day = cancelled else continue
+      db.cancellations.put((id, three_pm + past), Cancellation { day: day.date(), revision: "" })
+    }
+  }
+
   db
 }
 
@@ -97,7 +121,14 @@ fn Way.ride(self, reaches: Int, ability: Ability) -> Int? {
 }
 
 // Goes forward a minute at a time, and notes where a skier could be standing.
-fn first_arrival(ways: [Way], ability: Ability, from: Place, leave: Int, home: Place) -> Int? {
+fn first_arrival(
+  ways: [Way],
+  lines: [Line],
+  ability: Ability,
+  from: Place,
+  leave: Int,
+  home: Place,
+) -> Int? {
   var standing = Set.of([(from, leave)])
   for minute in leave..=25 {
     if standing.has((home, minute)) { return minute }
@@ -108,14 +139,32 @@ fn first_arrival(ways: [Way], ability: Ability, from: Place, leave: Int, home: P
         standing.add((way.from, arrives))
       }
     }
+
+    for line in lines {
+      if not standing.has((line.from, minute)) { continue }
+      for departs, cancelled in line.departures {
+        if departs - minute >= 3 and cancelled is not some(:today) {
+          standing.add((line.to, departs + line.minutes))
+        }
+      }
+    }
   }
 
   none
 }
 
-fn last_departure(ways: [Way], opens: Opens, ability: Ability, from: Place, home: Place) -> Int? {
+fn last_departure(
+  ways: [Way],
+  lines: [Line],
+  opens: Opens,
+  ability: Ability,
+  from: Place,
+  home: Place,
+) -> Int? {
   for leave in reverse opens..20 {
-    if first_arrival(ways, ability, from, leave, home) is not none { return three_pm + leave }
+    if first_arrival(ways, lines, ability, from, leave, home) is not none {
+      return three_pm + leave
+    }
   }
 
   none
@@ -136,11 +185,11 @@ pub fn cut_off_by(
     after[closed].trouble = :closed
   }
 
-  for village in [Place.dorf, :bad] {
+  for village in villages {
     for from in Place.all.filter(it => it != village) {
       for ability in Ability.all {
-        if first_arrival(ways, ability, from, leave, village) is not none
-            and first_arrival(after, ability, from, leave, village) is none {
+        if first_arrival(ways, [], ability, from, leave, village) is not none
+            and first_arrival(after, [], ability, from, leave, village) is none {
           lost.push((village.name, from.name, ability))
         }
       }
@@ -152,28 +201,47 @@ pub fn cut_off_by(
 
 test "a plan has the model's last departure, its arrival and its other villages" (
   ways: List<Way>,
+  all_lines: List<Line>,
   opens: Opens,
   ability: Ability,
+  uses_buses: Bool,
   past: Past,
 ) {
-  db = resort_of(ways, opens)
+  db = resort_of(ways, all_lines, opens)
+  lines: [Line] = if uses_buses { all_lines } else { [] }
   for from in [Place.bad, :alp, :grat] {
-    plan = trips.plan(db, moment_at(past), from.name, "dorf", ability)
-    last = last_departure(ways, opens, ability, from, :dorf)
+    plan = trips.plan(db, moment_at(past), from.name, "dorf", ability, uses_buses)
+    last = last_departure(ways, lines, opens, ability, from, :dorf)
     expect plan.last?.leaves == last and plan.leave_by.get(from.name) == last
 
     // Nobody can leave before the opening, but they're offered what they could reach from then.
     leave = max(past, opens)
-    arrival = first_arrival(ways, ability, from, leave, :dorf)
+    arrival = first_arrival(ways, lines, ability, from, leave, :dorf)
     expect plan.from_now?.arrives
       == if past < opens { none } else { arrival.map(it => three_pm + it) }
 
-    in_reach = [Place.dorf, :bad].filter(village => {
+    in_reach = villages.filter(village => {
       arrival is none
         and village != from
-        and first_arrival(ways, :black, from, leave, village) is not none
+        and first_arrival(ways, lines, :black, from, leave, village) is not none
     })
 
-    expect plan.fallbacks.map(it => copy it.village.id) == in_reach.map(it => Text(it.name))
+    offered = plan.fallbacks.map(it => copy it.village.id)
+    expect offered.sorted() == in_reach.map(it => Text(it.name)).sorted()
+    expect (offered.first() == "dorf") == in_reach.has(:dorf)
   }
+}
+
+test "with buses off, every time and route is that of a resort with none" (
+  ways: List<Way>,
+  lines: List<Line>,
+  opens: Opens,
+  ability: Ability,
+  from: Place,
+  past: Past,
+) {
+  with_some = trips.plan(resort_of(ways, lines, opens), moment_at(past), from.name, "dorf", ability)
+  with_none = trips.plan(resort_of(ways, [], opens), moment_at(past), from.name, "dorf", ability)
+  expect with_some.last == with_none.last and with_some.from_now == with_none.from_now
+  expect with_some.leave_by == with_none.leave_by and with_some.fallbacks == with_none.fallbacks
 }
