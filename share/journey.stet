@@ -24,3 +24,5 @@ pub data Leg {
 }
 
 pub data Journey { leaves: Int, arrives: Int, legs: List<Leg> }
+
+pub fn Journey.takes_bus(self) -> Bool { @legs.any(leg => leg.is_bus) }

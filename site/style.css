@@ -29,6 +29,7 @@ td.departure-times { grid-column: 1 / -1; white-space: normal }
 .ability { display: grid; gap: 0.35rem; font-weight: 500 }
 .ability > .segmented { display: flex }
 .ability button { flex: 1; min-height: 2.25rem; white-space: nowrap }
+.bus-switch { min-height: 2.25rem; align-items: center }
 .dot { width: 0.65rem; height: 0.65rem; border-radius: 50%; background: var(--kind) }
 
 /* How near a last departure is, wherever one is shown. */

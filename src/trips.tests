@@ -491,3 +491,65 @@ test "an open page gives up leaving now overnight, and offers it again at the op
     expect tab.texts(css(".route time")) == ["08:30", "08:37", "08:48", "08:57"]
   })
 }
+
+test "with buses on, the departure, the timetable and the map all count them" with test_tabs {
+  play(() => {
+    _ = open_resort()
+    wait_until("15:00")
+    tab = open_tab("/?from=seeboden&home=arvenried&runs=red")
+    expect not tab.is_checked("Use buses") and tab.count(css(".map .kind-bus")) == 0
+    tab.click("Use buses")
+    expect tab.address() == "/?from=seeboden&home=arvenried&runs=red&buses=on"
+    expect answer(tab)
+      == "Leave Seeboden by 16:44 1 h 44 min left In Arvenried at 18:03, with a bus."
+    expect tab.texts(css(".route li")) == [
+      "16:44 Waldweg to Sankt Luzi Blue run, 15 min Closes 16:45",
+      "16:59 Bus 2 to Arvenried Wait 46 min in Sankt Luzi. Arrives 18:03 Leaves 17:45",
+      "18:03 Arvenried",
+    ]
+    expect tab.count(css(".map .on-route")) == 2
+    expect tab.name_of(css(".map .kind-bus")) == "Bus 2: Sankt Luzi → Arvenried"
+    expect tab.is_visible("Tschuggen on the map, 17:27")
+    expect tab.texts(css(".departures li")).last() == "Sankt Luzi 17:42 2 h 42 min left"
+
+    tab.click(role(:tab, "Leave now"))
+    expect tab.texts(css(".route time")) == ["15:00", "15:07", "15:18", "15:27"]
+    expect tab.count(css(".kind-bus")) == 0
+
+    tab.click("Lifts")
+    tab.click("Way home")
+    expect tab.is_checked("Use buses")
+  })
+}
+
+test "an open page hears of a cancellation, and keeps buses on for another village" with test_tabs {
+  play(() => {
+    controller = open_resort()
+    wait_until("17:27")
+    tab = open_tab("/?from=tschuggen&home=arvenried&runs=lifts_only&buses=on")
+    expect answer(tab).starts_with("Leave Tschuggen by 17:27 Leave now")
+    expect tab.texts(css(".route .warning")) == ["Leaves 17:30", "Leaves 17:45"]
+    expect tab.count(css(".map .kind-bus")) == 2
+
+    controller.send(cancelling("bus_2", "17:45"))
+    expect becomes_true(5s, () => answer(tab).starts_with("No way to Arvenried"))
+    expect tab.texts(css(".fallbacks li")) == ["Sankt Luzi Leave by 17:27"]
+    tab.click(role(:link, "Sankt Luzi"))
+    expect answer(tab).ends_with("In Sankt Luzi at 17:42, with a bus.")
+  })
+}
+
+test "with no signal, a bus's time is never shown as if buses were off" with test_tabs {
+  play(() => {
+    _ = open_resort()
+    tab = open_tab("/?from=seeboden&home=arvenried&buses=on")
+    tab.set_network(:offline)
+    tab.click("Use buses")
+    wait(3s)
+    expect tab.is_checked("Use buses") and tab.texts(css(".figure")) == ["16:44"]
+
+    tab.set_network(:ok)
+    wait(1m)
+    expect not tab.is_checked("Use buses") and tab.texts(css(".figure")) == ["15:44"]
+  })
+}

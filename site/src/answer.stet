@@ -5,6 +5,7 @@ import ../../share/journey { Ability }
 import ../../share/urgency
 import ../../src/areas { ListedArea }
 import ../../src/trips { Plan }
+import ./bus_switch { switch_for }
 import ./route { Routes }
 
 pub view Answer(plan: Plan, minute: Int) {
@@ -21,7 +22,8 @@ pub view Answer(plan: Plan, minute: Int) {
           <p class="left">"{urgency.time_left(last.leaves, minute)} "</p>
         }
         <p>
-          "In {home.area.name} at {clock.text(last.arrives)}, with no time to spare on the way."
+          "In {home.area.name} at {clock.text(last.arrives)}, "
+          if last.takes_bus() { "with a bus." } else { "with no time to spare on the way." }
         </p>
       </div>
       <Routes plan={plan} minute={minute}/>
@@ -62,7 +64,7 @@ view Stranded(plan: Plan, from: ListedArea, home: ListedArea, minute: Int) {
     <ul class="list fallbacks">
       for fallback in @fallbacks key fallback.village.id {
         <li>
-          <a href="/?from={from.id}&home={fallback.village.id}&runs={fallback.ability.name}">
+          <a href="/?from={from.id}&home={fallback.village.id}&runs={fallback.ability.name}&buses={switch_for(plan.uses_buses).name}">
             {fallback.village.area.name}
           </a>
           if fallback.ability != plan.ability {

@@ -1,5 +1,5 @@
 // Where things go on the map, which is a view of the mountain from across the valley.
-import ../../share/resort { Area }
+import ../../share/resort { Area, Bus }
 import ../../share/status { LinkStatus }
 import ../../src/areas { ListedArea }
 
@@ -62,6 +62,12 @@ pub fn track(status: LinkStatus, statuses: [LinkStatus], points: Map<Text, Point
 
   // On a narrow map, the marks of two runs that start side by side would hide each other.
   curve(from, to, side * bend, if link.kind is :red_run { 0.36 } else { 0.5 })
+}
+
+// A bus's road bends down into the valley, further than a run between its villages would.
+pub fn road(bus: Bus, points: Map<Text, Point>) -> Track? {
+  (from, to) = (try points.get(bus.from_id), try points.get(bus.to_id))
+  curve(from, to, if from.x < to.x { 64.0 } else { -64.0 }, 0.5)
 }
 
 // Its mark is this `part` of the way along.

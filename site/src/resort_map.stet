@@ -3,12 +3,13 @@ import browser
 import extra/zoomable { Zoomable }
 import ../../share/clock
 import ../../share/resort { Area }
-import ../../share/status { LinkStatus }
+import ../../share/status { BusStatus, LinkStatus }
 import ../../share/urgency { Urgency }
 import ../../src/areas { ListedArea }
 import ./map_layout { Point, Track, height }
 
-// `leave_by` is for the village `home_id`, and `route_ids` are the links to pick out.
+// `leave_by` is for the village `home_id`, and `route_ids` are the links to pick out. The only
+// buses that are drawn are the route's.
 pub view ResortMap(
   all_areas: List<ListedArea>,
   statuses: List<LinkStatus>,
@@ -17,6 +18,7 @@ pub view ResortMap(
   home_id: Text? = none,
   leave_by: Map<Text, Int> = Map(),
   route_ids: List<Text> = [],
+  route_buses: List<BusStatus> = [],
   on.pick: Text,
 ) {
   var width = map_layout.full_width
@@ -50,6 +52,10 @@ pub view ResortMap(
           minute={minute}
           is_on_route={route_ids.has(status.id)}
         />
+      }
+      for status in route_buses {
+        road = map_layout.road(status.bus, @points) else continue
+        <BusLine status={status} road={road}/>
       }
       for listed in all_areas {
         at = @points.get(listed.id) else continue
@@ -115,6 +121,20 @@ view LinkLine(status: LinkStatus, track: Track, minute: Int, is_on_route: Bool) 
       } else {
         <path class="sign" d="M-2 -4 L2.5 0 L-2 4"/>
       }
+    </g>
+  </g>
+}
+
+view BusLine(status: BusStatus, road: Track) {
+  Track { from, pull, to, mark, .. } = road
+
+  <g class="link kind-bus on-route">
+    <title>"{status.bus.name}: {status.way()}"</title>
+    <path class="glow" d="M{from.x} {from.y} Q{pull.x} {pull.y} {to.x} {to.y}"/>
+    <path class="line" d="M{from.x} {from.y} Q{pull.x} {pull.y} {to.x} {to.y}"/>
+    <g transform="translate({mark.x} {mark.y})">
+      <rect x="-13" y="-10" width="26" height="20" rx="5"/>
+      <path class="sign" d="M-8 -5 H8 V4 H-8 Z M-8 -1 H8 M-4.5 4 V6 M4.5 4 V6"/>
     </g>
   </g>
 }

@@ -3,9 +3,9 @@ import icons { Icon }
 import widgets/tabs
 import ../../share/clock
 import ../../share/journey { Journey, Leg }
-import ../../share/status { LinkStatus }
+import ../../share/status { BusStatus, LinkStatus }
 import ../../src/trips { Plan }
-import ./kind_mark { KindMark }
+import ./kind_mark { BusMark, KindMark }
 
 table Timing | title: Str {
   last       | "Last departure"
@@ -45,8 +45,13 @@ view Timetable(plan: Plan, minute: Int) {
   if shown_journey(plan, minute) is some(shown) {
     <ol class="route">
       for leg in shown.legs key leg.link_id {
-        status = plan.statuses.first_where(it => it.id == leg.link_id) else continue
-        <Step leg={leg} status={status}/>
+        if leg.is_bus {
+          status = plan.buses.first_where(it => it.id == leg.link_id) else continue
+          <BusStep leg={leg} status={status}/>
+        } else {
+          status = plan.statuses.first_where(it => it.id == leg.link_id) else continue
+          <Step leg={leg} status={status}/>
+        }
       }
       <li>
         <time>"{clock.text(shown.arrives)} "</time>
@@ -81,5 +86,22 @@ view Step(leg: Leg, status: LinkStatus) {
     <span class="closes" class.badge={@is_tight} class.warning={@is_tight}>
       " Closes {clock.text(status.closes())}"
     </span>
+  </li>
+}
+
+view BusStep(leg: Leg, status: BusStatus) {
+  live is_tight = leg.boards - leg.reaches <= tight_minutes
+
+  <li class="kind-bus">
+    <time>"{clock.text(leg.reaches)} "</time>
+    <BusMark/>
+    <div>
+      <strong>{status.bus.name}</strong>
+      " to {status.to} "
+      <small>
+        "Wait {leg.boards - leg.reaches} min in {status.from}. Arrives {clock.text(leg.arrives)}"
+      </small>
+    </div>
+    <span class="closes badge" class.warning={@is_tight}>" Leaves {clock.text(leg.boards)}"</span>
   </li>
 }

@@ -10,6 +10,7 @@ import ../../src/today
 import ../../src/trips { Plan }
 import ./ability_picker { AbilityPicker }
 import ./answer { Answer, OpeningNotice }
+import ./bus_switch { BusSwitch, Switch }
 import ./layout { Wide }
 import ./resort_clock { ClockFace, resort_clock }
 import ./resort_map { ResortMap }
@@ -22,13 +23,16 @@ view TripScreen(
   edit from: Text = "",
   edit home: Text = "",
   edit runs: Ability? = none,
+  edit buses: Switch? = none,
 ) at "/" in Wide {
   live sent_time = await Server.today.resort_time()
-  live plan = await Server.trips.plan(@from, @home, @runs else :black)
+  live plan = await Server.trips.plan(@from, @home, @runs else :black, @buses == Switch.on)
   live profile = await Server.account.profile_if_any()
   live saved = await Server.stays.mine()
   live now = resort_clock(@sent_time)
   live villages = @plan.all_areas.filter(it => it.area.is_village)
+  live route_ids: List<Text> =
+    route.shown_journey(@plan, @now.minute)?.legs.map(leg => copy leg.link_id) else []
 
   // It fills in only what the address leaves out.
   task start_from_saved_stay {
@@ -40,11 +44,14 @@ view TripScreen(
   }
 
   task keep_address {
-    restart on @from, @home, @runs
+    restart on @from, @home, @runs, @buses
 
-    @last_address = match @runs {
-      some(ability) => "/?from={@from}&home={@home}&runs={ability.name}"
-      none => "/?from={@from}&home={@home}"
+    @last_address = match (@runs, @buses) {
+      (some(ability), some(switch)) =>
+        "/?from={@from}&home={@home}&runs={ability.name}&buses={switch.name}"
+      (some(ability), none) => "/?from={@from}&home={@home}&runs={ability.name}"
+      (none, some(switch)) => "/?from={@from}&home={@home}&buses={switch.name}"
+      (none, none) => "/?from={@from}&home={@home}"
     }
   }
 
@@ -60,6 +67,7 @@ view TripScreen(
           <PlaceSelect label="I'm staying in" chosen={edit @home} places={@villages}/>
         </div>
         <AbilityPicker ability={@plan.ability} on.pick={@runs = value}/>
+        <BusSwitch is_on={@plan.uses_buses} on.pick={@buses = value}/>
         <Answer plan={@plan} minute={@now.minute}/>
         if @plan.home is some(village) {
           <RememberStay
@@ -77,9 +85,8 @@ view TripScreen(
           from_id={@plan.from?.id}
           home_id={@plan.home?.id}
           leave_by={@plan.leave_by}
-          route_ids={
-            route.shown_journey(@plan, @now.minute)?.legs.map(leg => copy leg.link_id) else []
-          }
+          route_ids={@route_ids}
+          route_buses={@plan.buses.filter(it => @route_ids.has(it.id))}
           on.pick={@from = value}
         />
         <Departures plan={@plan} minute={@now.minute} on.pick={@from = value}/>
