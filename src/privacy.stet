@@ -240,10 +240,11 @@ pub fn restoring(
   worlds.write_alike(sent, (db, tx) => cancellations.restore(staff, edit db, edit tx, id, at, seen))
 }
 
-pub fn remembering(worlds: Worlds, sent: Tx, id: Text, ability: Ability) -> Kept fails nothing {
+pub fn remembering(worlds: Worlds, sent: Tx, id: Text, ability: Ability, uses_buses: Bool) -> Kept
+    fails nothing {
   claim result
 
-  worlds.write_alike(sent, (db, tx) => stays.remember(edit db, edit tx, id, ability))
+  worlds.write_alike(sent, (db, tx) => stays.remember(edit db, edit tx, id, ability, uses_buses))
 }
 
 pub fn forgetting(worlds: Worlds, sent: Tx) -> Kept fails nothing {

@@ -44,7 +44,7 @@ pub data Order { closure: Halt? = none, early_close: EarlyClose? = none }
 // It counts only on its day. Each new cancellation of a departure has a new `revision`.
 pub data Cancellation { day: Date, revision: Text }
 
-pub data Stay { village_id: Text, ability: Ability }
+pub data Stay { village_id: Text, ability: Ability, uses_buses: Bool = false }
 
 pub data LogEntry { at: Moment, user_id: Text, link_name: Text, what: Text }
 

@@ -1,4 +1,4 @@
-import test_tabs { BrowserTab, css }
+import test_tabs { BrowserTab, css, role }
 import server/scenarios { anonymous }
 import ../share/resort { Area }
 import ./account { joined }
@@ -6,6 +6,7 @@ import ./areas
 import ./buses { remove_buses }
 import ./main { play }
 import ./sample { open_resort }
+import ./today { wait_until }
 
 with scenarios
 
@@ -33,7 +34,8 @@ test "each visitor has their own stay, and it has to be in a village" {
       and e.message == "That isn't one of the resort's villages."
     ann.send(Server.stays.remember("arvenried", :red))
     controller.send(Server.stays.forget())
-    expect ann.send(Server.stays.mine()) == Stay { village_id: "arvenried", ability: :red }
+    expect ann.send(Server.stays.mine())
+      == Stay { village_id: "arvenried", ability: :red, uses_buses: false }
     expect controller.send(Server.stays.mine()) is none
     expect anonymous().send(Server.stays.mine()) is none
   })
@@ -85,6 +87,39 @@ test "the village and the runs each come from the address, or else from what's r
         check_choices(tab, village, ability)
       }
     }
+  })
+}
+
+test "buses are remembered with a stay, and the address overrules that" with test_tabs {
+  play(() => {
+    (_, ann) = (open_resort(), joined("ann"))
+    ann.send(Server.stays.remember("arvenried", :red))
+    laptop = ann.open_tab("/?from=seeboden")
+    expect not laptop.is_checked("Use buses") and laptop.is_visible("Forget them")
+    laptop.click("Use buses")
+    laptop.click("Remember my village and runs")
+
+    phone = ann.open_tab(
+      each("/?from=seeboden", "/?from=seeboden&home=arvenried&runs=red"),
+      browser: "phone",
+    )
+    expect phone.is_checked("Use buses") and phone.texts(css(".figure")) == ["16:44"]
+    phone.visit("/?from=seeboden&buses=off")
+    expect not phone.is_checked("Use buses") and phone.texts(css(".figure")) == ["15:44"]
+    phone.click("Lifts")
+    phone.click("Way home")
+    expect not phone.is_checked("Use buses")
+  })
+}
+
+test "an offer keeps buses off, even if they're remembered as on" with test_tabs {
+  play(() => {
+    (_, ann) = (open_resort(), joined("ann"))
+    ann.send(Server.stays.remember("arvenried", :red, true))
+    wait_until("16:00")
+    tab = ann.open_tab("/?from=seeboden&buses=off")
+    tab.click(role(:link, "Tschuggen"))
+    expect not tab.is_checked("Use buses") and tab.texts(css(".figure")) == ["16:00"]
   })
 }
 

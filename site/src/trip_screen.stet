@@ -10,7 +10,7 @@ import ../../src/today
 import ../../src/trips { Plan }
 import ./ability_picker { AbilityPicker }
 import ./answer { Answer, OpeningNotice }
-import ./bus_switch { BusSwitch, Switch }
+import ./bus_switch { BusSwitch, Switch, switch_for }
 import ./layout { Wide }
 import ./resort_clock { ClockFace, resort_clock }
 import ./resort_map { ResortMap }
@@ -36,11 +36,12 @@ view TripScreen(
 
   // It fills in only what the address leaves out.
   task start_from_saved_stay {
-    run while (@home.is_empty() or @runs is none) and @saved is not none
+    run while (@home.is_empty() or @runs is none or @buses is none) and @saved is not none
 
     stay = copy (@saved else return)
     if @home.is_empty() { @home = stay.village_id }
     if @runs is none { @runs = stay.ability }
+    if @buses is none { @buses = switch_for(stay.uses_buses) }
   }
 
   task keep_address {
@@ -71,7 +72,11 @@ view TripScreen(
         <Answer plan={@plan} minute={@now.minute}/>
         if @plan.home is some(village) {
           <RememberStay
-            chosen={Stay { village_id: village.id, ability: @plan.ability }}
+            chosen={Stay {
+              village_id: village.id,
+              ability: @plan.ability,
+              uses_buses: @plan.uses_buses,
+            }}
             saved={@saved}
             is_signed_in={@profile is not none}
           />
@@ -115,7 +120,9 @@ view RememberStay(chosen: Stay, saved: Stay?, is_signed_in: Bool) {
       "Your village and runs are remembered. "
       <button class="link" on.click={await Server.stays.forget()}>"Forget them"</button>
     } else {
-      <button on.click={await Server.stays.remember(chosen.village_id, chosen.ability)}>
+      <button
+        on.click={await Server.stays.remember(chosen.village_id, chosen.ability, chosen.uses_buses)}
+      >
         "Remember my village and runs"
       </button>
     }
