@@ -7,6 +7,13 @@ import ./way_home {
   is_safe, is_unbroken, leads_home,
 }
 
+// The buses that a route may use.
+pub fn buses_if(uses_buses: Bool, buses: [BusStatus]) -> [BusStatus] {
+  claim if uses_buses { identical(result, buses) } else { result.is_empty() }
+
+  if uses_buses { buses } else { [] }
+}
+
 fn open_hops(statuses: [LinkStatus], buses: [BusStatus], ability: Ability) -> List<Hop> {
   claim are_open_hops(result, statuses, buses, ability)
 

@@ -24,6 +24,9 @@ pub data Plan {
   last: Journey? = none,
   from_now: Journey? = none,       // none before the opening
   fallbacks: List<Fallback> = [],  // only for someone who can't get home
+
+  // The last departure on the same runs, with buses off if they're on, and on if they're off.
+  leave_by_if_switched: Int? = none,
 }
 
 // Something that's still possible: harder runs, or another village.
@@ -61,6 +64,7 @@ export query plan(
   claim succeeds and (uses_buses or (takes_no_bus(result.last) and takes_no_bus(result.from_now)))
 
   claim succeeds and result.has_right_times()
+  claim succeeds and result.has_right_time_if_switched()
   claim succeeds and result.has_right_journeys(clock.minute_of(today.at_resort(now).time))
   claim succeeds and result.has_right_fallbacks(clock.minute_of(today.at_resort(now).time))
 
@@ -80,11 +84,7 @@ export query plan(
   made
 }
 
-fn Plan.usable_buses(self) -> [BusStatus] {
-  claim if @uses_buses { result == @buses } else { result.is_empty() }
-
-  if @uses_buses { @buses } else { [] }
-}
+fn Plan.usable_buses(self) -> [BusStatus] { journeys.buses_if(@uses_buses, @buses) }
 
 fn Plan.find_ways(edit self, minute: Size) {
   home_id = copy (@home else return).id
@@ -97,6 +97,10 @@ fn Plan.find_ways(edit self, minute: Size) {
     @from_now =
       journeys.quickest(@statuses, @usable_buses(), @opens, @ability, from_id, minute, home_id)
   }
+
+  switched = journeys.buses_if(not @uses_buses, @buses)
+  @leave_by_if_switched =
+    last_departures(@statuses, switched, @opens, @ability, home_id).get(from_id)
 
   earliest = max(minute, @opens)
   is_stranded = from_id != home_id and not (leave_by is some(last) and earliest <= last)
@@ -194,6 +198,15 @@ spec fn Plan.has_right_times(self) -> Bool {
         from,
         home.id,
       )
+  }
+}
+
+spec fn Plan.has_right_time_if_switched(self) -> Bool {
+  if @from is some(from) and @home is some(home) and from.id != home.id {
+    buses = journeys.buses_if(not @uses_buses, @buses)
+    is_last_departure(@leave_by_if_switched, @statuses, buses, @opens, @ability, from.id, home.id)
+  } else {
+    @leave_by_if_switched is none
   }
 }
 

@@ -288,7 +288,7 @@ test "an open page hears of a stop, and takes the route away" with test_tabs {
     tab = open_tab("/?from=seeboden&home=arvenried")
     expect answer(tab).starts_with("Leave Seeboden by 15:44")
     controller.send(Server.gates.report_stopped("seelift", :wind))
-    stranded = "No way to Arvenried Nothing that's open leads there from Seeboden."
+    stranded = "No way to Arvenried without a bus Nothing that's open leads there from Seeboden without a bus."
     expect becomes_true(5s, () => answer(tab) == stranded)
     expect tab.count(css(".route")) == 0
   })
@@ -303,7 +303,8 @@ test "with no signal the page still counts down, and it starts afresh the next d
     wait(122s)
     expect answer(tab).starts_with("Leave Seeboden by 15:44 Leave now")
     wait(1m)
-    expect answer(tab) == "No way to Arvenried The last departure from Seeboden was at 15:44."
+    expect answer(tab)
+      == "No way to Arvenried without a bus The last departure from Seeboden without a bus was at 15:44."
 
     // Only the server's clock moves, so this also shows that the device's isn't trusted.
     tab.set_network(:ok)
@@ -452,7 +453,8 @@ test "with no signal, Back doesn't bring back a departure that has gone" with te
     tab.set_network(:offline)
     wait(245s)
     tab.back()
-    expect answer(tab) == "No way to Arvenried The last departure from Seeboden was at 15:44."
+    expect answer(tab)
+      == "No way to Arvenried without a bus The last departure from Seeboden without a bus was at 15:44."
   })
 }
 
@@ -551,5 +553,72 @@ test "with no signal, a bus's time is never shown as if buses were off" with tes
     tab.set_network(:ok)
     wait(1m)
     expect not tab.is_checked("Use buses") and tab.texts(css(".figure")) == ["15:44"]
+  })
+}
+
+fn other_way(tab: BrowserTab) -> List<Text> { tab.texts(css(".other-way span")) }
+
+test "each setting of the switch gives the other's last departure, until that has gone"
+    with test_tabs {
+  play(() => {
+    _ = open_resort()
+    wait_until("15:00")
+    tab = open_tab("/?from=seeboden&home=arvenried&runs=red")
+    expect answer(tab).starts_with("Leave Seeboden by 15:44")
+    expect other_way(tab) == ["With a bus, you can leave by 16:44."]
+    tab.click("Take a bus")
+    expect tab.is_checked("Use buses") and answer(tab).starts_with("Leave Seeboden by 16:44")
+    expect other_way(tab) == ["Without a bus, leave by 15:44."]
+
+    wait_until("15:44")
+    tab.set_network(:offline)
+    wait(3s)
+    expect other_way(tab) == ["Without a bus, leave by 15:44."]
+    wait(1m)
+    expect other_way(tab).is_empty()
+  })
+}
+
+test "nothing is said of a bus that gives no later departure, or isn't taken" with test_tabs {
+  play(() => {
+    _ = open_resort()
+    tab = open_tab("/?from=gamshorn&home=arvenried&buses={each("off", "on")}")
+    expect answer(tab).starts_with("Leave Gamshorn by 16:29") and other_way(tab).is_empty()
+  })
+}
+
+test "a stranded visitor is first offered their own village with a bus" with test_tabs {
+  play(() => {
+    _ = open_resort()
+    wait_until("16:00")
+    tab = open_tab("/?from=seeboden&home=arvenried&runs=red")
+    expect answer(tab)
+      == "No way to Arvenried without a bus The last departure from Seeboden by lifts and blue or red runs without a bus was at 15:44."
+    expect tab.texts(css(".fallbacks li")) == [
+      "Arvenried with a bus Leave by 16:44",
+      "Sankt Luzi Leave by 16:44",
+      "Tschuggen Leave by 16:00",
+    ]
+
+    tab.click(role(:link, "Arvenried"))
+    tab.click(role(:tab, "Leave now"))
+    expect tab.texts(css(".route li"))[1..] == [
+      "16:15 Bus 2 to Arvenried Wait 10 min in Sankt Luzi. Arrives 16:43 Leaves 16:25",
+      "16:43 Arvenried",
+    ]
+  })
+}
+
+test "a bus is offered when there's nothing else, until its last minute is over" with test_tabs {
+  play(() => {
+    _ = open_resort()
+    wait_until("17:27")
+    tab = open_tab("/?from=tschuggen&home=arvenried&runs=lifts_only")
+    expect answer(tab)
+      == "No way to Arvenried without a bus Nothing that's open leads there from Tschuggen by lifts only without a bus."
+    expect tab.texts(css(".fallbacks li")) == ["Arvenried with a bus Leave by 17:27"]
+    tab.set_network(:offline)
+    wait(62s)
+    expect tab.count(css(".fallbacks")) == 0 and not answer(tab).contains("bus")
   })
 }

@@ -214,6 +214,9 @@ test "a plan has the model's last departure, its arrival and its other villages"
     last = last_departure(ways, lines, opens, ability, from, :dorf)
     expect plan.last?.leaves == last and plan.leave_by.get(from.name) == last
 
+    switched: [Line] = if uses_buses { [] } else { all_lines }
+    expect plan.leave_by_if_switched == last_departure(ways, switched, opens, ability, from, :dorf)
+
     // Nobody can leave before the opening, but they're offered what they could reach from then.
     leave = max(past, opens)
     arrival = first_arrival(ways, lines, ability, from, leave, :dorf)

@@ -12,6 +12,8 @@
 .answer.quiet > p { grid-column: 2 }
 .answer.quiet > :global(svg) { width: 1.75rem; height: 1.75rem; color: var(--primary-text) }
 
+.other-way { display: flex; flex-wrap: wrap; justify-content: space-between; align-items: center; gap: 0.5rem; margin: 0 }
+
 h2 { font-size: 1rem }
 
 .opening-notice { display: block }

@@ -8,7 +8,7 @@ import ../../src/trips { Plan }
 import ./bus_switch { switch_for }
 import ./route { Routes }
 
-pub view Answer(plan: Plan, minute: Int) {
+pub view Answer(plan: Plan, minute: Int, on.use_buses) {
   if plan.from is some(from) and plan.home is some(home) {
     if from.id == home.id {
       <div class="answer quiet">
@@ -26,6 +26,18 @@ pub view Answer(plan: Plan, minute: Int) {
           if last.takes_bus() { "with a bus." } else { "with no time to spare on the way." }
         </p>
       </div>
+      if later_by_bus(plan, minute) is some(leave_by) {
+        <p class="alert other-way">
+          <span>"With a bus, you can leave by " <strong>{clock.text(leave_by)}</strong> ". "</span>
+          <button on.click={on.use_buses()}><Icon name={icons.bus}/>"Take a bus"</button>
+        </p>
+      } else if last.takes_bus()
+          and plan.leave_by_if_switched is some(leave_by)
+          and minute <= leave_by {
+        <p class="alert other-way">
+          <span>"Without a bus, leave by " <strong>{clock.text(leave_by)}</strong> "."</span>
+        </p>
+      }
       <Routes plan={plan} minute={minute}/>
     } else {
       <Stranded plan={plan} from={from} home={home} minute={minute}/>
@@ -38,6 +50,13 @@ pub view Answer(plan: Plan, minute: Int) {
   }
 }
 
+// With buses off, the last departure that they would give, if that's later and hasn't gone.
+fn later_by_bus(plan: Plan, minute: Int) -> Int? {
+  leave_by = try plan.leave_by_if_switched
+  if plan.uses_buses or leave_by < minute { return none }
+  if plan.last is some(last) and leave_by <= last.leaves { none } else { leave_by }
+}
+
 // Harder runs may still lead home, so a sentence about there being no way has to say what it means.
 table by_means(ability: Ability) -> Str {
   :lifts_only => " by lifts only"
@@ -48,20 +67,32 @@ table by_means(ability: Ability) -> Str {
 
 view Stranded(plan: Plan, from: ListedArea, home: ListedArea, minute: Int) {
   live fallbacks = plan.fallbacks.filter(it => minute <= it.leave_by)
+  live by_bus = later_by_bus(plan, minute)
+  live without_bus = if @by_bus is none { "" } else { " without a bus" }
+  live means = "{by_means(plan.ability)}{@without_bus}"
 
   <div class="answer stranded" role="alert">
-    <p class="verdict">"No way to {home.area.name} "</p>
+    <p class="verdict">"No way to {home.area.name}{@without_bus} "</p>
     <p>
       if plan.last is some(last) {
-        "The last departure from {from.area.name}{by_means(plan.ability)} was at {clock.text(last.leaves)}."
+        "The last departure from {from.area.name}{@means} was at {clock.text(last.leaves)}."
       } else {
-        "Nothing that's open leads there from {from.area.name}{by_means(plan.ability)}."
+        "Nothing that's open leads there from {from.area.name}{@means}."
       }
     </p>
   </div>
-  if not @fallbacks.is_empty() {
+  if @by_bus is not none or not @fallbacks.is_empty() {
     <h2>"You can still reach"</h2>
     <ul class="list fallbacks">
+      if @by_bus is some(leave_by) {
+        <li>
+          <a href="/?from={from.id}&home={home.id}&runs={plan.ability.name}&buses=on">
+            {home.area.name}
+          </a>
+          <span class="badge primary">" with a bus"</span>
+          <span class="end">" Leave by {clock.text(leave_by)}"</span>
+        </li>
+      }
       for fallback in @fallbacks key fallback.village.id {
         <li>
           <a href="/?from={from.id}&home={fallback.village.id}&runs={fallback.ability.name}&buses={switch_for(plan.uses_buses).name}">

@@ -69,7 +69,7 @@ view TripScreen(
         </div>
         <AbilityPicker ability={@plan.ability} on.pick={@runs = value}/>
         <BusSwitch is_on={@plan.uses_buses} on.pick={@buses = value}/>
-        <Answer plan={@plan} minute={@now.minute}/>
+        <Answer plan={@plan} minute={@now.minute} on.use_buses={@buses = :on}/>
         if @plan.home is some(village) {
           <RememberStay
             chosen={Stay {
