@@ -3,8 +3,8 @@
 import time { TimeOfDay }
 import server/backend { Now, Staff }
 import ../share/clock
-import ../share/journey { Ability }
-import ../share/status { LinkStatus }
+import ../share/journey { Ability, minutes_before_bus }
+import ../share/status { BusStatus, LinkStatus }
 import ../share/urgency
 import ./areas { ListedArea }
 import ./early_closing
@@ -16,8 +16,8 @@ import ./today
 import ./trips
 import ./way_home { can_get_home, is_last_departure }
 
-// The lift or run whose closing time decides a last departure.
-pub data Bottleneck { name: Text, closes: Int }
+// What decides a last departure: a lift or a run that closes at `time`, or a bus that leaves then.
+pub data Bottleneck { name: Text, time: Int, is_bus: Bool }
 
 // Both optionals are none if the area has no way to the village today.
 pub data CutOff { key area_id: Text, name: Text, leave_by: Int?, bottleneck: Bottleneck? }
@@ -25,31 +25,46 @@ pub data CutOff { key area_id: Text, name: Text, leave_by: Int?, bottleneck: Bot
 // The earliest come first.
 pub data VillageCutOffs { key id: Text, name: Text, cut_offs: List<CutOff> }
 
-pub data Board { ability: Ability, villages: List<VillageCutOffs> }
+pub data Board { ability: Ability, uses_buses: Bool, villages: List<VillageCutOffs> }
 
-export query board(_: Staff, db: State, now: Now, ability: Ability) -> Board {
-  claim succeeds and result.ability == ability
+export query board(
+  _: Staff,
+  db: State,
+  now: Now,
+  ability: Ability,
+  uses_buses: Bool = false,
+) -> Board {
+  claim succeeds and result.ability == ability and result.uses_buses == uses_buses
   claim succeeds and lists_every_village(result, db)
   claim succeeds and every village in result.villages {
     lists_every_other_area(village, db)
-      and has_right_times(village, today.all_statuses(db, now), db.opens(), ability)
+      and has_right_times(
+        village,
+        today.all_statuses(db, now),
+        journeys.buses_if(uses_buses, today.all_buses(db, now)),
+        db.opens(),
+        ability,
+      )
   }
 
   (all_areas, statuses) = (areas.from_the_top(db), today.all_statuses(db, now))
+  all_buses = today.all_buses(db, now)
+  buses = journeys.buses_if(uses_buses, all_buses)
   listed = villages(all_areas)
-    .map(village => cut_offs_from(village, all_areas, statuses, db.opens(), ability))
-  Board { ability, villages: listed }
+    .map(village => cut_offs_from(village, all_areas, statuses, buses, db.opens(), ability))
+  Board { ability, uses_buses, villages: listed }
 }
 
 fn cut_offs_from(
   village: ListedArea,
   all_areas: [ListedArea],
   statuses: [LinkStatus],
+  buses: [BusStatus],
   opens: Size,
   ability: Ability,
 ) -> VillageCutOffs {
   claim result.id == village.id and result.name == village.area.name
-  claim has_right_times(result, statuses, opens, ability)
+  claim has_right_times(result, statuses, buses, opens, ability)
   claim every row in result.cut_offs {
     row.area_id != village.id
       and any listed in all_areas { listed.id == row.area_id and listed.area.name == row.name }
@@ -59,10 +74,10 @@ fn cut_offs_from(
     listed.id == village.id or any row in result.cut_offs { row.area_id == listed.id }
   }
 
-  departures = journeys.last_departures(statuses, [], opens, ability, village.id)
+  departures = journeys.last_departures(statuses, buses, opens, ability, village.id)
   cut_offs = all_areas
     .filter(it => it.id != village.id)
-    .map(it => cut_off_for(it, departures, statuses))
+    .map(it => cut_off_for(it, departures, statuses, buses))
     .sorted_by(it => it.leave_by else -1)
   VillageCutOffs { id: village.id, name: village.area.name, cut_offs }
 }
@@ -75,6 +90,7 @@ fn cut_off_for(
   listed: ListedArea,
   departures: Map<Text, Departure>,
   statuses: [LinkStatus],
+  buses: [BusStatus],
 ) -> CutOff {
   var cut_off = CutOff {
     area_id: listed.id,
@@ -85,20 +101,31 @@ fn cut_off_for(
 
   if departures.get(listed.id) is some(found) {
     cut_off.leave_by = found.leave_by
-    cut_off.bottleneck = find_bottleneck(found, statuses)
+    cut_off.bottleneck = find_bottleneck(found, statuses, buses)
   }
 
   cut_off
 }
 
-// That's the first one on the route that's boarded in its last minute.
-fn find_bottleneck(departure: Departure, statuses: [LinkStatus]) -> Bottleneck? {
+// That's the first one on the route that's reached with no minute to spare.
+fn find_bottleneck(
+  departure: Departure,
+  statuses: [LinkStatus],
+  buses: [BusStatus],
+) -> Bottleneck? {
   var minute = departure.leave_by
   for hop in departure.route {
     boards = hop.boards(minute) else panic("the route works")
-    if hop.boarding is :queue(_, closes) and boards == closes - 1 {
-      status = try statuses.first_where(it => it.id == hop.link_id)
-      return Bottleneck { name: status.link.name, closes }
+    match hop.boarding {
+      :queue(_, closes) if boards == closes - 1 => {
+        status = try statuses.first_where(it => it.id == hop.link_id)
+        return Bottleneck { name: status.link.name, time: closes, is_bus: false }
+      }
+      :timetable(_) if boards == minute + minutes_before_bus => {
+        status = try buses.first_where(it => it.id == hop.link_id)
+        return Bottleneck { name: status.bus.name, time: boards, is_bus: true }
+      }
+      else => {}
     }
 
     minute = boards + hop.minutes
@@ -293,11 +320,12 @@ spec fn lists_every_other_area(village: VillageCutOffs, db: State) -> Bool {
 spec fn has_right_times(
   village: VillageCutOffs,
   statuses: [LinkStatus],
+  buses: [BusStatus],
   opens: Int,
   ability: Ability,
 ) -> Bool {
   every row in village.cut_offs {
-    is_last_departure(row.leave_by, statuses, [], opens, ability, row.area_id, village.id)
+    is_last_departure(row.leave_by, statuses, buses, opens, ability, row.area_id, village.id)
   }
 }
 

@@ -1,6 +1,7 @@
 // The answers here were worked out by hand, from the tables in sample.stet.
 import test_tabs { BrowserTab, css, in_row }
 import server/scenarios { TestClient, becomes_true, wait }
+import ./cancellations { cancelling }
 import ./gates
 import ./log
 import ./main { play }
@@ -8,7 +9,7 @@ import ./orders { order_early_close }
 import ./postings { attendant_of }
 import ./sample { open_resort }
 import ./today { status_now, wait_until }
-import ./way_home { Opens, Past, Way, moment_at, resort_of }
+import ./way_home { Line, Opens, Past, Way, moment_at, resort_of }
 
 with scenarios
 
@@ -43,6 +44,28 @@ test "a controller sees what's cut off, what's about to be and why, and what's l
     expect listed(tab, "Arvenried", "later").last() == "16:44 Arvenalp Arvenbahn closes 16:45"
     tab.click(css("[aria-label='Arvenried'] a", showing: "Arvenalp"))
     expect tab.texts(css(".answer"))[0].starts_with("Leave Arvenalp by 16:44")
+  })
+}
+
+test "with buses on, the board counts them, and names one that decides a departure" with test_tabs {
+  play(() => {
+    controller = open_resort()
+    wait_until("15:00")
+    tab = controller.open_tab("/cut-offs?runs=red")
+    expect listed(tab, "Arvenried", "ending").has("15:44 Seeboden Seelift closes 15:45 44 min left")
+    tab.click("Use buses")
+    expect listed(tab, "Arvenried", "later").has("16:44 Seeboden Waldweg closes 16:45")
+    expect listed(tab, "Arvenried", "later").has("17:27 Tschuggen Bus 4 at 17:30")
+
+    controller.send(cancelling("bus_2", "17:45"))
+    expect becomes_true(
+      5s,
+      () => listed(tab, "Arvenried", "later").has("16:42 Seeboden Bus 2 at 17:00"),
+    )
+    expect tab.texts(css(".log tbody tr"))
+      == ["2027-03-01 15:00 Bus 2 Departure at 17:45 cancelled Controller"]
+    tab.click(css("[aria-label='Arvenried'] a", showing: "Seeboden"))
+    expect tab.texts(css(".answer"))[0].starts_with("Leave Seeboden by 16:42")
   })
 }
 
@@ -260,23 +283,30 @@ test "the lift that decides a departure is found even if there's a queue for it"
   })
 }
 
-test "the earliest are listed first, and each time names a lift or run that closes after it" (
+test "the earliest are listed first, and each time names a lift, run or bus that's after it" (
   ways: List<Way>,
+  lines: List<Line>,
   opens: Opens,
   ability: Ability,
 ) {
-  db = resort_of(ways, [], opens)
+  db = resort_of(ways, lines, opens)
+  buses = today.all_buses(db, moment_at(0))
   (all_areas, statuses) = (areas.from_the_top(db), today.all_statuses(db, moment_at(0)))
   for village in villages(all_areas) {
-    rows = cut_offs_from(village, all_areas, statuses, db.opens(), ability).cut_offs
+    rows = cut_offs_from(village, all_areas, statuses, buses, db.opens(), ability).cut_offs
     times = rows.map(row => row.leave_by else -1)
     expect times.size == 3 and times == times.sorted()
     for row in rows {
       expect (row.bottleneck is none) == (row.leave_by is none)
       if row.bottleneck is some(named) and row.leave_by is some(leave_by) {
-        status = statuses.first_where(it => it.link.name == named.name) else never
-        expect db.opens() <= leave_by < named.closes and named.closes == status.closes()
-        expect status.stop is none and status.closure is none
+        expect db.opens() <= leave_by < named.time
+        if named.is_bus {
+          status = buses.first_where(it => it.bus.name == named.name) else never
+          expect status.running().has(named.time)
+        } else {
+          status = statuses.first_where(it => it.link.name == named.name) else never
+          expect named.time == status.closes() and status.stop is none and status.closure is none
+        }
       }
     }
   }

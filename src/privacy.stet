@@ -48,7 +48,7 @@ pub type Query =
   | buses
   | postings
   | log
-  | board(Ability)
+  | board(ability: Ability, uses_buses: Bool)
   | if_closed(Text)
   | if_closed_early(id: Text, closes: TimeOfDay)
 
@@ -72,7 +72,8 @@ pub fn asking(worlds: Worlds, user: User?, staff: Staff, now: Now, query: Query)
     :buses => worlds.read_alike(it => buses.list(staff, it))
     :postings => worlds.read_alike(it => postings.list(staff, it))
     :log => worlds.read_alike(it => log.latest(staff, it))
-    :board(ability) => worlds.read_alike(it => cut_offs.board(staff, it, now, ability))
+    :board(ability, uses_buses) =>
+      worlds.read_alike(it => cut_offs.board(staff, it, now, ability, uses_buses))
     :if_closed(id) => worlds.read_alike(it => cut_offs.if_closed(staff, it, now, id))
     :if_closed_early(id, closes) =>
       worlds.read_alike(it => cut_offs.if_closed_early(staff, it, now, id, closes))

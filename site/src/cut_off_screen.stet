@@ -7,13 +7,14 @@ import ../../src/cut_offs { CutOff, VillageCutOffs }
 import ../../src/log
 import ../../src/today
 import ./ability_picker { AbilityPicker }
+import ./bus_switch { BusSwitch, Switch, switch_for }
 import ./layout { Wide }
 import ./log_table { LogTable }
 import ./resort_clock { ClockFace, resort_clock }
 
-view CutOffScreen(edit runs: Ability = :black) at "/cut-offs" in Wide {
+view CutOffScreen(edit runs: Ability = :black, edit buses: Switch = :off) at "/cut-offs" in Wide {
   live sent_time = await Server.today.resort_time()
-  live board = await Server.cut_offs.board(@runs)
+  live board = await Server.cut_offs.board(@runs, @buses is :on)
   live lines = await Server.log.latest()
   live now = resort_clock(@sent_time)
 
@@ -27,17 +28,25 @@ view CutOffScreen(edit runs: Ability = :black) at "/cut-offs" in Wide {
       <span>"There are no villages yet. " <a href="/resort">"Describe the resort"</a></span>
     </p>
   } else {
-    <div class="picker"><AbilityPicker ability={@board.ability} on.pick={@runs = value}/></div>
+    <div class="picker stack">
+      <AbilityPicker ability={@board.ability} on.pick={@runs = value}/>
+      <BusSwitch is_on={@board.uses_buses} on.pick={@buses = value}/>
+    </div>
   }
   <div class="villages">
     for village in @board.villages {
-      <Village village={village} ability={@board.ability} minute={@now.minute}/>
+      <Village
+        village={village}
+        ability={@board.ability}
+        buses={switch_for(@board.uses_buses)}
+        minute={@now.minute}
+      />
     }
   </div>
   <LogTable lines={@lines}/>
 }
 
-view Village(village: VillageCutOffs, ability: Ability, minute: Int) {
+view Village(village: VillageCutOffs, ability: Ability, buses: Switch, minute: Int) {
   live ending = village.cut_offs.filter(it => urgency.of(it.leave_by, minute).is_about_to_end)
   live ended = village.cut_offs.filter(it => urgency.of(it.leave_by, minute) is :cut_off)
   live later = village.cut_offs.filter(it => urgency.of(it.leave_by, minute) is :fine)
@@ -59,32 +68,45 @@ view Village(village: VillageCutOffs, ability: Ability, minute: Int) {
     if @ending.is_empty() { <p class="muted">"Nothing is about to be cut off."</p> }
     <ul class="ending">
       for cut_off in @ending {
-        <CutOffRow cut_off={cut_off} village_id={village.id} ability={ability} minute={minute}/>
+        <CutOffRow
+          cut_off={cut_off}
+          village_id={village.id}
+          ability={ability}
+          buses={buses}
+          minute={minute}
+        />
       }
     </ul>
     if not @later.is_empty() { <h3>"Later"</h3> }
     <ul class="later">
       for cut_off in @later {
-        <CutOffRow cut_off={cut_off} village_id={village.id} ability={ability} minute={minute}/>
+        <CutOffRow
+          cut_off={cut_off}
+          village_id={village.id}
+          ability={ability}
+          buses={buses}
+          minute={minute}
+        />
       }
     </ul>
   </article>
 }
 
-view CutOffRow(cut_off: CutOff, village_id: Str, ability: Ability, minute: Int) {
+view CutOffRow(cut_off: CutOff, village_id: Str, ability: Ability, buses: Switch, minute: Int) {
   leave_by = cut_off.leave_by else return
   nearness = urgency.of(leave_by, minute)
 
   <li>
     <a
       class="cut-off is-{nearness.name}"
-      href="/?from={cut_off.area_id}&home={village_id}&runs={ability.name}"
+      href="/?from={cut_off.area_id}&home={village_id}&runs={ability.name}&buses={buses.name}"
     >
       <time>"{clock.text(leave_by)} "</time>
       <div>
         <strong>"{cut_off.name} "</strong>
         if cut_off.bottleneck is some(bottleneck) {
-          <small>"{bottleneck.name} closes {clock.text(bottleneck.closes)} "</small>
+          word = if bottleneck.is_bus { "at" } else { "closes" }
+          <small>"{bottleneck.name} {word} {clock.text(bottleneck.time)} "</small>
         }
       </div>
       if nearness.is_about_to_end {
