@@ -140,16 +140,21 @@ pub data LostAreas { abilities: List<Ability>, area_names: List<Text> }
 // What a closing would cut off from one village. Those that lose the most choices come first.
 pub data Loss { key village: Text, groups: List<LostAreas> }
 
-// The lifts and runs before and after a closing, for someone who sets off at `leaves`.
-data Closing { before: List<LinkStatus>, after: List<LinkStatus>, opens: Size, leaves: Size }
-  where opens <= leaves
+// The second list is none if the resort has no buses.
+pub data Warning { without_buses: List<Loss>, with_buses: List<Loss>? }
+
+// What a route may use.
+data Ways { statuses: List<LinkStatus>, buses: List<BusStatus> }
+
+// Those before and after a closing or a cancellation, for someone who sets off at `leaves`.
+data Closing { before: Ways, after: Ways, opens: Size, leaves: Size } where opens <= leaves
 
 // What closing a lift or a run now would do.
-export query if_closed(_: Staff, db: State, now: Now, id: Text) -> List<Loss> {
+export query if_closed(_: Staff, db: State, now: Now, id: Text) -> Warning {
   claim succeeds
-    and are_losses(result, db, now, today.all_statuses(db, now).filter(it => it.id != id))
+    and is_warning(result, db, now, today.all_statuses(db, now).filter(it => it.id != id))
 
-  losses_if(db, now, today.all_statuses(db, now).filter(it => it.id != id))
+  warning_if(db, now, today.all_statuses(db, now).filter(it => it.id != id))
 }
 
 // What ordering it to close at this time would do. It refuses a time that the order would.
@@ -159,11 +164,11 @@ export query if_closed_early(
   now: Now,
   id: Text,
   closes: TimeOfDay,
-) -> List<Loss> {
+) -> Warning {
   claim succeeds
     == (db.links.row(id) is some(link) and early_closing.may_replace(none, none, closes, link, now))
   claim if succeeds {
-    are_losses(
+    is_warning(
       result,
       db,
       now,
@@ -172,7 +177,7 @@ export query if_closed_early(
   }
 
   minute = early_closing.checked_minute(closes, links.find(db, id), now)
-  losses_if(db, now, with_order(today.all_statuses(db, now), id, minute))
+  warning_if(db, now, with_order(today.all_statuses(db, now), id, minute))
 }
 
 // A new order takes the place of the last, even if that was for an earlier time.
@@ -181,11 +186,22 @@ fn with_order(statuses: [LinkStatus], id: Str, minute: Int) -> List<LinkStatus> 
 }
 
 // `after` is today's statuses as the closing would leave them.
-fn losses_if(db: State, now: Moment, after: List<LinkStatus>) -> List<Loss> {
-  claim are_losses(result, db, now, after)
+fn warning_if(db: State, now: Moment, after: List<LinkStatus>) -> Warning {
+  claim is_warning(result, db, now, after)
+
+  (before, buses) = (today.all_statuses(db, now), today.all_buses(db, now))
+  without_buses =
+    losses_if(db, now, Ways { statuses: before, buses: [] }, Ways { statuses: after, buses: [] })
+  if buses.is_empty() { return Warning { without_buses, with_buses: none } }
+  with_buses = losses_if(db, now, Ways { statuses: before, buses }, Ways { statuses: after, buses })
+  Warning { without_buses, with_buses }
+}
+
+fn losses_if(db: State, now: Moment, take before: Ways, take after: Ways) -> List<Loss> {
+  claim are_losses(result, db, now, before, after)
 
   leaves = max(clock.minute_of(today.at_resort(now).time), db.opens())
-  closing = Closing { before: today.all_statuses(db, now), after, opens: db.opens(), leaves }
+  closing = Closing { before, after, opens: db.opens(), leaves }
   all_areas = areas.from_the_top(db)
   all_villages = villages(all_areas)
   losses = all_villages.map(village => loss_for(village, all_areas, closing))
@@ -257,8 +273,8 @@ fn Closing.areas_cut_off(
     result.has(listed) == (all_areas.has(listed) and @cuts_off(listed.id, village_id, ability))
   }
 
-  before = trips.last_departures(@before, [], @opens, ability, village_id)
-  after = trips.last_departures(@after, [], @opens, ability, village_id)
+  before = trips.last_departures(@before.statuses, @before.buses, @opens, ability, village_id)
+  after = trips.last_departures(@after.statuses, @after.buses, @opens, ability, village_id)
   all_areas.filter(it => {
     urgency.of(before.get(it.id), @leaves) is not :cut_off
       and urgency.of(after.get(it.id), @leaves) is :cut_off
@@ -329,12 +345,28 @@ spec fn has_right_times(
   }
 }
 
+// The first list has buses off, and the second has them on, both before and after the closing.
+spec fn is_warning(warning: Warning, db: State, now: Moment, after: List<LinkStatus>) -> Bool {
+  (before, buses) = (today.all_statuses(db, now), today.all_buses(db, now))
+  are_losses(
+    warning.without_buses,
+    db,
+    now,
+    Ways { statuses: before, buses: [] },
+    Ways { statuses: after, buses: [] },
+  )
+    and (warning.with_buses is none) == db.buses.entries().is_empty()
+    and if warning.with_buses is some(losses) {
+      are_losses(losses, db, now, Ways { statuses: before, buses }, Ways { statuses: after, buses })
+    }
+}
+
 // Each loss is right, and every village that would lose an area has one. Before the opening, that's
 // for someone who leaves at the opening.
-spec fn are_losses(losses: [Loss], db: State, now: Moment, after: [LinkStatus]) -> Bool {
+spec fn are_losses(losses: [Loss], db: State, now: Moment, before: Ways, after: Ways) -> Bool {
   opens = db.opening.hour * 60 + db.opening.minute
   leaves = max(clock.minute_of(today.at_resort(now).time), opens)
-  closing = Closing { before: today.all_statuses(db, now), after, opens, leaves }
+  closing = Closing { before, after, opens, leaves }
   (every loss in losses {
     names_something(loss) and any village_id: Text { is_loss_for(loss, village_id, db, closing) }
   })
@@ -383,6 +415,6 @@ spec fn names(groups: [LostAreas], name: Str, ability: Ability) -> Bool {
 // Someone who leaves then, with that choice of runs, can get home, but not after the closing.
 spec fn Closing.cuts_off(self, from: Str, home: Str, ability: Ability) -> Bool {
   from != home
-    and can_get_home(@before, [], @opens, ability, from, @leaves, home)
-    and not can_get_home(@after, [], @opens, ability, from, @leaves, home)
+    and can_get_home(@before.statuses, @before.buses, @opens, ability, from, @leaves, home)
+    and not can_get_home(@after.statuses, @after.buses, @opens, ability, from, @leaves, home)
 }

@@ -1,6 +1,7 @@
 // The answers here were worked out by hand, from the tables in sample.stet.
 import test_tabs { BrowserTab, css, in_row }
 import server/scenarios { TestClient, becomes_true, wait }
+import ./buses { remove_buses }
 import ./cancellations { cancelling }
 import ./gates
 import ./log
@@ -114,7 +115,23 @@ test "the warning names who would be cut off for each choice of runs" with test_
       "For Blue and Red: Firnspitz, Gletschersee, Mittelgrat, Sankt Luzi, Seeboden",
       "For Red: Arvenalp, Arvenried, Gamshorn",
     ]
+    expect tab.texts(css(".bus-losses strong")) == ["Even with buses"]
+    expect even_with_buses(tab) == [
+      "From Arvenried",
+      "For Lifts only: Sunnegg",
+      "From Sankt Luzi",
+      "For Lifts only: Sunnegg",
+      "From Tschuggen",
+      "For Lifts only: Sunnegg",
+    ]
+
+    remove_buses(controller)
+    expect becomes_true(5s, () => tab.count(css(".bus-losses")) == 0) and warning(tab).size == 8
   })
+}
+
+pub fn even_with_buses(tab: BrowserTab, within: Str = "dialog") -> List<Text> {
+  tab.texts(css("{within} .bus-losses h3, {within} .bus-losses li"))
 }
 
 const question = "[role=alertdialog]"
@@ -151,6 +168,26 @@ test "an early closing that would cut someone off asks first, from either screen
     enter_early_closing(tab, "Tschuggenbahn", "16:17")
     expect tab.count(css(question)) == 0
     expect status_now("tschuggenbahn").ordered_close == 16 * 60 + 17
+  })
+}
+
+// With no Bus 3, a blue skier gets from Arvenried to Tschuggen by Bus 1 and then the Luzibahn.
+test "an early closing asks first if only the list with buses names anything" with test_tabs {
+  play(() => {
+    controller = open_resort()
+    for departs in ["12:25", "16:25", "17:36"] { controller.send(cancelling("bus_3", departs)) }
+    wait_until("11:30")
+    tab = early_closing_tab(controller, each("/lifts", "/gates"), "Luzibahn")
+    enter_early_closing(tab, "Luzibahn", "12:18")
+    expect warning(tab, question).is_empty()
+    expect tab.has_text(css(question), "would only cut off people who also need a bus.")
+    expect even_with_buses(tab, question)
+      == ["From Tschuggen", "For Blue: Arvenalp, Arvenried, Gamshorn"]
+    tab.click("Go back")
+    expect status_now("luzibahn").ordered_close is none
+
+    enter_early_closing(tab, "Luzibahn", "12:19")
+    expect status_now("luzibahn").ordered_close == 12 * 60 + 19
   })
 }
 
@@ -312,13 +349,28 @@ test "the earliest are listed first, and each time names a lift, run or bus that
   }
 }
 
+fn check_losses(losses: [Loss], lost: [(Text, Text, Ability)]) {
+  var named = List<(Text, Text, Ability)>()
+  for loss in losses {
+    expect Set.of(loss.groups.map(it => copy it.abilities)).size == loss.groups.size
+    for group in loss.groups {
+      for name in group.area_names {
+        for ability in group.abilities { named.push((loss.village, name, ability)) }
+      }
+    }
+  }
+
+  expect named.size == lost.size and lost.all(it => named.has(it))
+}
+
 test "a warning names the model's areas and choices, with each set of choices once" (
   ways: List<Way>,
+  lines: List<Line>,
   opens: Opens,
   past: Past,
   closes: Past?,
 ) {
-  (db, now) = (resort_of(ways, [], opens), moment_at(past))
+  (db, now, leave) = (resort_of(ways, lines, opens), moment_at(past), max(past, opens))
   statuses = today.all_statuses(db, now)
   for i in 0..min(ways.size, 3) {
     after = match closes {
@@ -326,17 +378,11 @@ test "a warning names the model's areas and choices, with each set of choices on
       none => statuses.filter(it => it.id != "{i}")
     }
 
-    var named = List<(Text, Text, Ability)>()
-    for loss in losses_if(db, now, after) {
-      expect Set.of(loss.groups.map(it => copy it.abilities)).size == loss.groups.size
-      for group in loss.groups {
-        for name in group.area_names {
-          for ability in group.abilities { named.push((loss.village, name, ability)) }
-        }
-      }
+    (found, ways_after) = (warning_if(db, now, after), way_home.after_closing(ways, i, closes))
+    check_losses(found.without_buses, way_home.cut_off_by(ways, [], ways_after, [], leave))
+    expect (found.with_buses is none) == lines.is_empty()
+    if found.with_buses is some(losses) {
+      check_losses(losses, way_home.cut_off_by(ways, lines, ways_after, lines, leave))
     }
-
-    lost = way_home.cut_off_by(ways, i, closes, max(past, opens))
-    expect named.size == lost.size and lost.all(it => named.has(it))
   }
 }

@@ -170,14 +170,9 @@ fn last_departure(
   none
 }
 
-// Each village, area and choice that closing one of the ways would cut off. With no time, it's now.
-pub fn cut_off_by(
-  ways: [Way],
-  closed: Int,
-  closes: Past?,
-  leave: Int,
-) -> List<(Text, Text, Ability)> {
-  var after = ways.map(it => copy it), lost = List<(Text, Text, Ability)>()
+// The ways once one of them is ordered to close. With no time, that's now.
+pub fn after_closing(ways: [Way], closed: Int, closes: Past?) -> List<Way> {
+  var after = ways.map(it => copy it)
   if closes is some(early) {
     if after[closed].trouble is some(:ordered(_, _)) { after[closed].trouble = none }
     after[closed].closes = min(ways[closed].closes, early)
@@ -185,11 +180,23 @@ pub fn cut_off_by(
     after[closed].trouble = :closed
   }
 
+  after
+}
+
+// Each village, area and choice that has a way before a change, and none after it.
+pub fn cut_off_by(
+  ways: [Way],
+  lines: [Line],
+  ways_after: [Way],
+  lines_after: [Line],
+  leave: Int,
+) -> List<(Text, Text, Ability)> {
+  var lost = List<(Text, Text, Ability)>()
   for village in villages {
     for from in Place.all.filter(it => it != village) {
       for ability in Ability.all {
-        if first_arrival(ways, [], ability, from, leave, village) is not none
-            and first_arrival(after, [], ability, from, leave, village) is none {
+        if first_arrival(ways, lines, ability, from, leave, village) is not none
+            and first_arrival(ways_after, lines_after, ability, from, leave, village) is none {
           lost.push((village.name, from.name, ability))
         }
       }

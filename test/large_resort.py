@@ -64,7 +64,7 @@ def check_warning(ids):
     # This is the only way down to the new village. Late in the day, it has no users left to lose.
     village = call("areas/add", area=dict(name="Valley", altitude=900, is_village=True))
     run = add_link("Valley run", "red_run", ids[0], village)
-    for loss in timed_call("cut_offs/if_closed", id=run):
+    for loss in timed_call("cut_offs/if_closed", id=run)["without_buses"]:
         assert loss["village"] == "Valley", loss
         assert [group["abilities"] for group in loss["groups"]] == [["red", "black"]], loss
 

@@ -4,13 +4,13 @@ import time { TimeOfDay }
 import widgets/dialog
 import ../../share/clock
 import ../../share/status { LinkStatus }
-import ../../src/cut_offs { Loss }
+import ../../src/cut_offs { Warning }
 import ../../src/orders
 import ./layout { Field }
-import ./losses { Losses }
+import ./losses { Losses, cuts_nobody_off }
 
-// `losses` is none if the server couldn't say.
-data Question { closes: TimeOfDay, losses: List<Loss>? }
+// `warning` is none if the server couldn't say.
+data Question { closes: TimeOfDay, warning: Warning? }
 
 pub view EarlyOrderForm(status: LinkStatus, label: Str, on.done) {
   var question: Question? = none
@@ -19,10 +19,10 @@ pub view EarlyOrderForm(status: LinkStatus, label: Str, on.done) {
 
   // Returns false if they back out.
   fn order(closes: TimeOfDay) -> Bool {
-    losses = await losses_at(status.id, closes)
-    if losses?.is_empty() != true {
+    warning = await warning_at(status.id, closes)
+    if warning.map(cuts_nobody_off) != true {
       @is_confirmed = false
-      @question = Question { closes, losses }
+      @question = Question { closes, warning }
       await until @question is none
       if not @is_confirmed { return false }
     }
@@ -44,7 +44,7 @@ pub view EarlyOrderForm(status: LinkStatus, label: Str, on.done) {
     <button>"Close early"</button>
   </form>
   if @question is some(asked) {
-    <Warning
+    <Asking
       status={status}
       question={asked}
       on.answer={
@@ -56,7 +56,7 @@ pub view EarlyOrderForm(status: LinkStatus, label: Str, on.done) {
 }
 
 // A warning that can't be had mustn't forbid the closing, so only a refusal is passed on.
-fn losses_at(id: Str, closes: TimeOfDay) -> List<Loss>? {
+fn warning_at(id: Str, closes: TimeOfDay) -> Warning? {
   await Server.cut_offs.if_closed_early(id, closes) catch e {
     if e.kind is not :failed | :unreachable { fail e }
     return none
@@ -64,9 +64,9 @@ fn losses_at(id: Str, closes: TimeOfDay) -> List<Loss>? {
 }
 
 // It keeps up with the time, and with others' reports, while it's open.
-view Warning(status: LinkStatus, question: Question, on.answer: Bool) {
+view Asking(status: LinkStatus, question: Question, on.answer: Bool) {
   live latest = Server.cut_offs.if_closed_early(status.id, question.closes)
-  live losses = if @latest is some(found) { some(copy found) } else { question.losses }
+  live warning = if @latest is some(found) { some(copy found) } else { question.warning }
   live at = clock.text(clock.minute_of(question.closes))
 
   <dialog.AlertDialog aria-label="Close {status.link.name} early" on.close={on.answer(false)}>
@@ -75,7 +75,7 @@ view Warning(status: LinkStatus, question: Question, on.answer: Bool) {
       if @latest.failure is some(refusal) and refusal.kind is :invalid {
         <p class="alert danger">{refusal.message}</p>
       } else {
-        <Losses losses={@losses} has_failed={@losses is none} when="at {@at}"/>
+        <Losses warning={@warning} has_failed={@warning is none} when="at {@at}"/>
       }
       <footer class="row">
         <button autofocus on.click={on.answer(false)}>"Go back"</button>

@@ -1,4 +1,4 @@
-.losses { display: block }
+.losses, .bus-losses { display: block }
 h3 { margin: 0.6rem 0 0.15rem; font-size: 1em }
-ul, li { margin-block: 0 }
+p, ul, li { margin-block: 0 }
 b { font-weight: 550 }

@@ -1,30 +1,53 @@
 // The warning before a closing: which areas it would cut off, from where, and for whom.
 import ../../share/journey { Ability }
-import ../../src/cut_offs { Loss }
+import ../../src/cut_offs { Loss, Warning }
 
-// `when` is "now" or "at 16:16", and `losses` is none until the server has answered.
-pub view Losses(losses: List<Loss>?, has_failed: Bool, when: Str) {
+// `when` is "now" or "at 16:16", and `warning` is none until the server has answered.
+pub view Losses(warning: Warning?, has_failed: Bool, when: Str) {
   if has_failed {
     <p class="alert warning">"The page couldn't find out whom closing it {when} would cut off."</p>
     return
   }
 
-  found = losses else return
+  found = warning else return
 
-  if found.is_empty() {
+  if cuts_nobody_off(found) {
     <p class="muted">"Closing it {when} would cut nobody off."</p>
+  } else if found.without_buses.is_empty() {
+    <p class="muted">"Closing it {when} would only cut off people who also need a bus."</p>
   } else {
     <div class="alert warning losses">
       <strong>"Closing it {when} would cut these areas off"</strong>
-      for loss in found {
-        <h3>"From {loss.village}"</h3>
-        <ul>
-          for i, group in loss.groups key i {
-            <li><b>"For {titles(group.abilities)}: "</b> {group.area_names.join(", ")}</li>
-          }
-        </ul>
-      }
+      <LossList losses={found.without_buses}/>
     </div>
+  }
+  if found.with_buses is some(losses) { <EvenWithBuses losses={losses}/> }
+}
+
+pub fn cuts_nobody_off(warning: Warning) -> Bool {
+  warning.without_buses.is_empty() and warning.with_buses?.is_empty() != false
+}
+
+pub view EvenWithBuses(losses: List<Loss>) {
+  <div class="alert bus-losses" class.danger={not losses.is_empty()}>
+    <strong>"Even with buses"</strong>
+    if losses.is_empty() {
+      <p>"Nobody who uses buses would be cut off."</p>
+    } else {
+      <p>"These areas would be cut off."</p>
+    }
+    <LossList losses={losses}/>
+  </div>
+}
+
+view LossList(losses: List<Loss>) {
+  for loss in losses {
+    <h3>"From {loss.village}"</h3>
+    <ul>
+      for i, group in loss.groups key i {
+        <li><b>"For {titles(group.abilities)}: "</b> {group.area_names.join(", ")}</li>
+      }
+    </ul>
   }
 }
 

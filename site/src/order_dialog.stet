@@ -35,7 +35,7 @@ pub view OrderDialog(status: LinkStatus, on.close) {
 view IfClosedNow(link_id: Text) {
   live found = Server.cut_offs.if_closed(link_id)
 
-  <Losses losses={@found} has_failed={@found.failure is not none} when="now"/>
+  <Losses warning={@found} has_failed={@found.failure is not none} when="now"/>
 }
 
 view CloseNow(status: LinkStatus, on.done) {
