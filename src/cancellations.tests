@@ -5,6 +5,7 @@ import server/scenarios { TestClient, anonymous, becomes_true, kill, start, wait
 import ../share/clock { at }
 import ../share/status { Cancelled }
 import ./buses { BusForm, edit_bus }
+import ./cut_offs { even_with_buses }
 import ./main { play }
 import ./postings { attendant_of }
 import ./sample { open_resort }
@@ -151,5 +152,67 @@ test "anyone sees today's departures under Lifts, with the next and the cancelle
     expect departures(tab, "Bus 2") == ["12:30", "16:25", "17:00 Cancelled", "17:45 Next"]
     expect departures(tab, "Bus 3") == ["12:25", "16:25", "17:36 Cancelled"]
     expect tab.count(css(".times button")) == 0
+  })
+}
+
+test "before a cancellation, a controller is told whom it would strand, and can back out"
+    with test_tabs {
+  play(() => {
+    controller = open_resort()
+    wait_until("16:44")
+    tab = controller.open_tab("/lifts")
+    expect departures(tab, "Bus 2") == ["12:30", "16:25", "17:00 Next Cancel", "17:45 Cancel"]
+    tab.click("Cancel Bus 2 at 17:45")
+    expect even_with_buses(tab) == [
+      "From Arvenried",
+      "For Lifts only, Blue, Red and Black: Tschuggen",
+      "For Blue, Red and Black: Seeboden",
+      "For Black: Sunnegg",
+    ]
+    if each(true, false) { tab.click("Go back") } else { tab.press("escape") }
+    expect tab.count(css("dialog")) == 0
+    expect cancelled("bus_2").is_empty() and logged(controller).is_empty()
+  })
+}
+
+test "cancelling asks first even if it strands nobody, and so does restoring" with test_tabs {
+  play(() => {
+    controller = open_resort()
+    tab = controller.open_tab("/lifts")
+    tab.click("Cancel Bus 1 at 12:00")
+    expect tab.texts(css(".bus-losses p")) == ["Nobody who uses buses would be cut off."]
+    expect cancelled("bus_1").is_empty()
+    tab.click("Cancel this departure")
+    expect departures(tab, "Bus 1")
+      == ["12:00 Cancelled Restore", "16:00 Next Cancel", "17:15 Cancel"]
+
+    tab.click("Restore Bus 1 at 12:00")
+    expect cancelled("bus_1") == ["12:00"]
+    tab.click("Restore it")
+    expect cancelled("bus_1").is_empty() and logged(controller).size == 2
+    expect attendant_of("ann", ["seelift"]).open_tab("/lifts").count(css(".times button")) == 0
+  })
+}
+
+test "an open question says when its departure has gone" with test_tabs {
+  play(() => {
+    controller = open_resort()
+    wait_until("12:00")
+    tab = controller.open_tab("/lifts")
+    tab.click("Cancel Bus 1 at 12:00")
+    wait(63s)
+    expect tab.has_text(css("dialog"), "12:00 has already passed.")
+  })
+}
+
+test "a controller who can't get the warning is told so, and can still cancel" with test_tabs {
+  play(() => {
+    tab = open_resort().open_tab("/lifts")
+    tab.set_network(:offline)
+    tab.click("Cancel Bus 2 at 17:45")
+    expect becomes_true(40s, () => tab.has_text(css("dialog"), "couldn't find out"))
+    tab.set_network(:ok)
+    tab.click("Cancel this departure")
+    expect becomes_true(10s, () => cancelled("bus_2") == ["17:45"])
   })
 }

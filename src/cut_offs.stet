@@ -1,12 +1,14 @@
 // What a controller watches: when each area will be cut off from each village, and which areas a
-// closing would cut off.
+// closing or a cancellation would cut off.
 import time { TimeOfDay }
 import server/backend { Now, Staff }
 import ../share/clock
 import ../share/journey { Ability, minutes_before_bus }
-import ../share/status { BusStatus, LinkStatus }
+import ../share/resort { DepartureTime }
+import ../share/status { BusStatus, Cancelled, LinkStatus }
 import ../share/urgency
 import ./areas { ListedArea }
+import ./cancellations
 import ./early_closing
 import ./journeys
 import ./links
@@ -183,6 +185,43 @@ export query if_closed_early(
 // A new order takes the place of the last, even if that was for an earlier time.
 fn with_order(statuses: [LinkStatus], id: Str, minute: Int) -> List<LinkStatus> {
   statuses.map(it => if it.id == id { LinkStatus { ..it, ordered_close: minute } } else { copy it })
+}
+
+// What cancelling one of today's departures would do. It refuses one that can't be cancelled.
+export query if_cancelled(
+  _: Staff,
+  db: State,
+  now: Now,
+  id: Text,
+  departs: DepartureTime,
+) -> List<Loss> {
+  claim succeeds == cancellations.is_to_come(db, id, departs, now)
+  claim if succeeds {
+    are_losses(
+      result,
+      db,
+      now,
+      Ways { statuses: today.all_statuses(db, now), buses: today.all_buses(db, now) },
+      Ways {
+        statuses: today.all_statuses(db, now),
+        buses: with_cancellation(today.all_buses(db, now), id, departs),
+      },
+    )
+  }
+
+  _ = cancellations.find_to_come(db, id, departs, now)
+  (statuses, buses) = (today.all_statuses(db, now), today.all_buses(db, now))
+  after = Ways { statuses, buses: with_cancellation(buses, id, departs) }
+  losses_if(db, now, Ways { statuses, buses }, after)
+}
+
+fn with_cancellation(buses: [BusStatus], id: Str, departs: DepartureTime) -> List<BusStatus> {
+  added = [Cancelled { departs, revision: "" }]
+  buses.map(it => if it.id == id {
+    BusStatus { ..it, cancelled: it.cancelled + added }
+  } else {
+    copy it
+  })
 }
 
 // `after` is today's statuses as the closing would leave them.

@@ -386,3 +386,22 @@ test "a warning names the model's areas and choices, with each set of choices on
     }
   }
 }
+
+test "a cancellation's warning names the model's areas and choices" (
+  ways: List<Way>,
+  lines: List<Line>,
+  opens: Opens,
+  past: Past,
+) {
+  (db, now) = (resort_of(ways, lines, opens), moment_at(past))
+  (statuses, buses) = (today.all_statuses(db, now), today.all_buses(db, now))
+  for i in 0..min(lines.size, 3) {
+    departs = lines[i].departures.keys().max() else never
+    after = Ways { statuses, buses: with_cancellation(buses, "bus {i}", 15 * 60 + departs) }
+    lines_after = way_home.after_cancelling(lines, i, departs)
+    check_losses(
+      losses_if(db, now, Ways { statuses, buses }, after),
+      way_home.cut_off_by(ways, lines, ways, lines_after, max(past, opens)),
+    )
+  }
+}

@@ -51,6 +51,7 @@ pub type Query =
   | board(ability: Ability, uses_buses: Bool)
   | if_closed(Text)
   | if_closed_early(id: Text, closes: TimeOfDay)
+  | if_cancelled(id: Text, departs: DepartureTime)
 
 pub fn asking(worlds: Worlds, user: User?, staff: Staff, now: Now, query: Query) -> Kept
     fails nothing {
@@ -77,6 +78,8 @@ pub fn asking(worlds: Worlds, user: User?, staff: Staff, now: Now, query: Query)
     :if_closed(id) => worlds.read_alike(it => cut_offs.if_closed(staff, it, now, id))
     :if_closed_early(id, closes) =>
       worlds.read_alike(it => cut_offs.if_closed_early(staff, it, now, id, closes))
+    :if_cancelled(id, departs) =>
+      worlds.read_alike(it => cut_offs.if_cancelled(staff, it, now, id, departs))
   }
 }
 

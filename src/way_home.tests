@@ -183,6 +183,13 @@ pub fn after_closing(ways: [Way], closed: Int, closes: Past?) -> List<Way> {
   after
 }
 
+pub fn after_cancelling(lines: [Line], cancelled: Int, departs: Past) -> List<Line> {
+  var after = lines.map(it => copy it), departures = copy lines[cancelled].departures
+  departures[departs] = :today
+  after[cancelled] = Line { ..lines[cancelled], departures }
+  after
+}
+
 // Each village, area and choice that has a way before a change, and none after it.
 pub fn cut_off_by(
   ways: [Way],

@@ -30,7 +30,9 @@ view StatusScreen() at "/lifts" in Wide {
       may_close={@profile?.role == :controller}
     />
   }
-  if not @buses.is_empty() { <BusBoard buses={@buses} minute={@now.minute}/> }
+  if not @buses.is_empty() {
+    <BusBoard buses={@buses} minute={@now.minute} may_cancel={@profile?.role == :controller}/>
+  }
 }
 
 // These are what the columns sort by.
