@@ -2,16 +2,20 @@
 """Gives the built server a resort of 120 areas and 238 links, which is larger than a real one.
 
 Its areas are in one long chain, listed in the order that makes the search go round most often.
+It then gets a bus of 60 departures from each of its 12 villages to every other.
 """
 import http.cookiejar
+import itertools
 import json
 import os
 import subprocess
 import time
+import urllib.error
 import urllib.request
 
 AREAS = 120
 LAST_START = 16 * 60 + 59
+LAST_BUS = 23 * 60 + 50
 browser = urllib.request.build_opener(
     urllib.request.ProxyHandler({}), urllib.request.HTTPCookieProcessor(http.cookiejar.CookieJar())
 )
@@ -64,9 +68,40 @@ def check_warning(ids):
     # This is the only way down to the new village. Late in the day, it has no users left to lose.
     village = call("areas/add", area=dict(name="Valley", altitude=900, is_village=True))
     run = add_link("Valley run", "red_run", ids[0], village)
-    for loss in timed_call("cut_offs/if_closed", id=run)["without_buses"]:
+    warning = timed_call("cut_offs/if_closed", id=run)
+    for loss in warning["without_buses"] + warning["with_buses"]:
         assert loss["village"] == "Valley", loss
         assert [group["abilities"] for group in loss["groups"]] == [["red", "black"]], loss
+
+
+def add_buses(village_ids):
+    """They leave every ten minutes from 14:00 to 23:50. Returns the last one's id."""
+    times = ", ".join(f"{at // 60}:{at % 60:02}" for at in range(14 * 60, LAST_BUS + 1, 10))
+    for number, (from_id, to_id) in enumerate(itertools.permutations(village_ids, 2)):
+        bus = dict(from_id=from_id, to_id=to_id, minutes=9, departures=times)
+        bus_id = call("buses/add", bus=dict(bus, name=f"Bus {number}"))
+    return bus_id
+
+
+def check_buses(ids):
+    bus_id = add_buses(ids[::10])
+    check_routes(ids)
+
+    # From the top, nine runs lead down to the nearest village.
+    trip = dict(from_id=ids[-1], home_id=ids[0], uses_buses=True)
+    last = timed_call("trips/plan", **trip, ability="black")["last"]
+    assert (last["leaves"], last["arrives"]) == (LAST_START - 2 * 8, 17 * 60 + 19), last
+    assert timed_call("trips/plan", **trip, ability="lifts_only").get("last") is None
+
+    for village in timed_call("cut_offs/board", ability="black", uses_buses=True)["villages"]:
+        assert village["cut_offs"][-1]["leave_by"] == LAST_BUS - 3, village["name"]
+
+    assert len(timed_call("today/buses")) == 12 * 11
+    try:
+        timed_call("cut_offs/if_cancelled", id=bus_id, departs=LAST_BUS)
+    except urllib.error.HTTPError as refusal:
+        # This runs by the real clock, and the day's last minutes are too late to cancel.
+        assert b"23:50 has already passed" in refusal.read()
 
 
 settings = dict(os.environ, ADMIN_EMAIL="controller@example.com", ADMIN_PASSWORD="a-password")
@@ -76,6 +111,7 @@ try:
     call("account/sign_in", email="controller@example.com", password="a-password")
     area_ids = build_resort()
     check_routes(area_ids)
+    check_buses(area_ids)
     check_warning(area_ids)
 finally:
     server.terminate()
