@@ -23,7 +23,7 @@ footer > .apart { margin-inline-end: auto }
 .people > li { flex-wrap: wrap; align-items: center; gap: 0.5rem 0.75rem }
 .unstaffed { max-width: none; margin-block: 1rem }
 .people > li > .lift-picker { flex: 1 0 100%; padding-inline-start: 2.75rem }
-td.departure-times { grid-column: 1 / -1; white-space: normal }
+.buses td.departure-times { flex: 1 0 100%; white-space: normal } /* On a card, they get a line of their own. */
 .long-wait { font-weight: 650; color: var(--warning) }
 .reason, del { color: var(--muted-foreground) }
 .ability { display: grid; gap: 0.35rem; font-weight: 500 }

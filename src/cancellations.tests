@@ -194,6 +194,15 @@ test "cancelling asks first even if it strands nobody, and so does restoring" wi
   })
 }
 
+test "on a phone, the departures get the whole width" with test_tabs {
+  play(() => {
+    tab = open_resort().open_tab("/lifts")
+    tab.resize(390, 800)
+    expect tab.bounding_box(css(".times[aria-label='Bus 2']")).width > 320.0
+    expect not tab.overflows_horizontally(css("html"))
+  })
+}
+
 test "an open question says when its departure has gone" with test_tabs {
   play(() => {
     controller = open_resort()
