@@ -2,11 +2,12 @@
 import calls { Edit, Seen }
 import time { TimeOfDay }
 import server/backend { Staff, Tx }
+import server/store
 import ../share/clock
 import ../share/resort { Bus, DepartureTime, Name, TravelMinutes, most_departures }
 import ./areas
 import ./links
-import ./state { State }
+import ./state { Cancellation, State }
 
 // A bus as a controller types it, with all its departures in one field.
 pub data BusForm {
@@ -48,10 +49,7 @@ export mutation update(_: Staff, edit db: State, id: Text, change: Edit<BusForm>
 
   saved = find(db, id)
   bus = save(edit db, id, change.over(form_of(saved)))
-  for departs in saved.departures {
-    if not bus.departures.has(departs) { db.cancellations.remove((id, departs)) }
-  }
-
+  drop_cancellations(edit db.cancellations, id, saved.departures, kept: bus.departures)
   form_of(bus)
 }
 
@@ -60,7 +58,19 @@ export mutation remove(_: Staff, edit db: State, seen: Seen<SavedBus>) {
   bus = db.buses.get(id) else return
   seen.check_unchanged(SavedBus { id, bus: form_of(bus) })
   db.buses.remove(id)
-  for departs in bus.departures { db.cancellations.remove((id, departs)) }
+  drop_cancellations(edit db.cancellations, id, bus.departures, kept: [])
+}
+
+// Otherwise a time that was put back in the timetable would still be cancelled.
+fn drop_cancellations(
+  edit cancellations: store.Table<(Text, Int), Cancellation>,
+  id: Str,
+  departures: [DepartureTime],
+  kept: [DepartureTime],
+) {
+  for departs in departures {
+    if not kept.has(departs) { cancellations.remove((id, departs)) }
+  }
 }
 
 pub fn save(edit db: State, id: Str, typed: BusForm) -> Bus {

@@ -216,6 +216,15 @@ export query if_cancelled(
 }
 
 fn with_cancellation(buses: [BusStatus], id: Str, departs: DepartureTime) -> List<BusStatus> {
+  // Just that departure of that bus stops running.
+  claim result.size == buses.size and every i, was in buses {
+    identical(result[i], BusStatus { ..was, cancelled: result[i].cancelled })
+      and every time: DepartureTime {
+        (any it in result[i].cancelled { it.departs == time })
+          == ((was.id == id and time == departs) or any it in was.cancelled { it.departs == time })
+      }
+  }
+
   added = [Cancelled { departs, revision: "" }]
   buses.map(it => if it.id == id {
     BusStatus { ..it, cancelled: it.cancelled + added }

@@ -204,12 +204,12 @@ proof fn same_routes(
   home: Str,
   home_by: Int,
 ) {
-  require are_open_hops(hops, statuses, buses, ability)
+  require are_open_hops(hops, statuses, buses, ability) and leave >= 0
   claim search.works(hops, route, from, leave, home, home_by)
     == leads_home(statuses, buses, ability, route, from, leave, home, home_by)
 
   hop = route.first() else return
-  first = hop.boards(leave) else return
+  first = search.soonest(hop, leave) else return
   (rest, soonest) = (route[1..], first + hop.minutes)
   same_routes(hops, statuses, buses, ability, rest, hop.to, soonest, home, home_by)
   prove every boards: Int {
@@ -242,14 +242,61 @@ proof fn searches_every_way(
   leave: Int,
   home: Str,
 ) {
-  require are_open_hops(hops, statuses, buses, ability)
+  require are_open_hops(hops, statuses, buses, ability) and leave >= 0
   claim every route: List<Hop> {
     every home_by: Int {
       if leads_home(statuses, buses, ability, route, from, leave, home, home_by)
           and (from != home or leave <= search.any_time) {
         search.works(hops, route, from, leave, home, search.any_time)
+          and (from == home or leave < 24 * 60)
       }
     }
+  }
+
+  prove every route: List<Hop> {
+    every home_by: Int {
+      if leads_home(statuses, buses, ability, route, from, leave, home, home_by)
+          and (from != home or leave <= search.any_time) {
+        search.works(hops, route, from, leave, home, search.any_time)
+          and (from == home or leave < 24 * 60)
+      }
+    }
+  } by {
+    same_routes(hops, statuses, buses, ability, route, from, leave, home, home_by)
+    is_over_in_time(hops, statuses, buses, ability, route, from, leave, home, home_by)
+  }
+}
+
+proof fn is_over_in_time(
+  hops: [Hop],
+  statuses: [LinkStatus],
+  buses: [BusStatus],
+  ability: Ability,
+  route: [Hop],
+  from: Str,
+  leave: Int,
+  home: Str,
+  home_by: Int,
+) {
+  require are_open_hops(hops, statuses, buses, ability)
+  require search.works(hops, route, from, leave, home, home_by)
+  claim route.is_empty() or leave < 24 * 60
+  claim if not route.is_empty() or leave <= search.any_time {
+    search.works(hops, route, from, leave, home, search.any_time)
+  }
+
+  if route.first() is some(hop) and search.soonest(hop, leave) is some(boards) {
+    is_over_in_time(
+      hops,
+      statuses,
+      buses,
+      ability,
+      route[1..],
+      hop.to,
+      boards + hop.minutes,
+      home,
+      home_by,
+    )
   }
 }
 

@@ -13,10 +13,7 @@ pub data Hop { link_id: Text, from: Text, to: Text, minutes: TravelMinutes, boar
 
 // The soonest that someone who reaches it then can get on.
 pub fn Hop.boards(self, reaches: Int) -> Int? {
-  claim if result is some(first) { can_board(self, reaches, first) }
-  claim every other: Int {
-    if can_board(self, reaches, other) { result is some(first) and first <= other }
-  }
+  claim result == soonest(self, reaches)
 
   match @boarding {
     :queue(wait, closes) => if reaches + wait < closes { reaches + wait } else { none }
@@ -27,7 +24,7 @@ pub fn Hop.boards(self, reaches: Int) -> Int? {
 // The last minute at which someone can reach it, and still get off by `off_by`.
 fn Hop.last_start(self, off_by: Int) -> Int? {
   claim every reaches: Int {
-    (@boards(reaches) is some(first) and first + @minutes <= off_by)
+    (soonest(self, reaches) is some(first) and first + @minutes <= off_by)
       == (result is some(last) and reaches <= last)
   }
 
@@ -43,6 +40,18 @@ pub data Departure { leave_by: Int, route: List<Hop> }
 // Every ride that begins today is over long before this.
 pub const any_time = 48 * 60
 
+pub spec fn soonest(hop: Hop, reaches: Int) -> Int? {
+  claim if result is some(first) { can_board(hop, reaches, first) }
+  claim every other: Int {
+    if can_board(hop, reaches, other) { result is some(first) and first <= other }
+  }
+
+  match hop.boarding {
+    :queue(wait, closes) => if reaches + wait < closes { reaches + wait } else { none }
+    :timetable(departures) => departures.filter(it => reaches + 3 <= it).min()
+  }
+}
+
 // Follows a skier who sets off at `leave`, and gets on each hop as soon as they can. They have to
 // be home by `home_by`.
 pub spec fn works(
@@ -54,7 +63,7 @@ pub spec fn works(
   home_by: Int,
 ) -> Bool {
   hop = route.first() else return from == home and leave <= home_by
-  boards = hop.boards(leave) else return false
+  boards = soonest(hop, leave) else return false
   hops.has(hop)
     and hop.from == from
     and works(hops, route[1..], hop.to, boards + hop.minutes, home, home_by)
@@ -63,7 +72,7 @@ pub spec fn works(
 // When that skier gets to the end of a route that works.
 pub spec fn arrival(route: [Hop], leave: Int) -> Int {
   hop = route.first() else return leave
-  arrival(route[1..], (hop.boards(leave) else leave) + hop.minutes)
+  arrival(route[1..], (soonest(hop, leave) else leave) + hop.minutes)
 }
 
 // Works back from home, and goes round again until no departure can be made any later. An area
@@ -101,7 +110,7 @@ pub fn last_departures(hops: [Hop], home: Str, home_by: Int = any_time) -> Map<T
         onward.route,
         hop.to,
         onward.leave_by,
-        (hop.boards(leave_by) else never) + hop.minutes,
+        (soonest(hop, leave_by) else never) + hop.minutes,
         home,
         home_by,
         home_by,
@@ -203,8 +212,13 @@ spec fn is_not_later(
 // Nothing is gained by trying this hop again.
 spec fn is_settled(best: Map<Text, Departure>, hop: Hop) -> Bool {
   onward = best.get(hop.to) else return true
-  leave_by = hop.last_start(onward.leave_by) else return true
-  leave_by < 0 or allows(best, hop.from, leave_by)
+  every leave: Int {
+    if leave >= 0
+        and soonest(hop, leave) is some(boards)
+        and boards + hop.minutes <= onward.leave_by {
+      allows(best, hop.from, leave)
+    }
+  }
 }
 
 // A route still works for someone who leaves earlier, or who may be home later.
@@ -222,8 +236,8 @@ pub proof fn earlier_works(
   claim works(hops, route, from, earlier, home, later)
 
   if route.first() is some(hop)
-      and hop.boards(leave) is some(boards)
-      and hop.boards(earlier) is some(sooner) {
+      and soonest(hop, leave) is some(boards)
+      and soonest(hop, earlier) is some(sooner) {
     earlier_works(
       hops,
       route[1..],
@@ -248,7 +262,7 @@ proof fn is_home_in_time(
   require works(hops, route, from, leave, home, home_by)
   claim arrival(route, leave) <= home_by
 
-  if route.first() is some(hop) and hop.boards(leave) is some(boards) {
+  if route.first() is some(hop) and soonest(hop, leave) is some(boards) {
     is_home_in_time(hops, route[1..], hop.to, boards + hop.minutes, home, home_by)
   }
 }
@@ -266,7 +280,7 @@ proof fn settled_is_last(
   require leave >= 0 and allows(best, home, home_by) and every hop in hops { is_settled(best, hop) }
   claim is_not_later(hops, best, route, area, leave, home, home_by)
 
-  if route.first() is some(hop) and hop.boards(leave) is some(boards) {
+  if route.first() is some(hop) and soonest(hop, leave) is some(boards) {
     settled_is_last(hops, best, route[1..], hop.to, boards + hop.minutes, home, home_by)
   }
 }
