@@ -4,9 +4,11 @@ import server/scenarios { TestClient, anonymous }
 import server/two_worlds
 import ../share/clock { at }
 import ../share/journey { Ability }
-import ../share/resort { Area, Link }
+import ../share/resort { Area, Bus, Link }
 import ./account { joined, signed_in }
 import ./areas
+import ./buses { BusForm, SavedBus }
+import ./cancellations { cancelling, restoring }
 import ./gates { every_report }
 import ./cut_offs
 import ./links { SavedLink }
@@ -59,6 +61,9 @@ test "only a controller can tell what someone's email address is" with scenarios
     expect try_lift_changes(anonymous(), lift_id) == [401, 401, 401, 401, 401]
     expect try_lift_changes(cy, lift_id) == [403, 403, 403, 403, 403]
     expect try_lift_changes(bo, lift_id) == [200, 403, 403, 403, 403]
+    for (outsider, status) in [(copy bo, 403), (copy cy, 403), (anonymous(), 401)] {
+      expect try_bus_changes(outsider) == List.filled(6, status)
+    }
   })
 }
 
@@ -70,12 +75,12 @@ test "not even a controller can tell where a visitor is staying" with scenarios 
       owner: ann,
       outsiders: [controller, bo, anonymous()],
       () => ann.post_call(Server.stays.remember("arvenried", :blue)),
-      () => ann.post_call(Server.stays.remember("tschuggen", :red)),
+      () => ann.post_call(Server.stays.remember("tschuggen", :red, true)),
     )
 
     for outsider in [copy controller, copy bo, anonymous()] {
       for (home_id, ability) in [("arvenried", Ability.blue), ("tschuggen", Ability.red)] {
-        _ = outsider.send(Server.trips.plan("mittelgrat", home_id, ability))
+        _ = outsider.send(Server.trips.plan("mittelgrat", home_id, ability, ability is :red))
       }
     }
 
@@ -87,6 +92,9 @@ test "not even a controller can tell where a visitor is staying" with scenarios 
     expect try_lift_changes(bo, "arvenbahn") == [403, 403, 403, 403, 403]
     controller.send(Server.gates.report_early_close("arvenbahn", Seen.of(none), none))
     expect try_lift_changes(controller, "arvenbahn") == [400, 200, 200, 200, 200]
+    for (outsider, status) in [(anonymous(), 401), (copy bo, 403), (copy controller, 200)] {
+      expect try_bus_changes(outsider) == List.filled(6, status)
+    }
 
     // Cy chooses a password by a mailed link and is given a lift, and Di's invitation is withdrawn.
     _ = attendant_of("cy", ["seelift"])
@@ -104,15 +112,16 @@ test "nor can the attendant of the lift to their village" with scenarios {
       owner: ann,
       outsiders: [bo],
       () => ann.post_call(Server.stays.remember("arvenried", :blue)),
-      () => ann.post_call(Server.stays.remember("tschuggen", :red)),
+      () => ann.post_call(Server.stays.remember("tschuggen", :red, true)),
     )
 
     for (home_id, ability) in [("arvenried", Ability.blue), ("tschuggen", Ability.red)] {
-      _ = bo.send(Server.trips.plan("mittelgrat", home_id, ability))
+      _ = bo.send(Server.trips.plan("mittelgrat", home_id, ability, ability is :red))
     }
 
     expect try_opening_and_warning(bo, "arvenbahn") == [403, 403]
     expect try_lift_changes(bo, "arvenbahn") == [200, 403, 403, 403, 403]
+    expect try_bus_changes(bo) == List.filled(6, 403)
   })
 }
 
@@ -131,6 +140,25 @@ fn try_lift_changes(client: TestClient, id: Str) -> List<Int> {
     client.post_call(Server.links.add(Link { ..link, name: "Another" })),
     client.post_call(Server.links.update(id, Edit.of(link, slower))),
     client.post_call(Server.links.remove(Seen.of(SavedLink { id, link: slower }))),
+  ].map(reply => reply.status())
+}
+
+// The same for the first bus: asks what cancelling it would do, cancels it and restores it, adds
+// another beside it, edits it and removes it.
+fn try_bus_changes(client: TestClient) -> List<Int> {
+  status = copy anonymous().send(Server.today.buses())[0]
+  Bus { name, from_id, to_id, minutes, departures } = status.bus
+  typed = departures.map(it => clock.text(it)).join(", ")
+  bus = BusForm { name, from_id, to_id, minutes, departures: typed }
+  (id, departs) = (status.id, departures[0])
+  slower = BusForm { ..bus, minutes: 30 }
+  [
+    client.post_call(Server.cut_offs.if_cancelled(id, departs)),
+    client.post_call(cancelling(id, clock.text(departs))),
+    client.post_call(restoring(id, clock.text(departs))),
+    client.post_call(Server.buses.add(BusForm { ..bus, name: "Another bus" })),
+    client.post_call(Server.buses.update(id, Edit.of(bus, slower))),
+    client.post_call(Server.buses.remove(Seen.of(SavedBus { id, bus: slower }))),
   ].map(reply => reply.status())
 }
 
@@ -174,6 +202,17 @@ fn add_village_and_lift(controller: TestClient, name: Str) -> (Text, Text) {
   village = Area { name: "{name} village", altitude: 1_000, is_village: true }
   from_id = controller.send(Server.areas.add(village))
   to_id = controller.send(Server.areas.add(Area { ..village, name: "{name} hamlet" }))
+
+  // Those two get a bus, so only this one can stop being a village.
+  farm = Area { ..village, name: "{name} farm" }
+  farm_id = controller.send(Server.areas.add(farm))
+  _ = controller.send(Server.areas.update(farm_id, Edit.of(farm, Area {
+    ..farm,
+    is_village: false,
+  })))
+
+  bus = BusForm { name: "{name} bus", from_id, to_id, minutes: 5, departures: "23:00" }
+  _ = controller.send(Server.buses.add(bus))
   lift = Link { name, kind: :gondola, from_id, to_id, minutes: 5, closes: at("23:00") }
   (from_id, controller.send(Server.links.add(lift)))
 }

@@ -18,7 +18,7 @@ pub fn cancelling(id: Str, written: Str) -> ExportCall<()> {
 }
 
 // Ends the cancellation that Lifts shows now.
-fn restoring(id: Str, written: Str) -> ExportCall<()> {
+pub fn restoring(id: Str, written: Str) -> ExportCall<()> {
   departs = clock.minute_of(at(written))
   revision = cancellations_of(id).first_where(it => it.departs == departs)?.revision else ""
   Server.cancellations.restore(id, departs, Seen.of(revision))

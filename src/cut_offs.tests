@@ -255,11 +255,15 @@ test "an attendant who closes early gets no warning, and can't ask for one" with
 }
 
 // Each area, village and choice for which a visitor who leaves then is given a way.
-fn ways_home(visitor: TestClient, leave: Int) -> List<(Text, Text, Ability)> {
+fn ways_home(
+  visitor: TestClient,
+  leave: Int,
+  uses_buses: Bool = false,
+) -> List<(Text, Text, Ability)> {
   var found = List<(Text, Text, Ability)>()
   for village_id in ["arvenried", "sankt_luzi", "tschuggen"] {
     for ability in Ability.all {
-      plan = visitor.send(Server.trips.plan("", village_id, ability))
+      plan = visitor.send(Server.trips.plan("", village_id, ability, uses_buses))
       for from in plan.all_areas {
         if plan.leave_by.get(from.id) is some(last) and leave <= last {
           found.push((from.area.name, (plan.home else never).area.name, ability))
@@ -308,6 +312,26 @@ test "however a controller closes a lift, they're first told just what visitors 
     after = ways_home(controller, leave)
     lost = before.filter(it => not after.has(it))
     expect named.size == lost.size and lost.all(it => named.has(it))
+  })
+}
+
+test "the list with buses is just what visitors then lose, by a closing or a cancellation"
+    with test_tabs {
+  play(() => {
+    controller = open_resort()
+    wait_until("16:10")
+    (asking, confirming) = each(
+      ("Close or reopen Tschuggenbahn", "Close now"),
+      ("Cancel Bus 2 at 17:45", "Cancel this departure"),
+    )
+    before = ways_home(controller, 16 * 60 + 10, uses_buses: true)
+    tab = controller.open_tab("/lifts")
+    tab.click(asking)
+    named = named_in(even_with_buses(tab))
+    tab.click(confirming)
+    after = ways_home(controller, 16 * 60 + 10, uses_buses: true)
+    lost = before.filter(it => not after.has(it))
+    expect not named.is_empty() and named.size == lost.size and lost.all(it => named.has(it))
   })
 }
 
