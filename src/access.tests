@@ -180,6 +180,7 @@ const only_for_controllers = """
 fn set_up_users(name: Str) -> Customer {
   (controller, signed_out) = (signed_in("controller"), joined("old-{name}"))
   expect signed_out.post("/_calls/sign_out", "").status() == 204
+  guest = joined("guest-{name}")
   (leaver, leaver_id) = invited("left-{name}", :controller)
 
   (village_id, lift_id) = add_village_and_lift(controller, name)
@@ -192,7 +193,7 @@ fn set_up_users(name: Str) -> Customer {
     staff_only: [only_for_controllers],
     refused: [
       (signed_out, "/_calls/account/profile"),
-      (joined("guest-{name}"), "{only_for_controllers} /_calls/gates/* except /_calls/gates/mine"),
+      (guest, "{only_for_controllers} /_calls/gates/* except /_calls/gates/mine"),
     ],
     leavers: [(leaver, controller.new_call(Server.people.set_disabled(leaver_id, true)))],
   }
