@@ -49,7 +49,7 @@ The resort
 - An area would be cut off from a village, for one of Lifts only, Blue, Red and Black, if someone who leaves now with that choice can get there, and couldn't after the closing. Before the opening, that counts from the opening. Within a village, the warning lists together the areas that lose the same choices.
 - A controller's early closing, from Lifts or from Gates, shows that warning before anything is saved, and they can go ahead or back out. If neither list names anything, it's saved with no question. If the page can't get the warning, it says so and asks. A warning never forbids a closing, and attendants get none.
 - A closing's warning has the list "Even with buses" whenever the resort has a bus. A cancellation always asks first, and shows just that list.
-- Unless Black is chosen, the sentence that nothing leads home, or that the last departure has gone, says which choice it speaks of.
+- Unless Black is chosen, the sentence that nothing leads home, or that the last departure has gone, says which choice it speaks of. With buses on, it says that it counts them.
 - Of the routes that work for a departure, the one that gets home first is shown. Those that get home equally early are equally good.
 - An area is "about to be cut off" from a village in the last hour before its last departure.
 - An area can't be removed while a lift or a run uses it. Removing a lift removes its reports and its attendants' postings.

@@ -112,6 +112,9 @@ test "buses are remembered with a stay, and the address overrules that" with tes
   })
 }
 
+// A stay that was saved before there were buses is read with this default.
+expect not state.Stay { village_id: "arvenried", ability: :red }.uses_buses
+
 test "an offer keeps buses off, even if they're remembered as on" with test_tabs {
   play(() => {
     (_, ann) = (open_resort(), joined("ann"))

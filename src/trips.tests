@@ -535,6 +535,7 @@ test "an open page hears of a cancellation, and keeps buses on for another villa
 
     controller.send(cancelling("bus_2", "17:45"))
     expect becomes_true(5s, () => answer(tab).starts_with("No way to Arvenried"))
+    expect answer(tab).ends_with("from Tschuggen by lifts only (counting buses) was at 16:02.")
     expect tab.texts(css(".fallbacks li")) == ["Sankt Luzi Leave by 17:27"]
     tab.click(role(:link, "Sankt Luzi"))
     expect answer(tab).ends_with("In Sankt Luzi at 17:42, with a bus.")
@@ -570,12 +571,14 @@ test "each setting of the switch gives the other's last departure, until that ha
     expect tab.is_checked("Use buses") and answer(tab).starts_with("Leave Seeboden by 16:44")
     expect other_way(tab) == ["Without a bus, leave by 15:44."]
 
+    address = tab.address()
+    tab.close()
     wait_until("15:44")
-    tab.set_network(:offline)
-    wait(3s)
-    expect other_way(tab) == ["Without a bus, leave by 15:44."]
-    wait(1m)
-    expect other_way(tab).is_empty()
+    later = open_tab(address)
+    later.set_network(:offline)
+    expect other_way(later) == ["Without a bus, leave by 15:44."]
+    wait(62s)
+    expect other_way(later).is_empty()
   })
 }
 

@@ -69,7 +69,8 @@ view Stranded(plan: Plan, from: ListedArea, home: ListedArea, minute: Int) {
   live fallbacks = plan.fallbacks.filter(it => minute <= it.leave_by)
   live by_bus = later_by_bus(plan, minute)
   live without_bus = if @by_bus is none { "" } else { " without a bus" }
-  live means = "{by_means(plan.ability)}{@without_bus}"
+  live counting_buses = if plan.uses_buses { " (counting buses)" } else { "" }
+  live means = "{by_means(plan.ability)}{@without_bus}{@counting_buses}"
 
   <div class="answer stranded" role="alert">
     <p class="verdict">"No way to {home.area.name}{@without_bus} "</p>
