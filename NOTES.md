@@ -1,8 +1,9 @@
 # Notes
 
 ## Open questions
-- **Should the "no way" text say "without a bus" even when no bus would help?** It says so only while a bus is on offer. So with buses off, once the last bus has gone too, it still says "The last departure from Seeboden was at 15:44", though a bus gave until 16:44.
-- **Should editing or removing a bus warn, as cancelling does?** It doesn't, and isn't logged, like an edit of a lift. But it counts at once, so dropping today's last departure under Resort can strand people with no question asked.
+- **Should an attendant be able to hold a lift past a closing that the controller has ordered?** The ticket says that a hold works on an early closing, but nothing that an attendant does may put off an order. So that press is refused, and says to ask the controller, who can hold it.
+- **Should an attendant's early closing stay theirs when a controller holds it?** A controller's early closing is always an order, so 15:00 becomes an order for 15:10. The attendant can then bring it forward, but can't cancel it or hold it again.
+- **Can a lift be held while the controller has it closed?** The ticket only names a stopped one. It's refused too, since nobody could get on.
 
 ## Rules that always hold
 Routes
@@ -12,18 +13,19 @@ Routes
 - A route never uses a run that's harder than the visitor asked for.
 - A route only takes a bus that's in the timetable and isn't cancelled, and reaches its village at least 3 minutes before it leaves. That goes for starting there and for changing buses too.
 - With buses off, a route takes no bus, and buses make no difference to any time or route.
-- The departure that's shown is the last one that works, and "no way home" means that there is none, with buses on or off.
+- The departure that's shown is the last one that works, and "no way home" means that there is none, with buses on or off, and with any holds.
+- A hold never keeps a lift open more than 30 minutes past its usual time, or into another day.
 - The warning before a closing names exactly the areas and choices of runs that it would cut off, whether it's now or early. So does its list "Even with buses", with buses on both before and after, and so does the warning before a cancellation.
 
 Who may do what
 - Anyone may see the lifts and the buses and plan a way home, with or without an account.
 - Only a controller can change the opening time, the areas, the lifts, the runs and the buses, or say who attends a lift.
-- Attendants update only their own lifts. A controller can report for any lift, but their early closing is always an order, whichever screen it's from.
-- Only a controller can close or reopen a lift or a run. Nothing that an attendant reports reopens it, or puts off a closing that the controller has ordered.
+- Attendants update and hold only their own lifts. A controller can report for any lift, or hold it, but their early closing is always an order, whichever screen it's from.
+- Only a controller can close or reopen a lift or a run. No attendant's report or hold reopens it, or puts off a closing that the controller has ordered.
 - Only a controller can cancel or restore a bus's departure.
 - Only a controller sees the cut-off board, the log and the list of people.
 - Nobody else, not even a controller, can see or change where a visitor is staying.
-- Every report, order, cancellation and restoring adds a line to the log, which says who really made it, except a "Running", a "Reopen" or a "Restore" that finds nothing to end. The log's lines are never edited, and are kept for at least a week.
+- Every report, hold, order, cancellation and restoring adds a line to the log, which says who really made it, except a "Running", a "Reopen" or a "Restore" that finds nothing to end. The log's lines are never edited, and are kept for at least a week.
 
 The resort
 - Every lift and run joins two different areas that exist.
@@ -41,11 +43,11 @@ The resort
 - A wait and an early closing end at midnight. A stop lasts until someone reports the lift running.
 - A lift with no wait reported today counts as having none.
 - A gondola, a cable car or a funicular can be marked as carrying people both ways. It then has one wait and one closing time for both.
-- An early closing has to be before the usual time, and can't be in the past. An attendant's can't be later than the controller's. If there are several closing times, the earliest counts.
+- An early closing has to be before the usual time, or the held one if there is one, and can't be in the past. An attendant's can't be later than the controller's. If there are several closing times, the earliest counts.
 - An attendant may restart a lift that a controller only reported stopped. To keep it shut, a controller closes it under Lifts.
 - A closed lift can be reported stopped, but not running. If it's stopped, it stays so when it's reopened.
 - "Running", "Reopen", "Restore" and any change to an early closing are refused if someone has changed that since the screen showed it. "Stopped" is never refused for that.
-- "Running", "Reopen", "Restore" and cancelling an early closing each ask first, so that one stray tap can't do them.
+- "Running", "Reopen", "Restore", a hold and cancelling an early closing each ask first, so that one stray tap can't do them.
 - An area would be cut off from a village, for one of Lifts only, Blue, Red and Black, if someone who leaves now with that choice can get there, and couldn't after the closing. Before the opening, that counts from the opening. Within a village, the warning lists together the areas that lose the same choices.
 - A controller's early closing, from Lifts or from Gates, shows that warning before anything is saved, and they can go ahead or back out. If neither list names anything, it's saved with no question. If the page can't get the warning, it says so and asks. A warning never forbids a closing, and attendants get none.
 - A closing's warning has the list "Even with buses" whenever the resort has a bus. A cancellation always asks first, and shows just that list.
@@ -58,11 +60,18 @@ The resort
 - An attendant who is given another role loses their lifts.
 - The sample resort can only be loaded while there are no areas.
 
+Holds
+- "Hold 10 more minutes", under Gates, moves the closing time that the card shows 10 minutes later, for today, even if that's an early closing. It asks first, naming the new time, and is logged as "Held until 15:55". Runs and buses can't be held.
+- A hold is refused, with the reason, if it would go more than 30 minutes past the usual time or past 23:59, once the closing minute has come, while the lift is stopped or closed, or if the time has changed since the card showed it. An attendant's is also refused if it would go past a closing that the controller has ordered. It isn't cut short to fit. If the page can already tell, it says why without asking first.
+- A held early closing is still an early closing while it's before the usual time, or the held one, and ends once it reaches that. A controller's hold leaves it as an order, in place of any other order and of an attendant's earlier time.
+- Held past its usual time, a running lift shows "Open late", from the press on. The held time then stands in for the usual one: an early closing before it shows "Closing early", and cancelling that goes back to the held time.
+- A hold past the usual time ends at midnight, or when that usual time is edited under Resort, even if it's then put back. That isn't logged. Any other edit, a stop or a closure leaves it alone.
+
 Buses
 - Departure times are typed as 8:05 or 08:05, in any order, with commas, spaces or new lines between them. They're the same every day.
 - With buses on, a route may mix lifts, runs and buses in any order, on every choice of runs, and wait any time for a bus. Its timetable takes the first bus that can be caught.
 - With buses on, if the last departure takes a bus, the last without one is given too, unless that has gone.
-- With buses off, if a bus on the same runs gives a later last departure that hasn't gone, the screen says so, with one tap to switch. For a stranded visitor that's the first offer, and the "no way" text says "without a bus".
+- With buses off, if a bus on the same runs gives a later last departure that hasn't gone, the screen says so, with one tap to switch. For a stranded visitor that's the first offer, and only then does the "no way" text say "without a bus".
 - The cut-off board names the first lift, run or bus on the route that's caught with no minute to spare, and gives a bus's time.
 - Under Lifts, a bus's next departure is the first that isn't cancelled and whose minute hasn't passed, even if it's too late to catch.
 - A controller can cancel one of today's departures, or restore it, until its minute has passed.
