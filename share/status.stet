@@ -5,6 +5,9 @@ import ./resort { Bus, DepartureTime, Link }
 
 pub type WaitMinutes = Int where 0 <= it <= 180, "Enter a wait from 0 to 180 minutes."
 
+// A hold can't reach into another day.
+pub type HeldTime = Int where 0 <= it < 24 * 60
+
 pub table Reason | title: Str {
   unstated       | "No reason given"
   wind           | "Wind"
@@ -36,30 +39,35 @@ pub data LinkStatus {
   wait_reported: Moment? = none,
   reported_close: Int? = none,  // an early closing that an attendant has reported
   ordered_close: Int? = none,   // and one that a controller has ordered
+  held_close: HeldTime? = none,  // a hold past the usual time
 }
 
 pub fn LinkStatus.way(self) -> Text { "{@from} {if @link.is_two_way { "↔" } else { "→" }} {@to}" }
 
 pub fn LinkStatus.usual_close(self) -> Int { clock.minute_of(@link.closes) }
 
+// When it closes, if that isn't early. A held time stands in for the usual one.
+pub fn LinkStatus.latest_close(self) -> Int { @held_close else @usual_close() }
+
 // The first minute at which nobody can get on.
 pub fn LinkStatus.closes(self) -> Int {
   // It's open exactly when none of its three closing times has come.
   claim every minute: Int {
     (minute < result)
-      == (minute < @link.closes.hour * 60 + @link.closes.minute
+      == (minute < (@held_close else (@link.closes.hour * 60 + @link.closes.minute))
         and (if @reported_close is some(reported) { minute < reported })
         and (if @ordered_close is some(ordered) { minute < ordered }))
   }
 
-  usual = @usual_close()
-  min(usual, min(@reported_close else usual, @ordered_close else usual))
+  latest = @latest_close()
+  min(latest, min(@reported_close else latest, @ordered_close else latest))
 }
 
 pub table Condition | title: Str           | tone: Literal | is_open: Bool {
   closed            | "Closed"             | "danger"      | false
   stopped           | "Stopped"            | "danger"      | false
   closing_early     | "Closing early"      | "warning"     | true
+  open_late         | "Open late"          | "primary"     | true
   running           | "Running"            | "success"     | true
   not_open_yet      | "Opens"              | "muted"       | false
   finished          | "Closed for the day" | "muted"       | false
@@ -78,7 +86,8 @@ pub fn LinkStatus.condition(self, minute: Int) -> Condition {
   // One that closes by the opening won't open at all.
   if @closes() > @opens and clock.is_before_opening(minute, @opens) { return :not_open_yet }
   if minute >= @closes() or @closes() <= @opens { return :finished }
-  if @closes() < @usual_close() { :closing_early } else { :running }
+  if @closes() < @latest_close() { return :closing_early }
+  if @held_close is none { :running } else { :open_late }
 }
 
 pub fn LinkStatus.condition_text(self, minute: Int) -> Text {

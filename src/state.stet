@@ -7,7 +7,7 @@ import server/store
 import ../share/clock
 import ../share/journey { Ability }
 import ../share/resort { Area, Bus, Link }
-import ../share/status { Halt, WaitMinutes }
+import ../share/status { Halt, HeldTime, WaitMinutes }
 import ./roles { Role }
 
 pub type UserName = Text
@@ -31,9 +31,10 @@ pub BusIndexes is store.Indexes<Text, Bus> {
   }
 }
 
-// These two count only on their day, which is the date in Switzerland.
+// These three count only on their day, which is the date in Switzerland.
 pub data Wait { minutes: WaitMinutes, day: Date, reported: Moment }
 pub data EarlyClose { minute: Int, day: Date }
+pub data Hold { minute: HeldTime, day: Date }  // past the usual closing time
 
 // What a lift's attendants have said of it.
 pub data Report { stop: Halt? = none, wait: Wait? = none, early_close: EarlyClose? = none }
@@ -64,6 +65,7 @@ pub type State {
   pub postings: store.Table<(Text, Text), Bool> = store.Table(),
   pub reports: store.Table<Text, Report> = store.Table(),       // by the lift's id
   pub orders: store.Table<Text, Order> = store.Table(),         // by the lift's or the run's id
+  pub holds: store.Table<Text, Hold> = store.Table(),           // by the lift's id
   pub stays: store.Table<Text, Private<Stay>> = store.Table(),  // by user id
   pub log: store.Table<Text, LogEntry> = store.Table(),         // by id, so the oldest is first
 
@@ -80,6 +82,11 @@ pub fn State.is_village(self, id: Str) -> Bool { @areas.get(id)?.is_village == t
 
 pub fn State.report(self, lift_id: Str) -> Report { @reports.get(lift_id) else Report {} }
 pub fn State.order(self, link_id: Str) -> Order { @orders.get(link_id) else Order {} }
+
+pub fn State.held_until(self, lift_id: Str, day: Date) -> HeldTime? {
+  hold = try @holds.get(lift_id)
+  if hold.day == day { hold.minute } else { none }
+}
 
 // A run that does would send people home by a way that isn't there. A lift may go either way.
 pub fn State.goes_uphill(self, link: Link) -> Bool {
@@ -144,6 +151,7 @@ pub State is saved_state.Stored {
       postings,
       reports,
       orders,
+      holds,
       stays,
       log,
       cancellations,
@@ -187,6 +195,9 @@ pub State is saved_state.Stored {
     only_own_lifts = reports.all_changes(before.reports, (lift_id, _, _) => {
       tx.role >= Role.attendant.rank() and before.postings.has((lift_id, tx.user_id))
     })
+      and holds.all_changes(before.holds, (lift_id, _, _) => {
+        tx.role >= Role.attendant.rank() and before.postings.has((lift_id, tx.user_id))
+      })
 
     kept_own_lifts =
       tx.keeps_rule("attendants update only their own lifts", only_own_lifts or is_controller)

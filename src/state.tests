@@ -22,6 +22,10 @@ const halt = Halt { reason: :wind, since: Moment.epoch(), revision: "1" }
 
 const cancellation = Cancellation { day: time.date(Moment.epoch()), revision: "1" }
 
+fn hold_until(written: Str) -> Hold {
+  Hold { minute: clock.minute_of(at(written)), day: time.date(Moment.epoch()) }
+}
+
 fn entry_by(user_id: Str) -> LogEntry {
   LogEntry { at: Moment.epoch(), user_id, link_name: "Chair", what: "Running" }
 }
@@ -139,6 +143,12 @@ test "attendants update only their own lifts" {
   expect not is_allowed("ann", :visitor, db => db.reports.remove("chair"))
   expect not is_allowed("bo", :attendant, db => db.reports.put("chair", Report {}))
   expect not is_allowed("ann", :attendant, db => db.reports.put("other", Report {}))
+
+  hold = hold_until("16:10")
+  expect is_allowed("ann", :attendant, db => db.holds.put("chair", hold))
+  expect is_allowed("bo", :controller, db => db.holds.put("chair", hold))
+  expect not is_allowed("ann", :visitor, db => db.holds.put("chair", hold))
+  expect not is_allowed("bo", :attendant, db => db.holds.put("chair", hold))
 }
 
 test "only a controller can close or reopen anything" {

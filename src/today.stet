@@ -4,7 +4,7 @@ import tzdata
 import zone { LocalTime, Zone }
 import server/backend { Now }
 import ../share/resort { Bus, DepartureTime, Link }
-import ../share/status { BusStatus, Cancelled, LinkStatus }
+import ../share/status { BusStatus, Cancelled, HeldTime, LinkStatus }
 import ./areas
 import ./early_closing
 import ./state { EarlyClose, State, Wait }
@@ -57,6 +57,7 @@ fn status_of(db: State, id: Text, link: Link, day: Date) -> LinkStatus {
     wait_reported: wait?.reported,
     reported_close: early_closing.minute_on(report.early_close, day),
     ordered_close: early_closing.minute_on(order.early_close, day),
+    held_close: db.held_until(id, day),
   }
 }
 
@@ -101,7 +102,7 @@ pub spec fn is_resort_at(statuses: [LinkStatus], db: State, now: Moment) -> Bool
 }
 
 // It says all that's saved, and nothing that isn't. A stop or a closure counts whichever day it
-// began on, but a wait or an early closing only counts on its own day.
+// began on, but a wait, an early closing or a hold only counts on its own day.
 spec fn is_status_of(status: LinkStatus, db: State, id: Str, link: Link, day: Date) -> Bool {
   (report, order) = (db.reports.row(id), db.orders.row(id))
   status.id == id
@@ -114,6 +115,7 @@ spec fn is_status_of(status: LinkStatus, db: State, id: Str, link: Link, day: Da
     and is_wait_on(day, report?.wait, status)
     and is_closing_on(day, report?.early_close, status.reported_close)
     and is_closing_on(day, order?.early_close, status.ordered_close)
+    and status.held_close == held_on(day, db, id)
 }
 
 spec fn is_wait_on(day: Date, saved: Wait?, status: LinkStatus) -> Bool {
@@ -126,6 +128,10 @@ spec fn is_wait_on(day: Date, saved: Wait?, status: LinkStatus) -> Bool {
 
 spec fn is_closing_on(day: Date, saved: EarlyClose?, shown: Int?) -> Bool {
   if saved is some(early) and early.day == day { shown == early.minute } else { shown is none }
+}
+
+pub spec fn held_on(day: Date, db: State, id: Str) -> HeldTime? {
+  if db.holds.row(id) is some(hold) and hold.day == day { hold.minute } else { none }
 }
 
 // There's one status for each bus, and no others.

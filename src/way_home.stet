@@ -172,7 +172,8 @@ spec fn catches_link(leg: Leg, status: LinkStatus, ability: Ability) -> Bool {
     and is_usable(status, ability, leg.from_id, leg.to_id)
     and leg.boards == leg.reaches + status.wait
     and leg.arrives == leg.boards + status.link.minutes
-    and leg.boards < status.link.closes.hour * 60 + status.link.closes.minute
+    and leg.boards
+      < (status.held_close else (status.link.closes.hour * 60 + status.link.closes.minute))
     and (status.reported_close is none
       or (status.reported_close is some(reported) and leg.boards < reported))
     and (status.ordered_close is none

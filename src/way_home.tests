@@ -3,7 +3,7 @@
 import time { Date, TimeOfDay }
 import ../share/resort { Area, Bus, DepartureTime, Link }
 import ../share/status { Halt }
-import ./state { Cancellation, EarlyClose, Order, Report, State, Wait }
+import ./state { Cancellation, EarlyClose, Hold, Order, Report, State, Wait }
 import ./trips
 
 // With so few areas and times, these resorts are full of loops, ties and near misses.
@@ -22,6 +22,7 @@ pub data Way {
   minutes: Small,
   closes: Past,
   trouble: Trouble?,
+  held: (Small, Day)?,  // for that many minutes past `closes`, if it's a lift
 } where from != to
 
 type Village = Place where it is not :grat
@@ -64,6 +65,10 @@ pub fn resort_of(ways: [Way], lines: [Line], opens: Opens) -> State {
       closes: TimeOfDay.of(15, way.closes, 0) else never,
       is_two_way: way.means is :gondola,
     })
+
+    if way.held is some((minutes, day)) and way.means is :chairlift | :gondola {
+      db.holds.put(id, Hold { minute: three_pm + way.closes + minutes, day: day.date() })
+    }
 
     match way.trouble else continue {
       :stopped => db.reports.put(id, Report { stop: halt })
@@ -110,6 +115,7 @@ fn Way.ride(self, reaches: Int, ability: Ability) -> Int? {
   }
 
   var boards = reaches, closes: Int = @closes
+  if @held is some((minutes, :today)) and @means is :chairlift | :gondola { closes += minutes }
   match @trouble {
     some(:stopped | :closed) => return none
     some(:queue(minutes, :today)) => boards += minutes
@@ -130,7 +136,7 @@ fn first_arrival(
   home: Place,
 ) -> Int? {
   var standing = Set.of([(from, leave)])
-  for minute in leave..=25 {
+  for minute in leave..=30 {
     if standing.has((home, minute)) { return minute }
     for way in ways {
       arrives = way.ride(minute, ability) else continue
@@ -161,7 +167,7 @@ fn last_departure(
   from: Place,
   home: Place,
 ) -> Int? {
-  for leave in reverse opens..20 {
+  for leave in reverse opens..25 {
     if first_arrival(ways, lines, ability, from, leave, home) is not none {
       return three_pm + leave
     }
@@ -175,7 +181,13 @@ pub fn after_closing(ways: [Way], closed: Int, closes: Past?) -> List<Way> {
   var after = ways.map(it => copy it)
   if closes is some(early) {
     if after[closed].trouble is some(:ordered(_, _)) { after[closed].trouble = none }
-    after[closed].closes = min(ways[closed].closes, early)
+
+    // The order cuts a hold short, or leaves nothing of it.
+    usual = ways[closed].closes
+    after[closed].closes = min(usual, early)
+    if ways[closed].held is some((minutes, day)) {
+      after[closed].held = Small.of(min(minutes, early - usual)).map(left => (left, day))
+    }
   } else {
     after[closed].trouble = :closed
   }
