@@ -28,8 +28,10 @@ pub fn lift_to_report(db: State, tx: Tx, id: Str) -> Link {
 }
 
 // An attendant can cancel a reported closing, so a controller has to order theirs.
+pub fn gives_orders(tx: Tx) -> Bool { roles.with_rank(tx.role) is :controller }
+
 pub fn check_may_report_closing(tx: Tx) {
-  if roles.with_rank(tx.role) is :controller {
+  if gives_orders(tx) {
     fail calls.invalid("A controller's early closing has to be an order. Close it under Lifts.")
   }
 }

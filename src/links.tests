@@ -25,6 +25,11 @@ fn lift_to_add(controller: TestClient) -> Link {
   Link { name: "Peak chair", kind: :chairlift, from_id, to_id, minutes: 9, closes: at("16:00") }
 }
 
+pub fn set_usual_close(controller: TestClient, id: Str, written: Str) {
+  link = status_now(id).link
+  _ = controller.send(Server.links.update(id, Edit.of(link, Link { ..link, closes: at(written) })))
+}
+
 test "a controller adds, edits and removes a lift" with test_tabs {
   play(() => {
     controller = signed_in("controller")

@@ -8,6 +8,7 @@ import ./buses
 import ./cancellations
 import ./cut_offs
 import ./gates
+import ./holds
 import ./links
 import ./log
 import ./opening
@@ -36,6 +37,7 @@ pub fn add(edit router: backend.Router) {
   cancellations.add_routes(edit router)
   cut_offs.add_routes(edit router)
   gates.add_routes(edit router)
+  holds.add_routes(edit router)
   links.add_routes(edit router)
   log.add_routes(edit router)
   opening.add_routes(edit router)

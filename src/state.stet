@@ -247,7 +247,11 @@ pub State is saved_state.Stored {
     has_new_line = not log.all_changes(before.log, (_, old_entry, _) => old_entry is not none)
     tx.guard_rule("every report and order is logged", needs_no_line or has_new_line)
 
-    // So does a cancellation, when its departure is taken out of the timetable.
+    // A hold is only removed when its lift is, or that lift's usual time is edited.
+    only_ended = holds.all_changes(before.holds, (_, _, new_hold) => new_hold is none)
+    tx.guard_rule("every hold is logged", only_ended or has_new_line)
+
+    // A cancellation also goes when its departure is taken out of the timetable.
     only_dropped = cancellations.all_changes(before.cancellations, ((id, departs), _, _) => {
       not (buses.get(id) is some(bus) and bus.departures.any(it => it == departs))
     })

@@ -214,6 +214,14 @@ test "every report and order is logged" {
   })
 }
 
+test "every hold is logged" {
+  var before = sample_state()
+  expect not is_allowed_from(before, db => db.holds.put("chair", hold_until("16:10")))
+  before.holds.put("chair", hold_until("16:10"))
+  expect not is_allowed_from(before, db => db.holds.put("chair", hold_until("16:20")))
+  expect is_allowed_from(before, db => db.holds.remove("chair"))
+}
+
 test "every cancellation and restoring is logged" {
   before = sample_state()
   expect not is_allowed_from(before, db => db.cancellations.put(("post", 600), cancellation))

@@ -40,7 +40,7 @@ pub fn all_statuses(db: State, now: Moment) -> List<LinkStatus> {
   db.links.all().to_list().map(((id, link)) => status_of(db, id, link, day))
 }
 
-fn status_of(db: State, id: Text, link: Link, day: Date) -> LinkStatus {
+pub fn status_of(db: State, id: Text, link: Link, day: Date) -> LinkStatus {
   claim is_status_of(result, db, id, link, day)
 
   (report, order) = (db.report(id), db.order(id))

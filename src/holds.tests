@@ -1,0 +1,216 @@
+// The answers here were worked out by hand, from the tables in sample.stet. The numbered cases are
+// those of the ticket for holds.
+import calls { ExportCall }
+import tasks
+import server/scenarios { TestClient, anonymous, kill, start }
+import ./account { joined }
+import ./gates { close_early, restart }
+import ./links { set_usual_close }
+import ./main { play }
+import ./orders { order_early_close }
+import ./postings { attendant_of }
+import ./sample { open_resort }
+import ./today { status_now, wait_until }
+import ./trips
+import ./cut_offs
+
+with scenarios
+
+// Moves the closing time that the board shows now.
+pub fn press_hold(id: Str) -> ExportCall<()> {
+  Server.holds.hold(id, Seen.of(status_now(id).closes()))
+}
+
+// Returns the controller and Ann, who attends the Seelift.
+fn resort_at(written: Str) -> (TestClient, TestClient) {
+  people = (open_resort(), attendant_of("ann", ["seelift"]))
+  wait_until(written)
+  people
+}
+
+// The Seelift's condition and closing time.
+fn seelift() -> Text {
+  status = status_now("seelift")
+  minute = clock.minute_of(today.at_resort(Clock.now()).time)
+  "{status.condition_text(minute)}, {clock.text(status.closes())}"
+}
+
+// The last departure on Red, with buses off.
+fn trip(from_id: Str = "seeboden", home_id: Str = "arvenried") -> Text {
+  last = anonymous().send(Server.trips.plan(from_id, home_id, :red)).last else return "none"
+  "{clock.text(last.leaves)} to {clock.text(last.arrives)}"
+}
+
+fn logged(controller: TestClient) -> List<Text> {
+  controller.send(Server.log.latest()).map(line => "{line.link_name}: {line.what}, {line.who}")
+}
+
+// Returns why it was refused, having checked that nothing changed.
+fn refusal(controller: TestClient, sender: TestClient, call: ExportCall<()>) -> Text {
+  before = (controller.send(Server.today.statuses()), logged(controller))
+  sender.send(call) catch e {
+    expect (controller.send(Server.today.statuses()), logged(controller)) == before
+    return e.message
+  }
+
+  "accepted"
+}
+
+test "case 2: three holds are the most, and they last through a restart but not the night" {
+  play(() => {
+    (controller, ann) = resort_at("15:40")
+    for _ in 0..3 { ann.send(press_hold("seelift")) }
+    expect seelift() == "Open late, 16:15" and trip() == "16:14 to 16:41"
+    expect refusal(controller, ann, press_hold("seelift"))
+      == "Seelift can't be held more than 30 minutes past its usual 15:45."
+
+    kill()
+    start([])
+    expect trip() == "16:14 to 16:41"
+    wait_until("00:00")
+    expect status_now("seelift").held_close is none
+    wait_until("09:00")
+    expect seelift() == "Running, 15:45" and trip() == "15:44 to 16:11"
+    ann.send(press_hold("seelift"))
+    expect seelift() == "Open late, 15:55"
+  })
+}
+
+test "case 3: a hold moves an early closing, which ends once it reaches the usual time" {
+  play(() => {
+    (_, ann) = resort_at("14:50")
+    (early, shown, last, still_reported) = each(
+      ("15:00", "Closing early, 15:10", "15:09", true),
+      ("15:35", "Running, 15:45", "15:44", false),
+      ("15:40", "Open late, 15:50", "15:49", false),
+    )
+    ann.send(close_early("seelift", early))
+    ann.send(press_hold("seelift"))
+    expect seelift() == shown and trip().starts_with(last)
+    expect (status_now("seelift").reported_close is not none) == still_reported
+  })
+}
+
+test "a press that would pass the 30 minutes isn't cut short to fit" {
+  play(() => {
+    (controller, ann) = resort_at("15:30")
+    ann.send(close_early("seelift", "15:36"))
+    for _ in 0..3 { ann.send(press_hold("seelift")) }
+    expect seelift() == "Open late, 16:06"
+    expect refusal(controller, controller, press_hold("seelift")).contains("more than 30 minutes")
+  })
+}
+
+test "case 6: a controller's hold only helps until another lift decides the departure" {
+  play(() => {
+    (controller, _) = resort_at("15:10")
+    expect trip("gletschersee", "sankt_luzi").starts_with("15:14")
+    controller.send(press_hold("eislift"))
+    expect status_now("eislift").closes() == 15 * 60 + 25
+    expect trip("gletschersee", "sankt_luzi").starts_with("15:19")
+
+    village = copy controller.send(Server.cut_offs.board(:red)).villages[1]
+    row = village.cut_offs.first_where(it => it.name == "Gletschersee") else never
+    expect village.name == "Sankt Luzi" and row.leave_by == 15 * 60 + 19
+    expect row.bottleneck?.name == "Firnbahn"
+  })
+}
+
+test "case 8: a hold is refused once the closing minute has come" {
+  play(() => {
+    (written, reply) = each(
+      ("15:44", "accepted"),
+      ("15:45", "Seelift closed at 15:45, so it's too late to hold it."),
+    )
+    (controller, ann) = resort_at(written)
+    expect refusal(controller, ann, press_hold("seelift")) == reply
+  })
+}
+
+test "case 8: a hold is refused from the wrong person, for a run, and while stopped or closed" {
+  play(() => {
+    cy = joined("cy")
+    (controller, ann) = resort_at("15:40")
+    expect refusal(controller, ann, press_hold("gratlift")).starts_with("That isn't one of your")
+    expect refusal(controller, cy, press_hold("seelift")).starts_with("That isn't one of your")
+    expect anonymous().send(press_hold("seelift")) fails e and e.kind is :signed_out
+    expect refusal(controller, controller, press_hold("waldweg"))
+      == "Waldweg is a run, and has no gate."
+    expect controller.send(Server.holds.hold("bus_2", Seen.of(0))) fails e and e.kind is :not_found
+
+    ann.send(Server.gates.report_stopped("seelift", :wind))
+    expect refusal(controller, ann, press_hold("seelift"))
+      == "Seelift is stopped, so it can't be held."
+    ann.send(restart("seelift"))
+    controller.send(Server.orders.close("seelift", :wind))
+    expect refusal(controller, ann, press_hold("seelift"))
+      == "The controller has closed Seelift, so it can't be held."
+  })
+}
+
+test "case 8: no hold goes past 23:59" {
+  play(() => {
+    (controller, ann) = resort_at("15:40")
+    set_usual_close(controller, "seelift", "23:50")
+    expect refusal(controller, ann, press_hold("seelift")) == "Seelift can't be held past 23:59."
+    set_usual_close(controller, "seelift", "23:49")
+    ann.send(press_hold("seelift"))
+    expect seelift() == "Open late, 23:59"
+    expect refusal(controller, ann, press_hold("seelift")) == "Seelift can't be held past 23:59."
+  })
+}
+
+test "an attendant can hold a lift up to the controller's closing, and only a controller past it" {
+  play(() => {
+    (controller, ann) = resort_at("14:50")
+    controller.send(order_early_close("seelift", "15:25"))
+    ann.send(close_early("seelift", each("15:15", "15:25")))
+    if seelift() == "Closing early, 15:15" { ann.send(press_hold("seelift")) }
+    expect refusal(controller, ann, press_hold("seelift"))
+      == "The controller is closing Seelift at 15:25. Ask the controller to hold it."
+
+    controller.send(press_hold("seelift"))
+    expect seelift() == "Closing early, 15:35"
+    expect refusal(controller, ann, press_hold("seelift")).contains("closing Seelift at 15:35")
+    controller.send(press_hold("seelift"))
+    expect seelift() == "Running, 15:45" and status_now("seelift").ordered_close is none
+    ann.send(press_hold("seelift"))
+    expect seelift() == "Open late, 15:55"
+  })
+}
+
+test "an attendant's early closing that a controller holds becomes an order" {
+  play(() => {
+    (controller, ann) = resort_at("14:50")
+    ann.send(close_early("seelift", "15:00"))
+    if each(true, false) {
+      controller.send(order_early_close("seelift", each("15:05", "15:30")))
+    }
+
+    controller.send(press_hold("seelift"))
+    after = status_now("seelift")
+    expect after.ordered_close == 15 * 60 + 10 and after.reported_close is none
+    ann.send(close_early("seelift", none))
+    expect seelift() == "Closing early, 15:10"
+  })
+}
+
+test "when three people hold it at once, it moves once, and a wait beside them isn't lost" {
+  play(() => {
+    (controller, ann) = resort_at("15:40")
+    bo = attendant_of("bo", ["seelift"])
+    acts = [
+      (copy ann, press_hold("seelift")),
+      (bo, press_hold("seelift")),
+      (copy controller, press_hold("seelift")),
+      (ann, Server.gates.report_wait("seelift", 5)),
+    ]
+
+    simulate(only: [], () => {
+      replies = tasks.map_index(acts.size, i => acts[i].0.post_call(acts[i].1))
+      expect replies[..3].count(reply => reply.status() == 200) == 1
+      expect seelift() == "Open late, 15:55" and status_now("seelift").wait == 5
+      expect logged(controller).count(line => line.contains("Held until")) == 1
+    })
+  })
+}
