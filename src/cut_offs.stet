@@ -167,8 +167,9 @@ export query if_closed_early(
   id: Text,
   closes: TimeOfDay,
 ) -> Warning {
+  spec saved_hold = today.held_on(today.at_resort(now).date, db, id)
   claim succeeds
-    == (db.links.row(id) is some(link) and early_closing.may_replace(none, none, closes, link, now))
+    == (db.links.row(id) is some(link) and early_closing.may_replace(none, none, closes, link, saved_hold, now))
   claim if succeeds {
     is_warning(
       result,
@@ -178,7 +179,8 @@ export query if_closed_early(
     )
   }
 
-  minute = early_closing.checked_minute(closes, links.find(db, id), now)
+  held = today.held_until(db, id, today.at_resort(now).date)
+  minute = early_closing.checked_minute(closes, links.find(db, id), held, now)
   warning_if(db, now, with_order(today.all_statuses(db, now), id, minute))
 }
 

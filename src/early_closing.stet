@@ -1,8 +1,9 @@
-// Closing a lift or a run before its usual time, for one day.
+// Closing a lift or a run before its usual time, or the time that it's held until, for one day.
 import calls { Seen }
 import time { Date, TimeOfDay }
 import ../share/clock
 import ../share/resort { Link }
+import ../share/status { HeldTime }
 import ./state { EarlyClose }
 import ./today
 
@@ -18,9 +19,10 @@ pub fn replace(
   seen: Seen<Int?>,
   closes: TimeOfDay?,
   link: Link,
+  held: HeldTime?,
   now: Moment,
 ) -> EarlyClose? {
-  claim succeeds == may_replace(saved, seen.value, closes, link, now)
+  claim succeeds == may_replace(saved, seen.value, closes, link, held, now)
   claim if succeeds { result == asked_for(closes, now) }
 
   local = today.at_resort(now)
@@ -29,17 +31,22 @@ pub fn replace(
     message: "Someone has just changed when {link.name} closes. Check it, and try again.",
   )
 
-  EarlyClose { day: local.date, minute: checked_minute(try closes, link, now) }
+  EarlyClose { day: local.date, minute: checked_minute(try closes, link, held, now) }
 }
 
 // Fails with the reason, if it's no time for an early closing.
-pub fn checked_minute(closes: TimeOfDay, link: Link, now: Moment) -> Int {
+pub fn checked_minute(closes: TimeOfDay, link: Link, held: HeldTime?, now: Moment) -> Int {
   (minute, usual) = (clock.minute_of(closes), clock.minute_of(link.closes))
   if minute < clock.minute_of(today.at_resort(now).time) {
     fail calls.invalid("{clock.text(minute)} has already passed.", field: "closes")
   }
 
-  if minute >= usual {
+  if held is some(until) {
+    if minute >= until {
+      reason = "It's held until {clock.text(until)}, so choose an earlier time."
+      fail calls.invalid(reason, field: "closes")
+    }
+  } else if minute >= usual {
     fail calls.invalid("Choose a time before the usual {clock.text(usual)}.", field: "closes")
   }
 
@@ -61,17 +68,18 @@ pub spec fn asked_for(closes: TimeOfDay?, now: Moment) -> EarlyClose? {
 }
 
 // The sender has seen today's early closing, if there is one, and any new one is from this minute
-// on and before the usual time.
+// on and before the held time, or else the usual one.
 pub spec fn may_replace(
   saved: EarlyClose?,
   seen: Int?,
   closes: TimeOfDay?,
   link: Link,
+  held: HeldTime?,
   now: Moment,
 ) -> Bool {
   local = today.at_resort(now)
   seen == (if saved?.day == local.date { saved?.minute } else { none })
     and if closes is some(at) {
-      clock.minute_of(local.time) <= clock.minute_of(at) < clock.minute_of(link.closes)
+      clock.minute_of(local.time) <= clock.minute_of(at) < (held else clock.minute_of(link.closes))
     }
 }

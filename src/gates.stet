@@ -78,7 +78,8 @@ export mutation report_wait(edit db: State, edit tx: Tx, id: Text, minutes: Wait
   log.record(edit db.log, edit tx, lift.name, "Wait of {minutes} min")
 }
 
-// With no time, the lift goes back to its usual hours, which is all that a controller can do here.
+// With no time, the lift goes back to its usual or held time, which is all that a controller can
+// do here.
 export mutation report_early_close(
   edit db: State,
   edit tx: Tx,
@@ -96,6 +97,7 @@ export mutation report_early_close(
         seen.value,
         closes,
         link,
+        today.held_on(today.at_resort(old tx.now).date, old db, id),
         old tx.now,
       )
       and not puts_off(asked, old db.order(id).early_close))
@@ -108,7 +110,8 @@ export mutation report_early_close(
   lift = access.lift_to_report(db, tx, id)
   if closes is not none { access.check_may_report_closing(tx) }
   report = db.report(id)
-  early_close = early_closing.replace(report.early_close, seen, closes, lift, tx.now)
+  held = today.held_until(db, id, today.at_resort(tx.now).date)
+  early_close = early_closing.replace(report.early_close, seen, closes, lift, held, tx.now)
   if early_close is some(wanted)
       and early_closing.minute_on(db.order(id).early_close, wanted.day) is some(ordered)
       and wanted.minute > ordered {

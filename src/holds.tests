@@ -1,11 +1,13 @@
 // The answers here were worked out by hand, from the tables in sample.stet. The numbered cases are
 // those of the ticket for holds.
-import calls { ExportCall }
+import calls { Edit, ExportCall }
 import tasks
 import server/scenarios { TestClient, anonymous, kill, start }
+import ../share/clock { at }
+import ../share/resort { Link }
 import ./account { joined }
 import ./gates { close_early, restart }
-import ./links { set_usual_close }
+import ./links { SavedLink, set_usual_close }
 import ./main { play }
 import ./orders { order_early_close }
 import ./postings { attendant_of }
@@ -98,6 +100,74 @@ test "a press that would pass the 30 minutes isn't cut short to fit" {
     for _ in 0..3 { ann.send(press_hold("seelift")) }
     expect seelift() == "Open late, 16:06"
     expect refusal(controller, controller, press_hold("seelift")).contains("more than 30 minutes")
+  })
+}
+
+test "case 5: the held time stands in for the usual one, until that's edited" {
+  play(() => {
+    (controller, ann) = resort_at("15:40")
+    for _ in 0..2 { ann.send(press_hold("seelift")) }
+    too_late = "It's held until 16:05, so choose an earlier time."
+    expect refusal(controller, ann, close_early("seelift", "16:05")) == too_late
+    ann.send(close_early("seelift", "15:50"))
+    expect seelift() == "Closing early, 15:50" and trip().starts_with("15:49")
+    ann.send(close_early("seelift", none))
+    expect seelift() == "Open late, 16:05" and trip().starts_with("16:04")
+
+    // The same goes for a controller's, and for its warning.
+    expect refusal(controller, controller, order_early_close("seelift", "16:05")) == too_late
+    expect controller.send(Server.cut_offs.if_closed_early("seelift", at("16:05"))) fails e
+      and e.message == too_late
+    _ = controller.send(Server.cut_offs.if_closed_early("seelift", at("16:04")))
+    controller.send(order_early_close("seelift", "15:45"))
+    expect seelift() == "Closing early, 15:45"
+    controller.send(order_early_close("seelift", none))
+    expect seelift() == "Open late, 16:05"
+
+    set_usual_close(controller, "seelift", "15:48")
+    expect seelift() == "Running, 15:48" and trip().starts_with("15:47")
+    set_usual_close(controller, "seelift", "15:45")
+    expect seelift() == "Running, 15:45"
+  })
+}
+
+test "holding an early closing doesn't shorten an earlier hold, and can pass it" {
+  play(() => {
+    (_, ann) = resort_at("15:40")
+    for _ in 0..2 { ann.send(press_hold("seelift")) }
+    ann.send(close_early("seelift", "15:50"))
+    ann.send(press_hold("seelift"))
+    expect seelift() == "Closing early, 16:00"
+    (next, shown) = each((close_early("seelift", none), "16:05"), (press_hold("seelift"), "16:10"))
+    ann.send(next)
+    expect seelift() == "Open late, {shown}"
+  })
+}
+
+test "yesterday's hold doesn't allow a later early closing" {
+  play(() => {
+    (controller, ann) = resort_at("15:40")
+    ann.send(press_hold("seelift"))
+    wait_until("15:00")
+    expect refusal(controller, ann, close_early("seelift", "15:50"))
+      == "Choose a time before the usual 15:45."
+  })
+}
+
+test "a hold outlasts a stop and any other edit, and goes with its lift" {
+  play(() => {
+    (controller, ann) = resort_at("15:40")
+    ann.send(press_hold("seelift"))
+    ann.send(Server.gates.report_stopped("seelift", :wind))
+    expect seelift() == "Stopped, 15:55" and trip() == "none"
+    ann.send(restart("seelift"))
+
+    link = status_now("seelift").link
+    edited = Link { ..link, name: "Seesessel", minutes: 8 }
+    _ = controller.send(Server.links.update("seelift", Edit.of(link, edited)))
+    expect seelift() == "Open late, 15:55" and trip() == "15:54 to 16:22"
+    controller.send(Server.links.remove(Seen.of(SavedLink { id: "seelift", link: edited })))
+    expect trip() == "none"
   })
 }
 

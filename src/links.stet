@@ -50,6 +50,7 @@ export mutation remove(_: Staff, edit db: State, seen: Seen<SavedLink>) {
   db.links.remove(id)
   db.reports.remove(id)
   db.orders.remove(id)
+  db.holds.remove(id)
   postings.remove_all_at(edit db.postings, id)
 }
 
@@ -61,6 +62,9 @@ pub fn save(edit db: State, id: Str, link: Link) -> Link {
   }
 
   check_name_is_free(db, id, link.name)
+
+  // A hold was measured from the usual time, so it ends with that.
+  if db.links.get(id)?.closes != link.closes { db.holds.remove(id) }
   db.links.put(id, link)
   link
 }

@@ -8,6 +8,7 @@ import ./early_closing
 import ./links
 import ./log
 import ./state { Order, State }
+import ./today
 
 export mutation close(_: Staff, edit db: State, edit tx: Tx, id: Text, reason: Reason) {
   claim succeeds == (old db.links.row(id) is not none)
@@ -65,6 +66,7 @@ export mutation close_early(
         seen.value,
         closes,
         saved,
+        today.held_on(today.at_resort(old tx.now).date, old db, id),
         old tx.now,
       ))
   claim if succeeds {
@@ -74,7 +76,8 @@ export mutation close_early(
   claim if succeeds { log.has_new_line(db, old db, old tx, id) }
 
   (link, order) = (links.find(db, id), db.order(id))
-  early_close = early_closing.replace(order.early_close, seen, closes, link, tx.now)
+  held = today.held_until(db, id, today.at_resort(tx.now).date)
+  early_close = early_closing.replace(order.early_close, seen, closes, link, held, tx.now)
   db.orders.put(id, Order { ..order, early_close })
   log.record(
     edit db.log,

@@ -5,6 +5,7 @@ import server/private_rows { Private }
 import server/saved_state
 import server/store
 import ../share/clock
+import ../share/holding
 import ../share/journey { Ability }
 import ../share/resort { Area, Bus, Link }
 import ../share/status { Halt, HeldTime, WaitMinutes }
@@ -83,9 +84,11 @@ pub fn State.is_village(self, id: Str) -> Bool { @areas.get(id)?.is_village == t
 pub fn State.report(self, lift_id: Str) -> Report { @reports.get(lift_id) else Report {} }
 pub fn State.order(self, link_id: Str) -> Order { @orders.get(link_id) else Order {} }
 
-pub fn State.held_until(self, lift_id: Str, day: Date) -> HeldTime? {
-  hold = try @holds.get(lift_id)
-  if hold.day == day { hold.minute } else { none }
+// It has no hold, or one that's past its usual time by no more than the limit.
+fn State.hold_fits(self, lift_id: Str) -> Bool {
+  hold = @holds.get(lift_id) else return true
+  lift = @links.get(lift_id) else return false
+  0 < hold.minute - clock.minute_of(lift.closes) <= holding.most_minutes_late
 }
 
 // A run that does would send people home by a way that isn't there. A lift may go either way.
@@ -261,7 +264,7 @@ pub State is saved_state.Stored {
 
   // This also runs after every change, and a release tests it on the rows that it starts with.
   fn invariants(before: State, after: State, edit checks: saved_state.Checks) {
-    State { areas, links, buses, .. } = after
+    State { areas, links, buses, holds, .. } = after
 
     ends_exist = links.all_new_values(before.links, link => link.from_id, id => areas.has(id))
       and links.all_new_values(before.links, link => link.to_id, id => areas.has(id))
@@ -284,5 +287,13 @@ pub State is saved_state.Stored {
 
     kept_villages = checks.keeps_rule("every bus joins two villages", ends_are_villages)
     proved require kept_villages
+
+    holds_fit = holds.all_changes(before.holds, (id, _, _) => after.hold_fits(id))
+      and links.all_changes(before.links, (id, old_link, new_link) => {
+        old_link?.closes == new_link?.closes or after.hold_fits(id)
+      })
+
+    kept_holds = checks.keeps_rule("a hold is at most 30 minutes past the usual time", holds_fit)
+    proved require kept_holds
   }
 }

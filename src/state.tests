@@ -151,6 +151,24 @@ test "attendants update only their own lifts" {
   expect not is_allowed("bo", :attendant, db => db.holds.put("chair", hold))
 }
 
+test "a hold is at most 30 minutes past the usual time" {
+  for (written, fits) in [("16:00", false), ("16:01", true), ("16:30", true), ("16:31", false)] {
+    expect is_allowed("bo", :controller, db => db.holds.put("chair", hold_until(written))) == fits
+  }
+
+  // Here it's the lift that changes, and not its hold.
+  var before = sample_state()
+  before.holds.put("chair", hold_until("16:30"))
+  lift = lift_between("foot", "top")
+  expect is_allowed_from(before, db => db.links.put("chair", Link { ..lift, minutes: 9 }))
+  expect not is_allowed_from(before, db => db.links.put("chair", Link {
+    ..lift,
+    closes: at("15:59"),
+  }))
+
+  expect not is_allowed_from(before, db => db.links.remove("chair"))
+}
+
 test "only a controller can close or reopen anything" {
   expect needs_controller(db => db.orders.remove("chair"))
   expect needs_controller(db => db.orders.put("chair", Order {}))

@@ -57,8 +57,14 @@ pub fn status_of(db: State, id: Text, link: Link, day: Date) -> LinkStatus {
     wait_reported: wait?.reported,
     reported_close: early_closing.minute_on(report.early_close, day),
     ordered_close: early_closing.minute_on(order.early_close, day),
-    held_close: db.held_until(id, day),
+    held_close: held_until(db, id, day),
   }
+}
+
+// A hold counts only on its day.
+pub fn held_until(db: State, id: Str, day: Date) -> HeldTime? {
+  hold = try db.holds.get(id)
+  if hold.day == day { hold.minute } else { none }
 }
 
 export query buses(db: State, now: Now) -> List<BusStatus> by anyone {
