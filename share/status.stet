@@ -63,6 +63,12 @@ pub fn LinkStatus.closes(self) -> Int {
   min(latest, min(@reported_close else latest, @ordered_close else latest))
 }
 
+// The time that it would have closed at, but for an early closing or else a hold.
+pub fn LinkStatus.replaced_close(self) -> Int? {
+  if @closes() < @latest_close() { return @latest_close() }
+  if @held_close is none { none } else { @usual_close() }
+}
+
 pub table Condition | title: Str           | tone: Literal | is_open: Bool {
   closed            | "Closed"             | "danger"      | false
   stopped           | "Stopped"            | "danger"      | false

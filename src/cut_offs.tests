@@ -95,7 +95,7 @@ test "before closing something, a controller is told whom that would strand" wit
   })
 }
 
-fn warning(tab: BrowserTab, within: Str = "dialog") -> List<Text> {
+pub fn warning(tab: BrowserTab, within: Str = "dialog") -> List<Text> {
   tab.texts(css("{within} .losses h3, {within} .losses li"))
 }
 

@@ -2,7 +2,8 @@
 // those of the ticket for holds.
 import calls { Edit, ExportCall }
 import tasks
-import server/scenarios { TestClient, anonymous, kill, start }
+import test_tabs { BrowserTab, css, in_row, open_tab }
+import server/scenarios { TestClient, anonymous, becomes_true, kill, start, wait }
 import ../share/clock { at }
 import ../share/resort { Link }
 import ./account { joined }
@@ -12,9 +13,9 @@ import ./main { play }
 import ./orders { order_early_close }
 import ./postings { attendant_of }
 import ./sample { open_resort }
-import ./today { status_now, wait_until }
-import ./trips
-import ./cut_offs
+import ./today { board_row, status_now, wait_until }
+import ./trips { answer }
+import ./cut_offs { even_with_buses, warning }
 
 with scenarios
 
@@ -282,5 +283,141 @@ test "when three people hold it at once, it moves once, and a wait beside them i
       expect seelift() == "Open late, 15:55" and status_now("seelift").wait == 5
       expect logged(controller).count(line => line.contains("Held until")) == 1
     })
+  })
+}
+
+// ## Through the page
+
+const button = "Hold 10 more minutes"
+
+fn closing_shown(gate: BrowserTab) -> Text {
+  "Closes {gate.texts(css(".gate-part:last-child h3 > *")).join(" ")}"
+}
+
+test "case 1: a hold asks first, and then every open page follows it" with test_tabs {
+  play(() => {
+    (controller, ann) = resort_at("15:40")
+    gate = ann.open_tab("/gates")
+    visitor = open_tab("/?from=seeboden&home=arvenried&runs=red", browser: "phone")
+    board = open_tab("/lifts", browser: "kiosk")
+    gate.click(button)
+    expect gate.is_visible("Hold Seelift open until 15:55?")
+    gate.click("Cancel")
+    expect seelift() == "Running, 15:45" and logged(controller).is_empty()
+
+    gate.click(button)
+    gate.click("Hold it")
+    expect closing_shown(gate) == "Closes 15:55 usually 15:45"
+    expect becomes_true(5s, () => answer(visitor).starts_with("Leave Seeboden by 15:54"))
+    expect visitor.has_text(css("main"), "Closes 15:55") and visitor.has_text(css("main"), "16:21")
+    expect trip() == "15:54 to 16:21" and trip("mittelgrat").starts_with("15:47")
+    open_late = "Seelift Open late Seeboden → Gamshorn – 7 min 15:45 15:55"
+    expect becomes_true(5s, () => board_row(board, "Seelift") == open_late)
+
+    office = controller.open_tab("/cut-offs?runs=red")
+    expect office.texts(css("[aria-label='Arvenried'] li", showing: "Mittelgrat"))
+      == ["15:47 Mittelgrat Seelift closes 15:55 7 min left"]
+    expect office.texts(css(".log tbody tr")) == ["2027-03-01 15:40 Seelift Held until 15:55 ann"]
+
+    for tab in [gate, visitor, office] { tab.close() }
+    wait_until("15:54")
+    expect board_row(board, "Seelift") == open_late
+    wait(62s)
+    expect board_row(board, "Seelift").starts_with("Seelift Closed for the day")
+  })
+}
+
+test "case 4: of two who are asked about the same time, the second is refused" with test_tabs {
+  play(() => {
+    (controller, ann) = resort_at("15:40")
+    (first, second) = (ann.open_tab("/gates"), attendant_of("bo", ["seelift"]).open_tab("/gates"))
+    for gate in [copy first, copy second] {
+      gate.click(button)
+      expect gate.is_visible("Hold Seelift open until 15:55?")
+    }
+
+    first.click("Hold it")
+    wait(each(0s, 5s))  // After that long, the card behind Bo's question has the new time.
+    second.click("Hold it")
+    expect second.has_text(css("body"), "Seelift's closing time has changed to 15:55.")
+    expect seelift() == "Open late, 15:55"
+    expect logged(controller) == ["Seelift: Held until 15:55, ann"]
+
+    // Once he has seen that, his next press counts.
+    expect becomes_true(5s, () => closing_shown(second).starts_with("Closes 15:55"))
+    second.click(button)
+    expect second.is_visible("Hold Seelift open until 16:05?")
+    second.click("Hold it")
+    expect seelift() == "Open late, 16:05"
+  })
+}
+
+test "case 7: the warning before a closing counts the hold" with test_tabs {
+  play(() => {
+    (controller, ann) = resort_at("15:40")
+    ann.send(press_hold("seelift"))
+    wait_until("15:50")
+    tab = controller.open_tab("/lifts")
+    tab.click("Close or reopen Seelift")
+    expect warning(tab) == ["From Arvenried", "For Blue, Red and Black: Seeboden"]
+    expect tab.texts(css(".bus-losses strong")) == ["Even with buses"]
+    expect even_with_buses(tab).is_empty()
+    expect tab.is_visible("It usually closes at 15:45. Today it's been held until 15:55.")
+  })
+}
+
+test "a gate follows holds and early closings in turn, and says why a press won't do"
+    with test_tabs {
+  play(() => {
+    (_, ann) = resort_at("15:40")
+    (gate, board) = (ann.open_tab("/gates"), open_tab("/lifts", browser: "phone"))
+    for _ in 0..3 {
+      gate.click(button)
+      gate.click("Hold it")
+    }
+
+    gate.click(button)
+    expect gate.has_text(css("body"), "can't be held more than 30 minutes past its usual 15:45.")
+    expect not gate.is_visible("Hold it")
+
+    gate.type("Closing early today at", "15:50")
+    gate.click("Close early")
+    gate.click(button)
+    gate.click("Hold it")
+    expect closing_shown(gate) == "Closes 16:00 usually 15:45"
+    expect gate.is_visible("Without an early closing, it's held until 16:15.")
+    early = "Seelift Closing early Seeboden → Gamshorn – 7 min 16:15 16:00"
+    expect becomes_true(5s, () => board_row(board, "Seelift") == early)
+
+    gate.click("Cancel the closing at 16:00")
+    gate.click("Keep it open")
+    expect closing_shown(gate) == "Closes 16:15 usually 15:45"
+  })
+}
+
+test "a controller has the button on every lift, and can hold their own order" with test_tabs {
+  play(() => {
+    (controller, ann) = resort_at("14:50")
+    controller.send(order_early_close("seelift", "15:00"))
+    (gate, office) = (ann.open_tab("/gates"), controller.open_tab("/gates"))
+    gate.click(button)
+    expect gate.has_text(css("body"), "Ask the controller to hold it.")
+    expect office.count(css(".gate button", text: button)) == 10
+    office.click(in_row("Seelift", button))
+    office.click("Hold it")
+    expect seelift() == "Closing early, 15:10"
+  })
+}
+
+test "a hold that's sent twice only counts once" with test_tabs {
+  play(() => {
+    (controller, ann) = resort_at("15:40")
+    gate = ann.open_tab("/gates")
+    gate.click(button)
+    gate.set_network(each(:lost_reply(1), :late_request(5s), :repeat(5s)))
+    gate.click("Hold it")
+    wait(45s)
+    expect seelift() == "Open late, 15:55" and logged(controller).size == 1
+    expect not gate.has_text(css("body"), "has changed")
   })
 }

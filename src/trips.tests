@@ -190,7 +190,7 @@ test "a route doesn't take a cancelled bus, even after a restart, until the next
 
 // ## Through the page
 
-fn answer(tab: BrowserTab) -> Text { tab.texts(css(".answer")).join("") }
+pub fn answer(tab: BrowserTab) -> Text { tab.texts(css(".answer")).join("") }
 
 test "a visitor chooses their places, and sees the last departure and its route" with test_tabs {
   play(() => {

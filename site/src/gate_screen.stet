@@ -1,11 +1,13 @@
 // An attendant's lifts, with buttons that are big enough for gloves.
-import calls
+import calls { Seen }
 import icons { Icon }
 import widgets/relative_time { RelativeTime }
 import ../../share/clock
+import ../../share/holding
 import ../../share/status { Halt, LinkStatus, Reason }
 import ../../src/account
 import ../../src/gates
+import ../../src/holds
 import ../../src/orders
 import ../../src/today
 import ./condition_badge { ConditionBadge }
@@ -56,7 +58,7 @@ view Gate(lift: LinkStatus, minute: Int, gives_orders: Bool) {
       </button>
     }
     <WaitReport lift={lift}/>
-    <EarlyClosing lift={lift} gives_orders={gives_orders}/>
+    <Closing lift={lift} minute={minute} gives_orders={gives_orders}/>
   </article>
 }
 
@@ -129,18 +131,22 @@ view WaitReport(lift: LinkStatus) {
   </div>
 }
 
-// A controller's is an order, so that an attendant can't cancel it.
-view EarlyClosing(lift: LinkStatus, gives_orders: Bool) {
+// A controller's early closing is an order, so that an attendant can't cancel it.
+view Closing(lift: LinkStatus, minute: Int, gives_orders: Bool) {
   live report_decision = calls.deciding_on(lift.reported_close)
   live order_decision = calls.deciding_on(lift.ordered_close)
 
   <div class="gate-part">
     <h3>
       "Closes " <strong>{clock.text(lift.closes())}</strong>
-      if lift.closes() < lift.usual_close() {
+      if lift.closes() != lift.usual_close() {
         <small>"usually {clock.text(lift.usual_close())}"</small>
       }
     </h3>
+    <HoldButton lift={lift} minute={minute} gives_orders={gives_orders}/>
+    if lift.held_close is some(held) and lift.closes() < held {
+      <p class="muted">"Without an early closing, it's held until {clock.text(held)}."</p>
+    }
     if lift.ordered_close is some(ordered) {
       <p class="muted">"The controller has ordered it closed by {clock.text(ordered)}."</p>
     }
@@ -181,4 +187,18 @@ view EarlyClosing(lift: LinkStatus, gives_orders: Bool) {
       </button>
     }
   </div>
+}
+
+view HoldButton(lift: LinkStatus, minute: Int, gives_orders: Bool) {
+  fn hold() {
+    // The card may change while the question is open, so this keeps the time that it was about.
+    seen = Seen.of(lift.closes())
+    until = holding.next_close(lift, minute, gives_orders)
+    if await reopening.confirm_holding(lift, until) { await Server.holds.hold(lift.id, seen) }
+  }
+
+  <button on.click={await hold()}>
+    <Icon name={icons.clock_plus}/>
+    "Hold {holding.minutes_per_press} more minutes"
+  </button>
 }

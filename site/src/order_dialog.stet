@@ -84,6 +84,7 @@ view CloseEarly(status: LinkStatus, on.done) {
   <EarlyOrderForm status={status} label="Close early today at" on.done={await on.done()}/>
   <p class="muted">
     "It usually closes at {clock.text(status.usual_close())}."
+    if status.held_close is some(held) { " Today it's been held until {clock.text(held)}." }
     if status.reported_close is some(reported) {
       " Its gate has reported that it will close at {clock.text(reported)}."
     }

@@ -118,8 +118,8 @@ view BoardCell(status: LinkStatus, field: Str, minute: Int) {
     }
     "minutes" => "{status.link.minutes} min"
     else => {
-      if status.closes() < status.usual_close() {
-        <del>{clock.text(status.usual_close())}</del> " "
+      if status.replaced_close() is some(replaced) {
+        <del>{clock.text(replaced)}</del> " "
       }
       "{clock.text(status.closes())}"
     }
