@@ -6,14 +6,18 @@ import ./status { HeldTime, LinkStatus }
 pub const minutes_per_press = 10
 pub const most_minutes_late = 30
 
-// Returns the closing time that one press would give, or fails with the reason why it can't be held.
+// Returns the closing time that one press would give, or fails with the reason why it can't be
+// held.
 pub fn next_close(lift: LinkStatus, minute: Size, gives_orders: Bool) -> HeldTime {
   (name, closes, usual) = (lift.link.name, lift.closes(), lift.usual_close())
   if lift.closure is not none {
     fail calls.invalid("The controller has closed {name}, so it can't be held.")
   }
 
-  if lift.stop is not none { fail calls.invalid("{name} is stopped, so it can't be held.") }
+  if lift.stop is not none {
+    fail calls.invalid("{name} is stopped, so it can't be held.")
+  }
+
   if minute >= closes {
     fail calls.invalid("{name} closed at {clock.text(closes)}, so it's too late to hold it.")
   }

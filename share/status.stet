@@ -37,8 +37,8 @@ pub data LinkStatus {
   stop: Halt? = none,     // from the gate
   wait: WaitMinutes = 0,
   wait_reported: Moment? = none,
-  reported_close: Int? = none,  // an early closing that an attendant has reported
-  ordered_close: Int? = none,   // and one that a controller has ordered
+  reported_close: Int? = none,   // an early closing that an attendant has reported
+  ordered_close: Int? = none,    // and one that a controller has ordered
   held_close: HeldTime? = none,  // a hold past the usual time
 }
 

@@ -169,7 +169,8 @@ export query if_closed_early(
 ) -> Warning {
   spec saved_hold = today.held_on(today.at_resort(now).date, db, id)
   claim succeeds
-    == (db.links.row(id) is some(link) and early_closing.may_replace(none, none, closes, link, saved_hold, now))
+    == (db.links.row(id) is some(link)
+      and early_closing.may_replace(none, none, closes, link, saved_hold, now))
   claim if succeeds {
     is_warning(
       result,

@@ -126,7 +126,7 @@ export mutation report_early_close(
 // ## What the claims mean
 
 // It's a lift, and the report comes from one of its attendants or from a controller.
-spec fn is_at_gate(db: State, tx: Tx, id: Str) -> Bool {
+pub spec fn is_at_gate(db: State, tx: Tx, id: Str) -> Bool {
   db.links.row(id)?.kind.difficulty == 0
     and (tx.role >= Role.controller.rank()
       or (tx.role >= Role.attendant.rank() and db.postings.row((id, tx.user_id)) is not none))

@@ -1,15 +1,44 @@
 // Holding a lift open for stragglers.
 import calls { Seen }
+import time { Date }
 import server/backend { Tx }
 import ../share/clock
 import ../share/holding
+import ../share/status { LinkStatus }
 import ./access
+import ./gates
 import ./log
+import ./roles { Role }
 import ./state { EarlyClose, Hold, Order, Report, State }
 import ./today
 
 // `seen` is the closing time that the card showed, so two presses at once only move it once.
 export mutation hold(edit db: State, edit tx: Tx, id: Text, seen: Seen<Int>) {
+  spec before = shown(old db, id, old tx.now)
+  claim succeeds
+    == (gates.is_at_gate(old db, old tx, id)
+      and before is some(was)
+      and may_hold(was, seen.value, old tx))
+  claim if succeeds {
+    before is some(was) and shown(db, id, old tx.now) is some(held) and is_held(held, was)
+  }
+
+  claim if succeeds { changes_only_closing_times(db, old db, id) }
+  claim if succeeds { log.has_new_line(db, old db, old tx, id) }
+
+  // No attendant keeps a lift open past the controller's order.
+  claim if succeeds and old tx.role < Role.controller.rank() {
+    identical(db.orders, old db.orders)
+      and if before?.ordered_close is some(ordered) { seen.value + 10 <= ordered }
+  }
+
+  // Nothing that it saves counts on another day.
+  claim if succeeds {
+    every day: Date {
+      day == today.at_resort(old tx.now).date or adds_nothing_on(day, db, old db, id)
+    }
+  }
+
   link = access.lift_to_report(db, tx, id)
   now = today.at_resort(tx.now)
   lift = today.status_of(db, id, link, now.date)
@@ -43,4 +72,56 @@ export mutation hold(edit db: State, edit tx: Tx, id: Text, seen: Seen<Int>) {
   }
 
   log.record(edit db.log, edit tx, link.name, "Held until {clock.text(minute)}")
+}
+
+// ## What the claims mean
+
+// This is what the card, the routes, the board and the warnings all go by.
+spec fn shown(db: State, id: Text, now: Moment) -> LinkStatus? {
+  today.status_of(db, id, try db.links.row(id), today.at_resort(now).date)
+}
+
+spec fn may_hold(lift: LinkStatus, seen: Int, tx: Tx) -> Bool {
+  time = today.at_resort(tx.now).time
+  seen == lift.closes()
+    and lift.stop is none
+    and lift.closure is none
+    and time.hour * 60 + time.minute < seen
+    and seen + 10 <= lift.link.closes.hour * 60 + lift.link.closes.minute + 30
+    and seen + 10 <= 23 * 60 + 59
+    and (tx.role >= Role.controller.rank() or seen + 10 <= (lift.ordered_close else (seen + 10)))
+}
+
+// It closes 10 minutes later. Cancelling an early closing then goes back to where it would have
+// before, unless the hold has passed that.
+spec fn is_held(lift: LinkStatus, was: LinkStatus) -> Bool {
+  lift.closes() == was.closes() + 10
+    and lift.latest_close() == max(was.latest_close(), was.closes() + 10)
+}
+
+// Nothing has changed but that lift's closing times, and the log.
+spec fn changes_only_closing_times(db: State, before: State, id: Str) -> Bool {
+  (report, order) = (db.report(id), db.order(id))
+  report == Report { ..before.report(id), early_close: report.early_close }
+    and order == Order { ..before.order(id), early_close: order.early_close }
+    and (every other: Text {
+      other == id
+        or (db.reports.row(other) == before.reports.row(other)
+          and db.orders.row(other) == before.orders.row(other)
+          and db.holds.row(other) == before.holds.row(other))
+    })
+    and identical(db, State {
+      ..before,
+      reports: db.reports,
+      orders: db.orders,
+      holds: db.holds,
+      log: db.log,
+    })
+}
+
+spec fn adds_nothing_on(day: Date, db: State, before: State, id: Str) -> Bool {
+  (reported, ordered) = (db.report(id).early_close, db.order(id).early_close)
+  (db.holds.row(id)?.day != day or db.holds.row(id) == before.holds.row(id))
+    and (reported?.day != day or reported == before.report(id).early_close)
+    and (ordered?.day != day or ordered == before.order(id).early_close)
 }

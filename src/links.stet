@@ -31,6 +31,12 @@ export mutation add(_: Staff, edit db: State, edit tx: Tx, link: Link) -> Text {
 
 // allow(mass-assignment): a controller sets all of a link.
 export mutation update(_: Staff, edit db: State, id: Text, change: Edit<Link>) -> Link {
+  // Its hold ends if its usual time is edited, and otherwise stays.
+  claim if succeeds {
+    db.holds.row(id)
+      == if result.closes == old db.links.row(id)?.closes { old db.holds.row(id) } else { none }
+  }
+
   saved = find(db, id)
   link = change.over(saved)
 

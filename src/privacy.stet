@@ -16,6 +16,7 @@ import ./buses { BusForm, SavedBus }
 import ./cancellations
 import ./cut_offs
 import ./gates
+import ./holds
 import ./links { SavedLink }
 import ./log
 import ./opening
@@ -195,6 +196,12 @@ pub fn reporting_early_close(
   claim result
 
   worlds.write_alike(sent, (db, tx) => gates.report_early_close(edit db, edit tx, id, seen, at))
+}
+
+pub fn holding(worlds: Worlds, sent: Tx, id: Text, seen: Seen<Int>) -> Kept fails nothing {
+  claim result
+
+  worlds.write_alike(sent, (db, tx) => holds.hold(edit db, edit tx, id, seen))
 }
 
 pub fn closing(worlds: Worlds, sent: Tx, staff: Staff, id: Text, reason: Reason) -> Kept

@@ -126,6 +126,17 @@ spec fn State.has_no_uphill_run(self) -> Bool {
 
 pub proof fn new_resort_has_no_uphill_run() { claim State {}.has_no_uphill_run() }
 
+pub spec fn State.has_no_long_hold(self) -> Bool {
+  every id: Text {
+    if @holds.row(id) is some(hold) {
+      @links.row(id) is some(lift)
+        and 0 < hold.minute - (lift.closes.hour * 60 + lift.closes.minute) <= 30
+    }
+  }
+}
+
+pub proof fn new_resort_has_no_long_hold() { claim State {}.has_no_long_hold() }
+
 pub const database = saved_state.Database<State>.new()
 
 // Users sign in with an email address that they've shown is theirs. Their session is in a cookie.
@@ -188,6 +199,11 @@ pub State is saved_state.Stored {
     proved require kept_downhill
     if not tx.skips_proof {
       proved require if before.has_no_uphill_run() { after.has_no_uphill_run() }
+    }
+
+    // No mutation runs into the guard on holds that's in `invariants`.
+    if not tx.skips_proof {
+      proved require if before.has_no_long_hold() { after.has_no_long_hold() }
     }
 
     same_postings = postings.all_changes(before.postings, (_, _, _) => false)
@@ -293,7 +309,9 @@ pub State is saved_state.Stored {
         old_link?.closes == new_link?.closes or after.hold_fits(id)
       })
 
-    kept_holds = checks.keeps_rule("a hold is at most 30 minutes past the usual time", holds_fit)
-    proved require kept_holds
+    checks.guard_rule("a hold is at most 30 minutes past the usual time", holds_fit)
+    proved require if before.has_no_long_hold() and checks.have_passed() {
+      after.has_no_long_hold()
+    }
   }
 }

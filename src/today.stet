@@ -25,6 +25,16 @@ export query resort_time(now: Now) -> ResortTime by anyone {
 export query statuses(db: State, now: Now) -> List<LinkStatus> by anyone {
   claim succeeds and is_resort_at(result, db, now)
 
+  // Nothing is open more than 30 minutes late, or into another day. `State.invariants` proves that
+  // the saved data never has a long hold.
+  claim succeeds
+    and if db.has_no_long_hold() {
+      every status in result {
+        status.closes() <= status.link.closes.hour * 60 + status.link.closes.minute + 30
+          and status.closes() <= 23 * 60 + 59
+      }
+    }
+
   all_statuses(db, now)
 }
 

@@ -192,6 +192,7 @@ view Closing(lift: LinkStatus, minute: Int, gives_orders: Bool) {
 view HoldButton(lift: LinkStatus, minute: Int, gives_orders: Bool) {
   fn hold() {
     // The card may change while the question is open, so this keeps the time that it was about.
+    // allow(unchecked-edit): a change from before the press shows in the question.
     seen = Seen.of(lift.closes())
     until = holding.next_close(lift, minute, gives_orders)
     if await reopening.confirm_holding(lift, until) { await Server.holds.hold(lift.id, seen) }
