@@ -104,6 +104,20 @@ def check_buses(ids):
         assert b"23:50 has already passed" in refusal.read()
 
 
+def check_hold(ids):
+    # This lift is the only way out of a new area, so its closing is the last departure.
+    hollow = call("areas/add", area=dict(name="Hollow", altitude=950, is_village=False))
+    lift = dict(name="Night lift", kind="chairlift", from_id=hollow, to_id=ids[0], minutes=2)
+    lift_id = call("links/add", link=dict(lift, closes="23:49"))
+    try:
+        timed_call("holds/hold", id=lift_id, seen=23 * 60 + 49)
+    except urllib.error.HTTPError as refusal:
+        assert b"closed at 23:49" in refusal.read()
+        return
+    trip = dict(from_id=hollow, home_id=ids[0], ability="black", uses_buses=True)
+    assert timed_call("trips/plan", **trip)["last"]["leaves"] == 23 * 60 + 58
+
+
 settings = dict(os.environ, ADMIN_EMAIL="controller@example.com", ADMIN_PASSWORD="a-password")
 server = subprocess.Popen([os.environ["PROGRAM"]], env=settings, stdout=subprocess.PIPE)
 try:
@@ -113,6 +127,7 @@ try:
     check_routes(area_ids)
     check_buses(area_ids)
     check_warning(area_ids)
+    check_hold(area_ids)
 finally:
     server.terminate()
     server.wait()
