@@ -3,7 +3,7 @@
 A ski resort's lift status page, which works out the latest time to leave each area and still get back to your own village. It's a web page and its server, written in Stet.
 
 - **Visitors** choose where they are, where they're staying, the hardest run that they'll ski and whether to use the valley buses. They see the last departure with a countdown, its timetable and its route on a piste map, or else what they can still reach. They need no account, but one remembers their village and those choices.
-- **Attendants** report their own lifts as running, stopped or closing early, and enter the wait.
+- **Attendants** report their own lifts as running, stopped or closing early, and enter the wait. They can hold one open for stragglers, 10 minutes at a time and up to 30 past its usual time, as a controller can for any lift.
 - **Controllers** list the areas, lifts, runs and buses, set the opening time, say who attends what, and cancel or restore today's bus departures. They see which areas are about to be cut off from each village and which lift or bus decides it. Before they close something, now or early, or cancel a departure, they're told which areas that would cut off, and for which choices of runs. Controllers give out the roles, and can demote or disable each other.
 
 Every open page follows the others' changes. NOTES.md has the rules, and the open questions.
@@ -11,6 +11,7 @@ Every open page follows the others' changes. NOTES.md has the rules, and the ope
 ## Limits
 - The resort has one opening time, for every day. Lifts and runs have no opening times of their own.
 - A bus has no stops in between, no delays and no weekday timetables.
+- Editing or removing a bus neither warns nor is logged. It counts at once, so dropping today's last departure under Resort can strand people with no question asked. Cancelling it under Lifts does warn.
 - The map places areas where the controller put them, so the signs of two that are close can overlap, and sooner on a phone.
 - An uphill run that an earlier release saved is used in routes until a controller mends it, and nothing points it out.
 - With no signal, a route stays while its screen is open, but a change of screen or a reload may lose it.
@@ -30,10 +31,10 @@ Open http://127.0.0.1:8081, sign in with those details, and press **Load a sampl
 Start reading at src/state.stet, which has the saved data and its rules. src/today.stet turns that into each lift's and bus's status, src/search.stet and src/journeys.stet find the routes, and site/src/ has the screens.
 
 ## What's proved
-About the server's answers, for any saved resort at any time. src/way_home.stet says what it means for a route to work. All of this holds with buses off, and with them on, when a route may wait for any bus.
-- **Statuses.** Every lift and run is listed, with the resort's opening time, just its saved stop and closure, and just today's wait and early closings. Nothing is left out, made up or kept from another day. Every bus is listed too, with its saved timetable, in which just today's cancellations are marked.
+About the server's answers, for any saved resort at any time. src/way_home.stet says what it means for a route to work. All of this holds with buses off, and with them on, when a route may wait for any bus. It counts any lifts that are held open.
+- **Statuses.** Every lift and run is listed, with the resort's opening time, just its saved stop and closure, and just today's wait, early closings and hold. Nothing is left out, made up or kept from another day. Every bus is listed too, with its saved timetable, in which just today's cancellations are marked.
 - **Last departures.** The time that a visitor is given for their area, village and runs is the last one that works: whoever leaves between the opening and then can get home, and nobody who leaves later can. It's never before the opening, and there's no time only if there's no way from the opening on. The same goes for their list of the other areas, and for the cut-off board, which has every area for every village, and for the time that they'd have with the switch the other way.
-- **Timetables.** None starts before the resort opens. One gets through each queue before that lift closes, whether that's at its usual time or early. It never uses anything that's stopped, closed or harder than was asked for, and it leads from the visitor's area to their village with no gaps. It only takes a bus if buses are on, and then only a departure that's in the timetable and isn't cancelled, reaching its village at least 3 minutes before. No route that leaves then is home sooner. There's one for leaving now exactly when that works, so never before the opening.
+- **Timetables.** None starts before the resort opens. One gets through each queue before that lift closes, whether that's at its usual time, early or at the time that it's held until. It never uses anything that's stopped, closed or harder than was asked for, and it leads from the visitor's area to their village with no gaps. It only takes a bus if buses are on, and then only a departure that's in the timetable and isn't cancelled, reaching its village at least 3 minutes before. No route that leaves then is home sooner. There's one for leaving now exactly when that works, so never before the opening.
 - **A stranded visitor** is offered just the villages that they can still reach, each with its last departure. Before the opening, that's as if they left at the opening. An offer only uses harder runs than they asked for if it has to.
 - **The warning before a closing,** now or early, names just the areas and choices of runs that can reach a village now, and couldn't without that lift or run, or with that time as its order. Before the opening, it counts from the opening. It's empty exactly when nobody would be cut off. That goes for its first list, with buses off, and for "Even with buses", with them on before and after, which is there exactly when the resort has a bus. The warning before a cancellation is that second list, for the buses without that departure.
 
@@ -42,6 +43,13 @@ About reports and orders:
 - Each is saved as it was sent, and changes nothing else but the log. So entering a wait can't clear a stop, or touch another lift.
 - Each adds a line to the log that names that lift or run, and its sender. Only a "Running" or a "Reopen" that finds nothing to end may add none.
 
+About holds:
+- No lift is open more than 30 minutes past its usual time, or past 23:59, whatever is pressed or edited. Nothing that a hold saves counts on another day.
+- A hold is accepted exactly when it's for a lift, from one of its attendants or a controller, the closing time is the one that they saw and hasn't come, the lift is neither stopped nor closed, and the new time is within those limits. An attendant's also has to be no later than a closing that the controller has ordered, and leaves that order as it was.
+- The lift then closes exactly 10 minutes later, even if it was closing early. Nothing else changes but that lift's closing times, and a new line in the log that names the lift and its sender.
+- A held time stands in for the usual one: an early closing has to be before it, and with none, the lift closes then.
+- Editing a lift ends its hold exactly when that changes its usual time.
+
 About buses:
 - A controller's cancellation is accepted exactly when the departure is in the timetable and its minute hasn't passed. So is a restoring, unless it's stale.
 - Each changes only that departure, for today, and adds a line to the log that names the bus and its sender. Only a "Restore" that finds nothing to end may add none.
@@ -49,7 +57,7 @@ About buses:
 - Departures that are accepted from the form are 1 to 60 different times, each of which arrives by 23:59. That they're the ones that were typed is only tested.
 
 About every change to the saved data:
-- An attendant changes only the reports of their own lifts.
+- An attendant changes only the reports and holds of their own lifts.
 - Only a controller can close or reopen anything, cancel or restore a departure, change the resort, its buses or its opening time, or say who attends a lift.
 - A controller's early closing is never saved as a report, which an attendant could cancel.
 - Every lift and run joins areas that exist, and every bus joins two villages.
@@ -68,15 +76,15 @@ About where a visitor is staying:
 
 ## What's checked as it runs
 Every change is checked for these, and isn't saved if it fails:
-- A change to a lift's report or order adds a line to the log, and so does one to the cancellation of a departure that's still in the timetable. This also covers exports that are added later, which the proof above doesn't.
+- A change to a lift's report or order adds a line to the log, and so does a hold, or a change to the cancellation of a departure that's still in the timetable. This also covers exports that are added later, which the proof above doesn't.
 - Only a controller sets someone else's name.
 
 ## What's only tested
-- Everything on the page, including the countdown, the notice before the opening, the questions before an early closing and a cancellation, when it mentions the other setting of the switch or offers a bus, which bus is next, the map, and which areas it calls "about to be cut off".
+- Everything on the page, including the countdown, the notice before the opening, the questions before a hold, an early closing and a cancellation, "Open late", when it mentions the other setting of the switch or offers a bus, which bus is next, the map, and which areas it calls "about to be cut off".
 - The date and time in Switzerland.
 - That each new stop, closure or cancellation makes an earlier "Running", "Reopen" or "Restore" stale. The proofs only show that one is refused if its revision isn't the saved one.
 - That a closing or a cancellation, once it's saved, has the effect that its warning assumed, and that the warning lists each set of choices only once for a village.
-- Which lift or bus the cut-off board names as deciding a departure, the order of each list, and the wording of the log's lines.
+- Which lift or bus the cut-off board names as deciding a departure, the order of each list, the wording of the log's lines, and which reason a refused hold gives.
 - That a controller's valid opening time, areas, lifts, runs, buses and postings are accepted, that names are unique, that a lift's reports, orders and postings go with it, and that a cancellation goes with its departure.
 - That with buses off, the choice among equally quick routes is the one that a resort with no buses would get.
 - Accounts and roles, and that only controllers see the cut-off board, the log and the people.
