@@ -48,7 +48,7 @@ About holds:
 - A hold is accepted exactly when it's for a lift, from one of its attendants or a controller, the closing time is the one that they saw and hasn't come, the lift is neither stopped nor closed, and the new time is within those limits. An attendant's also has to be no later than a closing that the controller has ordered, and leaves that order as it was.
 - The lift then closes exactly 10 minutes later, even if it was closing early. Nothing else changes but that lift's closing times, and a new line in the log that names the lift and its sender.
 - A held time stands in for the usual one: an early closing has to be before it, and with none, the lift closes then.
-- Editing a lift ends its hold exactly when that changes its usual time.
+- Editing a lift ends a hold past its usual time exactly when the edit changes that time.
 
 About buses:
 - A controller's cancellation is accepted exactly when the departure is in the timetable and its minute hasn't passed. So is a restoring, unless it's stale.

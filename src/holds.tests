@@ -268,8 +268,8 @@ test "an attendant's early closing that a controller holds becomes an order" {
 
 test "when three people hold it at once, it moves once, and a wait beside them isn't lost" {
   play(() => {
-    (controller, ann) = resort_at("15:40")
-    bo = attendant_of("bo", ["seelift"])
+    controller = open_resort()
+    (ann, bo) = (attendant_of("ann", ["seelift"]), attendant_of("bo", ["seelift"]))
     acts = [
       (copy ann, press_hold("seelift")),
       (bo, press_hold("seelift")),
@@ -280,7 +280,8 @@ test "when three people hold it at once, it moves once, and a wait beside them i
     simulate(only: [], () => {
       replies = tasks.map_index(acts.size, i => acts[i].0.post_call(acts[i].1))
       expect replies[..3].count(reply => reply.status() == 200) == 1
-      expect seelift() == "Open late, 15:55" and status_now("seelift").wait == 5
+      after = status_now("seelift")
+      expect after.closes() == 15 * 60 + 55 and after.wait == 5
       expect logged(controller).count(line => line.contains("Held until")) == 1
     })
   })
