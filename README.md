@@ -31,46 +31,57 @@ Open http://127.0.0.1:8081, sign in with those details, and press **Load a sampl
 Start reading at src/state.stet, which has the saved data and its rules. src/today.stet turns that into each lift's and bus's status, src/search.stet and src/journeys.stet find the routes, and site/src/ has the screens.
 
 ## What's proved
-About the server's answers, for any saved resort at any time. src/way_home.stet says what it means for a route to work. All of this holds with buses off, and with them on, when a route may wait for any bus. It counts any lifts that are held open.
-- **Statuses.** Every lift and run is listed, with the resort's opening time, just its saved stop and closure, and just today's wait, early closings and hold. Nothing is left out, made up or kept from another day. Every bus is listed too, with its saved timetable, in which just today's cancellations are marked.
-- **Last departures.** The time that a visitor is given for their area, village and runs is the last one that works: whoever leaves between the opening and then can get home, and nobody who leaves later can. It's never before the opening, and there's no time only if there's no way from the opening on. The same goes for their list of the other areas, and for the cut-off board, which has every area for every village, and for the time that they'd have with the switch the other way.
-- **Timetables.** None starts before the resort opens. One gets through each queue before that lift closes, whether that's at its usual time, early or at the time that it's held until. It never uses anything that's stopped, closed or harder than was asked for, and it leads from the visitor's area to their village with no gaps. It only takes a bus if buses are on, and then only a departure that's in the timetable and isn't cancelled, reaching its village at least 3 minutes before. No route that leaves then is home sooner. There's one for leaving now exactly when that works, so never before the opening.
-- **A stranded visitor** is offered just the villages that they can still reach, each with its last departure. Before the opening, that's as if they left at the opening. An offer only uses harder runs than they asked for if it has to.
-- **The warning before a closing,** now or early, names just the areas and choices of runs that can reach a village now, and couldn't without that lift or run, or with that time as its order. Before the opening, it counts from the opening. It's empty exactly when nobody would be cut off. That goes for its first list, with buses off, and for "Even with buses", with them on before and after, which is there exactly when the resort has a bus. The warning before a cancellation is that second list, for the buses without that departure.
+About the server's answers, for any saved resort at any time, with buses on or off, and with any holds. A route "works" if it gets home by the listed travel times and the waits as they're now reported. src/way_home.stet has the exact meaning.
+- **Statuses.** Every lift and run is listed, with its stop or closure, and with today's wait, early closings and hold. Every bus is listed, with its timetable and today's cancellations. Nothing is left out or made up.
+- **Last departures.** Whoever leaves between the opening and the time that's given can get home, and nobody who leaves later can. There's no time only if there's no way from the opening on. This goes for a visitor's own time, their list of other areas, the time with "Use buses" switched the other way, and the cut-off board, which has every area for every village.
+- **Timetables.** One leads from the visitor's area to their village with no gaps, and never starts before the opening. No route that leaves then is home sooner. There's one for leaving now exactly when that works.
+- **Lifts and runs on a route.** Each is boarded before it closes today, counting its queue. None is stopped, closed or harder than was asked for.
+- **Buses on a route.** A route only takes one if buses are on. Its departure is in the timetable and isn't cancelled, and the visitor is there at least 3 minutes before.
+- **A stranded visitor** is offered just the villages that they can still reach, with buses on or off as they chose, and each with its last departure. An offer only uses harder runs than they asked for if it has to.
+- **Warnings.** The warning before a closing names an area and a choice of runs exactly when someone who leaves there now can reach a village, but couldn't after the closing. Its first list has buses off. "Even with buses" has them on, and is there exactly when the resort has a bus. A cancellation's warning is that second list. For an early closing, putting the new time on the right lift or run is only tested.
+
+Before the opening, offers and warnings are for someone who leaves at the opening.
+
+**An empty warning doesn't prove that nobody is stranded.** It leaves out people who are already in a queue, at a bus stop or between areas, and those who set off later.
 
 About reports and orders:
-- A report is accepted exactly when it's from one of that lift's attendants or a controller, and it's valid and not stale, except that a controller can't report an early closing. A controller's order is accepted exactly when it's valid and not stale.
-- Each is saved as it was sent, and changes nothing else but the log. So entering a wait can't clear a stop, or touch another lift.
+- A report is only accepted for a lift, from one of its attendants or a controller. A controller's early closing has to be an order.
+- A stop, a wait or a closure is always accepted from someone who may send it.
+- "Running", "Reopen" and entering or cancelling an early closing are refused if what they'd replace isn't what the sender saw. "Running" is also refused while the controller has the lift closed.
+- An early closing can't be in the past, and has to be before the usual time, or the held one. An attendant's can't be later than the controller's.
+- Nothing else is refused, as long as the lift or run exists.
+- Each report or order is saved as it was sent, and changes nothing else but the log. So entering a wait can't clear a stop, or touch another lift.
 - Each adds a line to the log that names that lift or run, and its sender. Only a "Running" or a "Reopen" that finds nothing to end may add none.
 
 About holds:
 - No lift is open more than 30 minutes past its usual time, or past 23:59, whatever is pressed or edited. Nothing that a hold saves counts on another day.
-- A hold is accepted exactly when it's for a lift, from one of its attendants or a controller, the closing time is the one that they saw and hasn't come, the lift is neither stopped nor closed, and the new time is within those limits. An attendant's also has to be no later than a closing that the controller has ordered, and leaves that order as it was.
-- The lift then closes exactly 10 minutes later, even if it was closing early. Nothing else changes but that lift's closing times, and a new line in the log that names the lift and its sender.
+- A lift's attendants and the controllers can hold it, and nobody else. Their hold is accepted exactly when the lift is neither stopped nor closed, its closing time is the one that they saw and hasn't come, and the new time is within those limits.
+- An attendant's hold also can't go past a closing that a controller has ordered, and leaves that order as it was. A controller's hold can replace or end an order, even one that they haven't seen.
+- After a hold, the lift closes exactly 10 minutes later, even if it was closing early. Nothing else changes but that lift's closing times, and a new line in the log that names the lift and its sender.
 - A held time stands in for the usual one: an early closing has to be before it, and with none, the lift closes then.
 - Editing a lift ends a hold past its usual time exactly when the edit changes that time.
 
 About buses:
-- A controller's cancellation is accepted exactly when the departure is in the timetable and its minute hasn't passed. So is a restoring, unless it's stale.
+- A controller's cancellation is accepted exactly when the departure is in the timetable and its minute hasn't passed. So is a restoring, unless the saved cancellation isn't the one that they saw.
 - Each changes only that departure, for today, and adds a line to the log that names the bus and its sender. Only a "Restore" that finds nothing to end may add none.
 - An edit leaves alone the cancellations of the times that it keeps.
 - Departures that are accepted from the form are 1 to 60 different times, each of which arrives by 23:59. That they're the ones that were typed is only tested.
 
 About every change to the saved data:
-- An attendant changes only the reports and holds of their own lifts.
+- An attendant can only report for their own lifts, or hold them.
 - Only a controller can close or reopen anything, cancel or restore a departure, change the resort, its buses or its opening time, or say who attends a lift.
 - A controller's early closing is never saved as a report, which an attendant could cancel.
 - Every lift and run joins areas that exist, and every bus joins two villages.
 - No change makes a run go uphill. One that an earlier release saved can still be there.
 - Nobody changes another's stay.
-- A new line of the log has its real sender and time. No line is edited, or dropped within a week.
+- A new line of the log has its real sender and time. No line is edited, and only old ones are dropped. That they're kept for a full week is only tested.
 
 About where a visitor is staying:
-- Neither that, nor whether they've said, makes any difference to the reply or the refusal that someone else gets, or to what that person's call saves. This covers the exports that are listed in src/privacy.stet. It leaves out loading the sample, and those for joining, signing in, passwords and people.
+- Their village, and whether they've saved one, makes no difference to the replies and refusals that anyone else gets, or to what anyone else's calls save. This covers the calls that are listed in src/privacy.stet, and leaves out loading the sample, joining, signing in, passwords and People.
 - The compiler also checks that only one function can open a saved stay.
 
 ### Where the proofs stop
-- They end at what an export returns, and say nothing of the page, of a call that panics, or of how long a call takes.
+- They end at the server's reply, and say nothing of the page, of a call that panics, or of how long a call takes.
 - They take Stet's word for how its store keeps rows, and for who sent a request and what their role is.
 - They take "today" and "now" from the same function as the code does. That it gives Swiss time is only tested.
 
@@ -82,10 +93,12 @@ Every change is checked for these, and isn't saved if it fails:
 ## What's only tested
 - Everything on the page, including the countdown, the notice before the opening, the questions before a hold, an early closing and a cancellation, "Open late", when it mentions the other setting of the switch or offers a bus, which bus is next, the map, and which areas it calls "about to be cut off".
 - The date and time in Switzerland.
-- That each new stop, closure or cancellation makes an earlier "Running", "Reopen" or "Restore" stale. The proofs only show that one is refused if its revision isn't the saved one.
+- That a new stop, closure or cancellation is always told apart from the one before it. Refusing a late "Running", "Reopen" or "Restore" depends on that.
 - That a closing or a cancellation, once it's saved, has the effect that its warning assumed, and that the warning lists each set of choices only once for a village.
-- Which lift or bus the cut-off board names as deciding a departure, the order of each list, the wording of the log's lines, and which reason a refused hold gives.
+- Which lift or bus the cut-off board names as deciding a departure, the order of each list, the wording of the log's lines and how they're shown, and which reason a refused hold gives.
 - That a controller's valid opening time, areas, lifts, runs, buses and postings are accepted, that names are unique, that a lift's reports, orders and postings go with it, and that a cancellation goes with its departure.
+- Which lifts an attendant sees under Gates, and that they lose one when they're taken off it.
+- That a visitor's remembered stay comes back as they saved it.
 - That with buses off, the choice among equally quick routes is the one that a resort with no buses would get.
 - Accounts and roles, and that only controllers see the cut-off board, the log and the people.
 - That only a controller can tell someone's email address, and that the exports which the proof leaves out don't give away a stay. Each secret is played in two ways, and every route is tried for a difference. Mail isn't compared.
