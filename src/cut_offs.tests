@@ -134,10 +134,10 @@ pub fn even_with_buses(tab: BrowserTab, within: Str = "dialog") -> List<Text> {
   tab.texts(css("{within} .bus-losses h3, {within} .bus-losses li"))
 }
 
-const question = "[role=alertdialog]"
+pub const question = "[role=alertdialog]"
 
 // The tab shows the gates, or that lift's dialog.
-fn enter_early_closing(tab: BrowserTab, name: Str, written: Str) {
+pub fn enter_early_closing(tab: BrowserTab, name: Str, written: Str) {
   if tab.address() == "/gates" {
     tab.type(in_row(name, "Closing early today at"), written)
     tab.click(in_row(name, "Close early"))
@@ -147,7 +147,7 @@ fn enter_early_closing(tab: BrowserTab, name: Str, written: Str) {
   }
 }
 
-fn early_closing_tab(controller: TestClient, address: Str, name: Str) -> BrowserTab {
+pub fn early_closing_tab(controller: TestClient, address: Str, name: Str) -> BrowserTab {
   tab = controller.open_tab(address)
   if address == "/lifts" { tab.click("Close or reopen {name}") }
   tab
