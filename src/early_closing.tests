@@ -1,11 +1,15 @@
 // What becomes of an early closing when whoever entered it doesn't wait for the reply.
+import test_server { every_time }
 import test_tabs { BrowserTab, css, role }
 import server/scenarios { anonymous, becomes_true, wait }
 import ./cut_offs { early_closing_tab, enter_early_closing, question, warning }
 import ./main { play }
+import ./orders { order_early_close }
+import ./postings { attendant_of }
 import ./sample { open_resort }
 import ./today { status_now, wait_until }
 import ./trips
+import ./log
 
 with scenarios, test_tabs
 
@@ -73,5 +77,151 @@ test "with no signal at first, they're asked after they've moved on" {
     expect status_now("seelift").ordered_close is none
     tab.click("Close it at 15:40")
     expect last_departure() == "15:39"
+  })
+}
+
+// ## Whatever happens
+
+type Signal = good | slow | gone_briefly | gone_for_long | drops_saves
+type Move = stays | leaves(Exit) | goes_back
+
+table Entry | time: Str {
+  passed    | "14:55"
+  cuts_off  | "15:05"
+  harmless  | "15:40"
+}
+
+fn is_told(tab: BrowserTab, written: Str, signal: Signal) -> Bool {
+  // A page whose saves alone are lost can't find out what became of them.
+  closing = "Seelift's closing at {written}"
+  is_in_doubt =
+    signal is :drops_saves and tab.has_text(css("body"), "{closing} may not have been saved.")
+
+  // A form that's still there has the lift, the time and the reason side by side.
+  tab.count(css("form [role=alert], form .field-error")) > 0
+    or tab.has_text(css("body"), "{closing} wasn't saved.")
+    or is_in_doubt
+}
+
+test "an early closing is saved, or its sender backs out, or is told that it wasn't saved" (
+  is_controller: Bool,
+  entry: Entry,
+  signal: Signal,
+  move: Move,
+  is_overtaken: Bool,
+  agrees: Bool,
+) {
+  set_time_limit(5m)
+  play(() => {
+    (controller, ann) = (open_resort(), attendant_of("ann", ["seelift"]))
+    wait_until("15:00")
+    tab = (if is_controller { controller } else { ann }).open_tab("/account")
+    has_dialog = is_controller and move is :leaves(:done | :escape)
+    tab.click(role(:link, if has_dialog { "Lifts" } else { "Gates" }))
+    if has_dialog { tab.click("Close or reopen Seelift") }
+
+    match signal {
+      :good => {}
+      :slow => tab.set_network(:late_request(1.5s), only: "seelift")
+      :gone_briefly | :gone_for_long => tab.set_network(:offline)
+      :drops_saves => tab.set_network(:lost_request(every_time), only: "_early", optional: true)
+    }
+
+    enter_early_closing(tab, "Seelift", entry.time)
+    if is_overtaken {
+      _ = controller.post_call(order_early_close("seelift", "15:02"))
+    }
+
+    // They only move on if the reply hasn't come.
+    if tab.count(css(question)) == 0 and not is_told(tab, entry.time, signal) {
+      match move {
+        :stays => {}
+        :leaves(exit) if tab.count(css("dialog")) > 0 => exit.leave(tab)
+        :leaves(_) => tab.click(role(:link, "Lifts"))
+        :goes_back => tab.back()
+      }
+    }
+
+    wait(5s)
+    if signal is :gone_briefly { tab.set_network(:ok) }
+    wait(35s)
+    is_asked = tab.count(css(question)) > 0
+    if is_asked {
+      tab.click(if agrees { "Close it at {entry.time}" } else { "Go back" })
+    }
+
+    wait(35s)
+    tab.set_network(:ok)
+    wait(15s)
+
+    is_saved = controller.send(Server.log.latest()).any(line => line.what.ends_with(entry.time))
+    outcomes = [is_saved, is_asked and not agrees, is_told(tab, entry.time, signal)]
+    expect outcomes.count(it => it) == 1
+    if is_saved and is_controller and entry is :cuts_off { expect is_asked and agrees }
+  })
+}
+
+test "each of two closings that are waiting for their warnings gets its own question" {
+  play(() => {
+    controller = open_resort()
+    wait_until("15:00")
+    tab = controller.open_tab("/lifts")
+    tab.set_network(:offline)
+    for name in ["Seelift", "Gamslift"] {
+      tab.click("Close or reopen {name}")
+      enter_early_closing(tab, name, "15:05")
+      tab.click("Done")
+      wait(1s)
+    }
+
+    wait(5s)
+    tab.set_network(:ok)
+    for (name, answer) in [("Seelift", "Go back"), ("Gamslift", "Close it at 15:05")] {
+      expect tab.texts(css("{question} h2")) == ["Close {name} at 15:05?"]
+      tab.click(answer)
+      wait(5s)
+    }
+
+    expect status_now("seelift").ordered_close is none
+    expect status_now("gamslift").ordered_close == 15 * 60 + 5
+  })
+}
+
+// This leaves the Seelift's closing waiting for its warning, with its dialog shut.
+fn tab_awaiting_warning(written: Str) -> BrowserTab {
+  tab = early_closing_tab(open_resort(), "/lifts", "Seelift")
+  tab.set_network(:late_reply(1.5s), only: "if_closed_early")
+  enter_early_closing(tab, "Seelift", written)
+  tab.click("Done")
+  tab
+}
+
+test "a closing that's waiting for its warning isn't lost unasked by a sign-out or a reload" {
+  play(() => {
+    tab = tab_awaiting_warning("10:05")
+    if each(true, false) {
+      tab.reload()
+      expect tab.browser_messages() == ["Leave site?"]
+      return
+    }
+
+    tab.click(role(:link, "Controller"))
+    tab.click("Sign out")
+    expect tab.is_visible("Seelift's closing at 10:05 hasn't been saved.")
+    tab.click("Cancel")
+    wait(2s)
+    tab.click("Close it at 10:05")
+    expect status_now("seelift").ordered_close == 10 * 60 + 5
+    tab.click("Sign out")
+    expect becomes_true(5s, () => tab.is_visible("Sign in"))
+  })
+}
+
+test "a late save doesn't shut the dialog that they've opened since" {
+  play(() => {
+    tab = tab_awaiting_warning("15:40")
+    tab.click("Close or reopen Gamslift")
+    wait(5s)
+    expect last_departure() == "15:39" and tab.texts(css("dialog h2")) == ["Gamslift"]
   })
 }
