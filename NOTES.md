@@ -1,9 +1,7 @@
 # Notes
 
 ## Open questions
-- **Should an attendant be able to hold a lift past a closing that the controller has ordered?** The ticket says that a hold works on an early closing, but nothing that an attendant does may put off an order. So that press is refused, and says to ask the controller, who can hold it.
-- **Should an attendant's early closing stay theirs when a controller holds it?** A controller's early closing is always an order, so 15:00 becomes an order for 15:10. The attendant can then bring it forward, but can't cancel it or hold it again.
-- **Can a lift be held while the controller has it closed?** The ticket only names a stopped one. It's refused too, since nobody could get on.
+None.
 
 ## Rules that always hold
 Routes
@@ -26,6 +24,9 @@ Who may do what
 - Only a controller sees the cut-off board, the log and the list of people.
 - Nobody else, not even a controller, can see or change where a visitor is staying.
 - Every report, hold, order, cancellation and restoring adds a line to the log, which says who really made it, except a "Running", a "Reopen" or a "Restore" that finds nothing to end. The log's lines are never edited, and are kept for at least a week.
+
+The page
+- An early closing that someone enters is saved, or they back out, or they're told that it wasn't saved. One that needs a question is never saved without it.
 
 The resort
 - Every lift and run joins two different areas that exist.
@@ -50,6 +51,7 @@ The resort
 - "Running", "Reopen", "Restore", a hold and cancelling an early closing each ask first, so that one stray tap can't do them.
 - An area would be cut off from a village, for one of Lifts only, Blue, Red and Black, if someone who leaves now with that choice can get there, and couldn't after the closing. Before the opening, that counts from the opening. Within a village, the warning lists together the areas that lose the same choices.
 - A controller's early closing, from Lifts or from Gates, shows that warning before anything is saved, and they can go ahead or back out. If neither list names anything, it's saved with no question. If the page can't get the warning, it says so and asks. A warning never forbids a closing, and attendants get none.
+- Shutting the dialog or changing screen isn't backing out. The question comes wherever the controller is by then, and several take turns. If an early closing fails after its form has gone, a notice names it, as in "Seelift's closing at 15:05 wasn't saved", with the reason. Signing out, reloading or closing the tab asks first while one is waiting for its warning.
 - A closing's warning has the list "Even with buses" whenever the resort has a bus. A cancellation always asks first, and shows just that list.
 - Unless Black is chosen, the sentence that nothing leads home, or that the last departure has gone, says which choice it speaks of. With buses on, it says that it counts them.
 - Of the routes that work for a departure, the one that gets home first is shown. Those that get home equally early are equally good.

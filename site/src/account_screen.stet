@@ -1,5 +1,6 @@
 // A user's own account.
 import ../../src/account
+import ./early_order
 import ./layout { Field, Narrow }
 
 view AccountScreen() at "/account" in Narrow {
@@ -9,7 +10,7 @@ view AccountScreen() at "/account" in Narrow {
   <title>"Your account"</title>
   <header>
     <hgroup><h1>{@profile.name}</h1><p>{@profile.role.title}</p></hgroup>
-    <button on.click={Server.sign_out("/")}>"Sign out"</button>
+    <button on.click={if await early_order.may_sign_out() { Server.sign_out("/") }}>"Sign out"</button>
   </header>
   <form
     class="card"

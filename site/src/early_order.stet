@@ -8,26 +8,34 @@ import ../../src/cut_offs { Warning }
 import ../../src/orders
 import ./layout { Field }
 import ./losses { Losses, cuts_nobody_off }
+import ./unsaved_closing { closing_text, unsaved_closing }
 
 // `warning` is none if the server couldn't say.
-data Question { closes: TimeOfDay, warning: Warning? }
+data Question { id: Text, name: Text, closes: TimeOfDay, warning: Warning? }
+
+// These are the page's and not the form's, which may have gone by the time the warning comes.
+var question: Question? = none
+var answer: Bool? = none
+
+// The closings that are waiting for their warnings, as in "Seelift's closing at 15:05".
+var unsent: List<Text> = []
 
 pub view EarlyOrderForm(status: LinkStatus, label: Str, on.done) {
-  var question: Question? = none
-  var is_confirmed = false
   live decision = calls.deciding_on(status.ordered_close)
+  live unsaved = unsaved_closing(status.link.name)
 
   // Returns false if they back out.
   fn order(closes: TimeOfDay) -> Bool {
-    warning = await warning_at(status.id, closes)
-    if warning.map(cuts_nobody_off) != true {
-      @is_confirmed = false
-      @question = Question { closes, warning }
-      await until @question is none
-      if not @is_confirmed { return false }
-    }
+    {
+      warning = await warning_at(status, closes)
+      if warning.map(cuts_nobody_off) != true {
+        asked = Question { id: status.id, name: status.link.name, closes, warning }
+        if not await confirm(asked) { return false }
+      }
 
-    await Server.orders.close_early(status.id, @decision.seen, closes)
+      await Server.orders.close_early(status.id, @decision.seen, closes)
+    } catch e { fail @unsaved.explain(e, closes) }
+
     true
   }
 
@@ -36,42 +44,59 @@ pub view EarlyOrderForm(status: LinkStatus, label: Str, on.done) {
     on.submit={
       if await order(form) {
         form.reset()
-        await on.done()
+        on.done()  // This isn't awaited, so that a late save doesn't close another lift's dialog.
       }
     }
   >
     <Field label={label} name="closes" type="time" required/>
     <button>"Close early"</button>
   </form>
+}
+
+// Questions take turns, since several closings may be waiting for their warnings.
+fn confirm(asked: Question) -> Bool {
+  while @question is not none { await until @question is none }
+  @question = asked
+  @answer = none
+  await until @answer is not none
+  @question = none
+  @answer == true
+}
+
+// Signing out waits for a save, but would drop a closing that hasn't got that far.
+pub fn may_sign_out() -> Bool {
+  if @unsent.is_empty() { return true }
+  detail = @unsent.map(closing => "{closing} hasn't been saved.").join(" ")
+  await dialog.confirm("Sign out anyway?", detail: detail, accept: "Sign out", is_destructive: true)
+}
+
+// The layout draws this, so it's there on every screen.
+pub view EarlyOrderQuestion() {
   if @question is some(asked) {
-    <Asking
-      status={status}
-      question={asked}
-      on.answer={
-        @is_confirmed = value
-        @question = none
-      }
-    />
+    <Asking question={asked} key={(asked.id, asked.closes)} on.answer={@answer = value}/>
   }
 }
 
 // A warning that can't be had mustn't forbid the closing, so only a refusal is passed on.
-fn warning_at(id: Str, closes: TimeOfDay) -> Warning? {
-  await Server.cut_offs.if_closed_early(id, closes) catch e {
+fn warning_at(status: LinkStatus, closes: TimeOfDay) -> Warning? {
+  closing = closing_text(status.link.name, closes)
+  @unsent.push(closing)
+  on_exit(() => { _ = @unsent.remove(@unsent.find(closing) else panic("it was just added")) })
+  await Server.cut_offs.if_closed_early(status.id, closes) catch e {
     if e.kind is not :failed | :unreachable { fail e }
     return none
   }
 }
 
 // It keeps up with the time, and with others' reports, while it's open.
-view Asking(status: LinkStatus, question: Question, on.answer: Bool) {
-  live latest = Server.cut_offs.if_closed_early(status.id, question.closes)
+view Asking(question: Question, on.answer: Bool) {
+  live latest = Server.cut_offs.if_closed_early(question.id, question.closes)
   live warning = if @latest is some(found) { some(copy found) } else { question.warning }
   live at = clock.text(clock.minute_of(question.closes))
 
-  <dialog.AlertDialog aria-label="Close {status.link.name} early" on.close={on.answer(false)}>
+  <dialog.AlertDialog aria-label="Close {question.name} early" on.close={on.answer(false)}>
     <div class="stack">
-      <h2>"Close {status.link.name} at {@at}?"</h2>
+      <h2>"Close {question.name} at {@at}?"</h2>
       if @latest.failure is some(refusal) and refusal.kind is :invalid {
         <p class="alert danger">{refusal.message}</p>
       } else {

@@ -1,6 +1,7 @@
 // An attendant's lifts, with buttons that are big enough for gloves.
 import calls { Seen }
 import icons { Icon }
+import time { TimeOfDay }
 import widgets/relative_time { RelativeTime }
 import ../../share/clock
 import ../../share/holding
@@ -16,6 +17,7 @@ import ./kind_mark { KindMark }
 import ./layout { Field, Wide }
 import ./reopening
 import ./resort_clock { ClockFace, resort_clock }
+import ./unsaved_closing { unsaved_closing }
 
 view GateScreen() at "/gates" in Wide {
   live sent_time = await Server.today.resort_time()
@@ -135,6 +137,13 @@ view WaitReport(lift: LinkStatus) {
 view Closing(lift: LinkStatus, minute: Int, gives_orders: Bool) {
   live report_decision = calls.deciding_on(lift.reported_close)
   live order_decision = calls.deciding_on(lift.ordered_close)
+  live unsaved = unsaved_closing(lift.link.name)
+
+  fn report(closes: TimeOfDay) {
+    await Server.gates.report_early_close(lift.id, @report_decision.seen, closes) catch e {
+      fail @unsaved.explain(e, closes)
+    }
+  }
 
   <div class="gate-part">
     <h3>
@@ -156,7 +165,7 @@ view Closing(lift: LinkStatus, minute: Int, gives_orders: Bool) {
       <form
         class="inline-form"
         on.submit={
-          await Server.gates.report_early_close(lift.id, @report_decision.seen, form)
+          await report(form)
           form.reset()
         }
       >

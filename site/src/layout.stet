@@ -3,6 +3,7 @@ import icons { Icon }
 import router
 import widgets/dialog
 import ../../src/account
+import ./early_order { EarlyOrderQuestion }
 import ./sign_in { SignInAgain }
 import ./trip_screen
 
@@ -49,6 +50,7 @@ pub view Layout(children: view()) {
       </div>
     </header>
     children()
+    <EarlyOrderQuestion/>
   </div>
   <dialog.ConfirmDialog/>
 
