@@ -1,5 +1,6 @@
-import test_tabs { BrowserTab, css, role }
-import server/scenarios { anonymous }
+import sim { always }
+import test_tabs { BrowserTab, css, open_tab, role }
+import server/scenarios { anonymous, becomes_true, wait }
 import ../share/resort { Area }
 import ./account { joined }
 import ./areas
@@ -129,4 +130,86 @@ test "an offer keeps buses off, even if they're remembered as on" with test_tabs
 fn check_choices(tab: BrowserTab, village_id: Str, ability: Ability) {
   expect tab.value("I'm staying in") == village_id
   expect tab.texts(css(".ability [aria-pressed=true]")) == [ability.title]
+}
+
+// ## On a slow connection
+
+// Ann's tab, under Lifts.
+fn tab_remembering(stay: Stay, written: Str) -> BrowserTab {
+  (_, ann) = (open_resort(), joined("ann"))
+  ann.send(Server.stays.remember(stay.village_id, stay.ability, stay.uses_buses))
+  wait_until(written)
+  ann.open_tab("/lifts")
+}
+
+const blue_to_tschuggen = Stay { village_id: "tschuggen", ability: :blue, uses_buses: false }
+const friends_link = "/?from=gletschersee&home=tschuggen"
+
+fn shows_black(tab: BrowserTab) -> Bool {
+  tab.count(css(".answer"), showing: "15:59") > 0
+    or tab.count(css(".route"), showing: "Moräne") > 0
+    or tab.count(css(".ability [aria-pressed=true]"), showing: "Black") > 0
+}
+
+test "with Blue remembered, a black run is never shown first, whichever reply is late"
+    with test_tabs {
+  play(() => {
+    tab = tab_remembering(blue_to_tschuggen, "15:00")
+    late = each("resort_time", "profile_if_any", "stays/mine", `"black"`, `"blue"`)
+    tab.set_network(:late_reply(5s), only: late)
+    always(
+      () => not shows_black(tab),
+      () => {
+        tab.visit(friends_link)
+        wait(6s)
+      },
+    )
+
+    expect tab.texts(css(".ability [aria-pressed=true], .figure")) == ["Blue", "15:14"]
+  })
+}
+
+test "if the signal drops first, the page shows no departure, and says that it's finding out"
+    with test_tabs {
+  play(() => {
+    tab = tab_remembering(blue_to_tschuggen, "15:00")
+    tab.set_network(:lost_request(1), only: `"blue"`)
+    tab.visit(friends_link)
+    tab.set_network(:offline)
+    wait(1m)
+    expect tab.texts(css(".answer")) == ["Finding out your last way home…"]
+    expect not shows_black(tab) and tab.count(css(".route, .departures, .map")) == 0
+
+    tab.set_network(:ok)
+    expect becomes_true(30s, () => tab.texts(css(".figure")) == ["15:14"])
+  })
+}
+
+test "Black is shown if the address asks for it, or if nothing is remembered" with test_tabs {
+  play(() => {
+    tab = tab_remembering(blue_to_tschuggen, "15:00")
+    tab.visit("{friends_link}&runs=black")
+    for shown in [tab, open_tab(friends_link, browser: "stranger")] {
+      expect shows_black(shown) and shown.texts(css(".figure")) == ["15:59"]
+    }
+  })
+}
+
+test "with buses remembered, a visitor is never first told that there's no way" with test_tabs {
+  play(() => {
+    tab = tab_remembering(
+      Stay { village_id: "arvenried", ability: :red, uses_buses: true },
+      "16:20",
+    )
+    tab.set_network(:late_reply(5s), only: each("trips/plan", `"uses_buses":true`))
+    always(
+      () => tab.count(css(".answer"), showing: "No way to Arvenried") == 0,
+      () => {
+        tab.visit("/?from=seeboden&home=arvenried&runs=red")
+        wait(6s)
+      },
+    )
+
+    expect tab.texts(css(".figure")) == ["16:44"]
+  })
 }
