@@ -146,7 +146,7 @@ const blue_to_tschuggen = Stay { village_id: "tschuggen", ability: :blue, uses_b
 const friends_link = "/?from=gletschersee&home=tschuggen"
 
 fn shows_black(tab: BrowserTab) -> Bool {
-  tab.count(css(".answer"), showing: "15:59") > 0
+  tab.count(css(".figure"), showing: "15:59") > 0
     or tab.count(css(".route"), showing: "Moräne") > 0
     or tab.count(css(".ability [aria-pressed=true]"), showing: "Black") > 0
 }
@@ -211,5 +211,90 @@ test "with buses remembered, a visitor is never first told that there's no way" 
     )
 
     expect tab.texts(css(".figure")) == ["16:44"]
+  })
+}
+
+// Anything that would read as an answer for other choices than these.
+fn shows_other_than(
+  tab: BrowserTab,
+  right: List<Text>,
+  ability: Ability,
+  uses_buses: Bool,
+) -> Bool {
+  shown = tab.texts(css(answer_parts))
+  (not shown.is_empty() and shown != right)
+    or tab.texts(css(".ability [aria-pressed=true]")).any(it => it != ability.title)
+    or tab.count(
+      css(if uses_buses { "[role=switch]:not(:checked)" } else { ":checked[role=switch]" })
+    ) > 0
+}
+
+const answer_parts = ".figure, .verdict, .route strong, .departures strong, .map .area, .fallbacks"
+
+test "whichever choices an address leaves out, every answer that's shown has the remembered ones"
+    with test_tabs {
+  set_time_limit(5m)
+  play(() => {
+    tab = tab_remembering(
+      Stay { village_id: "arvenried", ability: :red, uses_buses: true },
+      "15:00",
+    )
+    (home, runs, buses) = (each(none, "tschuggen"), each(none, Ability.blue), each(none, "off"))
+    (village, ability, uses_buses) = (home else "arvenried", runs else Ability.red, buses is none)
+
+    // The right answer is what a stranger gets for the same choices, spelled out.
+    whole = "&home={village}&runs={ability.name}&buses={buses else "on"}"
+    stranger = open_tab("/?from=gletschersee{whole}", browser: "stranger")
+    right = stranger.texts(css(answer_parts))
+    stranger.close()
+
+    given = [
+      home.map(it => "&home={it}"),
+      runs.map(it => "&runs={it.name}"),
+      buses.map(it => "&buses={it}"),
+    ]
+    address = "/?from=gletschersee{given.filter_map(it => copy it).join("")}"
+    right_request = "{village}\",\"ability\":\"{ability.name}\",\"uses_buses\":{uses_buses}"
+    for goes_away_and_back in [false, true] {
+      tab.set_network(:late_reply(5s), only: right_request)
+      always(
+        () => not shows_other_than(tab, right, ability, uses_buses),
+        () => {
+          tab.visit(address)
+          if goes_away_and_back {
+            tab.click("Lifts")
+            tab.back()
+          }
+
+          wait(3s)
+        },
+      )
+
+      expect tab.texts(css(answer_parts)) == right
+    }
+  })
+}
+
+test "a link within the screen, and choices made before its answer, don't show Black either"
+    with test_tabs {
+  play(() => {
+    tab = tab_remembering(blue_to_tschuggen, "15:00")
+    tab.visit("{friends_link}&runs=lifts_only")
+    tab.set_network(:lost_request(1), only: `"blue"`)
+    always(
+      () => not shows_black(tab),
+      () => {
+        tab.click(role(:link, "Last Lift Home"))
+        tab.set_network(:offline)
+        tab.type("I'm at", "Gletschersee")
+        tab.click("Red")
+        wait(5s)
+        expect tab.count(css(answer_parts)) == 0
+        tab.set_network(:ok)
+        wait(10s)
+      },
+    )
+
+    expect tab.texts(css(".ability [aria-pressed=true], .figure")) == ["Red", "15:14"]
   })
 }
