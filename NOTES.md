@@ -27,6 +27,7 @@ Who may do what
 
 The page
 - An early closing that someone enters is saved, or they back out, or they're told that it wasn't saved. One that needs a question is never saved without it.
+- Where the address leaves a choice out, even the first answer that a visitor sees uses their remembered one.
 
 The resort
 - Every lift and run joins two different areas that exist.
@@ -36,7 +37,7 @@ The resort
 
 ## Other rules
 - Departures, closing times and the countdown are in Swiss time, whatever the device's own zone or clock says. With no signal, the countdown goes on, and the page says that it's out of date. An open page's clock never goes back, so if the server's is put back, the page is ahead until that catches up or it's reloaded.
-- The village, the runs and "Use buses" each come from the page's address if they're there, and otherwise from the visitor's remembered stay. With neither, a route may use a run of any color, and no bus. A stay that was saved before there were buses has them off.
+- The village, the runs and "Use buses" each come from the page's address if they're there, and otherwise from the visitor's remembered stay. With neither, a route may use a run of any color, and no bus. A stay that was saved before there were buses has them off. Until the page has the answer for those choices, it shows no departure, route or map, and says that it's finding out. After that, a new choice leaves the old answer up, marked with the old runs and switch, until its own comes.
 - The resort opens at 08:30 every day, until a controller changes that under Resort. It's in whole minutes. A change counts at once, even if that shuts the resort again, and isn't logged. An area whose last departure would be before the opening has no way today.
 - From midnight until the opening, the visitor's screen says when the resort opens, and advises calling 112. It has no "Leave now" and no countdown, but keeps the last departures and the timetable. Other villages are offered as if leaving at the opening.
 - Until the opening, lifts and runs show "Opens at 08:30" and don't count as open, unless they're stopped or closed. One that closes by the opening shows "Closed for the day". The map then crosses out only what won't open.

@@ -50,6 +50,12 @@ pub view Answer(plan: Plan, minute: Int, on.use_buses) {
   }
 }
 
+pub view FindingOut() {
+  <div class="answer quiet" role="status">
+    <Icon name={icons.hourglass}/><p>"Finding out your last way home…"</p>
+  </div>
+}
+
 // With buses off, the last departure that they would give, if that's later and hasn't gone.
 fn later_by_bus(plan: Plan, minute: Int) -> Int? {
   leave_by = try plan.leave_by_if_switched

@@ -9,7 +9,7 @@ import ../../src/stays { Stay }
 import ../../src/today
 import ../../src/trips { Plan }
 import ./ability_picker { AbilityPicker }
-import ./answer { Answer, OpeningNotice }
+import ./answer { Answer, FindingOut, OpeningNotice }
 import ./bus_switch { BusSwitch, Switch, switch_for }
 import ./layout { Wide }
 import ./resort_clock { ClockFace, resort_clock }
@@ -34,14 +34,33 @@ view TripScreen(
   live route_ids: List<Text> =
     route.shown_journey(@plan, @now.minute)?.legs.map(leg => copy leg.link_id) else []
 
-  // It fills in only what the address leaves out.
-  task start_from_saved_stay {
-    run while (@home.is_empty() or @runs is none or @buses is none) and @saved is not none
+  // The remembered stay fills in only what the address leaves out.
+  live needs_stay = (@home.is_empty() or @runs is none or @buses is none) and @saved is not none
+  live village_id: Text = if @home.is_empty() { @saved?.village_id else "" } else { @home }
+  live ability = @runs else @saved?.ability else :black
+  live uses_buses = @buses.map(it => it is :on) else @saved?.uses_buses else false
 
-    stay = copy (@saved else return)
-    if @home.is_empty() { @home = stay.village_id }
-    if @runs is none { @runs = stay.ability }
-    if @buses is none { @buses = switch_for(stay.uses_buses) }
+  // The first plan is asked for by the address alone, so it's only shown if it fits those choices.
+  // Once one has, a later choice leaves the old answer up until the new one comes.
+  var has_fitted = false
+  live fits = @plan.ability == @ability
+    and @plan.uses_buses == @uses_buses
+    and @plan.home?.id == @villages.first_where(it => it.id == @village_id)?.id
+  live has_answer = @fits or (@has_fitted and not @needs_stay)
+
+  task start_from_saved_stay {
+    run while @needs_stay
+
+    @has_fitted = false
+    @home = @village_id
+    @runs = @ability
+    @buses = switch_for(@uses_buses)
+  }
+
+  task note_fit {
+    run while @fits and not @has_fitted
+
+    @has_fitted = true
   }
 
   task keep_address {
@@ -67,35 +86,47 @@ view TripScreen(
           <PlaceSelect label="I'm at" chosen={edit @from} places={@plan.all_areas}/>
           <PlaceSelect label="I'm staying in" chosen={edit @home} places={@villages}/>
         </div>
-        <AbilityPicker ability={@plan.ability} on.pick={@runs = value}/>
-        <BusSwitch is_on={@plan.uses_buses} on.pick={@buses = value}/>
-        <Answer plan={@plan} minute={@now.minute} on.use_buses={@buses = :on}/>
-        if @plan.home is some(village) {
-          <RememberStay
-            chosen={Stay {
-              village_id: village.id,
-              ability: @plan.ability,
-              uses_buses: @plan.uses_buses,
-            }}
-            saved={@saved}
-            is_signed_in={@profile is not none}
-          />
+        <AbilityPicker
+          ability={if @has_answer { @plan.ability } else { @ability }}
+          on.pick={@runs = value}
+        />
+        <BusSwitch
+          is_on={if @has_answer { @plan.uses_buses } else { @uses_buses }}
+          on.pick={@buses = value}
+        />
+        if @has_answer {
+          <Answer plan={@plan} minute={@now.minute} on.use_buses={@buses = :on}/>
+          if @plan.home is some(village) {
+            <RememberStay
+              chosen={Stay {
+                village_id: village.id,
+                ability: @plan.ability,
+                uses_buses: @plan.uses_buses,
+              }}
+              saved={@saved}
+              is_signed_in={@profile is not none}
+            />
+          }
+        } else {
+          <FindingOut/>
         }
       </div>
-      <div class="stack">
-        <ResortMap
-          all_areas={@plan.all_areas}
-          statuses={@plan.statuses}
-          minute={@now.minute}
-          from_id={@plan.from?.id}
-          home_id={@plan.home?.id}
-          leave_by={@plan.leave_by}
-          route_ids={@route_ids}
-          route_buses={@plan.buses.filter(it => @route_ids.has(it.id))}
-          on.pick={@from = value}
-        />
-        <Departures plan={@plan} minute={@now.minute} on.pick={@from = value}/>
-      </div>
+      if @has_answer {
+        <div class="stack">
+          <ResortMap
+            all_areas={@plan.all_areas}
+            statuses={@plan.statuses}
+            minute={@now.minute}
+            from_id={@plan.from?.id}
+            home_id={@plan.home?.id}
+            leave_by={@plan.leave_by}
+            route_ids={@route_ids}
+            route_buses={@plan.buses.filter(it => @route_ids.has(it.id))}
+            on.pick={@from = value}
+          />
+          <Departures plan={@plan} minute={@now.minute} on.pick={@from = value}/>
+        </div>
+      }
     </div>
   }
 }
