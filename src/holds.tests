@@ -422,3 +422,123 @@ test "a hold that's sent twice only counts once" with test_tabs {
     expect not gate.has_text(css("body"), "has changed")
   })
 }
+
+// ## The last riders
+
+// Ann attends just this lift.
+fn gate_at(written: Str, lift_id: Str) -> (TestClient, BrowserTab) {
+  (controller, ann) = (open_resort(), attendant_of("ann", [lift_id]))
+  wait_until(written)
+  (controller, ann.open_tab("/gates"))
+}
+
+// The open question, and each of its warnings.
+fn asked(gate: BrowserTab) -> List<Text> { gate.texts(css("dialog h2, dialog p:not([role=status])")) }
+
+fn closes(id: Str) -> Text { clock.text(status_now(id).closes()) }
+
+const stranded_at_gamshorn = "The last riders reach Gamshorn at 16:37, and can get to no village."
+
+test "a hold that would leave its last riders with no way down says so, and can still be made"
+    with test_tabs {
+  play(() => {
+    (controller, anns_gate) = gate_at("15:55", "gamslift")
+    gate = if each(true, false) { anns_gate } else { controller.open_tab("/gates") }
+    for until in ["16:10", "16:20"] {
+      gate.click(in_row("Gamslift", button))
+      expect asked(gate) == ["Hold Gamslift open until {until}?"]
+      gate.click("Hold it")
+    }
+
+    gate.click(in_row("Gamslift", button))
+    expect asked(gate) == ["Hold Gamslift open until 16:30?", stranded_at_gamshorn]
+    (reply, closing) = each(("Cancel", "16:20"), ("Hold it", "16:30"))
+    gate.click(reply)
+    expect closes("gamslift") == closing and asked(gate).is_empty()
+  })
+}
+
+test "the question says if only a black run is left, and keeps up with closings" with test_tabs {
+  play(() => {
+    (controller, gate) = gate_at("15:10", "eislift")
+    gate.click(button)
+    riders = "The last riders reach Firnspitz at 15:34"
+    expect asked(gate) == [
+      "Hold Eislift open until 15:25?",
+      "{riders}, and can only get to a village by a black run.",
+    ]
+
+    controller.send(Server.orders.close("moraine", :avalanche_risk))
+    expect becomes_true(5s, () => asked(gate)[1..] == ["{riders}, and can get to no village."])
+  })
+}
+
+test "none of the Seelift's three holds has a warning" with test_tabs {
+  play(() => {
+    (_, gate) = gate_at("15:10", "seelift")
+    for until in ["15:55", "16:05", "16:15"] {
+      gate.click(button)
+      expect asked(gate) == ["Hold Seelift open until {until}?"]
+      gate.click("Hold it")
+    }
+  })
+}
+
+test "the question about a two-way lift names each end" with test_tabs {
+  play(() => {
+    (controller, gate) = gate_at("15:20", "firnbahn")
+    controller.send(Server.gates.report_stopped("luzibahn", :fault))
+    for id in ["seeweg", "murmelweg"] { controller.send(Server.orders.close(id, :unstated)) }
+    gate.click(button)
+    expect asked(gate) == [
+      "Hold Firnbahn open until 15:40?",
+      "The last riders reach Firnspitz at 15:46, and can only get to a village by a black run.",
+      "The last riders reach Mittelgrat at 15:46, and can get to no village.",
+    ]
+  })
+}
+
+fn gate_before_third_hold() -> BrowserTab {
+  (controller, gate) = gate_at("15:55", "gamslift")
+  for _ in 0..2 { controller.send(press_hold("gamslift")) }
+  wait(3s)
+  gate
+}
+
+test "nobody can agree to a hold before its warning has come" with test_tabs {
+  play(() => {
+    gate = gate_before_third_hold()
+    gate.set_network(:late_reply(1.5s), only: "gamslift")
+    gate.click(button)
+    expect asked(gate)[1..] == ["Finding out whether the last riders can get to a village…"]
+    expect gate.is_disabled("Hold it")
+    wait(2s)
+    expect asked(gate)[1..] == [stranded_at_gamshorn] and gate.is_enabled("Hold it")
+  })
+}
+
+test "with no signal, the question says that the page couldn't find out, and can be agreed to"
+    with test_tabs {
+  play(() => {
+    gate = gate_before_third_hold()
+    if each(true, false) {
+      // An earlier question's answer may no longer be true.
+      gate.click(button)
+      gate.click("Cancel")
+    }
+
+    gate.set_network(:offline)
+    gate.click(button)
+    wait(5s)
+    for _ in 0..20 {
+      expect asked(gate)[1..]
+        == ["The page couldn't find out whether the last riders can get to a village."]
+      expect gate.is_enabled("Hold it")
+      wait(1s)
+    }
+
+    gate.click("Hold it")
+    gate.set_network(:ok)
+    expect becomes_true(10s, () => closes("gamslift") == "16:30")
+  })
+}
