@@ -10,7 +10,9 @@ view AccountScreen() at "/account" in Narrow {
   <title>"Your account"</title>
   <header>
     <hgroup><h1>{@profile.name}</h1><p>{@profile.role.title}</p></hgroup>
-    <button on.click={if await early_order.may_sign_out() { Server.sign_out("/") }}>"Sign out"</button>
+    <button on.click={if await early_order.may_sign_out() { Server.sign_out("/") }}>
+      "Sign out"
+    </button>
   </header>
   <form
     class="card"

@@ -34,7 +34,9 @@ pub view EarlyOrderForm(status: LinkStatus, label: Str, on.done) {
       }
 
       await Server.orders.close_early(status.id, @decision.seen, closes)
-    } catch e { fail @unsaved.explain(e, closes) }
+    } catch e {
+      fail @unsaved.explain(e, closes)
+    }
 
     true
   }
@@ -81,7 +83,10 @@ pub view EarlyOrderQuestion() {
 fn warning_at(status: LinkStatus, closes: TimeOfDay) -> Warning? {
   closing = closing_text(status.link.name, closes)
   @unsent.push(closing)
-  on_exit(() => { _ = @unsent.remove(@unsent.find(closing) else panic("it was just added")) })
+  on_exit(() => {
+    _ = @unsent.remove(@unsent.find(closing) else panic("it was just added"))
+  })
+
   await Server.cut_offs.if_closed_early(status.id, closes) catch e {
     if e.kind is not :failed | :unreachable { fail e }
     return none
