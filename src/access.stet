@@ -17,9 +17,11 @@ pub fn may_report(db: State, user_id: Str, rank: Int, lift_id: Str) -> Bool {
 }
 
 // Returns the lift, if whoever is making this change may report for it.
-pub fn lift_to_report(db: State, tx: Tx, id: Str) -> Link {
+pub fn lift_to_report(db: State, tx: Tx, id: Str) -> Link { own_lift(db, tx.user_id, tx.role, id) }
+
+pub fn own_lift(db: State, user_id: Str, rank: Int, id: Str) -> Link {
   lift = links.find(db, id)
-  if not may_report(db, tx.user_id, tx.role, id) {
+  if not may_report(db, user_id, rank, id) {
     fail calls.forbidden("That isn't one of your lifts. The controller can give it to you.")
   }
 

@@ -59,9 +59,9 @@ test "only a controller can tell what someone's email address is" with scenarios
       _ = outsider.send(Server.trips.plan(status_now(lift_id).link.to_id, village_id, :black))
     }
 
-    expect try_lift_changes(anonymous(), lift_id) == [401, 401, 401, 401, 401, 401]
-    expect try_lift_changes(cy, lift_id) == [403, 403, 403, 403, 403, 403]
-    expect try_lift_changes(bo, lift_id) == [200, 200, 403, 403, 403, 403]
+    expect try_lift_changes(anonymous(), lift_id) == List.filled(7, 401)
+    expect try_lift_changes(cy, lift_id) == List.filled(7, 403)
+    expect try_lift_changes(bo, lift_id) == [200, 200, 200, 403, 403, 403, 403]
     for (outsider, status) in [(copy bo, 403), (copy cy, 403), (anonymous(), 401)] {
       expect try_bus_changes(outsider) == List.filled(6, status)
     }
@@ -89,10 +89,10 @@ test "not even a controller can tell where a visitor is staying" with scenarios 
     expect try_opening_and_warning(anonymous(), "arvenbahn") == [401, 401]
     expect try_opening_and_warning(bo, "arvenbahn") == [403, 403]
     expect try_opening_and_warning(controller, "arvenbahn") == [200, 200]
-    expect try_lift_changes(anonymous(), "arvenbahn") == [401, 401, 401, 401, 401, 401]
-    expect try_lift_changes(bo, "arvenbahn") == [403, 403, 403, 403, 403, 403]
+    expect try_lift_changes(anonymous(), "arvenbahn") == List.filled(7, 401)
+    expect try_lift_changes(bo, "arvenbahn") == List.filled(7, 403)
     controller.send(Server.gates.report_early_close("arvenbahn", Seen.of(none), none))
-    expect try_lift_changes(controller, "arvenbahn") == [200, 400, 200, 200, 200, 200]
+    expect try_lift_changes(controller, "arvenbahn") == [200, 200, 400, 200, 200, 200, 200]
     for (outsider, status) in [(anonymous(), 401), (copy bo, 403), (copy controller, 200)] {
       expect try_bus_changes(outsider) == List.filled(6, status)
     }
@@ -121,7 +121,7 @@ test "nor can the attendant of the lift to their village" with scenarios {
     }
 
     expect try_opening_and_warning(bo, "arvenbahn") == [403, 403]
-    expect try_lift_changes(bo, "arvenbahn") == [200, 200, 403, 403, 403, 403]
+    expect try_lift_changes(bo, "arvenbahn") == [200, 200, 200, 403, 403, 403, 403]
     expect try_bus_changes(bo) == List.filled(6, 403)
   })
 }
@@ -130,12 +130,14 @@ fn invitee_id(controller: TestClient) -> Text {
   copy (controller.send(Server.people.list("")).first_where(it => it.is_invited) else never).id
 }
 
-// Holds a lift, closes it early in both ways, adds another beside it, edits it and removes it.
-// These calls take several inputs that have to agree. Returns each reply's status.
+// Asks what holding a lift would do, holds it, closes it early in both ways, adds another beside
+// it, edits it and removes it. These calls take several inputs that have to agree. Returns each
+// reply's status.
 fn try_lift_changes(client: TestClient, id: Str) -> List<Int> {
   link = status_now(id).link
   slower = Link { ..link, minutes: 30 }
   [
+    client.post_call(Server.holds.if_held(id, 23 * 60)),
     client.post_call(press_hold(id)),
     client.post_call(Server.gates.report_early_close(id, Seen.of(none), at("15:00"))),
     client.post_call(Server.orders.close_early(id, Seen.of(none), at("14:00"))),

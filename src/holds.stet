@@ -1,16 +1,30 @@
 // Holding a lift open for stragglers.
 import calls { Seen }
 import time { Date }
-import server/backend { Tx }
+import server/backend { Now, Tx, User }
 import ../share/clock
 import ../share/holding
-import ../share/status { LinkStatus }
+import ../share/status { HeldTime, LinkStatus }
 import ./access
 import ./gates
+import ./last_riders { Arrival }
 import ./log
 import ./roles { Role }
 import ./state { EarlyClose, Hold, Order, Report, State }
 import ./today
+
+// What holding it until then would leave for its last riders.
+export query if_held(user: User, db: State, now: Now, id: Text, until: HeldTime) -> List<Arrival> {
+  claim succeeds
+    == (db.links.row(id)?.kind.difficulty == 0
+      and (user.role >= Role.controller.rank()
+        or (user.role >= Role.attendant.rank() and db.postings.row((id, user.id)) is not none)))
+  claim if succeeds {
+    db.links.row(id) is some(lift) and last_riders.are_arrivals(result, db, now, lift, until)
+  }
+
+  last_riders.arrivals(db, now, access.own_lift(db, user.id, user.role, id), until)
+}
 
 // `seen` is the closing time that the card showed, so two presses at once only move it once.
 export mutation hold(edit db: State, edit tx: Tx, id: Text, seen: Seen<Int>) {

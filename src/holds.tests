@@ -433,7 +433,9 @@ fn gate_at(written: Str, lift_id: Str) -> (TestClient, BrowserTab) {
 }
 
 // The open question, and each of its warnings.
-fn asked(gate: BrowserTab) -> List<Text> { gate.texts(css("dialog h2, dialog p:not([role=status])")) }
+fn asked(gate: BrowserTab) -> List<Text> {
+  gate.texts(css("dialog h2, dialog p:not([role=status])"))
+}
 
 fn closes(id: Str) -> Text { clock.text(status_now(id).closes()) }
 

@@ -9,7 +9,7 @@ import server/backend { Now, Staff, Tx, User }
 import server/private_rows { Private }
 import ../share/journey { Ability }
 import ../share/resort { Area, DepartureTime, Link }
-import ../share/status { Reason, WaitMinutes }
+import ../share/status { HeldTime, Reason, WaitMinutes }
 import ./account
 import ./areas { ListedArea }
 import ./buses { BusForm, SavedBus }
@@ -53,6 +53,7 @@ pub type Query =
   | if_closed(Text)
   | if_closed_early(id: Text, closes: TimeOfDay)
   | if_cancelled(id: Text, departs: DepartureTime)
+  | if_held(id: Text, until: HeldTime)
 
 pub fn asking(worlds: Worlds, user: User?, staff: Staff, now: Now, query: Query) -> Kept
     fails nothing {
@@ -81,6 +82,8 @@ pub fn asking(worlds: Worlds, user: User?, staff: Staff, now: Now, query: Query)
       worlds.read_alike(it => cut_offs.if_closed_early(staff, it, now, id, closes))
     :if_cancelled(id, departs) =>
       worlds.read_alike(it => cut_offs.if_cancelled(staff, it, now, id, departs))
+    :if_held(id, until) =>
+      worlds.read_alike(it => holds.if_held(user else never, it, now, id, until))
   }
 }
 

@@ -3,6 +3,7 @@
 import time { Date, TimeOfDay }
 import ../share/resort { Area, Bus, DepartureTime, Link }
 import ../share/status { Halt }
+import ./last_riders { WayDown }
 import ./state { Cancellation, EarlyClose, Hold, Order, Report, State, Wait }
 import ./trips
 
@@ -273,4 +274,47 @@ test "with buses off, every time and route is that of a resort with none" (
   with_none = trips.plan(resort_of(ways, [], opens), moment_at(past), from.name, "dorf", ability)
   expect with_some.last == with_none.last and with_some.from_now == with_none.from_now
   expect with_some.leave_by == with_none.leave_by and with_some.fallbacks == with_none.fallbacks
+}
+
+test "a hold's last riders have a way down just when the model gets them to a village" (
+  ways: List<Way>,
+  opens: Opens,
+  past: Past,
+  extra: Small,
+  has_second_village: Bool,
+) {
+  // With fewer villages, it takes longer routes to reach one.
+  homes: List<Place> = if has_second_village { [:dorf, :bad] } else { [:dorf] }
+  var db = resort_of(ways, [], opens)
+  for place in Place.all {
+    db.areas.put(place.name, Area { name: place.name, altitude: 0, is_village: homes.has(place) })
+  }
+
+  for i, lift in ways {
+    if lift.means is not :chairlift | :gondola { continue }
+    if lift.held is some((earlier, :today)) and earlier >= extra { continue }
+
+    // The model's resort has the hold, which the question comes before.
+    var after = copy ways
+    after[i].held = (extra, :today)
+    until = lift.closes + extra
+    arrives = until - 1 + lift.minutes
+    ends: List<Place> = if lift.means is :gondola { [lift.to, lift.from] } else { [lift.to] }
+    expected = ends.filter(_ => opens < until).map(end => {
+      easiest = [Ability.red, :black].first_where(ability => {
+        homes.any(home => first_arrival(after, [], ability, end, arrives, home) is not none)
+      })
+
+      way_down: WayDown = match easiest {
+        some(:red) => :without_black
+        some(_) => :only_black
+        none => :no_way
+      }
+
+      last_riders.Arrival { area: end.name, minute: three_pm + arrives, way_down }
+    })
+
+    link = db.links.get("{i}") else never
+    expect last_riders.arrivals(db, moment_at(past), link, three_pm + until) == expected
+  }
 }
