@@ -13,6 +13,7 @@ Routes
 - With buses off, a route takes no bus, and buses make no difference to any time or route.
 - The departure that's shown is the last one that works, and "no way home" means that there is none, with buses on or off, and with any holds.
 - A hold never keeps a lift open more than 30 minutes past its usual time, or into another day.
+- The question before a hold warns exactly when its last riders could reach no village, or only by a black run.
 - The warning before a closing names exactly the areas and choices of runs that it would cut off, whether it's now or early. So does its list "Even with buses", with buses on both before and after, and so does the warning before a cancellation.
 
 Who may do what
@@ -51,7 +52,7 @@ The resort
 - "Running", "Reopen", "Restore" and any change to an early closing are refused if someone has changed that since the screen showed it. "Stopped" is never refused for that.
 - "Running", "Reopen", "Restore", a hold and cancelling an early closing each ask first, so that one stray tap can't do them.
 - An area would be cut off from a village, for one of Lifts only, Blue, Red and Black, if someone who leaves now with that choice can get there, and couldn't after the closing. Before the opening, that counts from the opening. Within a village, the warning lists together the areas that lose the same choices.
-- A controller's early closing, from Lifts or from Gates, shows that warning before anything is saved, and they can go ahead or back out. If neither list names anything, it's saved with no question. If the page can't get the warning, it says so and asks. A warning never forbids a closing, and attendants get none.
+- A controller's early closing, from Lifts or from Gates, shows that warning before anything is saved, and they can go ahead or back out. If neither list names anything, it's saved with no question. If the page can't get the warning, it says so and asks. A warning never forbids a closing, and an attendant's has none.
 - Shutting the dialog or changing screen isn't backing out. The question comes wherever the controller is by then, and several take turns. If an early closing fails after its form has gone, a notice names it, as in "Seelift's closing at 15:05 wasn't saved", with the reason. Signing out, reloading or closing the tab asks first while one is waiting for its warning.
 - A closing's warning has the list "Even with buses" whenever the resort has a bus. A cancellation always asks first, and shows just that list.
 - Unless Black is chosen, the sentence that nothing leads home, or that the last departure has gone, says which choice it speaks of. With buses on, it says that it counts them.
@@ -65,6 +66,8 @@ The resort
 
 Holds
 - "Hold 10 more minutes", under Gates, moves the closing time that the card shows 10 minutes later, for today, even if that's an early closing. It asks first, naming the new time, and is logged as "Held until 15:55". Runs and buses can't be held.
+- The last riders board in the last minute before the new time, at either end of a two-way lift, and go on as soon as they get off. The warning names the area and when they'd get there. There's none for an end that's a village, or for a lift that would still close by the opening.
+- Attendants and controllers both get that warning, and it keeps up with reports while the question is open. Nobody can agree until it has come, or the page has said that it couldn't find out. It never forbids a hold.
 - A hold is refused, with the reason, if it would go more than 30 minutes past the usual time or past 23:59, once the closing minute has come, while the lift is stopped or closed, or if the time has changed since the card showed it. An attendant's is also refused if it would go past a closing that the controller has ordered. It isn't cut short to fit. If the page can already tell, it says why without asking first.
 - A held early closing is still an early closing while it's before the usual time, or the held one, and ends once it reaches that. A controller's hold leaves it as an order, in place of any other order and of an attendant's earlier time.
 - Held past its usual time, a running lift shows "Open late", from the press on. The held time then stands in for the usual one: an early closing before it shows "Closing early", and cancelling that goes back to the held time.

@@ -3,6 +3,8 @@
 import ../share/journey { Ability }
 import ../share/resort { Link }
 import ../share/status { HeldTime }
+import ./areas
+import ./journeys
 import ./state { State }
 import ./today
 import ./way_home { can_get_home }
@@ -17,7 +19,39 @@ pub data Arrival { area: Text, minute: Int, way_down: WayDown }
 pub fn arrivals(db: State, now: Moment, lift: Link, until: HeldTime) -> List<Arrival> {
   claim are_arrivals(result, db, now, lift, until)
 
-  []  // So far, a hold says nothing of them.
+  if until <= db.opens() { return [] }
+  minute = until - 1 + lift.minutes
+  ahead = arrival_at(db, now, lift.to_id, minute)
+  if lift.is_two_way { [ahead, arrival_at(db, now, lift.from_id, minute)] } else { [ahead] }
+}
+
+fn arrival_at(db: State, now: Moment, area_id: Str, minute: Size) -> Arrival {
+  proved require db.opens() <= minute
+  claim is_arrival(result, db, now, area_id, minute)
+
+  way_down: WayDown = if reaches_village(db, now, :red, area_id, minute) {
+    :without_black
+  } else if reaches_village(db, now, :black, area_id, minute) {
+    :only_black
+  } else {
+    :no_way
+  }
+
+  Arrival { area: areas.name_of(db, area_id), minute, way_down }
+}
+
+fn reaches_village(db: State, now: Moment, ability: Ability, from_id: Str, leaves: Size) -> Bool {
+  proved require db.opens() <= leaves
+  claim result == can_reach_village(db, now, ability, from_id, leaves)
+
+  if db.is_village(from_id) { return true }
+  statuses = today.all_statuses(db, now)
+  areas.from_the_top(db).any(it => {
+    it.area.is_village
+      and journeys.last_departures(statuses, [], db.opens(), ability, it.id).get(from_id)
+        is some(found)
+      and leaves <= found.leave_by
+  })
 }
 
 // ## What the claims mean

@@ -118,6 +118,14 @@ def check_hold(ids):
     assert timed_call("trips/plan", **trip)["last"]["leaves"] == 23 * 60 + 58
 
 
+def check_last_riders(ids):
+    # Every village is tried in vain at both ends, since neither is one and every run has closed.
+    lift = dict(name="Top gondola", kind="gondola", from_id=ids[-2], to_id=ids[-1], minutes=2)
+    lift_id = call("links/add", link=dict(lift, closes="17:00", is_two_way=True))
+    arrivals = timed_call("holds/if_held", id=lift_id, until=17 * 60 + 10)
+    assert [(it["minute"], it["way_down"]) for it in arrivals] == [(17 * 60 + 11, "no_way")] * 2
+
+
 settings = dict(os.environ, ADMIN_EMAIL="controller@example.com", ADMIN_PASSWORD="a-password")
 server = subprocess.Popen([os.environ["PROGRAM"]], env=settings, stdout=subprocess.PIPE)
 try:
@@ -128,6 +136,7 @@ try:
     check_buses(area_ids)
     check_warning(area_ids)
     check_hold(area_ids)
+    check_last_riders(area_ids)
 finally:
     server.terminate()
     server.wait()

@@ -1,18 +1,17 @@
 // An attendant's lifts, with buttons that are big enough for gloves.
-import calls { Seen }
+import calls
 import icons { Icon }
 import time { TimeOfDay }
 import widgets/relative_time { RelativeTime }
 import ../../share/clock
-import ../../share/holding
 import ../../share/status { Halt, LinkStatus, Reason }
 import ../../src/account
 import ../../src/gates
-import ../../src/holds
 import ../../src/orders
 import ../../src/today
 import ./condition_badge { ConditionBadge }
 import ./early_order { EarlyOrderForm }
+import ./hold_button { HoldButton }
 import ./kind_mark { KindMark }
 import ./layout { Field, Wide }
 import ./reopening
@@ -196,19 +195,4 @@ view Closing(lift: LinkStatus, minute: Int, gives_orders: Bool) {
       </button>
     }
   </div>
-}
-
-view HoldButton(lift: LinkStatus, minute: Int, gives_orders: Bool) {
-  fn hold() {
-    // The card may change while the question is open, so this keeps the time that it was about.
-    // allow(unchecked-edit): a change from before the press shows in the question.
-    seen = Seen.of(lift.closes())
-    until = holding.next_close(lift, minute, gives_orders)
-    if await reopening.confirm_holding(lift, until) { await Server.holds.hold(lift.id, seen) }
-  }
-
-  <button on.click={await hold()}>
-    <Icon name={icons.clock_plus}/>
-    "Hold {holding.minutes_per_press} more minutes"
-  </button>
 }

@@ -18,10 +18,6 @@ pub fn confirm_staying_open(status: LinkStatus, closes: Int) -> Bool {
   await dialog.confirm(question, accept: "Keep it open")
 }
 
-pub fn confirm_holding(lift: LinkStatus, until: Int) -> Bool {
-  await dialog.confirm("Hold {lift.link.name} open until {clock.text(until)}?", accept: "Hold it")
-}
-
 pub fn confirm_restoring(status: BusStatus, departs: Int) -> Bool {
   await dialog.confirm("Restore {status.bus.name} at {clock.text(departs)}?", accept: "Restore it")
 }
