@@ -1,11 +1,12 @@
 import test_tabs { BrowserTab, css, open_blank_tab, open_tab, role }
-import server/scenarios { anonymous, wait }
+import server/scenarios { anonymous, becomes_true, move_clock, wait }
 import ../share/clock { at }
 import ./gates
 import ./main { play }
 import ./orders { order_early_close }
 import ./postings { attendant_of }
 import ./sample { open_resort }
+import ./trips { answer }
 
 with scenarios
 
@@ -118,5 +119,59 @@ test "however a screen is reached, and whatever the signal, its clock shows Swis
         check_clock(tab)
       }
     }
+  })
+}
+
+// ## A screen that's out of date
+
+fn old_line(tab: BrowserTab) -> List<Text> { tab.texts(css("main p", showing: "Not updated")) }
+
+const since_three: List<Text> = ["Not updated since 15:00"]
+
+test "a way home that's old says so, even once the notice is dismissed" with test_tabs {
+  play(() => {
+    (_, ann) = (open_resort(), attendant_of("ann", ["seelift"]))
+    wait_until("15:00")
+    tab = open_tab("/?from=seeboden&home=arvenried&runs=red", browser: "phone")
+    tab.resize(360, 640)
+    tab.set_network(:offline)
+    wait_until("15:03")
+    tab.click("Dismiss")
+    ann.send(Server.gates.report_stopped("seelift", :wind))
+    wait_until("15:23")
+    wait(2s)
+    expect answer(tab).starts_with("Leave Seeboden by 15:44 21 min left")
+    expect old_line(tab) == since_three
+
+    // It's in sight at the top of the screen, and down at the timetable.
+    for distance in [0.0, 500.0] {
+      tab.scroll_by(css("main"), 0.0, distance)
+      line = tab.bounding_box(css("main p", text: since_three[0]))
+      expect 0.0 <= line.y and line.y + line.height <= 320.0
+      expect not line.overlaps(tab.bounding_box(css(".brand")))
+    }
+
+    tab.set_network(:ok)
+    expect becomes_true(30s, () => old_line(tab).is_empty())
+    expect answer(tab).starts_with("No way to Arvenried without a bus")
+  })
+}
+
+const screens = ["/?from=seeboden&home=arvenried", "/lifts", "/gates", "/cut-offs"]
+
+test "each screen says when it was last updated, within two minutes of losing the signal"
+    with test_tabs {
+  play(() => {
+    controller = open_resort()
+    wait_until("14:58")
+    tab = controller.open_tab(each(screens))
+    wait(each(2m + 3s, 2m + 55s))
+    tab.set_network(:offline)
+    expect old_line(tab).is_empty()
+    wait(117s)
+    expect old_line(tab) == since_three
+
+    tab.set_network(:ok)
+    expect becomes_true(30s, () => old_line(tab).is_empty())
   })
 }
