@@ -1,3 +1,5 @@
+import sim { always }
+import test_server { every_time }
 import test_tabs { BrowserTab, css, open_blank_tab, open_tab, role }
 import server/scenarios { anonymous, becomes_true, move_clock, wait }
 import ../share/clock { at }
@@ -157,14 +159,20 @@ test "a way home that's old says so, even once the notice is dismissed" with tes
   })
 }
 
-const screens = ["/?from=seeboden&home=arvenried", "/lifts", "/gates", "/cut-offs"]
+// `query` is the one that brings its lifts' times.
+table Screen | address: Str                     | query: Str {
+  way_home   | "/?from=seeboden&home=arvenried" | "trips/plan"
+  lifts      | "/lifts"                         | "today/overview"
+  gates      | "/gates"                         | "gates/overview"
+  cut_offs   | "/cut-offs"                      | "cut_offs/board"
+}
 
 test "each screen says when it was last updated, within two minutes of losing the signal"
     with test_tabs {
   play(() => {
     controller = open_resort()
     wait_until("14:58")
-    tab = controller.open_tab(each(screens))
+    tab = controller.open_tab(each(Screen.all).address)
     wait(each(2m + 3s, 2m + 55s))
     tab.set_network(:offline)
     expect old_line(tab).is_empty()
@@ -173,5 +181,103 @@ test "each screen says when it was last updated, within two minutes of losing th
 
     tab.set_network(:ok)
     expect becomes_true(30s, () => old_line(tab).is_empty())
+  })
+}
+
+type Trouble = no_signal | only_short_replies | back_with_no_signal | hidden_with_no_signal
+
+test "however a screen comes to miss a change, it says that it's old until it has the change"
+    with test_tabs {
+  set_time_limit(5m)
+  play(() => {
+    (controller, screen, trouble) = (open_resort(), each(Screen.all), each(Trouble.all))
+    wait_until("15:00")
+    tab = controller.open_tab(screen.address)
+    if trouble is :back_with_no_signal { tab.click(role(:link, "Controller")) }
+    if trouble is :hidden_with_no_signal { tab.hide() }
+    tab.set_network(:offline)
+    controller.send(order_early_close("seelift", "15:41"))
+    wait(2m)
+    match trouble {
+      :no_signal => {}
+      :only_short_replies =>
+        tab.set_network(:lost_request(every_time), only: screen.query, optional: true)
+      :back_with_no_signal => tab.back()
+      :hidden_with_no_signal => tab.show()
+    }
+
+    always(
+      () => old_line(tab) == since_three or shows_order(tab),
+      () => {
+        wait(20s)
+        expect not shows_order(tab)
+        tab.set_network(:ok)
+        wait(20s)
+      },
+    )
+
+    expect shows_order(tab) and old_line(tab).is_empty()
+  })
+}
+
+fn shows_order(tab: BrowserTab) -> Bool {
+  tab.count(css(".route, .board, .gate, .village"), showing: "15:41") > 0
+}
+
+type Quiet = nothing_reported | no_live_changes | hidden | server_clock_put_back
+
+test "a screen with a signal never says that it's old" with test_tabs {
+  set_time_limit(5m)
+  play(() => {
+    (controller, screen, quiet) = (open_resort(), each(Screen.all), each(Quiet.all))
+    tab = controller.open_tab(screen.address)
+    match quiet {
+      :nothing_reported => {}
+      :no_live_changes =>
+        tab.set_network(:lost_request(every_time), only: "/_calls/live", optional: true)
+      :hidden => tab.hide()
+      :server_clock_put_back => {
+        move_clock(-1h)
+        wait(3s)  // Until the page has the new time, an answer from an hour ago can only look old.
+      }
+    }
+
+    always(
+      () => old_line(tab).is_empty(),
+      () => {
+        wait(130s)
+        tab.show()
+        tab.click(role(:link, if screen is :gates { "Lifts" } else { "Gates" }))
+        wait(3s)
+      },
+    )
+  })
+}
+
+test "nor does it after an hour with nothing reported" with test_tabs {
+  set_time_limit(5m)
+  play(() => {
+    _ = open_resort()
+    tab = open_tab("/lifts")
+    for _ in 0..80 {
+      wait(45s)
+      expect old_line(tab).is_empty()
+    }
+  })
+}
+
+test "Back within a screen doesn't make an old answer look new" with test_tabs {
+  play(() => {
+    _ = open_resort()
+    wait_until("15:00")
+    tab = open_tab("/?from=gletschersee&home=arvenried&runs=lifts_only&buses=off")
+    wait(3s)
+    tab.click(role(:link, "Sankt Luzi"))
+    tab.set_network(each(:ok, :offline))
+    wait(2m)
+    tab.set_network(:offline)
+    tab.back()
+    wait(1s)
+    expect answer(tab).starts_with("No way to Arvenried") and old_line(tab) == since_three
   })
 }
