@@ -37,7 +37,8 @@ The resort
 - No change leaves a run going uphill, whether it's to the run or to an area's altitude. A run may be level.
 
 ## Other rules
-- Departures, closing times and the countdown are in Swiss time, whatever the device's own zone or clock says. With no signal, the countdown goes on, and the page says that it's out of date. An open page's clock never goes back, so if the server's is put back, the page is ahead until that catches up or it's reloaded.
+- Departures, closing times and the countdown are in Swiss time, whatever the device's own zone or clock says. With no signal, the countdown goes on. An open page's clock never goes back, so if the server's is put back, the page is ahead until that catches up or it's reloaded.
+- Way home, Lifts, Gates and Cut-offs say "Not updated since 15:00" once it's 105 seconds past the start of the minute in which their times were last sent, so always within two minutes. The line can't be dismissed, stays in sight as the screen scrolls, and goes when those times come again. It may show for a moment after Back, when a phone wakes, or as a clock is set.
 - The village, the runs and "Use buses" each come from the page's address if they're there, and otherwise from the visitor's remembered stay. With neither, a route may use a run of any color, and no bus. A stay that was saved before there were buses has them off. Until the page has the answer for those choices, it shows no departure, route or map, and says that it's finding out. After that, a new choice leaves the old answer up, marked with the old runs and switch, until its own comes.
 - The resort opens at 08:30 every day, until a controller changes that under Resort. It's in whole minutes. A change counts at once, even if that shuts the resort again, and isn't logged. An area whose last departure would be before the opening has no way today.
 - From midnight until the opening, the visitor's screen says when the resort opens, and advises calling 112. It has no "Leave now" and no countdown, but keeps the last departures and the timetable. Other villages are offered as if leaving at the opening.

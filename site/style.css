@@ -7,6 +7,7 @@
 .account span { max-width: 9rem; overflow: hidden; text-overflow: ellipsis; white-space: nowrap }
 footer > .apart { margin-inline-end: auto }
 .clock { display: flex; align-items: center; gap: 0.4rem; font-size: 1.25rem; font-weight: 600; font-variant-numeric: tabular-nums }
+.not-updated { position: sticky; top: 3.75rem; z-index: 5; max-width: none; font-weight: 650 } /* It stays under the page's header. */
 
 /* One field, with its button beside it and any notice below. */
 .inline-form { display: grid; grid-template-columns: minmax(0, 1fr) auto; align-items: start; gap: 0.5rem }

@@ -14,7 +14,7 @@ import ./journeys
 import ./links
 import ./search { Departure }
 import ./state { State }
-import ./today
+import ./today { ResortTime }
 import ./trips
 import ./way_home { can_get_home, is_last_departure }
 
@@ -27,7 +27,7 @@ pub data CutOff { key area_id: Text, name: Text, leave_by: Int?, bottleneck: Bot
 // The earliest come first.
 pub data VillageCutOffs { key id: Text, name: Text, cut_offs: List<CutOff> }
 
-pub data Board { ability: Ability, uses_buses: Bool, villages: List<VillageCutOffs> }
+pub data Board { as_of: ResortTime, ability: Ability, uses_buses: Bool, villages: List<VillageCutOffs> }
 
 export query board(
   _: Staff,
@@ -54,7 +54,7 @@ export query board(
   buses = journeys.buses_if(uses_buses, all_buses)
   listed = villages(all_areas)
     .map(village => cut_offs_from(village, all_areas, statuses, buses, db.opens(), ability))
-  Board { ability, uses_buses, villages: listed }
+  Board { as_of: today.as_of(now), ability, uses_buses, villages: listed }
 }
 
 fn cut_offs_from(

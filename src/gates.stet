@@ -10,7 +10,13 @@ import ./early_closing
 import ./log
 import ./roles { Role }
 import ./state { EarlyClose, Report, State, Wait }
-import ./today
+import ./today { ResortTime }
+
+pub data Overview { as_of: ResortTime, lifts: List<LinkStatus> }
+
+export query overview(user: User, db: State, now: Now) -> Overview {
+  Overview { as_of: today.as_of(now), lifts: mine(user, db, now) }
+}
 
 export query mine(user: User, db: State, now: Now) -> List<LinkStatus> {
   today.all_statuses(db, now)

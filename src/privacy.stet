@@ -39,9 +39,11 @@ pub type Query =
   | profile
   | profile_if_any
   | own_stay
+  | overview
   | statuses
   | buses_today
   | plan(from_id: Text, home_id: Text, ability: Ability, uses_buses: Bool)
+  | gates_overview
   | gates
   | opening
   | areas
@@ -64,10 +66,12 @@ pub fn asking(worlds: Worlds, user: User?, staff: Staff, now: Now, query: Query)
     :profile => worlds.read_alike(it => account.profile(user else never, it))
     :profile_if_any => worlds.read_alike(it => account.profile_if_any(user, it))
     :own_stay => worlds.read_alike(it => stays.mine(user, it))
+    :overview => worlds.read_alike(it => today.overview(it, now))
     :statuses => worlds.read_alike(it => today.statuses(it, now))
     :buses_today => worlds.read_alike(it => today.buses(it, now))
     :plan(from_id, home_id, ability, uses_buses) =>
       worlds.read_alike(it => trips.plan(it, now, from_id, home_id, ability, uses_buses))
+    :gates_overview => worlds.read_alike(it => gates.overview(user else never, it, now))
     :gates => worlds.read_alike(it => gates.mine(user else never, it, now))
     :opening => worlds.read_alike(it => opening.get(staff, it))
     :areas => worlds.read_alike(it => areas.list(staff, it))

@@ -22,6 +22,20 @@ export query resort_time(now: Now) -> ResortTime by anyone {
   ResortTime { at: now, of_day: at_resort(now).time }
 }
 
+// Each screen's answer has this, since on a weak signal the time may get through when that doesn't.
+// It's the start of the minute, so that the answer doesn't have to be sent every two seconds too.
+pub fn as_of(now: Moment) -> ResortTime {
+  resort_time(now - Duration.from_ms(now.ms().floor_mod(1m.ms())))
+}
+
+pub data Overview { as_of: ResortTime, statuses: List<LinkStatus>, buses: List<BusStatus> }
+
+export query overview(db: State, now: Now) -> Overview by anyone {
+  claim succeeds and is_resort_at(result.statuses, db, now) and are_buses_at(result.buses, db, now)
+
+  Overview { as_of: as_of(now), statuses: statuses(db, now), buses: buses(db, now) }
+}
+
 export query statuses(db: State, now: Now) -> List<LinkStatus> by anyone {
   claim succeeds and is_resort_at(result, db, now)
 

@@ -7,11 +7,12 @@ import ../share/status { BusStatus, LinkStatus }
 import ./areas { ListedArea }
 import ./journeys
 import ./state { State }
-import ./today
+import ./today { ResortTime }
 import ./way_home { can_get_home, is_best_way, is_last_departure }
 
 // The resort comes with the routes, so that a page never has one without the other.
 pub data Plan {
+  as_of: ResortTime,
   all_areas: List<ListedArea>,
   statuses: List<LinkStatus>,
   buses: List<BusStatus>,
@@ -70,6 +71,7 @@ export query plan(
 
   all_areas = areas.from_the_top(db)
   var made = Plan {
+    as_of: today.as_of(now),
     from: all_areas.first_where(it => it.id == from_id).map(it => copy it),
     home: all_areas.first_where(it => it.id == home_id and it.area.is_village).map(it => copy it),
     all_areas,

@@ -10,7 +10,7 @@ import ./ability_picker { AbilityPicker }
 import ./bus_switch { BusSwitch, Switch, switch_for }
 import ./layout { Wide }
 import ./log_table { LogTable }
-import ./resort_clock { ClockFace, resort_clock }
+import ./resort_clock { ClockFace, NotUpdated, resort_clock }
 
 view CutOffScreen(edit runs: Ability = :black, edit buses: Switch = :off) at "/cut-offs" in Wide {
   live sent_time = await Server.today.resort_time()
@@ -23,6 +23,7 @@ view CutOffScreen(edit runs: Ability = :black, edit buses: Switch = :off) at "/c
     <hgroup><h1>"Cut-offs"</h1><p>"The last departure from each area to each village"</p></hgroup>
     <ClockFace minute={@now.minute}/>
   </header>
+  <NotUpdated as_of={@board.as_of} now={@now}/>
   if @board.villages.is_empty() {
     <p class="empty">
       <span>"There are no villages yet. " <a href="/resort">"Describe the resort"</a></span>

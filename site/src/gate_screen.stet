@@ -15,24 +15,25 @@ import ./hold_button { HoldButton }
 import ./kind_mark { KindMark }
 import ./layout { Field, Wide }
 import ./reopening
-import ./resort_clock { ClockFace, resort_clock }
+import ./resort_clock { ClockFace, NotUpdated, resort_clock }
 import ./unsaved_closing { unsaved_closing }
 
 view GateScreen() at "/gates" in Wide {
   live sent_time = await Server.today.resort_time()
-  live lifts = await Server.gates.mine()
+  live overview = await Server.gates.overview()
   live profile = await Server.account.profile()
   live now = resort_clock(@sent_time)
 
   <title>"Your gates"</title>
   <header><h1>"Your gates"</h1><ClockFace minute={@now.minute}/></header>
-  if @lifts.is_empty() {
+  <NotUpdated as_of={@overview.as_of} now={@now}/>
+  if @overview.lifts.is_empty() {
     <p class="empty">
       "You have no lifts yet. They'll appear here when the controller gives you some."
     </p>
   }
   <div class="gates">
-    for lift in @lifts {
+    for lift in @overview.lifts {
       <Gate lift={lift} minute={@now.minute} gives_orders={@profile.role is :controller}/>
     }
   </div>

@@ -11,27 +11,27 @@ import ./condition_badge { ConditionBadge }
 import ./kind_mark { LinkName }
 import ./layout { Wide }
 import ./order_dialog { OrderDialog }
-import ./resort_clock { ClockFace, resort_clock }
+import ./resort_clock { ClockFace, NotUpdated, resort_clock }
 
 view StatusScreen() at "/lifts" in Wide {
   live sent_time = await Server.today.resort_time()
-  live statuses = await Server.today.statuses()
-  live buses = await Server.today.buses()
+  live overview = await Server.today.overview()
   live profile = await Server.account.profile_if_any()
   live now = resort_clock(@sent_time)
 
   <title>"Lifts and runs"</title>
   <header><h1>"Lifts and runs"</h1><ClockFace minute={@now.minute}/></header>
+  <NotUpdated as_of={@overview.as_of} now={@now}/>
   for (title, has_lifts) in [("Lifts", true), ("Runs", false)] key title {
     <Board
       title={title}
-      statuses={@statuses.filter(it => it.link.kind.is_lift() == has_lifts)}
+      statuses={@overview.statuses.filter(it => it.link.kind.is_lift() == has_lifts)}
       minute={@now.minute}
       may_close={@profile?.role == :controller}
     />
   }
-  if not @buses.is_empty() {
-    <BusBoard buses={@buses} minute={@now.minute} may_cancel={@profile?.role == :controller}/>
+  if not @overview.buses.is_empty() {
+    <BusBoard buses={@overview.buses} minute={@now.minute} may_cancel={@profile?.role == :controller}/>
   }
 }
 

@@ -12,7 +12,7 @@ import ./ability_picker { AbilityPicker }
 import ./answer { Answer, FindingOut, OpeningNotice }
 import ./bus_switch { BusSwitch, Switch, switch_for }
 import ./layout { Wide }
-import ./resort_clock { ClockFace, resort_clock }
+import ./resort_clock { ClockFace, NotUpdated, resort_clock }
 import ./resort_map { ResortMap }
 import ./route
 
@@ -76,6 +76,7 @@ view TripScreen(
   }
 
   <header><h1>"Your last way home"</h1><ClockFace minute={@now.minute}/></header>
+  <NotUpdated as_of={@plan.as_of} now={@now}/>
   if clock.is_before_opening(@now.minute, @plan.opens) { <OpeningNotice opens={@plan.opens}/> }
   if @villages.is_empty() {
     <p class="empty">"The resort's controller hasn't listed its villages yet."</p>
