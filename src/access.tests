@@ -189,6 +189,7 @@ fn set_up_users(name: Str) -> Customer {
 
   (village_id, lift_id) = add_village_and_lift(controller, name)
   attendant = attendant_of(name, [lift_id])
+  _ = attendant.send(Server.holds.if_held(lift_id, 23 * 60 + 10))
   attendant.send(press_hold(lift_id))
   for report in every_report(lift_id) { attendant.send(report) }
   attendant.send(Server.stays.remember(village_id, :red))
