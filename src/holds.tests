@@ -11,6 +11,7 @@ import ./gates { close_early, restart }
 import ./links { SavedLink, set_usual_close }
 import ./main { play }
 import ./orders { order_early_close }
+import ./people { invited }
 import ./postings { attendant_of }
 import ./sample { open_resort }
 import ./today { board_row, status_now, wait_until }
@@ -407,6 +408,32 @@ test "a controller has the button on every lift, and can hold their own order" w
     office.click(in_row("Seelift", button))
     office.click("Hold it")
     expect seelift() == "Closing early, 15:10"
+  })
+}
+
+test "a controller's hold is refused if an order came after they pressed" with test_tabs {
+  play(() => {
+    (controller, ann) = resort_at("15:30")
+    (colleague, _) = invited("cy", :controller)
+    ann.send(close_early("seelift", "15:40"))
+    office = controller.open_tab("/gates")
+    office.click(in_row("Seelift", button))
+    expect office.is_visible("Hold Seelift open until 15:50?")
+
+    ordered = each("15:42", "15:40")
+    colleague.send(order_early_close("seelift", ordered))
+    wait(each(0s, 5s))  // After that long, the card behind the question has the order.
+    office.click("Hold it")
+    reason = "A controller has just ordered Seelift closed by {ordered}. Check it, and try again."
+    expect office.has_text(css("body"), reason)
+    expect seelift() == "Closing early, 15:40"
+    expect status_now("seelift").ordered_close.map(clock.text) == ordered
+    expect not logged(controller).any(line => line.contains("Held until"))
+
+    expect office.is_visible("The controller has ordered it closed by {ordered}.")
+    office.click(in_row("Seelift", button))
+    office.click("Hold it")
+    expect seelift() == "Open late, 15:50" and status_now("seelift").ordered_close is none
   })
 }
 
