@@ -27,7 +27,14 @@ export query if_held(user: User, db: State, now: Now, id: Text, until: HeldTime)
 }
 
 // `seen` is the closing time that the card showed, so two presses at once only move it once.
-export mutation hold(edit db: State, edit tx: Tx, id: Text, seen: Seen<Int>) {
+// `seen_order` is the ordered closing that it showed. A page that sends none hasn't seen one.
+export mutation hold(
+  edit db: State,
+  edit tx: Tx,
+  id: Text,
+  seen: Seen<Int>,
+  seen_order: Int? = none,
+) {
   spec before = shown(old db, id, old tx.now)
   claim succeeds
     == (gates.is_at_gate(old db, old tx, id)
@@ -45,6 +52,9 @@ export mutation hold(edit db: State, edit tx: Tx, id: Text, seen: Seen<Int>) {
     identical(db.orders, old db.orders)
       and if before?.ordered_close is some(ordered) { seen.value + 10 <= ordered }
   }
+
+  // No hold ends or moves an order that its sender hadn't seen.
+  claim if succeeds and before?.ordered_close != seen_order { identical(db.orders, old db.orders) }
 
   // Nothing that it saves counts on another day.
   claim if succeeds {

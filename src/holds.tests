@@ -22,7 +22,8 @@ with scenarios
 
 // Moves the closing time that the board shows now.
 pub fn press_hold(id: Str) -> ExportCall<()> {
-  Server.holds.hold(id, Seen.of(status_now(id).closes()))
+  shown = status_now(id)
+  Server.holds.hold(id, Seen.of(shown.closes()), shown.ordered_close)
 }
 
 // Returns the controller and Ann, who attends the Seelift.
@@ -285,6 +286,39 @@ test "when three people hold it at once, it moves once, and a wait beside them i
       expect after.closes() == 15 * 60 + 55 and after.wait == 5
       expect logged(controller).count(line => line.contains("Held until")) == 1
     })
+  })
+}
+
+test "an order that's sent at the same time as a controller's hold stands, whichever is first" {
+  play(() => {
+    (controller, ann) = (open_resort(), attendant_of("ann", ["seelift"]))
+    (colleague, _) = invited("cy", :controller)
+    ann.send(close_early("seelift", "15:40"))
+    acts = [(controller, press_hold("seelift")), (colleague, order_early_close("seelift", "15:42"))]
+    simulate(only: [], () => {
+      replies = tasks.map_index(acts.size, i => acts[i].0.post_call(acts[i].1))
+      expect replies[1].status() == 200 and status_now("seelift").ordered_close == 15 * 60 + 42
+    })
+  })
+}
+
+test "an order that has been moved or withdrawn refuses a controller's hold, but not an attendant's" {
+  play(() => {
+    (controller, ann) = resort_at("14:50")
+    ann.send(close_early("seelift", "15:00"))
+    controller.send(order_early_close("seelift", "15:30"))
+    pressed = press_hold("seelift")
+    (ordered, change) = each(
+      (some("15:20"), "ordered Seelift closed by 15:20"),
+      (none, "cancelled the order to close Seelift"),
+    )
+    controller.send(order_early_close("seelift", ordered))
+    expect refusal(controller, controller, pressed)
+      == "A controller has just {change}. Check it, and try again."
+
+    ann.send(pressed)
+    expect seelift() == "Closing early, 15:10"
+    expect status_now("seelift").ordered_close.map(clock.text) == ordered
   })
 }
 

@@ -25,7 +25,7 @@ pub view HoldButton(lift: LinkStatus, minute: Int, gives_orders: Bool) {
     @press = none
 
     // allow(unchecked-edit): a change from before the press shows in the question.
-    await Server.holds.hold(shown.id, Seen.of(shown.closes()))
+    await Server.holds.hold(shown.id, Seen.of(shown.closes()), shown.ordered_close)
   }
 
   <button aria-busy={hold.running} on.click={ask()}>
