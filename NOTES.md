@@ -21,6 +21,7 @@ Who may do what
 - Only a controller can change the opening time, the areas, the lifts, the runs and the buses, or say who attends a lift.
 - Attendants update and hold only their own lifts. A controller can report for any lift, or hold it, but their early closing is always an order, whichever screen it's from.
 - Only a controller can close or reopen a lift or a run. No attendant's report or hold reopens it, or puts off a closing that the controller has ordered.
+- No hold ends or moves an order that its sender hadn't seen.
 - Only a controller can cancel or restore a bus's departure.
 - Only a controller sees the cut-off board, the log and the list of people.
 - Nobody else, not even a controller, can see or change where a visitor is staying.
@@ -69,8 +70,8 @@ Holds
 - "Hold 10 more minutes", under Gates, moves the closing time that the card shows 10 minutes later, for today, even if that's an early closing. It asks first, naming the new time, and is logged as "Held until 15:55". Runs and buses can't be held.
 - The last riders board in the last minute before the new time, at either end of a two-way lift, and go on as soon as they get off. The warning names the area and when they'd get there. There's none for an end that's a village, or for a lift that would still close by the opening.
 - Attendants and controllers both get that warning, and it keeps up with reports while the question is open. Nobody can agree until it has come, or the page has said that it couldn't find out. It never forbids a hold.
-- A hold is refused, with the reason, if it would go more than 30 minutes past the usual time or past 23:59, once the closing minute has come, while the lift is stopped or closed, or if the time has changed since the card showed it. An attendant's is also refused if it would go past a closing that the controller has ordered. It isn't cut short to fit. If the page can already tell, it says why without asking first.
-- A held early closing is still an early closing while it's before the usual time, or the held one, and ends once it reaches that. A controller's hold leaves it as an order, in place of any other order and of an attendant's earlier time.
+- A hold is refused, with the reason, if it would go more than 30 minutes past the usual time or past 23:59, once the closing minute has come, while the lift is stopped or closed, or if the time has changed since the card showed it. An attendant's is also refused if it would go past a closing that the controller has ordered. A controller's is refused if the lift's ordered closing isn't the one that their card showed when they pressed, whether it's new, moved or cancelled. It isn't cut short to fit. If the page can already tell, it says why without asking first.
+- A held early closing is still an early closing while it's before the usual time, or the held one, and ends once it reaches that. A controller's hold leaves it as an order, in place of the order that their card showed and of an attendant's earlier time.
 - Held past its usual time, a running lift shows "Open late", from the press on. The held time then stands in for the usual one: an early closing before it shows "Closing early", and cancelling that goes back to the held time.
 - A hold past the usual time ends at midnight, or when that usual time is edited under Resort, even if it's then put back. That isn't logged. Any other edit, a stop or a closure leaves it alone.
 

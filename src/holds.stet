@@ -39,7 +39,7 @@ export mutation hold(
   claim succeeds
     == (gates.is_at_gate(old db, old tx, id)
       and before is some(was)
-      and may_hold(was, seen.value, old tx))
+      and may_hold(was, seen.value, seen_order, old tx))
   claim if succeeds {
     before is some(was) and shown(db, id, old tx.now) is some(held) and is_held(held, was)
   }
@@ -72,6 +72,15 @@ export mutation hold(
   )
 
   gives_orders = access.gives_orders(tx)
+  if gives_orders and lift.ordered_close != seen_order {
+    change = match lift.ordered_close {
+      some(ordered) => "ordered {link.name} closed by {clock.text(ordered)}"
+      none => "cancelled the order to close {link.name}"
+    }
+
+    fail calls.invalid("A controller has just {change}. Check it, and try again.")
+  }
+
   minute = holding.next_close(lift, clock.minute_of(now.time), gives_orders)
 
   // No earlier time is left to count. Only a controller gets this far with an earlier order.
@@ -105,7 +114,7 @@ spec fn shown(db: State, id: Text, now: Moment) -> LinkStatus? {
   today.status_of(db, id, try db.links.row(id), today.at_resort(now).date)
 }
 
-spec fn may_hold(lift: LinkStatus, seen: Int, tx: Tx) -> Bool {
+spec fn may_hold(lift: LinkStatus, seen: Int, seen_order: Int?, tx: Tx) -> Bool {
   time = today.at_resort(tx.now).time
   seen == lift.closes()
     and lift.stop is none
@@ -113,7 +122,11 @@ spec fn may_hold(lift: LinkStatus, seen: Int, tx: Tx) -> Bool {
     and time.hour * 60 + time.minute < seen
     and seen + 10 <= lift.link.closes.hour * 60 + lift.link.closes.minute + 30
     and seen + 10 <= 23 * 60 + 59
-    and (tx.role >= Role.controller.rank() or seen + 10 <= (lift.ordered_close else (seen + 10)))
+    and if tx.role >= Role.controller.rank() {
+      seen_order == lift.ordered_close
+    } else {
+      seen + 10 <= (lift.ordered_close else (seen + 10))
+    }
 }
 
 // It closes 10 minutes later. Cancelling an early closing then goes back to where it would have

@@ -24,7 +24,7 @@ pub view HoldButton(lift: LinkStatus, minute: Int, gives_orders: Bool) {
 
     @press = none
 
-    // allow(unchecked-edit): a change from before the press shows in the question.
+    // allow(unchecked-edit): a change from before the press shows on the card.
     await Server.holds.hold(shown.id, Seen.of(shown.closes()), shown.ordered_close)
   }
 
