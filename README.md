@@ -3,10 +3,10 @@
 A ski resort's lift status page, which works out the latest time to leave each area and still get back to your own village. It's a web page and its server, written in Stet.
 
 - **Visitors** choose where they are, where they're staying, the hardest run that they'll ski and whether to use the valley buses. They see the last departure with a countdown, its timetable and its route on a piste map, or else what they can still reach. They need no account, but one remembers their village and those choices.
-- **Attendants** report their own lifts as running, stopped or closing early, and enter the wait. They can hold one open for stragglers, 10 minutes at a time and up to 30 past its usual time, as a controller can for any lift.
+- **Attendants** report their own lifts as running, stopped or closing early, and enter the wait. They can hold one open for stragglers, 10 minutes at a time and up to 30 past its usual time, as a controller can for any lift. Either is first told if the last riders would have no way to a village, or only a black run.
 - **Controllers** list the areas, lifts, runs and buses, set the opening time, say who attends what, and cancel or restore today's bus departures. They see which areas are about to be cut off from each village and which lift or bus decides it. Before they close something, now or early, or cancel a departure, they're told which areas that would cut off, and for which choices of runs. Controllers give out the roles, and can demote or disable each other.
 
-Every open page follows the others' changes. NOTES.md has the rules, and the open questions.
+Every open page follows the others' changes, and a screen of times that can't says since when. NOTES.md has the rules.
 
 ## Limits
 - The resort has one opening time, for every day. Lifts and runs have no opening times of their own.
@@ -15,6 +15,7 @@ Every open page follows the others' changes. NOTES.md has the rules, and the ope
 - The map places areas where the controller put them, so the signs of two that are close can overlap, and sooner on a phone.
 - An uphill run that an earlier release saved is used in routes until a controller mends it, and nothing points it out.
 - With no signal, a route stays while its screen is open, but a change of screen or a reload may lose it.
+- An early closing that's waiting for its warning lives only in its tab. Signing out from another tab drops it unasked, and so may a phone that discards the tab.
 - The log shows its latest 200 lines, though a week's are kept.
 
 ## Starting it
@@ -55,8 +56,9 @@ About reports and orders:
 
 About holds:
 - No lift is open more than 30 minutes past its usual time, or past 23:59, whatever is pressed or edited. Nothing that a hold saves counts on another day.
-- A lift's attendants and the controllers can hold it, and nobody else. Their hold is accepted exactly when the lift is neither stopped nor closed, its closing time is the one that they saw and hasn't come, and the new time is within those limits.
-- An attendant's hold also can't go past a closing that a controller has ordered, and leaves that order as it was. A controller's hold can replace or end an order, even one that they haven't seen.
+- A lift's attendants and the controllers can hold it, and nobody else. Their hold is accepted exactly when the lift is neither stopped nor closed, its closing time is the one that they saw and hasn't come, and the new time is within those limits. For a controller, the lift's ordered closing also has to be the one that they saw.
+- An attendant's hold also can't go past a closing that a controller has ordered, and leaves that order as it was. No hold changes any order unless the lift's ordered closing is the one that its sender saw. That the page sends what the card showed at the press is only tested.
+- The answer behind a hold's question is given just to that lift's attendants and the controllers. For each end that it carries people to, it has the area, when someone who boards in the last minute gets there, and whether they can reach a village without a black run, only with one, or not at all. It's empty only if that minute is before the opening. It goes by the routes as they are before the hold, and that the hold itself changes none of theirs is only tested.
 - After a hold, the lift closes exactly 10 minutes later, even if it was closing early. Nothing else changes but that lift's closing times, and a new line in the log that names the lift and its sender.
 - A held time stands in for the usual one: an early closing has to be before it, and with none, the lift closes then.
 - Editing a lift ends a hold past its usual time exactly when the edit changes that time.
@@ -91,7 +93,7 @@ Every change is checked for these, and isn't saved if it fails:
 - Only a controller sets someone else's name.
 
 ## What's only tested
-- Everything on the page, including the countdown, the notice before the opening, the questions before a hold, an early closing and a cancellation, "Open late", when it mentions the other setting of the switch or offers a bus, which bus is next, the map, and which areas it calls "about to be cut off".
+- Everything on the page, including the countdown, the notice before the opening, the questions before a hold, an early closing and a cancellation, "Open late", "Not updated since", that the first answer has the remembered choices, that an early closing is saved, backed out of or reported as not saved, when it mentions the other setting of the switch or offers a bus, which bus is next, the map, and which areas it calls "about to be cut off".
 - The date and time in Switzerland.
 - That a new stop, closure or cancellation is always told apart from the one before it. Refusing a late "Running", "Reopen" or "Restore" depends on that.
 - That a closing or a cancellation, once it's saved, has the effect that its warning assumed, and that the warning lists each set of choices only once for a village.
@@ -104,12 +106,12 @@ Every change is checked for these, and isn't saved if it fails:
 - That only a controller can tell someone's email address, and that the exports which the proof leaves out don't give away a stay. Each secret is played in two ways, and every route is tried for a difference. Mail isn't compared.
 - That nothing is lost when several people act at once, or when the server restarts.
 
-Plans and warnings for generated resorts are also compared with a plain minute-by-minute model, which shares nothing with the claims.
+Plans, warnings and a hold's last riders for generated resorts are also compared with a plain minute-by-minute model, which shares nothing with the claims.
 
 ## Stet's parts
 The page uses the starter's look, data_table, zoomable, icons, avatar, dialog, tabs, menus, relative_time and MultiSelect. It leaves these out:
 - SearchableSelect, for areas. A resort has few, and a phone's own picker is easier with gloves on.
-- Toasts. Each save shows in the place where it was made.
+- Toasts. Each save shows in the place where it was made, and one that fails after its form has gone is in the page's own notices.
 - data_table, for the cut-off board and for people. The first is a short list for each village, and the second has a field in each attendant's row.
 
 ## Putting it online

@@ -97,6 +97,8 @@ def check_buses(ids):
         assert village["cut_offs"][-1]["leave_by"] == LAST_BUS - 3, village["name"]
 
     assert len(timed_call("today/buses")) == 12 * 11
+    assert len(timed_call("today/overview")["buses"]) == 12 * 11
+    assert len(timed_call("gates/overview")["lifts"]) == AREAS - 1
     try:
         timed_call("cut_offs/if_cancelled", id=bus_id, departs=LAST_BUS)
     except urllib.error.HTTPError as refusal:
