@@ -55,7 +55,7 @@ The resort
 - "Running", "Reopen", "Restore", a hold and cancelling an early closing each ask first, so that one stray tap can't do them.
 - An area would be cut off from a village, for one of Lifts only, Blue, Red and Black, if someone who leaves now with that choice can get there, and couldn't after the closing. Before the opening, that counts from the opening. Within a village, the warning lists together the areas that lose the same choices.
 - A controller's early closing, from Lifts or from Gates, shows that warning before anything is saved, and they can go ahead or back out. If neither list names anything, it's saved with no question. If the page can't get the warning, it says so and asks. A warning never forbids a closing, and an attendant's has none.
-- Shutting the dialog or changing screen isn't backing out. The question comes wherever the controller is by then, and several take turns. If an early closing fails after its form has gone, a notice names it, as in "Seelift's closing at 15:05 wasn't saved", with the reason. Signing out, reloading or closing the tab asks first while one is waiting for its warning.
+- Shutting the dialog or changing screen isn't backing out. The question comes wherever the controller is by then, and several take turns. If an early closing fails or is backed out of after its form has gone, a notice names it, as in "Seelift's closing at 15:05 wasn't saved", with the reason. Signing out, reloading or closing the tab asks first while one is waiting for its warning.
 - A closing's warning has the list "Even with buses" whenever the resort has a bus. A cancellation always asks first, and shows just that list.
 - Unless Black is chosen, the sentence that nothing leads home, or that the last departure has gone, says which choice it speaks of. With buses on, it says that it counts them.
 - Of the routes that work for a departure, the one that gets home first is shown. Those that get home equally early are equally good.

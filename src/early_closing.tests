@@ -155,8 +155,7 @@ test "an early closing is saved, or its sender backs out, or is told that it was
     wait(15s)
 
     is_saved = controller.send(Server.log.latest()).any(line => line.what.ends_with(entry.time))
-    outcomes = [is_saved, is_asked and not agrees, is_told(tab, entry.time, signal)]
-    expect outcomes.count(it => it) == 1
+    expect is_saved != ((is_asked and not agrees) or is_told(tab, entry.time, signal))
     if is_saved and is_controller and entry is :cuts_off { expect is_asked and agrees }
   })
 }
@@ -214,6 +213,19 @@ test "a closing that's waiting for its warning isn't lost unasked by a sign-out 
     expect status_now("seelift").ordered_close == 10 * 60 + 5
     tab.click("Sign out")
     expect becomes_true(5s, () => tab.is_visible("Sign in"))
+  })
+}
+
+test "a late question that's answered by a key meant for something else leaves a notice" {
+  play(() => {
+    tab = tab_awaiting_warning("10:05")
+    tab.click("Close or reopen Gamslift")
+    tab.type("Close early today at", "15:40")
+    wait(2s)
+    tab.press(each("enter", "escape"))
+    expect tab.count(css(question)) == 0 and status_now("seelift").ordered_close is none
+    tab.click("Close early")
+    expect tab.has_text(css("body"), "Seelift's closing at 10:05 wasn't saved.")
   })
 }
 

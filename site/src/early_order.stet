@@ -30,7 +30,11 @@ pub view EarlyOrderForm(status: LinkStatus, label: Str, on.done) {
       warning = await warning_at(status, closes)
       if warning.map(cuts_nobody_off) != true {
         asked = Question { id: status.id, name: status.link.name, closes, warning }
-        if not await confirm(asked) { return false }
+        if not await confirm(asked) {
+          // A late question can take a key that was meant for whatever they'd moved on to.
+          if @unsaved.is_out_of_sight() { fail calls.invalid("You didn't go ahead with it.") }
+          return false
+        }
       }
 
       await Server.orders.close_early(status.id, @decision.seen, closes)

@@ -21,8 +21,10 @@ pub helper unsaved_closing(name: Str) {
     await until false
   }
 
+  pub fn is_out_of_sight() -> Bool { @has_gone or router.url != @address }
+
   pub fn explain(failure: CallError, closes: TimeOfDay) -> CallError {
-    if not @has_gone and router.url == @address { return failure }
+    if not is_out_of_sight() { return failure }
     closing = closing_text(name, closes)
     message = if failure.kind is :uncertain {
       "{closing} may not have been saved. Please check."
