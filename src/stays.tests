@@ -156,7 +156,9 @@ test "with Blue remembered, a black run is never shown first, whichever reply is
   play(() => {
     tab = tab_remembering(blue_to_tschuggen, "15:00")
     late = each("resort_time", "profile_if_any", "stays/mine", `"black"`, `"blue"`)
-    tab.set_network(:late_reply(5s), only: late)
+
+    // Under --browser the server draws the first screen, so the page may only ask for Blue.
+    tab.set_network(:late_reply(5s), only: late, optional: late != `"blue"`)
     always(
       () => not shows_black(tab),
       () => {
@@ -256,7 +258,11 @@ test "whichever choices an address leaves out, every answer that's shown has the
     address = "/?from=gletschersee{given.filter_map(it => copy it).join("")}"
     right_request = "{village}\",\"ability\":\"{ability.name}\",\"uses_buses\":{uses_buses}"
     for goes_away_and_back in [false, true] {
-      tab.set_network(:late_reply(5s), only: right_request)
+      tab.set_network(
+        :late_reply(5s),
+        only: right_request,
+        optional: given.all(it => it is not none),
+      )
       always(
         () => not shows_other_than(tab, right, ability, uses_buses),
         () => {
