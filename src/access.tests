@@ -199,7 +199,10 @@ fn set_up_users(name: Str) -> Customer {
     staff_only: [only_for_controllers],
     refused: [
       (signed_out, "/_calls/account/profile"),
-      (guest, "{only_for_controllers} /_calls/holds/* /_calls/gates/* except /_calls/gates/mine /_calls/gates/overview"),
+      (
+        guest,
+        "{only_for_controllers} /_calls/holds/* /_calls/gates/* except /_calls/gates/mine /_calls/gates/overview",
+      ),
     ],
     leavers: [(leaver, controller.new_call(Server.people.set_disabled(leaver_id, true)))],
   }

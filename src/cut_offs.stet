@@ -27,7 +27,12 @@ pub data CutOff { key area_id: Text, name: Text, leave_by: Int?, bottleneck: Bot
 // The earliest come first.
 pub data VillageCutOffs { key id: Text, name: Text, cut_offs: List<CutOff> }
 
-pub data Board { as_of: ResortTime, ability: Ability, uses_buses: Bool, villages: List<VillageCutOffs> }
+pub data Board {
+  as_of: ResortTime,
+  ability: Ability,
+  uses_buses: Bool,
+  villages: List<VillageCutOffs>,
+}
 
 export query board(
   _: Staff,

@@ -205,7 +205,8 @@ pub fn reporting_early_close(
   worlds.write_alike(sent, (db, tx) => gates.report_early_close(edit db, edit tx, id, seen, at))
 }
 
-pub fn holding(worlds: Worlds, sent: Tx, id: Text, seen: Seen<Int>, seen_order: Int?) -> Kept fails nothing {
+pub fn holding(worlds: Worlds, sent: Tx, id: Text, seen: Seen<Int>, seen_order: Int?) -> Kept
+    fails nothing {
   claim result
 
   worlds.write_alike(sent, (db, tx) => holds.hold(edit db, edit tx, id, seen, seen_order))

@@ -31,7 +31,11 @@ view StatusScreen() at "/lifts" in Wide {
     />
   }
   if not @overview.buses.is_empty() {
-    <BusBoard buses={@overview.buses} minute={@now.minute} may_cancel={@profile?.role == :controller}/>
+    <BusBoard
+      buses={@overview.buses}
+      minute={@now.minute}
+      may_cancel={@profile?.role == :controller}
+    />
   }
 }
 
