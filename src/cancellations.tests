@@ -6,6 +6,7 @@ import ../share/clock { at }
 import ../share/status { Cancelled }
 import ./buses { BusForm, edit_bus }
 import ./cut_offs { even_with_buses }
+import ./log { logged }
 import ./main { play }
 import ./postings { attendant_of }
 import ./sample { open_resort }
@@ -29,10 +30,6 @@ fn cancellations_of(id: Str) -> List<Cancelled> {
 }
 
 fn cancelled(id: Str) -> List<Text> { cancellations_of(id).map(it => clock.text(it.departs)) }
-
-fn logged(controller: TestClient) -> List<Text> {
-  controller.send(Server.log.latest()).map(it => "{it.link_name}: {it.what}, {it.who}")
-}
 
 test "a departure can be cancelled or restored until its minute has passed, and both are logged" {
   play(() => {

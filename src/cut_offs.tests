@@ -6,7 +6,7 @@ import ./cancellations { cancelling }
 import ./gates
 import ./log
 import ./main { play }
-import ./orders { order_early_close }
+import ./orders { order_early_closing }
 import ./postings { attendant_of }
 import ./sample { open_resort }
 import ./today { status_now, wait_until }
@@ -225,7 +225,7 @@ test "going ahead doesn't put off a closing that was ordered while the warning w
     wait_until("16:10")
     tab = early_closing_tab(controller, each("/lifts", "/gates"), "Tschuggenbahn")
     enter_early_closing(tab, "Tschuggenbahn", "16:16")
-    controller.send(order_early_close("tschuggenbahn", "16:12"))
+    controller.send(order_early_closing("tschuggenbahn", "16:12"))
     wait(each(0s, 3s))
     tab.click("Close it at 16:16")
     expect status_now("tschuggenbahn").ordered_close == 16 * 60 + 12

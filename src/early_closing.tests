@@ -1,14 +1,13 @@
 // What becomes of an early closing when whoever entered it doesn't wait for the reply.
 import test_server { every_time }
 import test_tabs { BrowserTab, css, role }
-import server/scenarios { anonymous, becomes_true, wait }
+import server/scenarios { becomes_true, wait }
 import ./cut_offs { early_closing_tab, enter_early_closing, question, warning }
 import ./main { play }
-import ./orders { order_early_close }
-import ./postings { attendant_of }
-import ./sample { open_resort }
+import ./orders { order_early_closing }
+import ./sample { open_resort, resort_at }
 import ./today { status_now, wait_until }
-import ./trips
+import ./trips { last_trip }
 import ./log
 
 with scenarios, test_tabs
@@ -27,12 +26,6 @@ fn Exit.leave(self, tab: BrowserTab) {
   }
 }
 
-// From Seeboden to Arvenried, on Red.
-fn last_departure() -> Text {
-  plan = anonymous().send(Server.trips.plan("seeboden", "arvenried", :red))
-  clock.text((plan.last else never).leaves)
-}
-
 test "a controller who moves on before the warning comes is still asked" {
   play(() => {
     (controller, exit) = (open_resort(), each(Exit.all))
@@ -42,11 +35,11 @@ test "a controller who moves on before the warning comes is still asked" {
     enter_early_closing(tab, "Seelift", "15:05")
     exit.leave(tab)
     expect becomes_true(5s, () => tab.is_visible("Close Seelift at 15:05?"))
-    expect warning(tab, question).has("From Arvenried") and last_departure() == "15:44"
+    expect warning(tab, question).has("From Arvenried") and last_trip() == "15:44 to 16:11"
 
-    (answer, last) = each(("Close it at 15:05", "15:04"), ("Go back", "15:44"))
+    (answer, last) = each(("Close it at 15:05", "15:04 to 15:31"), ("Go back", "15:44 to 16:11"))
     tab.click(answer)
-    expect last_departure() == last and tab.count(css("dialog")) == 0
+    expect last_trip() == last and tab.count(css("dialog")) == 0
   })
 }
 
@@ -59,7 +52,7 @@ test "a closing that needs no question is saved after they've moved on" {
     enter_early_closing(tab, "Seelift", "15:40")
     exit.leave(tab)
     wait(5s)
-    expect last_departure() == "15:39" and tab.count(css(question)) == 0
+    expect last_trip() == "15:39 to 16:06" and tab.count(css(question)) == 0
   })
 }
 
@@ -76,7 +69,7 @@ test "with no signal at first, they're asked after they've moved on" {
     wait(10s)
     expect status_now("seelift").ordered_close is none
     tab.click("Close it at 15:40")
-    expect last_departure() == "15:39"
+    expect last_trip() == "15:39 to 16:06"
   })
 }
 
@@ -113,8 +106,7 @@ test "an early closing is saved, or its sender backs out, or is told that it was
 ) {
   set_time_limit(5m)
   play(() => {
-    (controller, ann) = (open_resort(), attendant_of("ann", ["seelift"]))
-    wait_until("15:00")
+    (controller, ann) = resort_at("15:00")
     tab = (if is_controller { controller } else { ann }).open_tab("/account")
     has_dialog = is_controller and move is :leaves(:done | :escape)
     tab.click(role(:link, if has_dialog { "Lifts" } else { "Gates" }))
@@ -129,7 +121,7 @@ test "an early closing is saved, or its sender backs out, or is told that it was
 
     enter_early_closing(tab, "Seelift", entry.time)
     if is_overtaken {
-      _ = controller.post_call(order_early_close("seelift", "15:02"))
+      _ = controller.post_call(order_early_closing("seelift", "15:02"))
     }
 
     // They only move on if the reply hasn't come.
@@ -234,6 +226,6 @@ test "a late save doesn't shut the dialog that they've opened since" {
     tab = tab_awaiting_warning("15:40")
     tab.click("Close or reopen Gamslift")
     wait(5s)
-    expect last_departure() == "15:39" and tab.texts(css("dialog h2")) == ["Gamslift"]
+    expect last_trip() == "15:39 to 16:06" and tab.texts(css("dialog h2")) == ["Gamslift"]
   })
 }

@@ -6,7 +6,7 @@ import ./account { joined, sign_in_by_form }
 import ./main { play }
 import ./people { invited }
 import ./postings { attendant_of }
-import ./sample { open_resort }
+import ./sample { open_resort, resort_at }
 import ./today { board_row, status_now, wait_until }
 
 with scenarios
@@ -16,15 +16,15 @@ pub fn restart(id: Str) -> ExportCall<()> {
   Server.gates.report_running(id, Seen.of(status_now(id).stop?.revision else ""))
 }
 
-// Replaces the early closing that the board shows now.
-pub fn close_early(id: Str, written: Str?) -> ExportCall<()> {
+// An attendant's report, in place of the one that the board shows now.
+pub fn report_early_closing(id: Str, written: Str?) -> ExportCall<()> {
   Server.gates.report_early_close(id, Seen.of(status_now(id).reported_close), written.map(at))
 }
 
 pub fn every_report(id: Str) -> List<ExportCall<()>> {
   [
     Server.gates.report_wait(id, 10),
-    close_early(id, "15:00"),
+    report_early_closing(id, "15:00"),
     restart(id),
     Server.gates.report_stopped(id, :wind),
   ]
@@ -54,11 +54,11 @@ test "an attendant reports for their own lifts, and nobody else but a controller
     controller.send(Server.gates.report_wait("eislift", 10))
     controller.send(restart("eislift"))
     controller.send(Server.gates.report_stopped("eislift", :wind))
-    expect controller.send(close_early("eislift", "15:00")) fails e
+    expect controller.send(report_early_closing("eislift", "15:00")) fails e
       and e.message.contains("has to be an order")
-    bo.send(close_early("eislift", "14:00"))
-    controller.send(close_early("eislift", none))
-    bo.send(close_early("eislift", "15:00"))
+    bo.send(report_early_closing("eislift", "14:00"))
+    controller.send(report_early_closing("eislift", none))
+    bo.send(report_early_closing("eislift", "15:00"))
     for id in ["seelift", "eislift"] {
       after = status_now(id)
       expect after.wait == 10 and after.closes() == 15 * 60 and after.stop?.reason == :wind
@@ -93,18 +93,17 @@ test "a late report of running doesn't clear a newer stop, and nor does a wait" 
 
 test "an early closing is between now and the usual time, and isn't replaced unseen" {
   play(() => {
-    (_, ann) = (open_resort(), attendant_of("ann", ["seelift"]))
-    wait_until("14:00")
-    expect ann.send(close_early("seelift", "13:59")) fails e
+    (_, ann) = resort_at("14:00")
+    expect ann.send(report_early_closing("seelift", "13:59")) fails e
       and e.message == "13:59 has already passed."
-    expect ann.send(close_early("seelift", "15:45")) fails e
+    expect ann.send(report_early_closing("seelift", "15:45")) fails e
       and e.message == "Choose a time before the usual 15:45."
 
-    late = close_early("seelift", "15:44")
-    ann.send(close_early("seelift", "14:00"))
+    late = report_early_closing("seelift", "15:44")
+    ann.send(report_early_closing("seelift", "14:00"))
     expect ann.send(late) fails e and e.message.contains("Someone has just changed")
     expect status_now("seelift").closes() == 14 * 60
-    ann.send(close_early("seelift", none))
+    ann.send(report_early_closing("seelift", none))
     expect status_now("seelift").closes() == 15 * 60 + 45
   })
 }

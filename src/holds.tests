@@ -7,15 +7,16 @@ import server/scenarios { TestClient, anonymous, becomes_true, kill, start, wait
 import ../share/clock { at }
 import ../share/resort { Link }
 import ./account { joined }
-import ./gates { close_early, restart }
+import ./gates { report_early_closing, restart }
 import ./links { SavedLink, set_usual_close }
+import ./log { logged }
 import ./main { play }
-import ./orders { order_early_close }
+import ./orders { order_early_closing }
 import ./people { invited }
 import ./postings { attendant_of }
-import ./sample { open_resort }
+import ./sample { open_resort, resort_at }
 import ./today { board_row, status_now, wait_until }
-import ./trips { answer }
+import ./trips { answer, last_trip }
 import ./cut_offs { even_with_buses, warning }
 
 with scenarios
@@ -26,28 +27,11 @@ pub fn press_hold(id: Str) -> ExportCall<()> {
   Server.holds.hold(id, Seen.of(shown.closes()), shown.ordered_close)
 }
 
-// Returns the controller and Ann, who attends the Seelift.
-fn resort_at(written: Str) -> (TestClient, TestClient) {
-  people = (open_resort(), attendant_of("ann", ["seelift"]))
-  wait_until(written)
-  people
-}
-
 // The Seelift's condition and closing time.
 fn seelift() -> Text {
   status = status_now("seelift")
   minute = clock.minute_of(today.at_resort(Clock.now()).time)
   "{status.condition_text(minute)}, {clock.text(status.closes())}"
-}
-
-// The last departure on Red, with buses off.
-fn trip(from_id: Str = "seeboden", home_id: Str = "arvenried") -> Text {
-  last = anonymous().send(Server.trips.plan(from_id, home_id, :red)).last else return "none"
-  "{clock.text(last.leaves)} to {clock.text(last.arrives)}"
-}
-
-fn logged(controller: TestClient) -> List<Text> {
-  controller.send(Server.log.latest()).map(line => "{line.link_name}: {line.what}, {line.who}")
 }
 
 // Returns why it was refused, having checked that nothing changed.
@@ -65,17 +49,17 @@ test "case 2: three holds are the most, and they last through a restart but not 
   play(() => {
     (controller, ann) = resort_at("15:40")
     for _ in 0..3 { ann.send(press_hold("seelift")) }
-    expect seelift() == "Open late, 16:15" and trip() == "16:14 to 16:41"
+    expect seelift() == "Open late, 16:15" and last_trip() == "16:14 to 16:41"
     expect refusal(controller, ann, press_hold("seelift"))
       == "Seelift can't be held more than 30 minutes past its usual 15:45."
 
     kill()
     start([])
-    expect trip() == "16:14 to 16:41"
+    expect last_trip() == "16:14 to 16:41"
     wait_until("00:00")
     expect status_now("seelift").held_close is none
     wait_until("09:00")
-    expect seelift() == "Running, 15:45" and trip() == "15:44 to 16:11"
+    expect seelift() == "Running, 15:45" and last_trip() == "15:44 to 16:11"
     ann.send(press_hold("seelift"))
     expect seelift() == "Open late, 15:55"
   })
@@ -89,9 +73,9 @@ test "case 3: a hold moves an early closing, which ends once it reaches the usua
       ("15:35", "Running, 15:45", "15:44", false),
       ("15:40", "Open late, 15:50", "15:49", false),
     )
-    ann.send(close_early("seelift", early))
+    ann.send(report_early_closing("seelift", early))
     ann.send(press_hold("seelift"))
-    expect seelift() == shown and trip().starts_with(last)
+    expect seelift() == shown and last_trip().starts_with(last)
     expect (status_now("seelift").reported_close is not none) == still_reported
   })
 }
@@ -99,7 +83,7 @@ test "case 3: a hold moves an early closing, which ends once it reaches the usua
 test "a press that would pass the 30 minutes isn't cut short to fit" {
   play(() => {
     (controller, ann) = resort_at("15:30")
-    ann.send(close_early("seelift", "15:36"))
+    ann.send(report_early_closing("seelift", "15:36"))
     for _ in 0..3 { ann.send(press_hold("seelift")) }
     expect seelift() == "Open late, 16:06"
     expect refusal(controller, controller, press_hold("seelift")).contains("more than 30 minutes")
@@ -111,24 +95,24 @@ test "case 5: the held time stands in for the usual one, until that's edited" {
     (controller, ann) = resort_at("15:40")
     for _ in 0..2 { ann.send(press_hold("seelift")) }
     too_late = "It's held until 16:05, so choose an earlier time."
-    expect refusal(controller, ann, close_early("seelift", "16:05")) == too_late
-    ann.send(close_early("seelift", "15:50"))
-    expect seelift() == "Closing early, 15:50" and trip().starts_with("15:49")
-    ann.send(close_early("seelift", none))
-    expect seelift() == "Open late, 16:05" and trip().starts_with("16:04")
+    expect refusal(controller, ann, report_early_closing("seelift", "16:05")) == too_late
+    ann.send(report_early_closing("seelift", "15:50"))
+    expect seelift() == "Closing early, 15:50" and last_trip().starts_with("15:49")
+    ann.send(report_early_closing("seelift", none))
+    expect seelift() == "Open late, 16:05" and last_trip().starts_with("16:04")
 
     // The same goes for a controller's, and for its warning.
-    expect refusal(controller, controller, order_early_close("seelift", "16:05")) == too_late
+    expect refusal(controller, controller, order_early_closing("seelift", "16:05")) == too_late
     expect controller.send(Server.cut_offs.if_closed_early("seelift", at("16:05"))) fails e
       and e.message == too_late
     _ = controller.send(Server.cut_offs.if_closed_early("seelift", at("16:04")))
-    controller.send(order_early_close("seelift", "15:45"))
+    controller.send(order_early_closing("seelift", "15:45"))
     expect seelift() == "Closing early, 15:45"
-    controller.send(order_early_close("seelift", none))
+    controller.send(order_early_closing("seelift", none))
     expect seelift() == "Open late, 16:05"
 
     set_usual_close(controller, "seelift", "15:48")
-    expect seelift() == "Running, 15:48" and trip().starts_with("15:47")
+    expect seelift() == "Running, 15:48" and last_trip().starts_with("15:47")
     set_usual_close(controller, "seelift", "15:45")
     expect seelift() == "Running, 15:45"
   })
@@ -138,10 +122,11 @@ test "holding an early closing doesn't shorten an earlier hold, and can pass it"
   play(() => {
     (_, ann) = resort_at("15:40")
     for _ in 0..2 { ann.send(press_hold("seelift")) }
-    ann.send(close_early("seelift", "15:50"))
+    ann.send(report_early_closing("seelift", "15:50"))
     ann.send(press_hold("seelift"))
     expect seelift() == "Closing early, 16:00"
-    (next, shown) = each((close_early("seelift", none), "16:05"), (press_hold("seelift"), "16:10"))
+    (next, shown) =
+      each((report_early_closing("seelift", none), "16:05"), (press_hold("seelift"), "16:10"))
     ann.send(next)
     expect seelift() == "Open late, {shown}"
   })
@@ -152,7 +137,7 @@ test "yesterday's hold doesn't allow a later early closing" {
     (controller, ann) = resort_at("15:40")
     ann.send(press_hold("seelift"))
     wait_until("15:00")
-    expect refusal(controller, ann, close_early("seelift", "15:50"))
+    expect refusal(controller, ann, report_early_closing("seelift", "15:50"))
       == "Choose a time before the usual 15:45."
   })
 }
@@ -162,25 +147,25 @@ test "a hold outlasts a stop and any other edit, and goes with its lift" {
     (controller, ann) = resort_at("15:40")
     ann.send(press_hold("seelift"))
     ann.send(Server.gates.report_stopped("seelift", :wind))
-    expect seelift() == "Stopped, 15:55" and trip() == "none"
+    expect seelift() == "Stopped, 15:55" and last_trip() == "none"
     ann.send(restart("seelift"))
 
     link = status_now("seelift").link
     edited = Link { ..link, name: "Seesessel", minutes: 8 }
     _ = controller.send(Server.links.update("seelift", Edit.of(link, edited)))
-    expect seelift() == "Open late, 15:55" and trip() == "15:54 to 16:22"
+    expect seelift() == "Open late, 15:55" and last_trip() == "15:54 to 16:22"
     controller.send(Server.links.remove(Seen.of(SavedLink { id: "seelift", link: edited })))
-    expect trip() == "none"
+    expect last_trip() == "none"
   })
 }
 
 test "case 6: a controller's hold only helps until another lift decides the departure" {
   play(() => {
     (controller, _) = resort_at("15:10")
-    expect trip("gletschersee", "sankt_luzi").starts_with("15:14")
+    expect last_trip("gletschersee", "sankt_luzi").starts_with("15:14")
     controller.send(press_hold("eislift"))
     expect status_now("eislift").closes() == 15 * 60 + 25
-    expect trip("gletschersee", "sankt_luzi").starts_with("15:19")
+    expect last_trip("gletschersee", "sankt_luzi").starts_with("15:19")
 
     village = copy controller.send(Server.cut_offs.board(:red)).villages[1]
     row = village.cut_offs.first_where(it => it.name == "Gletschersee") else never
@@ -236,8 +221,8 @@ test "case 8: no hold goes past 23:59" {
 test "an attendant can hold a lift up to the controller's closing, and only a controller past it" {
   play(() => {
     (controller, ann) = resort_at("14:50")
-    controller.send(order_early_close("seelift", "15:25"))
-    ann.send(close_early("seelift", each("15:15", "15:25")))
+    controller.send(order_early_closing("seelift", "15:25"))
+    ann.send(report_early_closing("seelift", each("15:15", "15:25")))
     if seelift() == "Closing early, 15:15" { ann.send(press_hold("seelift")) }
     expect refusal(controller, ann, press_hold("seelift"))
       == "The controller is closing Seelift at 15:25. Ask the controller to hold it."
@@ -255,15 +240,15 @@ test "an attendant can hold a lift up to the controller's closing, and only a co
 test "an attendant's early closing that a controller holds becomes an order" {
   play(() => {
     (controller, ann) = resort_at("14:50")
-    ann.send(close_early("seelift", "15:00"))
+    ann.send(report_early_closing("seelift", "15:00"))
     if each(true, false) {
-      controller.send(order_early_close("seelift", each("15:05", "15:30")))
+      controller.send(order_early_closing("seelift", each("15:05", "15:30")))
     }
 
     controller.send(press_hold("seelift"))
     after = status_now("seelift")
     expect after.ordered_close == 15 * 60 + 10 and after.reported_close is none
-    ann.send(close_early("seelift", none))
+    ann.send(report_early_closing("seelift", none))
     expect seelift() == "Closing early, 15:10"
   })
 }
@@ -293,8 +278,11 @@ test "an order that's sent at the same time as a controller's hold stands, which
   play(() => {
     (controller, ann) = (open_resort(), attendant_of("ann", ["seelift"]))
     (colleague, _) = invited("cy", :controller)
-    ann.send(close_early("seelift", "15:40"))
-    acts = [(controller, press_hold("seelift")), (colleague, order_early_close("seelift", "15:42"))]
+    ann.send(report_early_closing("seelift", "15:40"))
+    acts = [
+      (controller, press_hold("seelift")),
+      (colleague, order_early_closing("seelift", "15:42")),
+    ]
     simulate(only: [], () => {
       replies = tasks.map_index(acts.size, i => acts[i].0.post_call(acts[i].1))
       expect replies[1].status() == 200 and status_now("seelift").ordered_close == 15 * 60 + 42
@@ -305,14 +293,14 @@ test "an order that's sent at the same time as a controller's hold stands, which
 test "an order that has been moved or withdrawn refuses a controller's hold, but not an attendant's" {
   play(() => {
     (controller, ann) = resort_at("14:50")
-    ann.send(close_early("seelift", "15:00"))
-    controller.send(order_early_close("seelift", "15:30"))
+    ann.send(report_early_closing("seelift", "15:00"))
+    controller.send(order_early_closing("seelift", "15:30"))
     pressed = press_hold("seelift")
     (ordered, change) = each(
       (some("15:20"), "ordered Seelift closed by 15:20"),
       (none, "cancelled the order to close Seelift"),
     )
-    controller.send(order_early_close("seelift", ordered))
+    controller.send(order_early_closing("seelift", ordered))
     expect refusal(controller, controller, pressed)
       == "A controller has just {change}. Check it, and try again."
 
@@ -346,7 +334,7 @@ test "case 1: a hold asks first, and then every open page follows it" with test_
     expect closing_shown(gate) == "Closes 15:55 usually 15:45"
     expect becomes_true(5s, () => answer(visitor).starts_with("Leave Seeboden by 15:54"))
     expect visitor.has_text(css("main"), "Closes 15:55") and visitor.has_text(css("main"), "16:21")
-    expect trip() == "15:54 to 16:21" and trip("mittelgrat").starts_with("15:47")
+    expect last_trip() == "15:54 to 16:21" and last_trip("mittelgrat").starts_with("15:47")
     open_late = "Seelift Open late Seeboden → Gamshorn – 7 min 15:45 15:55"
     expect becomes_true(5s, () => board_row(board, "Seelift") == open_late)
 
@@ -434,7 +422,7 @@ test "a gate follows holds and early closings in turn, and says why a press won'
 test "a controller has the button on every lift, and can hold their own order" with test_tabs {
   play(() => {
     (controller, ann) = resort_at("14:50")
-    controller.send(order_early_close("seelift", "15:00"))
+    controller.send(order_early_closing("seelift", "15:00"))
     (gate, office) = (ann.open_tab("/gates"), controller.open_tab("/gates"))
     gate.click(button)
     expect gate.has_text(css("body"), "Ask the controller to hold it.")
@@ -449,13 +437,13 @@ test "a controller's hold is refused if an order came after they pressed" with t
   play(() => {
     (controller, ann) = resort_at("15:30")
     (colleague, _) = invited("cy", :controller)
-    ann.send(close_early("seelift", "15:40"))
+    ann.send(report_early_closing("seelift", "15:40"))
     office = controller.open_tab("/gates")
     office.click(in_row("Seelift", button))
     expect office.is_visible("Hold Seelift open until 15:50?")
 
     ordered = each("15:42", "15:40")
-    colleague.send(order_early_close("seelift", ordered))
+    colleague.send(order_early_closing("seelift", ordered))
     wait(each(0s, 5s))  // After that long, the card behind the question has the order.
     office.click("Hold it")
     reason = "A controller has just ordered Seelift closed by {ordered}. Check it, and try again."
@@ -486,13 +474,6 @@ test "a hold that's sent twice only counts once" with test_tabs {
 
 // ## The last riders
 
-// Ann attends just this lift.
-fn gate_at(written: Str, lift_id: Str) -> (TestClient, BrowserTab) {
-  (controller, ann) = (open_resort(), attendant_of("ann", [lift_id]))
-  wait_until(written)
-  (controller, ann.open_tab("/gates"))
-}
-
 // The open question, and each of its warnings.
 fn asked(gate: BrowserTab) -> List<Text> {
   gate.texts(css("dialog h2, dialog p:not([role=status])"))
@@ -505,8 +486,8 @@ const stranded_at_gamshorn = "The last riders reach Gamshorn at 16:37, and can g
 test "a hold that would leave its last riders with no way down says so, and can still be made"
     with test_tabs {
   play(() => {
-    (controller, anns_gate) = gate_at("15:55", "gamslift")
-    gate = if each(true, false) { anns_gate } else { controller.open_tab("/gates") }
+    (controller, ann) = resort_at("15:55", ["gamslift"])
+    gate = each(ann, controller).open_tab("/gates")
     for until in ["16:10", "16:20"] {
       gate.click(in_row("Gamslift", button))
       expect asked(gate) == ["Hold Gamslift open until {until}?"]
@@ -523,7 +504,8 @@ test "a hold that would leave its last riders with no way down says so, and can 
 
 test "the question says if only a black run is left, and keeps up with closings" with test_tabs {
   play(() => {
-    (controller, gate) = gate_at("15:10", "eislift")
+    (controller, ann) = resort_at("15:10", ["eislift"])
+    gate = ann.open_tab("/gates")
     gate.click(button)
     riders = "The last riders reach Firnspitz at 15:34"
     expect asked(gate) == [
@@ -538,7 +520,8 @@ test "the question says if only a black run is left, and keeps up with closings"
 
 test "none of the Seelift's three holds has a warning" with test_tabs {
   play(() => {
-    (_, gate) = gate_at("15:10", "seelift")
+    (_, ann) = resort_at("15:10")
+    gate = ann.open_tab("/gates")
     for until in ["15:55", "16:05", "16:15"] {
       gate.click(button)
       expect asked(gate) == ["Hold Seelift open until {until}?"]
@@ -549,7 +532,8 @@ test "none of the Seelift's three holds has a warning" with test_tabs {
 
 test "the question about a two-way lift names each end" with test_tabs {
   play(() => {
-    (controller, gate) = gate_at("15:20", "firnbahn")
+    (controller, ann) = resort_at("15:20", ["firnbahn"])
+    gate = ann.open_tab("/gates")
     controller.send(Server.gates.report_stopped("luzibahn", :fault))
     for id in ["seeweg", "murmelweg"] { controller.send(Server.orders.close(id, :unstated)) }
     gate.click(button)
@@ -562,7 +546,8 @@ test "the question about a two-way lift names each end" with test_tabs {
 }
 
 fn gate_before_third_hold() -> BrowserTab {
-  (controller, gate) = gate_at("15:55", "gamslift")
+  (controller, ann) = resort_at("15:55", ["gamslift"])
+  gate = ann.open_tab("/gates")
   for _ in 0..2 { controller.send(press_hold("gamslift")) }
   wait(3s)
   gate

@@ -1,8 +1,8 @@
 import calls { Seen }
 import test_tabs { css }
-import server/scenarios { move_clock }
+import server/scenarios { TestClient, move_clock }
 import ./account { signed_in }
-import ./gates { close_early, restart }
+import ./gates { report_early_closing, restart }
 import ./main { play }
 import ./orders
 import ./postings { attendant_of }
@@ -11,13 +11,18 @@ import ./today { status_now }
 
 with scenarios
 
+// The newest line is first.
+pub fn logged(controller: TestClient) -> List<Text> {
+  controller.send(Server.log.latest()).map(line => "{line.link_name}: {line.what}, {line.who}")
+}
+
 test "the log lists each report and order under its sender, but none that was refused"
     with test_tabs {
   play(() => {
     (controller, ann) = (open_resort(), attendant_of("ann", ["seelift"]))
     ann.send(Server.gates.report_wait("seelift", 10))
-    ann.send(close_early("seelift", "15:00"))
-    ann.send(close_early("seelift", none))
+    ann.send(report_early_closing("seelift", "15:00"))
+    ann.send(report_early_closing("seelift", none))
     ann.send(Server.gates.report_stopped("seelift", :wind))
     ann.send(restart("seelift"))
     controller.send(Server.orders.close("seelift", :unstated))

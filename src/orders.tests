@@ -3,7 +3,7 @@ import tasks
 import test_tabs { css, in_row, role }
 import server/scenarios { becomes_true, wait }
 import ../share/clock { at }
-import ./gates { restart }
+import ./gates { report_early_closing, restart }
 import ./main { play }
 import ./postings { attendant_of }
 import ./sample { open_resort }
@@ -16,7 +16,8 @@ fn reopening(id: Str) -> ExportCall<()> {
   Server.orders.reopen(id, Seen.of(status_now(id).closure?.revision else ""))
 }
 
-pub fn order_early_close(id: Str, written: Str?) -> ExportCall<()> {
+// A controller's order, in place of the one that the board shows now.
+pub fn order_early_closing(id: Str, written: Str?) -> ExportCall<()> {
   Server.orders.close_early(id, Seen.of(status_now(id).ordered_close), written.map(at))
 }
 
@@ -51,13 +52,13 @@ test "a lift that's reopened stays stopped until its gate says otherwise" {
 test "an attendant can bring the controller's early closing forward, but can't put it off" {
   play(() => {
     (controller, ann) = (open_resort(), attendant_of("ann", ["seelift"]))
-    controller.send(order_early_close("seelift", "15:00"))
-    expect ann.send(gates.close_early("seelift", "15:30")) fails e
+    controller.send(order_early_closing("seelift", "15:00"))
+    expect ann.send(report_early_closing("seelift", "15:30")) fails e
       and e.message == "The controller is closing it at 15:00, so choose an earlier time."
-    ann.send(gates.close_early("seelift", "14:30"))
+    ann.send(report_early_closing("seelift", "14:30"))
     expect status_now("seelift").closes() == 14 * 60 + 30
-    ann.send(gates.close_early("seelift", none))
-    expect ann.send(order_early_close("seelift", none)) fails e and e.kind is :forbidden
+    ann.send(report_early_closing("seelift", none))
+    expect ann.send(order_early_closing("seelift", none)) fails e and e.kind is :forbidden
     expect status_now("seelift").closes() == 15 * 60
 
     wait_until("00:00")
@@ -84,7 +85,7 @@ test "when two attendants and the controller act at once, nothing is lost and th
     acts = [
       (copy ann, restart("seelift")),
       (ann, Server.gates.report_wait("seelift", 20)),
-      (bo, gates.close_early("seelift", "15:00")),
+      (bo, report_early_closing("seelift", "15:00")),
       (controller, Server.orders.close("seelift", :wind)),
     ]
 
@@ -160,8 +161,8 @@ test "no single tap on any button reopens a lift, or puts off its closing" with 
   play(() => {
     (controller, ann) = (open_resort(), attendant_of("ann", ["seelift"]))
     ann.send(Server.gates.report_stopped("seelift", :fault))
-    ann.send(gates.close_early("seelift", "14:00"))
-    controller.send(order_early_close("seelift", "15:00"))
+    ann.send(report_early_closing("seelift", "14:00"))
+    controller.send(order_early_closing("seelift", "15:00"))
     (client, is_at_gate) = each((copy ann, true), (copy controller, true), (copy controller, false))
     if not is_at_gate { controller.send(Server.orders.close("seelift", :wind)) }
 
@@ -189,7 +190,7 @@ test "an attendant can't reopen a lift that the controller closed early from the
     office.click(in_row("Seelift", "Close early"))
     office.click("Close it at 10:01")
     wait(2m)
-    ann.send(gates.close_early("seelift", none))
+    ann.send(report_early_closing("seelift", none))
     expect status_now("seelift").condition(10 * 60 + 2) is :finished
 
     office.click("Cancel the order to close at 10:01")

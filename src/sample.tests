@@ -3,12 +3,21 @@ import server/scenarios { TestClient }
 import ./account { signed_in }
 import ./links
 import ./main { play }
+import ./postings { attendant_of }
+import ./today { wait_until }
 
 // Loads the sample resort, and returns its controller.
 pub fn open_resort() -> TestClient {
   controller = signed_in("controller")
   controller.send(Server.sample.load())
   controller
+}
+
+// The same at this time of day. Returns the controller and Ann, who attends these lifts.
+pub fn resort_at(written: Str, lift_ids: [Str] = ["seelift"]) -> (TestClient, TestClient) {
+  people = (open_resort(), attendant_of("ann", lift_ids))
+  wait_until(written)
+  people
 }
 
 test "a controller can load the sample, but not over a resort that's there"

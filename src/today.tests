@@ -5,9 +5,8 @@ import server/scenarios { anonymous, becomes_true, move_clock, wait }
 import ../share/clock { at }
 import ./gates
 import ./main { play }
-import ./orders { order_early_close }
-import ./postings { attendant_of }
-import ./sample { open_resort }
+import ./orders { order_early_closing }
+import ./sample { open_resort, resort_at }
 import ./trips { answer }
 
 with scenarios
@@ -64,12 +63,11 @@ test "anyone sees the board, in Swiss time, and a lift closes as they watch" wit
 
 test "before the opening, only what's going to open says so, and reports are taken" with test_tabs {
   play(() => {
-    (controller, ann) = (open_resort(), attendant_of("ann", ["eislift"]))
-    wait_until("08:29")
+    (controller, ann) = resort_at("08:29", ["eislift"])
     ann.send(Server.gates.report_stopped("eislift", :wind))
     controller.send(Server.orders.close("seeweg", :unstated))
-    controller.send(order_early_close("seelift", "08:30"))
-    controller.send(order_early_close("gratlift", "08:31"))
+    controller.send(order_early_closing("seelift", "08:30"))
+    controller.send(order_early_closing("gratlift", "08:31"))
     tab = open_tab("/lifts")
     expect board_row(tab, "Eislift").starts_with("Eislift Stopped Wind")
     expect board_row(tab, "Seeweg").starts_with("Seeweg Closed Mittelgrat")
@@ -132,8 +130,7 @@ const since_three: List<Text> = ["Not updated since 15:00"]
 
 test "a way home that's old says so, even once the notice is dismissed" with test_tabs {
   play(() => {
-    (_, ann) = (open_resort(), attendant_of("ann", ["seelift"]))
-    wait_until("15:00")
+    (_, ann) = resort_at("15:00")
     tab = open_tab("/?from=seeboden&home=arvenried&runs=red", browser: "phone")
     tab.resize(360, 640)
     tab.set_network(:offline)
@@ -196,7 +193,7 @@ test "however a screen comes to miss a change, it says that it's old until it ha
     if trouble is :back_with_no_signal { tab.click(role(:link, "Controller")) }
     if trouble is :hidden_with_no_signal { tab.hide() }
     tab.set_network(:offline)
-    controller.send(order_early_close("seelift", "15:41"))
+    controller.send(order_early_closing("seelift", "15:41"))
     wait(2m)
     match trouble {
       :no_signal => {}

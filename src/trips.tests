@@ -4,17 +4,28 @@ import server/scenarios { anonymous, becomes_true, kill, move_clock, start, wait
 import ./buses { BusForm, edit_bus }
 import ./cancellations { cancelling }
 import ./cut_offs
-import ./gates { close_early }
+import ./gates { report_early_closing }
 import ./main { play }
-import ./orders { order_early_close }
+import ./orders { order_early_closing }
 import ./postings { attendant_of }
 import ./sample { open_resort }
 import ./today { wait_until }
 
 with scenarios
 
-fn plan_for(from_id: Str, home_id: Str, ability: Ability = :black) -> Plan {
-  anonymous().send(Server.trips.plan(from_id, home_id, ability))
+fn plan_for(
+  from_id: Str,
+  home_id: Str,
+  ability: Ability = :black,
+  uses_buses: Bool = false,
+) -> Plan {
+  anonymous().send(Server.trips.plan(from_id, home_id, ability, uses_buses))
+}
+
+// When the last journey on Red leaves and arrives. The usual one depends on the Seelift.
+pub fn last_trip(from_id: Str = "seeboden", home_id: Str = "arvenried") -> Text {
+  last = plan_for(from_id, home_id, :red).last else return "none"
+  "{clock.text(last.leaves)} to {clock.text(last.arrives)}"
 }
 
 // Gives each leg's id and the time that it's reached, and then the arrival.
@@ -39,7 +50,7 @@ test "the last departure counts each wait on the way, and an early closing furth
       == "15:27 seeweg, 15:34 seelift, 15:51 panorama, 16:02 arvenbahn, 16:11"
 
     controller.send(Server.gates.report_wait("arvenbahn", 5))
-    attendant_of("ann", ["seelift"]).send(close_early("seelift", "15:00"))
+    attendant_of("ann", ["seelift"]).send(report_early_closing("seelift", "15:00"))
     expect last_way("mittelgrat", "arvenried")
       == "14:42 seeweg, 14:49 seelift, 15:06 panorama, 15:17 arvenpiste, 15:29"
   })
@@ -87,7 +98,7 @@ test "the opening minute is in time, and an area that had to be left before it h
   play(() => {
     controller = open_resort()
     wait_until("07:00")
-    controller.send(order_early_close("seelift", "08:30"))
+    controller.send(order_early_closing("seelift", "08:30"))
     for ability in Ability.all {
       expect last_way("seeboden", "arvenried", ability) == "none"
       expect not plan_for("", "arvenried", ability).leave_by.has("seeboden")
@@ -99,7 +110,7 @@ test "the opening minute is in time, and an area that had to be left before it h
     expect offers.map(it => "{it.village.id} {it.ability.name} {clock.text(it.leave_by)}")
       == ["sankt_luzi red 16:44", "tschuggen red 16:00"]
 
-    controller.send(order_early_close("seelift", "08:31"))
+    controller.send(order_early_closing("seelift", "08:31"))
     early = plan_for("seeboden", "arvenried", :red)
     expect timetable(early.last) == "08:30 seelift, 08:37 panorama, 08:48 arvenbahn, 08:57"
     expect early.from_now is none and early.fallbacks.is_empty()
@@ -117,25 +128,21 @@ test "an unknown area, or a home that isn't a village, counts as no choice" {
 
 // ## By bus
 
-fn plan_by_bus(from_id: Str, home_id: Str, ability: Ability) -> Plan {
-  anonymous().send(Server.trips.plan(from_id, home_id, ability, true))
-}
-
 test "a change of buses needs 3 minutes, and so does starting at the stop" {
   play(() => {
     controller = open_resort()
     wait_until("17:27")
-    in_time = plan_by_bus("tschuggen", "arvenried", :lifts_only)
+    in_time = plan_for("tschuggen", "arvenried", :lifts_only, uses_buses: true)
     expect timetable(in_time.last) == "17:27 bus_4, 17:42 bus_2, 18:03"
       and in_time.from_now == in_time.last
     expect in_time.last?.legs.map(leg => clock.text(leg.boards)) == ["17:30", "17:45"]
 
     wait_until("17:28")
-    late = plan_by_bus("tschuggen", "arvenried", :lifts_only)
+    late = plan_for("tschuggen", "arvenried", :lifts_only, uses_buses: true)
     expect late.from_now is none and late.fallbacks.is_empty()
 
     edit_bus(controller, "bus_4", it => BusForm { ..it, minutes: 13 })
-    expect timetable(plan_by_bus("tschuggen", "arvenried", :lifts_only).last)
+    expect timetable(plan_for("tschuggen", "arvenried", :lifts_only, uses_buses: true).last)
       == "16:02 bus_4, 16:18 bus_2, 16:43"
   })
 }
@@ -145,13 +152,14 @@ test "a route mixes lifts, runs and buses, and the offers count buses too" {
     controller = open_resort()
     controller.send(Server.gates.report_stopped("seelift", :wind))
     for departs in ["12:25", "16:25", "17:36"] { controller.send(cancelling("bus_3", departs)) }
-    expect timetable(plan_by_bus("arvenalp", "tschuggen", :lifts_only).last) == "none"
+    expect timetable(plan_for("arvenalp", "tschuggen", :lifts_only, uses_buses: true).last)
+      == "none"
     controller.send(Server.orders.close("gamslift", :wind))
-    expect timetable(plan_by_bus("arvenalp", "tschuggen", :blue).last)
+    expect timetable(plan_for("arvenalp", "tschuggen", :blue, uses_buses: true).last)
       == "11:48 arvenbahn, 11:57 bus_1, 12:18 luzibahn, 12:26 murmelweg, 12:34 sunnelift, 12:40 tschuggenbahn, 12:54"
 
     wait_until("16:00")
-    offers = plan_by_bus("arvenalp", "tschuggen", :blue).fallbacks
+    offers = plan_for("arvenalp", "tschuggen", :blue, uses_buses: true).fallbacks
     expect offers.map(it => "{it.village.id} {it.ability.name} {clock.text(it.leave_by)}")
       == ["sankt_luzi blue 16:44", "arvenried blue 16:44"]
   })
@@ -164,7 +172,7 @@ test "no journey starts before the opening, even by bus" {
     controller.send(Server.orders.close("seelift", :wind))
     (departs, last) = each(("8:32", "none"), ("8:33", "08:30 bus_2, 08:51"))
     edit_bus(controller, "bus_2", it => BusForm { ..it, departures: "7:30 {departs}" })
-    early = plan_by_bus("sankt_luzi", "arvenried", :black)
+    early = plan_for("sankt_luzi", "arvenried", :black, uses_buses: true)
     expect timetable(early.last) == last and early.from_now is none
   })
 }
@@ -176,14 +184,14 @@ test "a route doesn't take a cancelled bus, even after a restart, until the next
     controller.send(cancelling("bus_2", "17:45"))
     kill()
     start([])
-    expect timetable(plan_by_bus("seeboden", "arvenried", :red).last)
+    expect timetable(plan_for("seeboden", "arvenried", :red, uses_buses: true).last)
       == "16:42 waldweg, 16:57 bus_2, 17:18"
     controller.send(Server.gates.report_wait("luzibahn", 5))
-    expect timetable(plan_by_bus("mittelgrat", "arvenried", :lifts_only).last)
+    expect timetable(plan_for("mittelgrat", "arvenried", :lifts_only, uses_buses: true).last)
       == "16:44 luzibahn, 16:57 bus_2, 17:18"
 
     wait_until("09:00")
-    expect timetable(plan_by_bus("seeboden", "arvenried", :red).last)
+    expect timetable(plan_for("seeboden", "arvenried", :red, uses_buses: true).last)
       == "16:44 waldweg, 16:59 bus_2, 18:03"
   })
 }
@@ -366,8 +374,8 @@ test "before the opening, the map crosses out only what won't open" with test_ta
 
     controller.send(Server.gates.report_stopped("eislift", :wind))
     controller.send(Server.orders.close("seeweg", :unstated))
-    controller.send(order_early_close("gratlift", "08:30"))
-    controller.send(order_early_close("gamslift", "08:31"))
+    controller.send(order_early_closing("gratlift", "08:30"))
+    controller.send(order_early_closing("gamslift", "08:31"))
     tab.reload()
     expect tab.count(css(".map .shut")) == 3
     expect tab.name_of(css(".map .shut.kind-blue_run")) == "Seeweg: Closed"
@@ -407,7 +415,7 @@ test "with no signal, a timetable for leaving now is taken away once it's old" w
 test "a timetable shows an early closing, and stays until its last minute is over" with test_tabs {
   play(() => {
     _ = open_resort()
-    attendant_of("ann", ["seelift"]).send(close_early("seelift", "15:00"))
+    attendant_of("ann", ["seelift"]).send(report_early_closing("seelift", "15:00"))
     wait_until("14:59")
     tab = open_tab("/?from=seeboden&home=arvenried")
     expect tab.texts(css(".route li"))[0]
