@@ -1,6 +1,6 @@
 import calls { Edit, Seen }
 import server/access_test { Customer }
-import server/scenarios { TestClient, anonymous }
+import server/scenarios { Reply, TestClient, anonymous }
 import server/two_worlds
 import ../share/clock { at }
 import ../share/journey { Ability }
@@ -55,15 +55,15 @@ test "only a controller can tell what someone's email address is" with scenarios
     for (outsider, status) in [(copy bo, 403), (copy cy, 403), (anonymous(), 401)] {
       expect outsider.post_call(Server.people.withdraw(ann_id)).status() == status
       expect outsider.post_call(Server.sample.load()).status() == status
-      expect try_opening_and_warning(outsider, lift_id) == [status, status]
+      expect are_all(try_opening_and_warning(outsider, lift_id), status)
       _ = outsider.send(Server.trips.plan(status_now(lift_id).link.to_id, village_id, :black))
     }
 
-    expect try_lift_changes(anonymous(), lift_id) == List.filled(7, 401)
-    expect try_lift_changes(cy, lift_id) == List.filled(7, 403)
-    expect try_lift_changes(bo, lift_id) == [200, 200, 200, 403, 403, 403, 403]
+    expect are_all(try_lift_changes(anonymous(), lift_id), 401)
+    expect are_all(try_lift_changes(cy, lift_id), 403)
+    expect refusals(try_lift_changes(bo, lift_id)) == refused_to_attendants
     for (outsider, status) in [(copy bo, 403), (copy cy, 403), (anonymous(), 401)] {
-      expect try_bus_changes(outsider) == List.filled(6, status)
+      expect are_all(try_bus_changes(outsider), status)
     }
   })
 }
@@ -86,15 +86,17 @@ test "not even a controller can tell where a visitor is staying" with scenarios 
     }
 
     // This is the lift to the village where she's staying in the first world.
-    expect try_opening_and_warning(anonymous(), "arvenbahn") == [401, 401]
-    expect try_opening_and_warning(bo, "arvenbahn") == [403, 403]
-    expect try_opening_and_warning(controller, "arvenbahn") == [200, 200]
-    expect try_lift_changes(anonymous(), "arvenbahn") == List.filled(7, 401)
-    expect try_lift_changes(bo, "arvenbahn") == List.filled(7, 403)
+    expect are_all(try_opening_and_warning(anonymous(), "arvenbahn"), 401)
+    expect are_all(try_opening_and_warning(bo, "arvenbahn"), 403)
+    expect are_all(try_opening_and_warning(controller, "arvenbahn"), 200)
+    expect are_all(try_lift_changes(anonymous(), "arvenbahn"), 401)
+    expect are_all(try_lift_changes(bo, "arvenbahn"), 403)
     controller.send(Server.gates.report_early_close("arvenbahn", Seen.of(none), none))
-    expect try_lift_changes(controller, "arvenbahn") == [200, 200, 400, 200, 200, 200, 200]
+
+    // A controller's early closing has to be an order.
+    expect refusals(try_lift_changes(controller, "arvenbahn")) == ["gates.report_early_close: 400"]
     for (outsider, status) in [(anonymous(), 401), (copy bo, 403), (copy controller, 200)] {
-      expect try_bus_changes(outsider) == List.filled(6, status)
+      expect are_all(try_bus_changes(outsider), status)
     }
 
     // Cy chooses a password by a mailed link and is given a lift, and Di's invitation is withdrawn.
@@ -120,9 +122,9 @@ test "nor can the attendant of the lift to their village" with scenarios {
       _ = bo.send(Server.trips.plan("mittelgrat", home_id, ability, ability is :red))
     }
 
-    expect try_opening_and_warning(bo, "arvenbahn") == [403, 403]
-    expect try_lift_changes(bo, "arvenbahn") == [200, 200, 200, 403, 403, 403, 403]
-    expect try_bus_changes(bo) == List.filled(6, 403)
+    expect are_all(try_opening_and_warning(bo, "arvenbahn"), 403)
+    expect refusals(try_lift_changes(bo, "arvenbahn")) == refused_to_attendants
+    expect are_all(try_bus_changes(bo), 403)
   })
 }
 
@@ -130,47 +132,64 @@ fn invitee_id(controller: TestClient) -> Text {
   copy (controller.send(Server.people.list("")).first_where(it => it.is_invited) else never).id
 }
 
-// Asks what holding a lift would do, holds it, closes it early in both ways, adds another beside
-// it, edits it and removes it. These calls take several inputs that have to agree. Returns each
-// reply's status.
-fn try_lift_changes(client: TestClient, id: Str) -> List<Int> {
-  link = status_now(id).link
-  slower = Link { ..link, minutes: 30 }
-  [
-    client.post_call(Server.holds.if_held(id, 23 * 60)),
-    client.post_call(press_hold(id)),
-    client.post_call(Server.gates.report_early_close(id, Seen.of(none), at("15:00"))),
-    client.post_call(Server.orders.close_early(id, Seen.of(none), at("14:00"))),
-    client.post_call(Server.links.add(Link { ..link, name: "Another" })),
-    client.post_call(Server.links.update(id, Edit.of(link, slower))),
-    client.post_call(Server.links.remove(Seen.of(SavedLink { id, link: slower }))),
-  ].map(reply => reply.status())
+// Each call's name, and its reply.
+type Replies = List<(Text, Reply)>
+
+fn are_all(replies: Replies, status: Int) -> Bool { replies.all(it => it.1.status() == status) }
+
+fn refusals(replies: Replies) -> List<Text> {
+  replies.filter(it => it.1.status() != 200).map(((name, reply)) => "{name}: {reply.status()}")
 }
 
-// The same for the first bus: asks what cancelling it would do, cancels it and restores it, adds
-// another beside it, edits it and removes it.
-fn try_bus_changes(client: TestClient) -> List<Int> {
+const refused_to_attendants: List<Text> = [
+  "orders.close_early: 403",
+  "links.add: 403",
+  "links.update: 403",
+  "links.remove: 403",
+]
+
+// The calls about a lift whose inputs have to agree, so that two_worlds can't make them up.
+fn try_lift_changes(client: TestClient, id: Str) -> Replies {
+  link = status_now(id).link
+  (another, slower) = (Link { ..link, name: "Another" }, Link { ..link, minutes: 30 })
+  reporting = Server.gates.report_early_close(id, Seen.of(none), at("15:00"))
+  ordering = Server.orders.close_early(id, Seen.of(none), at("14:00"))
+  removing = Server.links.remove(Seen.of(SavedLink { id, link: slower }))
+  [
+    ("holds.if_held", client.post_call(Server.holds.if_held(id, 23 * 60))),
+    ("holds.hold", client.post_call(press_hold(id))),
+    ("gates.report_early_close", client.post_call(reporting)),
+    ("orders.close_early", client.post_call(ordering)),
+    ("links.add", client.post_call(Server.links.add(another))),
+    ("links.update", client.post_call(Server.links.update(id, Edit.of(link, slower)))),
+    ("links.remove", client.post_call(removing)),
+  ]
+}
+
+// The same for the first bus.
+fn try_bus_changes(client: TestClient) -> Replies {
   status = copy anonymous().send(Server.today.buses())[0]
   Bus { name, from_id, to_id, minutes, departures } = status.bus
   typed = departures.map(it => clock.text(it)).join(", ")
   bus = BusForm { name, from_id, to_id, minutes, departures: typed }
   (id, departs) = (status.id, departures[0])
-  slower = BusForm { ..bus, minutes: 30 }
+  (another, slower) = (BusForm { ..bus, name: "Another bus" }, BusForm { ..bus, minutes: 30 })
+  removing = Server.buses.remove(Seen.of(SavedBus { id, bus: slower }))
   [
-    client.post_call(Server.cut_offs.if_cancelled(id, departs)),
-    client.post_call(cancelling(id, clock.text(departs))),
-    client.post_call(restoring(id, clock.text(departs))),
-    client.post_call(Server.buses.add(BusForm { ..bus, name: "Another bus" })),
-    client.post_call(Server.buses.update(id, Edit.of(bus, slower))),
-    client.post_call(Server.buses.remove(Seen.of(SavedBus { id, bus: slower }))),
-  ].map(reply => reply.status())
+    ("cut_offs.if_cancelled", client.post_call(Server.cut_offs.if_cancelled(id, departs))),
+    ("cancellations.cancel", client.post_call(cancelling(id, clock.text(departs)))),
+    ("cancellations.restore", client.post_call(restoring(id, clock.text(departs)))),
+    ("buses.add", client.post_call(Server.buses.add(another))),
+    ("buses.update", client.post_call(Server.buses.update(id, Edit.of(bus, slower)))),
+    ("buses.remove", client.post_call(removing)),
+  ]
 }
 
-// Sets the opening, and asks what closing a lift early would do. Returns each reply's status.
-fn try_opening_and_warning(client: TestClient, id: Str) -> List<Int> {
+fn try_opening_and_warning(client: TestClient, id: Str) -> Replies {
+  asking = Server.cut_offs.if_closed_early(id, at("10:30"))
   [
-    client.post_call(open_at("09:00")).status(),
-    client.post_call(Server.cut_offs.if_closed_early(id, at("10:30"))).status(),
+    ("opening.set", client.post_call(open_at("09:00"))),
+    ("cut_offs.if_closed_early", client.post_call(asking)),
   ]
 }
 

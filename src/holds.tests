@@ -1,5 +1,4 @@
-// The answers here were worked out by hand, from the tables in sample.stet. The numbered cases are
-// those of the ticket for holds.
+// The answers here were worked out by hand, from the tables in sample.stet.
 import calls { Edit, ExportCall }
 import tasks
 import test_tabs { BrowserTab, css, in_row, open_tab }
@@ -45,7 +44,7 @@ fn refusal(controller: TestClient, sender: TestClient, call: ExportCall<()>) -> 
   "accepted"
 }
 
-test "case 2: three holds are the most, and they last through a restart but not the night" {
+test "three holds are the most, and they last through a restart but not the night" {
   play(() => {
     (controller, ann) = resort_at("15:40")
     for _ in 0..3 { ann.send(press_hold("seelift")) }
@@ -65,7 +64,7 @@ test "case 2: three holds are the most, and they last through a restart but not 
   })
 }
 
-test "case 3: a hold moves an early closing, which ends once it reaches the usual time" {
+test "a hold moves an early closing, which ends once it reaches the usual time" {
   play(() => {
     (_, ann) = resort_at("14:50")
     (early, shown, last, still_reported) = each(
@@ -90,7 +89,7 @@ test "a press that would pass the 30 minutes isn't cut short to fit" {
   })
 }
 
-test "case 5: the held time stands in for the usual one, until that's edited" {
+test "the held time stands in for the usual one, until that's edited" {
   play(() => {
     (controller, ann) = resort_at("15:40")
     for _ in 0..2 { ann.send(press_hold("seelift")) }
@@ -159,7 +158,7 @@ test "a hold outlasts a stop and any other edit, and goes with its lift" {
   })
 }
 
-test "case 6: a controller's hold only helps until another lift decides the departure" {
+test "a controller's hold only helps until another lift decides the departure" {
   play(() => {
     (controller, _) = resort_at("15:10")
     expect last_trip("gletschersee", "sankt_luzi").starts_with("15:14")
@@ -174,7 +173,7 @@ test "case 6: a controller's hold only helps until another lift decides the depa
   })
 }
 
-test "case 8: a hold is refused once the closing minute has come" {
+test "a hold is refused once the closing minute has come" {
   play(() => {
     (written, reply) = each(
       ("15:44", "accepted"),
@@ -185,7 +184,7 @@ test "case 8: a hold is refused once the closing minute has come" {
   })
 }
 
-test "case 8: a hold is refused from the wrong person, for a run, and while stopped or closed" {
+test "a hold is refused from the wrong person, for a run, and while stopped or closed" {
   play(() => {
     cy = joined("cy")
     (controller, ann) = resort_at("15:40")
@@ -206,7 +205,7 @@ test "case 8: a hold is refused from the wrong person, for a run, and while stop
   })
 }
 
-test "case 8: no hold goes past 23:59" {
+test "no hold goes past 23:59" {
   play(() => {
     (controller, ann) = resort_at("15:40")
     set_usual_close(controller, "seelift", "23:50")
@@ -318,7 +317,7 @@ fn closing_shown(gate: BrowserTab) -> Text {
   "Closes {gate.texts(css(".gate-part:last-child h3 > *")).join(" ")}"
 }
 
-test "case 1: a hold asks first, and then every open page follows it" with test_tabs {
+test "a hold asks first, and then every open page follows it" with test_tabs {
   play(() => {
     (controller, ann) = resort_at("15:40")
     gate = ann.open_tab("/gates")
@@ -351,7 +350,7 @@ test "case 1: a hold asks first, and then every open page follows it" with test_
   })
 }
 
-test "case 4: of two who are asked about the same time, the second is refused" with test_tabs {
+test "of two who are asked about the same time, the second is refused" with test_tabs {
   play(() => {
     (controller, ann) = resort_at("15:40")
     (first, second) = (ann.open_tab("/gates"), attendant_of("bo", ["seelift"]).open_tab("/gates"))
@@ -376,7 +375,7 @@ test "case 4: of two who are asked about the same time, the second is refused" w
   })
 }
 
-test "case 7: the warning before a closing counts the hold" with test_tabs {
+test "the warning before a closing counts the hold" with test_tabs {
   play(() => {
     (controller, ann) = resort_at("15:40")
     ann.send(press_hold("seelift"))
