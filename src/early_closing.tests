@@ -1,16 +1,140 @@
-// What becomes of an early closing when whoever entered it doesn't wait for the reply.
+// Entering an early closing on the page. The answers were worked out by hand, from sample.stet.
 import test_server { every_time }
-import test_tabs { BrowserTab, css, role }
-import server/scenarios { becomes_true, wait }
-import ./cut_offs { early_closing_tab, enter_early_closing, question, warning }
+import test_tabs { BrowserTab, css, in_row, role }
+import server/scenarios { TestClient, becomes_true, wait }
+import ./cancellations { cancelling }
+import ./cut_offs { even_with_buses, warning }
+import ./gates
+import ./log
 import ./main { play }
 import ./orders { order_early_closing }
+import ./postings { attendant_of }
 import ./sample { open_resort, resort_at }
 import ./today { status_now, wait_until }
 import ./trips { last_trip }
-import ./log
 
 with scenarios, test_tabs
+
+pub const question = "[role=alertdialog]"
+
+// The tab shows the gates, or that lift's dialog.
+pub fn enter_early_closing(tab: BrowserTab, name: Str, written: Str) {
+  if tab.address() == "/gates" {
+    tab.type(in_row(name, "Closing early today at"), written)
+    tab.click(in_row(name, "Close early"))
+  } else {
+    tab.type("Close early today at", written)
+    tab.click("Close early")
+  }
+}
+
+pub fn early_closing_tab(controller: TestClient, address: Str, name: Str) -> BrowserTab {
+  tab = controller.open_tab(address)
+  if address == "/lifts" { tab.click("Close or reopen {name}") }
+  tab
+}
+
+test "an early closing that would cut someone off asks first, from either screen" {
+  play(() => {
+    controller = open_resort()
+    wait_until("16:10")
+    tab = early_closing_tab(controller, each("/lifts", "/gates"), "Tschuggenbahn")
+    enter_early_closing(tab, "Tschuggenbahn", "16:16")
+    expect status_now("tschuggenbahn").ordered_close is none
+    expect warning(tab, question) == ["From Tschuggen", "For Lifts only, Blue and Red: Murmelegg"]
+    if each(true, false) { tab.click("Go back") } else { tab.press("escape") }
+    expect status_now("tschuggenbahn").ordered_close is none
+    expect controller.send(Server.log.latest()).is_empty()
+
+    enter_early_closing(tab, "Tschuggenbahn", "16:17")
+    expect tab.count(css(question)) == 0
+    expect status_now("tschuggenbahn").ordered_close == 16 * 60 + 17
+  })
+}
+
+// With no Bus 3, a blue skier gets from Arvenried to Tschuggen by Bus 1 and then the Luzibahn.
+test "an early closing asks first if only the list with buses names anything" {
+  play(() => {
+    controller = open_resort()
+    for departs in ["12:25", "16:25", "17:36"] { controller.send(cancelling("bus_3", departs)) }
+    wait_until("11:30")
+    tab = early_closing_tab(controller, each("/lifts", "/gates"), "Luzibahn")
+    enter_early_closing(tab, "Luzibahn", "12:18")
+    expect warning(tab, question).is_empty()
+    expect tab.has_text(css(question), "would only cut off people who also need a bus.")
+    expect even_with_buses(tab, question)
+      == ["From Tschuggen", "For Blue: Arvenalp, Arvenried, Gamshorn"]
+    tab.click("Go back")
+    expect status_now("luzibahn").ordered_close is none
+
+    enter_early_closing(tab, "Luzibahn", "12:19")
+    expect status_now("luzibahn").ordered_close == 12 * 60 + 19
+  })
+}
+
+test "a time that won't do is refused at its field, with no warning first" {
+  play(() => {
+    tab = early_closing_tab(open_resort(), each("/lifts", "/gates"), "Seelift")
+    enter_early_closing(tab, "Seelift", "09:59")
+    expect tab.texts(css(".field-error")) == ["09:59 has already passed."]
+    expect tab.count(css(question)) == 0
+  })
+}
+
+test "an open warning keeps up with the time and with reports" {
+  play(() => {
+    controller = open_resort()
+    wait_until("16:10")
+    tab = early_closing_tab(controller, "/gates", "Tschuggenbahn")
+    enter_early_closing(tab, "Tschuggenbahn", "16:16")
+    controller.send(Server.gates.report_wait("tschuggenbahn", 6))
+    both: List<Text> = ["From Tschuggen", "For Lifts only, Blue and Red: Murmelegg, Sunnegg"]
+    expect becomes_true(5s, () => warning(tab, question).ends_with(both))
+
+    wait_until("16:15")
+    wait(3s)
+    expect warning(tab, question).last() == "For Lifts only, Blue and Red: Sunnegg"
+    wait(2m)
+    expect tab.has_text(css(question), "16:16 has already passed.")
+  })
+}
+
+test "going ahead doesn't put off a closing that was ordered while the warning was open" {
+  play(() => {
+    controller = open_resort()
+    wait_until("16:10")
+    tab = early_closing_tab(controller, each("/lifts", "/gates"), "Tschuggenbahn")
+    enter_early_closing(tab, "Tschuggenbahn", "16:16")
+    controller.send(order_early_closing("tschuggenbahn", "16:12"))
+    wait(each(0s, 3s))
+    tab.click("Close it at 16:16")
+    expect status_now("tschuggenbahn").ordered_close == 16 * 60 + 12
+  })
+}
+
+test "a controller who can't get the warning is told so, and can still close early" {
+  play(() => {
+    tab = early_closing_tab(open_resort(), "/gates", "Seelift")
+    tab.set_network(:offline)
+    enter_early_closing(tab, "Seelift", "10:30")
+    expect becomes_true(40s, () => tab.count(css(question), showing: "couldn't find out") == 1)
+    tab.set_network(:ok)
+    tab.click("Close it at 10:30")
+    expect becomes_true(10s, () => status_now("seelift").ordered_close == 10 * 60 + 30)
+  })
+}
+
+test "an attendant who closes early gets no warning, and can't ask for one" {
+  play(() => {
+    (_, ann) = (open_resort(), attendant_of("ann", ["seelift"]))
+    asking = Server.cut_offs.if_closed_early("seelift", clock.at("10:01"))
+    expect ann.send(asking) fails e and e.kind is :forbidden
+    enter_early_closing(ann.open_tab("/gates"), "Seelift", "10:01")
+    expect status_now("seelift").reported_close == 10 * 60 + 1
+  })
+}
+
+// ## When they don't wait for the reply
 
 type Exit = done | escape | other_screen
 
