@@ -45,6 +45,35 @@ test "a name that's taken is explained, and what was typed stays" with test_tabs
   })
 }
 
+test "each form under Resort asks before it removes, and keeps what was typed" with test_tabs {
+  play(() => {
+    tab = open_resort().open_tab("/resort")
+    name = each("Seeboden", "Seelift", "Bus 1")
+    tab.click("Edit {name}")
+    tab.type(role(:field, "Name"), "Neu")
+    tab.click("Remove")
+    expect tab.is_visible("Remove {name}?")
+    tab.press("escape")
+    expect tab.value(role(:field, "Name")) == "Neu"
+    tab.click("Cancel")
+    expect tab.count(css("dialog")) == 0
+
+    tab.reload()
+    expect tab.is_visible("Edit {name}") and not tab.is_visible("Edit Neu")
+  })
+}
+
+test "an area that can't be removed says why, and its form stays open" with test_tabs {
+  play(() => {
+    tab = open_resort().open_tab("/resort")
+    tab.click("Edit Seeboden")
+    tab.click("Remove")
+    tab.click("Remove it")
+    reason = "Seeboden still has 5 lifts or runs. Move or remove those first."
+    expect tab.has_text(css("body"), reason) and tab.texts(css("dialog h2")) == ["Edit Seeboden"]
+  })
+}
+
 test "an area isn't edited or removed from a screen that's out of date" {
   play(() => {
     controller = signed_in("controller")

@@ -211,6 +211,21 @@ test "an open question says when its departure has gone" with test_tabs {
   })
 }
 
+test "nobody can agree to a cancellation before its warning has come" with test_tabs {
+  play(() => {
+    controller = open_resort()
+    wait_until("15:00")
+    tab = controller.open_tab("/lifts")
+    tab.set_network(:late_reply(5s), only: "if_cancelled")
+    tab.click("Cancel Bus 2 at 17:45")
+    expect tab.is_visible("Finding out whom that would cut off…")
+    expect tab.is_disabled("Cancel this departure")
+    wait(6s)
+    expect tab.is_visible("Nobody who uses buses would be cut off.")
+    expect tab.is_enabled("Cancel this departure")
+  })
+}
+
 test "a controller who can't get the warning is told so, and can still cancel" with test_tabs {
   play(() => {
     tab = open_resort().open_tab("/lifts")

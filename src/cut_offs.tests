@@ -69,6 +69,16 @@ test "with buses on, the board counts them, and names one that decides a departu
   })
 }
 
+test "a row of the board leads to its route, with the board's runs and buses" with test_tabs {
+  play(() => {
+    controller = open_resort()
+    wait_until("15:00")
+    tab = controller.open_tab("/cut-offs?runs=blue&buses=on")
+    tab.click(css("[aria-label='Arvenried'] a", text: "16:44 Seeboden Waldweg closes 16:45"))
+    expect tab.address() == "/?from=seeboden&home=arvenried&runs=blue&buses=on"
+  })
+}
+
 test "the board follows an attendant's reports, but an attendant can't open it" with test_tabs {
   play(() => {
     (tab, ann) = (open_resort().open_tab("/cut-offs"), attendant_of("ann", ["sunnelift"]))
@@ -131,6 +141,26 @@ test "the warning names who would be cut off for each choice of runs" with test_
 
 pub fn even_with_buses(tab: BrowserTab, within: Str = "dialog") -> List<Text> {
   tab.texts(css("{within} .bus-losses h3, {within} .bus-losses li"))
+}
+
+test "Close now doesn't wait for its warning, and only says so if that can't be had"
+    with test_tabs {
+  play(() => {
+    controller = open_resort()
+    wait_until("15:00")
+    tab = controller.open_tab("/lifts")
+    tab.set_network(:late_reply(5s), only: "if_closed")
+    tab.click("Close or reopen Seelift")
+    expect tab.texts(css("dialog .alert, dialog .muted")) == ["It usually closes at 15:45."]
+    expect tab.is_enabled("Close now")
+    expect becomes_true(6s, () => warning(tab).has("From Arvenried"))
+
+    tab.click("Done")
+    tab.set_network(:offline)
+    tab.click("Close or reopen Seelift")
+    unknown = "The page couldn't find out whom closing it now would cut off."
+    expect becomes_true(40s, () => tab.is_visible(unknown)) and tab.is_enabled("Close now")
+  })
 }
 
 // Each area, village and choice for which a visitor who leaves then is given a way.

@@ -4,10 +4,12 @@ import test_tabs { BrowserTab, css, in_row, role }
 import server/scenarios { TestClient, becomes_true, wait }
 import ./cancellations { cancelling }
 import ./cut_offs { even_with_buses, warning }
-import ./gates
+import ./gates { report_early_closing }
+import ./links { SavedLink }
 import ./log
 import ./main { play }
 import ./orders { order_early_closing }
+import ./people { invited }
 import ./postings { attendant_of }
 import ./sample { open_resort, resort_at }
 import ./today { status_now, wait_until }
@@ -132,6 +134,78 @@ test "an attendant who closes early gets no warning, and can't ask for one" {
     enter_early_closing(ann.open_tab("/gates"), "Seelift", "10:01")
     expect status_now("seelift").reported_close == 10 * 60 + 1
   })
+}
+
+test "a question stays if its lift is removed, and agreeing says that nothing was saved" {
+  play(() => {
+    (controller, (colleague, _)) = (open_resort(), invited("cy", :controller))
+    wait_until("15:00")
+    tab = early_closing_tab(controller, "/lifts", "Seelift")
+    enter_early_closing(tab, "Seelift", "15:05")
+    seelift = SavedLink { id: "seelift", link: status_now("seelift").link }
+    colleague.send(Server.links.remove(Seen.of(seelift)))
+    wait(5s)
+    expect tab.texts(css("dialog h2")) == ["Close Seelift at 15:05?"]
+
+    tab.click("Close it at 15:05")
+    notice = "Seelift's closing at 15:05 wasn't saved. That lift or run has been removed."
+    expect tab.has_text(css("body"), notice) and tab.count(css("dialog")) == 0
+  })
+}
+
+// ## Cancelling one
+
+test "a controller's gate cancels the order and the attendant's closing one at a time" {
+  play(() => {
+    (controller, ann) = resort_at("15:30")
+    controller.send(order_early_closing("seelift", "15:40"))
+    ann.send(report_early_closing("seelift", "15:35"))
+    tab = controller.open_tab("/gates")
+    expect tab.texts(css(".gate button", showing: "Cancel"))
+      == ["Cancel the closing at 15:35", "Cancel the order to close at 15:40"]
+
+    tab.click("Cancel the order to close at 15:40")
+    expect tab.is_visible("Keep Seelift open after 15:40?")
+    tab.click("Keep it open")
+    expect status_now("seelift").closes() == 15 * 60 + 35
+    expect status_now("seelift").ordered_close is none
+
+    tab.click("Cancel the closing at 15:35")
+    expect tab.is_visible("Keep Seelift open after 15:35?")
+    tab.click("Keep it open")
+    expect status_now("seelift").closes() == 15 * 60 + 45
+  })
+}
+
+test "a closing that's moved while the question about cancelling it is open isn't cancelled" {
+  play(() => {
+    (controller, ann) = resort_at("15:00")
+    (address, is_order, label) = each(
+      ("/gates", false, "Cancel the closing at 15:40"),
+      ("/gates", true, "Cancel the order to close at 15:40"),
+      ("/lifts", true, "Cancel the closing at 15:40"),
+    )
+    close_seelift(controller, ann, is_order, "15:40")
+    tab = early_closing_tab(controller, address, "Seelift")
+    tab.click(label)
+    close_seelift(controller, ann, is_order, "15:20")
+    wait(each(0s, 5s))  // After that long, the screen behind the question has the new time.
+    tab.click("Keep it open")
+    expect status_now("seelift").closes() == 15 * 60 + 20
+
+    // Once they've seen that, their next press counts.
+    tab.click(label.replace("15:40", "15:20"))
+    tab.click("Keep it open")
+    expect status_now("seelift").closes() == 15 * 60 + 45 and tab.count(css("dialog")) == 0
+  })
+}
+
+fn close_seelift(controller: TestClient, ann: TestClient, is_order: Bool, written: Str) {
+  if is_order {
+    controller.send(order_early_closing("seelift", written))
+  } else {
+    ann.send(report_early_closing("seelift", written))
+  }
 }
 
 // ## When they don't wait for the reply

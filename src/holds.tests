@@ -544,6 +544,48 @@ test "the question about a two-way lift names each end" with test_tabs {
   })
 }
 
+test "the question says nothing of an end that's a village" with test_tabs {
+  play(() => {
+    (_, ann) = resort_at("16:40", ["arvenbahn"])
+    gate = ann.open_tab("/gates")
+    gate.click(button)
+    expect asked(gate) == [
+      "Hold Arvenbahn open until 16:55?",
+      "The last riders reach Arvenalp at 17:03, and can get to no village.",
+    ]
+  })
+}
+
+test "a lift that would still close by the opening has no last riders" with test_tabs {
+  play(() => {
+    (controller, ann) = resort_at("07:00")
+    for id in ["panorama", "gamsweg"] { controller.send(Server.orders.close(id, :unstated)) }
+    ann.send(report_early_closing("seelift", "08:20"))
+    gate = ann.open_tab("/gates")
+    gate.click(button)
+    expect asked(gate) == ["Hold Seelift open until 08:30?"]
+    gate.click("Hold it")
+    gate.click(button)
+    expect asked(gate) == [
+      "Hold Seelift open until 08:40?",
+      "The last riders reach Gamshorn at 08:46, and can get to no village.",
+    ]
+  })
+}
+
+test "the last riders can arrive after midnight" with test_tabs {
+  play(() => {
+    (controller, ann) = resort_at("23:40")
+    set_usual_close(controller, "seelift", "23:45")
+    gate = ann.open_tab("/gates")
+    gate.click(button)
+    expect asked(gate) == [
+      "Hold Seelift open until 23:55?",
+      "The last riders reach Gamshorn at 00:01, and can get to no village.",
+    ]
+  })
+}
+
 fn gate_before_third_hold() -> BrowserTab {
   (controller, ann) = resort_at("15:55", ["gamslift"])
   gate = ann.open_tab("/gates")

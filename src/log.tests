@@ -57,3 +57,16 @@ test "a line is dropped once it's a week old" {
     expect kept.map(line => copy line.what) == ["Wait of 3 min", "Wait of 2 min"]
   })
 }
+
+test "the latest 200 lines are shown" {
+  play(() => {
+    (controller, ann) = (open_resort(), attendant_of("ann", ["seelift"]))
+    controller.send(Server.orders.close("seeweg", :wind))
+    for _ in 0..199 { ann.send(Server.gates.report_wait("seelift", 5)) }
+    lines = logged(controller)
+    expect lines.size == 200 and lines.last() == "Seeweg: Closed (wind), Controller"
+
+    ann.send(Server.gates.report_wait("seelift", 5))
+    expect logged(controller) == List.filled(200, Text("Seelift: Wait of 5 min, ann"))
+  })
+}

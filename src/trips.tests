@@ -230,6 +230,19 @@ test "a visitor chooses their places, and sees the last departure and its route"
   })
 }
 
+test "the link back to Way home adds no choice that the address left out" with test_tabs {
+  play(() => {
+    _ = open_resort()
+    wait_until("15:00")
+    (choice, last) = each(("&buses=on", "16:44"), ("&runs=blue", "15:44"), ("", "15:44"))
+    address = "/?from=seeboden&home=arvenried{choice}"
+    tab = open_tab(address)
+    tab.click("Lifts")
+    tab.click("Way home")
+    expect tab.address() == address and tab.texts(css(".figure")) == [last]
+  })
+}
+
 test "every area's last departure is listed, earliest first" with test_tabs {
   play(() => {
     _ = open_resort()
