@@ -2,7 +2,7 @@
 import time { Date, TimeOfDay }
 import server/members
 import server/private_rows { Private }
-import server/saved_state
+import server/saved_state { Tx }
 import server/store
 import ../share/clock
 import ../share/holding
@@ -154,128 +154,68 @@ pub State is saved_state.Stored {
   staff_role = Role.controller.rank()
 
   // This runs after every change, and nothing is saved if a rule is broken. Each `proved require`
-  // has `stet prove` show that no mutation can break its rule.
-  fn rules(before: State, after: State, edit tx: saved_state.Tx) {
-    State {
-      opening,
-      names,
-      areas,
-      links,
-      buses,
-      postings,
-      reports,
-      orders,
-      holds,
-      stays,
-      log,
-      cancellations,
-    } = after
-
+  // has `stet prove` show that no mutation can break its rule, which only works in this function.
+  fn rules(before: State, after: State, edit tx: Tx) {
     is_controller = tx.role >= Role.controller.rank()
 
-    only_own_name = names.all_changes(before.names, (user_id, _, _) => user_id == tx.user_id)
+    only_own_name = sets_only_own_name(before, after, tx)
     tx.guard_rule("only a controller can set someone else's name", only_own_name or is_controller)
 
-    same_resort = opening == before.opening
-      and areas.all_changes(before.areas, (_, _, _) => false)
-      and links.all_changes(before.links, (_, _, _) => false)
-      and buses.all_changes(before.buses, (_, _, _) => false)
+    same_resort = has_same_resort(before, after)
     kept_resort =
       tx.keeps_rule("only a controller can change the resort", same_resort or is_controller)
     proved require kept_resort
 
-    // This isn't an invariant, since an earlier release could save such a run. The server still
-    // has to start then, so that a controller can mend it.
-    none_uphill = links.all_new_values(
-      before.links,
-      link => copy link,
-      link => not after.goes_uphill(link),
-    )
-      and areas.all_changes(before.areas, (id, old_area, new_area) => {
-        old_area?.altitude == new_area?.altitude or after.uphill_run_at(id) is none
-      })
-
-    kept_downhill = tx.keeps_rule("no change leaves a run going uphill", none_uphill)
+    kept_downhill =
+      tx.keeps_rule("no change leaves a run going uphill", adds_no_uphill_run(before, after))
     proved require kept_downhill
+
+    // The changes in state.tests skip the proofs, since they break the rules on purpose.
+    // `keeps_rule` allows for that by itself. No mutation skips them, so these cover every one.
     if not tx.skips_proof {
       proved require if before.has_no_uphill_run() { after.has_no_uphill_run() }
-    }
 
-    // No mutation runs into the guard on holds that's in `invariants`.
-    if not tx.skips_proof {
+      // So no mutation runs into the guard on holds that's in `invariants`.
       proved require if before.has_no_long_hold() { after.has_no_long_hold() }
     }
 
-    same_postings = postings.all_changes(before.postings, (_, _, _) => false)
+    same_postings = after.postings.all_changes(before.postings, (_, _, _) => false)
     kept_postings =
       tx.keeps_rule("only a controller says who attends a lift", same_postings or is_controller)
     proved require kept_postings
 
-    only_own_lifts = reports.all_changes(before.reports, (lift_id, _, _) => {
-      tx.role >= Role.attendant.rank() and before.postings.has((lift_id, tx.user_id))
-    })
-      and holds.all_changes(before.holds, (lift_id, _, _) => {
-        tx.role >= Role.attendant.rank() and before.postings.has((lift_id, tx.user_id))
-      })
-
+    only_own_lifts = updates_only_own_lifts(before, after, tx)
     kept_own_lifts =
       tx.keeps_rule("attendants update only their own lifts", only_own_lifts or is_controller)
     proved require kept_own_lifts
 
-    same_orders = orders.all_changes(before.orders, (_, _, _) => false)
+    same_orders = after.orders.all_changes(before.orders, (_, _, _) => false)
     kept_orders =
       tx.keeps_rule("only a controller can close or reopen anything", same_orders or is_controller)
     proved require kept_orders
 
-    same_cancellations = cancellations.all_changes(before.cancellations, (_, _, _) => false)
     kept_cancellations = tx.keeps_rule(
       "only a controller can cancel or restore a departure",
-      same_cancellations or is_controller,
+      after.cancellations.all_changes(before.cancellations, (_, _, _) => false) or is_controller,
     )
     proved require kept_cancellations
 
-    // An attendant can cancel a closing that's in a report, whoever put it there.
-    reports_no_closing =
-      reports.all_new_values(before.reports, report => report.early_close, early => early is none)
     kept_closings = tx.keeps_rule(
       "a controller's early closing isn't saved where an attendant could undo it",
-      reports_no_closing or not is_controller,
+      reports_no_closing(before, after) or not is_controller,
     )
     proved require kept_closings
 
-    only_own_stay = stays.all_changes(before.stays, (user_id, _, _) => user_id == tx.user_id)
-      and stays.all_new_values(before.stays, stay => stay.owner, owner => owner == tx.user_id)
+    only_own_stay = sets_only_own_stay(before, after, tx)
     kept_stays = tx.keeps_rule("only a visitor can change where they're staying", only_own_stay)
     proved require kept_stays
 
-    is_honest = log.all_changes(
-      before.log,
-      (_, old_entry, new_entry) => match (old_entry, new_entry) {
-        (none, some(added)) => added.user_id == tx.user_id and added.at == tx.now
-        (some(dropped), none) => dropped.at + log_keeps <= tx.now
-        else => false
-      },
-    )
+    is_honest = keeps_log_honest(before, after, tx)
     kept_log =
       tx.keeps_rule("the log says who did each thing, and keeps it unedited for a week", is_honest)
     proved require kept_log
 
-    // Reports and orders also go when their lift or run is removed, which isn't logged.
-    needs_no_line = reports.all_changes(before.reports, (id, _, _) => not links.has(id))
-      and orders.all_changes(before.orders, (id, _, _) => not links.has(id))
-    has_new_line = not log.all_changes(before.log, (_, old_entry, _) => old_entry is not none)
-    tx.guard_rule("every report and order is logged", needs_no_line or has_new_line)
-
-    // A hold is only removed when its lift is, or that lift's usual time is edited.
-    only_ended = holds.all_changes(before.holds, (_, _, new_hold) => new_hold is none)
-    tx.guard_rule("every hold is logged", only_ended or has_new_line)
-
-    // A cancellation also goes when its departure is taken out of the timetable.
-    only_dropped = cancellations.all_changes(before.cancellations, ((id, departs), _, _) => {
-      not (buses.get(id) is some(bus) and bus.departures.any(it => it == departs))
-    })
-
-    tx.guard_rule("every cancellation and restoring is logged", only_dropped or has_new_line)
+    guard_logging(before, after, edit tx)
   }
 
   // This also runs after every change, and a release tests it on the rows that it starts with.
@@ -314,4 +254,93 @@ pub State is saved_state.Stored {
       after.has_no_long_hold()
     }
   }
+}
+
+// ## What the rules test
+
+fn sets_only_own_name(before: State, after: State, tx: Tx) -> Bool {
+  after.names.all_changes(before.names, (user_id, _, _) => user_id == tx.user_id)
+}
+
+fn has_same_resort(before: State, after: State) -> Bool {
+  // A new table won't compile until it's listed here. If it isn't part of the resort, it needs a
+  // rule of its own.
+  State {
+    opening,
+    areas,
+    links,
+    buses,
+    names: _,
+    postings: _,
+    reports: _,
+    orders: _,
+    holds: _,
+    stays: _,
+    log: _,
+    cancellations: _,
+  } = after
+
+  opening == before.opening
+    and areas.all_changes(before.areas, (_, _, _) => false)
+    and links.all_changes(before.links, (_, _, _) => false)
+    and buses.all_changes(before.buses, (_, _, _) => false)
+}
+
+// This isn't an invariant, since an earlier release could save such a run. The server still has to
+// start then, so that a controller can mend it.
+fn adds_no_uphill_run(before: State, after: State) -> Bool {
+  after.links.all_new_values(before.links, link => copy link, link => not after.goes_uphill(link))
+    and after.areas.all_changes(before.areas, (id, old_area, new_area) => {
+      old_area?.altitude == new_area?.altitude or after.uphill_run_at(id) is none
+    })
+}
+
+fn updates_only_own_lifts(before: State, after: State, tx: Tx) -> Bool {
+  after.reports.all_changes(before.reports, (lift_id, _, _) => attends(before, tx, lift_id))
+    and after.holds.all_changes(before.holds, (lift_id, _, _) => attends(before, tx, lift_id))
+}
+
+// This is the check on `access.may_report`, so it doesn't call that.
+fn attends(db: State, tx: Tx, lift_id: Str) -> Bool {
+  tx.role >= Role.attendant.rank() and db.postings.has((lift_id, tx.user_id))
+}
+
+// An attendant can cancel a closing that's in a report, whoever put it there.
+fn reports_no_closing(before: State, after: State) -> Bool {
+  after.reports.all_new_values(before.reports, report => report.early_close, early => early is none)
+}
+
+fn sets_only_own_stay(before: State, after: State, tx: Tx) -> Bool {
+  after.stays.all_changes(before.stays, (user_id, _, _) => user_id == tx.user_id)
+    and after.stays.all_new_values(before.stays, stay => stay.owner, owner => owner == tx.user_id)
+}
+
+fn keeps_log_honest(before: State, after: State, tx: Tx) -> Bool {
+  after.log.all_changes(before.log, (_, old_entry, new_entry) => match (old_entry, new_entry) {
+    (none, some(added)) => added.user_id == tx.user_id and added.at == tx.now
+    (some(dropped), none) => dropped.at + log_keeps <= tx.now
+    else => false
+  })
+}
+
+// These are only guarded. Each mutation's own claims prove that it adds its line.
+fn guard_logging(before: State, after: State, edit tx: Tx) {
+  State { links, buses, reports, orders, holds, log, cancellations, .. } = after
+
+  // Reports and orders also go when their lift or run is removed, which isn't logged.
+  needs_no_line = reports.all_changes(before.reports, (id, _, _) => not links.has(id))
+    and orders.all_changes(before.orders, (id, _, _) => not links.has(id))
+  has_new_line = not log.all_changes(before.log, (_, old_entry, _) => old_entry is not none)
+  tx.guard_rule("every report and order is logged", needs_no_line or has_new_line)
+
+  // A hold is only removed when its lift is, or that lift's usual time is edited.
+  only_ended = holds.all_changes(before.holds, (_, _, new_hold) => new_hold is none)
+  tx.guard_rule("every hold is logged", only_ended or has_new_line)
+
+  // A cancellation also goes when its departure is taken out of the timetable.
+  only_dropped = cancellations.all_changes(before.cancellations, ((id, departs), _, _) => {
+    not (buses.get(id) is some(bus) and bus.departures.any(it => it == departs))
+  })
+
+  tx.guard_rule("every cancellation and restoring is logged", only_dropped or has_new_line)
 }
