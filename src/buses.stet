@@ -78,6 +78,8 @@ pub fn save(edit db: State, id: Str, typed: BusForm) -> Bus {
   if not db.is_village(from_id) { fail calls.invalid("Choose a village.", field: "from_id") }
   if not db.is_village(to_id) { fail calls.invalid("Choose a village.", field: "to_id") }
   links.check_name_is_free(db, id, name)
+
+  // allow(slow-guard): it goes through at most 60 departures, once, as a controller saves a bus.
   bus = Bus { name, from_id, to_id, minutes, departures: read_departures(departures, minutes) }
   db.buses.put(id, bus)
   bus

@@ -18,6 +18,8 @@ export query overview(user: User, db: State, now: Now) -> Overview {
   Overview { as_of: today.as_of(now), lifts: mine(user, db, now) }
 }
 
+// No screen calls this now, since `overview` has the same list. It's still exported because a tab
+// that has stayed open since an earlier release calls it, and would be refused as out of date.
 export query mine(user: User, db: State, now: Now) -> List<LinkStatus> {
   today.all_statuses(db, now)
     .filter(it => it.link.kind.is_lift() and access.may_report(db, user.id, user.role, it.id))

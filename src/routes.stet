@@ -22,7 +22,8 @@ import ./stays
 import ./today
 import ./trips
 
-// To keep one user from filling the server, add `calls_per_tenant` (`stet doc OVERLOAD`).
+// To keep one user from filling the server, add `calls_per_tenant`, which limits how many calls an
+// account may have open at once.
 pub fn config() -> http.Config {
   http.Config {
     logged_params: ["id"],  // The log shows each mutation's id, so it mustn't be a secret.

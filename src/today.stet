@@ -91,6 +91,8 @@ pub fn held_until(db: State, id: Str, day: Date) -> HeldTime? {
   if hold.day == day { hold.minute } else { none }
 }
 
+// No screen calls this now, since `overview` has the same list. It's still exported because a tab
+// that has stayed open since an earlier release calls it, and would be refused as out of date.
 export query buses(db: State, now: Now) -> List<BusStatus> by anyone {
   claim succeeds and are_buses_at(result, db, now)
 
