@@ -14,7 +14,7 @@ pub const minutes_before_bus = 3
 // One lift, run or bus. The skier is at its queue or its stop at `reaches`, and gets on at
 // `boards`.
 pub data Leg {
-  link_id: Text,
+  link_id: Text,  // the bus's id if `is_bus`, and otherwise the lift's or the run's
   is_bus: Bool,
   from_id: Text,
   to_id: Text,

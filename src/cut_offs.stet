@@ -329,8 +329,8 @@ fn Closing.areas_cut_off(
     result.has(listed) == (all_areas.has(listed) and @cuts_off(listed.id, village_id, ability))
   }
 
-  before = trips.last_departures(@before.statuses, @before.buses, @opens, ability, village_id)
-  after = trips.last_departures(@after.statuses, @after.buses, @opens, ability, village_id)
+  before = journeys.leave_by_times(@before.statuses, @before.buses, @opens, ability, village_id)
+  after = journeys.leave_by_times(@after.statuses, @after.buses, @opens, ability, village_id)
   all_areas.filter(it => {
     urgency.of(before.get(it.id), @leaves) is not :cut_off
       and urgency.of(after.get(it.id), @leaves) is :cut_off

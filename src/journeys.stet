@@ -64,7 +64,8 @@ fn link_hops(statuses: [LinkStatus], ability: Ability) -> List<Hop> {
   hops
 }
 
-// By area. One that has no way home today, from the opening on, is left out.
+// Each area's last departure today, with its route. One that has no way home, from the opening on,
+// is left out.
 pub fn last_departures(
   statuses: [LinkStatus],
   buses: [BusStatus],
@@ -78,7 +79,7 @@ pub fn last_departures(
   }
 
   hops = open_hops(statuses, buses, ability)
-  var departures = search.last_departures(hops, home)
+  var departures = search.latest_routes(hops, home)
   departures.retain((_, found) => found.leave_by >= opens)
   prove every from: Text {
     if from != home {
@@ -110,6 +111,28 @@ pub fn last_departures(
   }
 
   departures
+}
+
+// Just the times of those departures, leaving out the village itself.
+pub fn leave_by_times(
+  statuses: [LinkStatus],
+  buses: [BusStatus],
+  opens: Size,
+  ability: Ability,
+  village_id: Str,
+) -> Map<Text, Int> {
+  claim not result.has(village_id)
+  claim every from: Text {
+    from == village_id
+      or is_last_departure(result.get(from), statuses, buses, opens, ability, from, village_id)
+  }
+
+  var times = Map<Text, Int>()
+  for area_id, found in last_departures(statuses, buses, opens, ability, village_id) {
+    if area_id != village_id { times[area_id] = found.leave_by }
+  }
+
+  times
 }
 
 // The quickest way home for someone who sets off at `leaves`, if there is one.

@@ -8,7 +8,8 @@ import ./way_home { can_board }
 // A lift or a run is boarded after its queue, and a bus at one of its departures.
 pub type Boarding = queue(wait: WaitMinutes, closes: Int) | timetable(List<DepartureTime>)
 
-// One way of using a lift or a run that's open, or a bus.
+// One way of using a lift or a run that's open, or a bus. For a bus, which is boarded by a
+// timetable, `link_id` is the bus's id.
 pub data Hop { link_id: Text, from: Text, to: Text, minutes: TravelMinutes, boarding: Boarding }
 
 // The soonest that someone who reaches it then can get on.
@@ -75,9 +76,10 @@ pub spec fn arrival(route: [Hop], leave: Int) -> Int {
   arrival(route[1..], (soonest(hop, leave) else leave) + hop.minutes)
 }
 
-// Works back from home, and goes round again until no departure can be made any later. An area
-// that has no way home is left out.
-pub fn last_departures(hops: [Hop], home: Str, home_by: Int = any_time) -> Map<Text, Departure> {
+// By area, the route over these hops that leaves last, even if that's before the resort opens. An
+// area that has no way home is left out. This works back from home, and goes round again until no
+// departure can be made any later.
+pub fn latest_routes(hops: [Hop], home: Str, home_by: Int = any_time) -> Map<Text, Departure> {
   // Each departure works, and no route of any length leaves later.
   claim all_work(hops, result, home, home_by)
   claim every area, found in result { area == home or found.leave_by >= 0 }
@@ -160,7 +162,7 @@ pub fn quickest_route(hops: [Hop], from: Str, leave: Size, home: Str) -> List<Ho
       home_by == any_time
     }
 
-    departures = last_departures(hops, home, home_by)
+    departures = latest_routes(hops, home, home_by)
     found = departures.get(from) else return quickest
     if found.leave_by < leave { return quickest }
     proof earlier_works(hops, found.route, from, found.leave_by, leave, home, home_by, any_time)

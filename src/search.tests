@@ -48,7 +48,7 @@ fn first_arrival(ways: [Way], from: Place, leave: Int) -> Int? {
 }
 
 test "the last departure is the last minute at which a skier gets home" (ways: List<Way>) {
-  departures = last_departures(ways.map(hop_for), "home")
+  departures = latest_routes(ways.map(hop_for), "home")
   for from in Place.all.filter(it => it is not :home) {
     var last: Int? = none
     for leave in 0..=30 {
@@ -66,7 +66,7 @@ test "no skier is home before the quickest route" (ways: List<Way>, from: Place,
 
 test "a lift has to be boarded before the minute at which it closes, after its queue" {
   lift = hop_for(Way { from: :alp, to: :home, wait: 5, minutes: 3, closes: 20 })
-  expect last_departures([lift], "home").get("alp")?.leave_by == 14
+  expect latest_routes([lift], "home").get("alp")?.leave_by == 14
   expect quickest_route([lift], "alp", 14, "home") is not none
   expect quickest_route([lift], "alp", 15, "home") is none
 }
@@ -81,7 +81,7 @@ test "a bus has to be reached 3 minutes before it leaves, and the first that can
     departures: [20, 10],
   })
 
-  expect last_departures([bus], "home").get("alp")?.leave_by == 17
+  expect latest_routes([bus], "home").get("alp")?.leave_by == 17
   expect [0, 7, 8, 17, 18].map(reaches => bus.boards(reaches)) == [10, 10, 20, 20, none]
 }
 

@@ -90,7 +90,7 @@ fn Plan.usable_buses(self) -> [BusStatus] { journeys.buses_if(@uses_buses, @buse
 
 fn Plan.find_ways(edit self, minute: Size) {
   home_id = copy (@home else return).id
-  @leave_by = last_departures(@statuses, @usable_buses(), @opens, @ability, home_id)
+  @leave_by = journeys.leave_by_times(@statuses, @usable_buses(), @opens, @ability, home_id)
 
   from_id = copy (@from else return).id
   leave_by = @leave_by.get(from_id)
@@ -102,7 +102,7 @@ fn Plan.find_ways(edit self, minute: Size) {
 
   switched = journeys.buses_if(not @uses_buses, @buses)
   @leave_by_if_switched =
-    last_departures(@statuses, switched, @opens, @ability, home_id).get(from_id)
+    journeys.leave_by_times(@statuses, switched, @opens, @ability, home_id).get(from_id)
 
   earliest = max(minute, @opens)
   is_stranded = from_id != home_id and not (leave_by is some(last) and earliest <= last)
@@ -137,34 +137,12 @@ fn Plan.easiest_way_to(self, village: ListedArea, from_id: Str, minute: Size) ->
 
   for ability in Ability.all {
     if ability.hardest < @ability.hardest { continue }
-    leave_by = last_departures(@statuses, @usable_buses(), @opens, ability, village.id).get(from_id)
-      else continue
+    times = journeys.leave_by_times(@statuses, @usable_buses(), @opens, ability, village.id)
+    leave_by = times.get(from_id) else continue
     if leave_by >= minute { return Fallback { village, ability, leave_by } }
   }
 
   none
-}
-
-// By area, leaving out the village itself.
-pub fn last_departures(
-  statuses: [LinkStatus],
-  buses: [BusStatus],
-  opens: Size,
-  ability: Ability,
-  village_id: Str,
-) -> Map<Text, Int> {
-  claim not result.has(village_id)
-  claim every from: Text {
-    from == village_id
-      or is_last_departure(result.get(from), statuses, buses, opens, ability, from, village_id)
-  }
-
-  var times = Map<Text, Int>()
-  for area_id, found in journeys.last_departures(statuses, buses, opens, ability, village_id) {
-    if area_id != village_id { times[area_id] = found.leave_by }
-  }
-
-  times
 }
 
 // ## What the claims mean
