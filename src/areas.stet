@@ -23,6 +23,13 @@ pub spec fn lists_every_area(all_areas: [ListedArea], db: State) -> Bool {
   }
 }
 
+// By name.
+pub fn villages(all_areas: [ListedArea]) -> List<ListedArea> {
+  all_areas.filter(it => it.area.is_village).sorted_by(it => it.area.name[..])
+}
+
+pub spec fn is_village(db: State, id: Str) -> Bool { db.areas.row(id)?.is_village == true }
+
 pub fn name_of(db: State, id: Str) -> Text {
   db.areas.get(id)?.name else panic("every lift, run and bus joins areas that exist")
 }

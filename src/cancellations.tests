@@ -5,12 +5,12 @@ import server/scenarios { TestClient, anonymous, becomes_true, kill, start, wait
 import ../share/clock { at }
 import ../share/status { Cancelled }
 import ./buses { BusForm, edit_bus }
-import ./cut_offs { even_with_buses }
 import ./log { logged }
 import ./main { play }
 import ./postings { attendant_of }
 import ./sample { open_resort }
 import ./today { wait_until }
+import ./warnings { even_with_buses }
 
 with scenarios
 

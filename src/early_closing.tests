@@ -3,7 +3,7 @@ import test_server { every_time }
 import test_tabs { BrowserTab, css, in_row, role }
 import server/scenarios { TestClient, becomes_true, wait }
 import ./cancellations { cancelling }
-import ./cut_offs { even_with_buses, warning }
+import ./cut_offs
 import ./gates { report_early_closing }
 import ./links { SavedLink }
 import ./log
@@ -14,6 +14,7 @@ import ./postings { attendant_of }
 import ./sample { open_resort, resort_at }
 import ./today { status_now, wait_until }
 import ./trips { last_trip }
+import ./warnings { even_with_buses, warning }
 
 with scenarios, test_tabs
 

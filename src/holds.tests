@@ -6,6 +6,7 @@ import server/scenarios { TestClient, anonymous, becomes_true, kill, start, wait
 import ../share/clock { at }
 import ../share/resort { Link }
 import ./account { joined }
+import ./cut_offs
 import ./gates { report_early_closing, restart }
 import ./links { SavedLink, set_usual_close }
 import ./log { logged }
@@ -16,7 +17,7 @@ import ./postings { attendant_of }
 import ./sample { open_resort, resort_at }
 import ./today { board_row, status_now, wait_until }
 import ./trips { answer, last_trip }
-import ./cut_offs { even_with_buses, warning }
+import ./warnings { even_with_buses, warning }
 
 with scenarios
 

@@ -3,7 +3,8 @@ import icons { Icon }
 import ../../share/clock
 import ../../share/journey { Ability }
 import ../../share/urgency
-import ../../src/cut_offs { CutOff, VillageCutOffs }
+import ../../src/cut_off_board { CutOff, VillageCutOffs }
+import ../../src/cut_offs
 import ../../src/log
 import ../../src/today
 import ./ability_picker { AbilityPicker }

@@ -4,8 +4,9 @@ import time { TimeOfDay }
 import widgets/dialog
 import ../../share/clock
 import ../../share/status { LinkStatus }
-import ../../src/cut_offs { Warning }
+import ../../src/cut_offs
 import ../../src/orders
+import ../../src/warnings { Warning }
 import ./layout { Field }
 import ./losses { Losses, cuts_nobody_off }
 import ./unsaved_closing { closing_text, unsaved_closing }

@@ -1,6 +1,6 @@
 // The warning before a closing: which areas it would cut off, from where, and for whom.
 import ../../share/journey { Ability }
-import ../../src/cut_offs { Loss, Warning }
+import ../../src/warnings { Loss, Warning }
 
 // `when` is "now" or "at 16:16", and `warning` is none until the server has answered.
 pub view Losses(warning: Warning?, has_failed: Bool, when: Str) {
