@@ -4,7 +4,7 @@ import extra/data_table { column }
 import ../../share/clock
 import ../../share/resort { DepartureTime }
 import ../../share/status { BusStatus }
-import ./cancelling { CancelDialog, RestoreButton }
+import ./cancelling { CancelQuestion, RestoreButton }
 import ./kind_mark { BusName }
 
 // These are what the columns sort by.
@@ -47,7 +47,7 @@ pub view BusBoard(buses: List<BusStatus>, minute: Int, may_cancel: Bool) {
     </data_table.Table>
     if @table.page_count > 1 { <data_table.Footer table={@table} label="Buses"/> }
     if @cancelling is some((id, departs)) and buses.first_where(it => it.id == id) is some(status) {
-      <CancelDialog status={status} departs={departs} on.close={@cancelling = none}/>
+      <CancelQuestion status={status} departs={departs} on.close={@cancelling = none}/>
     }
   </section>
 }

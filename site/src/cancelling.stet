@@ -1,46 +1,38 @@
 // Where a controller cancels or restores one of today's departures. Each asks first.
 import calls
-import widgets/dialog
 import ../../share/clock
 import ../../share/resort { DepartureTime }
 import ../../share/status { BusStatus, Cancelled }
 import ../../src/cancellations
 import ../../src/cut_offs
 import ./losses { EvenWithBuses }
+import ./question { FindingText, Question, finding_of }
 import ./reopening
 
-// Its warning keeps up with the time, and with others' reports, while it's open.
-pub view CancelDialog(status: BusStatus, departs: DepartureTime, on.close) {
-  live found = Server.cut_offs.if_cancelled(status.id, departs)
+pub view CancelQuestion(status: BusStatus, departs: DepartureTime, on.close) {
+  live losses = Server.cut_offs.if_cancelled(status.id, departs)
+  live finding = finding_of(@losses, @losses.failure)
   live title = "Cancel {status.bus.name} at {clock.text(departs)}"
 
-  <dialog.AlertDialog aria-label={@title} on.close={on.close()}>
-    <div class="stack">
-      <hgroup><h2>"{@title}?"</h2><p>"{status.way()}, today only"</p></hgroup>
-      if @found.failure is some(refusal) and refusal.kind is :invalid {
-        <p class="alert danger">{refusal.message}</p>
-      } else if @found is some(losses) {
-        <EvenWithBuses losses={losses}/>
-      } else if @found.failure is not none {
-        <p class="alert warning">"The page couldn't find out whom cancelling it would cut off."</p>
-      } else {
-        <p class="muted">"Finding out whom that would cut off…"</p>
-      }
-      <footer class="row">
-        <button autofocus on.click={on.close()}>"Go back"</button>
-        <button
-          class="danger end"
-          disabled={@found is none and @found.failure is none}
-          on.click={
-            await Server.cancellations.cancel(status.id, departs)
-            await on.close()
-          }
-        >
-          "Cancel this departure"
-        </button>
-      </footer>
-    </div>
-  </dialog.AlertDialog>
+  <Question
+    label={@title}
+    accept="Cancel this departure"
+    is_waiting={@finding is :waiting}
+    on.accept={
+      await Server.cancellations.cancel(status.id, departs)
+      await on.close()
+    }
+    on.decline={on.close()}
+  >
+    <hgroup><h2>"{@title}?"</h2><p>"{status.way()}, today only"</p></hgroup>
+    <FindingText
+      finding={@finding}
+      waiting="whom that would cut off"
+      unknown="whom cancelling it would cut off"
+    >
+      view found(lost) { <EvenWithBuses losses={lost}/> }
+    </FindingText>
+  </Question>
 }
 
 pub view RestoreButton(status: BusStatus, cancelled: Cancelled) {

@@ -8,14 +8,15 @@ import ../../src/cut_offs
 import ../../src/orders
 import ../../src/warnings { Warning }
 import ./layout { Field }
-import ./losses { Losses, cuts_nobody_off }
+import ./losses { ClosingLosses, cuts_nobody_off }
+import ./question { Question, finding_of }
 import ./unsaved_closing { closing_text, unsaved_closing }
 
 // `warning` is none if the server couldn't say.
-data Question { id: Text, name: Text, closes: TimeOfDay, warning: Warning? }
+data Asked { id: Text, name: Text, closes: TimeOfDay, warning: Warning? }
 
 // These are the page's and not the form's, which may have gone by the time the warning comes.
-var question: Question? = none
+var question: Asked? = none
 var answer: Bool? = none
 
 // The closings that are waiting for their warnings, as in "Seelift's closing at 15:05".
@@ -30,7 +31,7 @@ pub view EarlyOrderForm(status: LinkStatus, label: Str, on.done) {
     {
       warning = await warning_at(status, closes)
       if warning.map(cuts_nobody_off) != true {
-        asked = Question { id: status.id, name: status.link.name, closes, warning }
+        asked = Asked { id: status.id, name: status.link.name, closes, warning }
         if not await confirm(asked) {
           // A late question can take a key that was meant for whatever they'd moved on to.
           if @unsaved.is_out_of_sight() { fail calls.invalid("You didn't go ahead with it.") }
@@ -61,7 +62,7 @@ pub view EarlyOrderForm(status: LinkStatus, label: Str, on.done) {
 }
 
 // Questions take turns, since several closings may be waiting for their warnings.
-fn confirm(asked: Question) -> Bool {
+fn confirm(asked: Asked) -> Bool {
   while @question is not none { await until @question is none }
   @question = asked
   @answer = none
@@ -80,7 +81,7 @@ pub fn may_sign_out() -> Bool {
 // The layout draws this, so it's there on every screen.
 pub view EarlyOrderQuestion() {
   if @question is some(asked) {
-    <Asking question={asked} key={(asked.id, asked.closes)} on.answer={@answer = value}/>
+    <ClosingQuestion asked={asked} key={(asked.id, asked.closes)} on.answer={@answer = value}/>
   }
 }
 
@@ -98,24 +99,23 @@ fn warning_at(status: LinkStatus, closes: TimeOfDay) -> Warning? {
   }
 }
 
-// It keeps up with the time, and with others' reports, while it's open.
-view Asking(question: Question, on.answer: Bool) {
-  live latest = Server.cut_offs.if_closed_early(question.id, question.closes)
-  live warning = if @latest is some(found) { some(copy found) } else { question.warning }
-  live at = clock.text(clock.minute_of(question.closes))
+view ClosingQuestion(asked: Asked, on.answer: Bool) {
+  live latest = Server.cut_offs.if_closed_early(asked.id, asked.closes)
+  live at = clock.text(clock.minute_of(asked.closes))
 
-  <dialog.AlertDialog aria-label="Close {question.name} early" on.close={on.answer(false)}>
-    <div class="stack">
-      <h2>"Close {question.name} at {@at}?"</h2>
-      if @latest.failure is some(refusal) and refusal.kind is :invalid {
-        <p class="alert danger">{refusal.message}</p>
-      } else {
-        <Losses warning={@warning} has_failed={@warning is none} when="at {@at}"/>
-      }
-      <footer class="row">
-        <button autofocus on.click={on.answer(false)}>"Go back"</button>
-        <button class="danger end" on.click={on.answer(true)}>"Close it at {@at}"</button>
-      </footer>
-    </div>
-  </dialog.AlertDialog>
+  // The form has already waited for a warning, so this starts from that and doesn't wait again.
+  live finding = match finding_of(@latest else asked.warning, @latest.failure) {
+    :waiting => :unknown
+    other => other
+  }
+
+  <Question
+    label="Close {asked.name} early"
+    accept="Close it at {@at}"
+    on.accept={on.answer(true)}
+    on.decline={on.answer(false)}
+  >
+    <h2>"Close {asked.name} at {@at}?"</h2>
+    <ClosingLosses finding={@finding} when="at {@at}"/>
+  </Question>
 }

@@ -1,12 +1,12 @@
 // A gate's button for holding its lift open, and the question that it asks first.
 import calls { Seen }
 import icons { Icon }
-import widgets/dialog
 import ../../share/clock
 import ../../share/holding
 import ../../share/status { HeldTime, LinkStatus }
 import ../../src/holds
 import ../../src/last_riders { Arrival }
+import ./question { FindingText, Question, finding_of }
 
 // The card may change while the question is open, so this keeps what it showed at the press.
 data Press { shown: LinkStatus, until: HeldTime }
@@ -33,42 +33,36 @@ pub view HoldButton(lift: LinkStatus, minute: Int, gives_orders: Bool) {
     "Hold {holding.minutes_per_press} more minutes"
   </button>
   if @press is some(asked) {
-    <Asking press={asked} on.agree={hold(asked.shown)} on.close={@press = none}/>
+    <HoldQuestion press={asked} on.accept={hold(asked.shown)} on.decline={@press = none}/>
   }
 }
 
-// Its warning keeps up with others' reports while it's open.
-view Asking(press: Press, on.agree, on.close) {
-  live found = Server.holds.if_held(press.shown.id, press.until)
+view HoldQuestion(press: Press, on.accept, on.decline) {
+  live arrivals = Server.holds.if_held(press.shown.id, press.until)
+  live finding = finding_of(@arrivals, @arrivals.failure)
   live title = "Hold {press.shown.link.name} open until {clock.text(press.until)}?"
 
-  <dialog.AlertDialog aria-label={@title} on.close={on.close()}>
-    <div class="stack">
-      <h2>{@title}</h2>
-      if @found is some(arrivals) {
-        for arrival in arrivals key arrival.area { <Warning arrival={arrival}/> }
-      } else if @found.failure is not none {
-        <p class="alert warning">
-          "The page couldn't find out whether the last riders can get to a village."
-        </p>
-      } else {
-        <p class="muted">"Finding out whether the last riders can get to a village…"</p>
+  <Question
+    label={@title}
+    accept="Hold it"
+    decline="Cancel"
+    is_destructive={false}
+    is_waiting={@finding is :waiting}
+    on.accept={on.accept()}
+    on.decline={on.decline()}
+  >
+    <h2>{@title}</h2>
+    <FindingText finding={@finding} waiting={about_riders} unknown={about_riders}>
+      view found(ends) {
+        for arrival in ends key arrival.area { <LastRiders arrival={arrival}/> }
       }
-      <footer class="row">
-        <button autofocus on.click={on.close()}>"Cancel"</button>
-        <button
-          class="primary end"
-          disabled={@found is none and @found.failure is none}
-          on.click={on.agree()}
-        >
-          "Hold it"
-        </button>
-      </footer>
-    </div>
-  </dialog.AlertDialog>
+    </FindingText>
+  </Question>
 }
 
-view Warning(arrival: Arrival) {
+const about_riders = "whether the last riders can get to a village"
+
+view LastRiders(arrival: Arrival) {
   riders = "The last riders reach {arrival.area} at {clock.text(arrival.minute)}"
 
   match arrival.way_down {

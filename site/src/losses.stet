@@ -1,27 +1,27 @@
 // The warning before a closing: which areas it would cut off, from where, and for whom.
 import ../../share/journey { Ability }
 import ../../src/warnings { Loss, Warning }
+import ./question { Finding, FindingText }
 
-// `when` is "now" or "at 16:16", and `warning` is none until the server has answered.
-pub view Losses(warning: Warning?, has_failed: Bool, when: Str) {
-  if has_failed {
-    <p class="alert warning">"The page couldn't find out whom closing it {when} would cut off."</p>
-    return
-  }
+// `when` is "now" or "at 16:16".
+pub view ClosingLosses(finding: Finding<Warning>, when: Str) {
+  <FindingText finding={finding} unknown="whom closing it {when} would cut off">
+    view found(warning) { <BothLists warning={warning} when={when}/> }
+  </FindingText>
+}
 
-  found = warning else return
-
-  if cuts_nobody_off(found) {
+view BothLists(warning: Warning, when: Str) {
+  if cuts_nobody_off(warning) {
     <p class="muted">"Closing it {when} would cut nobody off."</p>
-  } else if found.without_buses.is_empty() {
+  } else if warning.without_buses.is_empty() {
     <p class="muted">"Closing it {when} would only cut off people who also need a bus."</p>
   } else {
     <div class="alert warning losses">
       <strong>"Closing it {when} would cut these areas off"</strong>
-      <LossList losses={found.without_buses}/>
+      <LossList losses={warning.without_buses}/>
     </div>
   }
-  if found.with_buses is some(losses) { <EvenWithBuses losses={losses}/> }
+  if warning.with_buses is some(losses) { <EvenWithBuses losses={losses}/> }
 }
 
 pub fn cuts_nobody_off(warning: Warning) -> Bool {

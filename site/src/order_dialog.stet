@@ -8,7 +8,8 @@ import ../../share/status { Halt, LinkStatus, Reason }
 import ../../src/cut_offs
 import ../../src/orders
 import ./early_order { EarlyOrderForm }
-import ./losses { Losses }
+import ./losses { ClosingLosses }
+import ./question { finding_of }
 import ./reopening
 
 pub view OrderDialog(status: LinkStatus, on.close) {
@@ -32,10 +33,12 @@ pub view OrderDialog(status: LinkStatus, on.close) {
   </dialog.Dialog>
 }
 
+// Unlike a question's warning, this one goes as soon as it can't be kept up to date.
 view IfClosedNow(link_id: Text) {
-  live found = Server.cut_offs.if_closed(link_id)
+  live warning = Server.cut_offs.if_closed(link_id)
+  live finding = if @warning.failure is none { finding_of(@warning, none) } else { :unknown }
 
-  <Losses warning={@found} has_failed={@found.failure is not none} when="now"/>
+  <ClosingLosses finding={@finding} when="now"/>
 }
 
 view CloseNow(status: LinkStatus, on.done) {
