@@ -1,7 +1,7 @@
 // A user's own account.
 import ../../src/account
-import ./early_order
 import ./layout { Field, Narrow }
+import ./unsaved_closing
 
 view AccountScreen() at "/account" in Narrow {
   live profile = await Server.account.profile()
@@ -10,7 +10,7 @@ view AccountScreen() at "/account" in Narrow {
   <title>"Your account"</title>
   <header>
     <hgroup><h1>{@profile.name}</h1><p>{@profile.role.title}</p></hgroup>
-    <button on.click={if await early_order.may_sign_out() { Server.sign_out("/") }}>
+    <button on.click={if await unsaved_closing.may_sign_out() { Server.sign_out("/") }}>
       "Sign out"
     </button>
   </header>

@@ -1,22 +1,19 @@
 // An attendant's lifts, with buttons that are big enough for gloves.
 import calls
 import icons { Icon }
-import time { TimeOfDay }
 import widgets/relative_time { RelativeTime }
 import ../../share/clock
 import ../../share/status { Halt, LinkStatus, Reason }
 import ../../src/account
 import ../../src/gates
-import ../../src/orders
 import ../../src/today
 import ./condition_badge { ConditionBadge }
-import ./early_order { EarlyOrderForm }
+import ./early_closing_forms { CancelClosingButton, EarlyOrderForm, EarlyReportForm }
 import ./hold_button { HoldButton }
 import ./kind_mark { KindMark }
 import ./layout { Field, Wide }
 import ./reopening
 import ./resort_clock { ClockFace, NotUpdated, resort_clock }
-import ./unsaved_closing { unsaved_closing }
 
 view GateScreen() at "/gates" in Wide {
   live sent_time = await Server.today.resort_time()
@@ -60,7 +57,7 @@ view Gate(lift: LinkStatus, minute: Int, gives_orders: Bool) {
       </button>
     }
     <WaitReport lift={lift}/>
-    <Closing lift={lift} minute={minute} gives_orders={gives_orders}/>
+    <ClosingTimes lift={lift} minute={minute} gives_orders={gives_orders}/>
   </article>
 }
 
@@ -133,17 +130,11 @@ view WaitReport(lift: LinkStatus) {
   </div>
 }
 
-// A controller's early closing is an order, so that an attendant can't cancel it.
-view Closing(lift: LinkStatus, minute: Int, gives_orders: Bool) {
+const closing_label = "Closing early today at"
+
+view ClosingTimes(lift: LinkStatus, minute: Int, gives_orders: Bool) {
   live report_decision = calls.deciding_on(lift.reported_close)
   live order_decision = calls.deciding_on(lift.ordered_close)
-  live unsaved = unsaved_closing(lift.link.name)
-
-  fn report(closes: TimeOfDay) {
-    await Server.gates.report_early_close(lift.id, @report_decision.seen, closes) catch e {
-      fail @unsaved.explain(e, closes)
-    }
-  }
 
   <div class="gate-part">
     <h3>
@@ -160,40 +151,18 @@ view Closing(lift: LinkStatus, minute: Int, gives_orders: Bool) {
       <p class="muted">"The controller has ordered it closed by {clock.text(ordered)}."</p>
     }
     if gives_orders {
-      <EarlyOrderForm status={lift} label="Closing early today at"/>
+      <EarlyOrderForm status={lift} label={closing_label}/>
     } else {
-      <form
-        class="inline-form"
-        on.submit={
-          await report(form)
-          form.reset()
-        }
-      >
-        <Field label="Closing early today at" name="closes" type="time" required/>
-        <button>"Close early"</button>
-      </form>
+      <EarlyReportForm lift={lift} label={closing_label} decision={@report_decision}/>
     }
-    if lift.reported_close is some(reported) {
-      <button
-        on.click={
-          if await reopening.confirm_staying_open(lift, reported) {
-            await Server.gates.report_early_close(lift.id, @report_decision.seen, none)
-          }
-        }
-      >
-        "Cancel the closing at {clock.text(reported)}"
-      </button>
-    }
-    if gives_orders and lift.ordered_close is some(ordered) {
-      <button
-        on.click={
-          if await reopening.confirm_staying_open(lift, ordered) {
-            await Server.orders.close_early(lift.id, @order_decision.seen, none)
-          }
-        }
-      >
-        "Cancel the order to close at {clock.text(ordered)}"
-      </button>
+    <CancelClosingButton status={lift} closed_by={:report} decision={@report_decision}/>
+    if gives_orders {
+      <CancelClosingButton
+        status={lift}
+        closed_by={:order}
+        decision={@order_decision}
+        label="Cancel the order to close"
+      />
     }
   </div>
 }

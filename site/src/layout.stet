@@ -3,7 +3,7 @@ import icons { Icon }
 import router
 import widgets/dialog
 import ../../src/account
-import ./early_order { EarlyOrderQuestion }
+import ./early_closing_question { EarlyClosingQuestions }
 import ./sign_in { SignInAgain }
 import ./trip_screen
 
@@ -50,7 +50,7 @@ pub view Layout(children: view()) {
       </div>
     </header>
     children()
-    <EarlyOrderQuestion/>
+    <EarlyClosingQuestions/>
   </div>
   <dialog.ConfirmDialog/>
 

@@ -7,7 +7,7 @@ import ../../share/clock
 import ../../share/status { Halt, LinkStatus, Reason }
 import ../../src/cut_offs
 import ../../src/orders
-import ./early_order { EarlyOrderForm }
+import ./early_closing_forms { CancelClosingButton, EarlyOrderForm }
 import ./losses { ClosingLosses }
 import ./question { finding_of }
 import ./reopening
@@ -92,16 +92,10 @@ view CloseEarly(status: LinkStatus, on.done) {
       " Its gate has reported that it will close at {clock.text(reported)}."
     }
   </p>
-  if status.ordered_close is some(ordered) {
-    <button
-      on.click={
-        if await reopening.confirm_staying_open(status, ordered) {
-          await Server.orders.close_early(status.id, @decision.seen, none)
-          await on.done()
-        }
-      }
-    >
-      "Cancel the closing at {clock.text(ordered)}"
-    </button>
-  }
+  <CancelClosingButton
+    status={status}
+    closed_by={:order}
+    decision={@decision}
+    on.done={await on.done()}
+  />
 }
