@@ -7,6 +7,7 @@ import ../../src/areas { ListedArea }
 import ../../src/trips { Plan }
 import ./bus_switch { switch_for }
 import ./route { Routes }
+import ./trip_address { trip_address }
 
 pub view Answer(plan: Plan, minute: Int, on.use_buses) {
   if plan.from is some(from) and plan.home is some(home) {
@@ -93,16 +94,15 @@ view Stranded(plan: Plan, from: ListedArea, home: ListedArea, minute: Int) {
     <ul class="list fallbacks">
       if @by_bus is some(leave_by) {
         <li>
-          <a href="/?from={from.id}&home={home.id}&runs={plan.ability.name}&buses=on">
-            {home.area.name}
-          </a>
+          <a href={trip_address(from.id, home.id, plan.ability, :on)}>{home.area.name}</a>
           <span class="badge primary">" with a bus"</span>
           <span class="end">" Leave by {clock.text(leave_by)}"</span>
         </li>
       }
       for fallback in @fallbacks key fallback.village.id {
+        buses = switch_for(plan.uses_buses)
         <li>
-          <a href="/?from={from.id}&home={fallback.village.id}&runs={fallback.ability.name}&buses={switch_for(plan.uses_buses).name}">
+          <a href={trip_address(from.id, fallback.village.id, fallback.ability, buses)}>
             {fallback.village.area.name}
           </a>
           if fallback.ability != plan.ability {

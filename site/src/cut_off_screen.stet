@@ -12,6 +12,7 @@ import ./bus_switch { BusSwitch, Switch, switch_for }
 import ./layout { Wide }
 import ./log_table { LogTable }
 import ./resort_clock { ClockFace, NotUpdated, resort_clock }
+import ./trip_address { trip_address }
 
 view CutOffScreen(edit runs: Ability = :black, edit buses: Switch = :off) at "/cut-offs" in Wide {
   live sent_time = await Server.today.resort_time()
@@ -101,7 +102,7 @@ view CutOffRow(cut_off: CutOff, village_id: Str, ability: Ability, buses: Switch
   <li>
     <a
       class="cut-off is-{nearness.name}"
-      href="/?from={cut_off.area_id}&home={village_id}&runs={ability.name}&buses={buses.name}"
+      href={trip_address(cut_off.area_id, village_id, ability, buses)}
     >
       <time>"{clock.text(leave_by)} "</time>
       <div>

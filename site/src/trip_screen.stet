@@ -1,5 +1,4 @@
-// The first screen, where a visitor finds their last way home. Their choices are in the address,
-// so a sign at a lift can link to it, and a visitor can send it to a friend.
+// The first screen, where a visitor finds their last way home.
 import ../../share/clock
 import ../../share/journey { Ability }
 import ../../share/urgency
@@ -15,6 +14,8 @@ import ./layout { Wide }
 import ./resort_clock { ClockFace, NotUpdated, resort_clock }
 import ./resort_map { ResortMap }
 import ./route
+import ./trip_address { trip_address }
+import ./trip_choices { Given, trip_choices }
 
 // The link back to this screen keeps the choices that were last made on it.
 pub var last_address: Href = "/"
@@ -31,48 +32,23 @@ view TripScreen(
   live saved = await Server.stays.mine()
   live now = resort_clock(@sent_time)
   live villages = @plan.all_areas.filter(it => it.area.is_village)
-  live route_ids: List<Text> =
-    route.shown_journey(@plan, @now.minute)?.legs.map(leg => copy leg.link_id) else []
+  live choices = trip_choices(
+    Given { village_id: @home, ability: @runs, buses: @buses },
+    @saved,
+    @plan,
+    on.fill: fill_address(value),
+  )
 
-  // The remembered stay fills in only what the address leaves out.
-  live needs_stay = (@home.is_empty() or @runs is none or @buses is none) and @saved is not none
-  live village_id: Text = if @home.is_empty() { @saved?.village_id else "" } else { @home }
-  live ability = @runs else @saved?.ability else :black
-  live uses_buses = @buses.map(it => it is :on) else @saved?.uses_buses else false
-
-  // The first plan is asked for by the address alone, so it's only shown if it fits those choices.
-  // Once one has, a later choice leaves the old answer up until the new one comes.
-  var has_fitted = false
-  live fits = @plan.ability == @ability
-    and @plan.uses_buses == @uses_buses
-    and @plan.home?.id == @villages.first_where(it => it.id == @village_id)?.id
-  live has_answer = @fits or (@has_fitted and not @needs_stay)
-
-  task start_from_saved_stay {
-    run while @needs_stay
-
-    @has_fitted = false
-    @home = @village_id
-    @runs = @ability
-    @buses = switch_for(@uses_buses)
-  }
-
-  task note_fit {
-    run while @fits and not @has_fitted
-
-    @has_fitted = true
+  fn fill_address(stay: Stay) {
+    @home = stay.village_id
+    @runs = stay.ability
+    @buses = switch_for(stay.uses_buses)
   }
 
   task keep_address {
     restart on @from, @home, @runs, @buses
 
-    @last_address = match (@runs, @buses) {
-      (some(ability), some(switch)) =>
-        "/?from={@from}&home={@home}&runs={ability.name}&buses={switch.name}"
-      (some(ability), none) => "/?from={@from}&home={@home}&runs={ability.name}"
-      (none, some(switch)) => "/?from={@from}&home={@home}&buses={switch.name}"
-      (none, none) => "/?from={@from}&home={@home}"
-    }
+    @last_address = trip_address(@from, @home, @runs, @buses)
   }
 
   <header><h1>"Your last way home"</h1><ClockFace minute={@now.minute}/></header>
@@ -87,23 +63,13 @@ view TripScreen(
           <PlaceSelect label="I'm at" chosen={edit @from} places={@plan.all_areas}/>
           <PlaceSelect label="I'm staying in" chosen={edit @home} places={@villages}/>
         </div>
-        <AbilityPicker
-          ability={if @has_answer { @plan.ability } else { @ability }}
-          on.pick={@runs = value}
-        />
-        <BusSwitch
-          is_on={if @has_answer { @plan.uses_buses } else { @uses_buses }}
-          on.pick={@buses = value}
-        />
-        if @has_answer {
+        <AbilityPicker ability={@choices.shown.ability} on.pick={@runs = value}/>
+        <BusSwitch is_on={@choices.shown.uses_buses} on.pick={@buses = value}/>
+        if @choices.has_answer {
           <Answer plan={@plan} minute={@now.minute} on.use_buses={@buses = :on}/>
-          if @plan.home is some(village) {
+          if @plan.home is not none {
             <RememberStay
-              chosen={Stay {
-                village_id: village.id,
-                ability: @plan.ability,
-                uses_buses: @plan.uses_buses,
-              }}
+              chosen={@choices.shown}
               saved={@saved}
               is_signed_in={@profile is not none}
             />
@@ -112,19 +78,9 @@ view TripScreen(
           <FindingOut/>
         }
       </div>
-      if @has_answer {
+      if @choices.has_answer {
         <div class="stack">
-          <ResortMap
-            all_areas={@plan.all_areas}
-            statuses={@plan.statuses}
-            minute={@now.minute}
-            from_id={@plan.from?.id}
-            home_id={@plan.home?.id}
-            leave_by={@plan.leave_by}
-            route_ids={@route_ids}
-            route_buses={@plan.buses.filter(it => @route_ids.has(it.id))}
-            on.pick={@from = value}
-          />
+          <RouteMap plan={@plan} minute={@now.minute} on.pick={@from = value}/>
           <Departures plan={@plan} minute={@now.minute} on.pick={@from = value}/>
         </div>
       }
@@ -159,6 +115,23 @@ view RememberStay(chosen: Stay, saved: Stay?, is_signed_in: Bool) {
       </button>
     }
   </p>
+}
+
+view RouteMap(plan: Plan, minute: Int, on.pick: Text) {
+  live route_ids: List<Text> =
+    route.shown_journey(plan, minute)?.legs.map(leg => copy leg.link_id) else []
+
+  <ResortMap
+    all_areas={plan.all_areas}
+    statuses={plan.statuses}
+    minute={minute}
+    from_id={plan.from?.id}
+    home_id={plan.home?.id}
+    leave_by={plan.leave_by}
+    route_ids={@route_ids}
+    route_buses={plan.buses.filter(it => @route_ids.has(it.id))}
+    on.pick={on.pick(value)}
+  />
 }
 
 // The earliest come first.
