@@ -45,6 +45,15 @@ test "a name that's taken is explained, and what was typed stays" with test_tabs
   })
 }
 
+test "each form under Resort explains a blank name" with test_tabs {
+  play(() => {
+    tab = open_resort().open_tab("/resort")
+    tab.click(each("Add an area", "Add a lift or run", "Add a bus"))
+    tab.click("Save")
+    expect tab.texts(css(".field-error"))[0] == "Enter a name of up to 40 characters."
+  })
+}
+
 test "each form under Resort asks before it removes, and keeps what was typed" with test_tabs {
   play(() => {
     tab = open_resort().open_tab("/resort")

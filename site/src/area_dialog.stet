@@ -1,70 +1,52 @@
-// The form that adds an area or edits one.
-import calls
+// The forms that add an area, and edit one.
 import editing { Draft }
 import widgets/dialog
 import ../../share/resort { Area }
 import ../../src/areas { ListedArea }
 import ./layout { Field }
+import ./resort_form { Adding, Editing }
 
-pub view AreaDialog(listed: ListedArea?, on.close) {
+pub view NewArea(on.close) {
+  var draft = Draft<Area>.blank()
+
   <dialog.Dialog aria-label="Area" on.close={on.close()}>
-    match listed {
-      some(saved) => <AreaEditor listed={saved} key={saved.id} on.close={on.close()}/>
-      none => <NewArea on.close={on.close()}/>
-    }
+    <form
+      edits={edit @draft}
+      key={1}
+      on.submit={
+        _ = await Server.areas.add(form)
+        on.close()
+      }
+    >
+      <Adding title="New area" on.cancel={on.close()}>
+        <AreaFields area={edit @draft}/>
+      </Adding>
+    </form>
   </dialog.Dialog>
 }
 
-view NewArea(on.close) {
-  var draft = Draft<Area>.blank()
+pub view AreaEditor(saved: ListedArea, on.close) {
+  var draft = Draft.of(saved.area)
 
-  <form
-    edits={edit @draft}
-    key={1}
-    on.submit={
-      _ = await Server.areas.add(form)
-      on.close()
-    }
-  >
-    <h2>"New area"</h2>
-    <AreaFields area={edit @draft}/>
-    <footer>
-      <button type="button" on.click={on.close()}>"Cancel"</button>
-      <button class="primary">"Save"</button>
-    </footer>
-  </form>
-}
-
-view AreaEditor(listed: ListedArea, on.close) {
-  var draft = Draft.of(listed.area)
-  live decision = calls.deciding_on(listed)
-
-  fn remove() {
-    if await dialog.confirm(
-      "Remove {listed.area.name}?",
-      accept: "Remove it",
-      is_destructive: true,
-    ) {
-      await Server.areas.remove(@decision.seen)
-    }
-  }
-
-  <form
-    edits={edit @draft}
-    key={listed.id}
-    on.submit={
-      await Server.areas.update(listed.id, form)
-      on.close()
-    }
-  >
-    <h2>"Edit {listed.area.name}"</h2>
-    <AreaFields area={edit @draft}/>
-    <footer>
-      <button type="button" class="ghost danger apart" on.click={await remove()}>"Remove"</button>
-      <button type="button" on.click={on.close()}>"Cancel"</button>
-      <button class="primary">"Save"</button>
-    </footer>
-  </form>
+  <dialog.Dialog aria-label="Area" on.close={on.close()}>
+    <form
+      edits={edit @draft}
+      key={saved.id}
+      on.submit={
+        await Server.areas.update(saved.id, form)
+        on.close()
+      }
+    >
+      <Editing
+        saved={saved}
+        name={saved.area.name}
+        on.remove={await Server.areas.remove(value)}
+        on.cancel={on.close()}
+      >
+        <AreaFields area={edit @draft}/>
+      </Editing>
+    </form>
+  </dialog.Dialog>
 }
 
 view AreaFields(edit area: Draft<Area>) {

@@ -1,11 +1,10 @@
 // The forms that add a bus, and edit one.
-import calls
 import editing { Draft }
 import widgets/dialog
 import ../../src/areas { ListedArea }
 import ../../src/buses { BusForm, SavedBus }
 import ./layout { Field }
-import ./link_dialog { AreaSelect }
+import ./resort_form { Adding, AreaSelect, Editing }
 
 pub view NewBus(villages: List<ListedArea>, on.close) {
   var draft = Draft<BusForm>.blank()
@@ -19,25 +18,15 @@ pub view NewBus(villages: List<ListedArea>, on.close) {
         on.close()
       }
     >
-      <h2>"New bus"</h2>
-      <BusFields bus={edit @draft} villages={villages}/>
-      <footer>
-        <button type="button" on.click={on.close()}>"Cancel"</button>
-        <button class="primary">"Save"</button>
-      </footer>
+      <Adding title="New bus" on.cancel={on.close()}>
+        <BusFields bus={edit @draft} villages={villages}/>
+      </Adding>
     </form>
   </dialog.Dialog>
 }
 
 pub view BusEditor(saved: SavedBus, villages: List<ListedArea>, on.close) {
   var draft = Draft.of(saved.bus)
-  live decision = calls.deciding_on(saved)
-
-  fn remove() {
-    if await dialog.confirm("Remove {saved.bus.name}?", accept: "Remove it", is_destructive: true) {
-      await Server.buses.remove(@decision.seen)
-    }
-  }
 
   <dialog.Dialog aria-label="Bus" on.close={on.close()}>
     <form
@@ -48,13 +37,14 @@ pub view BusEditor(saved: SavedBus, villages: List<ListedArea>, on.close) {
         on.close()
       }
     >
-      <h2>"Edit {saved.bus.name}"</h2>
-      <BusFields bus={edit @draft} villages={villages}/>
-      <footer>
-        <button type="button" class="ghost danger apart" on.click={await remove()}>"Remove"</button>
-        <button type="button" on.click={on.close()}>"Cancel"</button>
-        <button class="primary">"Save"</button>
-      </footer>
+      <Editing
+        saved={saved}
+        name={saved.bus.name}
+        on.remove={await Server.buses.remove(value)}
+        on.cancel={on.close()}
+      >
+        <BusFields bus={edit @draft} villages={villages}/>
+      </Editing>
     </form>
   </dialog.Dialog>
 }

@@ -1,11 +1,11 @@
 // The forms that add a lift or a run, and edit one.
-import calls
 import editing { Draft }
 import widgets/dialog
 import ../../share/resort { Kind, Link }
 import ../../src/areas { ListedArea }
 import ../../src/links { SavedLink }
 import ./layout { Field }
+import ./resort_form { Adding, AreaSelect, Editing }
 
 pub view NewLink(all_areas: List<ListedArea>, on.close) {
   var draft = Draft<Link>.blank()
@@ -19,29 +19,15 @@ pub view NewLink(all_areas: List<ListedArea>, on.close) {
         on.close()
       }
     >
-      <h2>"New lift or run"</h2>
-      <LinkFields link={edit @draft} all_areas={all_areas}/>
-      <footer>
-        <button type="button" on.click={on.close()}>"Cancel"</button>
-        <button class="primary">"Save"</button>
-      </footer>
+      <Adding title="New lift or run" on.cancel={on.close()}>
+        <LinkFields link={edit @draft} all_areas={all_areas}/>
+      </Adding>
     </form>
   </dialog.Dialog>
 }
 
 pub view LinkEditor(saved: SavedLink, all_areas: List<ListedArea>, on.close) {
   var draft = Draft.of(saved.link)
-  live decision = calls.deciding_on(saved)
-
-  fn remove() {
-    if await dialog.confirm(
-      "Remove {saved.link.name}?",
-      accept: "Remove it",
-      is_destructive: true,
-    ) {
-      await Server.links.remove(@decision.seen)
-    }
-  }
 
   <dialog.Dialog aria-label="Lift or run" on.close={on.close()}>
     <form
@@ -52,13 +38,14 @@ pub view LinkEditor(saved: SavedLink, all_areas: List<ListedArea>, on.close) {
         on.close()
       }
     >
-      <h2>"Edit {saved.link.name}"</h2>
-      <LinkFields link={edit @draft} all_areas={all_areas}/>
-      <footer>
-        <button type="button" class="ghost danger apart" on.click={await remove()}>"Remove"</button>
-        <button type="button" on.click={on.close()}>"Cancel"</button>
-        <button class="primary">"Save"</button>
-      </footer>
+      <Editing
+        saved={saved}
+        name={saved.link.name}
+        on.remove={await Server.links.remove(value)}
+        on.cancel={on.close()}
+      >
+        <LinkFields link={edit @draft} all_areas={all_areas}/>
+      </Editing>
     </form>
   </dialog.Dialog>
 }
@@ -91,16 +78,4 @@ view LinkFields(edit link: Draft<Link>, all_areas: List<ListedArea>) {
       <input type="checkbox" checked={edit @link.is_two_way}/> "It carries people both ways"
     </label>
   }
-}
-
-pub view AreaSelect(label: Str, edit area_id: Draft<Text>, all_areas: List<ListedArea>) {
-  <div>
-    <label>
-      {label}
-      <select value={edit @area_id} required>
-        <option value="">"Choose…"</option>
-        for listed in all_areas { <option value={listed.id}>{listed.area.name}</option> }
-      </select>
-    </label>
-  </div>
 }

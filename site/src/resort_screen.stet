@@ -11,7 +11,7 @@ import ../../src/links
 import ../../src/opening
 import ../../src/sample
 import ../../src/today
-import ./area_dialog { AreaDialog }
+import ./area_dialog { AreaEditor, NewArea }
 import ./bus_table { BusTable }
 import ./layout { Field, Wide }
 import ./link_table { LinkTable }
@@ -91,10 +91,10 @@ view AreaList(all_areas: List<ListedArea>, statuses: List<LinkStatus>, opens: In
       </div>
     }
     if @is_adding {
-      <AreaDialog listed={none} on.close={@is_adding = false}/>
+      <NewArea on.close={@is_adding = false}/>
     }
     if all_areas.first_where(it => it.id == @editing_id) is some(listed) {
-      <AreaDialog listed={listed} on.close={@editing_id = none}/>
+      <AreaEditor saved={listed} key={listed.id} on.close={@editing_id = none}/>
     }
   </section>
 }
