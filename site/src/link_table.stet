@@ -1,6 +1,5 @@
 // The controller's table of lifts and runs.
 import fields
-import icons { Icon }
 import extra/data_table { DataTable, column }
 import ../../share/clock
 import ../../share/resort { Kind }
@@ -8,6 +7,7 @@ import ../../src/areas { ListedArea }
 import ../../src/links { ListedLink }
 import ./kind_mark { LinkName }
 import ./link_dialog { LinkEditor, NewLink }
+import ./resort_list { EditButton, ListHeader, OpenForm, is_editing }
 
 data LinkRow { id: Text, name: Text, kind: Kind, from: Text, to: Text, minutes: Int, closes: Text }
 
@@ -27,8 +27,7 @@ fn row_for(listed: ListedLink) -> LinkRow {
 }
 
 pub view LinkTable(all_links: List<ListedLink>, all_areas: List<ListedArea>) {
-  var is_adding = false
-  var editing_id: Text? = none
+  var open: OpenForm? = none
   live kinds = Kind.all.map(kind => data_table.FilterOption { value: kind.name, label: kind.title })
   live columns = [
     column("name", "Name"),
@@ -43,13 +42,12 @@ pub view LinkTable(all_links: List<ListedLink>, all_areas: List<ListedArea>) {
     data_table.table(all_links.map(row_for), row => row.id, @columns, default_sort: "kind,name")
 
   <section>
-    <header>
-      <h2>"Lifts and runs"</h2>
-      <button disabled={all_areas.size < 2} on.click={@is_adding = true}>
-        <Icon name={icons.plus}/>
-        "Add a lift or run"
-      </button>
-    </header>
+    <ListHeader
+      title="Lifts and runs"
+      add_label="Add a lift or run"
+      can_add={all_areas.size >= 2}
+      open={edit @open}
+    />
     <DataTable
       table={@table}
       label="Lifts and runs"
@@ -58,26 +56,20 @@ pub view LinkTable(all_links: List<ListedLink>, all_areas: List<ListedArea>) {
       view cell(row, field) {
         match field {
           "name" => <LinkName kind={row.kind} name={row.name}/>
-          "actions" => <button
-            class="ghost icon"
-            aria-label="Edit {row.name}"
-            on.click={@editing_id = row.id}
-          >
-            <Icon name={icons.pencil}/>
-          </button>
+          "actions" => <EditButton id={row.id} name={row.name} open={edit @open}/>
           else => "{@table.cell_text(row, field)}"
         }
       }
     </DataTable>
-    if @is_adding {
-      <NewLink all_areas={all_areas} on.close={@is_adding = false}/>
+    if @open is some(:adding) {
+      <NewLink all_areas={all_areas} on.close={@open = none}/>
     }
-    if all_links.first_where(it => it.saved.id == @editing_id) is some(listed) {
+    if all_links.first_where(it => is_editing(@open, it.saved.id)) is some(listed) {
       <LinkEditor
         saved={listed.saved}
         key={listed.saved.id}
         all_areas={all_areas}
-        on.close={@editing_id = none}
+        on.close={@open = none}
       />
     }
   </section>

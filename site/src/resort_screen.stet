@@ -3,7 +3,6 @@ import editing { Draft }
 import icons { Icon }
 import time { TimeOfDay }
 import ../../share/clock
-import ../../share/resort { Area }
 import ../../share/status { LinkStatus }
 import ../../src/areas { ListedArea }
 import ../../src/buses
@@ -15,6 +14,7 @@ import ./area_dialog { AreaEditor, NewArea }
 import ./bus_table { BusTable }
 import ./layout { Field, Wide }
 import ./link_table { LinkTable }
+import ./resort_list { EditButton, ListHeader, OpenForm, is_editing }
 import ./resort_map { ResortMap }
 
 view ResortScreen() at "/resort" in Wide {
@@ -62,21 +62,17 @@ view Opening(saved: TimeOfDay) {
 }
 
 view AreaList(all_areas: List<ListedArea>, statuses: List<LinkStatus>, opens: Int) {
-  var is_adding = false
-  var editing_id: Text? = none
+  var open: OpenForm? = none
 
   <section>
-    <header>
-      <h2>"Areas"</h2>
-      <button on.click={@is_adding = true}><Icon name={icons.plus}/>"Add an area"</button>
-    </header>
+    <ListHeader title="Areas" add_label="Add an area" open={edit @open}/>
     if all_areas.is_empty() {
       <p class="empty">"Begin with the villages, and the places where lifts and runs meet."</p>
     } else {
       <div class="columns">
         <ul class="list areas">
           for listed in all_areas {
-            <AreaRow area={listed.area} on.edit={@editing_id = listed.id}/>
+            <AreaRow listed={listed} open={edit @open}/>
           }
         </ul>
         <div>
@@ -85,21 +81,23 @@ view AreaList(all_areas: List<ListedArea>, statuses: List<LinkStatus>, opens: In
             all_areas={all_areas}
             statuses={statuses}
             minute={opens}
-            on.pick={@editing_id = value}
+            on.pick={@open = :editing(value)}
           />
         </div>
       </div>
     }
-    if @is_adding {
-      <NewArea on.close={@is_adding = false}/>
+    if @open is some(:adding) {
+      <NewArea on.close={@open = none}/>
     }
-    if all_areas.first_where(it => it.id == @editing_id) is some(listed) {
-      <AreaEditor saved={listed} key={listed.id} on.close={@editing_id = none}/>
+    if all_areas.first_where(it => is_editing(@open, it.id)) is some(listed) {
+      <AreaEditor saved={listed} key={listed.id} on.close={@open = none}/>
     }
   </section>
 }
 
-view AreaRow(area: Area, on.edit) {
+view AreaRow(listed: ListedArea, edit open: OpenForm?) {
+  area = listed.area
+
   <li>
     <Icon name={if area.is_village { icons.house } else { icons.mountain }}/>
     <div>
@@ -108,8 +106,6 @@ view AreaRow(area: Area, on.edit) {
         if area.is_village { "Village, " } "{area.altitude.with_commas()} m"
       </small>
     </div>
-    <button class="ghost icon" aria-label="Edit {area.name}" on.click={on.edit()}>
-      <Icon name={icons.pencil}/>
-    </button>
+    <EditButton id={listed.id} name={area.name} open={edit @open}/>
   </li>
 }
