@@ -71,6 +71,6 @@ Buses
 Resort and People
 - A gondola, a cable car or a funicular can be marked as carrying people both ways, and then has one wait for both.
 - No two areas have the same name, and nor do any two lifts, runs or buses. A lift can't be turned into a run or back.
-- Removing a lift removes its reports, its orders and its attendants' postings. An attendant who is given another role loses their lifts.
+- An attendant who is given another role loses their lifts.
 - The controller finds visitors' accounts by a search.
 - The sample resort can only be loaded while there are no areas.
